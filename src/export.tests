@@ -1,0 +1,45 @@
+test "columns are found by name, and each row is a record" {
+  expect parse("stars,path,id\r\n5,\"a,b.jpg\",7\r\n\r\n1,,7\r\n", []) == [
+    Record { line: 2, id: "7", path: "a,b.jpg", location: :inside("a,b.jpg") },
+    Record { line: 4, id: "7", path: "", location: :blank },
+  ]
+  expect parse("id,path\n", []).is_empty()
+}
+
+test "a path that isn't UTF-8 is spelled as a listing would spell it" {
+  latin1: List<u8> = ['c', 'a', 'f', 0xe9]
+  records = parse(concat(["id,path\n1,", latin1, "\n"]), [])
+  expect records[0].location == :inside(system.decode_file_name(latin1))
+}
+
+test "a damaged export is refused whole" {
+  expect parse("", []) fails BadExport.cut_short
+  expect parse("id,path\n1,a.jpg\n2,b.j", []) fails BadExport.cut_short
+  expect parse("1,a.jpg\n", []) fails BadExport.no_column("id")
+  expect parse("id,file\n1,a.jpg\n", []) fails BadExport.no_column("path")
+  expect parse("id,path\n1,a,b.jpg\n", []) fails BadExport.bad_row(_)
+  expect parse("id,path\n1,\"a.jpg\n2,b.jpg\n", []) fails BadExport.bad_row(_)
+}
+
+test "every spelling of a path leads to the same place" {
+  path = each(
+    "a/b.jpg",
+    "./a//b.jpg",
+    "a/x/../b.jpg",
+    "/srv/uploads/a/b.jpg",
+    "/srv/a/b.jpg",
+    "https://cdn.example/a/b.jpg",
+  )
+  expect locate(path, ["/srv", "/srv/uploads/", "https://cdn.example"]) == :inside("a/b.jpg")
+}
+
+test "a path that leaves the tree, or names no file, is outside" {
+  path = each("../a.jpg", "/srv2/a.jpg", "/srv/../a.jpg", "http://x.example/a.jpg", ".", "a\0b")
+  expect locate(path, ["/srv"]) == :outside
+}
+
+test "a located path can't lead out of the tree" (path: Text, prefix: Text) {
+  if locate(path, [prefix]) is :inside(inside) {
+    expect inside.split('/').all(name => name is not "" | "." | "..") and not inside.has(0)
+  }
+}
