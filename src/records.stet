@@ -1,0 +1,76 @@
+// Gives each record of the export its verdict.
+import ./export { Record }
+import ./timing { Window }
+import ./tree { Details, Tree }
+
+pub type Verdict =
+  | present(Details)
+  | appeared(Details)   // The file arrived after the walk had passed its place.
+  | missing             // It was already gone when the export began.
+  | missing_or_deleted  // It may have been deleted since then, along with its record.
+  | not_a_file
+  | unreadable(Text)
+  | outside
+  | blank
+
+// The files that the walk found, by path.
+pub type Walked = Map<Text, Details>
+
+pub fn needs_second_look(record: Record, walked: Walked) -> Bool {
+  record.location is :inside(path) and not walked.has(path)
+}
+
+// Returns a verdict for each record, in the same order.
+pub fn judge_all(
+  records: [Record],
+  walked: Walked,
+  uploads: Tree,
+  window: Window,
+) -> List<Verdict> {
+  claim result.size == records.size
+
+  var verdicts = List<Verdict>()
+  for record in records { verdicts.push(judge(record, walked, uploads, window)) }
+  verdicts
+}
+
+fn judge(record: Record, walked: Walked, uploads: Tree, window: Window) -> Verdict {
+  // A file is only called missing if neither the walk nor a second look found it.
+  claim if result is :missing | :missing_or_deleted {
+    record.location is :inside(path)
+      and not walked.has(path)
+      and Tree.follow(_, path) returned :absent
+  }
+
+  claim if Tree.follow returned :absent { result is :missing | :missing_or_deleted }
+
+  path = match record.location {
+    :inside(inside) => inside
+    :outside => return :outside
+    :blank => return :blank
+  }
+
+  if walked.get(path) is some(details) { return :present(details) }
+  match uploads.follow(path) {
+    // An old file that the walk didn't list is one that a link leads to.
+    :file(details) => if window.is_recent(details) { :appeared(details) } else { :present(details) }
+    :folder(_) | :other => :not_a_file
+    :unreadable(error) => :unreadable(error)
+    :absent => if was_gone_already(path, uploads, window) { :missing } else { :missing_or_deleted }
+  }
+}
+
+// Removing a name changes its folder. So if the nearest thing that's left on the way to the path is
+// older than the export, nothing there has been removed since. A link's age says nothing of that.
+fn was_gone_already(path: Str, uploads: Tree, window: Window) -> Bool {
+  var nearest = path
+  loop {
+    match uploads.look(nearest) {
+      :folder(details) | :file(details) => return not window.is_recent(details)
+      :other | :unreadable(_) => return false
+      :absent => if nearest.is_empty() { return false }
+    }
+
+    nearest = tree.parent(nearest)
+  }
+}

@@ -1,0 +1,71 @@
+// Writes a survey as JSON Lines, and sums it up.
+import codec
+import io
+import json
+import system
+import ./export { Record }
+import ./records
+import ./survey { Survey }
+
+// From best to worst. Something that couldn't be read outweighs drift, since it may hide more.
+pub table Outcome | exit_code: u8 {
+  clean           | 0
+  drifted         | 1
+  incomplete      | 3
+}
+
+// Passes each line to `add`. The last is the summary, so a report without one was cut short.
+pub fn write(exported: [Record], found: Survey, add: fn([u8]) fails io.Error) {
+  var record_counts = Map<Text, Int>()
+  for index, verdict in found.verdicts {
+    record_counts.increment(verdict_name(verdict))
+    add(finish(record_line(exported[index], verdict)))
+  }
+
+  for path in found.listing.others { add(finish(with_name(begin("skipped"), "path", path))) }
+  for failure in found.listing.unreadable {
+    add(finish(with_name(begin("unreadable"), "path", failure.path).text("error", failure.error)))
+  }
+
+  add(finish(begin("summary").text("outcome", outcome(found).name).put("records", record_counts)))
+}
+
+pub fn outcome(found: Survey) -> Outcome {
+  if not found.listing.unreadable.is_empty() or found.verdicts.any(it => it is :unreadable(_)) {
+    return :incomplete
+  }
+
+  has_drift = found.verdicts.any(it => it is not :present(_) | :appeared(_) | :blank)
+  if has_drift { :drifted } else { :clean }
+}
+
+fn record_line(record: Record, verdict: records.Verdict) -> json.Writer {
+  var line = begin("record").text("verdict", verdict_name(verdict)).int("line", record.line)
+  line = with_name(with_name(line, "id", record.id), "path", record.path)
+  if verdict is :unreadable(error) { line.text("error", error) } else { line }
+}
+
+fn verdict_name(verdict: records.Verdict) -> Str {
+  match verdict {
+    :present(_) => "present"
+    :appeared(_) => "appeared"
+    :missing => "missing"
+    :missing_or_deleted => "missing_or_deleted"
+    :not_a_file => "not_a_file"
+    :unreadable(_) => "unreadable"
+    :outside => "outside"
+    :blank => "blank"
+  }
+}
+
+fn begin(kind: Str) -> json.Writer { json.object().text("kind", kind) }
+
+fn finish(take line: json.Writer) -> Text { line.finish() + "\n" }
+
+// JSON can't hold a name that isn't UTF-8, and a repaired one could be another file's. So that's
+// written as {"hex":"…"}, which no script will take for a path.
+fn with_name(take line: json.Writer, member: Str, name: Str) -> json.Writer {
+  bytes = system.raw_name_bytes(name)
+  if bytes.utf8() is some(text) { return line.text(member, text) }
+  line.object(member, json.object().text("hex", codec.hex(bytes)))
+}

@@ -1,0 +1,34 @@
+// The steps of a survey, in the order that they have to be taken.
+import tasks
+import ./export { Record }
+import ./records
+import ./timing { Span, Window }
+import ./tree { Listing, Tree }
+
+pub data Survey {
+  listing: Listing,
+  verdicts: List<records.Verdict>,  // one for each record
+}
+
+pub fn run(uploads: Tree, exported: [Record], window: Window, settle: Span) -> Survey {
+  claim if succeeds { result.verdicts.size == exported.size }
+  claim before Tree.follow(_, _) { Tree.walk returned _ }
+
+  listing = uploads.walk()
+  walked = Map.of(listing.files, file => (file.path, file.details))
+  if exported.any(record => records.needs_second_look(record, walked)) {
+    wait_until(window.finished + settle)
+  }
+
+  verdicts = records.judge_all(exported, walked, uploads, window)
+  Survey { listing, verdicts }
+}
+
+// The export's last record may have been written before its file, which needs time to arrive.
+fn wait_until(settled: Moment) {
+  left = settled - Clock.now()
+  if left <= 0s { return }
+
+  Log.line("upload-survey: waiting {left.round_up(1s)} to look again for missing files")
+  if tasks.sleep(left) is not :woke { panic("nothing cancels the survey") }
+}
