@@ -1,0 +1,132 @@
+// Patterns for paths, such as {dir/}{name}_{width:digits}.jpg.
+
+// What a placeholder can stand for.
+type Shape =
+  | text                // {name}: one byte or more, with no slash
+  | digits              // {name:digits}
+  | word                // {name:word}: ASCII letters and digits
+  | folders             // {name/}: any number of folders, even none, each with its slash
+  | choice(List<Text>)  // {name:small|large}
+
+type Piece = literal(Text) | placeholder(name: Text, shape: Shape)
+
+pub type Pattern { pieces: List<Piece> }
+
+pub table BadPattern | message: LogLine {
+  not_relative       | "a pattern is a path below the tree's top, with no empty name, . or .."
+  unmatched_brace    | "a brace has no partner"
+  bad_name           | "a placeholder's name is made of letters, digits and _"
+  repeated_name      | "a placeholder is used twice in one pattern"
+  bad_shape          | "after a colon comes digits, word, or choices such as small|large"
+  misplaced_folders  | "a placeholder for folders comes first, or after a slash"
+}
+
+pub fn Pattern.parse(source: Str) -> Pattern {
+  // Such a pattern could never match, and the thumbnails that it was meant for would be orphans.
+  if source.split('/').any(name => name is "" | "." | "..") { fail BadPattern.not_relative }
+
+  var pattern = Pattern { pieces: [] }, rest = source
+  loop {
+    (literal, opened) = rest.cut('{')
+    if literal.has('}') { fail BadPattern.unmatched_brace }
+    if not literal.is_empty() { pattern.pieces.push(:literal(literal)) }
+
+    after_brace = opened else return pattern
+    (inside, some(after)) = after_brace.cut('}') else fail BadPattern.unmatched_brace
+    pattern.add_placeholder(inside)
+    rest = after
+  }
+}
+
+fn Pattern.add_placeholder(edit self, source: Str) {
+  (name, shape) = parse_placeholder(source)
+  if name.is_empty() or not name.bytes.all(byte => is_word_byte(byte) or byte == '_') {
+    fail BadPattern.bad_name
+  }
+
+  if @names().has(name) { fail BadPattern.repeated_name }
+  if shape is :folders and not @ends_between_names() { fail BadPattern.misplaced_folders }
+  @pieces.push(:placeholder(name, shape))
+}
+
+fn parse_placeholder(source: Str) -> (Text, Shape) {
+  if source.strip_suffix("/") is some(name) { return (name, :folders) }
+
+  (name, after_colon) = source.cut(':')
+  shape = after_colon else return (name, :text)
+  if shape == "digits" { return (name, :digits) }
+  if shape == "word" { return (name, :word) }
+
+  // A lone choice is more likely a misspelled shape.
+  if not shape.has('|') or shape.has('{') { fail BadPattern.bad_shape }
+  var choices = List<Text>()
+  for choice in shape.split('|') { choices.push_unique(choice) }
+  (name, :choice(choices))
+}
+
+fn Pattern.ends_between_names(self) -> Bool {
+  match @pieces.last() else return true {
+    :literal(text) => text.ends_with("/")
+    :placeholder(_, shape) => shape is :folders
+  }
+}
+
+// Returns the placeholders' names, from left to right.
+pub fn Pattern.names(self) -> List<Text> {
+  @pieces.filter_map(piece => if piece is :placeholder(name, _) { name } else { none })
+}
+
+// Returns every way to read `path` as this pattern, and not just the first, since a_1_2.jpg may be
+// a thumbnail of a.jpg or of a_1.jpg. Each has the placeholders' values, from left to right.
+pub fn Pattern.readings(self, path: [u8]) -> List<List<[u8]>> {
+  var values = List<[u8]>(), found = List<List<[u8]>>()
+  read_on(@pieces, path, edit values, edit found)
+  found
+}
+
+fn read_on(pieces: [Piece], rest: [u8], edit values: List<[u8]>, edit found: List<List<[u8]>>) {
+  from rest, values
+
+  piece = pieces.first() else {
+    if rest.is_empty() { found.push(values) }
+    return
+  }
+
+  match piece {
+    :literal(text) => if rest.strip_prefix(text) is some(after) {
+      read_on(pieces[1..], after, edit values, edit found)
+    }
+    :placeholder(_, shape) => shape.each_fit(rest, size => {
+      values.push(rest[..size])
+      read_on(pieces[1..], rest[size..], edit values, edit found)
+      _ = values.pop()
+    })
+  }
+}
+
+// Passes `visit` the size of each start of `rest` that has this shape.
+fn Shape.each_fit(self, rest: [u8], visit: fn(Size)) {
+  match self {
+    :text => each_run(rest, byte => byte != '/', visit)
+    :digits => each_run(rest, byte => byte.is_digit(), visit)
+    :word => each_run(rest, is_word_byte, visit)
+    :folders => {
+      visit(0)
+      for at, byte in rest {
+        if byte == '/' { visit(at + 1) }
+      }
+    }
+    :choice(choices) => for choice in choices {
+      if rest.starts_with(choice) { visit(choice.size) }
+    }
+  }
+}
+
+fn each_run(rest: [u8], is_allowed: fn(u8) -> Bool, visit: fn(Size)) {
+  for at, byte in rest {
+    if not is_allowed(byte) { return }
+    visit(at + 1)
+  }
+}
+
+fn is_word_byte(byte: u8) -> Bool { byte.is_letter() or byte.is_digit() }
