@@ -1,0 +1,38 @@
+fn may_be_thumbnail(rules: Str, original: Str, thumbnail: Str) -> Bool {
+  naming = Naming.parse(rules)
+  naming.keys_as_original(original).any(key => naming.keys_as_thumbnail(thumbnail).has(key))
+}
+
+test "a thumbnail that drops the extension has several possible originals" {
+  rules = `{dir/}{name}.{ext:word} -> {dir/}thumbs/{name}_{width:digits}.jpg`
+  expect may_be_thumbnail(rules, each("x/a.jpg", "x/a.png"), "x/thumbs/a_200.jpg")
+  expect not may_be_thumbnail(rules, each("a.jpg", "x/b.jpg", "x/a.b.jpg"), "x/thumbs/a_200.jpg")
+}
+
+test "so does one whose name can be split in several places" {
+  expect may_be_thumbnail(`{name}.jpg -> {name}_{size}.jpg`, each("a.jpg", "a_1.jpg"), "a_1_2.jpg")
+}
+
+test "placeholders are paired by name, and their values don't run together" {
+  rules = `{review}/{photo}.jpg -> cache/{photo}-{review}.jpg`
+  expect may_be_thumbnail(rules, "1/23.jpg", "cache/23-1.jpg")
+  expect not may_be_thumbnail(rules, "1/23.jpg", each("cache/1-23.jpg", "cache/3-12.jpg"))
+}
+
+test "each rule stands alone" {
+  rules =
+    "\u{feff}" + [`# Two kinds`, `{n}.jpg -> s/{n}.jpg`, "", `{n}.png -> t/{n}.png`].join("\r\n")
+  expect may_be_thumbnail(rules, "a.jpg", "s/a.jpg") and may_be_thumbnail(rules, "a.png", "t/a.png")
+  expect not may_be_thumbnail(rules, "a.jpg", "t/a.png")
+}
+
+test "a bad rule is refused with its line" {
+  rule = each(
+    `{a}.jpg`,
+    `{a}.jpg -> {b}_s.jpg`,
+    `{a}.jpg -> /{a}_s.jpg`,
+    `{a}.jpg -> {a}_s.jpg  # small`,
+    `{a}.jpg -> {a}_m.jpg -> {a}_s.jpg`,
+  )
+  expect Naming.parse("# Rules\n{rule}\n") fails BadRule { line: 2, .. }
+}
