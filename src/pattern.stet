@@ -88,7 +88,7 @@ fn read_on(pieces: [Piece], rest: [u8], edit values: List<[u8]>, edit found: Lis
   from rest, values
 
   piece = pieces.first() else {
-    if rest.is_empty() { found.push(values) }
+    if rest.is_empty() { found.push(copy values) }
     return
   }
 
