@@ -1,10 +1,11 @@
-// upload-survey TREE EXPORT --started TIME --finished TIME
+// upload-survey TREE EXPORT RULES --started TIME --finished TIME
 //
 // Reads and checks the inputs, runs the survey and prints its report.
 import cli
 import io
 import system
 import ./export
+import ./naming { Naming }
 import ./report
 import ./survey
 import ./timing { Span, Window }
@@ -14,6 +15,7 @@ import ./tree { Tree }
 data Options {
   tree: cli.File,      // the top folder of the uploads
   export: cli.File,    // CSV with the columns id and path
+  rules: cli.File,     // lines such as {dir/}{name}.jpg -> {dir/}{name}_{size:digits}.jpg
   started: Moment,     // when the export began, such as 2027-01-08T03:00:00Z
   finished: Moment,    // when the export ended
   prefix: List<Text>,  // what records put before a path in the tree, such as a URL
@@ -24,6 +26,7 @@ data Options {
 Options is cli.Cli {
   tree as "TREE"
   export as "EXPORT"
+  rules as "RULES"
   started as "--started TIME"
   finished as "--finished TIME"
   prefix as "--prefix TEXT"
@@ -63,13 +66,21 @@ fn read_export(options: Options) -> List<export.Record> {
   }
 }
 
+fn read_rules(options: Options) -> Naming {
+  contents = io.reader(options.rules.path()).read_all()
+  Naming.parse(system.decode_file_name(contents)) catch e {
+    fail Refusal { message: "{options.rules.text()}: {e}" }
+  }
+}
+
 fn run(options: Options) -> u8 {
   window = Window { started: options.started, finished: options.finished, margin: options.margin }
   uploads = Tree.open(options.tree.path())
   check_times(options, window)
+  rules = read_rules(options)
   exported = read_export(options)
 
-  found = survey.run(uploads, exported, window, options.settle)
+  found = survey.run(uploads, exported, rules, window, options.settle)
   io.with_stdout(add => report.write(exported, found, add)) catch e {
     return report_error(report.Outcome.incomplete.exit_code, "the report is incomplete: {e}")
   }

@@ -4,10 +4,13 @@ import json
 import sim
 import server/scenarios { CommandResult, main_host, remove_file, run_command, wait, write_file }
 
+const rules = `{dir/}{name}.{ext:word} -> {dir/}thumbs/{name}_{width:digits}.jpg`
+
 // Runs a scene in a shop whose files, of three bytes each, were all uploaded an hour ago.
 fn with_shop(files: [Str], scene: fn()) {
   scenarios.run(main, autostart: false, () => {
     main_host().run_function(() => io.make_folders("up") catch e { panic("{e}") })
+    write_file("rules", rules)
     for path in files { upload(path) }
     wait(1h)
     scene()
@@ -34,7 +37,7 @@ fn export_paths(paths: [Str]) -> Text {
   for index, path in paths { text.add("{index + 1},{path}\n") }
   wait(1m)
   write_file("export.csv", text)
-  "up export.csv --started {started} --finished {Clock.now()}"
+  "up export.csv rules --started {started} --finished {Clock.now()}"
 }
 
 // Returns the verdicts on the report's lines of one kind, in order.
@@ -108,6 +111,48 @@ test "a file in a folder that can't be read isn't called missing" with scenarios
   })
 }
 
+// Returns a line such as "a.jpg referenced 1" for each file that's kept.
+fn kept(run: CommandResult) -> List<Text> {
+  var found = List<Text>()
+  for text in run.stdout.lines() {
+    line = json.parse(text)
+    if line.at("kind").text() != "file" { continue }
+    cause = line.at("id").opt_text() else line.at("link").text()
+    found.push("{line.at("path").text()} {line.at("verdict").text()} {cause}")
+  }
+
+  found
+}
+
+test "a thumbnail is kept by any possible original, even one that's missing" with scenarios {
+  with_shop(["a.jpg", "a.png", "thumbs/a_9.jpg", "thumbs/b_9.jpg", "thumbs/c_9.jpg"], () => {
+    expect kept(run_command(export_paths(["a.png", "b.gif"])))
+      == ["a.png referenced 1", "thumbs/a_9.jpg thumbnail 1", "thumbs/b_9.jpg thumbnail 2"]
+  })
+}
+
+test "a record that names a thumbnail keeps its original" with scenarios {
+  with_shop(["a.png", "thumbs/a_1.jpg", "thumbs/a_9.jpg"], () => {
+    expect kept(run_command(export_paths(["thumbs/a_9.jpg"])))
+      == ["a.png relative 1", "thumbs/a_1.jpg relative 1", "thumbs/a_9.jpg referenced 1"]
+  })
+}
+
+test "a file that a record reaches through a link is kept, with its thumbnails" with scenarios {
+  with_shop(["2019/a.jpg", "2019/thumbs/a_9.jpg"], () => {
+    link("b.jpg", "2019/a.jpg")
+    expect kept(run_command(export_paths(["b.jpg"])))
+      == ["2019/a.jpg referenced 1", "2019/thumbs/a_9.jpg thumbnail 1"]
+  })
+}
+
+test "a disk that ignores case doesn't make a referenced file an orphan" with scenarios {
+  with_shop(["photo.jpg"], () => {
+    main_host().edit_disk(disk => disk.ignores_case = true)
+    expect kept(run_command(export_paths(["Photo.JPG"]))) == ["photo.jpg referenced 1"]
+  })
+}
+
 fn expect_refusal(arguments: Str, message: Str) {
   run = run_command(arguments)
   expect run.exit_code == 2 and run.stdout == ""
@@ -124,6 +169,9 @@ test "inputs that can't be trusted are refused before anything is reported" with
 
     write_file("export.csv", "id,path\n1,a.j")
     expect_refusal(arguments, "export.csv: it doesn't end with a line break")
+
+    write_file("rules", "thumbs")
+    expect_refusal(arguments, "rules: line 1: expected ORIGINAL -> THUMBNAIL")
 
     wait(24h)
     expect_refusal("{arguments} --started {Clock.now()} --finished {Clock.now()}", "was written at")

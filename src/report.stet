@@ -6,6 +6,7 @@ import system
 import ./export { Record }
 import ./records
 import ./survey { Survey }
+import ./trace { Keep }
 
 // From best to worst. Something that couldn't be read outweighs drift, since it may hide more.
 pub table Outcome | exit_code: u8 {
@@ -22,12 +23,20 @@ pub fn write(exported: [Record], found: Survey, add: fn([u8]) fails io.Error) {
     add(finish(record_line(exported[index], verdict)))
   }
 
+  var file_counts = Map<Text, Int>()
+  for index, file in found.listing.files {
+    keep = found.keeps[index] else continue
+    file_counts.increment(keep_name(keep))
+    add(finish(file_line(file.path, keep, exported)))
+  }
+
   for path in found.listing.others { add(finish(with_name(begin("skipped"), "path", path))) }
   for failure in found.listing.unreadable {
     add(finish(with_name(begin("unreadable"), "path", failure.path).text("error", failure.error)))
   }
 
-  add(finish(begin("summary").text("outcome", outcome(found).name).put("records", record_counts)))
+  summary = begin("summary").text("outcome", outcome(found).name)
+  add(finish(summary.put("records", record_counts).put("files", file_counts)))
 }
 
 pub fn outcome(found: Survey) -> Outcome {
@@ -40,8 +49,8 @@ pub fn outcome(found: Survey) -> Outcome {
 }
 
 fn record_line(record: Record, verdict: records.Verdict) -> json.Writer {
-  var line = begin("record").text("verdict", verdict_name(verdict)).int("line", record.line)
-  line = with_name(with_name(line, "id", record.id), "path", record.path)
+  start = begin("record").text("verdict", verdict_name(verdict))
+  line = with_record(with_name(start, "path", record.path), record)
   if verdict is :unreadable(error) { line.text("error", error) } else { line }
 }
 
@@ -56,6 +65,25 @@ fn verdict_name(verdict: records.Verdict) -> Str {
     :outside => "outside"
     :blank => "blank"
   }
+}
+
+fn file_line(path: Str, keep: Keep, exported: [Record]) -> json.Writer {
+  line = with_name(begin("file").text("verdict", keep_name(keep)), "path", path)
+  match keep {
+    :recorded(_, record) => with_record(line, exported[record])
+  }
+}
+
+fn keep_name(keep: Keep) -> Str {
+  match keep {
+    :recorded(:itself, _) => "referenced"
+    :recorded(:thumbnail, _) => "thumbnail"
+    :recorded(:relative, _) => "relative"
+  }
+}
+
+fn with_record(take line: json.Writer, record: Record) -> json.Writer {
+  with_name(line.int("line", record.line), "id", record.id)
 }
 
 fn begin(kind: Str) -> json.Writer { json.object().text("kind", kind) }

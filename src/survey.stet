@@ -1,16 +1,25 @@
 // The steps of a survey, in the order that they have to be taken.
 import tasks
 import ./export { Record }
+import ./naming { Naming }
 import ./records
 import ./timing { Span, Window }
+import ./trace { Keep }
 import ./tree { Listing, Tree }
 
 pub data Survey {
   listing: Listing,
   verdicts: List<records.Verdict>,  // one for each record
+  keeps: List<Keep?>,               // one for each file
 }
 
-pub fn run(uploads: Tree, exported: [Record], window: Window, settle: Span) -> Survey {
+pub fn run(
+  uploads: Tree,
+  exported: [Record],
+  naming: Naming,
+  window: Window,
+  settle: Span,
+) -> Survey {
   claim if succeeds { result.verdicts.size == exported.size }
   claim before Tree.follow(_, _) { Tree.walk returned _ }
 
@@ -21,7 +30,8 @@ pub fn run(uploads: Tree, exported: [Record], window: Window, settle: Span) -> S
   }
 
   verdicts = records.judge_all(exported, walked, uploads, window)
-  Survey { listing, verdicts }
+  traced = trace.trace(listing.files, exported, verdicts, naming)
+  Survey { listing, verdicts, keeps: traced.keeps }
 }
 
 // The export's last record may have been written before its file, which needs time to arrive.

@@ -21,13 +21,14 @@ expect_text() {
 now() { date -u +%Y-%m-%dT%H:%M:%S.%NZ; }
 
 mkdir up
+: > rules
 echo photo > up/a.jpg
 started=$(now)
 printf 'id,path\n1,a.jpg\n' > export.csv
-expect_exit 0 "$PROGRAM" up export.csv --started "$started" --finished "$(now)"
+expect_exit 0 "$PROGRAM" up export.csv rules --started "$started" --finished "$(now)"
 expect_text out '"verdict":"present"'
 
-expect_exit 2 "$PROGRAM" nowhere export.csv --started "$started" --finished "$(now)"
+expect_exit 2 "$PROGRAM" nowhere export.csv rules --started "$started" --finished "$(now)"
 expect_text err 'no such file or folder'
 
 expect_exit 0 "$PROGRAM" --help
