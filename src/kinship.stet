@@ -64,3 +64,30 @@ fn Kinship.tie_thumbnails(self, starts: [Size], tie_from: fn(Size) -> Tie, edit 
     if ties[node] is none and marks[node] is some(start) { ties[node] = tie_from(start) }
   }
 }
+
+// Groups the paths that aren't kept into families. Each is in order, and so are their first paths.
+pub fn Kinship.families(self, is_kept: fn(Size) -> Bool) -> List<List<Size>> {
+  // A thumbnail that's kept doesn't join its other possible originals together.
+  var neighbors = List.filled(@down.size, List<Size>())
+  for key in @path_count..@down.size {
+    if @down[key].all(path => is_kept(path)) { continue }
+    for path in @down[key] + @up[key] {
+      if is_kept(path) { continue }
+      neighbors[key].push(path)
+      neighbors[path].push(key)
+    }
+  }
+
+  var marks: List<Size?> = List.filled(neighbors.size, none), families = List<List<Size>>()
+  for path in 0..@path_count {
+    if is_kept(path) { continue }
+    if marks[path] is some(family) {
+      families[family].push(path)
+    } else {
+      graph.flood(neighbors, path, families.size, edit marks)
+      families.push([path])
+    }
+  }
+
+  families
+}

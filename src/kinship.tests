@@ -26,3 +26,10 @@ test "a tie names its own seed" {
   kinship = Kinship(["a.jpg", "a_1.jpg", "a_2.jpg", "b.jpg", "b_1.jpg"], Naming.parse(sizes))
   expect kinship.ties([4, 0, 2]).map(tie => tie?.seed) == [1, 1, 2, 0, 0]
 }
+
+test "a family is all that shares a thumbnail or an original, even one that's gone" {
+  paths: List<Text> = ["a.jpg", "b_1.jpg", "a.png", "c.jpg", "c.png", "a_1.jpg", "b_2.jpg"]
+  kinship = Kinship(paths, Naming.parse(sizes))
+  expect kinship.families(_ => false) == [[0, 2, 5], [1, 6], [3], [4]]
+  expect kinship.families(path => path == 5) == [[0], [1, 6], [2], [3], [4]]
+}

@@ -153,6 +153,82 @@ test "a disk that ignores case doesn't make a referenced file an orphan" with sc
   })
 }
 
+// Returns a line such as "too_recent a.jpg thumbs/a_9.jpg:changed" for each family.
+fn families(run: CommandResult) -> List<Text> {
+  var found = List<Text>()
+  for text in run.stdout.lines() {
+    line = json.parse(text)
+    if line.at("kind").text() != "family" { continue }
+    var family = "{line.at("verdict").text()}"
+    for file in line.at("files").items() {
+      family.add(" {file.at("path").text()}")
+      if file.at("doubt").opt_text() is some(doubt) { family.add(":{doubt}") }
+    }
+
+    found.push(family)
+  }
+
+  found
+}
+
+test "files that nothing refers to are reported in families" with scenarios {
+  with_shop(["a.jpg", "b.jpg", "thumbs/b_1.jpg", "thumbs/c_1.jpg", "thumbs/c_2.jpg"], () => {
+    expect run_command(export_paths(["a.jpg"])) == CommandResult {
+      exit_code: 1,
+      stdout: [
+        `{"kind":"record","verdict":"present","path":"a.jpg","line":2,"id":"1"}`,
+        `{"kind":"file","verdict":"referenced","path":"a.jpg","line":2,"id":"1"}`,
+        `{"kind":"family","verdict":"abandoned","files":[{"path":"b.jpg","bytes":3},`
+          + `{"path":"thumbs/b_1.jpg","bytes":3}]}`,
+        `{"kind":"family","verdict":"abandoned","files":[{"path":"thumbs/c_1.jpg","bytes":3},`
+          + `{"path":"thumbs/c_2.jpg","bytes":3}]}`,
+        `{"kind":"summary","outcome":"drifted","records":{"present":1},"files":{"referenced":1},`
+          + `"families":{"abandoned":2}}`,
+        "",
+      ].join("\n"),
+    }
+  })
+}
+
+test "one recent file spares its whole family" with scenarios {
+  with_shop(["a.jpg", "thumbs/b_9.jpg"], () => {
+    arguments = export_paths([])
+    upload("thumbs/a_9.jpg")
+    upload("b.jpg")
+    run = run_command(arguments)
+    expect families(run)
+      == ["too_recent a.jpg thumbs/a_9.jpg:changed", "too_recent b.jpg:changed thumbs/b_9.jpg"]
+    expect run.exit_code == 0
+  })
+}
+
+test "a file from just before the export may be waiting for its record" with scenarios {
+  with_shop([], () => {
+    upload("a.jpg")
+    wait(9m)
+    arguments = export_paths([])
+    expect families(run_command(arguments)) == ["too_recent a.jpg:changed"]
+    expect families(run_command("{arguments} --margin 8m")) == ["abandoned a.jpg"]
+  })
+}
+
+test "a file that changes or goes after the walk isn't an orphan" with scenarios {
+  with_shop(["a.jpg", "b.jpg", "c.jpg", "d.jpg"], () => {
+    process = scenarios.start_command(export_paths(["lost.jpg"]))
+    wait(10s)
+    upload("a.jpg")
+    remove_file("up/b.jpg")
+    deny("c.jpg")
+    expect process.wait_for_exit(1m) == 3
+    expect families(CommandResult { stdout: process.stdout() }) == [
+      "too_recent a.jpg:changed",
+      "too_recent b.jpg:vanished",
+      "unreadable c.jpg:unreadable",
+      "abandoned d.jpg",
+    ]
+  })
+}
+
 fn expect_refusal(arguments: Str, message: Str) {
   run = run_command(arguments)
   expect run.exit_code == 2 and run.stdout == ""

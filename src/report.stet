@@ -4,9 +4,11 @@ import io
 import json
 import system
 import ./export { Record }
+import ./families { Doubt, Family }
 import ./records
 import ./survey { Survey }
 import ./trace { Keep }
+import ./tree { File }
 
 // From best to worst. Something that couldn't be read outweighs drift, since it may hide more.
 pub table Outcome | exit_code: u8 {
@@ -30,21 +32,33 @@ pub fn write(exported: [Record], found: Survey, add: fn([u8]) fails io.Error) {
     add(finish(file_line(file.path, keep, exported)))
   }
 
+  var family_counts = Map<Text, Int>()
+  for family in found.families {
+    family_counts.increment(family.verdict.name)
+    add(finish(family_line(family)))
+  }
+
   for path in found.listing.others { add(finish(with_name(begin("skipped"), "path", path))) }
   for failure in found.listing.unreadable {
     add(finish(with_name(begin("unreadable"), "path", failure.path).text("error", failure.error)))
   }
 
-  summary = begin("summary").text("outcome", outcome(found).name)
-  add(finish(summary.put("records", record_counts).put("files", file_counts)))
+  summary = begin("summary")
+    .text("outcome", outcome(found).name)
+    .put("records", record_counts)
+    .put("files", file_counts)
+    .put("families", family_counts)
+  add(finish(summary))
 }
 
 pub fn outcome(found: Survey) -> Outcome {
-  if not found.listing.unreadable.is_empty() or found.verdicts.any(it => it is :unreadable(_)) {
-    return :incomplete
-  }
+  has_gaps = not found.listing.unreadable.is_empty()
+    or found.verdicts.any(verdict => verdict is :unreadable(_))
+    or found.families.any(family => family.verdict is :unreadable)
+  if has_gaps { return :incomplete }
 
-  has_drift = found.verdicts.any(it => it is not :present(_) | :appeared(_) | :blank)
+  has_drift = found.verdicts.any(verdict => verdict is not :present(_) | :appeared(_) | :blank)
+    or found.families.any(family => family.verdict is :abandoned)
   if has_drift { :drifted } else { :clean }
 }
 
@@ -80,6 +94,18 @@ fn keep_name(keep: Keep) -> Str {
     :recorded(:thumbnail, _) => "thumbnail"
     :recorded(:relative, _) => "relative"
   }
+}
+
+fn family_line(family: Family) -> json.Writer {
+  var files = List<json.RawJson>()
+  for index, member in family.members { files.push(member_json(member.file, family.doubts[index])) }
+  begin("family").text("verdict", family.verdict.name).json_list("files", files)
+}
+
+fn member_json(file: File, doubt: Doubt?) -> json.RawJson {
+  var member = with_name(json.object(), "path", file.path).int("bytes", file.details.bytes)
+  if doubt is some(reason) { member = member.text("doubt", reason.name) }
+  member.finish_raw()
 }
 
 fn with_record(take line: json.Writer, record: Record) -> json.Writer {

@@ -1,6 +1,7 @@
 // The steps of a survey, in the order that they have to be taken.
 import tasks
 import ./export { Record }
+import ./families { Family }
 import ./naming { Naming }
 import ./records
 import ./timing { Span, Window }
@@ -11,6 +12,7 @@ pub data Survey {
   listing: Listing,
   verdicts: List<records.Verdict>,  // one for each record
   keeps: List<Keep?>,               // one for each file
+  families: List<Family>,           // the files that aren't kept
 }
 
 pub fn run(
@@ -21,6 +23,10 @@ pub fn run(
   settle: Span,
 ) -> Survey {
   claim if succeeds { result.verdicts.size == exported.size }
+  claim if succeeds {
+    every family in result.families { families.is_fair(family, window.started) }
+  }
+
   claim before Tree.follow(_, _) { Tree.walk returned _ }
 
   listing = uploads.walk()
@@ -31,7 +37,9 @@ pub fn run(
 
   verdicts = records.judge_all(exported, walked, uploads, window)
   traced = trace.trace(listing.files, exported, verdicts, naming)
-  Survey { listing, verdicts, keeps: traced.keeps }
+  strays = traced.strays.map(group => families.look_again(listing.files, group, uploads))
+  judged = strays.map(members => families.judge(members, window))
+  Survey { listing, verdicts, keeps: traced.keeps, families: judged }
 }
 
 // The export's last record may have been written before its file, which needs time to arrive.

@@ -8,8 +8,9 @@ import ./tree { File, Identity }
 // Why a file is kept. `record` is a position in the export.
 pub type Keep = recorded(relation: Relation, record: Size)
 
-// `keeps` has an entry for each file, which is none if nothing refers to it.
-pub data Traced { keeps: List<Keep?> }
+// `keeps` has an entry for each file, which is none if nothing refers to it. `strays` has the
+// positions of those files, grouped into families.
+pub data Traced { keeps: List<Keep?>, strays: List<List<Size>> }
 
 // Gives each path its position in the kinship graph. The files come first, in their own order. The
 // rest are paths that only the export has, whose thumbnails may still be on the disk.
@@ -47,7 +48,7 @@ pub fn trace(
     keeps.push(tie.map(it => Keep.recorded(it.relation, references[it.seed].record)))
   }
 
-  Traced { keeps }
+  Traced { keeps, strays: kin.families(path => path >= files.size or keeps[path] is not none) }
 }
 
 fn references_by_name(exported: [Record], edit paths: Paths) -> List<Reference> {

@@ -1,0 +1,66 @@
+// Judges the files that nothing refers to. An original and its thumbnails stand or fall together.
+import ./timing { Window }
+import ./tree { Details, File, Sight, Tree }
+
+// A file as the walk found it, and what was at its path at the end of the survey.
+pub data Member { file: File, last_look: Sight }
+
+// Why a file can't be called an orphan.
+pub type Doubt = changed | vanished | unreadable
+
+pub type Verdict = abandoned | too_recent | unreadable
+
+// `doubts` has an entry for each member.
+pub data Family { verdict: Verdict, members: List<Member>, doubts: List<Doubt?> }
+
+// The walk may have taken hours, so each file is looked at once more.
+pub fn look_again(files: [File], group: [Size], uploads: Tree) -> List<Member> {
+  group.map(index => Member { file: files[index], last_look: uploads.look(files[index].path) })
+}
+
+pub fn judge(take members: List<Member>, window: Window) -> Family {
+  claim result.members == old members
+  claim (result.verdict is :abandoned)
+    == every member in result.members { is_untouched_since(member, window.cutoff()) }
+  claim is_fair(result, window.started)
+
+  doubts = members.map(member => doubt_about(member, window))
+  verdict: Verdict = if doubts.all(doubt => doubt is none) {
+    :abandoned
+  } else if doubts.has(:unreadable) {
+    :unreadable
+  } else {
+    :too_recent
+  }
+
+  Family { verdict, members, doubts }
+}
+
+fn doubt_about(member: Member, window: Window) -> Doubt? {
+  claim (result is none) == is_untouched_since(member, window.cutoff())
+
+  first = member.file.details
+  match member.last_look {
+    :file(last) => if last != first or window.is_recent(last) { :changed } else { none }
+    :folder(_) | :other => :changed
+    :absent => :vanished
+    :unreadable(_) => :unreadable
+  }
+}
+
+// Nothing that was created or changed at `started` or later is called an orphan.
+pub spec fn is_fair(family: Family, started: Moment) -> Bool {
+  if family.verdict is :abandoned {
+    every member in family.members { is_untouched_since(member, started) }
+  } else {
+    true
+  }
+}
+
+// Both looks found the same file, with both of its times before `moment`.
+spec fn is_untouched_since(member: Member, moment: Moment) -> Bool {
+  member.last_look is :file(last)
+    and last == member.file.details
+    and last.modified < moment
+    and last.changed < moment
+}
