@@ -153,6 +153,39 @@ test "a disk that ignores case doesn't make a referenced file an orphan" with sc
   })
 }
 
+test "a file that a misspelled record may mean is kept, with its thumbnails" with scenarios {
+  with_shop(["x/a b.jpg", "x/c.jpg", "x/thumbs/a b_9.jpg", "y/a b.jpg"], () => {
+    path = each("X/A B.JPG", "x/a%20b.jpg?v=2", "x/a b.jpg ", "uploads/x/a b.jpg", "/old/x/a b.jpg")
+    run = run_command(export_paths([path]))
+    expect kept(run) == ["x/a b.jpg lookalike 1", "x/thumbs/a b_9.jpg lookalike 1"]
+    expect families(run) == ["abandoned x/c.jpg", "abandoned y/a b.jpg"]
+  })
+}
+
+test "thumbnails of an original that's stored elsewhere are kept" with scenarios {
+  with_shop(["x/thumbs/a_9.jpg"], () => {
+    expect kept(run_command(export_paths(["https://bucket.example/x/a.jpg"])))
+      == ["x/thumbs/a_9.jpg lookalike 1"]
+  })
+}
+
+test "what a link leads to is kept, since the rules may know it by the link's name" with scenarios {
+  with_shop(["a.jpg", "b.jpg", "c.jpg", "cache/v2/a_9.jpg"], () => {
+    link("thumbs", "cache/v2")
+    link("latest.jpg", "b.jpg")
+    run = run_command(export_paths(["a.jpg"]))
+    expect kept(run) == [
+      "a.jpg referenced 1",
+      "b.jpg behind_link latest.jpg",
+      "cache/v2/a_9.jpg behind_link thumbs",
+    ]
+    expect families(run) == ["abandoned c.jpg"]
+
+    link("uploads", ".")
+    expect families(run_command(export_paths([]))).is_empty()
+  })
+}
+
 // Returns a line such as "too_recent a.jpg thumbs/a_9.jpg:changed" for each family.
 fn families(run: CommandResult) -> List<Text> {
   var found = List<Text>()

@@ -13,6 +13,10 @@ pub type Verdict =
   | outside
   | blank
 
+pub fn Verdict.file(self) -> Details? {
+  if self is :present(details) | :appeared(details) { details } else { none }
+}
+
 // The files that the walk found, by path.
 pub type Walked = Map<Text, Details>
 

@@ -84,7 +84,8 @@ fn verdict_name(verdict: records.Verdict) -> Str {
 fn file_line(path: Str, keep: Keep, exported: [Record]) -> json.Writer {
   line = with_name(begin("file").text("verdict", keep_name(keep)), "path", path)
   match keep {
-    :recorded(_, record) => with_record(line, exported[record])
+    :recorded(_, record) | :lookalike(record) => with_record(line, exported[record])
+    :behind_link(link) => with_name(line, "link", link)
   }
 }
 
@@ -93,6 +94,8 @@ fn keep_name(keep: Keep) -> Str {
     :recorded(:itself, _) => "referenced"
     :recorded(:thumbnail, _) => "thumbnail"
     :recorded(:relative, _) => "relative"
+    :lookalike(_) => "lookalike"
+    :behind_link(_) => "behind_link"
   }
 }
 

@@ -31,12 +31,13 @@ pub fn run(
 
   listing = uploads.walk()
   walked = Map.of(listing.files, file => (file.path, file.details))
+  links = uploads.link_targets(listing)
   if exported.any(record => records.needs_second_look(record, walked)) {
     wait_until(window.finished + settle)
   }
 
   verdicts = records.judge_all(exported, walked, uploads, window)
-  traced = trace.trace(listing.files, exported, verdicts, naming)
+  traced = trace.trace(listing, links, exported, verdicts, naming)
   strays = traced.strays.map(group => families.look_again(listing.files, group, uploads))
   judged = strays.map(members => families.judge(members, window))
   Survey { listing, verdicts, keeps: traced.keeps, families: judged }

@@ -22,6 +22,7 @@ pub data Unreadable { path: Text, error: Text }
 // What a walk found. Paths are relative to the tree's top.
 pub data Listing {
   files: List<File> = [],
+  folders: Map<Text, Identity> = Map(),
   others: List<Text> = [],
   unreadable: List<Unreadable> = [],
 }
@@ -33,16 +34,17 @@ pub fn Tree.open(path: Path) -> Tree { Tree { path, top: io.Folder.open_to_read(
 // Lists everything below the top, without following links. What disappears meanwhile is left out.
 pub fn Tree.walk(self) -> Listing {
   var listing = Listing {}
+  listing.folders[""] = details_of(file_details.metadata_of(@top)).identity
   file_trees.walk_in(@top, entry => {
-    if entry.event is :found(:folder) | :leaving(..) { return :enter }
+    if entry.event is :leaving(..) { return :enter }
 
     path = system.decode_file_name(entry.relative_path)
     match sight_of_entry(entry) {
       :file(details) => listing.files.push(File { path, details })
       :other => listing.others.push(path)
       :unreadable(error) => listing.unreadable.push(Unreadable { path, error })
-      // A folder here has only just replaced a file, so all that's in it is too new to judge.
-      :folder(_) | :absent => {}
+      :folder(details) => listing.folders[path] = details.identity
+      :absent => {}
     }
 
     :enter
@@ -65,8 +67,31 @@ pub fn Tree.follow(self, path: Str) -> Sight {
   }
 }
 
+// Returns the links that lead to something in the tree, by what they lead to.
+pub fn Tree.link_targets(self, listing: Listing) -> Map<Identity, Text> {
+  var targets = Map<Identity, Text>()
+  for path in listing.others {
+    if @follow(path) is :file(details) | :folder(details) { targets[details.identity] = path }
+  }
+
+  targets
+}
+
 // Returns the folder that holds a path, which is empty for the top.
 pub fn parent(path: Str) -> Str { path[..path.find_last('/') else 0] }
+
+// Returns the folders on the way to a path, from the nearest up to the top.
+pub fn folders_above(path: Str) -> List<Str> {
+  var folders = List<Str>(), rest = path
+  while not rest.is_empty() {
+    rest = parent(rest)
+    folders.push(rest)
+  }
+
+  folders
+}
+
+expect folders_above("a/b/c.jpg") == ["a/b", "a", ""]
 
 fn sight_of_entry(entry: file_trees.WalkEntry) -> Sight {
   if entry.event is :failed(reason) { return failed_sight(reason) }
@@ -75,17 +100,19 @@ fn sight_of_entry(entry: file_trees.WalkEntry) -> Sight {
 
 fn sight_of(found: unix.Metadata?) -> Sight {
   metadata = found else return :absent
-  details = Details {
+  match metadata.kind {
+    :file => :file(details_of(metadata))
+    :folder => :folder(details_of(metadata))
+    else => :other
+  }
+}
+
+fn details_of(metadata: unix.Metadata) -> Details {
+  Details {
     identity: Identity { device: metadata.device, inode: metadata.inode },
     bytes: metadata.size,
     modified: metadata.modified.moment(),
     changed: metadata.changed.moment(),
-  }
-
-  match metadata.kind {
-    :file => :file(details)
-    :folder => :folder(details)
-    else => :other
   }
 }
 

@@ -1,0 +1,25 @@
+// Guesses at what a record may have meant, when its path leads to no file.
+import unicode
+
+// Returns what's left of a path as each leading folder is dropped, starting with all of it.
+pub fn tails(path: Str) -> List<Text> {
+  var found = List<Text>(), rest = path
+  loop {
+    (name, after) = rest.cut('/')
+    if not name.is_empty() { found.push(rest) }
+    rest = after else return found
+  }
+}
+
+// Paths have the same loose form if they differ only in the ways that stored paths tend to: case,
+// how accents are encoded, spaces at the ends, a URL's escapes and query, or backslashes.
+pub fn loose(path: Str) -> Text {
+  decoded = path.percent_decode() else path
+  (before_query, _) = decoded.cut('?')
+  unicode.name_key(before_query.replace(`\`, "/"))
+}
+
+expect tails("https://cdn/a/b.jpg") == ["https://cdn/a/b.jpg", "cdn/a/b.jpg", "a/b.jpg", "b.jpg"]
+expect tails("") == []
+expect loose(" A\\Cafe\u{301}%201.JPG?v=2") == "a/café 1.jpg"
+expect loose("100%.jpg") == "100%.jpg"
