@@ -1,4 +1,5 @@
 // Judges the files that nothing refers to. An original and its thumbnails stand or fall together.
+import ./moves { Moved }
 import ./timing { Window }
 import ./tree { Details, File, Sight, Tree }
 
@@ -6,7 +7,7 @@ import ./tree { Details, File, Sight, Tree }
 pub data Member { file: File, last_look: Sight }
 
 // Why a file can't be called an orphan.
-pub type Doubt = changed | vanished | unreadable
+pub type Doubt = changed | vanished | maybe_moved | unreadable
 
 pub type Verdict = abandoned | too_recent | unreadable
 
@@ -18,13 +19,15 @@ pub fn look_again(files: [File], group: [Size], uploads: Tree) -> List<Member> {
   group.map(index => Member { file: files[index], last_look: uploads.look(files[index].path) })
 }
 
-pub fn judge(take members: List<Member>, window: Window) -> Family {
+pub fn judge(take members: List<Member>, moved: Moved, window: Window) -> Family {
   claim result.members == old members
-  claim (result.verdict is :abandoned)
-    == every member in result.members { is_untouched_since(member, window.cutoff()) }
+  claim (result.verdict is :abandoned) == every member in result.members {
+    is_untouched_since(member, window.cutoff()) and not moved.covers(member.file.path)
+  }
+
   claim is_fair(result, window.started)
 
-  doubts = members.map(member => doubt_about(member, window))
+  doubts = members.map(member => doubt_about(member, moved.covers(member.file.path), window))
   verdict: Verdict = if doubts.all(doubt => doubt is none) {
     :abandoned
   } else if doubts.has(:unreadable) {
@@ -36,12 +39,13 @@ pub fn judge(take members: List<Member>, window: Window) -> Family {
   Family { verdict, members, doubts }
 }
 
-fn doubt_about(member: Member, window: Window) -> Doubt? {
-  claim (result is none) == is_untouched_since(member, window.cutoff())
+fn doubt_about(member: Member, may_have_moved: Bool, window: Window) -> Doubt? {
+  claim (result is none) == (is_untouched_since(member, window.cutoff()) and not may_have_moved)
 
   first = member.file.details
   match member.last_look {
-    :file(last) => if last != first or window.is_recent(last) { :changed } else { none }
+    :file(last) if last != first or window.is_recent(last) => :changed
+    :file(_) => if may_have_moved { :maybe_moved } else { none }
     :folder(_) | :other => :changed
     :absent => :vanished
     :unreadable(_) => :unreadable

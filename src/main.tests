@@ -27,6 +27,12 @@ fn link(at: Str, target: Str) {
   })
 }
 
+fn move(from: Str, to: Str) {
+  main_host().run_function(() => {
+    io.rename(system.any_path(from), system.any_path(to)) catch e { panic("{e}") }
+  })
+}
+
 fn deny(path: Str) { main_host().edit_disk(disk => disk.denied.push("up/{path}")) }
 
 // Exports records with the ids 1, 2 and so on, which takes a minute. Returns the survey's
@@ -224,8 +230,8 @@ test "files that nothing refers to are reported in families" with scenarios {
 }
 
 test "one recent file spares its whole family" with scenarios {
-  with_shop(["a.jpg", "thumbs/b_9.jpg"], () => {
-    arguments = export_paths([])
+  with_shop(["a.jpg", "c.jpg", "thumbs/b_9.jpg", "thumbs/c_9.jpg"], () => {
+    arguments = export_paths(["c.jpg"])
     upload("thumbs/a_9.jpg")
     upload("b.jpg")
     run = run_command(arguments)
@@ -259,6 +265,39 @@ test "a file that changes or goes after the walk isn't an orphan" with scenarios
       "unreadable c.jpg:unreadable",
       "abandoned d.jpg",
     ]
+  })
+}
+
+test "an old file that's renamed after the export began isn't an orphan" with scenarios {
+  with_shop(["a.jpg"], () => {
+    arguments = export_paths(["a.jpg"])
+    move("up/a.jpg", "up/b.jpg")
+    expect families(run_command(arguments)) == ["too_recent b.jpg:changed"]
+  })
+}
+
+test "nor is one whose folder is moved, even if an upload then lands in it" with scenarios {
+  with_shop(["pending/7/x/a.jpg", "approved/6/b.jpg"], () => {
+    arguments = export_paths(["pending/7/x/a.jpg"])
+    move("up/pending/7", "up/approved/7")
+    expected: List<Text> = [
+      "abandoned approved/6/b.jpg",
+      "too_recent approved/7/x/a.jpg:maybe_moved",
+    ]
+    expect families(run_command(arguments)) == expected
+
+    upload("approved/7/y.jpg")
+    expect families(run_command(arguments)) == expected + ["too_recent approved/7/y.jpg:changed"]
+  })
+}
+
+test "uploads into a folder and its parent don't hide the orphans there" with scenarios {
+  with_shop(["a.jpg", "b.jpg", "thumbs/a_9.jpg", "thumbs/b_9.jpg"], () => {
+    arguments = export_paths(["a.jpg"])
+    upload("c.jpg")
+    upload("thumbs/c_9.jpg")
+    expect families(run_command(arguments))
+      == ["abandoned b.jpg thumbs/b_9.jpg", "too_recent c.jpg:changed thumbs/c_9.jpg:changed"]
   })
 }
 

@@ -2,6 +2,7 @@
 import tasks
 import ./export { Record }
 import ./families { Family }
+import ./moves { Moved }
 import ./naming { Naming }
 import ./records
 import ./timing { Span, Window }
@@ -39,8 +40,21 @@ pub fn run(
   verdicts = records.judge_all(exported, walked, uploads, window)
   traced = trace.trace(listing, links, exported, verdicts, naming)
   strays = traced.strays.map(group => families.look_again(listing.files, group, uploads))
-  judged = strays.map(members => families.judge(members, window))
+  moved = moved_folders(listing, traced.keeps, uploads, window)
+  judged = strays.map(members => families.judge(members, moved, window))
   Survey { listing, verdicts, keeps: traced.keeps, families: judged }
+}
+
+fn moved_folders(listing: Listing, keeps: [Keep?], uploads: Tree, window: Window) -> Moved {
+  var strays = List<Str>(), vouched = List<Str>()
+  for index, file in listing.files {
+    if keeps[index] is none { strays.push(file.path) }
+    if keeps[index] is some(:recorded(..)) and not window.is_recent(file.details) {
+      vouched.push(file.path)
+    }
+  }
+
+  moves.find(strays, vouched, uploads, window)
 }
 
 // The export's last record may have been written before its file, which needs time to arrive.

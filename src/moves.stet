@@ -1,0 +1,48 @@
+// Finds folders that may have been moved since the export began. The files in one keep their old
+// times, but the export knows them by their old paths, so they would pass for orphans.
+import ./timing { Window }
+import ./tree { Details, Sight, Tree }
+
+pub type Moved { folders: Set<Text> }
+
+pub fn Moved.covers(self, path: Str) -> Bool {
+  tree.folders_above(path).any(folder => @folders.has(folder))
+}
+
+// Looks at each folder above `strays`. `vouched` has the paths of old files that records lead to.
+pub fn find(strays: [Str], vouched: [Str], uploads: Tree, window: Window) -> Moved {
+  vouched_folders = all_folders_above(vouched)
+  var sights = Map<Text, Sight>()
+  for folder in all_folders_above(strays) { sights[folder] = uploads.look(folder) }
+
+  var folders = Set<Text>()
+  for folder, sight in sights {
+    if folder.is_empty() { continue }  // Moving the top changes no path below it.
+    above = sights.get(tree.parent(folder)) else panic("a folder's parent is above the same file")
+    is_in_place = sight is :folder(own)
+      and above is :folder(parent)
+      and not may_have_moved(own, parent, vouched_folders.has(folder), window)
+    if not is_in_place { folders.add(folder) }
+  }
+
+  Moved { folders }
+}
+
+// A move changes both the folder and its new parent, but so does an upload into each. Those are
+// told apart by two signs. An upload sets both of a folder's times and a move sets only one, and an
+// export can't have found old files in a folder that wasn't there yet.
+fn may_have_moved(own: Details, parent: Details, is_vouched_for: Bool, window: Window) -> Bool {
+  is_just_busy = own.modified == own.changed and is_vouched_for
+  window.is_recent(own) and window.is_recent(parent) and not is_just_busy
+}
+
+fn all_folders_above(paths: [Str]) -> Set<Text> {
+  var folders = Set<Text>()
+  for path in paths {
+    for folder in tree.folders_above(path) {
+      if not folders.add(folder) { break }  // The rest were added along with it.
+    }
+  }
+
+  folders
+}
