@@ -9,7 +9,7 @@ pub data Member { file: File, last_look: Sight }
 // Why a file can't be called an orphan.
 pub type Doubt = changed | vanished | maybe_moved | unreadable
 
-pub type Verdict = abandoned | too_recent | unreadable
+pub type Verdict = abandoned | too_recent | undecided
 
 // `doubts` has an entry for each member.
 pub data Family { verdict: Verdict, members: List<Member>, doubts: List<Doubt?> }
@@ -19,19 +19,21 @@ pub fn look_again(files: [File], group: [Size], uploads: Tree) -> List<Member> {
   group.map(index => Member { file: files[index], last_look: uploads.look(files[index].path) })
 }
 
-pub fn judge(take members: List<Member>, moved: Moved, window: Window) -> Family {
+// After a fault elsewhere in the survey, no family is called abandoned.
+pub fn judge(take members: List<Member>, moved: Moved, had_fault: Bool, window: Window) -> Family {
   claim result.members == old members
-  claim (result.verdict is :abandoned) == every member in result.members {
-    is_untouched_since(member, window.cutoff()) and not moved.covers(member.file.path)
-  }
+  claim (result.verdict is :abandoned)
+    == (not had_fault and every member in result.members {
+      is_untouched_since(member, window.cutoff()) and not moved.covers(member.file.path)
+    })
 
   claim is_fair(result, window.started)
 
   doubts = members.map(member => doubt_about(member, moved.covers(member.file.path), window))
   verdict: Verdict = if doubts.all(doubt => doubt is none) {
-    :abandoned
+    if had_fault { :undecided } else { :abandoned }
   } else if doubts.has(:unreadable) {
-    :unreadable
+    :undecided
   } else {
     :too_recent
   }

@@ -108,11 +108,12 @@ test "a record's links are followed" with scenarios {
 }
 
 test "a file in a folder that can't be read isn't called missing" with scenarios {
-  with_shop(["locked/a.jpg", "b.jpg"], () => {
+  with_shop(["locked/a.jpg", "b.jpg", "c.jpg"], () => {
     deny("locked")
     run = run_command(export_paths(["locked/a.jpg", "b.jpg"]))
     expect verdicts(run, "record") == ["unreadable", "present"]
     expect run.stdout.contains(`{"kind":"unreadable","path":"locked","error":`)
+    expect families(run) == ["abandoned c.jpg"]
     expect run.exit_code == 3
   })
 }
@@ -262,7 +263,7 @@ test "a file that changes or goes after the walk isn't an orphan" with scenarios
     expect families(CommandResult { stdout: process.stdout() }) == [
       "too_recent a.jpg:changed",
       "too_recent b.jpg:vanished",
-      "unreadable c.jpg:unreadable",
+      "undecided c.jpg:unreadable",
       "abandoned d.jpg",
     ]
   })
@@ -323,5 +324,128 @@ test "inputs that can't be trusted are refused before anything is reported" with
 
     wait(24h)
     expect_refusal("{arguments} --started {Clock.now()} --finished {Clock.now()}", "was written at")
+  })
+}
+
+// A few names that overlap under `rules`, so that generated shops have tangled families. `source`
+// is the name of a thumbnail's original, less its extension.
+table Photo | path: Str                 | stem: Str    | source: Str? {
+  a_jpg     | "a.jpg"                   | "a"          | none
+  a_png     | "a.png"                   | "a"          | none
+  b         | "b.jpg"                   | "b"          | none
+  a_small   | "thumbs/a_1.jpg"          | "thumbs/a_1" | "a"
+  a_large   | "thumbs/a_2.jpg"          | "thumbs/a_2" | "a"
+  b_small   | "thumbs/b_1.jpg"          | "thumbs/b_1" | "b"
+  a_tiny    | "thumbs/thumbs/a_1_1.jpg" | ""           | "thumbs/a_1"
+}
+
+// Adds photos that are next to the set, until there are no more.
+fn grown(start: [Photo], is_next: fn(Photo, Photo) -> Bool) -> List<Photo> {
+  var found = copy start
+  for _ in Photo.all {
+    for photo in Photo.all {
+      if found.any(known => is_next(known, photo)) { found.push_unique(photo) }
+    }
+  }
+
+  found
+}
+
+fn is_made_from(thumbnail: Photo, original: Photo) -> Bool { thumbnail.source == original.stem }
+
+// The model of what's kept: the recorded photos, their originals, and the thumbnails of all those.
+fn model_kept(on_disk: [Photo], recorded: [Photo]) -> List<Photo> {
+  known = on_disk + recorded
+  sources = grown(recorded, (from, to) => known.has(to) and is_made_from(from, to))
+  grown(sources, (from, to) => known.has(to) and is_made_from(to, from))
+}
+
+fn orphans(run: CommandResult) -> List<Text> {
+  var found = List<Text>()
+  for family in families(run) {
+    paths = family.strip_prefix("abandoned ") else continue
+    for path in paths.words() { found.push(path) }
+  }
+
+  found.sorted()
+}
+
+test "a quiet shop's report matches a plain model" (on_disk: List<Photo>, recorded: List<Photo>)
+    with scenarios {
+  with_shop(on_disk.map(photo => photo.path), () => {
+    run = run_command(export_paths(recorded.map(photo => photo.path)))
+    expect verdicts(run, "record")
+      == recorded.map(photo => if on_disk.has(photo) { copy "present" } else { copy "missing" })
+
+    keep = model_kept(on_disk, recorded)
+    present = Photo.all.filter(photo => on_disk.has(photo))
+    expect kept(run).size == present.count(photo => keep.has(photo))
+    expect orphans(run)
+      == present.filter(photo => not keep.has(photo)).map(photo => "{photo.path}").sorted()
+  })
+}
+
+table Activity {
+  replace
+  add
+  restore
+  delete
+  rename
+  move_folder
+}
+
+fn Activity.happen(self) {
+  match self {
+    :replace => upload("x/b.jpg")
+    :add => upload("x/c.jpg")
+    :restore => upload("lost.jpg")
+    :delete => remove_file("up/x/b.jpg")
+    :rename => move("up/x/b.jpg", "up/y/b.jpg")
+    :move_folder => move("up/x", "up/y/x")
+  }
+}
+
+test "whenever the shop changes the tree during a survey, nothing new is an orphan" with scenarios {
+  (activity, operation) = (each(Activity.all), each(1..=70))
+  with_shop(["a.jpg", "thumbs/a_9.jpg", "x/b.jpg", "x/d.jpg", "y/e.jpg"], () => {
+    arguments = export_paths(["a.jpg", "lost.jpg", "x/d.jpg"])
+    (run, change) = sim.pause_at_file_operation(
+      operation,
+      1m,
+      () => run_command("{arguments} --settle 0s"),
+      _ => activity.happen(),
+    )
+
+    if operation == 70 { expect change is none }  // So no operation was left out.
+    expect run.exit_code is 0 | 1
+    expect orphans(run).all(path => path is "x/b.jpg" | "y/e.jpg")
+    expect kept(run).has("thumbs/a_9.jpg thumbnail 1")
+
+    // A file that was there when the export began is never said to have been gone already.
+    [first, _, third] = verdicts(run, "record") else panic("there are three records")
+    expect first == "present" and third is "present" | "missing_or_deleted"
+  })
+}
+
+test "whichever call to the disk fails, no file is wrongly missing or an orphan" with scenarios {
+  call = each(0..=70)
+  with_shop(["x/a.jpg", "x/thumbs/a_9.jpg", "x/b.jpg", "cache/c_9.jpg", "y/c.jpg"], () => {
+    link("y/thumbs", "../cache")
+    wait(1h)
+    arguments = export_paths(["x/a.jpg", "y/c.jpg"])
+    main_host().edit_disk(disk => disk.failing_calls = [call])
+    run = run_command(arguments)
+
+    if call == 70 {
+      expect main_host().edit_disk(disk => disk.failing_calls.size) == 1
+    }
+
+    expect verdicts(run, "record").all(verdict => verdict == "present")
+    expect orphans(run).all(path => path == "x/b.jpg")
+    if run.exit_code == 1 {
+      expect orphans(run) == ["x/b.jpg"]
+    } else {
+      expect run.exit_code is 2 | 3
+    }
   })
 }

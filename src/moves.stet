@@ -1,9 +1,10 @@
 // Finds folders that may have been moved since the export began. The files in one keep their old
 // times, but the export knows them by their old paths, so they would pass for orphans.
 import ./timing { Window }
-import ./tree { Details, Sight, Tree }
+import ./tree { Details, Sight, Tree, Unreadable }
 
-pub type Moved { folders: Set<Text> }
+// A folder that couldn't be looked at is in both.
+pub type Moved { folders: Set<Text>, pub readonly unreadable: List<Unreadable> }
 
 pub fn Moved.covers(self, path: Str) -> Bool {
   tree.folders_above(path).any(folder => @folders.has(folder))
@@ -15,8 +16,9 @@ pub fn find(strays: [Str], vouched: [Str], uploads: Tree, window: Window) -> Mov
   var sights = Map<Text, Sight>()
   for folder in all_folders_above(strays) { sights[folder] = uploads.look(folder) }
 
-  var folders = Set<Text>()
+  var folders = Set<Text>(), unreadable = List<Unreadable>()
   for folder, sight in sights {
+    if sight is :unreadable(error) { unreadable.push(Unreadable { path: folder, error }) }
     if folder.is_empty() { continue }  // Moving the top changes no path below it.
     above = sights.get(tree.parent(folder)) else panic("a folder's parent is above the same file")
     is_in_place = sight is :folder(own)
@@ -25,7 +27,7 @@ pub fn find(strays: [Str], vouched: [Str], uploads: Tree, window: Window) -> Mov
     if not is_in_place { folders.add(folder) }
   }
 
-  Moved { folders }
+  Moved { folders, unreadable }
 }
 
 // A move changes both the folder and its new parent, but so does an upload into each. Those are

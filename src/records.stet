@@ -1,4 +1,5 @@
 // Gives each record of the export its verdict.
+import system
 import ./export { Record }
 import ./timing { Window }
 import ./tree { Details, Tree }
@@ -9,7 +10,7 @@ pub type Verdict =
   | missing             // It was already gone when the export began.
   | missing_or_deleted  // It may have been deleted since then, along with its record.
   | not_a_file
-  | unreadable(Text)
+  | unreadable(system.FsError)
   | outside
   | blank
 

@@ -40,7 +40,9 @@ pub fn write(exported: [Record], found: Survey, add: fn([u8]) fails io.Error) {
 
   for path in found.listing.others { add(finish(with_name(begin("skipped"), "path", path))) }
   for failure in found.listing.unreadable {
-    add(finish(with_name(begin("unreadable"), "path", failure.path).text("error", failure.error)))
+    add(
+      finish(with_name(begin("unreadable"), "path", failure.path).text("error", "{failure.error}"))
+    )
   }
 
   summary = begin("summary")
@@ -54,7 +56,7 @@ pub fn write(exported: [Record], found: Survey, add: fn([u8]) fails io.Error) {
 pub fn outcome(found: Survey) -> Outcome {
   has_gaps = not found.listing.unreadable.is_empty()
     or found.verdicts.any(verdict => verdict is :unreadable(_))
-    or found.families.any(family => family.verdict is :unreadable)
+    or found.families.any(family => family.verdict is :undecided)
   if has_gaps { return :incomplete }
 
   has_drift = found.verdicts.any(verdict => verdict is not :present(_) | :appeared(_) | :blank)
@@ -65,7 +67,7 @@ pub fn outcome(found: Survey) -> Outcome {
 fn record_line(record: Record, verdict: records.Verdict) -> json.Writer {
   start = begin("record").text("verdict", verdict_name(verdict))
   line = with_record(with_name(start, "path", record.path), record)
-  if verdict is :unreadable(error) { line.text("error", error) } else { line }
+  if verdict is :unreadable(error) { line.text("error", "{error}") } else { line }
 }
 
 fn verdict_name(verdict: records.Verdict) -> Str {

@@ -28,21 +28,28 @@ pub fn run(
     every family in result.families { families.is_fair(family, window.started) }
   }
 
-  claim before Tree.follow(_, _) { Tree.walk returned _ }
+  claim before records.judge_all(_, _, _, _) { Tree.walk returned _ }
 
-  listing = uploads.walk()
+  var listing = uploads.walk()
   walked = Map.of(listing.files, file => (file.path, file.details))
-  links = uploads.link_targets(listing)
   if exported.any(record => records.needs_second_look(record, walked)) {
     wait_until(window.finished + settle)
   }
 
   verdicts = records.judge_all(exported, walked, uploads, window)
-  traced = trace.trace(listing, links, exported, verdicts, naming)
+  traced = trace.trace(listing, exported, verdicts, naming)
   strays = traced.strays.map(group => families.look_again(listing.files, group, uploads))
   moved = moved_folders(listing, traced.keeps, uploads, window)
-  judged = strays.map(members => families.judge(members, moved, window))
+  listing.unreadable.extend(moved.unreadable)
+  had_fault = met_fault(listing, verdicts)
+  judged = strays.map(members => families.judge(members, moved, had_fault, window))
   Survey { listing, verdicts, keeps: traced.keeps, families: judged }
+}
+
+// What a failing disk hid could be a link, or a record's way to any file in the tree.
+fn met_fault(listing: Listing, verdicts: [records.Verdict]) -> Bool {
+  listing.unreadable.any(failure => tree.is_fault(failure.error))
+    or verdicts.any(verdict => verdict is :unreadable(error) and tree.is_fault(error))
 }
 
 fn moved_folders(listing: Listing, keeps: [Keep?], uploads: Tree, window: Window) -> Moved {

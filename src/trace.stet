@@ -39,10 +39,8 @@ data Reference { path: Size, record: Size }
 // A path that may be in use, though no record is known to lead to it.
 data Guess { path: Size, keep: Keep }
 
-// `links` has the tree's links, by what they lead to.
 pub fn trace(
   listing: Listing,
-  links: Map<Identity, Text>,
   exported: [Record],
   verdicts: [records.Verdict],
   naming: Naming,
@@ -52,7 +50,7 @@ pub fn trace(
   references = references_by_name(exported, edit paths) + references_by_identity(files, verdicts)
   guesses = guesses_by_tail(exported, edit paths)
     + guesses_by_spelling(files, exported, verdicts)
-    + guesses_by_link(listing, links)
+    + guesses_by_link(listing)
 
   kin = Kinship(paths.all, naming)
   sure = kin.ties(references.map(reference => reference.path))
@@ -137,11 +135,11 @@ fn guesses_by_spelling(
   guesses
 }
 
-fn guesses_by_link(listing: Listing, links: Map<Identity, Text>) -> List<Guess> {
+fn guesses_by_link(listing: Listing) -> List<Guess> {
   var guesses = List<Guess>()
-  if links.is_empty() { return guesses }
+  if listing.links.is_empty() { return guesses }
   for path, file in listing.files {
-    if link_to(file, listing, links) is some(link) {
+    if link_to(file, listing) is some(link) {
       guesses.push(Guess { path, keep: :behind_link(link) })
     }
   }
@@ -150,10 +148,10 @@ fn guesses_by_link(listing: Listing, links: Map<Identity, Text>) -> List<Guess> 
 }
 
 // Returns a link that leads to the file, or to a folder above it.
-fn link_to(file: File, listing: Listing, links: Map<Identity, Text>) -> Text? {
-  if links.get(file.details.identity) is some(link) { return link }
+fn link_to(file: File, listing: Listing) -> Text? {
+  if listing.links.get(file.details.identity) is some(link) { return link }
   for folder in tree.folders_above(file.path) {
-    if listing.folders.get(folder) is some(identity) and links.get(identity) is some(link) {
+    if listing.folders.get(folder) is some(identity) and listing.links.get(identity) is some(link) {
       return link
     }
   }

@@ -14,16 +14,17 @@ pub data Identity { device: Int, inode: Int }
 pub data Details { identity: Identity, bytes: Int, modified: Moment, changed: Moment }
 
 // What one look at a path found. `other` is a link, a pipe, a socket or a device.
-pub type Sight = file(Details) | folder(Details) | other | absent | unreadable(Text)
+pub type Sight = file(Details) | folder(Details) | other | absent | unreadable(system.FsError)
 
 pub data File { path: Text, details: Details }
-pub data Unreadable { path: Text, error: Text }
+pub data Unreadable { path: Text, error: system.FsError }
 
 // What a walk found. Paths are relative to the tree's top.
 pub data Listing {
   files: List<File> = [],
   folders: Map<Text, Identity> = Map(),
   others: List<Text> = [],
+  links: Map<Identity, Text> = Map(),  // the links that lead into the tree, by what they lead to
   unreadable: List<Unreadable> = [],
 }
 
@@ -31,7 +32,7 @@ pub type Tree { path: Path, top: io.Folder }
 
 pub fn Tree.open(path: Path) -> Tree { Tree { path, top: io.Folder.open_to_read(path) } }
 
-// Lists everything below the top, without following links. What disappears meanwhile is left out.
+// Lists everything below the top, without entering links. What disappears meanwhile is left out.
 pub fn Tree.walk(self) -> Listing {
   var listing = Listing {}
   listing.folders[""] = details_of(file_details.metadata_of(@top)).identity
@@ -50,6 +51,16 @@ pub fn Tree.walk(self) -> Listing {
     :enter
   })
 
+  for path in listing.others {
+    match @follow(path) {
+      :file(details) | :folder(details) => listing.links[details.identity] = path
+      :unreadable(error) => if is_fault(error) {
+        listing.unreadable.push(Unreadable { path, error })
+      }
+      :other | :absent => {}
+    }
+  }
+
   listing
 }
 
@@ -67,15 +78,9 @@ pub fn Tree.follow(self, path: Str) -> Sight {
   }
 }
 
-// Returns the links that lead to something in the tree, by what they lead to.
-pub fn Tree.link_targets(self, listing: Listing) -> Map<Identity, Text> {
-  var targets = Map<Identity, Text>()
-  for path in listing.others {
-    if @follow(path) is :file(details) | :folder(details) { targets[details.identity] = path }
-  }
-
-  targets
-}
+// Whether the system failed, as opposed to refusing. It refuses a private folder such as
+// lost+found, a link that leaves the tree or loops, and a name that's too long.
+pub fn is_fault(error: system.FsError) -> Bool { error is not :denied | :invalid }
 
 // Returns the folder that holds a path, which is empty for the top.
 pub fn parent(path: Str) -> Str { path[..path.find_last('/') else 0] }
@@ -120,5 +125,5 @@ fn failed_sight(reason: system.FsError) -> Sight {
   // A failing disk or a denied folder is never taken for a file that isn't there.
   claim (result is :absent) == (reason is :missing | :not_folder)
 
-  if reason is :missing | :not_folder { :absent } else { :unreadable("{reason}") }
+  if reason is :missing | :not_folder { :absent } else { :unreadable(reason) }
 }
