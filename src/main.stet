@@ -30,6 +30,8 @@ Options is cli.Cli {
   started as "--started TIME"
   finished as "--finished TIME"
   prefix as "--prefix TEXT"
+  margin as "--margin DURATION"
+  settle as "--settle DURATION"
 }
 
 // An input that the survey can't use, with the message for the user.

@@ -1,5 +1,5 @@
 #!/bin/sh
-# Tests the output and exit codes of the built program, $PROGRAM. It runs in an empty folder.
+# Tries the built program, $PROGRAM, on what only a real file system has. It runs in an empty folder.
 set -eu
 
 # Runs a command, saves what it prints in the files out and err, and checks its exit code.
@@ -20,15 +20,72 @@ expect_text() {
 
 now() { date -u +%Y-%m-%dT%H:%M:%S.%NZ; }
 
-mkdir up
-: > rules
-echo photo > up/a.jpg
-started=$(now)
-printf 'id,path\n1,a.jpg\n' > export.csv
-expect_exit 0 "$PROGRAM" up export.csv rules --started "$started" --finished "$(now)"
-expect_text out '"verdict":"present"'
+survey() { "$PROGRAM" "$@" rules --started "$started" --finished "$finished" --margin 0s --settle 0s; }
 
-expect_exit 2 "$PROGRAM" nowhere export.csv rules --started "$started" --finished "$(now)"
+# Expects a family whose only file has this path, as JSON, and these members after its size.
+expect_family() {
+  expect_text out "\"verdict\":\"$1\",\"files\":[{\"path\":$2,\"bytes\":0${3-}}]"
+}
+
+latin1=$(printf 'caf\351')
+deep=$(printf 'd/%.0s' $(seq 300))
+mkdir -p up/staged/7 up/live "up/$deep" elsewhere
+touch up/a.jpg up/a_200.jpg up/orphan.jpg up/chmod.jpg up/future.jpg up/staged/7/b.jpg
+touch "up/$latin1.jpg" "up/${latin1}_200.jpg" "up/${latin1}2.jpg" "up/${deep}deep.jpg"
+touch "up/two
+lines.jpg" up/linked.jpg elsewhere/far.jpg backup.jpg
+touch -d '+1 year' up/future.jpg
+mkfifo up/pipe
+ln -s loop up/loop
+ln -s up alias
+ln -s "$PWD/alias/linked.jpg" up/round_trip.jpg
+echo '{dir/}{name}.jpg -> {dir/}{name}_{width:digits}.jpg' > rules
+
+sleep 2.1  # The survey always allows two seconds for coarse timestamps.
+started=$(now)
+printf 'id,path\n1,%s\n2,%s.jpg\n3,round_trip.jpg\n4,pipe\n' "$PWD/up/a.jpg" "$latin1" > export.csv
+finished=$(now)
+
+# None of these gives a file a new modification time.
+cp -p backup.jpg up/restored.jpg
+chmod 600 up/chmod.jpg
+mv up/staged/7 up/live/7
+
+snapshot() { ls -lR --full-time --time=ctime up; }
+snapshot > before
+expect_exit 1 survey up export.csv
+snapshot | cmp - before
+
+expect_family abandoned '"orphan.jpg"'
+expect_family abandoned '"two\nlines.jpg"'
+expect_family abandoned '{"hex":"636166e9322e6a7067"}'
+expect_family abandoned "\"${deep}deep.jpg\""
+expect_family too_recent '"restored.jpg"' ',"doubt":"changed"'
+expect_family too_recent '"chmod.jpg"' ',"doubt":"changed"'
+expect_family too_recent '"future.jpg"' ',"doubt":"changed"'
+expect_family too_recent '"live/7/b.jpg"' ',"doubt":"maybe_moved"'
+expect_text out '"verdict":"referenced","path":"linked.jpg"'
+expect_text out '"records":{"present":3,"not_a_file":1},"files":{"referenced":3,"thumbnail":2},'
+expect_text out '"families":{"abandoned":4,"too_recent":4}}'
+
+# The tree may be named by a link, and the export may come through a pipe.
+mv out expected
+cat export.csv | expect_exit 1 survey alias /dev/stdin
+cmp out expected
+
+# A link out of the tree is only followed to a disk that the operator names.
+ln -s "$PWD/elsewhere" up/archive
+printf 'id,path\n1,archive/far.jpg\n' > far.csv
+expect_exit 3 survey up far.csv
+expect_text out '"verdict":"unreadable","path":"archive/far.jpg"'
+(export UPLOAD_DISKS="$PWD/elsewhere"; expect_exit 1 survey up far.csv)
+expect_text out '"verdict":"present","path":"archive/far.jpg"'
+
+survey_to_full_disk() { survey up export.csv > /dev/full; }
+expect_exit 3 survey_to_full_disk
+expect_text err 'the report is incomplete'
+
+expect_exit 2 survey nowhere export.csv
 expect_text err 'no such file or folder'
 
 expect_exit 0 "$PROGRAM" --help

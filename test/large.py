@@ -1,0 +1,83 @@
+#!/usr/bin/env python3
+# Surveys a large tree while uploads really continue, and checks every line of the report.
+# Set PHOTOS for another size. Each photo has an original and two thumbnails.
+import collections, datetime, json, os, subprocess, threading, time
+
+PHOTOS = int(os.environ.get("PHOTOS", 30_000))
+
+
+def now():
+    return datetime.datetime.now(datetime.timezone.utc).isoformat()
+
+
+def family(number):
+    folder, name = f"{number % 16:x}/{number // 16 % 16:x}", f"review_{number}"
+    return [f"{folder}/{name}.png"] + [f"{folder}/thumbs/{name}_{w}.jpg" for w in (200, 800)]
+
+
+def upload(paths):
+    for path in paths:
+        open(f"up/{path}", "w").close()
+
+
+for number in range(256):
+    os.makedirs(os.path.dirname(f"up/{family(number)[1]}"))
+abandoned = set(range(0, PHOTOS, 11))
+lost = set(range(0, PHOTOS, 101)) - abandoned
+recorded = [number for number in range(PHOTOS) if number not in abandoned]
+for number in range(PHOTOS):
+    upload(family(number)[1:] if number in lost else family(number))
+with open("rules", "w") as rules:
+    rules.write("{dir/}{name}.{ext:word} -> {dir/}thumbs/{name}_{width:digits}.jpg\n")
+
+time.sleep(2.1)  # The survey always allows two seconds for coarse timestamps.
+started = now()
+with open("export.csv", "w") as export:
+    export.write("id,path\n")
+    export.writelines(f"{number},{family(number)[0]}\n" for number in recorded)
+finished = now()
+
+upload(family(PHOTOS))
+is_done = threading.Event()
+
+
+def keep_uploading(first):
+    for number in range(first, first + 20_000, 2):
+        upload(family(number))
+        if is_done.wait(0.001):
+            return
+
+
+uploaders = [threading.Thread(target=keep_uploading, args=(PHOTOS + n,)) for n in (1, 2)]
+for uploader in uploaders:
+    uploader.start()
+began = time.monotonic()
+with open("report", "w") as report:
+    run = subprocess.run(
+        [os.environ["PROGRAM"], "up", "export.csv", "rules", "--started", started]
+        + ["--finished", finished, "--margin", "0s", "--settle", "0s"],
+        stdout=report,
+    )
+print(f"surveyed {PHOTOS} photos in {time.monotonic() - began:.1f} s")
+is_done.set()
+for uploader in uploaders:
+    uploader.join()
+assert run.returncode == 1, run.returncode
+
+lines = collections.defaultdict(list)
+for line in map(json.loads, open("report")):
+    lines[line["kind"]].append(line)
+
+assert [int(line["id"]) for line in lines["record"]] == recorded
+for line in lines["record"]:
+    assert line["verdict"].startswith("missing" if int(line["id"]) in lost else "present"), line
+
+assert sorted((line["path"], int(line["id"])) for line in lines["file"]) == sorted(
+    (path, number) for number in recorded for path in family(number)[number in lost :]
+)
+assert sorted(
+    [file["path"] for file in line["files"]]
+    for line in lines["family"]
+    if line["verdict"] == "abandoned"
+) == sorted(family(number) for number in abandoned)
+assert lines["summary"][0]["families"]["too_recent"] > 0
