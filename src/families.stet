@@ -16,6 +16,9 @@ pub data Family { verdict: Verdict, members: List<Member>, doubts: List<Doubt?> 
 
 // The walk may have taken hours, so each file is looked at once more.
 pub fn look_again(files: [File], group: [Size], uploads: Tree) -> List<Member> {
+  claim result.size == group.size
+  claim every at in 0..group.size { result[at].file == files[group[at]] }
+
   group.map(index => Member { file: files[index], last_look: uploads.look(files[index].path) })
 }
 

@@ -6,7 +6,7 @@
 import ./graph { Edges }
 import ./naming { Key, Naming }
 
-pub type Kinship { path_count: Size, key_nodes: Map<Key, Size>, down: Edges, up: Edges }
+pub type Kinship { pub readonly path_count: Size, down: Edges, up: Edges }
 
 pub type Relation =
   | itself
@@ -16,10 +16,39 @@ pub type Relation =
 // `seed` is a position in the list of seeds.
 pub data Tie { relation: Relation, seed: Size }
 
+// The graph leads from one path to the other, by way of a key.
+pub spec fn Kinship.joins(self, original: Int, thumbnail: Int) -> Bool {
+  0 <= original < @down.size and any key in @down[original] { leads_to(@down, key, thumbnail) }
+}
+
+spec fn leads_to(edges: [List<Size>], from: Int, to: Int) -> Bool {
+  0 <= from < edges.size and any target in edges[from] { target == to }
+}
+
 pub fn Kinship.new(paths: [Text], naming: Naming) -> Kinship {
+  claim result.path_count == paths.size
+  claim every original in 0..paths.size {
+    every thumbnail in 0..paths.size {
+      if naming.may_be_thumbnail(paths[original], paths[thumbnail]) {
+        result.joins(original, thumbnail)
+      }
+    }
+  }
+
   var key_nodes = Map<Key, Size>(), down = List.filled(paths.size, List<Size>())
   for node, path in paths {
-    for key in naming.keys_as_thumbnail(path) {
+    invariant every done in 0..node {
+      are_listed(naming.keys_as_thumbnail(paths[done]), done, key_nodes, down)
+    }
+
+    keys = naming.keys_as_thumbnail(path)
+    for at, key in keys {
+      invariant every done in 0..node {
+        are_listed(naming.keys_as_thumbnail(paths[done]), done, key_nodes, down)
+      }
+
+      invariant are_listed(keys[..at], node, key_nodes, down)
+
       key_node = key_nodes.get_or_insert(key, down.size)
       if key_node == down.size { down.push([]) }
       down[key_node].push(node)
@@ -27,16 +56,67 @@ pub fn Kinship.new(paths: [Text], naming: Naming) -> Kinship {
   }
 
   for node, path in paths {
-    for key in naming.keys_as_original(path) {
+    invariant every done in 0..paths.size {
+      are_listed(naming.keys_as_thumbnail(paths[done]), done, key_nodes, down)
+    }
+
+    invariant every done in 0..node {
+      are_linked(naming.keys_as_original(paths[done]), done, key_nodes, down)
+    }
+
+    keys = naming.keys_as_original(path)
+    for at, key in keys {
+      invariant every done in 0..paths.size {
+        are_listed(naming.keys_as_thumbnail(paths[done]), done, key_nodes, down)
+      }
+
+      invariant every done in 0..node {
+        are_linked(naming.keys_as_original(paths[done]), done, key_nodes, down)
+      }
+
+      invariant are_linked(keys[..at], node, key_nodes, down)
+
       if key_nodes.get(key) is some(key_node) { down[node].push(key_node) }
     }
   }
 
-  Kinship { path_count: paths.size, key_nodes, up: graph.reversed(down), down }
+  Kinship { path_count: paths.size, up: graph.reversed(down), down }
+}
+
+// Each of a thumbnail's keys has a node, which leads to it.
+spec fn are_listed(
+  keys: [Key],
+  thumbnail: Int,
+  key_nodes: Map<Key, Size>,
+  down: [List<Size>],
+) -> Bool {
+  every key in keys {
+    key_nodes.get(key) is some(node) and leads_to(down, node, thumbnail)
+  }
+}
+
+// An original leads to each of its keys that has a node.
+spec fn are_linked(
+  keys: [Key],
+  original: Int,
+  key_nodes: Map<Key, Size>,
+  down: [List<Size>],
+) -> Bool {
+  every key in keys {
+    if key_nodes.get(key) is some(node) { leads_to(down, original, node) }
+  }
 }
 
 // For each path, returns how it's tied to one of the seeds, if it is. A seed is a path's position.
 pub fn Kinship.ties(self, seeds: [Size]) -> List<Tie?> {
+  claim result.size == @path_count
+  claim every seed in seeds { seed < result.size and result[seed] is not none }
+  claim every seed in seeds {
+    every path in 0..@path_count {
+      if @joins(seed, path) { result[path] is not none }
+    }
+  }
+
   var ties: List<Tie?> = List.filled(@path_count, none)
   for position, seed in seeds {
     if ties[seed] is none { ties[seed] = Tie { relation: :itself, seed: position } }
@@ -59,6 +139,15 @@ pub fn Kinship.ties(self, seeds: [Size]) -> List<Tie?> {
 
 // Gives a tie to each untied path that the starts lead to. `tie_from` takes a start's position.
 fn Kinship.tie_thumbnails(self, starts: [Size], tie_from: fn(Size) -> Tie, edit ties: List<Tie?>) {
+  require ties.size == @path_count
+  claim ties.size == @path_count
+  claim every path in 0..@path_count {
+    if (old ties)[path] is not none
+        or any start in starts { start == path or @joins(start, path) } {
+      ties[path] is not none
+    }
+  }
+
   marks = graph.reach(@down, starts)
   for node in 0..@path_count {
     if ties[node] is none and marks[node] is some(start) { ties[node] = tie_from(start) }
@@ -66,13 +155,18 @@ fn Kinship.tie_thumbnails(self, starts: [Size], tie_from: fn(Size) -> Tie, edit 
 }
 
 // Groups the paths that aren't kept into families. Each is in order, and so are their first paths.
-pub fn Kinship.families(self, is_kept: fn(Size) -> Bool) -> List<List<Size>> {
+pub fn Kinship.families(self, is_kept: [Bool]) -> List<List<Size>> {
+  require is_kept.size == @path_count
+  claim every family in result {
+    every path in family { path < is_kept.size and not is_kept[path] }
+  }
+
   // A thumbnail that's kept doesn't join its other possible originals together.
   var neighbors = List.filled(@down.size, List<Size>())
   for key in @path_count..@down.size {
-    if @down[key].all(path => is_kept(path)) { continue }
+    if @down[key].all(path => is_kept[path]) { continue }
     for path in @down[key] + @up[key] {
-      if is_kept(path) { continue }
+      if is_kept[path] { continue }
       neighbors[key].push(path)
       neighbors[path].push(key)
     }
@@ -80,7 +174,7 @@ pub fn Kinship.families(self, is_kept: fn(Size) -> Bool) -> List<List<Size>> {
 
   var marks: List<Size?> = List.filled(neighbors.size, none), families = List<List<Size>>()
   for path in 0..@path_count {
-    if is_kept(path) { continue }
+    if is_kept[path] { continue }
     if marks[path] is some(family) {
       families[family].push(path)
     } else {

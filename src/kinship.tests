@@ -30,6 +30,6 @@ test "a tie names its own seed" {
 test "a family is all that shares a thumbnail or an original, even one that's gone" {
   paths: List<Text> = ["a.jpg", "b_1.jpg", "a.png", "c.jpg", "c.png", "a_1.jpg", "b_2.jpg"]
   kinship = Kinship(paths, Naming.parse(sizes))
-  expect kinship.families(_ => false) == [[0, 2, 5], [1, 6], [3], [4]]
-  expect kinship.families(path => path == 5) == [[0], [1, 6], [2], [3], [4]]
+  expect kinship.families(List.filled(7, false)) == [[0, 2, 5], [1, 6], [3], [4]]
+  expect kinship.families(List.filled_by(7, path => path == 5)) == [[0], [1, 6], [2], [3], [4]]
 }

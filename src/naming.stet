@@ -65,6 +65,10 @@ pub fn Naming.keys_as_original(self, path: Str) -> List<Key> { keys(@originals, 
 
 pub fn Naming.keys_as_thumbnail(self, path: Str) -> List<Key> { keys(@thumbnails, path) }
 
+pub spec fn Naming.may_be_thumbnail(self, original: Str, thumbnail: Str) -> Bool {
+  any key in @keys_as_original(original) { @keys_as_thumbnail(thumbnail).has(key) }
+}
+
 fn keys(sides: [Side], path: Str) -> List<Key> {
   var found = List<Key>()
   for rule, side in sides {

@@ -28,6 +28,16 @@ pub fn run(
     every family in result.families { families.is_fair(family, window.started) }
   }
 
+  claim if succeeds {
+    trace.keeps_what_is_recorded(result.keeps, result.listing.files, exported, naming)
+  }
+
+  claim if succeeds {
+    every family in result.families {
+      every member in family.members { is_stray(member.file, result.listing.files, result.keeps) }
+    }
+  }
+
   claim before records.judge_all(_, _, _, _) { Tree.walk returned _ }
 
   var listing = uploads.walk()
@@ -44,6 +54,10 @@ pub fn run(
   had_fault = met_fault(listing, verdicts)
   judged = strays.map(members => families.judge(members, moved, had_fault, window))
   Survey { listing, verdicts, keeps: traced.keeps, families: judged }
+}
+
+spec fn is_stray(file: tree.File, files: [tree.File], keeps: [Keep?]) -> Bool {
+  keeps.size == files.size and any at in 0..files.size { files[at] == file and keeps[at] is none }
 }
 
 // What a failing disk hid could be a link, or a record's way to any file in the tree.

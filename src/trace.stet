@@ -16,23 +16,6 @@ pub type Keep =
 // positions of those files, grouped into families.
 pub data Traced { keeps: List<Keep?>, strays: List<List<Size>> }
 
-// Gives each path its position in the kinship graph. The files come first, in their own order. The
-// rest are paths that only the export has, whose thumbnails may still be on the disk.
-type Paths { all: List<Text>, positions: Map<Text, Size> }
-
-fn Paths.new(files: [File]) -> Paths {
-  var paths = Paths { all: files.map(file => file.path), positions: Map() }
-  for position, file in files { paths.positions[file.path] = position }
-  paths
-}
-
-fn Paths.position(edit self, path: Str) -> Size {
-  if @positions.get(path) is some(known) { return known }
-  @positions[path] = @all.size
-  @all.push(path)
-  @all.size - 1
-}
-
 // A path that a record leads to.
 data Reference { path: Size, record: Size }
 
@@ -45,14 +28,23 @@ pub fn trace(
   verdicts: [records.Verdict],
   naming: Naming,
 ) -> Traced {
+  claim keeps_what_is_recorded(result.keeps, listing.files, exported, naming)
+  claim every family in result.strays {
+    every file in family { file < listing.files.size and result.keeps[file] is none }
+  }
+
+  // The files come first, so a file's position is its path's. The records' paths follow, since an
+  // original that isn't on the disk may still have thumbnails there.
   files = listing.files
-  var paths = Paths(files)
-  references = references_by_name(exported, edit paths) + references_by_identity(files, verdicts)
+  var paths: List<Text> = files.map(file => file.path)
+  named = named_paths(exported)
+  var references = references_to_files(files, named, verdicts)
+  references.append(references_by_name(named, edit paths))
   guesses = guesses_by_tail(exported, edit paths)
     + guesses_by_spelling(files, exported, verdicts)
     + guesses_by_link(listing)
 
-  kin = Kinship(paths.all, naming)
+  kin = Kinship(paths, naming)
   sure = kin.ties(references.map(reference => reference.path))
   unsure = kin.ties(guesses.map(guess => guess.path))
   var keeps = List<Keep?>()
@@ -66,23 +58,54 @@ pub fn trace(
     )
   }
 
-  Traced { keeps, strays: kin.families(path => path >= files.size or keeps[path] is not none) }
+  is_kept = List.filled_by(paths.size, path => path >= files.size or keeps[path] is not none)
+  Traced { keeps, strays: kin.families(is_kept) }
 }
 
-fn references_by_name(exported: [Record], edit paths: Paths) -> List<Reference> {
-  var references = List<Reference>()
+// A file is kept if a record names it, or names any of its possible originals.
+pub spec fn keeps_what_is_recorded(
+  keeps: [Keep?],
+  files: [File],
+  exported: [Record],
+  naming: Naming,
+) -> Bool {
+  keeps.size == files.size and every row in exported {
+    every file in 0..files.size {
+      if row.location is :inside(path)
+          and (path == files[file].path or naming.may_be_thumbnail(path, files[file].path)) {
+        keeps[file] is not none
+      }
+    }
+  }
+}
+
+// Returns each path that the export names, with the first record that does.
+fn named_paths(exported: [Record]) -> Map<Text, Size> {
+  claim every row in exported {
+    if row.location is :inside(path) { result.has(path) }
+  }
+
+  var named = Map<Text, Size>()
   for record, row in exported {
-    if row.location is :inside(path) {
-      references.push(Reference { path: paths.position(path), record })
+    if row.location is :inside(path) { _ = named.get_or_insert(path, record) }
+  }
+
+  named
+}
+
+// A record can also reach a file under another name: through a link or a second mount, or in
+// another case on a disk that ignores it.
+fn references_to_files(
+  files: [File],
+  named: Map<Text, Size>,
+  verdicts: [records.Verdict],
+) -> List<Reference> {
+  claim every file in 0..files.size {
+    if named.has(files[file].path) {
+      any reference in result { reference.path == file }
     }
   }
 
-  references
-}
-
-// A record can reach a file under another name: through a link or a second mount, or in another
-// case on a disk that ignores it.
-fn references_by_identity(files: [File], verdicts: [records.Verdict]) -> List<Reference> {
   var found_by = Map<Identity, Size>()
   for record, verdict in verdicts {
     if verdict.file() is some(details) { _ = found_by.get_or_insert(details.identity, record) }
@@ -90,21 +113,44 @@ fn references_by_identity(files: [File], verdicts: [records.Verdict]) -> List<Re
 
   var references = List<Reference>()
   for path, file in files {
-    if found_by.get(file.details.identity) is some(record) {
-      references.push(Reference { path, record })
-    }
+    record = named.get(file.path) else found_by.get(file.details.identity) else continue
+    references.push(Reference { path, record })
   }
 
   references
 }
 
+fn references_by_name(named: Map<Text, Size>, edit paths: List<Text>) -> List<Reference> {
+  claim only_grew(old paths, paths)
+  claim every path, _ in named {
+    any reference in result {
+      reference.path < paths.size and paths[reference.path] == path
+    }
+  }
+
+  var references = List<Reference>()
+  for path, record in named {
+    references.push(Reference { path: paths.size, record })
+    paths.push(path)
+  }
+
+  references
+}
+
+spec fn only_grew(before: [Text], after: [Text]) -> Bool {
+  before.size <= after.size and every at in 0..before.size { after[at] == before[at] }
+}
+
 // A record that seems to be outside the tree may only have a prefix that we weren't told of.
-fn guesses_by_tail(exported: [Record], edit paths: Paths) -> List<Guess> {
+fn guesses_by_tail(exported: [Record], edit paths: List<Text>) -> List<Guess> {
+  claim only_grew(old paths, paths)
+
   var guesses = List<Guess>()
   for record, row in exported {
     if row.location is not :outside { continue }
     for tail in spelling.tails(row.path) {
-      guesses.push(Guess { path: paths.position(tail), keep: :lookalike(record) })
+      guesses.push(Guess { path: paths.size, keep: :lookalike(record) })
+      paths.push(tail)
     }
   }
 
