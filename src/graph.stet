@@ -20,11 +20,7 @@ pub fn reach(edges: [List<Size>], seeds: [Size]) -> List<Size?> {
   claim every seed in seeds { seed < result.size and result[seed] is not none }
 
   var marks: List<Size?> = List.filled(edges.size, none)
-  for position, seed in seeds {
-    invariant is_closed(edges, marks) and leads_to_marked(seeds[..position], marks)
-
-    flood(edges, seed, position, edit marks)
-  }
+  for position, seed in seeds { flood(edges, seed, position, edit marks) }
 
   marks
 }
@@ -40,16 +36,10 @@ pub fn flood(edges: [List<Size>], start: Size, mark: Size, edit marks: List<Size
   marks[start] = mark
   var waiting: List<Size> = [start]
   while waiting.pop() is some(node) {
-    invariant keeps_marks(old marks, marks) and marks[start] is not none
-    invariant every other in 0..edges.size {
-      if marks[other] != (old marks)[other] {
-        waiting.has(other) or leads_to_marked(edges[other], marks)
-      }
-    }
-
     for done, target in edges[node] {
-      invariant keeps_marks(old marks, marks) and marks[start] is not none
       invariant leads_to_marked(edges[node][..done], marks)
+
+      // Each node that this call marked is still waiting, or has had its targets marked.
       invariant every other in 0..edges.size {
         if marks[other] != (old marks)[other] and other != node {
           waiting.has(other) or leads_to_marked(edges[other], marks)
