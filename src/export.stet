@@ -58,7 +58,11 @@ pub fn locate(path: Str, prefixes: [Text]) -> Location {
 
   below_prefix = prefixes.filter_map(prefix => below(path, prefix)).min_by(rest => rest.size)
   if below_prefix is some(rest) { return normalize(rest) }
-  if path.starts_with("/") or path.contains("://") { :outside } else { normalize(path) }
+  if path.starts_with("/") or is_url(path) { :outside } else { normalize(path) }
+}
+
+fn is_url(path: Str) -> Bool {
+  path.cut_text("://") is (scheme, some(_)) and not scheme.has('/')
 }
 
 // A prefix has to end where a name does, so /uploads isn't a prefix of /uploads2/a.jpg.

@@ -43,3 +43,7 @@ test "a located path can't lead out of the tree" (path: Text, prefix: Text) {
     expect inside.split('/').all(name => name is not "" | "." | "..") and not inside.has(0)
   }
 }
+
+test "a path with a URL inside it, as a cache makes, is still a path" {
+  expect locate("cache/https://x.example/a.jpg", []) == :inside("cache/https:/x.example/a.jpg")
+}

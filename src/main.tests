@@ -162,7 +162,14 @@ test "a disk that ignores case doesn't make a referenced file an orphan" with sc
 
 test "a file that a misspelled record may mean is kept, with its thumbnails" with scenarios {
   with_shop(["x/a b.jpg", "x/c.jpg", "x/thumbs/a b_9.jpg", "y/a b.jpg"], () => {
-    path = each("X/A B.JPG", "x/a%20b.jpg?v=2", "x/a b.jpg ", "uploads/x/a b.jpg", "/old/x/a b.jpg")
+    path = each(
+      "X/A B.JPG",
+      "x/a%20b.jpg?v=2",
+      "x/a b.jpg ",
+      "uploads/x/a b.jpg",
+      "/old/x/a b.jpg",
+      "/old/x//a b.jpg",
+    )
     run = run_command(export_paths([path]))
     expect kept(run) == ["x/a b.jpg lookalike 1", "x/thumbs/a b_9.jpg lookalike 1"]
     expect families(run) == ["abandoned x/c.jpg", "abandoned y/a b.jpg"]

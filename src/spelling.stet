@@ -3,12 +3,8 @@ import unicode
 
 // Returns what's left of a path as each leading folder is dropped, starting with all of it.
 pub fn tails(path: Str) -> List<Text> {
-  var found = List<Text>(), rest = path
-  loop {
-    (name, after) = rest.cut('/')
-    if not name.is_empty() { found.push(rest) }
-    rest = after else return found
-  }
+  names = path.split('/').filter(name => name is not "" | ".")
+  List.filled_by(names.size, first => names[first..].join("/"))
 }
 
 // Paths have the same loose form if they differ only in the ways that stored paths tend to: case,
@@ -19,7 +15,7 @@ pub fn loose(path: Str) -> Text {
   unicode.name_key(before_query.replace(`\`, "/"))
 }
 
-expect tails("https://cdn/a/b.jpg") == ["https://cdn/a/b.jpg", "cdn/a/b.jpg", "a/b.jpg", "b.jpg"]
+expect tails("/old/./a//b.jpg") == ["old/a/b.jpg", "a/b.jpg", "b.jpg"]
 expect tails("") == []
 expect loose(" A\\Cafe\u{301}%201.JPG?v=2") == "a/café 1.jpg"
 expect loose("100%.jpg") == "100%.jpg"
