@@ -20,3 +20,21 @@ SPEC.md is a brief, so the formats and options are this program's own. These cho
 5. Every record gets exactly one verdict.
 6. What couldn't be read is reported as such, and never as missing or abandoned.
 7. The survey changes nothing on the disk.
+
+## Other rules
+- Two seconds are always added to `--margin`, since file systems round times down.
+- A file whose time is in the future is too recent.
+- An export is refused whole if a row is malformed, or if it doesn't end with a line break. A header
+  with no rows is accepted, and then every old file is an orphan.
+- The survey is refused if the export's file was last written before `--started`, or if `--finished`
+  is in the future, by more than the margin.
+- Each row is a record, even if its id or path is repeated. A kept file names just one of its records.
+- `.`, `..` and extra slashes in a record's path are resolved by their spelling. The longest prefix
+  that fits is used.
+- A hard link to a referenced file counts as referenced. An empty file counts as present.
+- A thumbnail of a thumbnail is kept. An unreferenced original isn't kept by sharing a thumbnail with
+  a referenced one.
+- Rules are case-sensitive, and an empty rules file means that there are no thumbnails.
+- A folder may have been moved if it and its parent have both changed since the export began. It's
+  cleared if its last change was to its entries, and an old file below it traces to a record.
+- The walk enters other disks that are mounted in the tree.
