@@ -5,6 +5,7 @@ import cli
 import io
 import system
 import ./export
+import ./families
 import ./naming { Naming }
 import ./report
 import ./survey
@@ -33,6 +34,27 @@ Options is cli.Cli {
   margin as "--margin DURATION"
   settle as "--settle DURATION"
 }
+
+// The survey goes by the times on the command line.
+claim before survey.run(_, _, _, window, settle) {
+  any cli.read<Options>(_, _, _, _, _) returned options {
+    window.started == options.started
+      and window.finished == options.finished
+      and window.margin == options.margin
+      and settle == options.settle
+  }
+}
+
+// No file that changed at --started or later is handed to the report as an orphan.
+claim before report.write(_, found, _) {
+  any cli.read<Options>(_, _, _, _, _) returned options {
+    every family in found.families { families.is_fair(family, options.started) }
+  }
+}
+
+// The survey changes nothing on the disk.
+claim never uses files except [files.read]
+claim never uses programs
 
 // An input that the survey can't use, with the message for the user.
 data Refusal { message: Text }

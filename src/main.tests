@@ -37,11 +37,14 @@ fn deny(path: Str) { main_host().edit_disk(disk => disk.denied.push("up/{path}")
 
 // Exports records with the ids 1, 2 and so on, which takes a minute. Returns the survey's
 // arguments.
-fn export_paths(paths: [Str]) -> Text {
+fn export_paths(paths: [Str]) -> Text { export_while(paths, () => wait(1m)) }
+
+// The same, for an export that lasts as long as `meanwhile` does.
+fn export_while(paths: [Str], meanwhile: fn()) -> Text {
   started = Clock.now()
   var text = "id,path\n"
   for index, path in paths { text.add("{index + 1},{path}\n") }
-  wait(1m)
+  meanwhile()
   write_file("export.csv", text)
   "up export.csv rules --started {started} --finished {Clock.now()}"
 }
@@ -85,6 +88,16 @@ test "a file that arrives after the walk is found by the second look" with scena
     expect process.wait_for_exit(1m) == 0
     expect verdicts(CommandResult { stdout: process.stdout() }, "record") == ["appeared"]
     expect process.stderr().contains("waiting 30s")
+  })
+}
+
+test "the second look waits for --settle, even if other records' files are there" with scenarios {
+  with_shop(["a.jpg"], () => {
+    process = scenarios.start_command("{export_paths(["a.jpg", "slow.jpg"])} --settle 5m")
+    wait(5m - 1s)
+    upload("slow.jpg")
+    expect process.wait_for_exit(2s) == 0
+    expect verdicts(CommandResult { stdout: process.stdout() }, "record") == ["present", "appeared"]
   })
 }
 
@@ -249,6 +262,40 @@ test "one recent file spares its whole family" with scenarios {
   })
 }
 
+test "what changes during a long export is judged by the export's start" with scenarios {
+  with_shop(["a.jpg", "b.jpg", "old.jpg", "x/c.jpg", "y/d.jpg"], () => {
+    arguments = export_while(["x/c.jpg", "y/d.jpg"], () => {
+      upload("new.jpg")
+      upload("a.jpg")
+      move("up/b.jpg", "up/renamed.jpg")
+      move("up/x", "up/z")
+      remove_file("up/y/d.jpg")
+      wait(3h)  // This is far longer than the margin, which would otherwise cover the changes.
+    })
+
+    run = run_command(arguments)
+    expect verdicts(run, "record") == ["missing_or_deleted", "missing_or_deleted"]
+    expect families(run) == [
+      "too_recent a.jpg:changed",
+      "too_recent new.jpg:changed",
+      "abandoned old.jpg",
+      "too_recent renamed.jpg:changed",
+      "too_recent z/c.jpg:maybe_moved",
+    ]
+  })
+}
+
+test "the margin is ten minutes, and two seconds are added to it" with scenarios {
+  with_shop([], () => {
+    upload("a.jpg")
+    wait(2s)
+    upload("b.jpg")
+    wait(10m + 1s)
+    expect families(run_command(export_paths([])))
+      == ["abandoned a.jpg", "too_recent b.jpg:changed"]
+  })
+}
+
 test "a file from just before the export may be waiting for its record" with scenarios {
   with_shop([], () => {
     upload("a.jpg")
@@ -331,6 +378,19 @@ test "inputs that can't be trusted are refused before anything is reported" with
 
     wait(24h)
     expect_refusal("{arguments} --started {Clock.now()} --finished {Clock.now()}", "was written at")
+  })
+}
+
+test "clocks may disagree by the margin, but by no more" with scenarios {
+  with_shop(["a.jpg"], () => {
+    arguments = export_paths(["a.jpg"])
+    (near, far) = (Clock.now() + 9m, Clock.now() + 11m)
+    expect run_command("{arguments} --finished {near}").exit_code == 0
+    expect_refusal("{arguments} --finished {far}", "--finished is in the future")
+
+    wait(1h)
+    expect run_command("{arguments} --started {near} --finished {near}").exit_code == 0
+    expect_refusal("{arguments} --started {far} --finished {far}", "was written at")
   })
 }
 

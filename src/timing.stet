@@ -9,7 +9,11 @@ const coarsest_tick = 2s
 // `margin` allows for clocks that disagree, and for a file that's written before its record is.
 pub data Window { started: Moment, finished: Moment, margin: Span }
 
-pub fn Window.cutoff(self) -> Moment { @started - @margin - coarsest_tick }
+pub fn Window.cutoff(self) -> Moment {
+  claim result == @started - @margin - 2s
+
+  @started - @margin - coarsest_tick
+}
 
 // A time in the future counts as recent too.
 pub fn Window.is_recent(self, details: Details) -> Bool {
