@@ -1,4 +1,5 @@
 // These tests run the real main on a simulated machine, whose uploads are in the folder `up`.
+// Its links may also lead to the folder `elsewhere`.
 import file_details
 import json
 import sim
@@ -8,7 +9,7 @@ const rules = `{dir/}{name}.{ext:word} -> {dir/}thumbs/{name}_{width:digits}.jpg
 
 // Runs a scene in a shop whose files, of three bytes each, were all uploaded an hour ago.
 fn with_shop(files: [Str], scene: fn()) {
-  scenarios.run(main, autostart: false, () => {
+  scenarios.run(main, autostart: false, settings: ["UPLOAD_DISKS=/here/elsewhere"], () => {
     main_host().run_function(() => io.make_folders("up") catch e { panic("{e}") })
     write_file("rules", rules)
     for path in files { upload(path) }
@@ -121,12 +122,25 @@ test "a record's links are followed" with scenarios {
 }
 
 test "a file in a folder that can't be read isn't called missing" with scenarios {
-  with_shop(["locked/a.jpg", "b.jpg", "c.jpg"], () => {
+  with_shop(["locked/a.jpg", "b.jpg", "c.jpg", "z.jpg"], () => {
     deny("locked")
     run = run_command(export_paths(["locked/a.jpg", "b.jpg"]))
     expect verdicts(run, "record") == ["unreadable", "present"]
     expect run.stdout.contains(`{"kind":"unreadable","path":"locked","error":`)
-    expect families(run) == ["abandoned c.jpg"]
+    expect families(run) == ["abandoned c.jpg", "abandoned z.jpg"]
+    expect run.exit_code == 3
+  })
+}
+
+test "a link that loops or leaves the tree isn't a fault, so orphans are still found"
+    with scenarios {
+  with_shop(["a.jpg"], () => {
+    link("odd", each("odd", "../rules"))
+    expect run_command(export_paths([])).exit_code == 1
+
+    run = run_command(export_paths(["odd"]))
+    expect verdicts(run, "record") == ["unreadable"] and run.stdout.contains(`"error":`)
+    expect families(run) == ["abandoned a.jpg"]
     expect run.exit_code == 3
   })
 }
@@ -303,6 +317,17 @@ test "a file from just before the export may be waiting for its record" with sce
     arguments = export_paths([])
     expect families(run_command(arguments)) == ["too_recent a.jpg:changed"]
     expect families(run_command("{arguments} --margin 8m")) == ["abandoned a.jpg"]
+  })
+}
+
+test "one member that can't be looked at leaves its family undecided" with scenarios {
+  with_shop(["a.jpg", "thumbs/a_9.jpg"], () => {
+    process = scenarios.start_command(export_paths(["lost.jpg"]))
+    wait(10s)
+    deny("a.jpg")
+    expect process.wait_for_exit(1m) == 3
+    expect families(CommandResult { stdout: process.stdout() })
+      == ["undecided a.jpg:unreadable thumbs/a_9.jpg"]
   })
 }
 
@@ -514,5 +539,41 @@ test "whichever call to the disk fails, no file is wrongly missing or an orphan"
     } else {
       expect run.exit_code is 2 | 3
     }
+  })
+}
+
+// Fails each call to the disk in turn. Unless the report comes out the same, as it does if only a
+// folder's closing fails, the survey has to own up to the fault and call nothing an orphan.
+fn expect_faults_to_be_reported(arguments: Str) {
+  healthy = run_command(arguments)
+  var call = 0
+  loop {
+    main_host().edit_disk(disk => disk.failing_calls = [call])
+    run = run_command(arguments)
+    if not main_host().edit_disk(disk => disk.failing_calls.is_empty()) { break }
+
+    if run.exit_code == 2 {
+      expect run.stdout == ""
+    } else if run != healthy {
+      expect run.exit_code == 3 and run.stdout.contains("unreadable")
+      expect orphans(run).is_empty()
+      expect verdicts(run, "record").size == verdicts(healthy, "record").size
+    }
+
+    call += 1
+  }
+
+  expect call > 20  // The faults reached the walk and what follows it.
+}
+
+test "a fault in looking up a record doesn't make an orphan of its file" with scenarios {
+  with_shop(["a.jpg", "b.jpg", "c.jpg"], () => {
+    // The walk never sees the link that leads back, so only the lookup ties the record to a.jpg.
+    write_file("elsewhere/readme", "")
+    link("out", "../elsewhere")
+    link("../elsewhere/back.jpg", "../up/a.jpg")
+    arguments = export_paths(["out/back.jpg"])
+    expect orphans(run_command(arguments)) == ["b.jpg", "c.jpg"]
+    expect_faults_to_be_reported(arguments)
   })
 }

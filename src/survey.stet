@@ -1,7 +1,7 @@
 // The steps of a survey, in the order that they have to be taken.
 import tasks
 import ./export { Record }
-import ./families { Family }
+import ./families { Family, Member }
 import ./moves { Moved }
 import ./naming { Naming }
 import ./records
@@ -38,6 +38,10 @@ pub fn run(
     }
   }
 
+  claim if succeeds and any family in result.families { family.verdict is :abandoned } {
+    has_only_refusals(result)
+  }
+
   claim before records.judge_all(_, _, _, _) { Tree.walk returned _ }
 
   var listing = uploads.walk()
@@ -51,7 +55,7 @@ pub fn run(
   strays = traced.strays.map(group => families.look_again(listing.files, group, uploads))
   moved = moved_folders(listing, traced.keeps, uploads, window)
   listing.unreadable.extend(moved.unreadable)
-  had_fault = met_fault(listing, verdicts)
+  had_fault = met_fault(listing, verdicts, strays)
   judged = strays.map(members => families.judge(members, moved, had_fault, window))
   Survey { listing, verdicts, keeps: traced.keeps, families: judged }
 }
@@ -60,10 +64,24 @@ spec fn is_stray(file: tree.File, files: [tree.File], keeps: [Keep?]) -> Bool {
   keeps.size == files.size and any at in 0..files.size { files[at] == file and keeps[at] is none }
 }
 
+// Whatever the survey couldn't read was denied to it or invalid, so the disk itself didn't fail.
+spec fn has_only_refusals(found: Survey) -> Bool {
+  (every failure in found.listing.unreadable { failure.error is :denied | :invalid })
+    and (every verdict in found.verdicts {
+      if verdict is :unreadable(error) { error is :denied | :invalid }
+    })
+    and (every family in found.families {
+      every member in family.members {
+        if member.last_look is :unreadable(error) { error is :denied | :invalid }
+      }
+    })
+}
+
 // What a failing disk hid could be a link, or a record's way to any file in the tree.
-fn met_fault(listing: Listing, verdicts: [records.Verdict]) -> Bool {
+fn met_fault(listing: Listing, verdicts: [records.Verdict], strays: [List<Member>]) -> Bool {
   listing.unreadable.any(failure => tree.is_fault(failure.error))
     or verdicts.any(verdict => verdict is :unreadable(error) and tree.is_fault(error))
+    or strays.any(members => members.any(member => member.last_look.is_fault()))
 }
 
 fn moved_folders(listing: Listing, keeps: [Keep?], uploads: Tree, window: Window) -> Moved {

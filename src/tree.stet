@@ -82,6 +82,8 @@ pub fn Tree.follow(self, path: Str) -> Sight {
 // lost+found, a link that leaves the tree or loops, and a name that's too long.
 pub fn is_fault(error: system.FsError) -> Bool { error is not :denied | :invalid }
 
+pub fn Sight.is_fault(self) -> Bool { self is :unreadable(error) and is_fault(error) }
+
 // Returns the folder that holds a path, which is empty for the top.
 pub fn parent(path: Str) -> Str { path[..path.find_last('/') else 0] }
 
