@@ -115,8 +115,9 @@ test "a record's links are followed" with scenarios {
   with_shop(["2019/a.jpg"], () => {
     link("current", "2019")
     link("broken.jpg", "nowhere.jpg")
-    run = run_command(export_paths(["current/a.jpg", "broken.jpg"]))
-    expect verdicts(run, "record") == ["present", "missing_or_deleted"]
+    run = run_command(export_paths(["current/a.jpg", "broken.jpg", "current/x/lost.jpg"]))
+    expect verdicts(run, "record") == ["present", "missing_or_deleted", "missing_or_deleted"]
+    expect run.exit_code == 1
     expect run.stdout.contains(`{"kind":"skipped","path":"current"}`)
   })
 }
@@ -545,6 +546,7 @@ test "whichever call to the disk fails, no file is wrongly missing or an orphan"
 // Fails each call to the disk in turn. Unless the report comes out the same, as it does if only a
 // folder's closing fails, the survey has to own up to the fault and call nothing an orphan.
 fn expect_faults_to_be_reported(arguments: Str) {
+  wait(30s)  // Or the first run alone would say that it's waiting.
   healthy = run_command(arguments)
   var call = 0
   loop {
@@ -557,7 +559,12 @@ fn expect_faults_to_be_reported(arguments: Str) {
     } else if run != healthy {
       expect run.exit_code == 3 and run.stdout.contains("unreadable")
       expect orphans(run).is_empty()
-      expect verdicts(run, "record").size == verdicts(healthy, "record").size
+      (found, truth) = (verdicts(run, "record"), verdicts(healthy, "record"))
+      expect found.size == truth.size
+      for at, verdict in found {
+        is_less_sure = verdict == "missing_or_deleted" and truth[at] == "missing"
+        expect verdict == truth[at] or verdict == "unreadable" or is_less_sure
+      }
     }
 
     call += 1
@@ -574,6 +581,14 @@ test "a fault in looking up a record doesn't make an orphan of its file" with sc
     link("../elsewhere/back.jpg", "../up/a.jpg")
     arguments = export_paths(["out/back.jpg"])
     expect orphans(run_command(arguments)) == ["b.jpg", "c.jpg"]
+    expect_faults_to_be_reported(arguments)
+  })
+}
+
+test "a fault in dating a missing file is reported too" with scenarios {
+  with_shop(["x/a.jpg", "y/b.jpg", "y/c.jpg"], () => {
+    arguments = export_paths(["x/sub/lost.jpg", "y/b.jpg"])
+    remove_file("up/y/b.jpg")
     expect_faults_to_be_reported(arguments)
   })
 }

@@ -2,7 +2,7 @@
 import system
 import ./export { Record }
 import ./timing { Window }
-import ./tree { Details, Tree }
+import ./tree { Details, Tree, Unreadable }
 
 pub type Verdict =
   | present(Details)
@@ -25,21 +25,32 @@ pub fn needs_second_look(record: Record, walked: Walked) -> Bool {
   record.location is :inside(path) and not walked.has(path)
 }
 
-// Returns a verdict for each record, in the same order.
+// Returns a verdict for each record, in the same order. `faults` gets each failure of the disk that
+// no verdict shows.
 pub fn judge_all(
   records: [Record],
   walked: Walked,
   uploads: Tree,
   window: Window,
+  edit faults: List<Unreadable>,
 ) -> List<Verdict> {
   claim result.size == records.size
 
   var verdicts = List<Verdict>()
-  for record in records { verdicts.push(judge(record, walked, uploads, window)) }
+  for record in records {
+    verdicts.push(judge(record, walked, uploads, window, edit faults))
+  }
+
   verdicts
 }
 
-fn judge(record: Record, walked: Walked, uploads: Tree, window: Window) -> Verdict {
+fn judge(
+  record: Record,
+  walked: Walked,
+  uploads: Tree,
+  window: Window,
+  edit faults: List<Unreadable>,
+) -> Verdict {
   // A file is only called missing if neither the walk nor a second look found it.
   claim if result is :missing | :missing_or_deleted {
     record.location is :inside(path)
@@ -61,18 +72,31 @@ fn judge(record: Record, walked: Walked, uploads: Tree, window: Window) -> Verdi
     :file(details) => if window.is_recent(details) { :appeared(details) } else { :present(details) }
     :folder(_) | :other => :not_a_file
     :unreadable(error) => :unreadable(error)
-    :absent => if was_gone_already(path, uploads, window) { :missing } else { :missing_or_deleted }
+    :absent => if was_gone_already(path, uploads, window, edit faults) {
+      :missing
+    } else {
+      :missing_or_deleted
+    }
   }
 }
 
 // Removing a name changes its folder. So if the nearest thing that's left on the way to the path is
 // older than the export, nothing there has been removed since. A link's age says nothing of that.
-fn was_gone_already(path: Str, uploads: Tree, window: Window) -> Bool {
+fn was_gone_already(
+  path: Str,
+  uploads: Tree,
+  window: Window,
+  edit faults: List<Unreadable>,
+) -> Bool {
   var nearest = path
   loop {
     match uploads.look(nearest) {
       :folder(details) | :file(details) => return not window.is_recent(details)
-      :other | :unreadable(_) => return false
+      :other | :unreadable(:link) => return false
+      :unreadable(error) => {
+        if tree.is_fault(error) { faults.push(Unreadable { path: nearest, error }) }
+        return false
+      }
       :absent => if nearest.is_empty() { return false }
     }
 

@@ -42,7 +42,7 @@ pub fn run(
     has_only_refusals(result)
   }
 
-  claim before records.judge_all(_, _, _, _) { Tree.walk returned _ }
+  claim before records.judge_all(_, _, _, _, _) { Tree.walk returned _ }
 
   var listing = uploads.walk()
   walked = Map.of(listing.files, file => (file.path, file.details))
@@ -50,7 +50,7 @@ pub fn run(
     wait_until(window.finished + settle)
   }
 
-  verdicts = records.judge_all(exported, walked, uploads, window)
+  verdicts = records.judge_all(exported, walked, uploads, window, edit listing.unreadable)
   traced = trace.trace(listing, exported, verdicts, naming)
   strays = traced.strays.map(group => families.look_again(listing.files, group, uploads))
   moved = moved_folders(listing, traced.keeps, uploads, window)
