@@ -3,8 +3,9 @@
 ## Open questions
 SPEC.md is a brief, so the formats and options are this program's own. These choices matter most:
 - **Is a file missing if it may have been deleted along with its record, after the export?** One
-  export can't tell. If its folder has changed since the export began, the verdict is
-  `missing_or_deleted`, and otherwise `missing`. In a busy folder, expect the first.
+  export can't tell. If its folder has changed since the export began, or a folder above it and that
+  one's parent both have, the verdict is `missing_or_deleted`, and otherwise `missing`. In a busy
+  folder, expect the first.
 - **What is the finish time for?** A record may be written before its file, so the second look for
   missing files waits until the export has been finished for `--settle`.
 - **Is an original an orphan if only its thumbnail is referenced?** It's kept, with its other

@@ -55,7 +55,7 @@ that isn't UTF-8 is written as `{"hex":"…"}`.
 | `record` | `present` | Its file is there. |
 | | `appeared` | Its file arrived during the survey. |
 | | `missing` | Its file was already gone when the export began. |
-| | `missing_or_deleted` | Its file is gone, but its folder has changed recently, or the path has a link in it. See whether the record still exists. |
+| | `missing_or_deleted` | Its file is gone, but its folder has changed or may have been moved recently, or the path has a link in it. See whether the record still exists. |
 | | `not_a_file` | Its path is a folder, a pipe or a device. |
 | | `outside` | Its path doesn't lead into the tree. It may need a `--prefix`. |
 | | `blank` | Its path is empty. |

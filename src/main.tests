@@ -111,6 +111,15 @@ test "a file that was deleted after the export isn't simply called missing" with
   })
 }
 
+test "nor is one whose folder has been swapped for another" with scenarios {
+  with_shop(["x/7/a.jpg", "y/7/b.jpg", "z/7/c.jpg"], () => {
+    arguments = export_paths(["x/7/a.jpg", "z/7/lost.jpg"])
+    move("up/x", "up/retired")
+    move("up/y", "up/x")
+    expect verdicts(run_command(arguments), "record") == ["missing_or_deleted", "missing"]
+  })
+}
+
 test "a record's links are followed" with scenarios {
   with_shop(["2019/a.jpg"], () => {
     link("current", "2019")

@@ -30,12 +30,11 @@ pub fn find(strays: [Str], vouched: [Str], uploads: Tree, window: Window) -> Mov
   Moved { folders, unreadable }
 }
 
-// A move changes both the folder and its new parent, but so does an upload into each. Those are
-// told apart by two signs. An upload sets both of a folder's times and a move sets only one, and an
-// export can't have found old files in a folder that wasn't there yet.
+// A move is told apart from uploads by two signs. An upload sets both of a folder's times and a
+// move sets only one, and an export can't have found old files in a folder that wasn't there yet.
 fn may_have_moved(own: Details, parent: Details, is_vouched_for: Bool, window: Window) -> Bool {
   is_just_busy = own.modified == own.changed and is_vouched_for
-  window.is_recent(own) and window.is_recent(parent) and not is_just_busy
+  window.may_have_moved(own, parent) and not is_just_busy
 }
 
 fn all_folders_above(paths: [Str]) -> Set<Text> {

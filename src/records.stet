@@ -81,25 +81,32 @@ fn judge(
 }
 
 // Removing a name changes its folder. So if the nearest thing that's left on the way to the path is
-// older than the export, nothing there has been removed since. A link's age says nothing of that.
+// older than the export, nothing there has been removed since, unless a folder above it was swapped
+// for another. A link's age says nothing of that.
 fn was_gone_already(
   path: Str,
   uploads: Tree,
   window: Window,
   edit faults: List<Unreadable>,
 ) -> Bool {
-  var nearest = path
-  loop {
-    match uploads.look(nearest) {
-      :folder(details) | :file(details) => return not window.is_recent(details)
+  // Each look comes before its folder's, so a removal between the two shows in the folder's times.
+  var left = List<Details>()
+  for step in [path] + tree.folders_above(path) {
+    match uploads.look(step) {
+      :folder(details) | :file(details) => left.push(details)
+      :absent => if not left.is_empty() { return false }
       :other | :unreadable(:link) => return false
       :unreadable(error) => {
-        if tree.is_fault(error) { faults.push(Unreadable { path: nearest, error }) }
+        if tree.is_fault(error) { faults.push(Unreadable { path: step, error }) }
         return false
       }
-      :absent => if nearest.is_empty() { return false }
     }
-
-    nearest = tree.parent(nearest)
   }
+
+  nearest = left.first() else return false
+  for above in 1..left.size {
+    if window.may_have_moved(left[above - 1], left[above]) { return false }
+  }
+
+  not window.is_recent(nearest)
 }

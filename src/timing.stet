@@ -23,6 +23,11 @@ pub fn Window.is_recent(self, details: Details) -> Bool {
   max(details.modified, details.changed) >= @cutoff()
 }
 
+// A move changes both the folder and its new parent, though so does an upload into each.
+pub fn Window.may_have_moved(self, folder: Details, parent: Details) -> Bool {
+  @is_recent(folder) and @is_recent(parent)
+}
+
 test "a file is recent from the margin on, by either of its times" {
   started = Moment.from_seconds(1_000)
   window = Window { started, finished: started + 5s, margin: 1m }
