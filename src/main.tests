@@ -381,6 +381,26 @@ test "nor is one whose folder is moved, even if an upload then lands in it" with
   })
 }
 
+test "only an old file that a record leads to shows that its folder wasn't moved" with scenarios {
+  with_shop(["a.jpg", "pending/7/b.jpg", "approved/6/c.jpg", "pending/7/d.jpg"], () => {
+    // The export has a new file, a misspelled one or one in another folder, near the new path.
+    recorded = each("approved/7/new.jpg", "approved/7/D.JPG", "approved/6/c.jpg")
+    arguments = export_while([recorded], () => {
+      move("up/pending/7", "up/approved/7")
+      upload("approved/7/new.jpg")
+    })
+
+    expect families(run_command(arguments)).has("too_recent approved/7/b.jpg:maybe_moved")
+  })
+}
+
+test "a folder whose last change was its move is spared, whatever the export has" with scenarios {
+  with_shop(["x/y/z/a.jpg", "x/y/z/b.jpg"], () => {
+    arguments = export_while(["w/y/z/a.jpg"], () => move("up/x", "up/w"))
+    expect families(run_command(arguments)) == ["too_recent w/y/z/b.jpg:maybe_moved"]
+  })
+}
+
 test "uploads into a folder and its parent don't hide the orphans there" with scenarios {
   with_shop(["a.jpg", "b.jpg", "thumbs/a_9.jpg", "thumbs/b_9.jpg"], () => {
     arguments = export_paths(["a.jpg"])

@@ -12,9 +12,23 @@ pub fn Moved.covers(self, path: Str) -> Bool {
 
 // Looks at each folder above `strays`. `vouched` has the paths of old files that records lead to.
 pub fn find(strays: [Str], vouched: [Str], uploads: Tree, window: Window) -> Moved {
-  vouched_folders = all_folders_above(vouched)
   var sights = Map<Text, Sight>()
   for folder in all_folders_above(strays) { sights[folder] = uploads.look(folder) }
+  judge(sights, all_folders_above(vouched), window)
+}
+
+fn judge(sights: Map<Text, Sight>, vouched_folders: Set<Text>, window: Window) -> Moved {
+  // A folder is only cleared if it and its parent were both seen, and their times don't show a
+  // move.
+  claim every folder, sight in sights {
+    if not folder.is_empty() and not result.folders.has(folder) {
+      sight is :folder(own)
+        and sights.get(tree.parent(folder)) is some(:folder(parent))
+        and (own.changed < window.started
+          or parent.changed < window.started
+          or own.modified == own.changed and vouched_folders.has(folder))
+    }
+  }
 
   var folders = Set<Text>(), unreadable = List<Unreadable>()
   for folder, sight in sights {
@@ -46,4 +60,17 @@ fn all_folders_above(paths: [Str]) -> Set<Text> {
   }
 
   folders
+}
+
+test "every folder above any of the paths is found" (names: List<List<Bool>>) {
+  paths = names.map(path => path.map(name => "{name}/").join("") + "a.jpg")
+  var expected = Set<Text>()
+  for path in paths {
+    expected.add("")
+    for at, byte in path.bytes {
+      if byte == '/' { expected.add(path[..at]) }
+    }
+  }
+
+  expect all_folders_above(paths.map(path => path[..])) == expected
 }

@@ -85,6 +85,15 @@ fn met_fault(listing: Listing, verdicts: [records.Verdict], strays: [List<Member
 }
 
 fn moved_folders(listing: Listing, keeps: [Keep?], uploads: Tree, window: Window) -> Moved {
+  // A new file would be in its folder whether or not that was moved, so it shows nothing.
+  claim before moves.find(_, vouched, _, _) {
+    every path in vouched {
+      any file in listing.files {
+        file.path == path and max(file.details.modified, file.details.changed) < window.started
+      }
+    }
+  }
+
   var strays = List<Str>(), vouched = List<Str>()
   for index, file in listing.files {
     if keeps[index] is none { strays.push(file.path) }
