@@ -37,5 +37,6 @@ SPEC.md is a brief, so the formats and options are this program's own. These cho
   a referenced one.
 - Rules are case-sensitive, and an empty rules file means that there are no thumbnails.
 - A folder may have been moved if it and its parent have both changed since the export began. It's
-  cleared if its last change was to its entries, and an old file below it traces to a record.
+  cleared if its last change was to its entries, and an old file below it traces to a record's
+  own path, and not just to a hard link.
 - The walk enters other disks that are mounted in the tree.

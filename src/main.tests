@@ -28,6 +28,17 @@ fn link(at: Str, target: Str) {
   })
 }
 
+fn hard_link(at: Str, target: Str) {
+  main_host().run_function(() => {
+    file_details.make_hard_link(
+      system.any_path("up/{target}"),
+      system.any_path("up/{at}"),
+    ) catch e {
+      panic("{e}")
+    }
+  })
+}
+
 fn move(from: Str, to: Str) {
   main_host().run_function(() => {
     io.rename(system.any_path(from), system.any_path(to)) catch e { panic("{e}") }
@@ -391,6 +402,24 @@ test "only an old file that a record leads to shows that its folder wasn't moved
     })
 
     expect families(run_command(arguments)).has("too_recent approved/7/b.jpg:maybe_moved")
+  })
+}
+
+test "a hard link moves with its folder, so it doesn't show that either" with scenarios {
+  with_shop(["approved/6/a.jpg", "pending/7/b.jpg", "pending/7/thumbs/a_9.jpg"], () => {
+    hard_link("pending/7/a.jpg", "approved/6/a.jpg")
+    wait(1h)
+    arguments = export_paths(["approved/6/a.jpg"])
+    move("up/pending/7", "up/approved/7")
+    upload("approved/7/new.jpg")
+    run = run_command(arguments)
+    expect kept(run) == [
+      "approved/6/a.jpg referenced 1",
+      "approved/7/a.jpg referenced 1",
+      "approved/7/thumbs/a_9.jpg thumbnail 1",
+    ]
+    expect families(run)
+      == ["too_recent approved/7/b.jpg:maybe_moved", "too_recent approved/7/new.jpg:changed"]
   })
 }
 

@@ -10,7 +10,8 @@ pub fn Moved.covers(self, path: Str) -> Bool {
   tree.folders_above(path).any(folder => @folders.has(folder))
 }
 
-// Looks at each folder above `strays`. `vouched` has the paths of old files that records lead to.
+// Looks at each folder above `strays`. `vouched` has the paths of old files that trace to a
+// record's own path.
 pub fn find(strays: [Str], vouched: [Str], uploads: Tree, window: Window) -> Moved {
   var sights = Map<Text, Sight>()
   for folder in all_folders_above(strays) { sights[folder] = uploads.look(folder) }

@@ -86,16 +86,16 @@ fn verdict_name(verdict: records.Verdict) -> Str {
 fn file_line(path: Str, keep: Keep, exported: [Record]) -> json.Writer {
   line = with_name(begin("file").text("verdict", keep_name(keep)), "path", path)
   match keep {
-    :recorded(_, record) | :lookalike(record) => with_record(line, exported[record])
+    :recorded(_, record, _) | :lookalike(record) => with_record(line, exported[record])
     :behind_link(link) => with_name(line, "link", link)
   }
 }
 
 fn keep_name(keep: Keep) -> Str {
   match keep {
-    :recorded(:itself, _) => "referenced"
-    :recorded(:thumbnail, _) => "thumbnail"
-    :recorded(:relative, _) => "relative"
+    :recorded(:itself, _, _) => "referenced"
+    :recorded(:thumbnail, _, _) => "thumbnail"
+    :recorded(:relative, _, _) => "relative"
     :lookalike(_) => "lookalike"
     :behind_link(_) => "behind_link"
   }

@@ -97,7 +97,11 @@ fn moved_folders(listing: Listing, keeps: [Keep?], uploads: Tree, window: Window
   var strays = List<Str>(), vouched = List<Str>()
   for index, file in listing.files {
     if keeps[index] is none { strays.push(file.path) }
-    if keeps[index] is some(:recorded(..)) and not window.is_recent(file.details) {
+
+    // A hard link leads to its file wherever the folder goes, so only a record's own path counts.
+    if keeps[index] is some(:recorded(_, _, is_by_path))
+        and is_by_path
+        and not window.is_recent(file.details) {
       vouched.push(file.path)
     }
   }

@@ -6,9 +6,10 @@ import ./records
 import ./spelling
 import ./tree { File, Identity, Listing }
 
-// Why a file is kept. `record` is a position in the export.
+// Why a file is kept. `record` is a position in the export. `is_by_path` is false if the record
+// leads to the file or its kin only under another name, such as a hard link.
 pub type Keep =
-  | recorded(relation: Relation, record: Size)
+  | recorded(relation: Relation, record: Size, is_by_path: Bool)
   | lookalike(record: Size)  // A record that leads to no file may have meant this one, or its kin.
   | behind_link(link: Text)  // It or its kin has a second path, which the rules may go by.
 
@@ -17,7 +18,7 @@ pub type Keep =
 pub data Traced { keeps: List<Keep?>, strays: List<List<Size>> }
 
 // A path that a record leads to.
-data Reference { path: Size, record: Size }
+data Reference { path: Size, record: Size, is_by_path: Bool }
 
 // A path that may be in use, though no record is known to lead to it.
 data Guess { path: Size, keep: Keep }
@@ -51,7 +52,8 @@ pub fn trace(
   for file in 0..files.size {
     keeps.push(
       if sure[file] is some(tie) {
-        Keep.recorded(tie.relation, references[tie.seed].record)
+        reference = references[tie.seed]
+        Keep.recorded(tie.relation, reference.record, reference.is_by_path)
       } else {
         unsure[file].map(tie => guesses[tie.seed].keep)
       }
@@ -113,8 +115,9 @@ fn references_to_files(
 
   var references = List<Reference>()
   for path, file in files {
-    record = named.get(file.path) else found_by.get(file.details.identity) else continue
-    references.push(Reference { path, record })
+    named_by = named.get(file.path)
+    record = named_by else found_by.get(file.details.identity) else continue
+    references.push(Reference { path, record, is_by_path: named_by is not none })
   }
 
   references
@@ -130,7 +133,7 @@ fn references_by_name(named: Map<Text, Size>, edit paths: List<Text>) -> List<Re
 
   var references = List<Reference>()
   for path, record in named {
-    references.push(Reference { path: paths.size, record })
+    references.push(Reference { path: paths.size, record, is_by_path: true })
     paths.push(path)
   }
 
