@@ -38,5 +38,6 @@ SPEC.md is a brief, so the formats and options are this program's own. These cho
 - Rules are case-sensitive, and an empty rules file means that there are no thumbnails.
 - A folder may have been moved if it and its parent have both changed since the export began. It's
   cleared if its last change was to its entries, and an old file below it traces to a record's
-  own path, and not just to a hard link.
+  own path, and not just to a hard link. It isn't cleared if an unreferenced file below it has the
+  same name as the file of a `missing_or_deleted` record.
 - The walk enters other disks that are mounted in the tree.

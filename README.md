@@ -78,8 +78,8 @@ if an input is refused, and with 3 if something couldn't be read or the report c
 - Export every table that refers to the tree. Other files there, such as `.htaccess`, are orphans too.
 - An export that was cut off exactly between two rows looks whole, so check that its command succeeded.
 - The report is as of each file's last look. It can't see a new record for an old, untouched file.
-- A folder's move is missed if the export already has old files at its new path, and something was
-  then added to it or removed from it.
+- A folder's move is missed if its old files trace to records at its new path, something was then
+  added to it or removed from it, and it holds no file with a `missing_or_deleted` record's name.
 - Links inside a folder that the survey may not read aren't seen.
 - A link out of the tree makes its records `unreadable`, unless the variable `UPLOAD_DISKS` lists where
   it leads (with commas between several). The files there need a survey of their own.

@@ -423,6 +423,24 @@ test "a hard link moves with its folder, so it doesn't show that either" with sc
   })
 }
 
+test "an export that caught a move halfway doesn't make an orphan of a recorded file"
+    with scenarios {
+  with_shop(["pending/7/a.jpg", "pending/7/b.jpg", "live/8/c.jpg", "live/8/d.jpg"], () => {
+    arguments = export_while(["pending/7/a.jpg", "live/7/b.jpg", "live/8/c.jpg"], () => {
+      move("up/pending/7", "up/live/7")
+      upload("live/7/new.jpg")
+      upload("live/8/new.jpg")
+    })
+
+    expect families(run_command(arguments)) == [
+      "too_recent live/7/a.jpg:maybe_moved",
+      "too_recent live/7/new.jpg:changed",
+      "abandoned live/8/d.jpg",
+      "too_recent live/8/new.jpg:changed",
+    ]
+  })
+}
+
 test "a folder whose last change was its move is spared, whatever the export has" with scenarios {
   with_shop(["x/y/z/a.jpg", "x/y/z/b.jpg"], () => {
     arguments = export_while(["w/y/z/a.jpg"], () => move("up/x", "up/w"))

@@ -11,11 +11,18 @@ pub fn Moved.covers(self, path: Str) -> Bool {
 }
 
 // Looks at each folder above `strays`. `vouched` has the paths of old files that trace to a
-// record's own path.
-pub fn find(strays: [Str], vouched: [Str], uploads: Tree, window: Window) -> Moved {
+// record's own path, and `lost` has the paths of records whose files may have gone since the
+// export.
+pub fn find(strays: [Str], vouched: [Str], lost: [Text], uploads: Tree, window: Window) -> Moved {
+  // An export that ran during a move may have some of a folder's files at each path. So nothing
+  // vouches for a folder that holds what may be a lost file.
+  lost_names = Set.of(lost.map(path => tree.name(path)))
+  suspects = strays.filter(path => lost_names.has(tree.name(path)))
+  vouched_folders = all_folders_above(vouched).difference(all_folders_above(suspects))
+
   var sights = Map<Text, Sight>()
   for folder in all_folders_above(strays) { sights[folder] = uploads.look(folder) }
-  judge(sights, all_folders_above(vouched), window)
+  judge(sights, vouched_folders, window)
 }
 
 fn judge(sights: Map<Text, Sight>, vouched_folders: Set<Text>, window: Window) -> Moved {

@@ -53,7 +53,7 @@ pub fn run(
   verdicts = records.judge_all(exported, walked, uploads, window, edit listing.unreadable)
   traced = trace.trace(listing, exported, verdicts, naming)
   strays = traced.strays.map(group => families.look_again(listing.files, group, uploads))
-  moved = moved_folders(listing, traced.keeps, uploads, window)
+  moved = moved_folders(listing, traced.keeps, lost_paths(exported, verdicts), uploads, window)
   listing.unreadable.extend(moved.unreadable)
   had_fault = met_fault(listing, verdicts, strays)
   judged = strays.map(members => families.judge(members, moved, had_fault, window))
@@ -84,9 +84,27 @@ fn met_fault(listing: Listing, verdicts: [records.Verdict], strays: [List<Member
     or strays.any(members => members.any(member => member.last_look.is_fault()))
 }
 
-fn moved_folders(listing: Listing, keeps: [Keep?], uploads: Tree, window: Window) -> Moved {
+// Returns the recorded paths whose files may have gone since the export began.
+fn lost_paths(exported: [Record], verdicts: [records.Verdict]) -> List<Text> {
+  var lost = List<Text>()
+  for index, verdict in verdicts {
+    if verdict is :missing_or_deleted and exported[index].location is :inside(path) {
+      lost.push(path)
+    }
+  }
+
+  lost
+}
+
+fn moved_folders(
+  listing: Listing,
+  keeps: [Keep?],
+  lost: [Text],
+  uploads: Tree,
+  window: Window,
+) -> Moved {
   // A new file would be in its folder whether or not that was moved, so it shows nothing.
-  claim before moves.find(_, vouched, _, _) {
+  claim before moves.find(_, vouched, _, _, _) {
     every path in vouched {
       any file in listing.files {
         file.path == path and max(file.details.modified, file.details.changed) < window.started
@@ -106,7 +124,7 @@ fn moved_folders(listing: Listing, keeps: [Keep?], uploads: Tree, window: Window
     }
   }
 
-  moves.find(strays, vouched, uploads, window)
+  moves.find(strays, vouched, lost, uploads, window)
 }
 
 // The export's last record may have been written before its file, which needs time to arrive.

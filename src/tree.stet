@@ -87,6 +87,11 @@ pub fn Sight.is_fault(self) -> Bool { self is :unreadable(error) and is_fault(er
 // Returns the folder that holds a path, which is empty for the top.
 pub fn parent(path: Str) -> Str { path[..path.find_last('/') else 0] }
 
+// Returns the last name in a path.
+pub fn name(path: Str) -> Text {
+  if path.cut_last('/') is (_, some(last)) { last } else { path }
+}
+
 // Returns the folders on the way to a path, from the nearest up to the top.
 pub fn folders_above(path: Str) -> List<Str> {
   var folders = List<Str>(), rest = path
