@@ -201,6 +201,23 @@ test "a file that a record reaches through a link is kept, with its thumbnails" 
   })
 }
 
+test "the walk enters a disk that's mounted in the tree" with scenarios {
+  with_shop(["a.jpg", "disk/b.jpg", "disk/c.jpg"], () => {
+    main_host().edit_disk(disk => disk.mount("up/disk"))
+    run = run_command(export_paths(["a.jpg", "disk/b.jpg"]))
+    expect kept(run) == ["a.jpg referenced 1", "disk/b.jpg referenced 2"]
+    expect families(run) == ["abandoned disk/c.jpg"]
+  })
+}
+
+test "hard links are each kept by their own record, if they have one" with scenarios {
+  with_shop(["a.jpg"], () => {
+    for path in ["b.jpg", "c.jpg"] { hard_link(path, "a.jpg") }
+    expect kept(run_command(export_paths(["a.jpg", "b.jpg"])))
+      == ["a.jpg referenced 1", "b.jpg referenced 2", "c.jpg referenced 1"]
+  })
+}
+
 test "a disk that ignores case doesn't make a referenced file an orphan" with scenarios {
   with_shop(["photo.jpg"], () => {
     main_host().edit_disk(disk => disk.ignores_case = true)

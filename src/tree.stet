@@ -120,6 +120,12 @@ fn sight_of(found: unix.Metadata?) -> Sight {
 }
 
 fn details_of(metadata: unix.Metadata) -> Details {
+  // Every proof about a file's age or identity rests on these.
+  claim result.identity.device == metadata.device and result.identity.inode == metadata.inode
+  claim result.modified == metadata.modified.moment()
+    and result.changed == metadata.changed.moment()
+  claim result.bytes == metadata.size
+
   Details {
     identity: Identity { device: metadata.device, inode: metadata.inode },
     bytes: metadata.size,

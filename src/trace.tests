@@ -1,0 +1,17 @@
+import ./tree { Details }
+
+fn file(path: Str, device: Int, inode: Int) -> File {
+  identity = Identity { device, inode }
+  (modified, changed) = (Moment.epoch(), Moment.epoch())
+  File { path, details: Details { identity, bytes: 0, modified, changed } }
+}
+
+test "a file on another disk isn't kept for sharing an inode's number" {
+  files: List<File> = [file("a.jpg", 1, 7), file("hard_link.jpg", 1, 7), file("disk/b.jpg", 2, 7)]
+  row = Record { line: 2, id: "1", path: "a.jpg", location: :inside("a.jpg") }
+  by_record = trace(Listing { files }, [row], [:present(files[0].details)], Naming.parse(""))
+  expect by_record.strays == [[2]]
+
+  links = Map.of_pairs([(files[0].details.identity, copy "latest.jpg")])
+  expect trace(Listing { files, links }, [], [], Naming.parse("")).strays == [[2]]
+}
