@@ -52,6 +52,26 @@ claim before report.write(_, found, _) {
   }
 }
 
+// The report is of the whole export, and of what the survey found by it and by the rules.
+claim before report.write(exported, found, _) {
+  (any export.parse(_, _) returned parsed { parsed == exported })
+    and found.verdicts.size == exported.size
+    and any Naming.parse(_) returned naming {
+      every family in found.families {
+        every member in family.members { is_unreferenced(member.file.path, exported, naming) }
+      }
+    }
+}
+
+// No record names the path, or any of its possible originals.
+spec fn is_unreferenced(path: Str, exported: [export.Record], naming: Naming) -> Bool {
+  every record in exported {
+    if record.location is :inside(recorded) {
+      recorded != path and not naming.may_be_thumbnail(recorded, path)
+    }
+  }
+}
+
 // The survey changes nothing on the disk.
 claim never uses files except [files.read]
 claim never uses programs

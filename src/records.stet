@@ -25,6 +25,28 @@ pub fn needs_second_look(record: Record, walked: Walked) -> Bool {
   record.location is :inside(path) and not walked.has(path)
 }
 
+// The verdict is this record's own. It comes from the walk, or else from a second look at its path.
+pub spec fn is_founded(verdict: Verdict, record: Record, walked: Walked) -> Bool {
+  match record.location {
+    :outside => verdict is :outside
+    :blank => verdict is :blank
+    :inside(path) => if walked.get(path) is some(details) {
+      verdict == :present(details)
+    } else {
+      any Tree.follow(_, followed) returned sight { followed == path and reports(verdict, sight) }
+    }
+  }
+}
+
+spec fn reports(verdict: Verdict, sight: tree.Sight) -> Bool {
+  match sight {
+    :file(details) => verdict == :present(details) or verdict == :appeared(details)
+    :folder(_) | :other => verdict is :not_a_file
+    :absent => verdict is :missing | :missing_or_deleted
+    :unreadable(error) => verdict == :unreadable(error)
+  }
+}
+
 // Returns a verdict for each record, in the same order. `faults` gets each failure of the disk that
 // no verdict shows.
 pub fn judge_all(
@@ -35,6 +57,7 @@ pub fn judge_all(
   edit faults: List<Unreadable>,
 ) -> List<Verdict> {
   claim result.size == records.size
+  claim every at in 0..records.size { is_founded(result[at], records[at], walked) }
 
   var verdicts = List<Verdict>()
   for record in records {
@@ -59,6 +82,7 @@ fn judge(
   }
 
   claim if Tree.follow returned :absent { result is :missing | :missing_or_deleted }
+  claim is_founded(result, record, walked)
 
   path = match record.location {
     :inside(inside) => inside

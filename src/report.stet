@@ -19,6 +19,14 @@ pub table Outcome | exit_code: u8 {
 
 // Passes each line to `add`. The last is the summary, so a report without one was cut short.
 pub fn write(exported: [Record], found: Survey, add: fn([u8]) fails io.Error) {
+  // Each record's line is made once, in order, and with its own verdict.
+  claim before record_line(record, verdict) {
+    at = record_line.calls.size
+    exported.get(at) == record and found.verdicts.get(at) == verdict
+  }
+
+  claim if succeeds { record_line.calls.size == found.verdicts.size }
+
   var record_counts = Map<Text, Int>()
   for index, verdict in found.verdicts {
     record_counts.increment(verdict_name(verdict))

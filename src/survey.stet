@@ -24,6 +24,18 @@ pub fn run(
   settle: Span,
 ) -> Survey {
   claim if succeeds { result.verdicts.size == exported.size }
+
+  // No file is called missing if the walk found it, or unless a look after the walk found nothing.
+  claim if succeeds {
+    every at in 0..exported.size {
+      if result.verdicts[at] is :missing | :missing_or_deleted {
+        exported[at].location is :inside(path)
+          and (every file in result.listing.files { file.path != path })
+          and after Tree.walk(_) returned _ { Tree.follow(_, path) returned :absent }
+      }
+    }
+  }
+
   claim if succeeds {
     every family in result.families { families.is_fair(family, window.started) }
   }

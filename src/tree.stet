@@ -72,6 +72,11 @@ pub fn Tree.look(self, path: Str) -> Sight {
 // Looks at what a path leads to, as the shop's web server would. The limits in package.stet keep
 // links from leading out of the tree, and unlike `inside`, they let one leave and come back.
 pub fn Tree.follow(self, path: Str) -> Sight {
+  claim if result is :absent {
+    file_details.metadata returned none
+      or any file_details.metadata(_, _) failed e { e.reason is :missing | :not_folder }
+  }
+
   inside = @path.inside(path) else panic("a path comes from a walk or from export.locate")
   sight_of(file_details.metadata(inside.any_links(), follow: true)) catch e {
     failed_sight(e.reason)
