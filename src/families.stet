@@ -18,6 +18,7 @@ pub data Family { verdict: Verdict, members: List<Member>, doubts: List<Doubt?> 
 pub fn look_again(files: [File], group: [Size], uploads: Tree) -> List<Member> {
   claim result.size == group.size
   claim every at in 0..group.size { result[at].file == files[group[at]] }
+  claim every member in result { was_looked_at(member) }
 
   group.map(index => Member { file: files[index], last_look: uploads.look(files[index].path) })
 }
@@ -55,6 +56,11 @@ fn doubt_about(member: Member, may_have_moved: Bool, window: Window) -> Doubt? {
     :absent => :vanished
     :unreadable(_) => :unreadable
   }
+}
+
+// The last look is one that was really taken, at the member's own path.
+pub spec fn was_looked_at(member: Member) -> Bool {
+  any Tree.look(_, path) returned sight { path == member.file.path and sight == member.last_look }
 }
 
 // Nothing that was created or changed at `started` or later is called an orphan.

@@ -161,6 +161,10 @@ pub fn Kinship.families(self, is_kept: [Bool]) -> List<List<Size>> {
     every path in family { path < is_kept.size and not is_kept[path] }
   }
 
+  claim every path in 0..@path_count {
+    is_kept[path] or any family in result { family.has(path) }
+  }
+
   // A thumbnail that's kept doesn't join its other possible originals together.
   var neighbors = List.filled(@down.size, List<Size>())
   for key in @path_count..@down.size {

@@ -50,6 +50,21 @@ pub fn run(
     }
   }
 
+  // No file is left out: each that isn't kept is in a family, and is looked at again.
+  claim if succeeds {
+    every at in 0..result.keeps.size {
+      result.keeps[at] is not none or any family in result.families {
+        any member in family.members { member.file == result.listing.files[at] }
+      }
+    }
+  }
+
+  claim if succeeds {
+    every family in result.families {
+      every member in family.members { families.was_looked_at(member) }
+    }
+  }
+
   claim if succeeds and any family in result.families { family.verdict is :abandoned } {
     has_only_refusals(result)
   }
@@ -64,7 +79,15 @@ pub fn run(
 
   verdicts = records.judge_all(exported, walked, uploads, window, edit listing.unreadable)
   traced = trace.trace(listing, exported, verdicts, naming)
-  strays = traced.strays.map(group => families.look_again(listing.files, group, uploads))
+  var strays = List<List<Member>>()
+  for group in traced.strays {
+    invariant every members in strays {
+      every member in members { families.was_looked_at(member) }
+    }
+
+    strays.push(families.look_again(listing.files, group, uploads))
+  }
+
   moved = moved_folders(listing, traced.keeps, lost_paths(exported, verdicts), uploads, window)
   listing.unreadable.extend(moved.unreadable)
   had_fault = met_fault(listing, verdicts, strays)

@@ -34,6 +34,10 @@ pub fn trace(
     every file in family { file < listing.files.size and result.keeps[file] is none }
   }
 
+  claim every file in 0..listing.files.size {
+    result.keeps[file] is not none or any family in result.strays { family.has(file) }
+  }
+
   // The files come first, so a file's position is its path's. The records' paths follow, since an
   // original that isn't on the disk may still have thumbnails there.
   files = listing.files
