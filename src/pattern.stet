@@ -76,9 +76,40 @@ pub fn Pattern.names(self) -> List<Text> {
   @pieces.filter_map(piece => if piece is :placeholder(name, _) { name } else { none })
 }
 
+// Whether the placeholders can take these values, and the pattern then spells the path.
+pub spec fn Pattern.spells(self, values: [[u8]], path: [u8]) -> Bool {
+  spell(@pieces, values, path)
+}
+
+spec fn spell(pieces: [Piece], values: [[u8]], path: [u8]) -> Bool {
+  piece = pieces.first() else return values.is_empty() and path.is_empty()
+  match piece {
+    :literal(text) => path.starts_with(text) and spell(pieces[1..], values, path[text.size..])
+    :placeholder(_, shape) => values.first() is some(value)
+      and shape.allows(value)
+      and path.starts_with(value)
+      and spell(pieces[1..], values[1..], path[value.size..])
+  }
+}
+
+// This is README.md's table of placeholders.
+spec fn Shape.allows(self, value: [u8]) -> Bool {
+  match self {
+    :text => value.size > 0 and every byte in value { byte != '/' }
+    :digits => value.size > 0 and every byte in value { byte is '0'..='9' }
+    :word => value.size > 0 and every byte in value { byte is '0'..='9' | 'a'..='z' | 'A'..='Z' }
+    :folders => value.is_empty() or value.last() == '/'
+    :choice(choices) => any choice in choices { choice.bytes == value }
+  }
+}
+
 // Returns every way to read `path` as this pattern, and not just the first, since a_1_2.jpg may be
 // a thumbnail of a.jpg or of a_1.jpg. Each has the placeholders' values, from left to right.
 pub fn Pattern.readings(self, path: [u8]) -> List<List<[u8]>> {
+  claim every values: List<[u8]> {
+    if @spells(values, path) { result.has(values) }
+  }
+
   var values = List<[u8]>(), found = List<List<[u8]>>()
   read_on(@pieces, path, edit values, edit found)
   found
@@ -86,6 +117,11 @@ pub fn Pattern.readings(self, path: [u8]) -> List<List<[u8]>> {
 
 fn read_on(pieces: [Piece], rest: [u8], edit values: List<[u8]>, edit found: List<List<[u8]>>) {
   from rest, values
+  claim values == old values
+  claim every reading in old found { found.has(reading) }
+  claim every others: List<[u8]> {
+    if spell(pieces, others, rest) { found.has(values + others) }
+  }
 
   piece = pieces.first() else {
     if rest.is_empty() { found.push(copy values) }
@@ -96,36 +132,45 @@ fn read_on(pieces: [Piece], rest: [u8], edit values: List<[u8]>, edit found: Lis
     :literal(text) => if rest.strip_prefix(text) is some(after) {
       read_on(pieces[1..], after, edit values, edit found)
     }
-    :placeholder(_, shape) => shape.each_fit(rest, size => {
+    :placeholder(_, shape) => for size in 0..shape.longest_fit(rest) + 1 {
+      invariant values == old values
+      invariant every reading in old found { found.has(reading) }
+      invariant every others: List<[u8]> {
+        if spell(pieces, others, rest) and others[0].size < size { found.has(values + others) }
+      }
+
+      if not shape.can_end(rest[..size]) { continue }
       values.push(rest[..size])
       read_on(pieces[1..], rest[size..], edit values, edit found)
       _ = values.pop()
-    })
+    }
   }
 }
 
-// Passes `visit` the size of each start of `rest` that has this shape.
-fn Shape.each_fit(self, rest: [u8], visit: fn(Size)) {
+// No longer start of `rest` has this shape.
+fn Shape.longest_fit(self, rest: [u8]) -> Size {
+  claim result <= rest.size
+  claim every size in 0..=rest.size {
+    if @allows(rest[..size]) { size <= result }
+  }
+
   match self {
-    :text => each_run(rest, byte => byte != '/', visit)
-    :digits => each_run(rest, byte => byte.is_digit(), visit)
-    :word => each_run(rest, is_word_byte, visit)
-    :folders => {
-      visit(0)
-      for at, byte in rest {
-        if byte == '/' { visit(at + 1) }
-      }
-    }
-    :choice(choices) => for choice in choices {
-      if rest.starts_with(choice) { visit(choice.size) }
-    }
+    :text => rest.find_or_end('/')
+    :digits => rest.find_where(byte => not byte.is_digit()) else rest.size
+    :word => rest.find_where(byte => not is_word_byte(byte)) else rest.size
+    :folders => rest.size
+    :choice(choices) => min(choices.max_by(choice => choice.size)?.size else 0, rest.size)
   }
 }
 
-fn each_run(rest: [u8], is_allowed: fn(u8) -> Bool, visit: fn(Size)) {
-  for at, byte in rest {
-    if not is_allowed(byte) { return }
-    visit(at + 1)
+// Whether a value that's within the longest fit has this shape.
+fn Shape.can_end(self, value: [u8]) -> Bool {
+  claim if @allows(value) { result }
+
+  match self {
+    :text | :digits | :word => not value.is_empty()
+    :folders => value.is_empty() or value.last() == '/'
+    :choice(choices) => choices.any(choice => choice.bytes == value)
   }
 }
 

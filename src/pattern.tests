@@ -12,6 +12,9 @@ test "a placeholder only takes its own shape" {
   expect readings(`{name}_{size:digits}.jpg`, "a_1_2.jpg") == ["a_1,2"]
   expect readings(`{name}.{ext:word}`, "a.b.jp2") == ["a.b,jp2"]
   expect readings(`{name}{size:-s|-l|}.jpg`, "a-s.jpg") == ["a,-s", "a-s,"]
+  expect readings(`{size:s|s-m}{name}`, "s-m1") == ["s,-m1", "s-m,1"]
+  expect readings(`{size:s|xl}{name}`, "x1").is_empty()
+  expect readings(`{a:digits}{b:word}`, each("x1", "1-", "1")).is_empty()
   expect readings(`{name}.jpg`, each("d/a.jpg", ".jpg", "a.jpg2", "a.JPG")).is_empty()
 }
 
@@ -19,6 +22,7 @@ test "a placeholder for folders takes any number of them" {
   expect readings(`{dir/}t/{name}`, "t/a") == [",a"]
   expect readings(`{dir/}t/{name}`, "x/t/t/a") == ["x/t/,a"]
   expect readings(`{dir/}t/{name}`, "xt/a").is_empty()
+  expect readings(`{a/}{b/}c`, "x/c") == [",x/", "x/,"]
 }
 
 test "a pattern that's probably a mistake is refused" {
