@@ -69,21 +69,76 @@ pub spec fn Naming.may_be_thumbnail(self, original: Str, thumbnail: Str) -> Bool
   any key in @keys_as_original(original) { @keys_as_thumbnail(thumbnail).has(key) }
 }
 
+// If a rule's sides spell two paths, with the same values for the placeholders that they share,
+// then one path may be a thumbnail of the other. That's so however else the paths can be read.
+pub proof fn every_rule_applies(
+  naming: Naming,
+  rule: Size,
+  original: Str,
+  left_values: List<[u8]>,
+  thumbnail: Str,
+  right_values: List<[u8]>,
+) {
+  require rule < naming.originals.size and rule < naming.thumbnails.size
+
+  spec left = naming.originals[rule]
+  spec right = naming.thumbnails[rule]
+
+  require left.pattern.spells(left_values, original)
+  require right.pattern.spells(right_values, thumbnail)
+  require left.shared_values(left_values) == right.shared_values(right_values)
+
+  claim if naming.keys_as_original(original) returns _
+      and naming.keys_as_thumbnail(thumbnail) returns _ {
+    naming.may_be_thumbnail(original, thumbnail)
+  }
+
+  if naming.keys_as_original(original) returns _ and naming.keys_as_thumbnail(thumbnail) returns _ {
+    prove has_key(naming.keys_as_original(original), left, rule, left_values, original)
+    prove has_key(naming.keys_as_thumbnail(thumbnail), right, rule, right_values, thumbnail)
+  }
+}
+
+// If the values are a reading of the path, their key is among those found.
+spec fn has_key(found: [Key], side: Side, rule: Size, values: [[u8]], path: Str) -> Bool {
+  if side.pattern.spells(values, path) {
+    any key in found { key == key_of(rule, side.shared_values(values)) }
+  } else {
+    true
+  }
+}
+
+spec fn Side.shared_values(self, values: [[u8]]) -> [[u8]] {
+  @shared.map(position => values.get(position) else [])
+}
+
+spec fn key_of(rule: Size, shared_values: [[u8]]) -> [u8] {
+  "{rule}".bytes + shared_values.flat_map(value => [0] + value)
+}
+
 fn keys(sides: [Side], path: Str) -> List<Key> {
+  claim every rule in 0..sides.size {
+    every values: List<[u8]> { has_key(result, sides[rule], rule, values, path) }
+  }
+
   var found = List<Key>()
   for rule, side in sides {
-    for values in side.pattern.readings(path) {
-      var key = copy "{rule}".bytes
-      for position in side.shared {
-        key.push(0)  // No path holds this byte, so different values can't make the same key.
-        key.extend(values[position])
-      }
-
-      found.push(key)
-    }
+    for values in side.pattern.readings(path) { found.push(side.key(rule, values)) }
   }
 
   found.sort()
   found.dedup()
   found
+}
+
+fn Side.key(self, rule: Size, values: [[u8]]) -> Key {
+  claim result == key_of(rule, @shared_values(values))
+
+  var key = copy "{rule}".bytes
+  for position in @shared {
+    key.push(0)  // No path holds this byte, so different values can't make the same key.
+    key.extend(values[position])
+  }
+
+  key
 }

@@ -17,6 +17,7 @@ test "placeholders are paired by name, and their values don't run together" {
   rules = `{review}/{photo}.jpg -> cache/{photo}-{review}.jpg`
   expect may_be_thumbnail(rules, "1/23.jpg", "cache/23-1.jpg")
   expect not may_be_thumbnail(rules, "1/23.jpg", each("cache/1-23.jpg", "cache/3-12.jpg"))
+  expect not may_be_thumbnail(rules, "1_2/3.jpg", "cache/2_3-1.jpg")
 }
 
 test "each rule stands alone" {
@@ -24,6 +25,45 @@ test "each rule stands alone" {
     "\u{feff}" + [`# Two kinds`, `{n}.jpg -> s/{n}.jpg`, "", `{n}.png -> t/{n}.png`].join("\r\n")
   expect may_be_thumbnail(rules, "a.jpg", "s/a.jpg") and may_be_thumbnail(rules, "a.png", "t/a.png")
   expect not may_be_thumbnail(rules, "a.jpg", "t/a.png")
+}
+
+// With so few parts, a name can often be split in several ways, and read by several rules.
+table Part   | text: Str {
+  letter     | "a"
+  digit      | "1"
+  underscore | "_"
+  dot        | "."
+  accent     | "é"
+}
+
+type Name = List<Part> where 1 <= it.size <= 6
+
+fn spelled(name: Name) -> Text { name.map(part => part.text).join("") }
+
+test "every thumbnail that a rule makes is tied to its original" (
+  folder: Name,
+  stem: Name,
+  size: Name,
+) {
+  rules = """
+    \{dir/}\{name}.\{ext} -> \{dir/}\{name}_\{size}.\{ext}
+    \{dir/}\{name}.\{ext:word} -> \{dir/}\{name}_\{size}.webp
+
+    # The placeholders change places here, and one is dropped.
+    \{review}/\{name}.\{ext} -> cache/\{size}_\{name}_\{review}
+    \{dir/}\{name} -> \{kind:s|small}/\{dir/}\{name}
+    """
+  (dir, name, suffix) = (spelled(folder), spelled(stem), spelled(size))
+  thumbnails: List<Text> = [
+    "{dir}/{name}_{suffix}.png",
+    "{dir}/{name}_{suffix}.webp",
+    "cache/{suffix}_{name}_{dir}",
+    "small/{dir}/{name}.png",
+  ]
+  for thumbnail in thumbnails {
+    expect may_be_thumbnail(rules, "{dir}/{name}.png", thumbnail)
+    expect not may_be_thumbnail(rules, "{dir}/z{name}.png", thumbnail)
+  }
 }
 
 test "a bad rule is refused with its line" {
