@@ -613,6 +613,116 @@ test "whenever the shop changes the tree during a survey, nothing new is an orph
   })
 }
 
+// Each of these folders starts with two photos and their thumbnails, under names of their own.
+table Album | path: Str {
+  x         | "x"
+  inner     | "x/inner"
+  y         | "y"
+}
+
+data Original { album: Album, is_second: Bool }
+
+fn Original.name(self) -> Text { "{@album.name}{if @is_second { 2 } else { 1 }}" }
+fn Original.path(self) -> Text { "{@album.path}/{@name()}.jpg" }
+fn Original.thumbnail(self) -> Text { "{@album.path}/thumbs/{@name()}_9.jpg" }
+
+// A number picks one of the files or folders that are there by then.
+type Change =
+  | add(folder: u8)
+  | replace(file: u8)
+  | delete(file: u8)
+  | rename(file: u8, folder: u8)
+  | move_folder(folder: u8, into: u8)
+  | pause
+
+type Changes = List<Change> where it.size <= 6
+
+// `files` has each file's path when the export began, or none if it has been written since.
+data LiveShop { files: Map<Text, Text?>, folders: List<Text>, names_used: Int = 0 }
+
+fn LiveShop.folder(self, number: u8) -> Text { @folders[Int(number) % @folders.size] }
+fn LiveShop.file(self, number: u8) -> Text { @files.keys()[Int(number) % @files.size] }
+
+fn LiveShop.new_path(edit self, folder: u8) -> Text {
+  @names_used += 1
+  "{@folder(folder)}new{@names_used}"
+}
+
+fn LiveShop.write(edit self, path: Str) {
+  upload(path)
+  @files[path] = none
+}
+
+fn LiveShop.make(edit self, change: Change) {
+  match change {
+    :add(folder) => @write(@new_path(folder))
+    :replace(file) => @write(@file(file))
+    :delete(file) => {
+      path = @file(file)
+      remove_file("up/{path}")
+      _ = @files.swap_remove(path)
+    }
+    :rename(file, folder) => {
+      (from, to) = (@file(file), @new_path(folder))
+      move("up/{from}", "up/{to}")
+      _ = @files.swap_remove(from)
+      @files[to] = none
+    }
+    :move_folder(folder, into) => {
+      (from, to) = (@folder(folder), "{@new_path(into)}/")
+      if to.starts_with(from) { return }
+      move("up/{from.trim_suffix("/")}", "up/{to.trim_suffix("/")}")
+      @folders = @folders.map(path => moved(path, from, to))
+      @files = Map.of_pairs(@files.map((path, origin) => (moved(path, from, to), copy origin)))
+    }
+    :pause => wait(1h)
+  }
+}
+
+fn moved(path: Str, from: Str, to: Str) -> Text {
+  if path.strip_prefix(from) is some(rest) { "{to}{rest}" } else { path }
+}
+
+test "whatever the shop does once the export has begun, only untouched strays are orphans" (
+  recorded: List<Original>,
+  during: Changes,
+  afterward: Changes,
+) with scenarios {
+  var paths = List<Text>()
+  for album in Album.all {
+    for is_second in [false, true] {
+      photo = Original { album, is_second }
+      paths.append([photo.path(), photo.thumbnail()])
+    }
+  }
+
+  with_shop(paths + ["quiet/orphan.jpg"], () => {
+    var shop = LiveShop {
+      files: Map.of(paths, path => (copy path, some(copy path))),
+      folders: ["", "x/", "x/inner/", "x/thumbs/", "y/"],
+    }
+
+    exported: List<Text> = recorded.map(photo => photo.path())
+    arguments = export_while(exported.map(path => path[..]), () => {
+      for change in during { shop.make(change) }
+    })
+
+    for change in afterward { shop.make(change) }
+    run = run_command(arguments)
+
+    expect orphans(run).has("quiet/orphan.jpg")
+    for path in orphans(run) {
+      if path == "quiet/orphan.jpg" { continue }
+      expect shop.files[path] == path
+      expect recorded.all(photo => photo.path() != path and photo.thumbnail() != path)
+    }
+
+    expect verdicts(run, "record") == recorded.map(photo => {
+      if shop.files.has(photo.path()) { copy "present" } else { copy "missing_or_deleted" }
+    })
+  })
+}
+
 test "whichever call to the disk fails, no file is wrongly missing or an orphan" with scenarios {
   call = each(0..=70)
   with_shop(["x/a.jpg", "x/thumbs/a_9.jpg", "x/b.jpg", "cache/c_9.jpg", "y/c.jpg"], () => {
