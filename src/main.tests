@@ -234,10 +234,29 @@ test "a file that a misspelled record may mean is kept, with its thumbnails" wit
       "uploads/x/a b.jpg",
       "/old/x/a b.jpg",
       "/old/x//a b.jpg",
+      "/old/x/./a b.jpg",
+      "/old/x/y/../a b.jpg",
+      "X/Y/../A B.JPG",
     )
     run = run_command(export_paths([path]))
     expect kept(run) == ["x/a b.jpg lookalike 1", "x/thumbs/a b_9.jpg lookalike 1"]
     expect families(run) == ["abandoned x/c.jpg", "abandoned y/a b.jpg"]
+  })
+}
+
+test "that holds in a busy folder, and for a record that can't be looked up" with scenarios {
+  with_shop(["x/a.jpg", "y/b.jpg"], () => {
+    link("loop", "loop")
+    upload("x/new.jpg")
+    run = run_command(export_paths(["x/A.JPG", "loop/y/b.jpg"]))
+    expect verdicts(run, "record") == ["missing_or_deleted", "unreadable"]
+    expect kept(run) == ["x/a.jpg lookalike 1", "y/b.jpg lookalike 2"]
+  })
+}
+
+test "a record that leads to its file keeps no lookalikes" with scenarios {
+  with_shop(["a.jpg", "thumbs/a_9.jpg", "x/A.JPG", "x/a.jpg"], () => {
+    expect orphans(run_command(export_paths(["x/a.jpg"]))) == ["a.jpg", "thumbs/a_9.jpg", "x/A.JPG"]
   })
 }
 
@@ -262,6 +281,22 @@ test "what a link leads to is kept, since the rules may know it by the link's na
 
     link("uploads", ".")
     expect families(run_command(export_paths([]))).is_empty()
+  })
+}
+
+test "a link to a folder keeps all that's below it, however deep" with scenarios {
+  with_shop(["a.jpg", "cache/x/y/b_9.jpg"], () => {
+    link("thumbs", "cache")
+    expect kept(run_command(export_paths([]))) == ["cache/x/y/b_9.jpg behind_link thumbs"]
+  })
+}
+
+test "a new file that a record reaches through a link is kept too" with scenarios {
+  with_shop([], () => {
+    upload("2019/a.jpg")
+    link("current", "2019")
+    run = run_command(export_paths(["current/a.jpg"]))
+    expect verdicts(run, "record") == ["appeared"] and kept(run) == ["2019/a.jpg referenced 1"]
   })
 }
 

@@ -3,7 +3,15 @@ import unicode
 
 // Returns what's left of a path as each leading folder is dropped, starting with all of it.
 pub fn tails(path: Str) -> List<Text> {
-  names = path.split('/').filter(name => name is not "" | ".")
+  var names = List<Str>()
+  for name in path.split('/') {
+    match name {
+      "" | "." => {}
+      ".." => _ = names.pop()
+      else => names.push(name)
+    }
+  }
+
   List.filled_by(names.size, first => names[first..].join("/"))
 }
 
@@ -16,6 +24,7 @@ pub fn loose(path: Str) -> Text {
 }
 
 expect tails("/old/./a//b.jpg") == ["old/a/b.jpg", "a/b.jpg", "b.jpg"]
+expect tails("../a/x/../b.jpg") == ["a/b.jpg", "b.jpg"]
 expect tails("") == []
 expect loose(" A\\Cafe\u{301}%201.JPG?v=2") == "a/café 1.jpg"
 expect loose("100%.jpg") == "100%.jpg"
