@@ -12,6 +12,28 @@ test "a path that isn't UTF-8 is spelled as a listing would spell it" {
   expect records[0].location == :inside(system.decode_file_name(latin1))
 }
 
+// Cells that are easily lost or mangled. With so few, rows often repeat.
+table Cell  | csv: Str    | text: Str | line_breaks: Int {
+  empty     | ""          | ""        | 0
+  plain     | "a.jpg"     | "a.jpg"   | 0
+  spaced    | " A.jpg "   | " A.jpg " | 0
+  hash      | "#1"        | "#1"      | 0
+  quoted    | `"a,""b"""` | `a,"b"`   | 0
+  two_lines | "\"a\nb\""  | "a\nb"    | 1
+}
+
+test "every row is one record, even if it's blank or repeated" (rows: List<(Cell, Cell)>) {
+  var text = "id,path\n", line = 2, expected = List<Record>()
+  for (id, path) in rows {
+    text.add("{id.csv},{path.csv}\n")
+    location: Location = if path == :empty { :blank } else { :inside(path.text) }
+    expected.push(Record { line, id: id.text, path: path.text, location })
+    line += 1 + id.line_breaks + path.line_breaks
+  }
+
+  expect parse(text, []) == expected
+}
+
 test "a damaged export is refused whole" {
   expect parse("", []) fails BadExport.cut_short
   expect parse("id,path\n1,a.jpg\n2,b.j", []) fails BadExport.cut_short
@@ -19,6 +41,8 @@ test "a damaged export is refused whole" {
   expect parse("id,file\n1,a.jpg\n", []) fails BadExport.no_column("path")
   expect parse("id,path\n1,a,b.jpg\n", []) fails BadExport.bad_row(_)
   expect parse("id,path\n1,\"a.jpg\n2,b.jpg\n", []) fails BadExport.bad_row(_)
+  expect parse("id,path\n1\n", []) fails BadExport.bad_row(_)
+  expect parse("id,path,path\n1,a.jpg,b.jpg\n", []) fails BadExport.bad_row(_)
 }
 
 test "every spelling of a path leads to the same place" {
@@ -31,6 +55,11 @@ test "every spelling of a path leads to the same place" {
     "https://cdn.example/a/b.jpg",
   )
   expect locate(path, ["/srv", "/srv/uploads/", "https://cdn.example"]) == :inside("a/b.jpg")
+}
+
+test "the longest prefix that fits is used, wherever it's listed" {
+  expect locate("/srv/up/a.jpg", ["/srv/up", "/srv"]) == :inside("a.jpg")
+  expect locate("/srv/up/a.jpg", ["/srv", "/srv/up"]) == :inside("a.jpg")
 }
 
 test "a path that leaves the tree, or names no file, is outside" {

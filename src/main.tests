@@ -83,12 +83,41 @@ test "each record gets one verdict, in the export's order" with scenarios {
   })
 }
 
+test "a record's line has its own id and spelling, and its verdict sets the exit code"
+    with scenarios {
+  (path, verdict, exit_code) = each(
+    ("./a.jpg", "present", 0),
+    ("busy/new.jpg", "present", 0),
+    ("", "blank", 0),
+    ("quiet/lost.jpg", "missing", 1),
+    ("busy/lost.jpg", "missing_or_deleted", 1),
+    ("quiet", "not_a_file", 1),
+    ("../a.jpg", "outside", 1),
+  )
+  with_shop(["a.jpg", "quiet/b.jpg", "busy/c.jpg"], () => {
+    arguments = export_paths(["a.jpg", "quiet/b.jpg", "busy/c.jpg", path])
+    upload("busy/new.jpg")
+    run = run_command(arguments)
+    expect run.stdout.lines()[3]
+      == `{"kind":"record","verdict":"` + verdict + `","path":"` + path + `","line":5,"id":"4"}`
+    expect run.exit_code == exit_code
+  })
+}
+
 test "records may spell the tree's top as its real path, or with a prefix" with scenarios {
   with_shop(["a.jpg"], () => {
     arguments = export_paths(["/here/up/a.jpg", "https://cdn.example/a.jpg"])
     run = run_command("{arguments} --prefix https://cdn.example")
     expect verdicts(run, "record") == ["present", "present"]
     expect run.exit_code == 0 and run.stderr == ""
+  })
+}
+
+test "or as the command line spells it, if that's a link" with scenarios {
+  with_shop(["a.jpg"], () => {
+    link("../alias", "up")
+    run = run_command(export_paths(["/here/alias/a.jpg"]).replace("up ", "/here/alias "))
+    expect verdicts(run, "record") == ["present"] and run.exit_code == 0
   })
 }
 
@@ -421,6 +450,17 @@ test "a file that changes or goes after the walk isn't an orphan" with scenarios
   })
 }
 
+test "nor is one that gives way to a link" with scenarios {
+  with_shop(["x/a.jpg"], () => {
+    process = scenarios.start_command(export_paths(["lost.jpg"]))
+    wait(10s)
+    move("up/x/a.jpg", "up/b.jpg")
+    link("x/a.jpg", "nowhere.jpg")
+    expect process.wait_for_exit(1m) == 1
+    expect families(CommandResult { stdout: process.stdout() }) == ["too_recent x/a.jpg:changed"]
+  })
+}
+
 test "an old file that's renamed after the export began isn't an orphan" with scenarios {
   with_shop(["a.jpg"], () => {
     arguments = export_paths(["a.jpg"])
@@ -641,6 +681,7 @@ test "whenever the shop changes the tree during a survey, nothing new is an orph
     expect run.exit_code is 0 | 1
     expect orphans(run).all(path => path is "x/b.jpg" | "y/e.jpg")
     expect kept(run).has("thumbs/a_9.jpg thumbnail 1")
+    expect families(run).any(family => family.contains(" y/e.jpg"))  // The walk went on to the end.
 
     // A file that was there when the export began is never said to have been gone already.
     [first, _, third] = verdicts(run, "record") else panic("there are three records")

@@ -62,6 +62,17 @@ pub fn write(exported: [Record], found: Survey, add: fn([u8]) fails io.Error) {
 }
 
 pub fn outcome(found: Survey) -> Outcome {
+  claim (result is :incomplete)
+    == (found.listing.unreadable.size > 0
+      or (any verdict in found.verdicts { verdict is :unreadable(_) })
+      or any family in found.families { family.verdict is :undecided })
+
+  // All is never said to be well while a file is missing or an orphan.
+  claim if result is :clean {
+    (every verdict in found.verdicts { verdict is :present(_) | :appeared(_) | :blank })
+      and every family in found.families { family.verdict is :too_recent }
+  }
+
   has_gaps = not found.listing.unreadable.is_empty()
     or found.verdicts.any(verdict => verdict is :unreadable(_))
     or found.families.any(family => family.verdict is :undecided)
