@@ -35,10 +35,13 @@ touch "up/$latin1.jpg" "up/${latin1}_200.jpg" "up/${latin1}2.jpg" "up/${deep}dee
 touch "up/two
 lines.jpg" up/linked.jpg elsewhere/far.jpg backup.jpg
 touch -d '+1 year' up/future.jpg
-mkfifo up/pipe
+mkfifo up/pipe export.pipe
 ln -s loop up/loop
 ln -s up alias
 ln -s "$PWD/alias/linked.jpg" up/round_trip.jpg
+mkdir -p shared/staged/7 shared/live
+touch shared/a.jpg shared/staged/7/b.jpg
+ln shared/a.jpg shared/staged/7/a.jpg
 echo '{dir/}{name}.jpg -> {dir/}{name}_{width:digits}.jpg' > rules
 
 sleep 2.1  # The survey always allows two seconds for coarse timestamps.
@@ -72,6 +75,19 @@ expect_text out '"families":{"abandoned":4,"too_recent":4}}'
 mv out expected
 cat export.csv | expect_exit 1 survey alias /dev/stdin
 cmp out expected
+
+# A named pipe may be older than the export that comes through it.
+timeout 20 sh -c 'sleep 0.5; cat export.csv > export.pipe' &
+expect_exit 1 survey up export.pipe
+wait
+cmp out expected
+
+# A hard link doesn't hide its folder's move, even after an upload there.
+mv shared/staged/7 shared/live/7
+touch shared/live/7/new.jpg
+printf 'id,path\n1,a.jpg\n' > shared.csv
+expect_exit 0 survey shared shared.csv
+expect_family too_recent '"live/7/b.jpg"' ',"doubt":"maybe_moved"'
 
 # A link out of the tree is only followed to a disk that the operator names.
 ln -s "$PWD/elsewhere" up/archive
