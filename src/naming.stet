@@ -92,11 +92,6 @@ pub proof fn every_rule_applies(
       and naming.keys_as_thumbnail(thumbnail) returns _ {
     naming.may_be_thumbnail(original, thumbnail)
   }
-
-  if naming.keys_as_original(original) returns _ and naming.keys_as_thumbnail(thumbnail) returns _ {
-    prove has_key(naming.keys_as_original(original), left, rule, left_values, original)
-    prove has_key(naming.keys_as_thumbnail(thumbnail), right, rule, right_values, thumbnail)
-  }
 }
 
 // If the values are a reading of the path, their key is among those found.

@@ -133,8 +133,6 @@ fn read_on(pieces: [Piece], rest: [u8], edit values: List<[u8]>, edit found: Lis
       read_on(pieces[1..], after, edit values, edit found)
     }
     :placeholder(_, shape) => for size in 0..shape.longest_fit(rest) + 1 {
-      invariant values == old values
-      invariant every reading in old found { found.has(reading) }
       invariant every others: List<[u8]> {
         if spell(pieces, others, rest) and others[0].size < size { found.has(values + others) }
       }
