@@ -283,6 +283,13 @@ test "that holds in a busy folder, and for a record that can't be looked up" wit
   })
 }
 
+test "a prefix is taken off before a misspelling is looked for" with scenarios {
+  with_shop(["a.jpg"], () => {
+    run = run_command("{export_paths(["get?file=/A.JPG"])} --prefix get?file=")
+    expect kept(run) == ["a.jpg lookalike 1"]
+  })
+}
+
 test "a record that leads to its file keeps no lookalikes" with scenarios {
   with_shop(["a.jpg", "thumbs/a_9.jpg", "x/A.JPG", "x/a.jpg"], () => {
     expect orphans(run_command(export_paths(["x/a.jpg"]))) == ["a.jpg", "thumbs/a_9.jpg", "x/A.JPG"]
@@ -547,6 +554,15 @@ test "uploads into a folder and its parent don't hide the orphans there" with sc
     upload("thumbs/c_9.jpg")
     expect families(run_command(arguments))
       == ["abandoned b.jpg thumbs/b_9.jpg", "too_recent c.jpg:changed thumbs/c_9.jpg:changed"]
+  })
+}
+
+test "nor does a file of the same name that went missing long ago" with scenarios {
+  with_shop(["busy/a.jpg", "busy/b.jpg", "quiet/c.jpg"], () => {
+    arguments = export_paths(["busy/a.jpg", "quiet/b.jpg"])
+    upload("d.jpg")
+    upload("busy/d.jpg")
+    expect orphans(run_command(arguments)) == ["busy/b.jpg", "quiet/c.jpg"]
   })
 }
 
