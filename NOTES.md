@@ -12,6 +12,9 @@ SPEC.md is a brief, so the formats and options are this program's own. These cho
   thumbnails, since it can't be made again.
 - **Has a file changed if its folder was moved?** It's taken to have. Linux doesn't record moves,
   so they're inferred from the folders' times, which can miss one (see README.md).
+- **Should a record whose path is denied keep every family from being abandoned?** It doesn't, since one
+  private folder would then hide all the orphans. But a link that the survey can't see could lead that
+  record to any file. The exit code is 3.
 
 ## Rules that must always hold
 1. Nothing that was created or changed after the export began is called an orphan.
@@ -24,6 +27,7 @@ SPEC.md is a brief, so the formats and options are this program's own. These cho
 
 ## Other rules
 - Two seconds are always added to `--margin`, since file systems round times down.
+- Any error but a denied or invalid path counts as a failing disk, and no family is then abandoned.
 - A file whose time is in the future is too recent.
 - An export is refused whole if a row is malformed, or if it doesn't end with a line break. A header
   with no rows is accepted, and then every old file is an orphan.

@@ -80,24 +80,40 @@ if an input is refused, and with 3 if something couldn't be read or the report c
 - The report is as of each file's last look. It can't see a new record for an old, untouched file.
 - A folder's move is missed if its old files trace to records at its new path, something was then
   added to it or removed from it, and it holds no file with a `missing_or_deleted` record's name.
-- Links inside a folder that the survey may not read aren't seen.
+- Links inside a folder that the survey may not read aren't seen. Nor is a link's old target, if it
+  has been removed or pointed elsewhere. Either way a record may have meant an abandoned file, so look
+  into `unreadable` and `missing_or_deleted` records first.
 - A link out of the tree makes its records `unreadable`, unless the variable `UPLOAD_DISKS` lists where
   it leads (with commas between several). The files there need a survey of their own.
 
 ## What's proved, and what's tested
-These are proved of the survey's findings, for any export and whatever the disk answers:
-- A family is abandoned only if two looks at each of its files agree, and give a modification time and
-  a change time from before the export began.
-- A file is kept, and left out of the families, if a record's path is its own or that of any of its
-  possible originals. Reading the export, and matching names against the rules, are only tested.
-- There are as many verdicts as records. A file is only called missing if it isn't in the walk's
-  listing, and a look after the walk found nothing there.
+These are proved of the findings that are handed to the report, for any export and whatever the disk
+answers. Each says where its proof stops.
+- **Nothing new is an orphan.** A family is abandoned only if a second look at each of its files agrees
+  with the walk's, and gives a modification time and a change time from before `--started`. The margin
+  and finding moved folders are only tested from end to end. Within that job, it's proved that only a
+  file from before the export can vouch that its folder wasn't moved.
+- **Recorded files and their thumbnails are kept.** No file in a family has a record's path, or is a
+  possible thumbnail of one, by any rule and any way of reading the two names. Reading the export,
+  resolving its paths and reading the rules are only tested. So is keeping a file for any other reason:
+  a link, a hard link, a lookalike, a relative, or a thumbnail's thumbnail.
+- **No file is left out.** Each file that the walk listed is kept or in a family. That the walk lists
+  them all, how they're grouped, and that no more is kept than should be, are only tested.
+- **Missing means looked for twice.** A file is only called missing if it isn't in the walk's listing,
+  and a look after the walk found nothing there. The wait for `--settle`, and the choice between
+  `missing` and `missing_or_deleted`, are only tested.
+- **Each record has one verdict,** which follows from its own path, and one line is made for it, in the
+  export's order. That each row of the CSV becomes a record is only tested.
+- **A failing disk makes no orphans.** No family is abandoned if the findings have an error other than
+  a denied or invalid path, and any error there makes the outcome `incomplete`. That each of the disk's
+  errors gets into the findings is only tested.
 
-The limits in package.stet let the program write no file, and are enforced as it runs.
+The compiler checks that the program only reads files and runs no other program. The limits in
+package.stet enforce that as it runs, and confine what it reads.
 
-The rest is only tested. That includes the walk and the looks themselves, links, lookalikes, moved
-folders, how families are grouped, that no more is kept than should be, and writing the report. The
-tests compare reports with a plain model, change the tree or fail the disk at each file operation in
-turn, and run the built program on a real disk during uploads.
+The report's text and the exit codes are only tested. The tests compare reports with a plain model,
+make generated changes during and after the export, change the tree or fail the disk at each file
+operation in turn, and run the built program on a real disk during uploads. Denied folders and second
+disks are only simulated.
 
 A million files take about 8 s and 500 MB, with a warm cache.
