@@ -91,8 +91,8 @@ These are proved of the findings that are handed to the report, for any export a
 answers. Each says where its proof stops.
 - **Nothing new is an orphan.** A family is abandoned only if a second look at each of its files agrees
   with the walk's, and gives a modification time and a change time from before `--started`. The margin
-  and finding moved folders are only tested from end to end. Within that job, it's proved that only a
-  file from before the export can vouch that its folder wasn't moved.
+  and the search for moved folders have claims on some of their steps, but as a whole they're only
+  tested.
 - **Recorded files and their thumbnails are kept.** No file in a family has a record's path, or is a
   possible thumbnail of one, by any rule and any way of reading the two names. Reading the export,
   resolving its paths and reading the rules are only tested. So is keeping a file for any other reason:
