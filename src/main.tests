@@ -113,6 +113,14 @@ test "records may spell the tree's top as its real path, or with a prefix" with 
   })
 }
 
+test "a prefix needn't end at a slash" with scenarios {
+  with_shop(["2019/a.jpg"], () => {
+    arguments = export_paths(["https://shop.example/photo?file=2019/a.jpg"])
+    run = run_command("{arguments} --prefix https://shop.example/photo?file=")
+    expect families(run).is_empty() and verdicts(run, "record") == ["present"]
+  })
+}
+
 test "or as the command line spells it, if that's a link" with scenarios {
   with_shop(["a.jpg"], () => {
     link("../alias", "up")
