@@ -57,6 +57,12 @@ test "every spelling of a path leads to the same place" {
   expect locate(path, ["/srv", "/srv/uploads/", "https://cdn.example"]) == :inside("a/b.jpg")
 }
 
+test "whatever a prefix is, the path after it is found" (start: Text, name: Text) {
+  prefix = start.replace("\0", "") + each("/", "=", ":", "?", "#", "_", "-", `\`, " ")
+  path = each("", "2019/") + name.replace("\0", "").replace("/", "") + ".jpg"
+  expect locate(prefix + path, [prefix]) == :inside(path)
+}
+
 test "the longest prefix that fits is used, wherever it's listed" {
   expect locate("/srv/up/a.jpg", ["/srv/up", "/srv"]) == :inside("a.jpg")
   expect locate("/srv/up/a.jpg", ["/srv", "/srv/up"]) == :inside("a.jpg")
