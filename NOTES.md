@@ -35,7 +35,7 @@ SPEC.md is a brief, so the formats and options are this program's own. These cho
   is in the future, by more than the margin.
 - Each row is a record, even if its id or path is repeated. A kept file names just one of its records.
 - `.`, `..` and extra slashes in a record's path are resolved by their spelling. The longest prefix
-  that fits is used.
+  that fits is used. One that doesn't end in punctuation only fits if a slash comes next.
 - A hard link to a referenced file counts as referenced. An empty file counts as present.
 - A thumbnail of a thumbnail is kept. An unreferenced original isn't kept by sharing a thumbnail with
   a referenced one.

@@ -65,10 +65,14 @@ fn is_url(path: Str) -> Bool {
   path.cut_text("://") is (scheme, some(_)) and not scheme.has('/')
 }
 
-// A prefix has to end where a name does, so /uploads isn't a prefix of /uploads2/a.jpg.
+// A prefix can't end inside a word, so /uploads isn't a prefix of /uploads2/a.jpg.
 fn below(path: Str, prefix: Str) -> Text? {
   rest = try path.strip_prefix(prefix)
-  if prefix.ends_with("/") or rest.starts_with("/") { rest } else { none }
+  ends_in_punctuation = prefix.bytes.last() is some(last)
+    and last < 128
+    and not last.is_letter()
+    and not last.is_digit()
+  if ends_in_punctuation or rest.starts_with("/") { rest } else { none }
 }
 
 fn normalize(path: Str) -> Location {

@@ -82,8 +82,10 @@ data Refusal { message: Text }
 // Absolute paths that lead into the tree need no --prefix, whether or not its name is a link.
 fn prefixes(options: Options) -> List<Text> {
   var all = copy options.prefix
-  all.push(io.real_path(options.tree.path()))
-  if options.tree.text().starts_with("/") { all.push(options.tree.text()) }
+  for top in [io.real_path(options.tree.path()), copy options.tree.text()] {
+    if top.starts_with("/") { all.push("{top.trim_suffix("/")}/") }
+  }
+
   all
 }
 

@@ -129,6 +129,14 @@ test "or as the command line spells it, if that's a link" with scenarios {
   })
 }
 
+test "the tree's own path is only a prefix as a whole name" with scenarios {
+  with_shop(["a.jpg"], () => {
+    link("../up_", "up")
+    run = run_command(export_paths(["/here/up_a.jpg"]).replace("up ", "/here/up_ "))
+    expect verdicts(run, "record") == ["outside"]
+  })
+}
+
 test "a file that arrives after the walk is found by the second look" with scenarios {
   with_shop([], () => {
     process = scenarios.start_command(export_paths(["slow.jpg"]))
