@@ -76,3 +76,7 @@ test "a bad rule is refused with its line" {
   )
   expect Naming.parse("# Rules\n{rule}\n") fails BadRule { line: 2, .. }
 }
+
+test "a rule is refused if one side's folders are the other's plain name" {
+  expect Naming.parse(`{dir/}{name}.jpg -> cache/{dir}/{name}.jpg`) fails BadRule { line: 1, .. }
+}
