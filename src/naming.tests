@@ -80,3 +80,31 @@ test "a bad rule is refused with its line" {
 test "a rule is refused if one side's folders are the other's plain name" {
   expect Naming.parse(`{dir/}{name}.jpg -> cache/{dir}/{name}.jpg`) fails BadRule { line: 1, .. }
 }
+
+table Placeholder | source: Str {
+  text            | `{x}`
+  digits          | `{x:digits}`
+  word            | `{x:word}`
+  folders         | `{x/}`
+  letters         | `{x:a|b}`
+  other_letters   | `{x:b|c}`
+  numbers         | `{x:1|2}`
+  signs           | `{x:-|+}`
+  optional        | `{x:-|}`
+  folder_or_sign  | `{x:a/|+}`
+}
+
+test "a rule is accepted just if some original has a thumbnail by it" {
+  (left, right) = (each(Placeholder.all).source + `.{n}`, each(Placeholder.all).source + `.{n}`)
+  (originals, thumbnails) = (Pattern.parse(left), Pattern.parse(right))
+  can_apply = ["", "a", "b", "1", "-", "+", "a/"].any(value => {
+    path = "{value}.jpg"
+    not originals.readings(path).is_empty() and not thumbnails.readings(path).is_empty()
+  })
+
+  if can_apply {
+    _ = Naming.parse("{left} -> {right}")
+  } else {
+    expect Naming.parse("{left} -> {right}") fails BadRule { line: 1, .. }
+  }
+}
