@@ -40,6 +40,7 @@ SPEC.md is a brief, so the formats and options are this program's own. These cho
 - A thumbnail of a thumbnail is kept. An unreferenced original isn't kept by sharing a thumbnail with
   a referenced one.
 - Rules are case-sensitive, and an empty rules file means that there are no thumbnails.
+- A rule is refused if no value of a placeholder fits both sides, as with `{dir/}` and `{dir}`.
 - A folder may have been moved if it and its parent have both changed since the export began. It's
   cleared if its last change was to its entries, and an old file below it traces to a record's
   own path, and not just to a hard link. It isn't cleared if an unreferenced file below it has the

@@ -50,6 +50,11 @@ fn Naming.add_rule(edit self, rule: Str, line: Int) {
     fail BadRule { line, message: "the two sides share no placeholder" }
   }
 
+  // The rule would never apply, and the thumbnails that it was meant for would be orphans.
+  if shared.first_where(name => not original.can_share(thumbnail, name)) is some(name) {
+    fail BadRule { line, message: "no value of \{{name}} fits both sides" }
+  }
+
   @originals.push(Side(original, shared))
   @thumbnails.push(Side(thumbnail, shared))
 }

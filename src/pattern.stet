@@ -76,6 +76,31 @@ pub fn Pattern.names(self) -> List<Text> {
   @pieces.filter_map(piece => if piece is :placeholder(name, _) { name } else { none })
 }
 
+// Whether the placeholder of this name can have the same value in both patterns.
+pub fn Pattern.can_share(self, other: Pattern, name: Str) -> Bool {
+  (own, theirs) = (@shape_of(name), other.shape_of(name))
+  (own.samples() + theirs.samples()).any(value => own.fits(value) and theirs.fits(value))
+}
+
+fn Pattern.shape_of(self, wanted: Str) -> Shape {
+  for piece in @pieces {
+    if piece is :placeholder(name, shape) and name == wanted { return shape }
+  }
+
+  panic("a shared name is in both patterns")
+}
+
+// If two shapes have any value in common, it's so for one of their samples.
+fn Shape.samples(self) -> List<Text> {
+  match self {
+    :text | :digits | :word => ["1"]
+    :folders => [""]
+    :choice(choices) => choices
+  }
+}
+
+fn Shape.fits(self, value: [u8]) -> Bool { @longest_fit(value) == value.size and @can_end(value) }
+
 // Whether the placeholders can take these values, and the pattern then spells the path.
 pub spec fn Pattern.spells(self, values: [[u8]], path: [u8]) -> Bool {
   spell(@pieces, values, path)
