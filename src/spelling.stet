@@ -1,8 +1,15 @@
 // Guesses at what a record may have meant, when its path leads to no file.
 import unicode
 
+// Linux opens no path that's longer than this.
+const max_path_bytes = 4095
+
 // Returns what's left of a path as each leading folder is dropped, starting with all of it.
 pub fn tails(path: Str) -> List<Text> {
+  // However long a record is, there's only so much to guess at.
+  claim result.size <= max_path_bytes
+  claim every tail in result { tail.size <= max_path_bytes }
+
   var names = List<Str>()
   for name in path.split('/') {
     match name {
