@@ -4,7 +4,8 @@ import unicode
 // Linux opens no path that's longer than this.
 const max_path_bytes = 4095
 
-// Returns what's left of a path as each leading folder is dropped, starting with all of it.
+// Returns what's left of a path as each leading folder is dropped, from the longest that a file
+// could have.
 pub fn tails(path: Str) -> List<Text> {
   // However long a record is, there's only so much to guess at.
   claim result.size <= max_path_bytes
@@ -19,7 +20,16 @@ pub fn tails(path: Str) -> List<Text> {
     }
   }
 
-  List.filled_by(names.size, first => names[first..].join("/"))
+  var found = List<Text>(), tail = ""
+  for name in reverse names {
+    invariant found.size <= tail.size <= max_path_bytes
+
+    tail = if tail.is_empty() { name } else { "{name}/{tail}" }
+    if tail.size > max_path_bytes { break }
+    found.push(tail)
+  }
+
+  found.reversed()
 }
 
 // Paths have the same loose form if they differ only in the ways that stored paths tend to: case,
