@@ -289,6 +289,26 @@ test "a file that a misspelled record may mean is kept, with its thumbnails" wit
   })
 }
 
+test "so is one whose name is written in another encoding" with scenarios {
+  (file, recorded) = each(
+    ("my%20cat.jpg", "my%2520cat.jpg"),
+    ("100% cotton.jpg", "100%%20cotton.jpg"),
+    ("a b.jpg", "a+b.jpg"),
+    ("café.jpg", "caf%E9.jpg"),
+    ("caf\u{10fee9}.jpg", "café.jpg"),  // This is how a listing spells a name in Latin-1.
+  )
+  with_shop([file], () => {
+    expect run_command(export_paths([recorded])).stdout.contains(`"files":{"lookalike":1}`)
+  })
+}
+
+test "or whose URL is another file's name" with scenarios {
+  with_shop(["my cat.jpg", "my%20cat.jpg"], () => {
+    run = run_command("{export_paths(["https://x/my%20cat.jpg"])} --prefix https://x")
+    expect kept(run) == ["my cat.jpg lookalike 1", "my%20cat.jpg referenced 1"]
+  })
+}
+
 test "that holds in a busy folder, and for a record that can't be looked up" with scenarios {
   with_shop(["x/a.jpg", "y/b.jpg"], () => {
     link("loop", "loop")
