@@ -3,6 +3,7 @@
 import file_details
 import json
 import sim
+import unicode
 import server/scenarios { CommandResult, main_host, remove_file, run_command, wait, write_file }
 
 const rules = `{dir/}{name}.{ext:word} -> {dir/}thumbs/{name}_{width:digits}.jpg`
@@ -306,6 +307,67 @@ test "or whose URL is another file's name" with scenarios {
   with_shop(["my cat.jpg", "my%20cat.jpg"], () => {
     run = run_command("{export_paths(["https://x/my%20cat.jpg"])} --prefix https://x")
     expect kept(run) == ["my cat.jpg lookalike 1", "my%20cat.jpg referenced 1"]
+  })
+}
+
+// Parts of a name that a URL or an old database may write in another way.
+table NamePart | text: Str | latin1_escaped: Str {
+  letter       | "B"       | "B"
+  digits       | "20"      | "20"
+  space        | " "       | "%20"
+  percent      | "%"       | "%25"
+  plus         | "+"       | "%2B"
+  question     | "?"       | "%3F"
+  accent       | "é"       | "%E9"
+}
+
+type AwkwardName = List<NamePart> where 1 <= it.size <= 5
+
+fn text_of(name: AwkwardName) -> Text { name.map(part => part.text).join("") }
+
+table Misspelling {
+  escaped
+  escaped_twice
+  form_field
+  spaces_escaped
+  latin1_escaped
+  decomposed
+  capitals
+  query
+  padded
+  backslashes
+  extra_folder
+  unknown_url
+}
+
+// Misspells the path `before + name + after`.
+fn Misspelling.of(self, before: Str, name: AwkwardName, after: Str) -> Text {
+  (path, escaped) =
+    (before + text_of(name) + after, before + text_of(name).percent_encode() + after)
+  match self {
+    :escaped => escaped
+    :escaped_twice => escaped.percent_encode()
+    :form_field => path.percent_encode(space_is_plus: true)
+    :spaces_escaped => path.replace(" ", "%20")
+    :latin1_escaped => before + name.map(part => part.latin1_escaped).join("") + after
+    :decomposed => path.replace("é", "e\u{301}")
+    :capitals => unicode.upper(path)
+    :query => "{escaped}?v=2&q=80%"
+    :padded => " {path} "
+    :backslashes => "C:/up/{path}".replace("/", `\`)
+    :extra_folder => "uploads/{path}"
+    :unknown_url => "https://cdn.example/u/{escaped}"
+  }
+}
+
+test "however a record misspells a name, just its family is kept" (
+  name: AwkwardName,
+  misspelling: Misspelling,
+) with scenarios {
+  stem = text_of(name)
+  with_shop(["x/{stem}.jpg", "x/thumbs/{stem}_9.jpg", "x/other.jpg"], () => {
+    run = run_command(export_paths([misspelling.of("x/", name, ".jpg")]))
+    expect families(run) == ["abandoned x/other.jpg"]
   })
 }
 
