@@ -1,4 +1,5 @@
-// Guesses at what a record may have meant, when its path leads to no file.
+// Guesses at what a record may have meant, other than the very path that it has.
+import system
 import unicode
 
 // Linux opens no path that's longer than this.
@@ -32,16 +33,60 @@ pub fn tails(path: Str) -> List<Text> {
   found.reversed()
 }
 
-// Paths have the same loose form if they differ only in the ways that stored paths tend to: case,
-// how accents are encoded, spaces at the ends, a URL's escapes and query, or backslashes.
-pub fn loose(path: Str) -> Text {
-  decoded = path.percent_decode() else path
-  (before_query, _) = decoded.cut('?')
-  unicode.name_key(before_query.replace(`\`, "/"))
+// Two paths may mean the same file if they share one of these forms. The first is all of the path,
+// and the others do without the spaces at its ends and a URL's query.
+pub fn forms(path: Str) -> List<Text> {
+  whole = loose(path)
+  var found: List<Text> = [whole]
+  found.push_unique(unicode.trim(whole))
+
+  // The query begins at the first question mark, unless that's escaped and part of a name.
+  if whole.cut('?') is (before_query, some(_)) { found.push_unique(unicode.trim(before_query)) }
+  if path.cut('?') is (before_query, some(_)) { found.push_unique(loose(before_query)) }
+  found
+}
+
+// Whether a path would name another file if it were read as a URL.
+pub fn may_be_url(path: Str) -> Bool { path.has('%') or path.has('+') or path.has('?') }
+
+// Evens out the ways in which stored paths tend to differ: case, how accents are encoded, a URL's
+// escapes and backslashes.
+fn loose(path: Str) -> Text {
+  text = from_utf8_or_latin1(unescape(system.raw_name_bytes(path)))
+  unicode.nfd(unicode.fold_full(unicode.nfd(text))).replace(`\`, "/").replace("+", " ")
+}
+
+// Decodes escapes until none is left, since a file's own name may have some. A stray % stays.
+fn unescape(path: [u8]) -> List<u8> {
+  var plain = List<u8>()
+  for byte in path {
+    plain.push(byte)
+    while plain.last_items(3) is ['%', high, low]
+        and high.to_digit(16) is some(sixteens)
+        and low.to_digit(16) is some(ones) {
+      plain.truncate(plain.size - 3)
+      plain.push(u8(sixteens * 16 + ones))
+    }
+  }
+
+  plain
+}
+
+fn from_utf8_or_latin1(bytes: [u8]) -> Text {
+  if bytes.utf8() is some(text) { return text }
+
+  var mixed = "", at = 0
+  while at < bytes.size {
+    (char, size) = bytes.decode_char(at) else (Char(bytes[at]), 1)
+    mixed.push_char(char)
+    at += size
+  }
+
+  mixed
 }
 
 expect tails("/old/./a//b.jpg") == ["old/a/b.jpg", "a/b.jpg", "b.jpg"]
 expect tails("../a/x/../b.jpg") == ["a/b.jpg", "b.jpg"]
 expect tails("") == []
-expect loose(" A\\Cafe\u{301}%201.JPG?v=2") == "a/café 1.jpg"
-expect loose("100%.jpg") == "100%.jpg"
+expect forms(" A\\Café%201.JPG?v=2").has("a/cafe\u{301} 1.jpg")
+expect forms("100%.jpg") == ["100%.jpg"]

@@ -2,3 +2,9 @@ test "a photo that's stored in its record has tails no larger than itself" {
   photo = "data:image/jpeg;base64," + ("A".repeat(63) + "/").repeat(3_000)
   expect tails(photo).sum(tail => tail.size) <= photo.size
 }
+
+test "escaping a path, however often, doesn't change its loose form" (path: List<u8>) {
+  plain = loose(system.decode_file_name(path))
+  expect loose(path.percent_encode()) == plain
+  expect loose(path.percent_encode(space_is_plus: true).percent_encode()) == plain
+}

@@ -10,7 +10,8 @@ import ./tree { File, Identity, Listing }
 // leads to the file or its kin only under another name, such as a hard link.
 pub type Keep =
   | recorded(relation: Relation, record: Size, is_by_path: Bool)
-  | lookalike(record: Size)  // A record that leads to no file may have meant this one, or its kin.
+  // A record may have meant this file or its kin, but doesn't lead to it.
+  | lookalike(record: Size)
   | behind_link(link: Text)  // It or its kin has a second path, which the rules may go by.
 
 // `keeps` has an entry for each file, which is none if nothing refers to it. `strays` has the
@@ -171,16 +172,18 @@ fn guesses_by_spelling(
 ) -> List<Guess> {
   var meant_by = Map<Text, Size>()
   for record, verdict in verdicts {
-    if verdict.file() is not none { continue }
     row = exported[record]
     path = if row.location is :inside(inside) { inside } else { row.path }
-    for tail in spelling.tails(spelling.loose(path)) { _ = meant_by.get_or_insert(tail, record) }
+    if verdict.file() is not none and not spelling.may_be_url(path) { continue }
+    for form in spelling.forms(path) {
+      for tail in spelling.tails(form) { _ = meant_by.get_or_insert(tail, record) }
+    }
   }
 
   var guesses = List<Guess>()
   if meant_by.is_empty() { return guesses }
   for path, file in files {
-    if meant_by.get(spelling.loose(file.path)) is some(record) {
+    if spelling.forms(file.path).filter_map(form => meant_by.get(form)).first() is some(record) {
       guesses.push(Guess { path, keep: :lookalike(record) })
     }
   }
