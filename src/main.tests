@@ -310,6 +310,14 @@ test "or whose URL is another file's name" with scenarios {
   })
 }
 
+test "a lost photo's thumbnails are kept if its record is a URL" with scenarios {
+  with_shop(["x/a b.png", "x/thumbs/a b_9.jpg"], () => {
+    run = run_command("{export_paths(["https://x/x/a%20b.jpg"])} --prefix https://x")
+    expect kept(run) == ["x/thumbs/a b_9.jpg lookalike 1"]
+    expect families(run) == ["abandoned x/a b.png"]
+  })
+}
+
 // Parts of a name that a URL or an old database may write in another way.
 table NamePart | text: Str | latin1_escaped: Str {
   letter       | "B"       | "B"
