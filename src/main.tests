@@ -379,6 +379,23 @@ test "however a record misspells a name, just its family is kept" (
   })
 }
 
+test "its kin are kept too if the file that it means is lost" (
+  name: AwkwardName,
+  misspelling: Misspelling,
+  names_thumbnail: Bool,
+) with scenarios {
+  stem = text_of(name)
+  (recorded, survivor) = if names_thumbnail {
+    (misspelling.of("x/thumbs/", name, "_1.jpg"), "x/{stem}.jpg")
+  } else {
+    (misspelling.of("x/", name, ".jpg"), "x/thumbs/{stem}_1.jpg")
+  }
+
+  with_shop([survivor, "x/thumbs/{stem}_9.jpg", "x/other.jpg"], () => {
+    expect families(run_command(export_paths([recorded]))) == ["abandoned x/other.jpg"]
+  })
+}
+
 test "that holds in a busy folder, and for a record that can't be looked up" with scenarios {
   with_shop(["x/a.jpg", "y/b.jpg"], () => {
     link("loop", "loop")
