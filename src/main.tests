@@ -396,6 +396,15 @@ test "its kin are kept too if the file that it means is lost" (
   })
 }
 
+test "or if the rules have capitals, or its name seems to have folders in it" with scenarios {
+  name = each("a", " a", `C:\fakepath\a`, "photos%2Fa")
+  with_shop(["Small/{name}-XS.JPG", "Small/b-XS.JPG"], () => {
+    write_file("rules", `Full/{name}.JPG -> Small/{name}-{size:XS|S}.JPG`)
+    run = run_command(export_paths(["https://cdn.example/full/{name.percent_encode()}.jpg"]))
+    expect families(run) == ["abandoned Small/b-XS.JPG"]
+  })
+}
+
 test "that holds in a busy folder, and for a record that can't be looked up" with scenarios {
   with_shop(["x/a.jpg", "y/b.jpg"], () => {
     link("loop", "loop")

@@ -66,6 +66,16 @@ fn Side.new(take pattern: Pattern, shared: [Text]) -> Side {
   Side { pattern, shared: positions }
 }
 
+// Returns the same rules for paths that are spelled loosely.
+pub fn Naming.loose(self) -> Naming {
+  Naming {
+    originals: @originals.map(side => side.loose()),
+    thumbnails: @thumbnails.map(side => side.loose()),
+  }
+}
+
+fn Side.loose(self) -> Side { Side { pattern: @pattern.loose(), shared: @shared } }
+
 pub fn Naming.keys_as_original(self, path: Str) -> List<Key> { keys(@originals, path) }
 
 pub fn Naming.keys_as_thumbnail(self, path: Str) -> List<Key> { keys(@thumbnails, path) }

@@ -1,4 +1,5 @@
 // Patterns for paths, such as {dir/}{name}_{width:digits}.jpg.
+import ./spelling
 
 // What a placeholder can stand for.
 type Shape =
@@ -74,6 +75,18 @@ fn Pattern.ends_between_names(self) -> Bool {
 // Returns the placeholders' names, from left to right.
 pub fn Pattern.names(self) -> List<Text> {
   @pieces.filter_map(piece => if piece is :placeholder(name, _) { name } else { none })
+}
+
+// Returns the pattern for the same paths when they're spelled loosely.
+pub fn Pattern.loose(self) -> Pattern {
+  pieces: List<Piece> = @pieces.map(piece => match piece {
+    :literal(text) => Piece.literal(spelling.loose(text))
+    :placeholder(name, :choice(choices)) =>
+      Piece.placeholder(name, :choice(choices.map(choice => spelling.loose(choice))))
+    :placeholder(_, _) => piece
+  })
+
+  Pattern { pieces }
 }
 
 // Whether the placeholder of this name can have the same value in both patterns.

@@ -33,8 +33,8 @@ pub fn tails(path: Str) -> List<Text> {
   found.reversed()
 }
 
-// Two paths may mean the same file if they share one of these forms. The first is all of the path,
-// and the others do without the spaces at its ends and a URL's query.
+// Two paths may mean the same file if they share one of these forms. The first is `loose(path)`.
+// The others do without the spaces at its ends and a URL's query, and take backslashes for slashes.
 pub fn forms(path: Str) -> List<Text> {
   whole = loose(path)
   var found: List<Text> = [whole]
@@ -43,20 +43,22 @@ pub fn forms(path: Str) -> List<Text> {
   // The query begins at the first question mark, unless that's escaped and part of a name.
   if whole.cut('?') is (before_query, some(_)) { found.push_unique(unicode.trim(before_query)) }
   if path.cut('?') is (before_query, some(_)) { found.push_unique(loose(before_query)) }
+  if whole.has('\\') { found.append(found.map(form => form.replace(`\`, "/"))) }
   found
 }
 
 // Whether a path would name another file if it were read as a URL.
 pub fn may_be_url(path: Str) -> Bool { path.has('%') or path.has('+') or path.has('?') }
 
-// Evens out the ways in which stored paths tend to differ: case, how accents are encoded, a URL's
-// escapes and backslashes.
-fn loose(path: Str) -> Text {
+// Evens out the ways in which stored paths tend to differ: case, how accents are encoded and a
+// URL's escapes. It adds no slash and trims nothing, so a name is alike wherever a rule puts it.
+pub fn loose(path: Str) -> Text {
   text = from_utf8_or_latin1(unescape(system.raw_name_bytes(path)))
-  unicode.nfd(unicode.fold_full(unicode.nfd(text))).replace(`\`, "/").replace("+", " ")
+  unicode.nfd(unicode.fold_full(unicode.nfd(text))).replace("+", " ")
 }
 
-// Decodes escapes until none is left, since a file's own name may have some. A stray % stays.
+// Decodes escapes until none is left, since a file's own name may have some. A stray % stays, and
+// an escaped slash becomes a backslash, since that too may or may not be part of a name.
 fn unescape(path: [u8]) -> List<u8> {
   var plain = List<u8>()
   for byte in path {
@@ -65,7 +67,8 @@ fn unescape(path: [u8]) -> List<u8> {
         and high.to_digit(16) is some(sixteens)
         and low.to_digit(16) is some(ones) {
       plain.truncate(plain.size - 3)
-      plain.push(u8(sixteens * 16 + ones))
+      decoded = u8(sixteens * 16 + ones)
+      plain.push(if decoded == '/' { '\\' } else { decoded })
     }
   }
 

@@ -3,8 +3,8 @@ test "a photo that's stored in its record has tails no larger than itself" {
   expect tails(photo).sum(tail => tail.size) <= photo.size
 }
 
-test "escaping a path, however often, doesn't change its loose form" (path: List<u8>) {
-  plain = loose(system.decode_file_name(path))
-  expect loose(path.percent_encode()) == plain
-  expect loose(path.percent_encode(space_is_plus: true).percent_encode()) == plain
+test "a path shares a form with itself, however often it's escaped" (path: List<u8>) {
+  plain = loose(system.decode_file_name(path)).replace(`\`, "/")
+  expect forms(path.percent_encode()).has(plain)
+  expect forms(path.percent_encode(space_is_plus: true).percent_encode()).has(plain)
 }

@@ -1,9 +1,9 @@
 // Traces each file back to a record.
 import ./export { Record }
 import ./kinship { Kinship, Relation }
+import ./lookalikes
 import ./naming { Naming }
 import ./records
-import ./spelling
 import ./tree { File, Identity, Listing }
 
 // Why a file is kept. `record` is a position in the export. `is_by_path` is false if the record
@@ -21,8 +21,8 @@ pub data Traced { keeps: List<Keep?>, strays: List<List<Size>> }
 // A path that a record leads to.
 data Reference { path: Size, record: Size, is_by_path: Bool }
 
-// A path that may be in use, though no record is known to lead to it.
-data Guess { path: Size, keep: Keep }
+// A path that a link leads to, or to a folder above it.
+data Linked { path: Size, link: Text }
 
 pub fn trace(
   listing: Listing,
@@ -46,21 +46,27 @@ pub fn trace(
   named = named_paths(exported)
   var references = references_to_files(files, named, verdicts)
   references.append(references_by_name(named, edit paths))
-  guesses = guesses_by_tail(exported, edit paths)
-    + guesses_by_spelling(files, exported, verdicts)
-    + guesses_by_link(listing)
+  linked = linked_files(listing)
 
   kin = Kinship(paths, naming)
   sure = kin.ties(references.map(reference => reference.path))
-  unsure = kin.ties(guesses.map(guess => guess.path))
+  by_link = kin.ties(linked.map(file => file.path))
+  var untraced = List<Str>()
+  for file in 0..files.size {
+    if sure[file] is none { untraced.push(files[file].path) }
+  }
+
+  meant_by = lookalikes.find(untraced, exported, verdicts, naming)
   var keeps = List<Keep?>()
   for file in 0..files.size {
     keeps.push(
       if sure[file] is some(tie) {
         reference = references[tie.seed]
         Keep.recorded(tie.relation, reference.record, reference.is_by_path)
+      } else if meant_by.get(files[file].path) is some(record) {
+        Keep.lookalike(record)
       } else {
-        unsure[file].map(tie => guesses[tie.seed].keep)
+        by_link[file].map(tie => Keep.behind_link(linked[tie.seed].link))
       }
     )
   }
@@ -149,58 +155,14 @@ spec fn only_grew(before: [Text], after: [Text]) -> Bool {
   before.size <= after.size and every at in 0..before.size { after[at] == before[at] }
 }
 
-// A record that seems to be outside the tree may only have a prefix that we weren't told of.
-fn guesses_by_tail(exported: [Record], edit paths: List<Text>) -> List<Guess> {
-  claim only_grew(old paths, paths)
-
-  var guesses = List<Guess>()
-  for record, row in exported {
-    if row.location is not :outside { continue }
-    for tail in spelling.tails(row.path) {
-      guesses.push(Guess { path: paths.size, keep: :lookalike(record) })
-      paths.push(tail)
-    }
-  }
-
-  guesses
-}
-
-fn guesses_by_spelling(
-  files: [File],
-  exported: [Record],
-  verdicts: [records.Verdict],
-) -> List<Guess> {
-  var meant_by = Map<Text, Size>()
-  for record, verdict in verdicts {
-    row = exported[record]
-    path = if row.location is :inside(inside) { inside } else { row.path }
-    if verdict.file() is not none and not spelling.may_be_url(path) { continue }
-    for form in spelling.forms(path) {
-      for tail in spelling.tails(form) { _ = meant_by.get_or_insert(tail, record) }
-    }
-  }
-
-  var guesses = List<Guess>()
-  if meant_by.is_empty() { return guesses }
-  for path, file in files {
-    if spelling.forms(file.path).filter_map(form => meant_by.get(form)).first() is some(record) {
-      guesses.push(Guess { path, keep: :lookalike(record) })
-    }
-  }
-
-  guesses
-}
-
-fn guesses_by_link(listing: Listing) -> List<Guess> {
-  var guesses = List<Guess>()
-  if listing.links.is_empty() { return guesses }
+fn linked_files(listing: Listing) -> List<Linked> {
+  var linked = List<Linked>()
+  if listing.links.is_empty() { return linked }
   for path, file in listing.files {
-    if link_to(file, listing) is some(link) {
-      guesses.push(Guess { path, keep: :behind_link(link) })
-    }
+    if link_to(file, listing) is some(link) { linked.push(Linked { path, link }) }
   }
 
-  guesses
+  linked
 }
 
 // Returns a link that leads to the file, or to a folder above it.
