@@ -247,6 +247,13 @@ test "a file that a record reaches through a link is kept, with its thumbnails" 
   })
 }
 
+test "its thumbnails are kept even if it's lost" with scenarios {
+  with_shop(["2019/thumbs/a_9.jpg"], () => {
+    link("b.jpg", "2019/a.jpg")
+    expect kept(run_command(export_paths(["b.jpg"]))) == ["2019/thumbs/a_9.jpg lookalike 1"]
+  })
+}
+
 test "the walk enters a disk that's mounted in the tree" with scenarios {
   with_shop(["a.jpg", "disk/b.jpg", "disk/c.jpg"], () => {
     main_host().edit_disk(disk => disk.mount("up/disk"))
