@@ -254,6 +254,35 @@ test "its thumbnails are kept even if it's lost" with scenarios {
   })
 }
 
+// Ways for a record to lead to store/2019/a.jpg, by one link or by two.
+table Route | recorded: Str    | link: Str     | target: Str {
+  file      | "b.jpg"          | "b.jpg"       | "store/2019/a.jpg"
+  upward    | "x/b.jpg"        | "x/b.jpg"     | "../store/2019/a.jpg"
+  sideways  | "store/b.jpg"    | "store/b.jpg" | "2019/a.jpg"
+  absolute  | "x/b.jpg"        | "x/b.jpg"     | "/here/up/store/2019/a.jpg"
+  and_back  | "b.jpg"          | "b.jpg"       | "../up/store/2019/a.jpg"
+  folder    | "x/year/a.jpg"   | "x/year"      | "../store/2019"
+  above     | "all/2019/a.jpg" | "all"         | "store"
+  chain     | "x/b.jpg"        | "x/b.jpg"     | "../latest/a.jpg"
+  far_chain | "x/b.jpg"        | "x/b.jpg"     | "/here/up/latest/a.jpg"
+}
+
+test "by whatever links a record leads to a photo, losing it makes no new orphan" with scenarios {
+  (route, lost) = (each(Route.all), each("store/2019/a.jpg", "store/2019"))
+  thumbnails: List<Str> = ["cache/store/2019/a_9.jpg", "cache/store/2019/other_9.jpg"]
+  with_shop(thumbnails + ["store/2019/a.jpg", "x/c.jpg"], () => {
+    write_file("rules", `{dir/}{name}.jpg -> cache/{dir/}{name}_{width:digits}.jpg`)
+    link("latest", "store/2019")
+    link(route.link, route.target)
+    wait(1h)
+    arguments = export_paths([route.recorded, "x/c.jpg"])
+    expect orphans(run_command(arguments)) == ["cache/store/2019/other_9.jpg"]
+
+    move("up/{lost}", "lost")
+    expect orphans(run_command(arguments)) == ["cache/store/2019/other_9.jpg"]
+  })
+}
+
 test "the walk enters a disk that's mounted in the tree" with scenarios {
   with_shop(["a.jpg", "disk/b.jpg", "disk/c.jpg"], () => {
     main_host().edit_disk(disk => disk.mount("up/disk"))
