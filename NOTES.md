@@ -38,7 +38,7 @@ SPEC.md is a brief, so the formats and options are this program's own. These cho
   that fits is used. One that doesn't end in punctuation only fits if a slash comes next.
 - Lookalikes are sought for a record that leads to no file, or whose path has `%`, `+` or `?` in it. They
   may differ by leading folders, case, accents in UTF-8 or Latin-1, a URL's escapes and query, `+` for a
-  space, spaces at the ends, and backslashes.
+  space, spaces at the ends, and backslashes. The tree's links are followed too, even if they're broken.
 - A hard link to a referenced file counts as referenced. An empty file counts as present.
 - A thumbnail of a thumbnail is kept. An unreferenced original isn't kept by sharing a thumbnail with
   a referenced one.

@@ -63,7 +63,7 @@ that isn't UTF-8 is written as `{"hex":"…"}`.
 | `file` (kept) | `referenced` | A record leads to it. |
 | | `thumbnail` | One of its possible originals is referenced, even if that's missing. |
 | | `relative` | A record names a thumbnail of it, or of its original. |
-| | `lookalike` | A record may have meant it or its kin, with another prefix, case or encoding. |
+| | `lookalike` | A record may have meant it or its kin, with another prefix, case or encoding, or by a broken link. |
 | | `behind_link` | A link leads to it or its kin, or to a folder above. |
 | `family` | `abandoned` | These are the orphans: nothing refers to them, and all are older than the export. |
 | | `too_recent` | A member has a `doubt`, which is `changed`, `vanished` or `maybe_moved`. |

@@ -7,16 +7,21 @@ import ./kinship { Kinship }
 import ./naming { Naming }
 import ./records
 import ./spelling
+import ./tree { Listing }
+
+// Linux follows no more links than this in one path.
+const max_links = 40
 
 // Returns those of `paths` that are lookalikes, each with its record's position in the export.
 pub fn find(
   paths: [Str],
+  listing: Listing,
   exported: [Record],
   verdicts: [records.Verdict],
   naming: Naming,
 ) -> Map<Text, Size> {
   var found = Map<Text, Size>()
-  meant_by = guesses(exported, verdicts)
+  meant_by = guesses(listing, exported, verdicts)
   if meant_by.is_empty() { return found }
 
   var nodes = List<Text>(), seeds = List<Size>(), their_records = List<Size>()
@@ -44,7 +49,7 @@ pub fn find(
 }
 
 // Returns each loose path that may have been meant, with the first record that may have meant it.
-fn guesses(exported: [Record], verdicts: [records.Verdict]) -> Map<Text, Size> {
+fn guesses(listing: Listing, exported: [Record], verdicts: [records.Verdict]) -> Map<Text, Size> {
   var meant_by = Map<Text, Size>()
   for record, verdict in verdicts {
     row = exported[record]
@@ -52,10 +57,34 @@ fn guesses(exported: [Record], verdicts: [records.Verdict]) -> Map<Text, Size> {
     if verdict.file() is not none and not spelling.may_be_url(path) { continue }
 
     // The record may have a prefix that we weren't told of.
-    for form in spelling.forms(path) {
+    for form in destinations(path, listing.targets).flat_map(place => spelling.forms(place)) {
       for tail in spelling.tails(form) { _ = meant_by.get_or_insert(tail, record) }
     }
   }
 
   meant_by
+}
+
+// Returns the path, and then what it becomes as each link on its way is followed.
+fn destinations(path: Str, targets: Map<Text, Text>) -> List<Text> {
+  var found: List<Text> = [path]
+  if targets.is_empty() { return found }
+  while found.size <= max_links
+      and follow_first_link(found[found.size - 1], targets) is some(next)
+      and not found.has(next) {
+    found.push(next)
+  }
+
+  found
+}
+
+// An absolute target has a prefix that we may not know, so each tail is tried.
+fn follow_first_link(path: Str, targets: Map<Text, Text>) -> Text? {
+  for tail in spelling.tails(path) {
+    for step in [tail[..]] + tree.folders_above(tail) {
+      if targets.get(step) is some(target) { return target + tail[step.size..] }
+    }
+  }
+
+  none
 }

@@ -56,7 +56,7 @@ pub fn trace(
     if sure[file] is none { untraced.push(files[file].path) }
   }
 
-  meant_by = lookalikes.find(untraced, exported, verdicts, naming)
+  meant_by = lookalikes.find(untraced, listing, exported, verdicts, naming)
   var keeps = List<Keep?>()
   for file in 0..files.size {
     keeps.push(

@@ -25,6 +25,7 @@ pub data Listing {
   folders: Map<Text, Identity> = Map(),
   others: List<Text> = [],
   links: Map<Identity, Text> = Map(),  // the links that lead into the tree, by what they lead to
+  targets: Map<Text, Text> = Map(),    // where each link points, unless there's a file there
   unreadable: List<Unreadable> = [],
 }
 
@@ -52,16 +53,32 @@ pub fn Tree.walk(self) -> Listing {
   })
 
   for path in listing.others {
-    match @follow(path) {
+    sight = @follow(path)
+    match sight {
       :file(details) | :folder(details) => listing.links[details.identity] = path
       :unreadable(error) => if is_fault(error) {
         listing.unreadable.push(Unreadable { path, error })
       }
       :other | :absent => {}
     }
+
+    if sight is :file(_) | :other { continue }
+    listing.targets[path] = @target(path) catch e {
+      if failed_sight(e.reason).is_fault() {
+        listing.unreadable.push(Unreadable { path, error: e.reason })
+      }
+
+      continue
+    }
   }
 
   listing
+}
+
+// Returns the path that a link points to, which is absolute or else relative to the top.
+fn Tree.target(self, link: Str) -> Text {
+  stored = system.decode_file_name(file_details.link_target_in(@top, link))
+  if stored.starts_with("/") or not link.has('/') { stored } else { "{parent(link)}/{stored}" }
 }
 
 // Looks at a path without following links. An empty path is the top.
