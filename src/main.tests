@@ -636,6 +636,18 @@ test "nor is one that gives way to a link" with scenarios {
   })
 }
 
+test "nor is one in a tree that took the old one's place during the survey" with scenarios {
+  with_shop(["a.jpg"], () => {
+    process = scenarios.start_command(export_paths(["lost.jpg"]))
+    wait(10s)
+    move("up", "retired")
+    upload("a.jpg")
+    exit_code = process.wait_for_exit(1m)
+    expect families(CommandResult { stdout: process.stdout() }) == ["undecided a.jpg"]
+    expect process.stdout().contains(`{"kind":"unreadable","path":"","error":`) and exit_code == 3
+  })
+}
+
 test "an old file that's renamed after the export began isn't an orphan" with scenarios {
   with_shop(["a.jpg"], () => {
     arguments = export_paths(["a.jpg"])
