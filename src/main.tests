@@ -885,6 +885,48 @@ test "whenever the shop changes the tree during a survey, nothing new is an orph
   })
 }
 
+// Ways to put another tree at `site/current`, which starts as a link to `up`.
+table Swap {
+  folder
+  link
+  parent
+}
+
+fn Swap.happen(self) {
+  match self {
+    :folder => move("up", "retired")
+    :link => move("site/current", "retired")
+    :parent => move("site", "retired")
+  }
+
+  write_file(if self == :folder { "up/x/a.jpg" } else { "site/current/x/a.jpg" }, "new")
+}
+
+test "however the tree is replaced before the last looks, its new files aren't orphans"
+    with scenarios {
+  (replacement, operation) = (each(Swap.all), each(1..=30))
+  with_shop(["x/a.jpg"], () => {
+    write_file("site/readme", "")
+    link("../site/current", "../up")
+    arguments = export_paths(["lost.jpg"]).replace("up ", "site/current ")
+    settled = Clock.now() + 1h
+    (run, swapped_at) = sim.pause_at_file_operation(
+      operation,
+      2h,
+      () => run_command("{arguments} --settle 1h"),
+      _ => {
+        replacement.happen()
+        Clock.now()
+      },
+    )
+
+    is_before_last_looks = swapped_at is some(moment) and moment < settled - 1s
+    if is_before_last_looks { expect orphans(run).is_empty() }
+    if swapped_at is none { expect orphans(run) == ["x/a.jpg"] }
+    if operation == 30 { expect not is_before_last_looks }  // So no operation was left out.
+  })
+}
+
 // Each of these folders starts with two photos and their thumbnails, under names of their own.
 table Album | path: Str {
   x         | "x"
