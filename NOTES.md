@@ -28,6 +28,7 @@ SPEC.md is a brief, so the formats and options are this program's own. These cho
 ## Other rules
 - Two seconds are always added to `--margin`, since file systems round times down.
 - Any error but a denied or invalid path counts as a failing disk, and no family is then abandoned.
+- So does a tree that's moved or replaced during the survey. It's reported as `unreadable`, with an empty path.
 - A file whose time is in the future is too recent.
 - An export is refused whole if a row is malformed, or if it doesn't end with a line break. A header
   with no rows is accepted, and then every old file is an orphan.

@@ -67,7 +67,7 @@ that isn't UTF-8 is written as `{"hex":"…"}`.
 | | `behind_link` | A link leads to it or its kin, or to a folder above. |
 | `family` | `abandoned` | These are the orphans: nothing refers to them, and all are older than the export. |
 | | `too_recent` | A member has a `doubt`, which is `changed`, `vanished` or `maybe_moved`. |
-| | `undecided` | A member couldn't be looked at again, or the disk failed somewhere in the survey. |
+| | `undecided` | A member couldn't be looked at again, or the disk failed or the tree was replaced during the survey. |
 | `skipped` | | A link, a pipe, a socket or a device. These are never judged. |
 | `unreadable` | | A part of the tree that couldn't be read. |
 

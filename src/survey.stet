@@ -90,6 +90,7 @@ pub fn run(
 
   moved = moved_folders(listing, traced.keeps, lost_paths(exported, verdicts), uploads, window)
   listing.unreadable.extend(moved.unreadable)
+  if uploads.check_top(listing) is some(failure) { listing.unreadable.push(failure) }
   had_fault = met_fault(listing, verdicts, strays)
   judged = strays.map(members => families.judge(members, moved, had_fault, window))
   Survey { listing, verdicts, keeps: traced.keeps, families: judged }

@@ -100,6 +100,17 @@ pub fn Tree.follow(self, path: Str) -> Sight {
   }
 }
 
+// Looks go to the open folder, but the user will act on the tree's path. So it's a fault if that no
+// longer leads to the folder that was walked.
+pub fn Tree.check_top(self, listing: Listing) -> Unreadable? {
+  sight = sight_of(file_details.metadata(@path, follow: true)) catch e { failed_sight(e.reason) }
+  match sight {
+    :folder(top) if listing.folders.get("") == top.identity => none
+    :unreadable(error) if is_fault(error) => Unreadable { path: "", error }
+    else => Unreadable { path: "", error: :changed }
+  }
+}
+
 // Whether the system failed, as opposed to refusing. It refuses a private folder such as
 // lost+found, a link that leaves the tree or loops, and a name that's too long.
 pub fn is_fault(error: system.FsError) -> Bool { error is not :denied | :invalid }
