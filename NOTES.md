@@ -11,10 +11,27 @@ SPEC.md is a brief, so the formats and options are this program's own. These cho
 - **Is an original an orphan if only its thumbnail is referenced?** It's kept, with its other
   thumbnails, since it can't be made again.
 - **Has a file changed if its folder was moved?** It's taken to have. Linux doesn't record moves,
-  so they're inferred from the folders' times, which can miss one (see README.md).
+  so they're inferred from the folders' times, which can miss one. If staged/7 replaces live/7, both
+  have a 1.jpg that's recorded, and an upload follows, then the other old files there are abandoned.
+  Sparing every busy folder in a busy parent would close that gap, but hide the orphans there. A whole
+  tree that's swapped in between the export and the survey isn't noticed either.
 - **Should a record whose path is denied keep every family from being abandoned?** It doesn't, since one
   private folder would then hide all the orphans. But a link that the survey can't see could lead that
   record to any file. The exit code is 3.
+- **Should a `missing_or_deleted` record do so?** It doesn't, since they're common. But if it was a link
+  that has since been removed, the link's old target is abandoned.
+- **Should the export have to prove that it's whole?** One that's cut between two rows, or has only its
+  header, is accepted, and the other records' files are abandoned. An expected row count would catch it.
+- **Are records that look like URLs to be decoded?** They aren't, so one with an escape or a query is
+  `missing` while its file is kept as a `lookalike`. With a `#fragment`, the file is abandoned.
+- **If a record names a thumbnail whose original is lost, are the other sizes orphans?** They are,
+  though one may be the best copy left. Keeping them would also keep IMG_2.jpg for a record of IMG_1.jpg,
+  under a rule that ends in `_{width:digits}.jpg`.
+- **Should a rule that ties no thumbnail stop the survey?** It doesn't, since a size may not be in use
+  yet. So a slip such as `{name}.*` or `{size:small | large}` makes orphans of its thumbnails.
+- **How far does a record reach?** These files are abandoned, though a shop could mean them: those in a
+  folder that a record names, one that it reaches by `..` after a link or by an outside link to a
+  subfolder, and a thumbnail that's named after a link which no record uses.
 
 ## Rules that must always hold
 1. Nothing that was created or changed after the export began is called an orphan.

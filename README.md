@@ -22,7 +22,7 @@ grep '"verdict":"abandoned"' report.jsonl
 
 | Option | |
 |-|-|
-| `--prefix TEXT` | What records put before a path, such as `https://cdn.example/u/`. It can be repeated. |
+| `--prefix TEXT` | What records put before a path, such as `https://cdn.example/u/` or `local:`. It can be repeated. |
 | `--margin 10m` | Files that changed this shortly before the export are too recent as well. Make it longer than an upload can wait for its record, plus any difference between the clocks. |
 | `--settle 30s` | If files are missing, the survey waits until this long after the export before it looks again. |
 
@@ -35,7 +35,9 @@ starts with `#` is a comment. A placeholder that's on both sides has the same va
 | `{dir/}` | any number of folders, even none |
 | `{width:digits}` | digits |
 | `{ext:word}` | ASCII letters and digits |
-| `{size:small\|large}` | one of the choices |
+
+A placeholder can also list its choices, as in `{size:small|large}`. Spaces there count, and so does
+case. Anything outside braces stands for itself, even `*`.
 
 Every way of reading a name is tried, so use the narrowest placeholder that fits. Five plain ones in
 a row can take a quarter of a second on a name that's full of underscores.
@@ -62,7 +64,7 @@ that isn't UTF-8 is written as `{"hex":"…"}`.
 | | `unreadable` | Its path couldn't be looked up. |
 | `file` (kept) | `referenced` | A record leads to it. |
 | | `thumbnail` | One of its possible originals is referenced, even if that's missing. |
-| | `relative` | A record names a thumbnail of it, or of its original. |
+| | `relative` | A record names a thumbnail of it, or of its original if that's still there. |
 | | `lookalike` | A record may have meant it or its kin, with another prefix, case or encoding, or by a broken link. |
 | | `behind_link` | A link leads to it or its kin, or to a folder above. |
 | `family` | `abandoned` | These are the orphans: nothing refers to them, and all are older than the export. |
@@ -76,6 +78,9 @@ if an input is refused, and with 3 if something couldn't be read or the report c
 
 ## Before you delete anything
 - Export every table that refers to the tree. Other files there, such as `.htaccess`, are orphans too.
+- Check that each rule finds its thumbnails. One with a mistake may match nothing, with no warning.
+- A record's path is looked up as it's written, so `a%20b.jpg` is `missing` if its file is `a b.jpg`.
+  That file is kept as a `lookalike`. Decode such paths in the export before you delete records.
 - An export that was cut off exactly between two rows looks whole, so check that its command succeeded.
 - The report is as of each file's last look. It can't see a new record for an old, untouched file.
 - A folder's move is missed if its old files trace to records at its new path, something was then
@@ -88,7 +93,8 @@ if an input is refused, and with 3 if something couldn't be read or the report c
 
 ## What's proved, and what's tested
 These are proved of the findings that are handed to the report, for any export and whatever the disk
-answers. Each says where its proof stops.
+answers. Each says where its proof stops. They all rely on each look going to the right path, in a tree
+that hasn't been replaced, and that's only tested.
 - **Nothing new is an orphan.** A family is abandoned only if a second look at each of its files agrees
   with the walk's, and gives a modification time and a change time from before `--started`. The margin
   and the search for moved folders have claims on some of their steps, but as a whole they're only
@@ -116,4 +122,5 @@ make generated changes during and after the export, change the tree or fail the 
 operation in turn, and run the built program on a real disk during uploads. Denied folders and second
 disks are only simulated.
 
-A million files take about 8 s and 500 MB, with a warm cache.
+A million files take about 8 s and 500 MB, with a warm cache, or 11 s and 800 MB if every record is
+misspelled.
