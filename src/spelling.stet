@@ -53,8 +53,20 @@ pub fn may_be_url(path: Str) -> Bool { path.has('%') or path.has('+') or path.ha
 // Evens out the ways in which stored paths tend to differ: case, how accents are encoded and a
 // URL's escapes. It adds no slash and trims nothing, so a name is alike wherever a rule puts it.
 pub fn loose(path: Str) -> Text {
-  text = from_utf8_or_latin1(unescape(system.raw_name_bytes(path)))
-  unicode.nfd(unicode.fold_full(unicode.nfd(text))).replace("+", " ")
+  var text = fold(unescape(system.raw_name_bytes(path)))
+
+  // Splitting off an accent can complete an escape, as in %Dé.
+  while text.has('%') {
+    plain = unescape(text)
+    if plain.size == text.size { break }
+    text = fold(plain)
+  }
+
+  text
+}
+
+fn fold(path: [u8]) -> Text {
+  unicode.nfd(unicode.fold_full(unicode.nfd(from_utf8_or_latin1(path)))).replace("+", " ")
 }
 
 // Decodes escapes until none is left, since a file's own name may have some. A stray % stays, and

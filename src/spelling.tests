@@ -8,3 +8,5 @@ test "a path shares a form with itself, however often it's escaped" (path: List<
   expect forms(path.percent_encode()).has(plain)
   expect forms(path.percent_encode(space_is_plus: true).percent_encode()).has(plain)
 }
+
+expect loose("100%Déco.jpg") == loose("100%De\u{301}co.jpg")
