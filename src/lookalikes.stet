@@ -24,14 +24,19 @@ pub fn find(
   meant_by = guesses(listing, exported, verdicts)
   if meant_by.is_empty() { return found }
 
-  var nodes = List<Text>(), seeds = List<Size>(), their_records = List<Size>()
+  var nodes = List<Text>(), their_paths = List<Str>()
+  var seeds = List<Size>(), their_records = List<Size>()
   for path in paths {
-    if spelling.forms(path).filter_map(form => meant_by.get(form)).first() is some(record) {
-      seeds.push(nodes.size)
-      their_records.push(record)
-    }
+    named_by = spelling.forms(path).filter_map(form => meant_by.get(form))
+    for form in spelling.whole_forms(path) {
+      if named_by.first() is some(record) {
+        seeds.push(nodes.size)
+        their_records.push(record)
+      }
 
-    nodes.push(spelling.loose(path))
+      nodes.push(form)
+      their_paths.push(path)
+    }
   }
 
   for guess, record in meant_by {
@@ -41,7 +46,7 @@ pub fn find(
   }
 
   ties = Kinship(nodes, naming.loose()).ties(seeds)
-  for node, path in paths {
+  for node, path in their_paths {
     if ties[node] is some(tie) { found[path] = their_records[tie.seed] }
   }
 

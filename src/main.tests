@@ -441,6 +441,14 @@ test "or if the rules have capitals, or its name seems to have folders in it" wi
   })
 }
 
+test "or if a rule's text makes an escape of the end of its name" with scenarios {
+  with_shop(["50%.jpg", "50%200.jpg", "b200.jpg"], () => {
+    write_file("rules", `{name}.jpg -> {name}{width:digits}.jpg`)
+    run = run_command(export_paths([each("/old/50%.jpg", "50%25.JPG")]))
+    expect families(run) == ["abandoned b200.jpg"]
+  })
+}
+
 test "that holds in a busy folder, and for a record that can't be looked up" with scenarios {
   with_shop(["x/a.jpg", "y/b.jpg"], () => {
     link("loop", "loop")

@@ -33,17 +33,25 @@ pub fn tails(path: Str) -> List<Text> {
   found.reversed()
 }
 
-// Two paths may mean the same file if they share one of these forms. The first is `loose(path)`.
-// The others do without the spaces at its ends and a URL's query, and take backslashes for slashes.
+// Two paths may mean the same file if they share one of these forms. Besides its whole forms, they
+// do without the spaces at its ends and a URL's query, and take backslashes for slashes.
 pub fn forms(path: Str) -> List<Text> {
-  whole = loose(path)
-  var found: List<Text> = [whole]
+  var found = whole_forms(path)
+  whole = copy found[0]
   found.push_unique(unicode.trim(whole))
 
   // The query begins at the first question mark, unless that's escaped and part of a name.
   if whole.cut('?') is (before_query, some(_)) { found.push_unique(unicode.trim(before_query)) }
   if path.cut('?') is (before_query, some(_)) { found.push_unique(loose(before_query)) }
   if whole.has('\\') { found.append(found.map(form => form.replace(`\`, "/"))) }
+  found
+}
+
+// Returns the loose path, and the same with its escapes left in, if it has any. What seems to be
+// one may span two parts of a rule, as where 50%200.jpg is 50%.jpg at a width of 200.
+pub fn whole_forms(path: Str) -> List<Text> {
+  var found: List<Text> = [loose(path)]
+  if path.has('%') { found.push_unique(fold(system.raw_name_bytes(path))) }
   found
 }
 
