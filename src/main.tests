@@ -1117,3 +1117,54 @@ test "a fault in dating a missing file is reported too" with scenarios {
     expect_faults_to_be_reported(arguments)
   })
 }
+
+// How a shop's files stand to its export, and what that makes of a lost file and of a stray.
+table Age | lost: Str            | stray: Str   | doubt: Str {
+  older   | "missing"            | "abandoned"  | ""
+  newer   | "missing_or_deleted" | "too_recent" | ":changed"
+}
+
+const cdn = "https://cdn.example/u/"
+
+fn Age.survey(self, paths: [Str]) -> CommandResult {
+  long_ago = "--started 2020-01-01T00:00:00Z --finished 2020-01-01T00:01:00Z"
+  run_command("{export_paths(paths)} --prefix {cdn} {if self == :newer { long_ago } else { "" }}")
+}
+
+test "a URL leads to its file, whatever escapes, query or fragment it has" with scenarios {
+  with_shop(["b.jpg", "c.jpg", "my cat.jpg", "thumbs/my cat_200.jpg"], () => {
+    run = each(Age.all).survey(["{cdn}my%20cat.jpg", "{cdn}b.jpg?v=2", "{cdn}c.jpg#top"])
+    expect verdicts(run, "record") == ["present", "present", "present"]
+    expect run.stdout.contains(`"path":"https://cdn.example/u/my%20cat.jpg","line":2`)
+    expect kept(run) == [
+      "b.jpg referenced 2",
+      "c.jpg referenced 3",
+      "my cat.jpg referenced 1",
+      "thumbs/my cat_200.jpg thumbnail 1",
+    ]
+    expect run.exit_code == 0 and run.stderr == ""
+  })
+}
+
+test "a URL is tried as written and then decoded once, and other records aren't decoded"
+    with scenarios {
+  age = each(Age.all)
+  with_shop(["a%20b.jpg", "c%20d.jpg", "e f.jpg", "g h.jpg", "thumbs/lost one_200.jpg"], () => {
+    run = age.survey([
+      "{cdn}a%20b.jpg",
+      "{cdn}c%2520d.jpg",
+      "e%20f.jpg",
+      "{cdn}g+h.jpg",
+      "{cdn}lost%20one.jpg#top",
+    ])
+    expect verdicts(run, "record") == ["present", "present", age.lost, age.lost, age.lost]
+    expect kept(run) == [
+      "a%20b.jpg referenced 1",
+      "c%20d.jpg referenced 2",
+      "e f.jpg lookalike 3",
+      "g h.jpg lookalike 4",
+      "thumbs/lost one_200.jpg thumbnail 5",
+    ]
+    expect run.exit_code == 1
+  })
+}
