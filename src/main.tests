@@ -21,6 +21,12 @@ fn with_shop(files: [Str], scene: fn()) {
 
 fn upload(path: Str) { write_file("up/{path}", "jpg") }
 
+fn make_folder(path: Str) {
+  main_host().run_function(() => {
+    io.make_folders(system.any_path("up/{path}")) catch e { panic("{e}") }
+  })
+}
+
 fn link(at: Str, target: Str) {
   main_host().run_function(() => {
     file_details.make_symlink(system.any_path(target), system.any_path("up/{at}")) catch e {
@@ -362,6 +368,7 @@ table NamePart | text: Str | latin1_escaped: Str {
   percent      | "%"       | "%25"
   plus         | "+"       | "%2B"
   question     | "?"       | "%3F"
+  hash         | "#"       | "%23"
   accent       | "é"       | "%E9"
 }
 
@@ -1166,5 +1173,99 @@ test "a URL is tried as written and then decoded once, and other records aren't 
       "thumbs/lost one_200.jpg thumbnail 5",
     ]
     expect run.exit_code == 1
+  })
+}
+
+// What may follow the path in a URL. The last two also climb out of the tree, or to another file.
+table Ending | text: Str {
+  nothing    | ""
+  query      | "?v=2"
+  fragment   | "#top"
+  both       | "?q=80%#a?b"
+  late_query | "#a?b"
+  way_out    | "?from=/../../.."
+  way_across | "#/../lost.jpg"
+}
+
+test "any URL of a photo keeps its family, and is missing just if the photo is lost" (
+  folder: AwkwardName,
+  name: AwkwardName,
+  ending: Ending,
+  is_lost: Bool,
+) with scenarios {
+  (dir, stem) = (text_of(folder), text_of(name))
+  (photo, thumbnail) = ("{dir}/{stem}.jpg", "{dir}/thumbs/{stem}_9.jpg")
+  with_shop([thumbnail, "other.jpg"] + if is_lost { [] } else { [photo] }, () => {
+    run = Age.older.survey(["{cdn}{dir.percent_encode()}/{stem.percent_encode()}.jpg{ending.text}"])
+    expect verdicts(run, "record") == [if is_lost { "missing" } else { "present" }]
+    expect kept(run).has("{photo} referenced 1") == not is_lost
+    expect kept(run).has("{thumbnail} thumbnail 1")
+    expect families(run) == ["abandoned other.jpg"]
+  })
+}
+
+// What can be at one of a URL's two paths, from the best reason for a verdict to the weakest.
+table Occupant | verdict: Str {
+  photo        | "present"
+  private      | "unreadable"
+  folder       | "not_a_file"
+  deleted      | "missing_or_deleted"
+  nothing      | "missing"
+}
+
+// Runs a scene in which x%31/a.jpg and x1/a.jpg have these occupants, and each has a thumbnail.
+fn with_two_paths(written: Occupant, decoded: Occupant, scene: fn(Str)) {
+  with_shop(["other.jpg", "x%31/thumbs/a_9.jpg", "x1/thumbs/a_9.jpg"], () => {
+    places = [("x%31/a.jpg", written), ("x1/a.jpg", decoded)]
+    for (path, occupant) in places {
+      match occupant {
+        :photo | :deleted => upload(path)
+        :private => link(path, "../../rules")
+        :folder => make_folder(path)
+        :nothing => {}
+      }
+    }
+
+    wait(1h)
+    arguments = export_paths(["{cdn}x%31/a.jpg"])
+    for (path, occupant) in places {
+      if occupant == :deleted { remove_file("up/{path}") }
+    }
+
+    scene("{arguments} --prefix {cdn}")
+  })
+}
+
+test "whatever is at a URL's two paths, it gets the better verdict and neither has an orphan"
+    with scenarios {
+  (written, decoded) = (each(Occupant.all), each(Occupant.all))
+  with_two_paths(written, decoded, arguments => {
+    run = run_command(arguments)
+    better = if Int(written) < Int(decoded) { written } else { decoded }
+    expect verdicts(run, "record") == [better.verdict]
+    expect families(run) == ["abandoned other.jpg"]
+    expect kept(run).has("x1/a.jpg referenced 1") == (decoded == :photo and written != :photo)
+    expect (run.exit_code == 3)
+      == (written == :private or decoded == :private and written != :photo)
+  })
+}
+
+test "a fault at either of a URL's paths is reported" with scenarios {
+  (written, decoded) = each(
+    (Occupant.nothing, Occupant.photo),
+    (Occupant.nothing, Occupant.nothing),
+    (Occupant.folder, Occupant.nothing),
+    (Occupant.private, Occupant.private),
+  )
+  with_two_paths(written, decoded, arguments => expect_faults_to_be_reported(arguments))
+}
+
+test "both of a URL's paths are looked for again" with scenarios {
+  with_shop([], () => {
+    process = scenarios.start_command("{export_paths(["{cdn}a%20b.jpg"])} --prefix {cdn}")
+    wait(29s)
+    upload(each("a%20b.jpg", "a b.jpg"))
+    expect process.wait_for_exit(1m) == 0
+    expect verdicts(CommandResult { stdout: process.stdout() }, "record") == ["appeared"]
   })
 }
