@@ -22,8 +22,6 @@ SPEC.md is a brief, so the formats and options are this program's own. These cho
   that has since been removed, the link's old target is abandoned.
 - **Should the export have to prove that it's whole?** One that's cut between two rows, or has only its
   header, is accepted, and the other records' files are abandoned. An expected row count would catch it.
-- **Are records that look like URLs to be decoded?** They aren't, so one with an escape or a query is
-  `missing` while its file is kept as a `lookalike`. With a `#fragment`, the file is abandoned.
 - **If a record names a thumbnail whose original is lost, are the other sizes orphans?** They are,
   though one may be the best copy left. Keeping them would also keep IMG_2.jpg for a record of IMG_1.jpg,
   under a rule that ends in `_{width:digits}.jpg`.
@@ -35,9 +33,10 @@ SPEC.md is a brief, so the formats and options are this program's own. These cho
 
 ## Rules that must always hold
 1. Nothing that was created or changed after the export began is called an orphan.
-2. A file that a record refers to is never called an orphan.
+2. A file that a record leads to, as a path or as a URL, is never called missing or an orphan.
 3. A thumbnail is kept whenever any of its possible originals is referenced.
-4. No file is called missing until it has been looked for again, after the walk.
+4. No file is called missing until it has been looked for again after the walk, at both of a URL's
+   paths.
 5. Every record gets exactly one verdict.
 6. What couldn't be read is reported as such, and never as missing or abandoned.
 7. The survey changes nothing on the disk.
@@ -54,9 +53,16 @@ SPEC.md is a brief, so the formats and options are this program's own. These cho
 - Each row is a record, even if its id or path is repeated. A kept file names just one of its records.
 - `.`, `..` and extra slashes in a record's path are resolved by their spelling. The longest prefix
   that fits is used. One that doesn't end in punctuation only fits if a slash comes next.
-- Lookalikes are sought for a record that leads to no file, or whose path has `%`, `+` or `?` in it. They
-  may differ by leading folders, case, accents in UTF-8 or Latin-1, a URL's escapes and query, `+` for a
-  space, spaces at the ends, and backslashes. The tree's links are followed too, even if they're broken.
+- A URL's decoded path isn't tried if it leaves the tree or holds a NUL. If the path as written has a
+  file, a file at the decoded path is kept with its kin as `lookalike`.
+- A URL with a file at neither path gets the first verdict that either has, of `unreadable`,
+  `not_a_file`, `missing_or_deleted` and `missing`. So it's `unreadable` if its photo is lost and its
+  query is too long for a file's name. If the path as written is denied or fails, and the verdict doesn't
+  show that, the path gets an `unreadable` line.
+- Lookalikes are sought for a record that has no file as it's written, or whose path has `%`, `+` or `?`
+  in it. They may differ by case, accents in UTF-8 or Latin-1, a URL's escapes and query, `+` for a
+  space, spaces at the ends, and backslashes, and may lack the record's leading folders. The tree's links
+  are followed too, even if they're broken.
 - A hard link to a referenced file counts as referenced. An empty file counts as present.
 - A thumbnail of a thumbnail is kept. An unreferenced original isn't kept by sharing a thumbnail with
   a referenced one.

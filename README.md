@@ -20,6 +20,10 @@ grep '"verdict":"abandoned"' report.jsonl
 
 **The export** is CSV with the columns `id` and `path`. Paths are relative to the tree, or absolute.
 
+A record is a URL if the prefix that fits it contains `://`. If its path as written has no file, what
+follows the prefix is cut at the first `?` or `#`, and its escapes are decoded once. A `+` or a stray `%`
+stays. The thumbnails of both paths are kept, and the report shows the path as it was exported.
+
 | Option | |
 |-|-|
 | `--prefix TEXT` | What records put before a path, such as `https://cdn.example/u/` or `local:`. It can be repeated. |
@@ -79,8 +83,8 @@ if an input is refused, and with 3 if something couldn't be read or the report c
 ## Before you delete anything
 - Export every table that refers to the tree. Other files there, such as `.htaccess`, are orphans too.
 - Check that each rule finds its thumbnails. One with a mistake may match nothing, with no warning.
-- A record's path is looked up as it's written, so `a%20b.jpg` is `missing` if its file is `a b.jpg`.
-  That file is kept as a `lookalike`. Decode such paths in the export before you delete records.
+- Only URLs are decoded, so the record `a%20b.jpg` is `missing` if its file is `a b.jpg`. That file is
+  kept as a `lookalike`. Decode such paths in the export before you delete records.
 - An export that was cut off exactly between two rows looks whole, so check that its command succeeded.
 - The report is as of each file's last look. It can't see a new record for an old, untouched file.
 - A folder's move is missed if its old files trace to records at its new path, something was then

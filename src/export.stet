@@ -2,6 +2,8 @@
 import csv
 import system
 
+const query_or_fragment = ascii_set("?#")
+
 // Where a record's path leads.
 pub type Location =
   | inside(Text)  // a path below the tree's top, spelled as a walk would spell it
@@ -9,7 +11,21 @@ pub type Location =
   | blank
 
 // One row of the export. Ids needn't be unique, so `line` is what tells records apart.
-pub data Record { line: Int, id: Text, path: Text, location: Location }
+pub data Record {
+  line: Int,
+  id: Text,
+  path: Text,
+  location: Location,     // where the path leads as it's written
+  decoded: Text? = none,  // where else in the tree it leads, if it's a URL
+}
+
+// Returns the paths in the tree that the record leads to, as it's written and then as a URL.
+pub fn Record.paths(self) -> List<Text> {
+  var paths = List<Text>()
+  if @location is :inside(path) { paths.push(path) }
+  if @decoded is some(path) { paths.push(path) }
+  paths
+}
 
 pub type BadExport = no_column(Text) | cut_short | bad_row(csv.ParseError)
 
@@ -41,6 +57,7 @@ pub fn parse(contents: [u8], prefixes: [Text]) -> List<Record> {
       id: rows.row[id_column],
       path,
       location: locate(path, prefixes),
+      decoded: decode_url(path, prefixes),
     })
   }
 
@@ -51,31 +68,48 @@ fn column(names: [Text], wanted: Str) -> Size {
   names.find_where(name => name == wanted) else fail BadExport.no_column(wanted)
 }
 
-// `prefixes` are the ways in which records spell the tree's top. The longest that fits is used.
+// `prefixes` are the ways in which records spell the tree's top.
 pub fn locate(path: Str, prefixes: [Text]) -> Location {
   if path.is_empty() { return :blank }
-  if path.has(0) { return :outside }
-
-  below_prefix = prefixes.filter_map(prefix => below(path, prefix)).min_by(rest => rest.size)
-  if below_prefix is some(rest) { return normalize(rest) }
-  if path.starts_with("/") or is_url(path) { :outside } else { normalize(path) }
+  if longest_prefix(path, prefixes) is some(size) { return normalize(path[size..]) }
+  if path.starts_with("/") or has_scheme(path) { :outside } else { normalize(path) }
 }
 
-fn is_url(path: Str) -> Bool {
+// Returns the file that a web server would send for a URL, if that's in the tree and isn't simply
+// its path as written. Only the prefix makes a record a URL.
+fn decode_url(path: Str, prefixes: [Text]) -> Text? {
+  size = try longest_prefix(path, prefixes)
+  if not path[..size].contains("://") { return none }
+
+  rest = path[size..]
+  escaped = rest[..rest.find_in(query_or_fragment) else rest.size]
+  plain = system.decode_file_name(system.raw_name_bytes(escaped).percent_decode_lenient())
+  :inside(decoded) = normalize(plain) else return none
+  if normalize(rest) == :inside(decoded) { none } else { decoded }
+}
+
+fn has_scheme(path: Str) -> Bool {
   path.cut_text("://") is (scheme, some(_)) and not scheme.has('/')
 }
 
+// Returns the size of the longest prefix that fits.
+fn longest_prefix(path: Str, prefixes: [Text]) -> Size? {
+  prefixes.filter_map(prefix => if fits(prefix, path) { prefix.size } else { none }).max()
+}
+
 // A prefix can't end inside a word, so /uploads isn't a prefix of /uploads2/a.jpg.
-fn below(path: Str, prefix: Str) -> Text? {
-  rest = try path.strip_prefix(prefix)
+fn fits(prefix: Str, path: Str) -> Bool {
+  rest = path.strip_prefix(prefix) else return false
   ends_in_punctuation = prefix.bytes.last() is some(last)
     and last < 128
     and not last.is_letter()
     and not last.is_digit()
-  if ends_in_punctuation or rest.starts_with("/") { rest } else { none }
+  ends_in_punctuation or rest.starts_with("/")
 }
 
 fn normalize(path: Str) -> Location {
+  if path.has(0) { return :outside }
+
   var names = List<Str>()
   for name in path.split('/') {
     match name {

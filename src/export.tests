@@ -82,3 +82,33 @@ test "a located path can't lead out of the tree" (path: Text, prefix: Text) {
 test "a path with a URL inside it, as a cache makes, is still a path" {
   expect locate("cache/https://x.example/a.jpg", []) == :inside("cache/https:/x.example/a.jpg")
 }
+
+const urls: List<Text> = ["https://x/", "https://x/get?file=", "local:"]
+
+test decode_url {
+  "https://x/a%20b+c.jpg?v=2#top", urls  => "a b+c.jpg"
+  "https://x/a%2520b.jpg", urls          => "a%20b.jpg"
+  "https://x/100%%20%2.jpg%", urls       => "100% %2.jpg%"
+  "https://x/a%3Fb%23c.jpg", urls        => "a?b#c.jpg"
+  "https://x/a%2F%2e%2Fb.jpg", urls      => "a/b.jpg"
+  "https://x/caf%E9.jpg", urls           => "caf\u{10fee9}.jpg"
+  "https://x/caf\u{10fec3}%A9.jpg", urls => "café.jpg"
+  "https://x/get?file=a.jpg#top", urls   => "a.jpg"
+}
+
+test "a URL has no second path if that's the same, or isn't in the tree" {
+  rest = each("a+b.jpg", "%2E%2E/a.jpg", "..%2Fa.jpg", "a%00.jpg", "?v=2", "")
+  expect decode_url("https://x/{rest}", urls) is none
+}
+
+test "only a prefix with :// in it makes a record a URL" {
+  expect decode_url(each("", "local:", "https://y/") + "a%20b.jpg", urls) is none
+  expect decode_url("https://x/a%20b.jpg", ["https:"]) is none
+}
+
+test "nor can a decoded path lead out of the tree" (names: List<List<u8>>) {
+  path = names.map(name => name.percent_encode()).join(each("/", "%2F", "/%2E%2E/", "%2F..%2F"))
+  if decode_url("https://x/{path}", urls) is some(inside) {
+    expect inside.split('/').all(name => name is not "" | "." | "..") and not inside.has(0)
+  }
+}

@@ -57,17 +57,24 @@ pub fn find(
 fn guesses(listing: Listing, exported: [Record], verdicts: [records.Verdict]) -> Map<Text, Size> {
   var meant_by = Map<Text, Size>()
   for record, verdict in verdicts {
-    row = exported[record]
-    path = if row.location is :inside(inside) { inside } else { row.path }
-    if verdict.file() is not none and not spelling.may_be_url(path) { continue }
-
-    // The record may have a prefix that we weren't told of.
-    for form in destinations(path, listing.targets).flat_map(place => spelling.forms(place)) {
-      for tail in spelling.tails(form) { _ = meant_by.get_or_insert(tail, record) }
+    for path in doubtful_paths(exported[record], verdict) {
+      // The record may have a prefix that we weren't told of.
+      for form in destinations(path, listing.targets).flat_map(place => spelling.forms(place)) {
+        for tail in spelling.tails(form) { _ = meant_by.get_or_insert(tail, record) }
+      }
     }
   }
 
   meant_by
+}
+
+// Returns those of a record's paths that may not be quite what it meant.
+fn doubtful_paths(row: Record, verdict: records.Verdict) -> List<Text> {
+  var paths = List<Text>()
+  written = if row.location is :inside(inside) { inside } else { row.path }
+  if not verdict.is_found_as_written() or spelling.may_be_url(written) { paths.push(written) }
+  if verdict.file() is none and row.decoded is some(decoded) { paths.push(decoded) }
+  paths
 }
 
 // Returns the path, and then what it becomes as each link on its way is followed.

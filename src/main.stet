@@ -63,12 +63,19 @@ claim before report.write(exported, found, _) {
     }
 }
 
-// No record names the path, or any of its possible originals.
+// No record names the path or any of its possible originals, either as written or as a URL.
 spec fn is_unreferenced(path: Str, exported: [export.Record], naming: Naming) -> Bool {
   every record in exported {
-    if record.location is :inside(recorded) {
-      recorded != path and not naming.may_be_thumbnail(recorded, path)
-    }
+    (if record.location is :inside(written) {
+      written != path and not naming.may_be_thumbnail(written, path)
+    } else {
+      true
+    })
+      and (if record.decoded is some(decoded) {
+        decoded != path and not naming.may_be_thumbnail(decoded, path)
+      } else {
+        true
+      })
   }
 }
 

@@ -354,8 +354,9 @@ test "or whose URL is another file's name" with scenarios {
 
 test "a lost photo's thumbnails are kept if its record is a URL" with scenarios {
   with_shop(["x/a b.png", "x/thumbs/a b_9.jpg"], () => {
-    run = run_command("{export_paths(["https://x/x/a%20b.jpg"])} --prefix https://x")
-    expect kept(run) == ["x/thumbs/a b_9.jpg lookalike 1"]
+    (recorded, verdict) = each(("https://x/x/a%20b.jpg", "thumbnail"), ("x/a%20b.jpg", "lookalike"))
+    run = run_command("{export_paths([recorded])} --prefix https://x")
+    expect kept(run) == ["x/thumbs/a b_9.jpg {verdict} 1"]
     expect families(run) == ["abandoned x/a b.png"]
   })
 }
@@ -1267,5 +1268,45 @@ test "both of a URL's paths are looked for again" with scenarios {
     upload(each("a%20b.jpg", "a b.jpg"))
     expect process.wait_for_exit(1m) == 0
     expect verdicts(CommandResult { stdout: process.stdout() }, "record") == ["appeared"]
+  })
+}
+
+test "a URL's photo is kept even if another file is named as the URL is written" with scenarios {
+  with_shop(["c.jpg", "c.jpg#top", "thumbs/c_9.jpg"], () => {
+    expect kept(Age.older.survey(["{cdn}c.jpg#top"]))
+      == ["c.jpg lookalike 1", "c.jpg#top referenced 1", "thumbs/c_9.jpg lookalike 1"]
+  })
+}
+
+test "a URL with a query that's too long for a name still finds its file" with scenarios {
+  with_shop(["a.jpg"], () => {
+    signature = "f".repeat(300)
+    run = Age.older.survey(["{cdn}a.jpg?signature={signature}"])
+    expect verdicts(run, "record") == ["present"] and run.exit_code == 0
+  })
+}
+
+test "a URL that finds its file still keeps the lookalikes of its kin" with scenarios {
+  with_shop(["a b.png", "thumbs/A B_1.JPG", "thumbs/a b_9.jpg"], () => {
+    expect kept(Age.older.survey(["{cdn}thumbs/a%20b_9.jpg"]))
+      == ["a b.png relative 1", "thumbs/A B_1.JPG lookalike 1", "thumbs/a b_9.jpg referenced 1"]
+  })
+}
+
+test "a URL that leads to a broken link keeps the lost photo's thumbnails" with scenarios {
+  with_shop(["2019/thumbs/a_9.jpg"], () => {
+    link("my cat.jpg", "2019/a.jpg")
+    expect kept(Age.older.survey(["{cdn}my%20cat.jpg#top"])) == ["2019/thumbs/a_9.jpg lookalike 1"]
+  })
+}
+
+test "a URL's photo isn't an orphan if the export caught its folder's move halfway" with scenarios {
+  with_shop(["pending/7/a.jpg", "pending/7/b.jpg", "live/c.jpg"], () => {
+    arguments = export_while(["{cdn}pending/7/a.jpg#top", "live/7/b.jpg", "live/c.jpg"], () => {
+      move("up/pending/7", "up/live/7")
+      upload("live/7/new.jpg")
+    })
+
+    expect orphans(run_command("{arguments} --prefix {cdn}")).is_empty()
   })
 }

@@ -26,12 +26,14 @@ pub fn run(
   claim if succeeds { result.verdicts.size == exported.size }
 
   // No file is called missing if the walk found it, or unless a look after the walk found nothing.
+  // For a URL, that goes for both of its paths.
   claim if succeeds {
     every at in 0..exported.size {
       if result.verdicts[at] is :missing | :missing_or_deleted {
-        exported[at].location is :inside(path)
-          and (every file in result.listing.files { file.path != path })
-          and after Tree.walk(_) returned _ { Tree.follow(_, path) returned :absent }
+        not exported[at].paths().is_empty() and every path in exported[at].paths() {
+          (every file in result.listing.files { file.path != path })
+            and after Tree.walk(_) returned _ { Tree.follow(_, path) returned :absent }
+        }
       }
     }
   }
@@ -124,9 +126,7 @@ fn met_fault(listing: Listing, verdicts: [records.Verdict], strays: [List<Member
 fn lost_paths(exported: [Record], verdicts: [records.Verdict]) -> List<Text> {
   var lost = List<Text>()
   for index, verdict in verdicts {
-    if verdict is :missing_or_deleted and exported[index].location is :inside(path) {
-      lost.push(path)
-    }
+    if verdict is :missing_or_deleted { lost.append(exported[index].paths()) }
   }
 
   lost

@@ -1,6 +1,6 @@
 // Traces each file back to a record.
 import ./export { Record }
-import ./kinship { Kinship, Relation }
+import ./kinship { Kinship, Relation, Tie }
 import ./lookalikes
 import ./naming { Naming }
 import ./records
@@ -43,20 +43,29 @@ pub fn trace(
   // original that isn't on the disk may still have thumbnails there.
   files = listing.files
   var paths: List<Text> = files.map(file => file.path)
-  named = named_paths(exported)
+  named = named_paths(exported, verdicts)
   var references = references_to_files(files, named, verdicts)
   references.append(references_by_name(named, edit paths))
+  untried = untried_urls(exported, named)
+  var guesses = references_to_files(files, untried, verdicts: [])
+  guesses.append(references_by_name(untried, edit paths))
   linked = linked_files(listing)
 
   kin = Kinship(paths, naming)
   sure = kin.ties(references.map(reference => reference.path))
+  by_guess = kin.ties(guesses.map(reference => reference.path))
   by_link = kin.ties(linked.map(file => file.path))
-  var untraced = List<Str>()
-  for file in 0..files.size {
-    if sure[file] is none { untraced.push(files[file].path) }
+  prove ties_all(named, files, sure, naming)
+  prove ties_all(untried, files, by_guess, naming)
+
+  // A lookalike may be tied to a URL only by way of the URL's own kin, so those are searched too.
+  urls = (references + guesses).filter(reference => exported[reference.record].decoded is not none)
+  var searched = List<Str>()
+  for file, by_url in kin.ties(urls.map(reference => reference.path))[..files.size] {
+    if sure[file] is none or by_url is not none { searched.push(files[file].path) }
   }
 
-  meant_by = lookalikes.find(untraced, listing, exported, verdicts, naming)
+  meant_by = lookalikes.find(searched, listing, exported, verdicts, naming)
   var keeps = List<Keep?>()
   for file in 0..files.size {
     keeps.push(
@@ -65,6 +74,8 @@ pub fn trace(
         Keep.recorded(tie.relation, reference.record, reference.is_by_path)
       } else if meant_by.get(files[file].path) is some(record) {
         Keep.lookalike(record)
+      } else if by_guess[file] is some(tie) {
+        Keep.lookalike(guesses[tie.seed].record)
       } else {
         by_link[file].map(tie => Keep.behind_link(linked[tie.seed].link))
       }
@@ -75,7 +86,7 @@ pub fn trace(
   Traced { keeps, strays: kin.families(is_kept) }
 }
 
-// A file is kept if a record names it, or names any of its possible originals.
+// A file is kept if a record names it or any of its possible originals, as written or as a URL.
 pub spec fn keeps_what_is_recorded(
   keeps: [Keep?],
   files: [File],
@@ -84,16 +95,28 @@ pub spec fn keeps_what_is_recorded(
 ) -> Bool {
   keeps.size == files.size and every row in exported {
     every file in 0..files.size {
-      if row.location is :inside(path)
-          and (path == files[file].path or naming.may_be_thumbnail(path, files[file].path)) {
+      if (row.location is :inside(written) and stands_for(written, files[file].path, naming))
+          or (row.decoded is some(decoded) and stands_for(decoded, files[file].path, naming)) {
         keeps[file] is not none
       }
     }
   }
 }
 
+spec fn stands_for(recorded: Str, path: Str, naming: Naming) -> Bool {
+  recorded == path or naming.may_be_thumbnail(recorded, path)
+}
+
+spec fn ties_all(named: Map<Text, Size>, files: [File], ties: [Tie?], naming: Naming) -> Bool {
+  files.size <= ties.size and every path, _ in named {
+    every file in 0..files.size {
+      if stands_for(path, files[file].path, naming) { ties[file] is not none }
+    }
+  }
+}
+
 // Returns each path that the export names, with the first record that does.
-fn named_paths(exported: [Record]) -> Map<Text, Size> {
+fn named_paths(exported: [Record], verdicts: [records.Verdict]) -> Map<Text, Size> {
   claim every row in exported {
     if row.location is :inside(path) { result.has(path) }
   }
@@ -101,9 +124,26 @@ fn named_paths(exported: [Record]) -> Map<Text, Size> {
   var named = Map<Text, Size>()
   for record, row in exported {
     if row.location is :inside(path) { _ = named.get_or_insert(path, record) }
+    if row.decoded is some(path) and not verdicts[record].is_found_as_written() {
+      _ = named.get_or_insert(path, record)
+    }
   }
 
   named
+}
+
+// A URL that has a file as it's written isn't decoded, but a web server would still send the other.
+fn untried_urls(exported: [Record], named: Map<Text, Size>) -> Map<Text, Size> {
+  claim every row in exported {
+    if row.decoded is some(path) { named.has(path) or result.has(path) }
+  }
+
+  var untried = Map<Text, Size>()
+  for record, row in exported {
+    if row.decoded is some(path) and not named.has(path) { _ = untried.get_or_insert(path, record) }
+  }
+
+  untried
 }
 
 // A record can also reach a file under another name: through a link or a second mount, or in
@@ -121,7 +161,7 @@ fn references_to_files(
 
   var found_by = Map<Identity, Size>()
   for record, verdict in verdicts {
-    if verdict.file() is some(details) { _ = found_by.get_or_insert(details.identity, record) }
+    if verdict.file() is some(found) { _ = found_by.get_or_insert(found.details.identity, record) }
   }
 
   var references = List<Reference>()

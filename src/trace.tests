@@ -9,7 +9,12 @@ fn file(path: Str, device: Int, inode: Int) -> File {
 test "a file on another disk isn't kept for sharing an inode's number" {
   files: List<File> = [file("a.jpg", 1, 7), file("hard_link.jpg", 1, 7), file("disk/b.jpg", 2, 7)]
   row = Record { line: 2, id: "1", path: "a.jpg", location: :inside("a.jpg") }
-  by_record = trace(Listing { files }, [row], [:present(files[0].details)], Naming.parse(""))
+  by_record = trace(
+    Listing { files },
+    [row],
+    [:present(records.Found { details: files[0].details })],
+    Naming.parse(""),
+  )
   expect by_record.strays == [[2]]
 
   links = Map.of_pairs([(files[0].details.identity, copy "latest.jpg")])
