@@ -1310,3 +1310,28 @@ test "a URL's photo isn't an orphan if the export caught its folder's move halfw
     expect orphans(run_command("{arguments} --prefix {cdn}")).is_empty()
   })
 }
+
+// Returns the lines for families that have one file each.
+fn Age.strays(self, paths: [Str]) -> List<Text> { paths.map(path => "{@stray} {path}{@doubt}") }
+
+test "a record that leaves out folders keeps the file that ends with its path" with scenarios {
+  age = each(Age.all)
+  strays: List<Str> = ["originals/2020/a.jpg", "originals/x2019/a.jpg"]
+  with_shop(strays + ["originals/2019/a.jpg", "originals/2019/thumbs/a_200.jpg"], () => {
+    run = age.survey(["2019/a.jpg"])
+    expect kept(run)
+      == ["originals/2019/a.jpg lookalike 1", "originals/2019/thumbs/a_200.jpg lookalike 1"]
+    expect families(run) == age.strays(strays)
+    expect verdicts(run, "record") == [age.lost] and run.exit_code == 1
+  })
+}
+
+test "a record that's outside keeps the file that has its last name" with scenarios {
+  age = each(Age.all)
+  with_shop(["reviews/a.jpg", "reviews/ba.jpg", "reviews/thumbs/a_200.jpg"], () => {
+    run = age.survey(["/srv/photos/a.jpg"])
+    expect kept(run) == ["reviews/a.jpg lookalike 1", "reviews/thumbs/a_200.jpg lookalike 1"]
+    expect families(run) == age.strays(["reviews/ba.jpg"])
+    expect verdicts(run, "record") == ["outside"] and run.exit_code == 1
+  })
+}
