@@ -1335,3 +1335,85 @@ test "a record that's outside keeps the file that has its last name" with scenar
     expect verdicts(run, "record") == ["outside"] and run.exit_code == 1
   })
 }
+
+// Each of these names starts or ends with another, so a match has to stop at a slash.
+table Segment {
+  a
+  ab
+  ba
+}
+
+type Segments = List<Segment> where it.size <= 2
+
+data Place { folders: Segments, stem: Segment }
+
+fn Place.folder(self) -> Text { @folders.map(folder => "{folder.name}/").join("") }
+fn Place.path(self) -> Text { "{@folder()}{@stem.name}.jpg" }
+fn Place.thumbnail(self) -> Text { "{@folder()}thumbs/{@stem.name}_9.jpg" }
+
+fn files_at(places: [Place]) -> List<Text> {
+  Set.of(places.flat_map(place => [place.path(), place.thumbnail()])).keys().sorted()
+}
+
+// Surveys a shop with a photo and a thumbnail at each place, and expects just these to be orphans.
+fn expect_orphans(places: [Place], recorded: Str, abandoned: [Place]) {
+  files = files_at(places)
+  with_shop(files.map(path => path[..]), () => {
+    expect orphans(Age.older.survey([recorded])) == files_at(abandoned)
+  })
+}
+
+// Ways for a record to write a path in the tree.
+table Wrapping | before: Str              | after: Str {
+  relative     | ""                       | ""
+  dotted       | "./"                     | ""
+  absolute     | "/here/up/"              | ""
+  url          | "https://cdn.example/u/" | "#top"
+}
+
+fn Wrapping.of(self, path: Str) -> Text { "{@before}{path}{@after}" }
+
+test "a record with no file keeps just the photos that have more leading folders, or fewer" (
+  others: List<Place>,
+  meant: Place,
+  left_out: Segments,
+  wrapping: Wrapping,
+) with scenarios {
+  places = others + [Place { ..meant, folders: (left_out + meant.folders).last_items(2) }]
+  recorded = meant.path()
+  expect_orphans(
+    places,
+    wrapping.of(recorded),
+    places.filter(place => {
+      path = place.path()
+      if places.has(meant) { return path != recorded }
+      not path.ends_with("/{recorded}") and not recorded.ends_with("/{path}")
+    }),
+  )
+}
+
+test "a record that's outside keeps just the photos of its last name" (
+  places: List<Place>,
+  meant: Place,
+) with scenarios {
+  recorded = each("/srv/photos/", "../", "https://bucket.example/") + meant.path()
+  expect_orphans(places, recorded, places.filter(place => place.stem != meant.stem))
+}
+
+test "any record that leads to no file keeps a photo further down, and that photo's kin"
+    with scenarios {
+  (recorded, verdict) = each(
+    ("thumbs/a_9.jpg", "missing"),
+    ("thumbs/a_1.jpg", "unreadable"),
+    ("thumbs/a_2.jpg", "not_a_file"),
+    ("/srv/a_9.jpg/", "outside"),
+  )
+  with_shop(["x/a.png", "x/thumbs/a_1.jpg", "x/thumbs/a_2.jpg", "x/thumbs/a_9.jpg"], () => {
+    make_folder("thumbs/a_2.jpg")
+    link("thumbs/a_1.jpg", "a_1.jpg")
+    wait(1h)
+    run = Age.older.survey([recorded])
+    expect verdicts(run, "record") == [verdict] and families(run).is_empty()
+    expect verdicts(run, "file") == ["lookalike", "lookalike", "lookalike", "lookalike"]
+  })
+}
