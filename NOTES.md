@@ -28,8 +28,7 @@ SPEC.md is a brief, so the formats and options are this program's own. These cho
 - **Should a rule that ties no thumbnail stop the survey?** It doesn't, since a size may not be in use
   yet. So a slip such as `{name}.*` or `{size:small | large}` makes orphans of its thumbnails.
 - **How far does a record reach?** These files are abandoned, though a shop could mean them: those in a
-  folder that a record names, one that it reaches by `..` after a link or by an outside link to a
-  subfolder, and a thumbnail that's named after a link which no record uses.
+  folder that a record names, one that it reaches by `..` after a link, and a thumbnail that's named after a link which no record uses.
 
 ## Rules that must always hold
 1. Nothing that was created or changed after the export began is called an orphan.
@@ -63,6 +62,8 @@ SPEC.md is a brief, so the formats and options are this program's own. These cho
   in it. They may differ by case, accents in UTF-8 or Latin-1, a URL's escapes and query, `+` for a
   space, spaces at the ends, and backslashes, and may lack the record's leading folders. The tree's links
   are followed too, even if they're broken.
+- The search for a path with more leading folders compares names exactly, and tries both of a URL's
+  paths. It's made for `not_a_file` and `unreadable` records too.
 - A hard link to a referenced file counts as referenced. An empty file counts as present.
 - A thumbnail of a thumbnail is kept. An unreferenced original isn't kept by sharing a thumbnail with
   a referenced one.
@@ -71,5 +72,5 @@ SPEC.md is a brief, so the formats and options are this program's own. These cho
 - A folder may have been moved if it and its parent have both changed since the export began. It's
   cleared if its last change was to its entries, and an old file below it traces to a record's
   own path, and not just to a hard link. It isn't cleared if an unreferenced file below it has the
-  same name as the file of a `missing_or_deleted` record.
+  same name as the file of a `missing_or_deleted` record, even if a part of its path keeps that file.
 - The walk enters other disks that are mounted in the tree.

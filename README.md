@@ -24,6 +24,10 @@ A record is a URL if the prefix that fits it contains `://`. If its path as writ
 follows the prefix is cut at the first `?` or `#`, and its escapes are decoded once. A `+` or a stray `%`
 stays. The thumbnails of both paths are kept, and the report shows the path as it was exported.
 
+A record that leads to no file keeps each file whose path ends with a slash and the record's whole path
+in the tree, so `2019/a.jpg` keeps `originals/2019/a.jpg`. If the record is `outside`, its last name is
+enough. Those files and their kin are `lookalike`.
+
 | Option | |
 |-|-|
 | `--prefix TEXT` | What records put before a path, such as `https://cdn.example/u/` or `local:`. It can be repeated. |
@@ -85,6 +89,9 @@ if an input is refused, and with 3 if something couldn't be read or the report c
 - Check that each rule finds its thumbnails. One with a mistake may match nothing, with no warning.
 - Only URLs are decoded, so the record `a%20b.jpg` is `missing` if its file is `a b.jpg`. That file is
   kept as a `lookalike`. Decode such paths in the export before you delete records.
+- A record that leaves out folders only finds a file that's there and whose path ends exactly as its own
+  does. `2019/a.jpg` doesn't keep `originals/2019/A.JPG` or `2019/06/a.jpg`, nor the thumbnails of a lost
+  `originals/2019/a.jpg`. And if `2019/a.jpg` itself is there, it keeps nothing further down.
 - An export that was cut off exactly between two rows looks whole, so check that its command succeeded.
 - The report is as of each file's last look. It can't see a new record for an old, untouched file.
 - A folder's move is missed if its old files trace to records at its new path, something was then

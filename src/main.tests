@@ -327,8 +327,14 @@ test "a file that a misspelled record may mean is kept, with its thumbnails" wit
       "X/Y/../A B.JPG",
     )
     run = run_command(export_paths([path]))
-    expect kept(run) == ["x/a b.jpg lookalike 1", "x/thumbs/a b_9.jpg lookalike 1"]
-    expect families(run) == ["abandoned x/c.jpg", "abandoned y/a b.jpg"]
+    family: List<Text> = ["x/a b.jpg lookalike 1", "x/thumbs/a b_9.jpg lookalike 1"]
+    if path.starts_with("/") {  // It's outside, so its last name is enough.
+      expect kept(run) == family + ["y/a b.jpg lookalike 1"]
+      expect families(run) == ["abandoned x/c.jpg"]
+    } else {
+      expect kept(run) == family
+      expect families(run) == ["abandoned x/c.jpg", "abandoned y/a b.jpg"]
+    }
   })
 }
 
@@ -1415,5 +1421,20 @@ test "any record that leads to no file keeps a photo further down, and that phot
     run = Age.older.survey([recorded])
     expect verdicts(run, "record") == [verdict] and families(run).is_empty()
     expect verdicts(run, "file") == ["lookalike", "lookalike", "lookalike", "lookalike"]
+  })
+}
+
+test "a photo that's kept by the end of its path still shows that its folder may have moved"
+    with scenarios {
+  with_shop(["7/a.jpg", "7/b.jpg", "7/c.jpg", "live/d.jpg"], () => {
+    arguments = export_while(["7/a.jpg", "live/7/b.jpg", "live/d.jpg"], () => {
+      move("up/7", "up/live/7")
+      upload("live/7/new.jpg")
+    })
+
+    run = run_command(arguments)
+    expect kept(run).has("live/7/a.jpg lookalike 1")
+    expect families(run)
+      == ["too_recent live/7/c.jpg:maybe_moved", "too_recent live/7/new.jpg:changed"]
   })
 }

@@ -10,14 +10,21 @@ pub fn Moved.covers(self, path: Str) -> Bool {
   tree.folders_above(path).any(folder => @folders.has(folder))
 }
 
-// Looks at each folder above `strays`. `vouched` has the paths of old files that trace to a
-// record's own path, and `lost` has the paths of records whose files may have gone since the
-// export.
-pub fn find(strays: [Str], vouched: [Str], lost: [Text], uploads: Tree, window: Window) -> Moved {
+// Looks at each folder above `strays`. `guessed` has the paths of files that would be strays but
+// for a guess, `vouched` has those of old files that trace to a record's own path, and `lost` has
+// those of records whose files may have gone since the export.
+pub fn find(
+  strays: [Str],
+  guessed: [Str],
+  vouched: [Str],
+  lost: [Text],
+  uploads: Tree,
+  window: Window,
+) -> Moved {
   // An export that ran during a move may have some of a folder's files at each path. So nothing
   // vouches for a folder that holds what may be a lost file.
   lost_names = Set.of(lost.map(path => tree.name(path)))
-  suspects = strays.filter(path => lost_names.has(tree.name(path)))
+  suspects = (strays + guessed).filter(path => lost_names.has(tree.name(path)))
   vouched_folders = all_folders_above(vouched).difference(all_folders_above(suspects))
 
   var sights = Map<Text, Sight>()

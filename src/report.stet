@@ -105,7 +105,8 @@ fn verdict_name(verdict: records.Verdict) -> Str {
 fn file_line(path: Str, keep: Keep, exported: [Record]) -> json.Writer {
   line = with_name(begin("file").text("verdict", keep_name(keep)), "path", path)
   match keep {
-    :recorded(_, record, _) | :lookalike(record) => with_record(line, exported[record])
+    :recorded(_, record, _) | :lookalike(record) | :guessed(record) =>
+      with_record(line, exported[record])
     :behind_link(link) => with_name(line, "link", link)
   }
 }
@@ -115,7 +116,7 @@ fn keep_name(keep: Keep) -> Str {
     :recorded(:itself, _, _) => "referenced"
     :recorded(:thumbnail, _, _) => "thumbnail"
     :recorded(:relative, _, _) => "relative"
-    :lookalike(_) => "lookalike"
+    :lookalike(_) | :guessed(_) => "lookalike"
     :behind_link(_) => "behind_link"
   }
 }

@@ -140,7 +140,7 @@ fn moved_folders(
   window: Window,
 ) -> Moved {
   // A new file would be in its folder whether or not that was moved, so it shows nothing.
-  claim before moves.find(_, vouched, _, _, _) {
+  claim before moves.find(_, _, vouched, _, _, _) {
     every path in vouched {
       any file in listing.files {
         file.path == path and max(file.details.modified, file.details.changed) < window.started
@@ -148,9 +148,10 @@ fn moved_folders(
     }
   }
 
-  var strays = List<Str>(), vouched = List<Str>()
+  var strays = List<Str>(), guessed = List<Str>(), vouched = List<Str>()
   for index, file in listing.files {
     if keeps[index] is none { strays.push(file.path) }
+    if keeps[index] is some(:guessed(_)) { guessed.push(file.path) }
 
     // A hard link leads to its file wherever the folder goes, so only a record's own path counts.
     if keeps[index] is some(:recorded(_, _, is_by_path))
@@ -160,7 +161,7 @@ fn moved_folders(
     }
   }
 
-  moves.find(strays, vouched, lost, uploads, window)
+  moves.find(strays, guessed, vouched, lost, uploads, window)
 }
 
 // The export's last record may have been written before its file, which needs time to arrive.

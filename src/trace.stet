@@ -3,6 +3,7 @@ import ./export { Record }
 import ./kinship { Kinship, Relation, Tie }
 import ./lookalikes
 import ./naming { Naming }
+import ./partial_paths
 import ./records
 import ./tree { File, Identity, Listing }
 
@@ -12,13 +13,15 @@ pub type Keep =
   | recorded(relation: Relation, record: Size, is_by_path: Bool)
   // A record may have meant this file or its kin, but doesn't lead to it.
   | lookalike(record: Size)
+  // The same, by a part of its path or by a URL that didn't need decoding. It's reported alike.
+  | guessed(record: Size)
   | behind_link(link: Text)  // It or its kin has a second path, which the rules may go by.
 
 // `keeps` has an entry for each file, which is none if nothing refers to it. `strays` has the
 // positions of those files, grouped into families.
 pub data Traced { keeps: List<Keep?>, strays: List<List<Size>> }
 
-// A path that a record leads to.
+// A path that a record leads to, or may have meant.
 data Reference { path: Size, record: Size, is_by_path: Bool }
 
 // A path that a link leads to, or to a folder above it.
@@ -49,6 +52,7 @@ pub fn trace(
   untried = untried_urls(exported, named)
   var guesses = references_to_files(files, untried, verdicts: [])
   guesses.append(references_by_name(untried, edit paths))
+  guesses.append(references_by_part(listing, exported, verdicts))
   linked = linked_files(listing)
 
   kin = Kinship(paths, naming)
@@ -75,7 +79,7 @@ pub fn trace(
       } else if meant_by.get(files[file].path) is some(record) {
         Keep.lookalike(record)
       } else if by_guess[file] is some(tie) {
-        Keep.lookalike(guesses[tie.seed].record)
+        Keep.guessed(guesses[tie.seed].record)
       } else {
         by_link[file].map(tie => Keep.behind_link(linked[tie.seed].link))
       }
@@ -193,6 +197,15 @@ fn references_by_name(named: Map<Text, Size>, edit paths: List<Text>) -> List<Re
 
 spec fn only_grew(before: [Text], after: [Text]) -> Bool {
   before.size <= after.size and every at in 0..before.size { after[at] == before[at] }
+}
+
+fn references_by_part(
+  listing: Listing,
+  exported: [Record],
+  verdicts: [records.Verdict],
+) -> List<Reference> {
+  matches = partial_paths.by_end(listing, exported, verdicts)
+  matches.map(found => Reference { path: found.file, record: found.record, is_by_path: false })
 }
 
 fn linked_files(listing: Listing) -> List<Linked> {
