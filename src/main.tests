@@ -1438,3 +1438,18 @@ test "a photo that's kept by the end of its path still shows that its folder may
       == ["too_recent live/7/c.jpg:maybe_moved", "too_recent live/7/new.jpg:changed"]
   })
 }
+
+test "a record of a folder keeps the files below it" with scenarios {
+  age = each(Age.all)
+  review: List<Str> = ["reviews/17/1.jpg", "reviews/17/2.jpg", "reviews/17/thumbs/1_200.jpg"]
+  with_shop(review + ["reviews/170/1.jpg"], () => {
+    run = age.survey(["reviews/17", "reviews/17/2.jpg"])
+    expect kept(run) == [
+      "reviews/17/1.jpg lookalike 1",
+      "reviews/17/2.jpg referenced 2",
+      "reviews/17/thumbs/1_200.jpg lookalike 1",
+    ]
+    expect families(run) == age.strays(["reviews/170/1.jpg"])
+    expect verdicts(run, "record") == ["not_a_file", "present"] and run.exit_code == 1
+  })
+}
