@@ -1453,3 +1453,57 @@ test "a record of a folder keeps the files below it" with scenarios {
     expect verdicts(run, "record") == ["not_a_file", "present"] and run.exit_code == 1
   })
 }
+
+test "a record of any folder but the top keeps just what's below it" (
+  others: List<Place>,
+  inside: Place,
+  depth: u8,
+  wrapping: Wrapping,
+  has_slash: Bool,
+) with scenarios {
+  folders = inside.folders.first_items(Int(depth) % 3)
+  path = folders.map(folder => folder.name).join("/") + if has_slash { "/" } else { "" }
+  places = others + [inside]
+  expect_orphans(
+    places,
+    wrapping.of(path),
+    places.filter(place => {
+      folders.is_empty() or place.folders.first_items(folders.size) != folders
+    }),
+  )
+}
+
+test "the kin of a folder's files are kept, wherever they are" with scenarios {
+  with_shop(["x/a.png", "x/b.png", "x/thumbs/a_9.jpg", "y/c.png", "cache/y/c_9.jpg"], () => {
+    write_file("rules", rules + "\n" + `{dir/}{name}.png -> cache/{dir/}{name}_{width:digits}.jpg`)
+    run = Age.older.survey(["x/thumbs", "y"])
+    expect kept(run) == [
+      "cache/y/c_9.jpg lookalike 2",
+      "x/a.png lookalike 1",
+      "x/thumbs/a_9.jpg lookalike 1",
+      "y/c.png lookalike 2",
+    ]
+    expect families(run) == ["abandoned x/b.png"]
+  })
+}
+
+test "a record may name a folder by a link, or in another case on a disk that ignores it"
+    with scenarios {
+  with_shop(["a.jpg", "x/y/b.jpg"], () => {
+    main_host().edit_disk(disk => disk.ignores_case = true)
+    write_file("elsewhere/readme", "")
+    link("out", "../elsewhere")
+    link("../elsewhere/back", "../up/x")
+    link("../elsewhere/top", "../up")
+    run = Age.older.survey([each("X", "out/back"), "out/top"])
+    expect verdicts(run, "record") == ["not_a_file", "not_a_file"]
+    expect kept(run) == ["x/y/b.jpg lookalike 1"] and families(run) == ["abandoned a.jpg"]
+  })
+}
+
+test "a URL keeps a folder at either of its paths, whatever is at the other" with scenarios {
+  (folder, other) = each(("a%20b", "a b"), ("a b", "a%20b"))
+  with_shop(["{folder}/c.jpg", each(copy other, "{other}/c.jpg")], () => {
+    expect families(Age.older.survey(["{cdn}a%20b"])).is_empty()
+  })
+}
