@@ -27,8 +27,8 @@ SPEC.md is a brief, so the formats and options are this program's own. These cho
   under a rule that ends in `_{width:digits}.jpg`.
 - **Should a rule that ties no thumbnail stop the survey?** It doesn't, since a size may not be in use
   yet. So a slip such as `{name}.*` or `{size:small | large}` makes orphans of its thumbnails.
-- **How far does a record reach?** These files are abandoned, though a shop could mean them: those in a
-  folder that a record names, one that it reaches by `..` after a link, and a thumbnail that's named after a link which no record uses.
+- **How far does a record reach?** These files are abandoned, though a shop could mean them: one that a
+  record reaches by `..` after a link, and a thumbnail that's named after a link which no record uses.
 
 ## Rules that must always hold
 1. Nothing that was created or changed after the export began is called an orphan.
@@ -64,6 +64,8 @@ SPEC.md is a brief, so the formats and options are this program's own. These cho
   are followed too, even if they're broken.
 - The search for a path with more leading folders compares names exactly, and tries both of a URL's
   paths. It's made for `not_a_file` and `unreadable` records too.
+- A record also names the folder that it reaches by a link, or in another case on a disk that ignores
+  it. A URL names a folder at either of its paths. `lookalike` is reported before `behind_link`.
 - A hard link to a referenced file counts as referenced. An empty file counts as present.
 - A thumbnail of a thumbnail is kept. An unreferenced original isn't kept by sharing a thumbnail with
   a referenced one.

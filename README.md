@@ -26,7 +26,8 @@ stays. The thumbnails of both paths are kept, and the report shows the path as i
 
 A record that leads to no file keeps each file whose path ends with a slash and the record's whole path
 in the tree, so `2019/a.jpg` keeps `originals/2019/a.jpg`. If the record is `outside`, its last name is
-enough. Those files and their kin are `lookalike`.
+enough. A record of a folder keeps every file below it, unless it's the tree's top. All those files and
+their kin are `lookalike`, if no surer verdict applies.
 
 | Option | |
 |-|-|
@@ -73,7 +74,7 @@ that isn't UTF-8 is written as `{"hex":"…"}`.
 | `file` (kept) | `referenced` | A record leads to it. |
 | | `thumbnail` | One of its possible originals is referenced, even if that's missing. |
 | | `relative` | A record names a thumbnail of it, or of its original if that's still there. |
-| | `lookalike` | A record may have meant it or its kin, with another prefix, case or encoding, or by a broken link. |
+| | `lookalike` | A record may have meant it or its kin, with another prefix, case or encoding, by a broken link, or by a part of its path. |
 | | `behind_link` | A link leads to it or its kin, or to a folder above. |
 | `family` | `abandoned` | These are the orphans: nothing refers to them, and all are older than the export. |
 | | `too_recent` | A member has a `doubt`, which is `changed`, `vanished` or `maybe_moved`. |
@@ -92,6 +93,8 @@ if an input is refused, and with 3 if something couldn't be read or the report c
 - A record that leaves out folders only finds a file that's there and whose path ends exactly as its own
   does. `2019/a.jpg` doesn't keep `originals/2019/A.JPG` or `2019/06/a.jpg`, nor the thumbnails of a lost
   `originals/2019/a.jpg`. And if `2019/a.jpg` itself is there, it keeps nothing further down.
+- A record of a folder keeps nothing below it if the record is `outside` or leaves out folders, or if
+  it's the tree's top.
 - An export that was cut off exactly between two rows looks whole, so check that its command succeeded.
 - The report is as of each file's last look. It can't see a new record for an old, untouched file.
 - A folder's move is missed if its old files trace to records at its new path, something was then

@@ -2,7 +2,7 @@
 import ./export { Record }
 import ./records
 import ./spelling
-import ./tree { Listing }
+import ./tree { Identity, Listing }
 
 // Both are positions, in the listing's files and in the export.
 pub data Match { file: Size, record: Size }
@@ -31,4 +31,41 @@ pub fn by_end(listing: Listing, exported: [Record], verdicts: [records.Verdict])
 // The folders of a record that's outside may have nothing to do with the tree's.
 fn ends(row: Record, verdict: records.Verdict) -> List<Text> {
   if verdict is :outside { spelling.tails(row.path).last_items(1) } else { row.paths() }
+}
+
+// Returns the files below a folder that a record names, each with the record of the nearest.
+pub fn by_start(listing: Listing, exported: [Record], verdicts: [records.Verdict]) -> List<Match> {
+  var found = List<Match>()
+  named_by = named_folders(listing, exported, verdicts)
+  if named_by.is_empty() { return found }
+  for file, listed in listing.files {
+    above = tree.folders_above(listed.path).filter_map(folder => named_by.get(folder))
+    if above.first() is some(record) { found.push(Match { file, record }) }
+  }
+
+  found
+}
+
+// Returns each folder below the top that a record leads to, by its path or under another name.
+fn named_folders(
+  listing: Listing,
+  exported: [Record],
+  verdicts: [records.Verdict],
+) -> Map<Text, Size> {
+  var named_by = Map<Text, Size>(), found_by = Map<Identity, Size>()
+  for record, verdict in verdicts {
+    for path in exported[record].paths() {
+      if listing.folders.has(path) { _ = named_by.get_or_insert(path, record) }
+    }
+
+    if verdict is :not_a_file(some(folder)) { _ = found_by.get_or_insert(folder, record) }
+  }
+
+  for path, folder in listing.folders {
+    if not path.is_empty() and found_by.get(folder) is some(record) {
+      _ = named_by.get_or_insert(path, record)
+    }
+  }
+
+  named_by
 }

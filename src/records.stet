@@ -2,7 +2,7 @@
 import system
 import ./export { Record }
 import ./timing { Window }
-import ./tree { Details, Tree, Unreadable }
+import ./tree { Details, Identity, Tree, Unreadable }
 
 // `is_decoded` says that the record's path had no file until it was decoded as a URL.
 pub data Found { details: Details, is_decoded: Bool = false }
@@ -12,7 +12,7 @@ pub type Verdict =
   | appeared(Found)     // The file arrived after the walk had passed its place.
   | missing             // It was already gone when the export began.
   | missing_or_deleted  // It may have been deleted since then, along with its record.
-  | not_a_file
+  | not_a_file(folder: Identity?)
   | unreadable(system.FsError)
   | outside
   | blank
@@ -27,7 +27,7 @@ pub fn Verdict.is_found_as_written(self) -> Bool { @file() is some(found) and no
 table hope(verdict: Verdict) -> Int {
   :present(_) or :appeared(_) => 5
   :unreadable(_)              => 4
-  :not_a_file                 => 3
+  :not_a_file(_)              => 3
   :missing_or_deleted         => 2
   :missing                    => 1
   :outside or :blank          => 0
@@ -66,7 +66,7 @@ spec fn reports(verdict: Verdict, sight: tree.Sight, is_decoded: Bool) -> Bool {
   match sight {
     :file(details) => verdict is :present(found) | :appeared(found)
       and found == Found { details, is_decoded }
-    :folder(_) | :other => verdict is :not_a_file
+    :folder(_) | :other => verdict is :not_a_file(_)
     :absent => verdict is :missing | :missing_or_deleted
     :unreadable(error) => verdict == :unreadable(error)
   }
@@ -156,7 +156,8 @@ fn judge_path(
       found = Found { details, is_decoded }
       if window.is_recent(details) { :appeared(found) } else { :present(found) }
     }
-    :folder(_) | :other => :not_a_file
+    :folder(details) => :not_a_file(details.identity)
+    :other => :not_a_file(none)
     :unreadable(error) => :unreadable(error)
     :absent => if was_gone_already(path, uploads, window, edit faults) {
       :missing

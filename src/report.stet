@@ -95,7 +95,7 @@ fn verdict_name(verdict: records.Verdict) -> Str {
     :appeared(_) => "appeared"
     :missing => "missing"
     :missing_or_deleted => "missing_or_deleted"
-    :not_a_file => "not_a_file"
+    :not_a_file(_) => "not_a_file"
     :unreadable(_) => "unreadable"
     :outside => "outside"
     :blank => "blank"

@@ -204,7 +204,8 @@ fn references_by_part(
   exported: [Record],
   verdicts: [records.Verdict],
 ) -> List<Reference> {
-  matches = partial_paths.by_end(listing, exported, verdicts)
+  matches = partial_paths.by_start(listing, exported, verdicts)
+    + partial_paths.by_end(listing, exported, verdicts)
   matches.map(found => Reference { path: found.file, record: found.record, is_by_path: false })
 }
 
