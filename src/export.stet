@@ -7,6 +7,7 @@ const query_or_fragment = ascii_set("?#")
 // Where a record's path leads.
 pub type Location =
   | inside(Text)  // a path below the tree's top, spelled as a walk would spell it
+  | top           // the tree's top itself
   | outside       // a URL, an absolute path with no known prefix, or something that isn't a path
   | blank
 
@@ -72,7 +73,8 @@ fn column(names: [Text], wanted: Str) -> Size {
 pub fn locate(path: Str, prefixes: [Text]) -> Location {
   if path.is_empty() { return :blank }
   if longest_prefix(path, prefixes) is some(size) { return normalize(path[size..]) }
-  if path.starts_with("/") or has_scheme(path) { :outside } else { normalize(path) }
+  if not path.starts_with("/") and not has_scheme(path) { return normalize(path) }
+  if prefixes.has("{path}/") { :top } else { :outside }
 }
 
 // Returns the file that a web server would send for a URL, if that's in the tree and isn't simply
@@ -119,5 +121,5 @@ fn normalize(path: Str) -> Location {
     }
   }
 
-  if names.is_empty() { :outside } else { :inside(names.join("/")) }
+  if names.is_empty() { :top } else { :inside(names.join("/")) }
 }

@@ -68,9 +68,13 @@ test "the longest prefix that fits is used, wherever it's listed" {
   expect locate("/srv/up/a.jpg", ["/srv", "/srv/up"]) == :inside("a.jpg")
 }
 
-test "a path that leaves the tree, or names no file, is outside" {
-  path = each("../a.jpg", "/srv2/a.jpg", "/srv/../a.jpg", "http://x.example/a.jpg", ".", "a\0b")
+test "a path that leaves the tree, or can't name a file, is outside" {
+  path = each("../a.jpg", "/srv2/a.jpg", "/srv/../a.jpg", "http://x.example/a.jpg", "a\0b")
   expect locate(path, ["/srv"]) == :outside
+}
+
+test "the tree's top has several spellings too" {
+  expect locate(each(".", "a/..", "/srv", "/srv/", "/srv/a/.."), ["/srv/"]) == :top
 }
 
 test "a located path can't lead out of the tree" (path: Text, prefix: Text) {

@@ -1507,3 +1507,12 @@ test "a URL keeps a folder at either of its paths, whatever is at the other" wit
     expect families(Age.older.survey(["{cdn}a%20b"])).is_empty()
   })
 }
+
+test "a record of the tree's top keeps nothing, even by its last name" with scenarios {
+  with_shop(["a.jpg", "x/u", "x/up"], () => {
+    run = Age.older.survey([
+      each(".", "x/..", "/here/up", "/here/up/", cdn, "https://cdn.example/u"),
+    ])
+    expect verdicts(run, "record") == ["outside"] and orphans(run) == ["a.jpg", "x/u", "x/up"]
+  })
+}

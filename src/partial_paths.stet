@@ -30,7 +30,8 @@ pub fn by_end(listing: Listing, exported: [Record], verdicts: [records.Verdict])
 
 // The folders of a record that's outside may have nothing to do with the tree's.
 fn ends(row: Record, verdict: records.Verdict) -> List<Text> {
-  if verdict is :outside { spelling.tails(row.path).last_items(1) } else { row.paths() }
+  is_outside = verdict is :outside and row.location is not :top
+  if is_outside { spelling.tails(row.path).last_items(1) } else { row.paths() }
 }
 
 // Returns the files below a folder that a record names, each with the record of the nearest.

@@ -46,7 +46,7 @@ pub fn needs_second_look(record: Record, walked: Walked) -> Bool {
 pub spec fn is_founded(verdict: Verdict, record: Record, walked: Walked) -> Bool {
   (record.decoded is some(decoded) and is_founded_at(decoded, true, verdict, walked))
     or match record.location {
-      :outside => verdict is :outside
+      :top | :outside => verdict is :outside
       :blank => verdict is :blank
       :inside(path) => is_founded_at(path, false, verdict, walked)
     }
@@ -118,7 +118,7 @@ fn judge(
 
   as_written: Verdict = match record.location {
     :inside(path) => judge_path(path, is_decoded: false, walked, uploads, window, edit faults)
-    :outside => :outside
+    :top | :outside => :outside
     :blank => :blank
   }
 
