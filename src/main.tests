@@ -1516,3 +1516,19 @@ test "a record of the tree's top keeps nothing, even by its last name" with scen
     expect verdicts(run, "record") == ["outside"] and orphans(run) == ["a.jpg", "x/u", "x/up"]
   })
 }
+
+test "an export that died after its header is refused" with scenarios {
+  with_shop(["a.jpg"], () => {
+    arguments = export_paths(["a.jpg"])
+    write_file("export.csv", "id,path\n")
+    expect_refusal(arguments, "export.csv: it has no records, which only --rows 0 allows")
+    expect orphans(run_command("{arguments} --rows 0")) == ["a.jpg"]
+  })
+}
+
+test "so is one that has fewer records than --rows promises" with scenarios {
+  with_shop(["a.jpg", "b.jpg"], () => {
+    arguments = export_paths(["a.jpg"])
+    expect_refusal("{arguments} --rows 37", "export.csv: it has 1 record, but --rows is 37")
+  })
+}
