@@ -12,6 +12,8 @@ import ./survey
 import ./timing { Span, Window }
 import ./tree { Tree }
 
+type Rows = Int where it >= 0, "can't be negative"
+
 // Compares a live upload tree with a database export, and prints a report as JSON Lines.
 data Options {
   tree: cli.File,      // the top folder of the uploads
@@ -19,6 +21,7 @@ data Options {
   rules: cli.File,     // lines such as {dir/}{name}.jpg -> {dir/}{name}_{size:digits}.jpg
   started: Moment,     // when the export began, such as 2027-01-08T03:00:00Z
   finished: Moment,    // when the export ended
+  rows: Rows?,         // how many records the export must have
   prefix: List<Text>,  // what records put before a path in the tree, such as a URL
   margin: Span = 10m,  // don't judge files that changed this shortly before the export
   settle: Span = 30s,  // look again for missing files no sooner than this after the export
@@ -30,6 +33,7 @@ Options is cli.Cli {
   rules as "RULES"
   started as "--started TIME"
   finished as "--finished TIME"
+  rows as "--rows N"
   prefix as "--prefix TEXT"
   margin as "--margin DURATION"
   settle as "--settle DURATION"
@@ -49,6 +53,13 @@ claim before survey.run(_, _, _, window, settle) {
 claim before report.write(_, found, _) {
   any cli.read<Options>(_, _, _, _, _) returned options {
     every family in found.families { families.is_fair(family, options.started) }
+  }
+}
+
+// There's no report unless the export has the promised number of records, or else at least one.
+claim before report.write(exported, _, _) {
+  any cli.read<Options>(_, _, _, _, _) returned options {
+    if options.rows is some(promised) { exported.size == promised } else { exported.size > 0 }
   }
 }
 

@@ -1532,3 +1532,23 @@ test "so is one that has fewer records than --rows promises" with scenarios {
     expect_refusal("{arguments} --rows 37", "export.csv: it has 1 record, but --rows is 37")
   })
 }
+
+test "wherever an export is cut, there's only a report if it has the rows promised" with scenarios {
+  // A blank line isn't a record, a blank path is, and one record may take two lines.
+  whole = "id,path\n1,a.jpg\n\n2,\"two\nlines.jpg\"\n3,\n"
+  with_shop(["a.jpg", "two\nlines.jpg"], () => {
+    arguments = export_paths(["a.jpg"])
+    for size in 0..whole.size {
+      write_file("export.csv", whole[..size])
+      expect_refusal("{arguments} --rows 3", "export.csv: ")
+    }
+
+    write_file("export.csv", whole)
+    expect run_command("{arguments} --rows 3").exit_code == 0
+    for rows in [0, 2, 4] {
+      expect_refusal("{arguments} --rows {rows}", "it has 3 records, but --rows is {rows}")
+    }
+
+    for rows in ["-3", "3.0", "three", ""] { expect_refusal("{arguments} --rows={rows}", "--rows") }
+  })
+}
