@@ -20,8 +20,6 @@ SPEC.md is a brief, so the formats and options are this program's own. These cho
   record to any file. The exit code is 3.
 - **Should a `missing_or_deleted` record do so?** It doesn't, since they're common. But if it was a link
   that has since been removed, the link's old target is abandoned.
-- **Should the export have to prove that it's whole?** One that's cut between two rows, or has only its
-  header, is accepted, and the other records' files are abandoned. An expected row count would catch it.
 - **If a record names a thumbnail whose original is lost, are the other sizes orphans?** They are,
   though one may be the best copy left. Keeping them would also keep IMG_2.jpg for a record of IMG_1.jpg,
   under a rule that ends in `_{width:digits}.jpg`.
@@ -39,14 +37,16 @@ SPEC.md is a brief, so the formats and options are this program's own. These cho
 5. Every record gets exactly one verdict.
 6. What couldn't be read is reported as such, and never as missing or abandoned.
 7. The survey changes nothing on the disk.
+8. An export that doesn't have the promised number of records gets no report.
 
 ## Other rules
 - Two seconds are always added to `--margin`, since file systems round times down.
 - Any error but a denied or invalid path counts as a failing disk, and no family is then abandoned.
 - So does a tree that's moved or replaced during the survey. It's reported as `unreadable`, with an empty path.
 - A file whose time is in the future is too recent.
-- An export is refused whole if a row is malformed, or if it doesn't end with a line break. A header
-  with no rows is accepted, and then every old file is an orphan.
+- An export is refused whole if a row is malformed, or if it doesn't end with a line break.
+- `--rows` counts records, and not the header or blank lines. `--rows 0` still needs the header, and then
+  every old file is an orphan.
 - The survey is refused if the export's file was last written before `--started`, or if `--finished`
   is in the future, by more than the margin.
 - Each row is a record, even if its id or path is repeated. A kept file names just one of its records.

@@ -5,16 +5,26 @@ the families of files that nobody refers to, and the cases that are too recent t
 continue while it runs. It only reads names and metadata in the tree, and deletes nothing.
 
 ## Running it
-Build it on Linux with `stet build -o upload-survey`. Note the time on each side of the export:
+Build it on Linux with `stet build -o upload-survey`. Note the time on each side of the export, and
+count the rows in the export's own transaction:
 
 ```sh
 echo '{dir/}{name}.{ext:word} -> {dir/}thumbs/{name}_{width:digits}.jpg' > rules
 
 started=$(date -u +%FT%TZ)
-sqlite3 -csv -header shop.db 'select id, path from review_photos' > export.csv
+rows=$(sqlite3 -bail -csv shop.db <<'SQL'
+begin;
+select count(*) from review_photos;
+.headers on
+.once export.csv
+select id, path from review_photos;
+commit;
+SQL
+)
 finished=$(date -u +%FT%TZ)
 
-./upload-survey uploads export.csv rules --started "$started" --finished "$finished" > report.jsonl
+./upload-survey uploads export.csv rules --started "$started" --finished "$finished" \
+  --rows "$rows" > report.jsonl
 grep '"verdict":"abandoned"' report.jsonl
 ```
 
@@ -31,6 +41,7 @@ their kin are `lookalike`, if no surer verdict applies.
 
 | Option | |
 |-|-|
+| `--rows N` | The export is refused unless it has exactly this many records. Without it, only an export with no records is refused, which `--rows 0` allows. |
 | `--prefix TEXT` | What records put before a path, such as `https://cdn.example/u/` or `local:`. It can be repeated. |
 | `--margin 10m` | Files that changed this shortly before the export are too recent as well. Make it longer than an upload can wait for its record, plus any difference between the clocks. |
 | `--settle 30s` | If files are missing, the survey waits until this long after the export before it looks again. |
@@ -95,7 +106,7 @@ if an input is refused, and with 3 if something couldn't be read or the report c
   `originals/2019/a.jpg`. And if `2019/a.jpg` itself is there, it keeps nothing further down.
 - A record of a folder keeps nothing below it if the record is `outside` or leaves out folders, or if
   it's the tree's top.
-- An export that was cut off exactly between two rows looks whole, so check that its command succeeded.
+- Without `--rows`, an export that was cut off exactly between two rows looks whole.
 - The report is as of each file's last look. It can't see a new record for an old, untouched file.
 - A folder's move is missed if its old files trace to records at its new path, something was then
   added to it or removed from it, and it holds no file with a `missing_or_deleted` record's name.
@@ -124,6 +135,8 @@ that hasn't been replaced, and that's only tested.
   `missing` and `missing_or_deleted`, are only tested.
 - **Each record has one verdict,** which follows from its own path, and one line is made for it, in the
   export's order. That each row of the CSV becomes a record is only tested.
+- **A short export gets no report.** None is written unless the export has as many records as `--rows`
+  says, or without it, at least one. That a right count is accepted is only tested.
 - **A failing disk makes no orphans.** No family is abandoned if the findings have an error other than
   a denied or invalid path, and any error there makes the outcome `incomplete`. That each of the disk's
   errors gets into the findings is only tested.

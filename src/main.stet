@@ -122,6 +122,20 @@ fn check_times(options: Options, window: Window) {
   }
 }
 
+// An export that died between two rows looks whole, and would make orphans of the rest's files.
+fn check_rows(options: Options, rows: Size) {
+  if options.rows is some(promised) and rows != promised {
+    found = rows.with_noun("record", "records")
+    fail Refusal { message: "{options.export.text()}: it has {found}, but --rows is {promised}" }
+  }
+
+  if options.rows is none and rows == 0 {
+    fail Refusal {
+      message: "{options.export.text()}: it has no records, which only --rows 0 allows",
+    }
+  }
+}
+
 fn read_export(options: Options) -> List<export.Record> {
   contents = io.reader(options.export.path()).read_all()
   spellings = prefixes(options)
@@ -143,6 +157,7 @@ fn run(options: Options) -> u8 {
   check_times(options, window)
   rules = read_rules(options)
   exported = read_export(options)
+  check_rows(options, exported.size)
 
   found = survey.run(uploads, exported, rules, window, options.settle)
   io.with_stdout(add => report.write(exported, found, add)) catch e {

@@ -65,7 +65,8 @@ fn export_while(paths: [Str], meanwhile: fn()) -> Text {
   for index, path in paths { text.add("{index + 1},{path}\n") }
   meanwhile()
   write_file("export.csv", text)
-  "up export.csv rules --started {started} --finished {Clock.now()}"
+  arguments = "up export.csv rules --started {started} --finished {Clock.now()}"
+  if paths.is_empty() { "{arguments} --rows 0" } else { arguments }
 }
 
 // Returns the verdicts on the report's lines of one kind, in order.

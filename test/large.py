@@ -55,7 +55,8 @@ began = time.monotonic()
 with open("report", "w") as report:
     run = subprocess.run(
         [os.environ["PROGRAM"], "up", "export.csv", "rules", "--started", started]
-        + ["--finished", finished, "--margin", "0s", "--settle", "0s"],
+        + ["--finished", finished, "--margin", "0s", "--settle", "0s"]
+        + ["--rows", str(len(recorded))],
         stdout=report,
     )
 print(f"surveyed {PHOTOS} photos in {time.monotonic() - began:.1f} s")
