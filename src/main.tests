@@ -1141,10 +1141,12 @@ table Age | lost: Str            | stray: Str   | doubt: Str {
 
 const cdn = "https://cdn.example/u/"
 
-fn Age.survey(self, paths: [Str]) -> CommandResult {
+fn Age.arguments(self, paths: [Str]) -> Text {
   long_ago = "--started 2020-01-01T00:00:00Z --finished 2020-01-01T00:01:00Z"
-  run_command("{export_paths(paths)} --prefix {cdn} {if self == :newer { long_ago } else { "" }}")
+  "{export_paths(paths)} --prefix {cdn} {if self == :newer { long_ago } else { "" }}"
 }
+
+fn Age.survey(self, paths: [Str]) -> CommandResult { run_command(@arguments(paths)) }
 
 test "a URL leads to its file, whatever escapes, query or fragment it has" with scenarios {
   with_shop(["b.jpg", "c.jpg", "my cat.jpg", "thumbs/my cat_200.jpg"], () => {
@@ -1551,5 +1553,25 @@ test "wherever an export is cut, there's only a report if it has the rows promis
     }
 
     for rows in ["-3", "3.0", "three", ""] { expect_refusal("{arguments} --rows={rows}", "--rows") }
+  })
+}
+
+fn warning(line: Int) -> Text {
+  "upload-survey: warning: rules: line {line}: no file in the tree is a thumbnail by this rule\n"
+}
+
+test "a mistyped rule gets a warning, and the report and the exit code are as without it"
+    with scenarios {
+  age = each(Age.all)
+  with_shop(["a.jpg", "thumbs/a_200.jpg"], () => {
+    write_file("rules", "# small sizes\n" + rules.replace(`{ext:word}`, "*"))
+    arguments = "{age.arguments(["a.jpg"])} --rows 1"
+    run = run_command(arguments)
+    expect run.stderr == warning(line: 2)
+    expect kept(run) == ["a.jpg referenced 1"] and families(run) == age.strays(["thumbs/a_200.jpg"])
+    expect run.exit_code == if age == :older { 1 } else { 0 }
+
+    write_file("rules", "")
+    expect run_command(arguments) == CommandResult { ..run, stderr: "" }
   })
 }
