@@ -1575,3 +1575,51 @@ test "a mistyped rule gets a warning, and the report and the exit code are as wi
     expect run_command(arguments) == CommandResult { ..run, stderr: "" }
   })
 }
+
+// Lines for a rules file. By `to_jpg`, each .jpg at the top also reads as a thumbnail of itself.
+table RuleLine | text: Str {
+  comment      | "# small sizes"
+  blank        | ""
+  usual        | `{dir/}{name}.{ext:word} -> {dir/}thumbs/{name}_{width:digits}.jpg`
+  only_png     | `{name}.png -> thumbs/{name}_{width:digits}.jpg`
+  to_jpg       | `{name}.{ext:word} -> {name}.jpg`
+  bad_left     | `{dir/}{name}.* -> {dir/}thumbs/{name}_{width:digits}.jpg`
+  bad_right    | `{dir/}{name}.jpg -> {dir/}thumbs/{name}_{size: 1 | 2 }.jpg`
+}
+
+fn RuleLine.makes(self, thumbnail: Photo, original: Photo) -> Bool {
+  match self {
+    :usual => is_made_from(thumbnail, original)
+    :only_png => is_made_from(thumbnail, original) and original == :a_png
+    :to_jpg => thumbnail == :a_jpg and original == :a_png
+    :comment | :blank | :bad_left | :bad_right => false
+  }
+}
+
+test "a rule gets a warning just if no file is a thumbnail by it of another file or a record" (
+  lines: List<RuleLine>,
+  on_disk: List<Photo>,
+  recorded: List<Photo>,
+  wrapping: Wrapping,
+) with scenarios {
+  var expected = ""
+  for index, line in lines {
+    is_used = on_disk.any(file => (on_disk + recorded).any(original => line.makes(file, original)))
+    if line is not :comment | :blank and not is_used { expected.add(warning(line: index + 1)) }
+  }
+
+  paths = recorded.map(photo => wrapping.of(photo.path))
+  with_shop(on_disk.map(photo => photo.path), () => {
+    write_file("rules", lines.map(line => line.text).join("\n"))
+    arguments = Age.older.arguments(paths.map(path => path[..]))
+    expect run_command("{arguments} --settle 0s").stderr == expected
+  })
+}
+
+test "each of many rules has its own warning" with scenarios {
+  with_shop(["a.jpg", "11/a.jpg"], () => {
+    write_file("rules", List.filled_by(12, at => `{name} -> ` + "{at + 1}/" + `{name}`).join("\n"))
+    expect run_command(export_paths(["a.jpg"])).stderr
+      == [1, 2, 3, 4, 5, 6, 7, 8, 9, 10, 12].map(line => warning(line)).join("")
+  })
+}
