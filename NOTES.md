@@ -23,8 +23,6 @@ SPEC.md is a brief, so the formats and options are this program's own. These cho
 - **If a record names a thumbnail whose original is lost, are the other sizes orphans?** They are,
   though one may be the best copy left. Keeping them would also keep IMG_2.jpg for a record of IMG_1.jpg,
   under a rule that ends in `_{width:digits}.jpg`.
-- **Should a rule that ties no thumbnail stop the survey?** It doesn't, since a size may not be in use
-  yet. So a slip such as `{name}.*` or `{size:small | large}` makes orphans of its thumbnails.
 - **How far does a record reach?** These files are abandoned, though a shop could mean them: one that a
   record reaches by `..` after a link, and a thumbnail that's named after a link which no record uses.
 
@@ -70,6 +68,8 @@ SPEC.md is a brief, so the formats and options are this program's own. These cho
 - A thumbnail of a thumbnail is kept. An unreferenced original isn't kept by sharing a thumbnail with
   a referenced one.
 - Rules are case-sensitive, and an empty rules file means that there are no thumbnails.
+- For a rule's warning, a file doesn't count as its own thumbnail, even if it's recorded. A recorded path is
+  one in the tree, so an `outside` record doesn't count.
 - A rule is refused if no value of a placeholder fits both sides, as with `{dir/}` and `{dir}`.
 - A folder may have been moved if it and its parent have both changed since the export began. It's
   cleared if its last change was to its entries, and an old file below it traces to a record's

@@ -62,6 +62,9 @@ case. Anything outside braces stands for itself, even `*`.
 Every way of reading a name is tried, so use the narrowest placeholder that fits. Five plain ones in
 a row can take a quarter of a second on a name that's full of underscores.
 
+A rule gets a warning on standard error, with its line number, if no file in the tree is a thumbnail by
+it of another file there or of a recorded path. The report and the exit code stay the same.
+
 ## The report
 Each line is a JSON object with a `kind`. The last is the `summary`, which counts the verdicts. A name
 that isn't UTF-8 is written as `{"hex":"…"}`.
@@ -98,7 +101,8 @@ if an input is refused, and with 3 if something couldn't be read or the report c
 
 ## Before you delete anything
 - Export every table that refers to the tree. Other files there, such as `.htaccess`, are orphans too.
-- Check that each rule finds its thumbnails. One with a mistake may match nothing, with no warning.
+- Heed a rule's warning, since the thumbnails that it was meant for are orphans. There's none for a rule
+  that finds only some of its thumbnails, as with one mistyped choice, or for one that you left out.
 - Only URLs are decoded, so the record `a%20b.jpg` is `missing` if its file is `a b.jpg`. That file is
   kept as a `lookalike`. Decode such paths in the export before you delete records.
 - A record that leaves out folders only finds a file that's there and whose path ends exactly as its own

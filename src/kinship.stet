@@ -6,7 +6,8 @@
 import ./graph { Edges }
 import ./naming { Key, Naming }
 
-pub type Kinship { pub readonly path_count: Size, down: Edges, up: Edges }
+// `rule_lines` has the line of each key's rule.
+pub type Kinship { pub readonly path_count: Size, down: Edges, up: Edges, rule_lines: List<Int> }
 
 pub type Relation =
   | itself
@@ -80,7 +81,8 @@ pub fn Kinship.new(paths: [Text], naming: Naming) -> Kinship {
     }
   }
 
-  Kinship { path_count: paths.size, up: graph.reversed(down), down }
+  rule_lines = key_nodes.map((key, _) => naming.line_of(key))
+  Kinship { path_count: paths.size, up: graph.reversed(down), down, rule_lines }
 }
 
 // Each of a thumbnail's keys has a node, which leads to it.
@@ -152,6 +154,25 @@ fn Kinship.tie_thumbnails(self, starts: [Size], tie_from: fn(Size) -> Tie, edit 
   for node in 0..@path_count {
     if ties[node] is none and marks[node] is some(start) { ties[node] = tie_from(start) }
   }
+}
+
+// Returns the lines of the rules by which a file is a thumbnail of some other path. `paths` are the
+// graph's own, and the first `file_count` of them are files.
+pub fn Kinship.rules_in_use(self, paths: [Text], file_count: Size) -> Set<Int> {
+  var in_use = Set<Int>()
+  for at, line in @rule_lines {
+    if in_use.has(line) { continue }
+
+    // A recorded file has two nodes, so it's the paths that have to differ.
+    key = @path_count + at
+    has_pair = @down[key].any(thumbnail => {
+      thumbnail < file_count and @up[key].any(original => paths[original] != paths[thumbnail])
+    })
+
+    if has_pair { in_use.add(line) }
+  }
+
+  in_use
 }
 
 // Groups the paths that aren't kept into families. Each is in order, and so are their first paths.

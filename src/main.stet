@@ -160,11 +160,19 @@ fn run(options: Options) -> u8 {
   check_rows(options, exported.size)
 
   found = survey.run(uploads, exported, rules, window, options.settle)
+  for line in found.unused_rules { warn_of_rule(options, line) }
   io.with_stdout(add => report.write(exported, found, add)) catch e {
     return report_error(report.Outcome.incomplete.exit_code, "the report is incomplete: {e}")
   }
 
   report.outcome(found).exit_code
+}
+
+// A mistyped rule matches nothing, and its thumbnails become orphans. But a size may also not be in
+// use yet, so the survey goes on.
+fn warn_of_rule(options: Options, line: Int) {
+  place = system.unquoted_line("{options.rules.text()}: line {line}")
+  Log.line("upload-survey: warning: {place}: no file in the tree is a thumbnail by this rule")
 }
 
 // Prints the message on standard error, with any control characters escaped, and returns the code.

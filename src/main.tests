@@ -113,7 +113,7 @@ test "a record's line has its own id and spelling, and its verdict sets the exit
 }
 
 test "records may spell the tree's top as its real path, or with a prefix" with scenarios {
-  with_shop(["a.jpg"], () => {
+  with_shop(["a.jpg", "thumbs/a_9.jpg"], () => {
     arguments = export_paths(["/here/up/a.jpg", "https://cdn.example/a.jpg"])
     run = run_command("{arguments} --prefix https://cdn.example")
     expect verdicts(run, "record") == ["present", "present"]

@@ -13,8 +13,8 @@ pub type Key = List<u8>
 // `shared` has the positions of those placeholders in this side's pattern.
 type Side { pattern: Pattern, shared: List<Size> }
 
-// The rules' left sides and their right sides, in the same order.
-pub type Naming { originals: List<Side>, thumbnails: List<Side> }
+// The rules' left sides, their right sides and their line numbers, in the same order.
+pub type Naming { originals: List<Side>, thumbnails: List<Side>, pub readonly lines: List<Int> }
 
 pub data BadRule { line: Int, message: Text }
 
@@ -23,7 +23,7 @@ pub BadRule is Shown {
 }
 
 pub fn Naming.parse(source: Str) -> Naming {
-  var naming = Naming { originals: [], thumbnails: [] }
+  var naming = Naming { originals: [], thumbnails: [], lines: [] }
   for index, text in source.trim_prefix("\u{feff}").lines() {
     rule = text.trim()
     if not rule.is_empty() and not rule.starts_with("#") { naming.add_rule(rule, index + 1) }
@@ -57,6 +57,7 @@ fn Naming.add_rule(edit self, rule: Str, line: Int) {
 
   @originals.push(Side(original, shared))
   @thumbnails.push(Side(thumbnail, shared))
+  @lines.push(line)
 }
 
 fn Side.new(take pattern: Pattern, shared: [Text]) -> Side {
@@ -71,6 +72,7 @@ pub fn Naming.loose(self) -> Naming {
   Naming {
     originals: @originals.map(side => side.loose()),
     thumbnails: @thumbnails.map(side => side.loose()),
+    lines: @lines,
   }
 }
 
@@ -79,6 +81,11 @@ fn Side.loose(self) -> Side { Side { pattern: @pattern.loose(), shared: @shared 
 pub fn Naming.keys_as_original(self, path: Str) -> List<Key> { keys(@originals, path) }
 
 pub fn Naming.keys_as_thumbnail(self, path: Str) -> List<Key> { keys(@thumbnails, path) }
+
+// Returns the line of the rule that made a key.
+pub fn Naming.line_of(self, key: Key) -> Int {
+  @lines[key.cut(0).0.to_int() else panic("a key starts with its rule's number")]
+}
 
 pub spec fn Naming.may_be_thumbnail(self, original: Str, thumbnail: Str) -> Bool {
   any key in @keys_as_original(original) { @keys_as_thumbnail(thumbnail).has(key) }

@@ -14,6 +14,7 @@ pub data Survey {
   verdicts: List<records.Verdict>,  // one for each record
   keeps: List<Keep?>,               // one for each file
   families: List<Family>,           // the files that aren't kept
+  unused_rules: List<Int>,          // the lines of the rules by which no file is a thumbnail
 }
 
 pub fn run(
@@ -95,7 +96,13 @@ pub fn run(
   if uploads.check_top(listing) is some(failure) { listing.unreadable.push(failure) }
   had_fault = met_fault(listing, verdicts, strays)
   judged = strays.map(members => families.judge(members, moved, had_fault, window))
-  Survey { listing, verdicts, keeps: traced.keeps, families: judged }
+  Survey {
+    listing,
+    verdicts,
+    keeps: traced.keeps,
+    families: judged,
+    unused_rules: traced.unused_rules,
+  }
 }
 
 spec fn is_stray(file: tree.File, files: [tree.File], keeps: [Keep?]) -> Bool {

@@ -18,8 +18,9 @@ pub type Keep =
   | behind_link(link: Text)  // It or its kin has a second path, which the rules may go by.
 
 // `keeps` has an entry for each file, which is none if nothing refers to it. `strays` has the
-// positions of those files, grouped into families.
-pub data Traced { keeps: List<Keep?>, strays: List<List<Size>> }
+// positions of those files, grouped into families. `unused_rules` has the line of each rule by
+// which no file is a thumbnail.
+pub data Traced { keeps: List<Keep?>, strays: List<List<Size>>, unused_rules: List<Int> }
 
 // A path that a record leads to, or may have meant.
 data Reference { path: Size, record: Size, is_by_path: Bool }
@@ -87,7 +88,9 @@ pub fn trace(
   }
 
   is_kept = List.filled_by(paths.size, path => path >= files.size or keeps[path] is not none)
-  Traced { keeps, strays: kin.families(is_kept) }
+  in_use = kin.rules_in_use(paths, files.size)
+  unused_rules = naming.lines.filter(line => not in_use.has(line))
+  Traced { keeps, strays: kin.families(is_kept), unused_rules }
 }
 
 // A file is kept if a record names it or any of its possible originals, as written or as a URL.

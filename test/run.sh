@@ -101,6 +101,16 @@ survey_to_full_disk() { survey up export.csv > /dev/full; }
 expect_exit 3 survey_to_full_disk
 expect_text err 'the report is incomplete'
 
+# A warning that can't be written changes neither the report nor the exit code.
+expect_exit 1 survey up export.csv
+mv out expected
+echo '{dir/}{name}.* -> {dir/}{name}_{width:digits}.jpg' >> rules
+expect_exit 1 survey up export.csv
+expect_text err 'warning: rules: line 2:'
+warn_to_full_disk() { survey up export.csv 2> /dev/full; }
+expect_exit 1 warn_to_full_disk
+cmp out expected
+
 expect_exit 2 survey nowhere export.csv
 expect_text err 'no such file or folder'
 
