@@ -42,6 +42,10 @@ ln -s "$PWD/alias/linked.jpg" up/round_trip.jpg
 mkdir -p shared/staged/7 shared/live
 touch shared/a.jpg shared/staged/7/b.jpg
 ln shared/a.jpg shared/staged/7/a.jpg
+mkdir -p shop/originals/2019 shop/reviews/17
+touch 'shop/my cat.jpg' shop/signed.jpg shop/originals/2019/a.jpg shop/originals/2019/a_200.jpg
+touch shop/reviews/b.jpg shop/reviews/17/1.jpg shop/orphan.jpg
+ln -s shop/reviews photos
 echo '{dir/}{name}.jpg -> {dir/}{name}_{width:digits}.jpg' > rules
 
 sleep 2.1  # The survey always allows two seconds for coarse timestamps.
@@ -96,6 +100,20 @@ expect_exit 3 survey up far.csv
 expect_text out '"verdict":"unreadable","path":"archive/far.jpg"'
 (export UPLOAD_DISKS="$PWD/elsewhere"; expect_exit 1 survey up far.csv)
 expect_text out '"verdict":"present","path":"archive/far.jpg"'
+
+# Old photos are kept by a URL, even one that's too long for a name, and by a part of their path.
+cat > shop.csv <<CSV
+id,path
+1,https://cdn.example/my%20cat.jpg#top
+2,https://cdn.example/signed.jpg?signature=$(printf '%0300d' 0)
+3,2019/a.jpg
+4,$PWD/photos/b.jpg
+5,reviews/17
+CSV
+expect_exit 1 survey shop shop.csv --prefix https://cdn.example --rows 5
+expect_family abandoned '"orphan.jpg"'
+expect_text out '"records":{"present":2,"missing":1,"outside":1,"not_a_file":1},'
+expect_text out '"files":{"referenced":2,"lookalike":4},"families":{"abandoned":1}}'
 
 survey_to_full_disk() { survey up export.csv > /dev/full; }
 expect_exit 3 survey_to_full_disk
