@@ -22,6 +22,9 @@ pub data Record {
 
 // Returns the paths in the tree that the record leads to, as it's written and then as a URL.
 pub fn Record.paths(self) -> List<Text> {
+  claim if @location is :inside(written) { result.has(written) }
+  claim if @decoded is some(decoded) { result.has(decoded) }
+
   var paths = List<Text>()
   if @location is :inside(path) { paths.push(path) }
   if @decoded is some(path) { paths.push(path) }
