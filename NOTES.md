@@ -1,30 +1,11 @@
 # Notes
 
 ## Open questions
-SPEC.md is a brief, so the formats and options are this program's own. These choices matter most:
-- **Is a file missing if it may have been deleted along with its record, after the export?** One
-  export can't tell. If its folder has changed since the export began, or a folder above it and that
-  one's parent both have, the verdict is `missing_or_deleted`, and otherwise `missing`. In a busy
-  folder, expect the first.
-- **What is the finish time for?** A record may be written before its file, so the second look for
-  missing files waits until the export has been finished for `--settle`.
-- **Is an original an orphan if only its thumbnail is referenced?** It's kept, with its other
-  thumbnails, since it can't be made again.
-- **Has a file changed if its folder was moved?** It's taken to have. Linux doesn't record moves,
-  so they're inferred from the folders' times, which can miss one. If staged/7 replaces live/7, both
-  have a 1.jpg that's recorded, and an upload follows, then the other old files there are abandoned.
-  Sparing every busy folder in a busy parent would close that gap, but hide the orphans there. A whole
-  tree that's swapped in between the export and the survey isn't noticed either.
-- **Should a record whose path is denied keep every family from being abandoned?** It doesn't, since one
-  private folder would then hide all the orphans. But a link that the survey can't see could lead that
-  record to any file. The exit code is 3.
-- **Should a `missing_or_deleted` record do so?** It doesn't, since they're common. But if it was a link
-  that has since been removed, the link's old target is abandoned.
-- **If a record names a thumbnail whose original is lost, are the other sizes orphans?** They are,
-  though one may be the best copy left. Keeping them would also keep IMG_2.jpg for a record of IMG_1.jpg,
-  under a rule that ends in `_{width:digits}.jpg`.
-- **How far does a record reach?** These files are abandoned, though a shop could mean them: one that a
-  record reaches by `..` after a link, and a thumbnail that's named after a link which no record uses.
+- **Is a URL missing if its photo is lost and its query is too long for a file's name?** It's
+  `unreadable`, with exit code 3, since its path as written can't be looked up (rule 6). Signed URLs can
+  be that long. If the photo is there, the record is `present`.
+- **Does a recorded file count as a thumbnail of its own record, for a rule's warning?** It doesn't, so
+  `{name}.{ext:word} -> {name}.jpg` gets a warning in a tree that has only originals.
 
 ## Rules that must always hold
 1. Nothing that was created or changed after the export began is called an orphan.
@@ -41,6 +22,9 @@ SPEC.md is a brief, so the formats and options are this program's own. These cho
 - Two seconds are always added to `--margin`, since file systems round times down.
 - Any error but a denied or invalid path counts as a failing disk, and no family is then abandoned.
 - So does a tree that's moved or replaced during the survey. It's reported as `unreadable`, with an empty path.
+- A denied or `missing_or_deleted` record blocks no other verdict.
+- A lost file is `missing_or_deleted` if its folder has changed since the export began, or a folder above
+  it and that one's parent both have.
 - A file whose time is in the future is too recent.
 - An export is refused whole if a row is malformed, or if it doesn't end with a line break.
 - `--rows` counts records, and not the header or blank lines. `--rows 0` still needs the header, and then
@@ -53,9 +37,8 @@ SPEC.md is a brief, so the formats and options are this program's own. These cho
 - A URL's decoded path isn't tried if it leaves the tree or holds a NUL. If the path as written has a
   file, a file at the decoded path is kept with its kin as `lookalike`.
 - A URL with a file at neither path gets the first verdict that either has, of `unreadable`,
-  `not_a_file`, `missing_or_deleted` and `missing`. So it's `unreadable` if its photo is lost and its
-  query is too long for a file's name. If the path as written is denied or fails, and the verdict doesn't
-  show that, the path gets an `unreadable` line.
+  `not_a_file`, `missing_or_deleted` and `missing`. If a URL's path as written is denied or fails, and
+  the verdict doesn't show that, the path gets an `unreadable` line.
 - Lookalikes are sought for a record that has no file as it's written, or whose path has `%`, `+` or `?`
   in it. They may differ by case, accents in UTF-8 or Latin-1, a URL's escapes and query, `+` for a
   space, spaces at the ends, and backslashes, and may lack the record's leading folders. The tree's links
@@ -64,15 +47,18 @@ SPEC.md is a brief, so the formats and options are this program's own. These cho
   paths. It's made for `not_a_file` and `unreadable` records too.
 - A record also names the folder that it reaches by a link, or in another case on a disk that ignores
   it. A URL names a folder at either of its paths. `lookalike` is reported before `behind_link`.
+- A record reaches no further than README.md and these rules say.
 - A hard link to a referenced file counts as referenced. An empty file counts as present.
+- A recorded thumbnail keeps its original and that one's other sizes, but not once the original is lost.
 - A thumbnail of a thumbnail is kept. An unreferenced original isn't kept by sharing a thumbnail with
   a referenced one.
 - Rules are case-sensitive, and an empty rules file means that there are no thumbnails.
-- For a rule's warning, a file doesn't count as its own thumbnail, even if it's recorded. A recorded path is
-  one in the tree, so an `outside` record doesn't count.
+- An `outside` record isn't a recorded path for a rule's warning.
 - A rule is refused if no value of a placeholder fits both sides, as with `{dir/}` and `{dir}`.
-- A folder may have been moved if it and its parent have both changed since the export began. It's
-  cleared if its last change was to its entries, and an old file below it traces to a record's
-  own path, and not just to a hard link. It isn't cleared if an unreferenced file below it has the
-  same name as the file of a `missing_or_deleted` record, even if a part of its path keeps that file.
+- A file counts as changed if its folder may have been moved, which is so if that and its parent have
+  both changed since the export began. The folder is cleared if its last change was to its entries, and
+  an old file below it traces to a record's own path, and not just to a hard link. It isn't cleared if
+  an unreferenced file below it has the same name as the file of a `missing_or_deleted` record, even if a
+  part of its path keeps that file.
+- A tree that's swapped in between the export and the survey is surveyed like any other.
 - The walk enters other disks that are mounted in the tree.

@@ -107,13 +107,21 @@ if an input is refused, and with 3 if something couldn't be read or the report c
   kept as a `lookalike`. Decode such paths in the export before you delete records.
 - A record that leaves out folders only finds a file that's there and whose path ends exactly as its own
   does. `2019/a.jpg` doesn't keep `originals/2019/A.JPG` or `2019/06/a.jpg`, nor the thumbnails of a lost
-  `originals/2019/a.jpg`. And if `2019/a.jpg` itself is there, it keeps nothing further down.
+  `originals/2019/a.jpg`. And if `2019/a.jpg` itself is there, it keeps nothing further down. An
+  `outside` record's last name isn't decoded for this, or cut at a `?` or `#`.
 - A record of a folder keeps nothing below it if the record is `outside` or leaves out folders, or if
   it's the tree's top.
+- A record that names a thumbnail doesn't keep the other sizes once their original is lost, though one
+  may be the best copy left. Otherwise a record of IMG_1.jpg could keep IMG_2.jpg.
+- `..` in a record is resolved by its spelling, so one that follows a link may miss the file that Linux
+  would open. And a thumbnail that's named after a link is an orphan if no record uses that link.
+- A `#fragment` is only cut from a URL, so a record with one needs its `--prefix`.
 - Without `--rows`, an export that was cut off exactly between two rows looks whole.
 - The report is as of each file's last look. It can't see a new record for an old, untouched file.
 - A folder's move is missed if its old files trace to records at its new path, something was then
-  added to it or removed from it, and it holds no file with a `missing_or_deleted` record's name.
+  added to it or removed from it, and it holds no file with a `missing_or_deleted` record's name. So if
+  staged/7 replaces live/7, both have a recorded 1.jpg and an upload follows, the rest there are orphans.
+- A whole tree that's swapped in between the export and the survey isn't noticed.
 - Links inside a folder that the survey may not read aren't seen. Nor is a link's old target, if it
   has been removed or pointed elsewhere. Either way a record may have meant an abandoned file, so look
   into `unreadable` and `missing_or_deleted` records first.
@@ -128,17 +136,19 @@ that hasn't been replaced, and that's only tested.
   with the walk's, and gives a modification time and a change time from before `--started`. The margin
   and the search for moved folders have claims on some of their steps, but as a whole they're only
   tested.
-- **Recorded files and their thumbnails are kept.** No file in a family has a record's path, or is a
-  possible thumbnail of one, by any rule and any way of reading the two names. Reading the export,
-  resolving its paths and reading the rules are only tested. So is keeping a file for any other reason:
-  a link, a hard link, a lookalike, a relative, or a thumbnail's thumbnail.
+- **Recorded files and their thumbnails are kept.** No file in a family has a record's path, as written
+  or as a decoded URL, or is a possible thumbnail of one, by any rule and any way of reading the two
+  names. Reading the export, resolving and decoding its paths and reading the rules are only tested. So
+  is keeping a file for any other reason: a link, a hard link, a lookalike, a record that leaves out
+  folders or names one, a relative, or a thumbnail's thumbnail.
 - **No file is left out.** Each file that the walk listed is kept or in a family. That the walk lists
   them all, how they're grouped, and that no more is kept than should be, are only tested.
 - **Missing means looked for twice.** A file is only called missing if it isn't in the walk's listing,
-  and a look after the walk found nothing there. The wait for `--settle`, and the choice between
-  `missing` and `missing_or_deleted`, are only tested.
+  and a look after the walk found nothing there. For a URL, that goes for both paths. The wait for
+  `--settle`, and the choice between `missing` and `missing_or_deleted`, are only tested.
 - **Each record has one verdict,** which follows from its own path, and one line is made for it, in the
-  export's order. That each row of the CSV becomes a record is only tested.
+  export's order. That each row of the CSV becomes a record, and which of a URL's two paths gives the
+  verdict when it isn't missing, are only tested.
 - **A short export gets no report.** None is written unless the export has as many records as `--rows`
   says, or without it, at least one. That a right count is accepted is only tested.
 - **A failing disk makes no orphans.** No family is abandoned if the findings have an error other than
@@ -148,10 +158,10 @@ that hasn't been replaced, and that's only tested.
 The compiler checks that the program only reads files and runs no other program. The limits in
 package.stet enforce that as it runs, and confine what it reads.
 
-The report's text and the exit codes are only tested. The tests compare reports with a plain model,
-make generated changes during and after the export, change the tree or fail the disk at each file
-operation in turn, and run the built program on a real disk during uploads. Denied folders and second
-disks are only simulated.
+The report's text, the warnings and the exit codes are only tested. The tests compare reports with a
+plain model, make generated changes during and after the export, change the tree or fail the disk at each
+file operation in turn, and run the built program on a real disk during uploads. Denied folders and
+second disks are only simulated.
 
-A million files take about 8 s and 500 MB, with a warm cache, or 11 s and 800 MB if every record is
-misspelled.
+A million files take about 7 s and 500 MB, with a warm cache. That's 12 s and 800 MB if every record is
+misspelled, and 13 s and 950 MB if every record is a URL that needs decoding.
