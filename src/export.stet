@@ -8,7 +8,7 @@ const query_or_fragment = ascii_set("?#")
 pub type Location =
   | inside(Text)  // a path below the tree's top, spelled as a walk would spell it
   | top           // the tree's top itself
-  | outside       // a URL, an absolute path with no known prefix, or something that isn't a path
+  | outside       // a URL or an absolute path with no known prefix, or something that isn't a path
   | blank
 
 // One row of the export. Ids needn't be unique, so `line` is what tells records apart.

@@ -10,6 +10,7 @@ import ./naming { Naming }
 import ./report
 import ./survey
 import ./timing { Span, Window }
+import ./trace
 import ./tree { Tree }
 
 type Rows = Int where it >= 0, "can't be negative"
@@ -77,16 +78,8 @@ claim before report.write(exported, found, _) {
 // No record names the path or any of its possible originals, either as written or as a URL.
 spec fn is_unreferenced(path: Str, exported: [export.Record], naming: Naming) -> Bool {
   every record in exported {
-    (if record.location is :inside(written) {
-      written != path and not naming.may_be_thumbnail(written, path)
-    } else {
-      true
-    })
-      and (if record.decoded is some(decoded) {
-        decoded != path and not naming.may_be_thumbnail(decoded, path)
-      } else {
-        true
-      })
+    not (record.location is :inside(written) and trace.stands_for(written, path, naming))
+      and not (record.decoded is some(decoded) and trace.stands_for(decoded, path, naming))
   }
 }
 

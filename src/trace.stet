@@ -110,7 +110,8 @@ pub spec fn keeps_what_is_recorded(
   }
 }
 
-spec fn stands_for(recorded: Str, path: Str, naming: Naming) -> Bool {
+// The path is the recorded one, or may be a thumbnail of it.
+pub spec fn stands_for(recorded: Str, path: Str, naming: Naming) -> Bool {
   recorded == path or naming.may_be_thumbnail(recorded, path)
 }
 
