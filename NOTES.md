@@ -1,11 +1,13 @@
 # Notes
 
 ## Open questions
-- **Is a URL missing if its photo is lost and its query is too long for a file's name?** It's
-  `unreadable`, with exit code 3, since its path as written can't be looked up (rule 6). Signed URLs can
-  be that long. If the photo is there, the record is `present`.
-- **Does a recorded file count as a thumbnail of its own record, for a rule's warning?** It doesn't, so
-  `{name}.{ext:word} -> {name}.jpg` gets a warning in a tree that has only originals.
+- **What if a family can't be put back, after a member has stopped its move?** A new upload may have
+  taken the path of a member that had already left. Nothing is overwritten, so that member stays in DIR
+  and the rest go back. The family is `failed`, and standard error names the file.
+- **Which order is "path order"?** Move lines go by the bytes of the whole path, so `a.jpg` comes before
+  `a/b.jpg`. The other lines keep the walk's order, in which it comes after.
+- **Should a wanted family that's `changed` make a restore `incomplete`?** It doesn't, as the ticket
+  says, though it stays in DIR. README.md's routine looks for such lines before it deletes.
 
 ## Rules that must always hold
 1. Nothing that was created or changed after the export began is called an orphan.
@@ -15,8 +17,14 @@
    paths.
 5. Every record gets exactly one verdict.
 6. What couldn't be read is reported as such, and never as missing or abandoned.
-7. The survey changes nothing on the disk.
-8. An export that doesn't have the promised number of records gets no report.
+7. Without `--set-aside` or `--restore`, nothing on the disk changes.
+8. An export that doesn't have the promised number of records gets no report. A run that's refused
+   moves nothing.
+9. No file is ever lost, overwritten or altered. Even if the run is killed or the disk fails, each is in
+   the tree or in DIR, where `--restore` finds it.
+10. A finished run has set aside only files that nothing refers to and that haven't changed since the
+    export began.
+11. A family moves whole or not at all, and no move follows a link below the top of either folder.
 
 ## Other rules
 - Two seconds are always added to `--margin`, since file systems round times down.
@@ -39,6 +47,8 @@
 - A URL with a file at neither path gets the first verdict that either has, of `unreadable`,
   `not_a_file`, `missing_or_deleted` and `missing`. If a URL's path as written is denied or fails, and
   the verdict doesn't show that, the path gets an `unreadable` line.
+- Either path of a URL has no file if it's too long for Linux: a name of over 255 bytes, or over 4,095
+  with the tree's own path. Any other record that's too long is `unreadable`.
 - Lookalikes are sought for a record that has no file as it's written, or whose path has `%`, `+` or `?`
   in it. They may differ by case, accents in UTF-8 or Latin-1, a URL's escapes and query, `+` for a
   space, spaces at the ends, and backslashes, and may lack the record's leading folders. The tree's links
@@ -53,7 +63,7 @@
 - A thumbnail of a thumbnail is kept. An unreferenced original isn't kept by sharing a thumbnail with
   a referenced one.
 - Rules are case-sensitive, and an empty rules file means that there are no thumbnails.
-- An `outside` record isn't a recorded path for a rule's warning.
+- For a rule's warning, a file isn't its own thumbnail, and an `outside` record isn't a recorded path.
 - A rule is refused if no value of a placeholder fits both sides, as with `{dir/}` and `{dir}`.
 - A file counts as changed if its folder may have been moved, which is so if that and its parent have
   both changed since the export began. The folder is cleared if its last change was to its entries, and
@@ -62,3 +72,13 @@
   part of its path keeps that file.
 - A tree that's swapped in between the export and the survey is surveyed like any other.
 - The walk enters other disks that are mounted in the tree.
+- If setting aside is withheld, there are no move lines. It's withheld even if no family is abandoned.
+- A family that's both `changed` and `taken` is `changed`. One with a member on another mounted disk is
+  `failed`.
+- The run's own move of a file doesn't count as a change to its hard links, unless it was undone.
+- A restore judges DIR's files as if all of them were in the tree at once, beside the tree's own. It
+  leaves links, pipes and empty folders in DIR, and doesn't report them.
+- If part of DIR can't be read, a family that may have a member there is `failed`. That's so if the part
+  itself, or a file of the tree at a path below it, belongs to the family by the rules.
+- A disk that fails while a restore reads the tree to choose families, or while the moves are synced,
+  makes the outcome `incomplete`, and standard error says so.
