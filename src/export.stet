@@ -18,6 +18,7 @@ pub data Record {
   path: Text,
   location: Location,     // where the path leads as it's written
   decoded: Text? = none,  // where else in the tree it leads, if it's a URL
+  is_url: Bool = false,
 }
 
 // Returns the paths in the tree that the record leads to, as it's written and then as a URL.
@@ -62,6 +63,7 @@ pub fn parse(contents: [u8], prefixes: [Text]) -> List<Record> {
       path,
       location: locate(path, prefixes),
       decoded: decode_url(path, prefixes),
+      is_url: url_prefix_size(path, prefixes) is not none,
     })
   }
 
@@ -81,16 +83,19 @@ pub fn locate(path: Str, prefixes: [Text]) -> Location {
 }
 
 // Returns the file that a web server would send for a URL, if that's in the tree and isn't simply
-// its path as written. Only the prefix makes a record a URL.
+// its path as written.
 fn decode_url(path: Str, prefixes: [Text]) -> Text? {
-  size = try longest_prefix(path, prefixes)
-  if not path[..size].contains("://") { return none }
-
-  rest = path[size..]
+  rest = path[(try url_prefix_size(path, prefixes))..]
   escaped = rest[..rest.find_in(query_or_fragment) else rest.size]
   plain = system.decode_file_name(system.raw_name_bytes(escaped).percent_decode_lenient())
   :inside(decoded) = normalize(plain) else return none
   if normalize(rest) == :inside(decoded) { none } else { decoded }
+}
+
+// Returns none for a record that isn't a URL. Only the prefix makes a record a URL.
+fn url_prefix_size(path: Str, prefixes: [Text]) -> Size? {
+  size = try longest_prefix(path, prefixes)
+  if path[..size].contains("://") { size } else { none }
 }
 
 fn has_scheme(path: Str) -> Bool {

@@ -1295,6 +1295,28 @@ test "a URL with a query that's too long for a name still finds its file" with s
   })
 }
 
+test "and if its photo is lost, it's missing like any other" with scenarios {
+  age = each(Age.all)
+  ending = each("?signature={"0".repeat(300)}", "#{"é".repeat(128)}", "?key={"abc/".repeat(1100)}")
+  with_shop(["other.jpg", "thumbs/lost_200.jpg"], () => {
+    run = age.survey(["{cdn}lost.jpg{ending}"])
+    expect verdicts(run, "record") == [age.lost] and run.exit_code == 1
+    expect kept(run) == ["thumbs/lost_200.jpg thumbnail 1"]
+    expect families(run) == age.strays(["other.jpg"])
+  })
+}
+
+test "a path that's too long has no file only if it's a URL's, and a loop is still unreadable"
+    with scenarios {
+  with_shop([], () => {
+    link("loop", "loop")
+    wait(1h)
+    long = "x".repeat(256)
+    run = Age.older.survey(["{cdn}{long}", "{cdn}{long}/a%20b", long, "{cdn}loop?{long}"])
+    expect verdicts(run, "record") == ["missing", "missing", "unreadable", "unreadable"]
+  })
+}
+
 test "a URL that finds its file still keeps the lookalikes of its kin" with scenarios {
   with_shop(["a b.png", "thumbs/A B_1.JPG", "thumbs/a b_9.jpg"], () => {
     expect kept(Age.older.survey(["{cdn}thumbs/a%20b_9.jpg"]))

@@ -116,18 +116,20 @@ fn judge(
   claim is_founded(result, record, walked)
   claim if result is :missing | :missing_or_deleted { is_lost(record, walked) }
 
+  is_url = record.is_url
   as_written: Verdict = match record.location {
-    :inside(path) => judge_path(path, is_decoded: false, walked, uploads, window, edit faults)
+    :inside(path) =>
+      judge_path(path, is_url, is_decoded: false, walked, uploads, window, edit faults)
     :top | :outside => :outside
     :blank => :blank
   }
 
   if as_written.file() is not none { return as_written }
   decoded = record.decoded else return as_written
-  as_url = judge_path(decoded, is_decoded: true, walked, uploads, window, edit faults)
+  as_url = judge_path(decoded, is_url, is_decoded: true, walked, uploads, window, edit faults)
   verdict = if hope(as_written) > hope(as_url) { as_written } else { as_url }
 
-  // A long query makes an invalid name, which hides nothing. Any other error has to be reported.
+  // A loop of links is invalid, and has no file behind it. Any other error has to be reported.
   if record.location is :inside(path)
       and as_written is :unreadable(error)
       and error is not :invalid
@@ -140,6 +142,7 @@ fn judge(
 
 fn judge_path(
   path: Str,
+  is_url: Bool,
   is_decoded: Bool,
   walked: Walked,
   uploads: Tree,
@@ -150,7 +153,7 @@ fn judge_path(
   claim if Tree.follow returned :absent { result is :missing | :missing_or_deleted }
 
   if walked.get(path) is some(details) { return :present(Found { details, is_decoded }) }
-  match uploads.follow(path) {
+  match uploads.follow(path, is_url) {
     :file(details) => {
       // An old file that the walk didn't list is one that a link leads to.
       found = Found { details, is_decoded }
@@ -159,7 +162,7 @@ fn judge_path(
     :folder(details) => :not_a_file(details.identity)
     :other => :not_a_file(none)
     :unreadable(error) => :unreadable(error)
-    :absent => if was_gone_already(path, uploads, window, edit faults) {
+    :absent => if was_gone_already(path, is_url, uploads, window, edit faults) {
       :missing
     } else {
       :missing_or_deleted
@@ -172,6 +175,7 @@ fn judge_path(
 // for another. A link's age says nothing of that.
 fn was_gone_already(
   path: Str,
+  is_url: Bool,
   uploads: Tree,
   window: Window,
   edit faults: List<Unreadable>,
@@ -179,7 +183,7 @@ fn was_gone_already(
   // Each look comes before its folder's, so a removal between the two shows in the folder's times.
   var left = List<Details>()
   for step in [path] + tree.folders_above(path) {
-    match uploads.look(step) {
+    match uploads.look(step, is_url) {
       :folder(details) | :file(details) => left.push(details)
       :absent => if not left.is_empty() { return false }
       :other | :unreadable(:link) => return false

@@ -1,9 +1,7 @@
 // Guesses at what a record may have meant, other than the very path that it has.
 import system
 import unicode
-
-// Linux opens no path that's longer than this.
-const max_path_bytes = 4095
+import ./tree { max_path_bytes }
 
 // Returns what's left of a path as each leading folder is dropped, from the longest that a file
 // could have.

@@ -6,6 +6,10 @@ import io
 import system
 import unix
 
+// Linux takes no name and no path that's longer than these.
+const max_name_bytes = 255
+pub const max_path_bytes = 4095
+
 // What stays the same whichever name leads to a file.
 pub data Identity { device: Int, inode: Int }
 
@@ -82,22 +86,34 @@ fn Tree.target(self, link: Str) -> Text {
 }
 
 // Looks at a path without following links. An empty path is the top.
-pub fn Tree.look(self, path: Str) -> Sight {
-  sight_of(file_details.metadata_in(@top, path)) catch e { failed_sight(e.reason) }
+pub fn Tree.look(self, path: Str, is_url: Bool = false) -> Sight {
+  sight_of(file_details.metadata_in(@top, path)) catch e { @failed_look(path, is_url, e.reason) }
 }
 
 // Looks at what a path leads to, as the shop's web server would. The limits in package.stet keep
 // links from leading out of the tree, and unlike `inside`, they let one leave and come back.
-pub fn Tree.follow(self, path: Str) -> Sight {
+pub fn Tree.follow(self, path: Str, is_url: Bool = false) -> Sight {
   claim if result is :absent {
-    file_details.metadata returned none
-      or any file_details.metadata(_, _) failed e { e.reason is :missing | :not_folder }
+    file_details.metadata returned none or any file_details.metadata(_, _) failed e {
+      e.reason is :missing | :not_folder or is_url and e.reason is :invalid and @is_too_long(path)
+    }
   }
 
   inside = @path.inside(path) else panic("a path comes from a walk or from export.locate")
   sight_of(file_details.metadata(inside.any_links(), follow: true)) catch e {
-    failed_sight(e.reason)
+    @failed_look(path, is_url, e.reason)
   }
+}
+
+// A signed URL can be longer than any file's path, and then it simply has no file. Any other path
+// that's invalid, such as a loop of links, is still reported.
+fn Tree.failed_look(self, path: Str, is_url: Bool, reason: system.FsError) -> Sight {
+  if is_url and reason is :invalid and @is_too_long(path) { :absent } else { failed_sight(reason) }
+}
+
+fn Tree.is_too_long(self, path: Str) -> Bool {
+  whole = system.raw_name_bytes("{@path.text()}/{path}")
+  whole.size > max_path_bytes or whole.split('/').any(name => name.size > max_name_bytes)
 }
 
 // Looks go to the open folder, but the user will act on the tree's path. So it's a fault if that no
