@@ -168,7 +168,7 @@ fn sight_of(found: unix.Metadata?) -> Sight {
   }
 }
 
-fn details_of(metadata: unix.Metadata) -> Details {
+pub fn details_of(metadata: unix.Metadata) -> Details {
   // Every proof about a file's age or identity rests on these.
   claim result.identity.device == metadata.device and result.identity.inode == metadata.inode
   claim result.modified == metadata.modified.moment()

@@ -1,0 +1,154 @@
+// Moves single files between the tree and the folder that holds its orphans, which the user knows
+// as DIR. This is the only module that changes the disk, and no rename of its replaces anything.
+import file_details
+import io
+import system
+import unix
+import ./tree { Details, File }
+
+// Why a file can't move.
+pub type Obstacle = changed | taken | failed(system.FsError)
+
+pub table Obstacle.error(self) -> system.FsError {
+  :changed       => :changed
+  :taken         => :exists
+  :failed(error) => error
+}
+
+pub type BadFolder = overlaps_tree | on_another_disk
+
+pub type Holding { uploads: io.Folder, held: io.Folder }
+
+pub fn Holding.open(tree_path: Path, dir: Path) -> Holding {
+  if io.is_within(dir, tree_path) or io.is_within(tree_path, dir) { fail BadFolder.overlaps_tree }
+
+  (uploads, held) = (io.Folder.open_to_edit(tree_path), io.Folder.open_to_edit(dir))
+  if file_details.metadata_of(uploads).device != file_details.metadata_of(held).device {
+    fail BadFolder.on_another_disk
+  }
+
+  Holding { uploads, held }
+}
+
+// Moves a file from the tree to DIR, if it still has these details. Returns its new change time.
+pub fn Holding.take_out(self, file: File) -> Moment {
+  make_folders(@uploads, @held, file.path)
+  before = look_at_source(@uploads, file.path)
+  if tree.details_of(before) != file.details { fail Obstacle.changed }
+  rename(@uploads, @held, file.path)
+
+  // Linux can't look and rename in one step, so an upload may have come between the two.
+  {
+    after = look_at_source(@held, file.path)
+    if not is_only_renamed(before, after) { fail Obstacle.changed }
+    after.changed.moment()
+  } catch obstacle {
+    @put_in(file.path) catch e { fail strand(file.path, "DIR", e) }
+    fail obstacle
+  }
+}
+
+// Moves whatever is at a path in DIR to the tree.
+pub fn Holding.put_in(self, path: Str) {
+  make_folders(@held, @uploads, path)
+  rename(@held, @uploads, path)
+}
+
+// Tells the user of a move that couldn't be undone, and returns its family's obstacle.
+pub fn strand(path: Str, place: Literal, obstacle: Obstacle) -> Obstacle {
+  error = obstacle.error()
+  Log.line("upload-survey: {path} is left in {place}, apart from its family: {error}")
+  :failed(error)
+}
+
+// A rename sets the change time, so this compares what else that time would have shown.
+fn is_only_renamed(before: unix.Metadata, after: unix.Metadata) -> Bool {
+  is_same_file(tree.details_of(before), tree.details_of(after))
+    and (before.mode, before.user, before.group, before.links)
+      == (after.mode, after.user, after.group, after.links)
+}
+
+fn is_same_file(first: Details, second: Details) -> Bool {
+  Details { ..second, changed: first.changed } == first
+}
+
+fn rename(from: io.Folder, to: io.Folder, path: Str) {
+  from.rename_new(path, path, durable: false, into: to) catch e {
+    if e.reason is :exists { fail Obstacle.taken }
+
+    // A failing disk may have moved the file all the same.
+    if e.reason is :other and is_free(from, path) and not is_free(to, path) { return }
+
+    // The error doesn't say which side it's about.
+    _ = look_at_source(from, path)
+    _ = missing_folders(to, path)
+    fail Obstacle.failed(e.reason)
+  }
+}
+
+fn look_at_source(from: io.Folder, path: Str) -> unix.Metadata {
+  found = file_details.metadata_in(from, path) catch e { fail source_obstacle(e.reason) }
+  found else fail Obstacle.changed
+}
+
+fn is_free(top: io.Folder, path: Str) -> Bool { look_at_destination(top, path) is none }
+
+fn look_at_destination(to: io.Folder, path: Str) -> unix.Metadata? {
+  file_details.metadata_in(to, path) catch e { fail destination_obstacle(e.reason) }
+}
+
+fn source_obstacle(error: system.FsError) -> Obstacle {
+  if error is :missing | :not_folder | :link { :changed } else { :failed(error) }
+}
+
+fn destination_obstacle(error: system.FsError) -> Obstacle {
+  if error is :exists | :not_folder | :link { :taken } else { :failed(error) }
+}
+
+// Returns the folders that a path lacks, from the nearest up. Fails if anything is in their way.
+fn missing_folders(to: io.Folder, path: Str) -> List<Text> {
+  var missing = List<Text>()
+  for folder in tree.folders_above(path) {
+    if folder.is_empty() { break }
+    if look_at_destination(to, folder) is some(found) {
+      if found.kind != :folder { fail Obstacle.taken }
+      break
+    }
+
+    missing.push(folder)
+  }
+
+  missing
+}
+
+fn make_folders(from: io.Folder, to: io.Folder, path: Str) {
+  missing = missing_folders(to, path)
+  for folder in reverse missing {
+    twin = from.subfolder(folder) catch e { fail source_obstacle(e.reason) }
+    to.with_parent(folder, (parent, name) => make_folder(parent, name, twin)) catch e {
+      fail destination_obstacle(e.reason)
+    }
+  }
+}
+
+// The folder is drafted under another name, so that neither an upload nor a later run can find it
+// with the wrong owner or permissions. A draft that a kill left behind is used again.
+fn make_folder(parent: io.Folder, name: Str, twin: io.Folder) {
+  model = file_details.metadata_of(twin)
+  draft = ".upload-survey-{model.inode}"
+  parent.make_folders(draft, mode: 0o700, durable: false)
+  {
+    made = parent.subfolder(draft)
+    _ = file_details.copy_permissions(twin, made)  // It's false if the group couldn't be kept.
+    if file_details.metadata_of(made).mode != model.mode {
+      file_details.set_metadata(made, mode: model.mode)
+    }
+
+    // This has to be durable, or a power cut could take the folder with the files moved into it.
+    parent.rename_new(draft, name)
+  } catch e {
+    _ = parent.remove_folder_if_empty(draft, durable: false)
+    if e.reason is not :exists { fail e }
+    parent.sync()  // An upload has made the folder meanwhile.
+  }
+}
