@@ -15,7 +15,10 @@ pub table Obstacle.error(self) -> system.FsError {
   :failed(error) => error
 }
 
-pub type BadFolder = overlaps_tree | on_another_disk
+pub table BadFolder | message: Str {
+  overlaps_tree     | "it is the tree, holds it or lies in it"
+  on_another_disk   | "it isn't on the tree's file system"
+}
 
 pub type Holding { uploads: io.Folder, held: io.Folder }
 
@@ -28,6 +31,17 @@ pub fn Holding.open(tree_path: Path, dir: Path) -> Holding {
   }
 
   Holding { uploads, held }
+}
+
+// Fails if a family is already seen to be unable to leave the tree.
+pub fn Holding.check_way_out(self, files: [File]) {
+  for file in files {
+    if tree.details_of(look_at_source(@uploads, file.path)) != file.details {
+      fail Obstacle.changed
+    }
+  }
+
+  for file in files { check_room(@held, file.path) }
 }
 
 // Moves a file from the tree to DIR, if it still has these details. Returns its new change time.
@@ -52,6 +66,13 @@ pub fn Holding.take_out(self, file: File) -> Moment {
 pub fn Holding.put_in(self, path: Str) {
   make_folders(@held, @uploads, path)
   rename(@held, @uploads, path)
+}
+
+// Makes the moves of these files last through a power cut, which could otherwise undo some.
+pub fn Holding.sync(self, files: [File]) {
+  folders = Set.of(files.map(file => copy tree.parent(file.path))).keys()
+  @held.sync_all(folders)
+  @uploads.sync_all(folders)
 }
 
 // Tells the user of a move that couldn't be undone, and returns its family's obstacle.
@@ -81,7 +102,7 @@ fn rename(from: io.Folder, to: io.Folder, path: Str) {
 
     // The error doesn't say which side it's about.
     _ = look_at_source(from, path)
-    _ = missing_folders(to, path)
+    check_room(to, path)
     fail Obstacle.failed(e.reason)
   }
 }
@@ -89,6 +110,11 @@ fn rename(from: io.Folder, to: io.Folder, path: Str) {
 fn look_at_source(from: io.Folder, path: Str) -> unix.Metadata {
   found = file_details.metadata_in(from, path) catch e { fail source_obstacle(e.reason) }
   found else fail Obstacle.changed
+}
+
+fn check_room(to: io.Folder, path: Str) {
+  _ = missing_folders(to, path)
+  if not is_free(to, path) { fail Obstacle.taken }
 }
 
 fn is_free(top: io.Folder, path: Str) -> Bool { look_at_destination(top, path) is none }

@@ -1,32 +1,37 @@
 // upload-survey TREE EXPORT RULES --started TIME --finished TIME
 //
-// Reads and checks the inputs, runs the survey and prints its report.
+// Reads and checks the inputs, runs the survey and any moves, and prints the report.
 import cli
 import io
 import system
 import ./export
 import ./families
+import ./holding { Holding }
 import ./naming { Naming }
 import ./report
-import ./survey
+import ./survey { Survey }
 import ./timing { Span, Window }
 import ./trace
+import ./transfers { Moves }
 import ./tree { Tree }
 
 type Rows = Int where it >= 0, "can't be negative"
 
 // Compares a live upload tree with a database export, and prints a report as JSON Lines.
 data Options {
-  tree: cli.File,      // the top folder of the uploads
-  export: cli.File,    // CSV with the columns id and path
-  rules: cli.File,     // lines such as {dir/}{name}.jpg -> {dir/}{name}_{size:digits}.jpg
-  started: Moment,     // when the export began, such as 2027-01-08T03:00:00Z
-  finished: Moment,    // when the export ended
-  rows: Rows?,         // how many records the export must have
-  prefix: List<Text>,  // what records put before a path in the tree, such as a URL
-  margin: Span = 10m,  // don't judge files that changed this shortly before the export
-  settle: Span = 30s,  // look again for missing files no sooner than this after the export
-} where started <= finished, "--started is after --finished"
+  tree: cli.File,        // the top folder of the uploads
+  export: cli.File,      // CSV with the columns id and path
+  rules: cli.File,       // lines such as {dir/}{name}.jpg -> {dir/}{name}_{size:digits}.jpg
+  started: Moment,       // when the export began, such as 2027-01-08T03:00:00Z
+  finished: Moment,      // when the export ended
+  rows: Rows?,           // how many records the export must have
+  prefix: List<Text>,    // what records put before a path in the tree, such as a URL
+  margin: Span = 10m,    // don't judge files that changed this shortly before the export
+  settle: Span = 30s,    // look again for missing files no sooner than this after the export
+  set_aside: cli.File?,  // move the abandoned families to this folder, which needs --rows
+}
+  where started <= finished, "--started is after --finished",
+    set_aside is none or rows is not none, "--set-aside needs --rows"
 
 Options is cli.Cli {
   tree as "TREE"
@@ -38,6 +43,7 @@ Options is cli.Cli {
   prefix as "--prefix TEXT"
   margin as "--margin DURATION"
   settle as "--settle DURATION"
+  set_aside as "--set-aside DIR"
 }
 
 // The survey goes by the times on the command line.
@@ -51,21 +57,21 @@ claim before survey.run(_, _, _, window, settle) {
 }
 
 // No file that changed at --started or later is handed to the report as an orphan.
-claim before report.write(_, found, _) {
+claim before report.write(_, found, _, _) {
   any cli.read<Options>(_, _, _, _, _) returned options {
     every family in found.families { families.is_fair(family, options.started) }
   }
 }
 
 // There's no report unless the export has the promised number of records, or else at least one.
-claim before report.write(exported, _, _) {
+claim before report.write(exported, _, _, _) {
   any cli.read<Options>(_, _, _, _, _) returned options {
     if options.rows is some(promised) { exported.size == promised } else { exported.size > 0 }
   }
 }
 
 // The report is of the whole export, and of what the survey found by it and by the rules.
-claim before report.write(exported, found, _) {
+claim before report.write(exported, found, _, _) {
   (any export.parse(_, _) returned parsed { parsed == exported })
     and found.verdicts.size == exported.size
     and any Naming.parse(_) returned naming {
@@ -83,8 +89,13 @@ spec fn is_unreferenced(path: Str, exported: [export.Record], naming: Naming) ->
   }
 }
 
-// The survey changes nothing on the disk.
-claim never uses files except [files.read]
+// Nothing on the disk changes without --set-aside.
+claim before open_holding(_, _) {
+  any cli.read<Options>(_, _, _, _, _) returned options { options.set_aside is not none }
+}
+
+claim before set_aside(_, _) { open_holding returned _ }
+claim never uses files except [files.read, open_holding, set_aside]
 claim never uses programs
 
 // An input that the survey can't use, with the message for the user.
@@ -144,9 +155,16 @@ fn read_rules(options: Options) -> Naming {
   }
 }
 
+fn open_holding(options: Options, dir: cli.File) -> Holding {
+  Holding.open(options.tree.path(), dir.path()) catch holding.BadFolder(problem) {
+    fail Refusal { message: "{dir.text()}: {problem.message}" }
+  }
+}
+
 fn run(options: Options) -> u8 {
   window = Window { started: options.started, finished: options.finished, margin: options.margin }
   uploads = Tree.open(options.tree.path())
+  aside = options.set_aside.map(dir => open_holding(options, dir))
   check_times(options, window)
   rules = read_rules(options)
   exported = read_export(options)
@@ -154,11 +172,25 @@ fn run(options: Options) -> u8 {
 
   found = survey.run(uploads, exported, rules, window, options.settle)
   for line in found.unused_rules { warn_of_rule(options, line) }
-  io.with_stdout(add => report.write(exported, found, add)) catch e {
+  moves = aside.map(dir => set_aside(dir, found))
+  io.with_stdout(add => report.write(exported, found, moves, add)) catch e {
     return report_error(report.Outcome.incomplete.exit_code, "the report is incomplete: {e}")
   }
 
-  report.outcome(found).exit_code
+  report.outcome_of_run(found, moves).exit_code
+}
+
+fn set_aside(dir: Holding, found: Survey) -> Moves {
+  if report.outcome(found) is :incomplete { return withhold("the survey is incomplete") }
+  if not found.unused_rules.is_empty() { return withhold("a rule has a warning") }
+
+  abandoned = found.families.filter(family => family.verdict is :abandoned)
+  transfers.set_aside(dir, abandoned.map(family => family.members.map(member => member.file)))
+}
+
+fn withhold(reason: Literal) -> Moves {
+  Log.line("upload-survey: nothing was moved, since {reason}")
+  Moves { has_gaps: true }
 }
 
 // A mistyped rule matches nothing, and its thumbnails become orphans. But a size may also not be in

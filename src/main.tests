@@ -528,11 +528,11 @@ test "a new file that a record reaches through a link is kept too" with scenario
 }
 
 // Returns a line such as "too_recent a.jpg thumbs/a_9.jpg:changed" for each family.
-fn families(run: CommandResult) -> List<Text> {
+fn families(run: CommandResult, kind: Str = "family") -> List<Text> {
   var found = List<Text>()
   for text in run.stdout.lines() {
     line = json.parse(text)
-    if line.at("kind").text() != "family" { continue }
+    if line.at("kind").text() != kind { continue }
     var family = "{line.at("verdict").text()}"
     for file in line.at("files").items() {
       family.add(" {file.at("path").text()}")
@@ -1140,9 +1140,9 @@ table Age | lost: Str            | stray: Str   | doubt: Str {
 }
 
 const cdn = "https://cdn.example/u/"
+const long_ago = "--started 2020-01-01T00:00:00Z --finished 2020-01-01T00:01:00Z"
 
 fn Age.arguments(self, paths: [Str]) -> Text {
-  long_ago = "--started 2020-01-01T00:00:00Z --finished 2020-01-01T00:01:00Z"
   "{export_paths(paths)} --prefix {cdn} {if self == :newer { long_ago } else { "" }}"
 }
 
@@ -1643,5 +1643,122 @@ test "each of many rules has its own warning" with scenarios {
     write_file("rules", List.filled_by(12, at => `{name} -> ` + "{at + 1}/" + `{name}`).join("\n"))
     expect run_command(export_paths(["a.jpg"])).stderr
       == [1, 2, 3, 4, 5, 6, 7, 8, 9, 10, 12].map(line => warning(line)).join("")
+  })
+}
+
+fn moves(run: CommandResult) -> List<Text> { families(run, kind: "move") }
+
+// Returns the paths of the regular files below a folder, in order.
+fn files_in(folder: Str) -> List<Text> {
+  main_host().run_function(() => {
+    entries = io.walk(system.any_path(folder), _ => true) catch e { panic("{e}") }
+    entries.filter(entry => entry.stat.kind == :file).map(entry => entry.name).sorted()
+  })
+}
+
+fn disk_changes() -> Int { main_host().edit_disk(disk => disk.changes_tried) }
+
+// Exports the paths, and returns the arguments that set orphans aside in `hold`.
+fn setting_aside(paths: [Str]) -> Text {
+  make_folder("../hold")
+  "{export_paths(paths)} --rows {paths.size} --prefix {cdn} --settle 0s --set-aside hold"
+}
+
+test "abandoned families are set aside, and reported just before the summary" with scenarios {
+  with_shop(["a.jpg", "thumbs/b_9.jpg", "x/c.jpg", "x.jpg", "thumbs/x_9.jpg", "b.jpg"], () => {
+    link("odd", "nowhere")
+    arguments = setting_aside(["a.jpg"])
+    upload("new.jpg")
+    changes = disk_changes()
+    survey = run_command(arguments.replace(" --set-aside hold", ""))
+    expect disk_changes() == changes
+
+    run = run_command(arguments)
+    start = `{"kind":"move","verdict":"set_aside","files":[`
+    expect run.stdout.lines()
+      == survey.stdout.lines().first_items(7) + [
+        start + `{"path":"b.jpg","bytes":3},{"path":"thumbs/b_9.jpg","bytes":3}]}`,
+        start + `{"path":"thumbs/x_9.jpg","bytes":3},{"path":"x.jpg","bytes":3}]}`,
+        start + `{"path":"x/c.jpg","bytes":3}]}`,
+        `{"kind":"summary","outcome":"drifted","records":{"present":1},"files":{"referenced":1},`
+          + `"families":{"abandoned":3,"too_recent":1},"moves":{"set_aside":3},"bytes_moved":15}`,
+      ]
+    expect run.exit_code == 1 and run.stderr == ""
+    expect files_in("up") == ["a.jpg", "new.jpg"] and files_in("hold") == orphans(survey)
+  })
+}
+
+test "moves are in the order of their paths' bytes, and not the walk's" with scenarios {
+  with_shop(["a/b.jpg", "a.jpg", "thumbs.jpg", "thumbs/thumbs_9.jpg"], () => {
+    expect moves(run_command(setting_aside([])))
+      == ["set_aside a.jpg", "set_aside a/b.jpg", "set_aside thumbs.jpg thumbs/thumbs_9.jpg"]
+  })
+}
+
+test "new files aren't set aside, and the summary still ends with the moves" with scenarios {
+  with_shop(["a.jpg", "thumbs/a_200.jpg", "new.jpg", "../hold/old.jpg"], () => {
+    run = run_command("{setting_aside(["a.jpg"])} {long_ago}")
+    expect run.stdout.ends_with(`"families":{"too_recent":1},"moves":{},"bytes_moved":0}` + "\n")
+    expect run.exit_code == 0 and files_in("hold") == ["old.jpg"]
+  })
+}
+
+test "nothing is set aside if a rule gets a warning or the survey is incomplete" with scenarios {
+  with_shop(["a.jpg", "b.jpg", "locked/c.jpg", "thumbs/a_200.jpg"], () => {
+    arguments = "{setting_aside(["a.jpg"])} {each("", long_ago)}"
+    reason = each("a rule has a warning", "the survey is incomplete")
+    if reason.contains("rule") {
+      write_file("rules", rules.replace(`{ext:word}`, "*"))
+    } else {
+      deny("locked")
+    }
+
+    changes = disk_changes()
+    run = run_command(arguments)
+    expect run.stderr.ends_with("upload-survey: nothing was moved, since {reason}\n")
+    expect run.stdout.contains(`"outcome":"incomplete"`) and run.exit_code == 3
+    expect run.stdout.ends_with(`"moves":{},"bytes_moved":0}` + "\n") and disk_changes() == changes
+  })
+}
+
+test "a lost photo behind a signed URL doesn't block a move" with scenarios {
+  with_shop(["b.jpg", "thumbs/lost_200.jpg"], () => {
+    run = run_command(setting_aside(["{cdn}lost.jpg?signature={"0".repeat(300)}"]))
+    expect moves(run) == ["set_aside b.jpg"] and run.exit_code == 1
+  })
+}
+
+test "a DIR that's no folder, overlaps the tree or is on another disk is refused" with scenarios {
+  with_shop(["a.jpg", "thumbs/a_9.jpg", "../disk/b.jpg"], () => {
+    arguments = setting_aside([])
+    main_host().edit_disk(disk => disk.mount("disk"))
+    for (at, target) in [("../in", "up/thumbs"), ("../../tmp/top", "/here"), ("../same", "up")] {
+      link(at, target)
+    }
+
+    link("../inner", ".")  // The limits trust no link that's in a folder they let the run edit.
+    link("out", "../hold")
+    changes = disk_changes()
+    for dir in ["inner", "up/out"] { expect_refusal("{arguments} --set-aside {dir}", "denied") }
+    for dir in ["up", "up/", ".", "hold/../up/thumbs", "in", "/tmp/top", "same"] {
+      expect_refusal("{arguments} --set-aside {dir}", "it is the tree, holds it or lies in it")
+    }
+
+    expect_refusal("{arguments.replace("up ", "in ")} --set-aside up", "holds it")
+    expect_refusal("{arguments} --set-aside disk", "disk: it isn't on the tree's file system")
+    expect_refusal("{arguments} --set-aside nowhere", "nowhere: no such file or folder")
+    expect_refusal("{arguments} --set-aside rules", "rules: ")
+    expect disk_changes() == changes
+  })
+}
+
+test "setting aside needs --rows, and whatever else is refused moves nothing" with scenarios {
+  with_shop(["a.jpg", "b.jpg", "thumbs/a_9.jpg"], () => {
+    arguments = setting_aside(["a.jpg"])
+    changes = disk_changes()
+    expect_refusal(arguments.replace(" --rows 1", ""), "--set-aside needs --rows")
+    expect_refusal("{arguments} --rows 2", "--rows is 2")
+    expect_refusal("{arguments} --finished {Clock.now() + 1h}", "--finished is in the future")
+    expect disk_changes() == changes
   })
 }

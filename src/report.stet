@@ -8,6 +8,7 @@ import ./families { Doubt, Family }
 import ./records
 import ./survey { Survey }
 import ./trace { Keep }
+import ./transfers { Move, Moves }
 import ./tree { File }
 
 // From best to worst. Something that couldn't be read outweighs drift, since it may hide more.
@@ -18,7 +19,7 @@ pub table Outcome | exit_code: u8 {
 }
 
 // Passes each line to `add`. The last is the summary, so a report without one was cut short.
-pub fn write(exported: [Record], found: Survey, add: fn([u8]) fails io.Error) {
+pub fn write(exported: [Record], found: Survey, moves: Moves?, add: fn([u8]) fails io.Error) {
   // Each record's line is made once, in order, and with its own verdict.
   claim before record_line(record, verdict) {
     at = record_line.calls.size
@@ -53,12 +54,27 @@ pub fn write(exported: [Record], found: Survey, add: fn([u8]) fails io.Error) {
     )
   }
 
-  summary = begin("summary")
-    .text("outcome", outcome(found).name)
+  var summary = begin("summary")
+    .text("outcome", outcome_of_run(found, moves).name)
     .put("records", record_counts)
     .put("files", file_counts)
     .put("families", family_counts)
+  if moves is some(made) {
+    var move_counts = Map<Text, Int>()
+    for move in made.families {
+      move_counts.increment(move_name(move.verdict))
+      add(finish(move_line(move)))
+    }
+
+    bytes_moved = made.moved_files().sum(file => file.details.bytes)
+    summary = summary.put("moves", move_counts).int("bytes_moved", bytes_moved)
+  }
+
   add(finish(summary))
+}
+
+pub fn outcome_of_run(found: Survey, moves: Moves?) -> Outcome {
+  if moves is some(made) and made.is_incomplete() { :incomplete } else { outcome(found) }
 }
 
 pub fn outcome(found: Survey) -> Outcome {
@@ -125,6 +141,21 @@ fn family_line(family: Family) -> json.Writer {
   var files = List<json.RawJson>()
   for index, member in family.members { files.push(member_json(member.file, family.doubts[index])) }
   begin("family").text("verdict", family.verdict.name).json_list("files", files)
+}
+
+fn move_line(move: Move) -> json.Writer {
+  files = move.files.map(file => member_json(file, doubt: none))
+  line = begin("move").text("verdict", move_name(move.verdict)).json_list("files", files)
+  if move.verdict is :stopped(:failed(error)) { line.text("error", "{error}") } else { line }
+}
+
+fn move_name(verdict: transfers.Verdict) -> Str {
+  match verdict {
+    :set_aside => "set_aside"
+    :stopped(:changed) => "changed"
+    :stopped(:taken) => "taken"
+    :stopped(:failed(_)) => "failed"
+  }
 }
 
 fn member_json(file: File, doubt: Doubt?) -> json.RawJson {

@@ -1,0 +1,68 @@
+// Moves families between the tree and DIR, each whole or not at all.
+import system
+import ./holding { Holding, Obstacle }
+import ./tree { Details, File, Identity }
+
+pub type Verdict = set_aside | stopped(Obstacle)
+
+pub data Move { verdict: Verdict, files: List<File> }
+
+// `has_gaps` says that work was left undone which no family's verdict shows. Standard error has it.
+pub data Moves { families: List<Move> = [], has_gaps: Bool = false }
+
+pub fn Moves.is_incomplete(self) -> Bool {
+  @has_gaps or @families.any(move => move.verdict is :stopped(:taken) | :stopped(:failed(_)))
+}
+
+pub fn Moves.moved_files(self) -> List<File> {
+  @families.filter(move => move.verdict is :set_aside).flat_map(move => move.files)
+}
+
+// The change time that this run's own rename gave each file, and so its hard links too.
+type Renamed = Map<Identity, Moment>
+
+pub fn set_aside(dir: Holding, abandoned: [List<File>]) -> Moves {
+  var moves = Moves {}, renamed = Renamed()
+  for files in in_path_order(abandoned) {
+    verdict = take_out_family(dir, files, edit renamed) catch obstacle { Verdict.stopped(obstacle) }
+    moves.families.push(Move { verdict, files })
+  }
+
+  synced(dir, moves)
+}
+
+fn take_out_family(dir: Holding, files: [File], edit renamed: Renamed) -> Verdict {
+  dir.check_way_out(files.map(file => as_expected(file, renamed)))
+  for at, file in files {
+    renamed[file.details.identity] = dir.take_out(as_expected(file, renamed)) catch obstacle {
+      var reported = obstacle
+      for gone in files[..at] {
+        dir.put_in(gone.path) catch e { reported = holding.strand(gone.path, "DIR", e) }
+      }
+
+      fail reported
+    }
+  }
+
+  :set_aside
+}
+
+fn as_expected(file: File, renamed: Renamed) -> File {
+  changed = renamed.get(file.details.identity) else file.details.changed
+  File { path: file.path, details: Details { ..file.details, changed } }
+}
+
+fn in_path_order(families: [List<File>]) -> List<List<File>> {
+  families
+    .map(files => files.sorted_by(file => system.raw_name_bytes(file.path)))
+    .sorted_by(files => system.raw_name_bytes(files[0].path))
+}
+
+fn synced(dir: Holding, take moves: Moves) -> Moves {
+  dir.sync(moves.moved_files()) catch e {
+    Log.line("upload-survey: the moves may not survive a power cut: {e}")
+    return Moves { ..moves, has_gaps: true }
+  }
+
+  moves
+}
