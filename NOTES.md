@@ -72,6 +72,7 @@
   part of its path keeps that file.
 - A tree that's swapped in between the export and the survey is surveyed like any other.
 - The walk enters other disks that are mounted in the tree.
+- A run that uses DIR waits for any other that does, unless the disk has no locks.
 - If setting aside is withheld, there are no move lines. It's withheld even if no family is abandoned.
 - A family that's both `changed` and `taken` is `changed`. One with a member on another mounted disk is
   `failed`.

@@ -20,7 +20,7 @@ pub table BadFolder | message: Str {
   on_another_disk   | "it isn't on the tree's file system"
 }
 
-pub type Holding { uploads: io.Folder, held: io.Folder }
+pub type Holding { uploads: io.Folder, held: io.Folder, lock: io.Lock? }
 
 pub fn Holding.open(tree_path: Path, dir: Path) -> Holding {
   if io.is_within(dir, tree_path) or io.is_within(tree_path, dir) { fail BadFolder.overlaps_tree }
@@ -30,7 +30,9 @@ pub fn Holding.open(tree_path: Path, dir: Path) -> Holding {
     fail BadFolder.on_another_disk
   }
 
-  Holding { uploads, held }
+  // Runs take turns, or one could move the rest of a family while the other puts it back.
+  lock: io.Lock? = some(held.lock()) catch io.Error { reason: :unsupported, .. } { none }
+  Holding { uploads, held, lock }
 }
 
 // Fails if a family is already seen to be unable to leave the tree.

@@ -20,10 +20,11 @@ fn permissions(path: Path) -> (Int, Int, Int) {
 }
 
 test "the same file goes out and comes back, even on a disk that lacks something" {
-  match each("nothing", "exclusive renames", "folder syncs", "modes") {
+  match each("nothing", "exclusive renames", "folder syncs", "modes", "locks") {
     "exclusive renames" => Fs.supports_new_renames = false
     "folder syncs" => Fs.can_sync_folders = false
     "modes" => Fs.fixed_mode = 0o755
+    "locks" => Fs.has_flock = false
     else => {}
   }
 

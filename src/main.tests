@@ -4,7 +4,9 @@ import file_details
 import json
 import sim
 import unicode
-import server/scenarios { CommandResult, main_host, remove_file, run_command, wait, write_file }
+import server/scenarios {
+  CommandResult, main_host, read_file, remove_file, run_command, wait, write_file,
+}
 
 const rules = `{dir/}{name}.{ext:word} -> {dir/}thumbs/{name}_{width:digits}.jpg`
 
@@ -1761,4 +1763,164 @@ test "setting aside needs --rows, and whatever else is refused moves nothing" wi
     expect_refusal("{arguments} --finished {Clock.now() + 1h}", "--finished is in the future")
     expect disk_changes() == changes
   })
+}
+
+test "a family that can't be set aside stays whole, and doesn't stop the others" with scenarios {
+  with_shop(["a.jpg", "b.jpg", "thumbs/a_9.jpg", "x/c.jpg"], () => {
+    obstacle = each("file", "file for a folder", "link for a folder", "another disk")
+    arguments = setting_aside([])
+    match obstacle {
+      "file" => write_file("hold/thumbs/a_9.jpg", "older")
+      "file for a folder" => write_file("hold/thumbs", "older")
+      "link for a folder" => link("../hold/thumbs", ".")
+      else => main_host().edit_disk(disk => disk.mount("up/thumbs"))
+    }
+
+    before = files_in("hold")
+    run = run_command(arguments)
+    verdict = if obstacle == "another disk" { "failed" } else { "taken" }
+    expect moves(run) == ["{verdict} a.jpg thumbs/a_9.jpg", "set_aside b.jpg", "set_aside x/c.jpg"]
+    expect run.stdout.contains(`"bytes":3}],"error":"`) == (verdict == "failed")
+    expect run.stdout.contains(`"outcome":"incomplete"`) and run.exit_code == 3
+    expect run.stdout.contains(`":1,"set_aside":2},"bytes_moved":6}`)
+    expect files_in("up") == ["a.jpg", "thumbs/a_9.jpg"]
+    expect files_in("hold") == (before + ["b.jpg", "x/c.jpg"]).sorted()
+    expect before.all(path => read_file("hold/{path}") == "older")
+  })
+}
+
+test "moving a file doesn't count as a change to its hard links" with scenarios {
+  with_shop(["a.jpg"], () => {
+    make_folder("thumbs")
+    for path in ["b.jpg", "thumbs/a_9.jpg"] { hard_link(path, "a.jpg") }
+    wait(1h)
+    expect moves(run_command(setting_aside([])))
+      == ["set_aside a.jpg thumbs/a_9.jpg", "set_aside b.jpg"]
+  })
+}
+
+// What the shop may do to a file of the tree.
+table Touch | contents: Str? {
+  rewrite   | "new"
+  replace   | "new"
+  chmod     | "jpg"
+  remove    | none
+}
+
+fn Touch.happen(self, path: Str) {
+  place = system.any_path("up/{path}")
+  main_host().run_function(() => {
+    match self {
+      :rewrite => io.open_to_write(place).write_at(0, "new")
+      :replace => io.save(place, "new")
+      :chmod => file_details.chmod(place, 0o600)
+      :remove => io.remove(place)
+    } catch e {
+      panic("{e}")
+    }
+  })
+}
+
+// Runs a command, and calls `meanwhile` just before one of its file operations. The second result
+// is none if the command ends first.
+fn run_with_pause<T>(
+  arguments: Str,
+  operation: Int,
+  meanwhile: concurrent fn() -> T,
+) -> (CommandResult, T?) {
+  sim.pause_at_file_operation(operation, 10s, () => run_command(arguments), _ => meanwhile())
+}
+
+const family_a: List<Text> = ["a.jpg", "thumbs/a_9.jpg"]
+
+// The photo c.jpg is recorded, and has a thumbnail so that the rule never gets a warning.
+const small_shop: List<Str> = ["a.jpg", "b.jpg", "c.jpg", "thumbs/a_9.jpg", "thumbs/c_9.jpg"]
+
+test "whenever a member is touched before its move, its family ends up in the tree" with scenarios {
+  (touch, member, operation) = (each(Touch.all), each(family_a), each(1..=130))
+  with_shop(small_shop, () => {
+    (run, was_in_time) = run_with_pause(setting_aside(["c.jpg"]), operation, () => {
+      is_in_tree = read_file("up/{member}") is not none
+      if is_in_tree or touch == :replace { touch.happen(member) }
+      is_in_tree
+    })
+
+    if operation == 130 { expect was_in_time is none }  // So no operation was left out.
+    expect run.exit_code == 1 and run.stderr == ""
+    is_known = families(run).any(family => family.contains(" {member}"))
+    if was_in_time == true and not is_known {
+      expect touch == :remove  // It went before the walk, so the rest are a family by themselves.
+    } else if was_in_time == true {
+      expect files_in("hold") == ["b.jpg"]
+      expect moves(run).filter(move => move != "changed a.jpg thumbs/a_9.jpg")
+        == ["set_aside b.jpg"]
+      for path in family_a {
+        expect read_file("up/{path}") == if path == member { touch.contents } else { "jpg" }
+      }
+    } else {
+      expect moves(run) == ["set_aside a.jpg thumbs/a_9.jpg", "set_aside b.jpg"]
+      expect family_a.all(path => read_file("hold/{path}") == "jpg")
+      if was_in_time == false and touch == :replace { expect read_file("up/{member}") == "new" }
+    }
+  })
+}
+
+test "a new upload isn't overwritten to put a family back" with scenarios {
+  operation = each(1..=130)
+  with_shop(small_shop, () => {
+    (run, was_halfway) = run_with_pause(setting_aside(["c.jpg"]), operation, () => {
+      is_halfway = files_in("hold") == ["a.jpg"]
+      if is_halfway {
+        for path in family_a { Touch.replace.happen(path) }
+      }
+
+      is_halfway
+    })
+
+    if was_halfway == true {
+      expect moves(run) == ["failed a.jpg thumbs/a_9.jpg", "set_aside b.jpg"] and run.exit_code == 3
+      expect run.stderr.contains("a.jpg is left in DIR")
+      expect family_a.all(path => read_file("up/{path}") == "new")
+      expect files_in("hold") == ["a.jpg", "b.jpg"] and read_file("hold/a.jpg") == "jpg"
+    }
+  })
+}
+
+test "two runs that set aside at once move each family whole, and just one reports it"
+    with scenarios {
+  operation = each(1..=130)
+  with_shop(small_shop, () => {
+    arguments = setting_aside(["c.jpg"])
+    (first, second) = run_with_pause(arguments, operation, () => run_command(arguments))
+    expect files_in("hold") == ["a.jpg", "b.jpg", "thumbs/a_9.jpg"]
+    expect files_in("up") == ["c.jpg", "thumbs/c_9.jpg"]
+    expect moves(first) + moves(second else CommandResult {})
+      == ["set_aside a.jpg thumbs/a_9.jpg", "set_aside b.jpg"]
+  })
+}
+
+test "whichever call to the disk fails, each family is wholly where the report says"
+    with scenarios {
+  call = each(0..=130)
+  with_shop(small_shop, () => {
+    arguments = setting_aside(["c.jpg"])
+    main_host().edit_disk(disk => disk.failing_calls = [call])
+    run = run_command(arguments)
+    has_failed = main_host().edit_disk(disk => replace(edit disk.failing_calls, []).is_empty())
+    if call == 130 { expect not has_failed }
+    expect_moves_to_be_true(run, "set_aside", from: "up", to: "hold", small_shop)
+    if run.exit_code < 2 { expect files_in("up") == ["c.jpg", "thumbs/c_9.jpg"] }
+  })
+}
+
+// Expects the families with this verdict to have moved, and the rest of the files to have stayed.
+fn expect_moves_to_be_true(run: CommandResult, verdict: Str, from: Str, to: Str, files: [Str]) {
+  var moved = List<Text>()
+  for move in moves(run) {
+    paths = move.strip_prefix("{verdict} ") else continue
+    for path in paths.words() { moved.push(path) }
+  }
+
+  expect files_in(to) == moved.sorted()
+  expect files_in(from) == files.map(path => "{path}").filter(path => not moved.has(path)).sorted()
 }
