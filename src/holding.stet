@@ -46,6 +46,18 @@ pub fn Holding.check_way_out(self, files: [File]) {
   for file in files { check_room(@held, file.path) }
 }
 
+// The same, for a family that's to leave DIR.
+pub fn Holding.check_way_in(self, files: [File]) {
+  for file in files { @check_held(file) }
+  for file in files { check_room(@uploads, file.path) }
+}
+
+// This ignores the change time, which a hard link's move sets too. No file's age matters in DIR.
+pub fn Holding.check_held(self, file: File) {
+  found = tree.details_of(look_at_source(@held, file.path))
+  if not is_same_file(found, file.details) { fail Obstacle.changed }
+}
+
 // Moves a file from the tree to DIR, if it still has these details. Returns its new change time.
 pub fn Holding.take_out(self, file: File) -> Moment {
   make_folders(@uploads, @held, file.path)
@@ -68,6 +80,13 @@ pub fn Holding.take_out(self, file: File) -> Moment {
 pub fn Holding.put_in(self, path: Str) {
   make_folders(@held, @uploads, path)
   rename(@held, @uploads, path)
+}
+
+// Undoes a file's move to the tree, unless an upload has been there since.
+pub fn Holding.take_back(self, file: File) {
+  details = tree.details_of(look_at_source(@uploads, file.path))
+  if not is_same_file(details, file.details) { fail Obstacle.changed }
+  _ = @take_out(File { path: file.path, details })
 }
 
 // Makes the moves of these files last through a power cut, which could otherwise undo some.

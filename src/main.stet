@@ -6,6 +6,7 @@ import io
 import system
 import ./export
 import ./families
+import ./held
 import ./holding { Holding }
 import ./naming { Naming }
 import ./report
@@ -13,7 +14,7 @@ import ./survey { Survey }
 import ./timing { Span, Window }
 import ./trace
 import ./transfers { Moves }
-import ./tree { Tree }
+import ./tree { Tree, Unreadable }
 
 type Rows = Int where it >= 0, "can't be negative"
 
@@ -29,9 +30,13 @@ data Options {
   margin: Span = 10m,    // don't judge files that changed this shortly before the export
   settle: Span = 30s,    // look again for missing files no sooner than this after the export
   set_aside: cli.File?,  // move the abandoned families to this folder, which needs --rows
+  restore: cli.File?,    // first put back the families in this folder that the export wants
+  all: Bool,             // with --restore, put back every family
 }
   where started <= finished, "--started is after --finished",
-    set_aside is none or rows is not none, "--set-aside needs --rows"
+    set_aside is none or rows is not none, "--set-aside needs --rows",
+    set_aside is none or restore is none, "--set-aside and --restore can't be used together",
+    not all or restore is not none, "--all needs --restore"
 
 Options is cli.Cli {
   tree as "TREE"
@@ -44,6 +49,7 @@ Options is cli.Cli {
   margin as "--margin DURATION"
   settle as "--settle DURATION"
   set_aside as "--set-aside DIR"
+  restore as "--restore DIR"
 }
 
 // The survey goes by the times on the command line.
@@ -89,13 +95,16 @@ spec fn is_unreferenced(path: Str, exported: [export.Record], naming: Naming) ->
   }
 }
 
-// Nothing on the disk changes without --set-aside.
+// Nothing on the disk changes without --set-aside or --restore.
 claim before open_holding(_, _) {
-  any cli.read<Options>(_, _, _, _, _) returned options { options.set_aside is not none }
+  any cli.read<Options>(_, _, _, _, _) returned options {
+    options.set_aside is not none or options.restore is not none
+  }
 }
 
 claim before set_aside(_, _) { open_holding returned _ }
-claim never uses files except [files.read, open_holding, set_aside]
+claim before restore(_, _) { open_holding returned _ }
+claim never uses files except [files.read, open_holding, set_aside, restore]
 claim never uses programs
 
 // An input that the survey can't use, with the message for the user.
@@ -165,14 +174,29 @@ fn run(options: Options) -> u8 {
   window = Window { started: options.started, finished: options.finished, margin: options.margin }
   uploads = Tree.open(options.tree.path())
   aside = options.set_aside.map(dir => open_holding(options, dir))
+  back = options.restore.map(dir => (open_holding(options, dir), Tree.open(dir.path())))
   check_times(options, window)
   rules = read_rules(options)
   exported = read_export(options)
   check_rows(options, exported.size)
 
-  found = survey.run(uploads, exported, rules, window, options.settle)
+  var moves: Moves? = none
+  if back is some((dir, contents)) {
+    moves = restore(dir, held.choose(contents, uploads, exported, rules, window, options.all))
+  }
+
+  found = survey.run(uploads, exported, rules, window, options.settle) catch e {
+    if moves is none { fail e }
+
+    // It's too late to refuse, which would say that nothing has moved.
+    return report_error(
+      report.Outcome.incomplete.exit_code,
+      "the survey failed after the restore: {e.unquoted()}",
+    )
+  }
+
   for line in found.unused_rules { warn_of_rule(options, line) }
-  moves = aside.map(dir => set_aside(dir, found))
+  if aside is some(dir) { moves = set_aside(dir, found) }
   io.with_stdout(add => report.write(exported, found, moves, add)) catch e {
     return report_error(report.Outcome.incomplete.exit_code, "the report is incomplete: {e}")
   }
@@ -191,6 +215,19 @@ fn set_aside(dir: Holding, found: Survey) -> Moves {
 fn withhold(reason: Literal) -> Moves {
   Log.line("upload-survey: nothing was moved, since {reason}")
   Moves { has_gaps: true }
+}
+
+fn restore(dir: Holding, choice: held.Choice) -> Moves {
+  warn_of_gaps("DIR", choice.unreadable)
+  warn_of_gaps("the tree", choice.faults)
+  has_gaps = not choice.unreadable.is_empty() or not choice.faults.is_empty()
+  transfers.restore(dir, choice.families, has_gaps)
+}
+
+fn warn_of_gaps(place: Literal, gaps: [Unreadable]) {
+  for gap in gaps {
+    Log.line("upload-survey: couldn't read {gap.path} in {place}: {gap.error}")
+  }
 }
 
 // A mistyped rule matches nothing, and its thumbnails become orphans. But a size may also not be in

@@ -1924,3 +1924,72 @@ fn expect_moves_to_be_true(run: CommandResult, verdict: Str, from: Str, to: Str,
   expect files_in(to) == moved.sorted()
   expect files_in(from) == files.map(path => "{path}").filter(path => not moved.has(path)).sorted()
 }
+
+fn hold(files: [(Str, Str)]) {
+  for (path, text) in files { write_file("hold/{path}", text) }
+}
+
+// Exports the paths, and returns the arguments that restore from `hold`.
+fn restoring(paths: [Str]) -> Text { setting_aside(paths).replace("--set-aside", "--restore") }
+
+test "a restore puts back the families that are wanted, and --all the rest" with scenarios {
+  with_shop(["keep.jpg"], () => {
+    hold([
+      ("2019/my cat.jpg", "a cat"),
+      ("2019/thumbs/my cat_200.jpg", "ct"),
+      ("b.jpg", "bbbb"),
+      ("thumbs/b_200.jpg", "b"),
+      ("thumbs/keep_800.jpg", "keep800"),
+    ])
+    arguments = "{Age.newer.arguments(["keep.jpg", "{cdn}2019/my%20cat.jpg?v=2"])} --restore hold"
+    run = run_command(arguments)
+    expect verdicts(run, "record") == ["present", "present"] and run.exit_code == 0
+    expect run.stdout.lines()[6..] == [
+      `{"kind":"move","verdict":"restored","files":[{"path":"2019/my cat.jpg","bytes":5},`
+        + `{"path":"2019/thumbs/my cat_200.jpg","bytes":2}]}`,
+      `{"kind":"move","verdict":"held","files":[{"path":"b.jpg","bytes":4},`
+        + `{"path":"thumbs/b_200.jpg","bytes":1}]}`,
+      `{"kind":"move","verdict":"restored","files":[{"path":"thumbs/keep_800.jpg","bytes":7}]}`,
+      `{"kind":"summary","outcome":"clean","records":{"present":2},`
+        + `"files":{"referenced":2,"thumbnail":2},"families":{},`
+        + `"moves":{"restored":2,"held":1},"bytes_moved":14}`,
+    ]
+
+    rest = run_command("{arguments} --all")
+    expect families(rest) == ["too_recent b.jpg:changed thumbs/b_200.jpg:changed"]
+    expect moves(rest) == ["restored b.jpg thumbs/b_200.jpg"] and files_in("hold").is_empty()
+    expect rest.stdout.contains(`"moves":{"restored":1},"bytes_moved":5}`) and rest.exit_code == 0
+  })
+}
+
+test "old thumbnails aren't restored to someone's new photo" with scenarios {
+  with_shop(["a.jpg"], () => {
+    hold([("a.jpg", "old"), ("thumbs/a_200.jpg", "o"), ("originals/2019/c.jpg", "cccccc")])
+    run = run_command("{restoring(["a.jpg", "2019/c.jpg"])} {long_ago}")
+    expect verdicts(run, "record") == ["present", "missing_or_deleted"]
+    expect kept(run) == ["a.jpg referenced 1", "originals/2019/c.jpg lookalike 2"]
+    expect moves(run) == ["taken a.jpg thumbs/a_200.jpg", "restored originals/2019/c.jpg"]
+    expect run.stdout.contains(`"moves":{"taken":1,"restored":1},"bytes_moved":6}`)
+    expect run.exit_code == 3 and read_file("up/a.jpg") == "jpg"
+    expect files_in("hold") == ["a.jpg", "thumbs/a_200.jpg"]
+  })
+}
+
+test "a restore is refused like setting aside, and so are options that don't go together"
+    with scenarios {
+  with_shop(["a.jpg", "thumbs/a_9.jpg", "../hold/b.jpg"], () => {
+    arguments = restoring(["b.jpg"])
+    changes = disk_changes()
+    expect_refusal("{arguments} --set-aside hold", "can't be used together")
+    for other in ["--set-aside hold --all", "--all"] {
+      expect_refusal(arguments.replace("--restore hold", other), "--all needs --restore")
+    }
+
+    for dir in ["up", "up/thumbs", ".", "nowhere", "rules", "/tmp"] {
+      expect_refusal("{arguments} --restore {dir}", "{dir}: ")
+    }
+
+    expect_refusal("{arguments} --all --rows 2", "--rows is 2")
+    expect disk_changes() == changes
+  })
+}

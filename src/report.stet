@@ -152,6 +152,8 @@ fn move_line(move: Move) -> json.Writer {
 fn move_name(verdict: transfers.Verdict) -> Str {
   match verdict {
     :set_aside => "set_aside"
+    :restored => "restored"
+    :held => "held"
     :stopped(:changed) => "changed"
     :stopped(:taken) => "taken"
     :stopped(:failed(_)) => "failed"

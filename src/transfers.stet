@@ -1,9 +1,10 @@
 // Moves families between the tree and DIR, each whole or not at all.
 import system
+import ./held
 import ./holding { Holding, Obstacle }
 import ./tree { Details, File, Identity }
 
-pub type Verdict = set_aside | stopped(Obstacle)
+pub type Verdict = set_aside | restored | held | stopped(Obstacle)
 
 pub data Move { verdict: Verdict, files: List<File> }
 
@@ -15,7 +16,7 @@ pub fn Moves.is_incomplete(self) -> Bool {
 }
 
 pub fn Moves.moved_files(self) -> List<File> {
-  @families.filter(move => move.verdict is :set_aside).flat_map(move => move.files)
+  @families.filter(move => move.verdict is :set_aside | :restored).flat_map(move => move.files)
 }
 
 // The change time that this run's own rename gave each file, and so its hard links too.
@@ -23,12 +24,12 @@ type Renamed = Map<Identity, Moment>
 
 pub fn set_aside(dir: Holding, abandoned: [List<File>]) -> Moves {
   var moves = Moves {}, renamed = Renamed()
-  for files in in_path_order(abandoned) {
+  for files in abandoned {
     verdict = take_out_family(dir, files, edit renamed) catch obstacle { Verdict.stopped(obstacle) }
     moves.families.push(Move { verdict, files })
   }
 
-  synced(dir, moves)
+  finish(dir, moves)
 }
 
 fn take_out_family(dir: Holding, files: [File], edit renamed: Renamed) -> Verdict {
@@ -52,17 +53,45 @@ fn as_expected(file: File, renamed: Renamed) -> File {
   File { path: file.path, details: Details { ..file.details, changed } }
 }
 
-fn in_path_order(families: [List<File>]) -> List<List<File>> {
-  families
-    .map(files => files.sorted_by(file => system.raw_name_bytes(file.path)))
-    .sorted_by(files => system.raw_name_bytes(files[0].path))
-}
-
-fn synced(dir: Holding, take moves: Moves) -> Moves {
-  dir.sync(moves.moved_files()) catch e {
-    Log.line("upload-survey: the moves may not survive a power cut: {e}")
-    return Moves { ..moves, has_gaps: true }
+pub fn restore(dir: Holding, families: [held.Family], has_gaps: Bool) -> Moves {
+  var moves = Moves { has_gaps }
+  for family in families {
+    verdict = put_in_family(dir, family) catch obstacle { Verdict.stopped(obstacle) }
+    moves.families.push(Move { verdict, files: family.files })
   }
 
+  finish(dir, moves)
+}
+
+fn put_in_family(dir: Holding, family: held.Family) -> Verdict {
+  if not family.is_wanted { return :held }
+
+  dir.check_way_in(family.files)
+  for at, file in family.files {
+    {
+      dir.check_held(file)
+      dir.put_in(file.path)
+    } catch obstacle {
+      var reported = obstacle
+      for gone in family.files[..at] {
+        dir.take_back(gone) catch e { reported = holding.strand(gone.path, "the tree", e) }
+      }
+
+      fail reported
+    }
+  }
+
+  :restored
+}
+
+// Syncs the moves, and puts them in the report's order.
+fn finish(dir: Holding, take moves: Moves) -> Moves {
+  dir.sync(moves.moved_files()) catch e {
+    Log.line("upload-survey: the moves may not survive a power cut: {e}")
+    moves.has_gaps = true
+  }
+
+  for edit move in moves.families { move.files.sort_by(file => system.raw_name_bytes(file.path)) }
+  moves.families.sort_by(move => system.raw_name_bytes(move.files[0].path))
   moves
 }

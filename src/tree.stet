@@ -1,5 +1,4 @@
-// The disk's side of the survey. This is the only module that looks at the upload tree, and it
-// reads names and metadata but never a file's contents.
+// The disk's side of the survey. It reads names and metadata, but never a file's contents.
 import file_details
 import file_trees
 import io
@@ -38,7 +37,7 @@ pub type Tree { path: Path, top: io.Folder }
 pub fn Tree.open(path: Path) -> Tree { Tree { path, top: io.Folder.open_to_read(path) } }
 
 // Lists everything below the top, without entering links. What disappears meanwhile is left out.
-pub fn Tree.walk(self) -> Listing {
+pub fn Tree.list(self) -> Listing {
   var listing = Listing {}
   listing.folders[""] = details_of(file_details.metadata_of(@top)).identity
   file_trees.walk_in(@top, entry => {
@@ -56,6 +55,12 @@ pub fn Tree.walk(self) -> Listing {
     :enter
   })
 
+  listing
+}
+
+// Lists the tree, and finds where its links lead.
+pub fn Tree.walk(self) -> Listing {
+  var listing = @list()
   for path in listing.others {
     sight = @follow(path)
     match sight {
