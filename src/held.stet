@@ -1,11 +1,13 @@
 // Groups the files in DIR into families, and finds the ones that an export wants back.
 import ./export { Record }
 import ./kinship { Kinship }
+import ./lookalikes
 import ./naming { Naming }
 import ./records
+import ./spelling
 import ./timing { Window }
 import ./trace
-import ./tree { File, Listing, Tree, Unreadable }
+import ./tree { File, Identity, Listing, Tree, Unreadable }
 
 pub data Family { files: List<File>, is_wanted: Bool }
 
@@ -60,8 +62,13 @@ fn wanted_paths(
   listing.files.extend(in_dir.files)
   for path, folder in in_dir.folders { _ = listing.folders.get_or_insert(path, folder) }
 
-  verdicts = records.judge_all(exported, walked, uploads, window, edit faults)
-  for at, verdict in verdicts {
+  var verdicts = records.judge_all(exported, walked, uploads, window, edit faults)
+  for at, edit verdict in verdicts {
+    if verdict is :missing | :missing_or_deleted
+        and linked_folder(exported[at], listing) is some(folder) {
+      verdict = :not_a_file(folder)
+    }
+
     if verdict is :unreadable(error) and tree.is_fault(error) {
       faults.push(Unreadable { path: exported[at].path, error })
     }
@@ -73,4 +80,17 @@ fn wanted_paths(
   }
 
   wanted
+}
+
+// A link is broken for now if its folder is only in DIR, so this follows it by its spelling.
+fn linked_folder(record: Record, listing: Listing) -> Identity? {
+  for path in record.paths() {
+    for place in lookalikes.destinations(path, listing.targets)[1..] {
+      for tail in spelling.tails(place) {
+        if listing.folders.get(tail) is some(folder) { return folder }
+      }
+    }
+  }
+
+  none
 }

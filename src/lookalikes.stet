@@ -78,7 +78,7 @@ fn doubtful_paths(row: Record, verdict: records.Verdict) -> List<Text> {
 }
 
 // Returns the path, and then what it becomes as each link on its way is followed.
-fn destinations(path: Str, targets: Map<Text, Text>) -> List<Text> {
+pub fn destinations(path: Str, targets: Map<Text, Text>) -> List<Text> {
   var found: List<Text> = [path]
   if targets.is_empty() { return found }
   while found.size <= max_links

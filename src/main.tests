@@ -1993,3 +1993,106 @@ test "a restore is refused like setting aside, and so are options that don't go 
     expect disk_changes() == changes
   })
 }
+
+// Adds the photos that the rules join to these, by way of the others.
+fn model_family(start: [Photo], among: [Photo]) -> List<Photo> {
+  grown(start, (known, photo) => {
+    are_sizes = known.source is not none and known.source == photo.source
+    among.has(photo) and (are_sizes or is_made_from(known, photo) or is_made_from(photo, known))
+  })
+}
+
+fn paths_of(photos: [Photo]) -> List<Text> {
+  Set.of(photos.map(photo => "{photo.path}")).keys().sorted()
+}
+
+test "a restore matches a plain model" (
+  in_tree: List<Photo>,
+  in_dir: List<Photo>,
+  recorded: List<Photo>,
+  wants_all: Bool,
+) with scenarios {
+  wanted = model_kept(in_tree + in_dir, recorded)
+  var expected = Set<Text>(), restored = List<Photo>()
+  for photo in Photo.all.filter(photo => in_dir.has(photo)).sorted_by(photo => photo.path) {
+    family = model_family([photo], among: in_dir)
+    verdict = if not wants_all and not family.any(member => wanted.has(member)) {
+      "held"
+    } else if family.any(member => in_tree.has(member)) {
+      "taken"
+    } else {
+      restored.push(photo)
+      "restored"
+    }
+
+    expected.add("{verdict} {paths_of(family).join(" ")}")
+  }
+
+  with_shop(in_tree.map(photo => photo.path), () => {
+    hold(in_dir.map(photo => (photo.path, "old")))
+    arguments = restoring(recorded.map(photo => photo.path))
+    run = run_command("{arguments} {if wants_all { "--all" } else { "" }}")
+    expect moves(run) == expected.keys()
+    expect (run.exit_code == 3) == expected.any(move => move.starts_with("taken"))
+    expect files_in("up") == paths_of(in_tree + restored)
+    expect files_in("hold") == paths_of(in_dir.filter(photo => not restored.has(photo)))
+    expect in_tree.all(photo => read_file("up/{photo.path}") == "jpg")
+  })
+}
+
+test "however a record misspells a name, just its family is restored" (
+  name: AwkwardName,
+  misspelling: Misspelling,
+) with scenarios {
+  stem = text_of(name)
+  with_shop(
+    ["../hold/x/{stem}.jpg", "../hold/x/thumbs/{stem}_9.jpg", "../hold/x/other.jpg"],
+    () => {
+      expect run_command(restoring([misspelling.of("x/", name, ".jpg")])).exit_code < 2
+      expect files_in("hold") == ["x/other.jpg"]
+    },
+  )
+}
+
+test "by whatever links a record leads to a photo, it's restored" with scenarios {
+  route = each(Route.all)
+  with_shop(["x/c.jpg", "../hold/store/2019/a.jpg", "../hold/store/2019/other.jpg"], () => {
+    make_folder("store")
+    link("latest", "store/2019")
+    link(route.link, route.target)
+    run = run_command(restoring([route.recorded]))
+    expect moves(run) == ["restored store/2019/a.jpg", "held store/2019/other.jpg"]
+    expect verdicts(run, "record") == ["appeared"]
+  })
+}
+
+test "a record of a folder gets its files back, even if the emptied folder was removed"
+    with scenarios {
+  with_shop(["../hold/reviews/17/1.jpg", "../hold/reviews/170/1.jpg"], () => {
+    if each(true, false) { make_folder("reviews/17") }
+    link("latest", each("reviews/17", "/here/up/reviews/17"))
+    link("all", "reviews")
+    run = run_command(restoring([each("reviews/17", "latest", "all/17")]))
+    expect moves(run) == ["restored reviews/17/1.jpg", "held reviews/170/1.jpg"]
+  })
+}
+
+test "a hard link to a referenced file is restored, but not what's only behind a link"
+    with scenarios {
+  with_shop(["a.jpg", "x/c.jpg", "../hold/x/d.jpg"], () => {
+    hard_link("../hold/b.jpg", "a.jpg")
+    link("current", "x")
+    link("../hold/e.jpg", "b.jpg")
+    run = run_command(restoring(["a.jpg", "e.jpg"]))
+    expect moves(run) == ["restored b.jpg", "held x/d.jpg"]
+  })
+}
+
+test "a restore follows no link in the tree, and still wants what a record reaches by it"
+    with scenarios {
+  with_shop(["y/a.jpg", "../hold/x/a.jpg", "../hold/y/thumbs/a_9.jpg"], () => {
+    link("x", "y")
+    expect moves(run_command(restoring(["x/a.jpg"])))
+      == ["taken x/a.jpg", "restored y/thumbs/a_9.jpg"]
+  })
+}
