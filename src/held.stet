@@ -1,4 +1,5 @@
 // Groups the files in DIR into families, and finds the ones that an export wants back.
+import system
 import ./export { Record }
 import ./kinship { Kinship }
 import ./lookalikes
@@ -9,7 +10,8 @@ import ./timing { Window }
 import ./trace
 import ./tree { File, Identity, Listing, Tree, Unreadable }
 
-pub data Family { files: List<File>, is_wanted: Bool }
+// `gap` is the error from a part of DIR in which the family may have another member.
+pub data Family { files: List<File>, is_wanted: Bool, gap: system.FsError? }
 
 // `unreadable` has what couldn't be read of DIR. `faults` has the disk's failures in the tree,
 // which may have hidden a record's way to a family.
@@ -25,19 +27,48 @@ pub fn choose(
 ) -> Choice {
   (in_dir, in_tree) = (dir.list(), uploads.walk())
   var faults = in_tree.unreadable.filter(failure => tree.is_fault(failure.error))
-  paths: List<Text> = in_dir.files.map(file => file.path)
+  hidden = maybe_hidden(in_dir.unreadable, in_tree.files)
   wanted = if wants_all {
-    Set.of(paths)
+    Set.of(in_dir.files.map(file => file.path))
   } else {
     wanted_paths(in_dir, in_tree, uploads, exported, naming, window, edit faults)
   }
 
-  families = Kinship(paths, naming).families(List.filled(paths.size, false)).map(group => {
-    files = group.map(at => in_dir.files[at])
-    Family { files, is_wanted: files.any(file => wanted.has(file.path)) }
-  })
+  Choice {
+    families: group(in_dir.files, hidden, wanted, naming),
+    unreadable: in_dir.unreadable,
+    faults,
+  }
+}
 
-  Choice { families, unreadable: in_dir.unreadable, faults }
+// Returns the paths at which DIR may have an unseen file that matters: each part that couldn't be
+// read, and the path of any file in the tree below one. That may be a new photo, whose old namesake
+// in DIR would have kept its thumbnails there.
+fn maybe_hidden(gaps: [Unreadable], in_tree: [File]) -> List<Unreadable> {
+  var hidden = copy gaps
+  if gaps.is_empty() { return hidden }
+
+  errors = Map.of(gaps, gap => (gap.path, gap.error))
+  for file in in_tree {
+    above = tree.folders_above(file.path).filter_map(folder => errors.get(folder))
+    if above.first() is some(error) { hidden.push(Unreadable { path: file.path, error }) }
+  }
+
+  hidden
+}
+
+fn group(files: [File], hidden: [Unreadable], wanted: Set<Text>, naming: Naming) -> List<Family> {
+  paths: List<Text> = files.map(file => copy file.path) + hidden.map(gap => copy gap.path)
+  var families = List<Family>()
+  for members in Kinship(paths, naming).families(List.filled(paths.size, false)) {
+    seen = members.filter_map(at => files.get(at))
+    if seen.is_empty() { continue }
+
+    gap = members.first_where(at => at >= files.size).map(at => hidden[at - files.size].error)
+    families.push(Family { files: seen, is_wanted: seen.any(file => wanted.has(file.path)), gap })
+  }
+
+  families
 }
 
 // Returns the paths that a record would keep, if all of DIR's files were in the tree. They're

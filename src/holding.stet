@@ -20,7 +20,14 @@ pub table BadFolder | message: Str {
   on_another_disk   | "it isn't on the tree's file system"
 }
 
-pub type Holding { uploads: io.Folder, held: io.Folder, lock: io.Lock? }
+// The sets have the folders on each side whose names are known to survive a power cut.
+pub type Holding {
+  uploads: io.Folder,
+  held: io.Folder,
+  lock: io.Lock?,
+  synced_in_tree: Set<Text> = Set(),
+  synced_in_dir: Set<Text> = Set(),
+}
 
 pub fn Holding.open(tree_path: Path, dir: Path) -> Holding {
   if io.is_within(dir, tree_path) or io.is_within(tree_path, dir) { fail BadFolder.overlaps_tree }
@@ -59,8 +66,8 @@ pub fn Holding.check_held(self, file: File) {
 }
 
 // Moves a file from the tree to DIR, if it still has these details. Returns its new change time.
-pub fn Holding.take_out(self, file: File) -> Moment {
-  make_folders(@uploads, @held, file.path)
+pub fn Holding.take_out(edit self, file: File) -> Moment {
+  make_folders(@uploads, @held, file.path, edit @synced_in_dir)
   before = look_at_source(@uploads, file.path)
   if tree.details_of(before) != file.details { fail Obstacle.changed }
   rename(@uploads, @held, file.path)
@@ -77,23 +84,26 @@ pub fn Holding.take_out(self, file: File) -> Moment {
 }
 
 // Moves whatever is at a path in DIR to the tree.
-pub fn Holding.put_in(self, path: Str) {
-  make_folders(@held, @uploads, path)
+pub fn Holding.put_in(edit self, path: Str) {
+  make_folders(@held, @uploads, path, edit @synced_in_tree)
   rename(@held, @uploads, path)
 }
 
 // Undoes a file's move to the tree, unless an upload has been there since.
-pub fn Holding.take_back(self, file: File) {
+pub fn Holding.take_back(edit self, file: File) {
   details = tree.details_of(look_at_source(@uploads, file.path))
   if not is_same_file(details, file.details) { fail Obstacle.changed }
   _ = @take_out(File { path: file.path, details })
 }
 
 // Makes the moves of these files last through a power cut, which could otherwise undo some.
-pub fn Holding.sync(self, files: [File]) {
+pub fn Holding.sync(self, files: [File], went_out: Bool) {
   folders = Set.of(files.map(file => copy tree.parent(file.path))).keys()
-  @held.sync_all(folders)
+
+  // A file's new name has to be safe before its old one is gone for good.
+  if went_out { @held.sync_all(folders) }
   @uploads.sync_all(folders)
+  if not went_out { @held.sync_all(folders) }
 }
 
 // Tells the user of a move that couldn't be undone, and returns its family's obstacle.
@@ -168,13 +178,21 @@ fn missing_folders(to: io.Folder, path: Str) -> List<Text> {
   missing
 }
 
-fn make_folders(from: io.Folder, to: io.Folder, path: Str) {
+fn make_folders(from: io.Folder, to: io.Folder, path: Str, edit synced: Set<Text>) {
   missing = missing_folders(to, path)
   for folder in reverse missing {
     twin = from.subfolder(folder) catch e { fail source_obstacle(e.reason) }
     to.with_parent(folder, (parent, name) => make_folder(parent, name, twin)) catch e {
       fail destination_obstacle(e.reason)
     }
+  }
+
+  // A power cut could take a new folder away with the files that were moved into it. One that's
+  // already there may be new too, if an upload or a run that was killed made it.
+  for folder in tree.folders_above(path) {
+    if folder.is_empty() or synced.has(folder) { continue }
+    to.sync(tree.parent(folder)) catch e { fail destination_obstacle(e.reason) }
+    synced.add(folder)
   }
 }
 
@@ -191,11 +209,9 @@ fn make_folder(parent: io.Folder, name: Str, twin: io.Folder) {
       file_details.set_metadata(made, mode: model.mode)
     }
 
-    // This has to be durable, or a power cut could take the folder with the files moved into it.
     parent.rename_new(draft, name)
   } catch e {
     _ = parent.remove_folder_if_empty(draft, durable: false)
-    if e.reason is not :exists { fail e }
-    parent.sync()  // An upload has made the folder meanwhile.
+    if e.reason is not :exists { fail e }  // Otherwise an upload has made the folder meanwhile.
   }
 }

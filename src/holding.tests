@@ -28,7 +28,7 @@ test "the same file goes out and comes back, even on a disk that lacks something
     else => {}
   }
 
-  (holding, file) = with_file("x/y/a.jpg")
+  var (holding, file) = with_file("x/y/a.jpg")
   before = metadata("up/x/y/a.jpg")
   _ = holding.take_out(file)
   expect Fs.files.keys() == ["hold/x/y/a.jpg"] and Fs.is_folder("up/x/y")
@@ -39,7 +39,7 @@ test "the same file goes out and comes back, even on a disk that lacks something
 }
 
 test "a folder that's made gets its twin's permissions and owner, and no other is touched" {
-  (holding, file) = with_file("x/y/z/a.jpg")
+  var (holding, file) = with_file("x/y/z/a.jpg")
   io.make_folders("hold/x")
   file_details.set_metadata(holding.uploads, "x", mode: 0o700)
   file_details.set_metadata(holding.uploads, "x/y", mode: 0o2775, user: 33, group: 34)
@@ -54,7 +54,7 @@ test "a folder that's made gets its twin's permissions and owner, and no other i
 }
 
 test "a user who can't give a folder away still gives it its twin's permissions" {
-  (holding, file) = with_file("x/a.jpg")
+  var (holding, file) = with_file("x/a.jpg")
   file_details.set_metadata(holding.uploads, "x", mode: 0o775, user: 33, group: 34)
   (Fs.user, Fs.group) = (1000, 1000)
   _ = holding.take_out(file)
@@ -62,7 +62,7 @@ test "a user who can't give a folder away still gives it its twin's permissions"
 }
 
 test "nothing is replaced, and no link is followed to a destination" {
-  (holding, file) = with_file("x/y/a.jpg")
+  var (holding, file) = with_file("x/y/a.jpg")
   io.make_folders("elsewhere/y")
   at = each("hold/x", "hold/x/y", "hold/x/y/a.jpg")
   io.make_folders(system.any_path(tree.parent(at)))
@@ -78,7 +78,7 @@ test "nothing is replaced, and no link is followed to a destination" {
 }
 
 test "a file that has changed or gone stays, and so does one that's now behind a link" {
-  (holding, file) = with_file("x/a.jpg")
+  var (holding, file) = with_file("x/a.jpg")
   match each("written", "removed", "linked") {
     "written" => Fs.write_file("up/x/a.jpg", "a new photo")
     "removed" => io.remove("up/x/a.jpg")

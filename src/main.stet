@@ -181,7 +181,7 @@ fn run(options: Options) -> u8 {
   check_rows(options, exported.size)
 
   var moves: Moves? = none
-  if back is some((dir, contents)) {
+  if take back is some((dir, contents)) {
     moves = restore(dir, held.choose(contents, uploads, exported, rules, window, options.all))
   }
 
@@ -196,7 +196,7 @@ fn run(options: Options) -> u8 {
   }
 
   for line in found.unused_rules { warn_of_rule(options, line) }
-  if aside is some(dir) { moves = set_aside(dir, found) }
+  if take aside is some(dir) { moves = set_aside(dir, found) }
   io.with_stdout(add => report.write(exported, found, moves, add)) catch e {
     return report_error(report.Outcome.incomplete.exit_code, "the report is incomplete: {e}")
   }
@@ -204,12 +204,12 @@ fn run(options: Options) -> u8 {
   report.outcome_of_run(found, moves).exit_code
 }
 
-fn set_aside(dir: Holding, found: Survey) -> Moves {
+fn set_aside(take dir: Holding, found: Survey) -> Moves {
   if report.outcome(found) is :incomplete { return withhold("the survey is incomplete") }
   if not found.unused_rules.is_empty() { return withhold("a rule has a warning") }
 
   abandoned = found.families.filter(family => family.verdict is :abandoned)
-  transfers.set_aside(dir, abandoned.map(family => family.members.map(member => member.file)))
+  transfers.set_aside(edit dir, abandoned.map(family => family.members.map(member => member.file)))
 }
 
 fn withhold(reason: Literal) -> Moves {
@@ -217,11 +217,11 @@ fn withhold(reason: Literal) -> Moves {
   Moves { has_gaps: true }
 }
 
-fn restore(dir: Holding, choice: held.Choice) -> Moves {
+fn restore(take dir: Holding, choice: held.Choice) -> Moves {
   warn_of_gaps("DIR", choice.unreadable)
   warn_of_gaps("the tree", choice.faults)
   has_gaps = not choice.unreadable.is_empty() or not choice.faults.is_empty()
-  transfers.restore(dir, choice.families, has_gaps)
+  transfers.restore(edit dir, choice.families, has_gaps)
 }
 
 fn warn_of_gaps(place: Literal, gaps: [Unreadable]) {

@@ -54,7 +54,9 @@ fn move(from: Str, to: Str) {
   })
 }
 
-fn deny(path: Str) { main_host().edit_disk(disk => disk.denied.push("up/{path}")) }
+fn deny(path: Str, top: Str = "up") {
+  main_host().edit_disk(disk => disk.denied.push("{top}/{path}"))
+}
 
 // Exports records with the ids 1, 2 and so on, which takes a minute. Returns the survey's
 // arguments.
@@ -2094,5 +2096,151 @@ test "a restore follows no link in the tree, and still wants what a record reach
     link("x", "y")
     expect moves(run_command(restoring(["x/a.jpg"])))
       == ["taken x/a.jpg", "restored y/thumbs/a_9.jpg"]
+  })
+}
+
+test "a part of DIR that can't be read is named, and the rest is restored" with scenarios {
+  with_shop(["../hold/a.jpg", "../hold/locked/b.jpg"], () => {
+    deny("locked", top: "hold")
+    run = run_command("{restoring(["a.jpg"])} {each("", "--all")}")
+    expect moves(run) == ["restored a.jpg"] and run.stderr.contains("couldn't read locked in DIR")
+    expect run.stdout.contains(`"outcome":"incomplete"`) and run.exit_code == 3
+  })
+}
+
+test "an old photo that can't be seen in DIR still keeps its thumbnails from a new one"
+    with scenarios {
+  with_shop(["full/a.jpg", "../hold/full/a.jpg", "../hold/small/a.jpg"], () => {
+    write_file("rules", `full/{name} -> small/{name}`)
+    deny(each("full", "full/a.jpg"), top: "hold")
+    run = run_command("{restoring(["full/a.jpg"])} {each("", "--all")}")
+    expect moves(run) == ["failed small/a.jpg"] and files_in("up") == ["full/a.jpg"]
+  })
+}
+
+const small_hold: List<Str> = ["a.jpg", "b.jpg", "thumbs/a_9.jpg", "x/c.jpg"]
+
+// Runs a scene with an empty tree, and the arguments that restore all of `small_hold` but b.jpg.
+fn with_small_hold(scene: fn(Str)) {
+  with_shop([], () => {
+    hold(small_hold.map(path => (path, "old")))
+    scene(restoring(["a.jpg", "x/c.jpg"]))
+  })
+}
+
+test "whenever an upload takes a member's place before its restore, its family stays in DIR"
+    with scenarios {
+  (member, operation) = (each(family_a), each(1..=200))
+  with_small_hold(arguments => {
+    (run, was_in_time) = run_with_pause(arguments, operation, () => {
+      is_in_dir = read_file("hold/{member}") is not none
+      if is_in_dir { upload(member) }
+      is_in_dir
+    })
+
+    if operation == 200 { expect was_in_time is none }  // So no operation was left out.
+    verdict = if was_in_time == true { "taken" } else { "restored" }
+    expect moves(run) == ["{verdict} a.jpg thumbs/a_9.jpg", "held b.jpg", "restored x/c.jpg"]
+    if was_in_time == true {
+      expect files_in("up") == [member, "x/c.jpg"] and read_file("up/{member}") == "jpg"
+      expect family_a.all(path => read_file("hold/{path}") == "old")
+    } else {
+      expect files_in("hold") == ["b.jpg"]
+    }
+
+    expect (run.exit_code == 3) == (was_in_time == true)
+  })
+}
+
+test "undoing a restore never takes a new upload out of the tree" with scenarios {
+  operation = each(1..=200)
+  with_small_hold(arguments => {
+    (run, was_halfway) = run_with_pause(arguments, operation, () => {
+      is_halfway = files_in("up") == ["a.jpg"]
+      if is_halfway {
+        for path in family_a { upload(path) }
+      }
+
+      is_halfway
+    })
+
+    if was_halfway == true {
+      expect family_a.all(path => read_file("up/{path}") == "jpg")
+      expect files_in("hold") == ["b.jpg", "thumbs/a_9.jpg"] and run.exit_code == 3
+    }
+  })
+}
+
+test "a family stays in DIR if a member goes between the listing and its move" with scenarios {
+  operation = each(1..=200)
+  with_small_hold(arguments => {
+    (run, was_in_time) = run_with_pause(arguments, operation, () => {
+      is_in_dir = read_file("hold/thumbs/a_9.jpg") is not none
+      if is_in_dir { remove_file("hold/thumbs/a_9.jpg") }
+      is_in_dir
+    })
+
+    if was_in_time == true and run.stdout.contains("a_9") {
+      expect moves(run) == ["changed a.jpg thumbs/a_9.jpg", "held b.jpg", "restored x/c.jpg"]
+      expect files_in("hold") == ["a.jpg", "b.jpg"] and run.exit_code == 1
+    }
+  })
+}
+
+test "whichever call to the disk fails, a restore says so or has put back all that's wanted"
+    with scenarios {
+  call = each(0..=200)
+  with_small_hold(arguments => {
+    main_host().edit_disk(disk => disk.failing_calls = [call])
+    run = run_command(arguments)
+    has_failed = main_host().edit_disk(disk => replace(edit disk.failing_calls, []).is_empty())
+    if call == 200 { expect not has_failed }
+    if run.stderr.contains("the survey failed after the restore") {
+      expect run.exit_code == 3 and files_in("hold") == ["b.jpg"]
+    } else {
+      expect_moves_to_be_true(run, "restored", from: "hold", to: "up", small_hold)
+      if run.exit_code < 2 { expect files_in("hold") == ["b.jpg"] }
+    }
+  })
+}
+
+// Each file's contents are its own path.
+fn expect_each_on_a_side(files: [Str]) {
+  for path in files {
+    copies = ["up", "hold"].filter_map(top => read_file("{top}/{path}"))
+    expect not copies.is_empty() and copies.all(text => text == path)
+  }
+}
+
+test "whatever kills a run or fails the disk, a restore then finds every file" with scenarios {
+  files: List<Str> = ["a.jpg", "c.jpg", "thumbs/a_9.jpg", "thumbs/c_9.jpg", "x/y/b.jpg"]
+  with_shop([], () => {
+    for path in files { write_file("up/{path}", path) }
+    wait(1h)
+    out = setting_aside(["c.jpg"])
+    back = "{out.replace("--set-aside", "--restore")} --all"
+    is_going_out = each(true, false)
+    if not is_going_out {
+      expect run_command(out).exit_code == 1
+      main_host().run_function(() => io.remove_tree("up/x") catch e { panic("{e}") })
+    }
+
+    simulate(() => _ = run_command(if is_going_out { out } else { back }))
+    expect_each_on_a_side(files)
+
+    // A power cut in a rename can leave a file on both sides, and then its family is `taken`.
+    (in_tree, in_dir) = (files_in("up"), files_in("hold"))
+    var found = List<Text>()
+    for move in moves(run_command(back)) {
+      words = move.words().list()
+      is_doubled = words[1..].any(path => in_tree.has(path))
+      expect words[0] == if is_doubled { "taken" } else { "restored" }
+      for path in words[1..] { found.push(path) }
+    }
+
+    expect found.sorted() == in_dir
+
+    // The simulation may cut the power again, which can return to DIR what the killed run moved.
+    expect_each_on_a_side(files)
   })
 }

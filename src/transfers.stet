@@ -22,17 +22,20 @@ pub fn Moves.moved_files(self) -> List<File> {
 // The change time that this run's own rename gave each file, and so its hard links too.
 type Renamed = Map<Identity, Moment>
 
-pub fn set_aside(dir: Holding, abandoned: [List<File>]) -> Moves {
+pub fn set_aside(edit dir: Holding, abandoned: [List<File>]) -> Moves {
   var moves = Moves {}, renamed = Renamed()
   for files in abandoned {
-    verdict = take_out_family(dir, files, edit renamed) catch obstacle { Verdict.stopped(obstacle) }
+    verdict = take_out_family(edit dir, files, edit renamed) catch obstacle {
+      Verdict.stopped(obstacle)
+    }
+
     moves.families.push(Move { verdict, files })
   }
 
-  finish(dir, moves)
+  finish(dir, moves, went_out: true)
 }
 
-fn take_out_family(dir: Holding, files: [File], edit renamed: Renamed) -> Verdict {
+fn take_out_family(edit dir: Holding, files: [File], edit renamed: Renamed) -> Verdict {
   dir.check_way_out(files.map(file => as_expected(file, renamed)))
   for at, file in files {
     renamed[file.details.identity] = dir.take_out(as_expected(file, renamed)) catch obstacle {
@@ -53,18 +56,19 @@ fn as_expected(file: File, renamed: Renamed) -> File {
   File { path: file.path, details: Details { ..file.details, changed } }
 }
 
-pub fn restore(dir: Holding, families: [held.Family], has_gaps: Bool) -> Moves {
+pub fn restore(edit dir: Holding, families: [held.Family], has_gaps: Bool) -> Moves {
   var moves = Moves { has_gaps }
   for family in families {
-    verdict = put_in_family(dir, family) catch obstacle { Verdict.stopped(obstacle) }
+    verdict = put_in_family(edit dir, family) catch obstacle { Verdict.stopped(obstacle) }
     moves.families.push(Move { verdict, files: family.files })
   }
 
-  finish(dir, moves)
+  finish(dir, moves, went_out: false)
 }
 
-fn put_in_family(dir: Holding, family: held.Family) -> Verdict {
+fn put_in_family(edit dir: Holding, family: held.Family) -> Verdict {
   if not family.is_wanted { return :held }
+  if family.gap is some(error) { fail Obstacle.failed(error) }
 
   dir.check_way_in(family.files)
   for at, file in family.files {
@@ -85,8 +89,8 @@ fn put_in_family(dir: Holding, family: held.Family) -> Verdict {
 }
 
 // Syncs the moves, and puts them in the report's order.
-fn finish(dir: Holding, take moves: Moves) -> Moves {
-  dir.sync(moves.moved_files()) catch e {
+fn finish(dir: Holding, take moves: Moves, went_out: Bool) -> Moves {
+  dir.sync(moves.moved_files(), went_out) catch e {
     Log.line("upload-survey: the moves may not survive a power cut: {e}")
     moves.has_gaps = true
   }
