@@ -46,6 +46,9 @@ mkdir -p shop/originals/2019 shop/reviews/17
 touch 'shop/my cat.jpg' shop/signed.jpg shop/originals/2019/a.jpg shop/originals/2019/a_200.jpg
 touch shop/reviews/b.jpg shop/reviews/17/1.jpg shop/orphan.jpg
 ln -s shop/reviews photos
+mkdir -p "odd/$deep" "odd/$latin1"
+touch "odd/${deep}deep.jpg" "odd/$latin1/$latin1.jpg" "odd/$latin1/${latin1}_200.jpg" "odd/two
+lines.jpg"
 echo '{dir/}{name}.jpg -> {dir/}{name}_{width:digits}.jpg' > rules
 
 sleep 2.1  # The survey always allows two seconds for coarse timestamps.
@@ -114,6 +117,27 @@ expect_exit 1 survey shop shop.csv --prefix https://cdn.example --rows 5
 expect_family abandoned '"orphan.jpg"'
 expect_text out '"records":{"present":2,"missing":1,"outside":1,"not_a_file":1},'
 expect_text out '"files":{"referenced":2,"lookalike":4},"families":{"abandoned":1}}'
+
+# A lost photo behind a signed URL blocks no move, and odd names go there and back.
+printf '6,https://cdn.example/lost.jpg?%0300d\n7,https://cdn.example/lost.jpg?%s\n' 0 \
+  "$(printf 'abc/%.0s' $(seq 1100))" >> shop.csv
+mkdir hold
+expect_exit 1 survey shop shop.csv --prefix https://cdn.example --rows 7 --set-aside hold
+expect_text out '"missing":3,'
+expect_family set_aside '"orphan.jpg"'
+printf 'id,path\n' > none.csv
+expect_exit 1 survey odd none.csv --rows 0 --set-aside hold
+expect_text out '"moves":{"set_aside":3}'
+[ -z "$(find odd -type f)" ]
+rm -r odd/d
+expect_exit 0 survey odd none.csv --rows 0 --restore hold --all
+expect_text out '"moves":{"restored":4}'
+[ -f "odd/${deep}deep.jpg" ] && [ -f "odd/${latin1}/${latin1}_200.jpg" ] || exit 1
+
+for dir in '' nowhere rules . alias alias/live /proc; do
+  expect_exit 2 survey up export.csv --restore="$dir"
+done
+[ ! -e nowhere ]
 
 survey_to_full_disk() { survey up export.csv > /dev/full; }
 expect_exit 3 survey_to_full_disk
