@@ -67,6 +67,24 @@ pub fn Holding.check_held(self, file: File) {
 
 // Moves a file from the tree to DIR, if it still has these details. Returns its new change time.
 pub fn Holding.take_out(edit self, file: File) -> Moment {
+  // The file only leaves if the latest look found it as it was. Any later rename is its way back.
+  claim before rename(_, _, path) {
+    path == file.path
+      and (rename called
+        or last look_at_source(_, seen) returned found
+          and seen == path
+          and shows(found, file.details))
+  }
+
+  // It only stays out if a look after the move found the same file, with the same contents' time.
+  claim if succeeds {
+    rename.calls.size == 1 and after rename(_, _, _) returned _ {
+      any look_at_source(_, seen) returned found {
+        seen == file.path and shows(found, Details { ..file.details, changed: result })
+      }
+    }
+  }
+
   make_folders(@uploads, @held, file.path, edit @synced_in_dir)
   before = look_at_source(@uploads, file.path)
   if tree.details_of(before) != file.details { fail Obstacle.changed }
@@ -81,6 +99,14 @@ pub fn Holding.take_out(edit self, file: File) -> Moment {
     @put_in(file.path) catch e { fail strand(file.path, "DIR", e) }
     fail obstacle
   }
+}
+
+spec fn shows(found: unix.Metadata, details: Details) -> Bool {
+  found.device == details.identity.device
+    and found.inode == details.identity.inode
+    and found.size == details.bytes
+    and found.modified.moment() == details.modified
+    and found.changed.moment() == details.changed
 }
 
 // Moves whatever is at a path in DIR to the tree.

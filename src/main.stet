@@ -2,6 +2,7 @@
 //
 // Reads and checks the inputs, runs the survey and any moves, and prints the report.
 import cli
+import file_details
 import io
 import system
 import ./export
@@ -107,6 +108,37 @@ claim before restore(_, _) { open_holding returned _ }
 claim never uses files except [files.read, open_holding, set_aside, restore]
 claim never uses programs
 
+// No file is ever written, removed or replaced. Files and drafted folders are only renamed, to a
+// name that's free, and the rest of these are only for folders.
+claim never uses files except [
+  files.read,
+  io.Folder.rename_new,
+  io.Folder.open_to_edit,
+  io.Folder.lock,
+  io.Folder.sync,
+  io.Folder.sync_all,
+  io.Folder.make_folders,
+  io.Folder.remove_folder_if_empty,
+  file_details.copy_permissions,
+  file_details.set_metadata,
+]
+
+// Files are only set aside by findings in which no orphan is recorded or newer than the export.
+claim before set_aside(_, found) {
+  any cli.read<Options>(_, _, _, _, _) returned options {
+    any export.parse(_, _) returned exported {
+      any Naming.parse(_) returned naming {
+        (if options.rows is some(promised) { exported.size == promised } else { true })
+          and every family in found.families {
+            families.is_fair(family, options.started) and every member in family.members {
+              is_unreferenced(member.file.path, exported, naming)
+            }
+          }
+      }
+    }
+  }
+}
+
 // An input that the survey can't use, with the message for the user.
 data Refusal { message: Text }
 
@@ -205,6 +237,24 @@ fn run(options: Options) -> u8 {
 }
 
 fn set_aside(take dir: Holding, found: Survey) -> Moves {
+  claim before transfers.set_aside(_, leaving) {
+    every files in leaving {
+      every file in files {
+        any family in found.families {
+          family.verdict is :abandoned and any member in family.members { member.file == file }
+        }
+      }
+    }
+  }
+
+  // Nothing moves after a survey that's incomplete or has a warning.
+  claim before transfers.set_aside(_, _) {
+    found.unused_rules.is_empty()
+      and found.listing.unreadable.is_empty()
+      and (every verdict in found.verdicts { verdict is not :unreadable(_) })
+      and every family in found.families { family.verdict is not :undecided }
+  }
+
   if report.outcome(found) is :incomplete { return withhold("the survey is incomplete") }
   if not found.unused_rules.is_empty() { return withhold("a rule has a warning") }
 

@@ -23,6 +23,11 @@ pub fn Moves.moved_files(self) -> List<File> {
 type Renamed = Map<Identity, Moment>
 
 pub fn set_aside(edit dir: Holding, abandoned: [List<File>]) -> Moves {
+  // Nothing else is taken out of the tree.
+  claim before Holding.take_out(_, leaving) {
+    any files in abandoned { is_among(leaving, files) }
+  }
+
   var moves = Moves {}, renamed = Renamed()
   for files in abandoned {
     verdict = take_out_family(edit dir, files, edit renamed) catch obstacle {
@@ -36,6 +41,17 @@ pub fn set_aside(edit dir: Holding, abandoned: [List<File>]) -> Moves {
 }
 
 fn take_out_family(edit dir: Holding, files: [File], edit renamed: Renamed) -> Verdict {
+  claim before Holding.take_out(_, leaving) { is_among(leaving, files) }
+
+  // A family is only called set aside once each member has left, and none has been put back.
+  claim if succeeds {
+    every file in files {
+      any Holding.take_out(_, left) returned _ { left.path == file.path }
+    }
+  }
+
+  claim if succeeds { Holding.put_in never called }
+
   dir.check_way_out(files.map(file => as_expected(file, renamed)))
   for at, file in files {
     renamed[file.details.identity] = dir.take_out(as_expected(file, renamed)) catch obstacle {
@@ -49,6 +65,14 @@ fn take_out_family(edit dir: Holding, files: [File], edit renamed: Renamed) -> V
   }
 
   :set_aside
+}
+
+// The change time is left out, since the move of a hard link sets it.
+spec fn is_among(leaving: File, files: [File]) -> Bool {
+  any file in files {
+    file.path == leaving.path
+      and file.details == Details { ..leaving.details, changed: file.details.changed }
+  }
 }
 
 fn as_expected(file: File, renamed: Renamed) -> File {
@@ -67,6 +91,18 @@ pub fn restore(edit dir: Holding, families: [held.Family], has_gaps: Bool) -> Mo
 }
 
 fn put_in_family(edit dir: Holding, family: held.Family) -> Verdict {
+  claim if succeeds {
+    result == if family.is_wanted { :restored } else { :held }
+  }
+
+  claim if not family.is_wanted { Holding.put_in never called }
+
+  // A family is only called restored once each member has arrived, and none has been taken back.
+  claim if succeeds and family.is_wanted {
+    Holding.take_back never called
+      and every file in family.files { Holding.put_in(_, file.path) returned _ }
+  }
+
   if not family.is_wanted { return :held }
   if family.gap is some(error) { fail Obstacle.failed(error) }
 
