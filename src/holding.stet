@@ -1,5 +1,5 @@
 // Moves single files between the tree and the folder that holds its orphans, which the user knows
-// as DIR. This is the only module that changes the disk, and no rename of its replaces anything.
+// as DIR. This is the only module that changes the disk, and it never replaces anything.
 import file_details
 import io
 import system
@@ -42,8 +42,9 @@ pub fn Holding.open(tree_path: Path, dir: Path) -> Holding {
   Holding { uploads, held, lock }
 }
 
-// Fails if a family is already seen to be unable to leave the tree.
-pub fn Holding.check_way_out(self, files: [File]) {
+// Checks that a family can leave the tree, and makes its folders in DIR. That's the slow part of a
+// move and the likeliest to fail, so it's best done while the family is still together.
+pub fn Holding.prepare_way_out(edit self, files: [File]) {
   for file in files {
     if tree.details_of(look_at_source(@uploads, file.path)) != file.details {
       fail Obstacle.changed
@@ -51,12 +52,18 @@ pub fn Holding.check_way_out(self, files: [File]) {
   }
 
   for file in files { check_room(@held, file.path) }
+  for file in files {
+    make_folders(@uploads, @held, file.path, edit @synced_in_dir)
+  }
 }
 
 // The same, for a family that's to leave DIR.
-pub fn Holding.check_way_in(self, files: [File]) {
+pub fn Holding.prepare_way_in(edit self, files: [File]) {
   for file in files { @check_held(file) }
   for file in files { check_room(@uploads, file.path) }
+  for file in files {
+    make_folders(@held, @uploads, file.path, edit @synced_in_tree)
+  }
 }
 
 // This ignores the change time, which a hard link's move sets too. No file's age matters in DIR.
@@ -76,7 +83,7 @@ pub fn Holding.take_out(edit self, file: File) -> Moment {
           and shows(found, file.details))
   }
 
-  // It only stays out if a look after the move found the same file, with the same contents' time.
+  // It only stays out if a look after the move found the same file, not written since.
   claim if succeeds {
     rename.calls.size == 1 and after rename(_, _, _) returned _ {
       any look_at_source(_, seen) returned found {

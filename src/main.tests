@@ -1791,6 +1791,22 @@ test "a family that can't be set aside stays whole, and doesn't stop the others"
   })
 }
 
+test "no member moves until all of its family's folders are made" with scenarios {
+  with_shop(["a.jpg", "thumbs/a_9.jpg"], () => {
+    arguments = setting_aside([])
+    deny("thumbs", top: "hold")
+    if each(true, false) {
+      main_host().edit_disk(disk => (disk.denied, disk.failing_syncs) = ([], 1))
+    }
+
+    expect moves(run_command(arguments)) == ["failed a.jpg thumbs/a_9.jpg"]
+
+    // A move and its undoing would have made the photo too recent to try again.
+    main_host().edit_disk(disk => disk.denied = [])
+    expect moves(run_command(arguments)) == ["set_aside a.jpg thumbs/a_9.jpg"]
+  })
+}
+
 test "moving a file doesn't count as a change to its hard links" with scenarios {
   with_shop(["a.jpg"], () => {
     make_folder("thumbs")

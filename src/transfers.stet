@@ -52,7 +52,7 @@ fn take_out_family(edit dir: Holding, files: [File], edit renamed: Renamed) -> V
 
   claim if succeeds { Holding.put_in never called }
 
-  dir.check_way_out(files.map(file => as_expected(file, renamed)))
+  dir.prepare_way_out(files.map(file => as_expected(file, renamed)))
   for at, file in files {
     renamed[file.details.identity] = dir.take_out(as_expected(file, renamed)) catch obstacle {
       var reported = obstacle
@@ -106,7 +106,7 @@ fn put_in_family(edit dir: Holding, family: held.Family) -> Verdict {
   if not family.is_wanted { return :held }
   if family.gap is some(error) { fail Obstacle.failed(error) }
 
-  dir.check_way_in(family.files)
+  dir.prepare_way_in(family.files)
   for at, file in family.files {
     {
       dir.check_held(file)
