@@ -77,9 +77,11 @@
 - A family that's both `changed` and `taken` is `changed`. One with a member on another mounted disk is
   `failed`.
 - The run's own move of a file doesn't count as a change to its hard links, unless it was undone.
+- In DIR, a member has only `changed` if it was written, replaced or removed. A new mode doesn't count.
 - A restore judges DIR's files as if all of them were in the tree at once, beside the tree's own. It
   leaves links, pipes and empty folders in DIR, and doesn't report them.
 - If part of DIR can't be read, a family that may have a member there is `failed`. That's so if the part
   itself, or a file of the tree at a path below it, belongs to the family by the rules.
 - A disk that fails while a restore reads the tree to choose families, or while the moves are synced,
   makes the outcome `incomplete`, and standard error says so.
+- If the survey can't start after a restore, there's no report, and the exit code is 3.

@@ -2,7 +2,8 @@
 
 Compares a live tree of uploads with a database export. It reports the originals that are missing,
 the families of files that nobody refers to, and the cases that are too recent to judge. Uploads can
-continue while it runs. It only reads names and metadata in the tree, and deletes nothing.
+continue while it runs. It can set the orphans aside in another folder, and put back the ones that turn
+out to be wanted. Otherwise it only reads names and metadata, and it never deletes a file.
 
 ## Running it
 Build it on Linux with `stet build -o upload-survey`. Note the time on each side of the export, and
@@ -11,20 +12,16 @@ count the rows in the export's own transaction:
 ```sh
 echo '{dir/}{name}.{ext:word} -> {dir/}thumbs/{name}_{width:digits}.jpg' > rules
 
-started=$(date -u +%FT%TZ)
-rows=$(sqlite3 -bail -csv shop.db <<'SQL'
-begin;
-select count(*) from review_photos;
-.headers on
-.once export.csv
-select id, path from review_photos;
-commit;
-SQL
-)
-finished=$(date -u +%FT%TZ)
+export_and_survey() {
+  started=$(date -u +%FT%TZ)
+  rows=$(sqlite3 -bail -csv shop.db 'begin' 'select count(*) from review_photos' \
+    '.headers on' '.once export.csv' 'select id, path from review_photos' 'commit') || return 2
+  finished=$(date -u +%FT%TZ)
+  ./upload-survey uploads export.csv rules --started "$started" --finished "$finished" \
+    --rows "$rows" "$@" > report.jsonl
+}
 
-./upload-survey uploads export.csv rules --started "$started" --finished "$finished" \
-  --rows "$rows" > report.jsonl
+export_and_survey
 grep '"verdict":"abandoned"' report.jsonl
 ```
 
@@ -32,7 +29,8 @@ grep '"verdict":"abandoned"' report.jsonl
 
 A record is a URL if the prefix that fits it contains `://`. If its path as written has no file, what
 follows the prefix is cut at the first `?` or `#`, and its escapes are decoded once. A `+` or a stray `%`
-stays. The thumbnails of both paths are kept, and the report shows the path as it was exported.
+stays. The thumbnails of both paths are kept, and the report shows the path as it was exported. A URL's
+path that's too long for a file's name simply has no file.
 
 A record that leads to no file keeps each file whose path ends with a slash and the record's whole path
 in the tree, so `2019/a.jpg` keeps `originals/2019/a.jpg`. If the record is `outside`, its last name is
@@ -45,6 +43,9 @@ their kin are `lookalike`, if no surer verdict applies.
 | `--prefix TEXT` | What records put before a path, such as `https://cdn.example/u/` or `local:`. It can be repeated. |
 | `--margin 10m` | Files that changed this shortly before the export are too recent as well. Make it longer than an upload can wait for its record, plus any difference between the clocks. |
 | `--settle 30s` | If files are missing, the survey waits until this long after the export before it looks again. |
+| `--set-aside DIR` | After the survey, moves each `abandoned` family to the same paths below DIR. It needs `--rows`. |
+| `--restore DIR` | Before the survey, puts back each family in DIR that has a member which would be `referenced`, `thumbnail`, `relative` or `lookalike` in the tree. |
+| `--all` | With `--restore`, puts back every family. |
 
 **The rules** have a line `ORIGINAL -> THUMBNAIL` for each way of naming a thumbnail. A line that
 starts with `#` is a comment. A placeholder that's on both sides has the same value on both.
@@ -63,7 +64,44 @@ Every way of reading a name is tried, so use the narrowest placeholder that fits
 a row can take a quarter of a second on a name that's full of underscores.
 
 A rule gets a warning on standard error, with its line number, if no file in the tree is a thumbnail by
-it of another file there or of a recorded path. The report and the exit code stay the same.
+it of another file there or of a recorded path. The report and the exit code stay the same, unless
+it stops `--set-aside`.
+
+## Clearing out orphans
+Hold them for a month before you delete them. Use a new folder each time, on the tree's file system but
+outside the tree:
+
+```sh
+mkdir held-2027-01
+export_and_survey --set-aside held-2027-01
+```
+
+A month later, put back whatever a fresh export wants, and delete the rest only if that went well:
+
+```sh
+export_and_survey --restore held-2027-01 2> errors
+if [ $? -le 1 ] && ! grep warning errors && ! grep '"verdict":"changed"' report.jsonl; then
+  rm -r held-2027-01
+fi
+```
+
+To undo it all instead, run `export_and_survey --restore held-2027-01 --all`. That also mends a run that
+was killed, which may have left one family on both sides.
+
+- Nothing is set aside if the survey is `incomplete` or a rule gets a warning.
+- A family moves whole or not at all, and one that can't move doesn't stop the others. If a member is
+  changed, replaced or removed before its move, its family ends up in the tree. Should a new upload or a
+  failing disk keep a move from being undone, the family is `failed`, and standard error names the file.
+- Files are renamed, never copied, so they keep their modification time, owner and permissions. A
+  restored file counts as changed until the next export. No move follows a link below either top.
+- Emptied folders stay. A new one gets its twin's permissions, and its owner where that's allowed, but
+  not its default ACL. A kill can leave an empty folder named `.upload-survey-` and a number.
+- A power cut can leave a file on both sides, and its family is then `taken` until you remove one name.
+- NFS can't rename without replacing, so there a file is linked and then unlinked. A kill between the
+  two leaves both names, and an upload that replaces the file just then is lost. Pause uploads there.
+- Two changes aren't noticed: a write after the move, by a program that had the file open, and one in the
+  instant before it that keeps the size and the modification time.
+- A restore doesn't follow a record's way out of the tree and back to a file that's still in DIR.
 
 ## The report
 Each line is a JSON object with a `kind`. The last is the `summary`, which counts the verdicts. A name
@@ -73,6 +111,7 @@ that isn't UTF-8 is written as `{"hex":"…"}`.
 {"kind":"record","verdict":"missing","path":"2019/a.png","line":2,"id":"17"}
 {"kind":"file","verdict":"thumbnail","path":"2019/thumbs/a_200.jpg","line":2,"id":"17"}
 {"kind":"family","verdict":"abandoned","files":[{"path":"2019/b.png","bytes":6},{"path":"2019/thumbs/b_200.jpg","bytes":6}]}
+{"kind":"move","verdict":"restored","files":[{"path":"a.jpg","bytes":3}]}
 ```
 
 | Kind | Verdict | Meaning |
@@ -95,9 +134,17 @@ that isn't UTF-8 is written as `{"hex":"…"}`.
 | | `undecided` | A member couldn't be looked at again, or the disk failed or the tree was replaced during the survey. |
 | `skipped` | | A link, a pipe, a socket or a device. These are never judged. |
 | `unreadable` | | A part of the tree that couldn't be read. |
+| `move` | `set_aside`, `restored` | The family moved. |
+| | `held` | No record wants it, so it stays in DIR. |
+| | `changed` | A member changed or went, so it stays. |
+| | `taken` | Something is already at a member's destination, or a file or link is where a folder is needed. |
+| | `failed` | Any other failure, which the line gives as `error`. |
+
+With `--set-aside` or `--restore`, the summary ends with `moves` and `bytes_moved`.
 
 It exits with 0 if all is well, with 1 if a family is abandoned or a record's path has no file, with 2
-if an input is refused, and with 3 if something couldn't be read or the report couldn't be written.
+if an input is refused, and with 3 if something couldn't be read or the report couldn't be written. It's
+3 as well if a family is `taken` or `failed`, or setting aside was withheld. After 2, nothing has moved.
 
 ## Before you delete anything
 - Export every table that refers to the tree. Other files there, such as `.htaccess`, are orphans too.
@@ -126,7 +173,8 @@ if an input is refused, and with 3 if something couldn't be read or the report c
   has been removed or pointed elsewhere. Either way a record may have meant an abandoned file, so look
   into `unreadable` and `missing_or_deleted` records first.
 - A link out of the tree makes its records `unreadable`, unless the variable `UPLOAD_DISKS` lists where
-  it leads (with commas between several). The files there need a survey of their own.
+  it leads (with commas between several). The files there need a survey of their own. Give the
+  target there, and not the link. Nor may the export or the rules be named by such a link.
 
 ## What's proved, and what's tested
 These are proved of the findings that are handed to the report, for any export and whatever the disk
@@ -144,8 +192,9 @@ that hasn't been replaced, and that's only tested.
 - **No file is left out.** Each file that the walk listed is kept or in a family. That the walk lists
   them all, how they're grouped, and that no more is kept than should be, are only tested.
 - **Missing means looked for twice.** A file is only called missing if it isn't in the walk's listing,
-  and a look after the walk found nothing there. For a URL, that goes for both paths. The wait for
-  `--settle`, and the choice between `missing` and `missing_or_deleted`, are only tested.
+  and a look after the walk found nothing there. For a URL, that goes for both paths, and one that's
+  refused as too long counts as nothing. What's too long, the wait for `--settle`, and the choice between
+  `missing` and `missing_or_deleted`, are only tested.
 - **Each record has one verdict,** which follows from its own path, and one line is made for it, in the
   export's order. That each row of the CSV becomes a record, and which of a URL's two paths gives the
   verdict when it isn't missing, are only tested.
@@ -155,13 +204,28 @@ that hasn't been replaced, and that's only tested.
   a denied or invalid path, and any error there makes the outcome `incomplete`. That each of the disk's
   errors gets into the findings is only tested.
 
-The compiler checks that the program only reads files and runs no other program. The limits in
-package.stet enforce that as it runs, and confine what it reads.
+These are proved of the moves:
+- **Only orphans are set aside.** The files that are to leave are those of abandoned families, for which
+  the first two rules above hold, from an export with the promised rows and a survey with no error or
+  warning in its findings.
+- **A file is looked at on both sides of its move.** It only leaves if the latest look found the survey's
+  inode, size and modification time, and only counts as moved if a look afterward does too. That the
+  change time which is compared is the survey's, and putting back a file that fails, are only tested.
+- **A family is only called moved if each member was,** and a `held` one isn't touched. Which families
+  are wanted, and undoing a move that stops halfway, are only tested.
+- **Without `--set-aside` or `--restore`, nothing on the disk changes.**
+
+The compiler checks that the program has no call that writes or removes a file or renames over one, and
+that it runs no other program. The limits in package.stet confine it to the tree, DIR and its inputs.
+That each file is in the tree or in DIR after a kill, a power cut or a failing disk is only tested, by
+simulation, and with real kills among 100,000 orphans.
 
 The report's text, the warnings and the exit codes are only tested. The tests compare reports with a
 plain model, make generated changes during and after the export, change the tree or fail the disk at each
-file operation in turn, and run the built program on a real disk during uploads. Denied folders and
-second disks are only simulated.
+file operation in turn, and run the built program on a real disk during uploads. Denied folders, second
+disks and users other than root are only simulated.
 
 A million files take about 7 s and 500 MB, with a warm cache. That's 12 s and 800 MB if every record is
 misspelled, and 13 s and 950 MB if every record is a URL that needs decoding.
+Setting a million files aside takes about 40 s and 700 MB, and restoring them 50 s and 600 MB. Each folder
+that's made waits for the disk, so 100,000 of those take a minute.
