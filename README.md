@@ -211,7 +211,7 @@ These are proved of the moves:
 - **A file is looked at on both sides of its move.** It only leaves if the latest look found the survey's
   inode, size and modification time, and only counts as moved if a look afterward does too. That the
   change time which is compared is the survey's, and putting back a file that fails, are only tested.
-- **A family is only called moved if each member was,** and a `held` one isn't touched. Which families
+- **A family's move only succeeds if each member's does,** and an unwanted one stays. Which families
   are wanted, and undoing a move that stops halfway, are only tested.
 - **Without `--set-aside` or `--restore`, nothing on the disk changes.**
 

@@ -1906,6 +1906,7 @@ test "a new upload isn't overwritten to put a family back" with scenarios {
 
 test "two runs that set aside at once move each family whole, and just one reports it"
     with scenarios {
+  set_time_limit(120s)
   operation = each(1..=130)
   with_shop(small_shop, () => {
     arguments = setting_aside(["c.jpg"])

@@ -126,7 +126,7 @@ assert moves(start(recorded, "--restore", "hold", "--all"), 1) == {"restored": l
 print(f"restored {len(left)} files in {time.monotonic() - began:.1f} s")
 assert scan("up") == (files, folders)
 
-# A run that's killed as it makes a folder may leave a draft, so only the files are compared.
+# This run is killed on the way out, while it's still making folders.
 shutil.rmtree("hold")
 os.mkdir("hold")
 time.sleep(2.1)
