@@ -1,13 +1,12 @@
 # Notes
 
 ## Open questions
-- **What if a family can't be put back, after a member has stopped its move?** A new upload may have
-  taken the path of a member that had already left. Nothing is overwritten, so that member stays in DIR
-  and the rest go back. The family is `failed`, and standard error names the file.
-- **Which order is "path order"?** Move lines go by the bytes of the whole path, so `a.jpg` comes before
-  `a/b.jpg`. The other lines keep the walk's order, in which it comes after.
-- **Should a wanted family that's `changed` make a restore `incomplete`?** It doesn't, as the ticket
-  says, though it stays in DIR. README.md's routine looks for such lines before it deletes.
+- **Should a protected file keep its thumbnails, or its original?** It doesn't, since the ticket only
+  keeps files that match. The rest of its family is judged as before, and may be set aside without it. So
+  the placeholder picture's thumbnails need a pattern too.
+- **Should a pattern that matches no file stop DIR from being deleted?** The exit code doesn't, as the
+  ticket says. But the message is a `warning`, so README.md's routine keeps DIR, in case the pattern is
+  mistyped and the shop's own files are still there.
 
 ## Rules that must always hold
 1. Nothing that was created or changed after the export began is called an orphan.
@@ -24,7 +23,10 @@
    the tree or in DIR, where `--restore` finds it.
 10. A finished run has set aside only files that nothing refers to and that haven't changed since the
     export began.
-11. A family moves whole or not at all, and no move follows a link below the top of either folder.
+11. A family moves whole or not at all, and no move follows a link below the top of either folder. A
+    protected file isn't a member of a family in the tree.
+12. A file that matches a `--keep` pattern is never called an orphan or set aside.
+13. `--keep` never makes an orphan of a file that wouldn't be one without it.
 
 ## Other rules
 - Two seconds are always added to `--margin`, since file systems round times down.
@@ -72,6 +74,16 @@
   part of its path keeps that file.
 - A tree that's swapped in between the export and the survey is surveyed like any other.
 - The walk enters other disks that are mounted in the tree.
+- A family is formed and judged with its protected files, which are then left off its line. So it isn't
+  split by them, and it may be `too_recent` or `undecided` with no `doubt` on the line.
+- A protected file that can't be looked at again gets an `unreadable` line too.
+- As in a rule, spaces at a pattern's ends don't count, and it can't hold `->`, a line break, or a `#`
+  after a space or a tab. The report gives the pattern as it was typed.
+- A pattern only gets its warning if no regular file matches it, even one that's kept for another reason
+  or by an earlier pattern. With `--restore`, that's judged after the moves.
+- Move lines go by the bytes of the whole path, so `a.jpg` comes before `a/b.jpg`. The other lines keep
+  the walk's order, in which it comes after.
+- If a member's move can't be undone, it stays where it is and the rest go back.
 - A run that uses DIR waits for any other that does, unless the disk has no locks.
 - If setting aside is withheld, there are no move lines. It's withheld even if no family is abandoned.
 - A family that's both `changed` and `taken` is `changed`. One with a member on another mounted disk is
@@ -80,6 +92,9 @@
 - In DIR, a member has only `changed` if it was written, replaced or removed. A new mode doesn't count.
 - A restore judges DIR's files as if all of them were in the tree at once, beside the tree's own. It
   leaves links, pipes and empty folders in DIR, and doesn't report them.
+- A file in DIR that matches a pattern brings its whole family back. That doesn't clear a folder which
+  may have been moved, for the survey of the same run.
+- A `changed` family makes a restore `incomplete`, but not a run that sets aside.
 - If part of DIR can't be read, a family that may have a member there is `failed`. That's so if the part
   itself, or a file of the tree at a path below it, belongs to the family by the rules.
 - A disk that fails while a restore reads the tree to choose families, or while the moves are synced,
