@@ -80,7 +80,7 @@ A month later, put back whatever a fresh export wants, and delete the rest only 
 
 ```sh
 export_and_survey --restore held-2027-01 2> errors
-if [ $? -le 1 ] && ! grep warning errors && ! grep '"verdict":"changed"' report.jsonl; then
+if [ $? -le 1 ] && ! grep warning errors; then
   rm -r held-2027-01
 fi
 ```
@@ -144,7 +144,8 @@ With `--set-aside` or `--restore`, the summary ends with `moves` and `bytes_move
 
 It exits with 0 if all is well, with 1 if a family is abandoned or a record's path has no file, with 2
 if an input is refused, and with 3 if something couldn't be read or the report couldn't be written. It's
-3 as well if a family is `taken` or `failed`, or setting aside was withheld. After 2, nothing has moved.
+3 as well if a family is `taken` or `failed`, if one is `changed` in a restore, or if setting aside was
+withheld. After 2, nothing has moved.
 
 ## Before you delete anything
 - Export every table that refers to the tree. Other files there, such as `.htaccess`, are orphans too.

@@ -2188,7 +2188,8 @@ test "undoing a restore never takes a new upload out of the tree" with scenarios
   })
 }
 
-test "a family stays in DIR if a member goes between the listing and its move" with scenarios {
+test "a restore is incomplete if a wanted member goes between the listing and its move"
+    with scenarios {
   operation = each(1..=200)
   with_small_hold(arguments => {
     (run, was_in_time) = run_with_pause(arguments, operation, () => {
@@ -2199,7 +2200,8 @@ test "a family stays in DIR if a member goes between the listing and its move" w
 
     if was_in_time == true and run.stdout.contains("a_9") {
       expect moves(run) == ["changed a.jpg thumbs/a_9.jpg", "held b.jpg", "restored x/c.jpg"]
-      expect files_in("hold") == ["a.jpg", "b.jpg"] and run.exit_code == 1
+      expect files_in("hold") == ["a.jpg", "b.jpg"] and run.exit_code == 3
+      expect run.stdout.contains(`"outcome":"incomplete"`)
     }
   })
 }

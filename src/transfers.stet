@@ -9,10 +9,13 @@ pub type Verdict = set_aside | restored | held | stopped(Obstacle)
 pub data Move { verdict: Verdict, files: List<File> }
 
 // `has_gaps` says that work was left undone which no family's verdict shows. Standard error has it.
-pub data Moves { families: List<Move> = [], has_gaps: Bool = false }
+pub data Moves { families: List<Move> = [], has_gaps: Bool = false, is_restore: Bool = false }
 
+// A family that has changed is safe in the tree, but not in DIR, which the user deletes next.
 pub fn Moves.is_incomplete(self) -> Bool {
-  @has_gaps or @families.any(move => move.verdict is :stopped(:taken) | :stopped(:failed(_)))
+  @has_gaps or @families.any(move => {
+    move.verdict is :stopped(obstacle) and (@is_restore or obstacle is not :changed)
+  })
 }
 
 pub fn Moves.moved_files(self) -> List<File> {
@@ -37,7 +40,7 @@ pub fn set_aside(edit dir: Holding, abandoned: [List<File>]) -> Moves {
     moves.families.push(Move { verdict, files })
   }
 
-  finish(dir, moves, went_out: true)
+  finish(dir, moves)
 }
 
 fn take_out_family(edit dir: Holding, files: [File], edit renamed: Renamed) -> Verdict {
@@ -81,13 +84,13 @@ fn as_expected(file: File, renamed: Renamed) -> File {
 }
 
 pub fn restore(edit dir: Holding, families: [held.Family], has_gaps: Bool) -> Moves {
-  var moves = Moves { has_gaps }
+  var moves = Moves { has_gaps, is_restore: true }
   for family in families {
     verdict = put_in_family(edit dir, family) catch obstacle { Verdict.stopped(obstacle) }
     moves.families.push(Move { verdict, files: family.files })
   }
 
-  finish(dir, moves, went_out: false)
+  finish(dir, moves)
 }
 
 fn put_in_family(edit dir: Holding, family: held.Family) -> Verdict {
@@ -125,8 +128,8 @@ fn put_in_family(edit dir: Holding, family: held.Family) -> Verdict {
 }
 
 // Syncs the moves, and puts them in the report's order.
-fn finish(dir: Holding, take moves: Moves, went_out: Bool) -> Moves {
-  dir.sync(moves.moved_files(), went_out) catch e {
+fn finish(dir: Holding, take moves: Moves) -> Moves {
+  dir.sync(moves.moved_files(), went_out: not moves.is_restore) catch e {
     Log.line("upload-survey: the moves may not survive a power cut: {e}")
     moves.has_gaps = true
   }
