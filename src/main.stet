@@ -10,6 +10,7 @@ import ./families
 import ./held
 import ./holding { Holding }
 import ./naming { Naming }
+import ./protection { KeepRule }
 import ./report
 import ./survey { Survey }
 import ./timing { Span, Window }
@@ -28,6 +29,7 @@ data Options {
   finished: Moment,      // when the export ended
   rows: Rows?,           // how many records the export must have
   prefix: List<Text>,    // what records put before a path in the tree, such as a URL
+  keep: List<Text>,      // keep the files that match, such as {dir/}.htaccess
   margin: Span = 10m,    // don't judge files that changed this shortly before the export
   settle: Span = 30s,    // look again for missing files no sooner than this after the export
   set_aside: cli.File?,  // move the abandoned families to this folder, which needs --rows
@@ -47,6 +49,7 @@ Options is cli.Cli {
   finished as "--finished TIME"
   rows as "--rows N"
   prefix as "--prefix TEXT"
+  keep as "--keep PATTERN"
   margin as "--margin DURATION"
   settle as "--settle DURATION"
   set_aside as "--set-aside DIR"
@@ -196,6 +199,12 @@ fn read_rules(options: Options) -> Naming {
   }
 }
 
+fn read_keep_rules(options: Options) -> List<KeepRule> {
+  protection.parse(options.keep) catch e {
+    fail Refusal { message: "--keep {e.typed}: {e.message}" }
+  }
+}
+
 fn open_holding(options: Options, dir: cli.File) -> Holding {
   Holding.open(options.tree.path(), dir.path()) catch holding.BadFolder(problem) {
     fail Refusal { message: "{dir.text()}: {problem.message}" }
@@ -204,6 +213,7 @@ fn open_holding(options: Options, dir: cli.File) -> Holding {
 
 fn run(options: Options) -> u8 {
   window = Window { started: options.started, finished: options.finished, margin: options.margin }
+  keep_rules = read_keep_rules(options)
   uploads = Tree.open(options.tree.path())
   aside = options.set_aside.map(dir => open_holding(options, dir))
   back = options.restore.map(dir => (open_holding(options, dir), Tree.open(dir.path())))
@@ -217,7 +227,7 @@ fn run(options: Options) -> u8 {
     moves = restore(dir, held.choose(contents, uploads, exported, rules, window, options.all))
   }
 
-  found = survey.run(uploads, exported, rules, window, options.settle) catch e {
+  surveyed = survey.run(uploads, exported, rules, window, options.settle) catch e {
     if moves is none { fail e }
 
     // It's too late to refuse, which would say that nothing has moved.
@@ -227,6 +237,7 @@ fn run(options: Options) -> u8 {
     )
   }
 
+  found = protection.protect(surveyed, keep_rules)
   for line in found.unused_rules { warn_of_rule(options, line) }
   if take aside is some(dir) { moves = set_aside(dir, found) }
   io.with_stdout(add => report.write(exported, found, moves, add)) catch e {

@@ -2,6 +2,7 @@
 // Its links may also lead to the folder `elsewhere`.
 import file_details
 import json
+import shlex
 import sim
 import unicode
 import server/scenarios {
@@ -229,7 +230,7 @@ fn kept(run: CommandResult) -> List<Text> {
   for text in run.stdout.lines() {
     line = json.parse(text)
     if line.at("kind").text() != "file" { continue }
-    cause = line.at("id").opt_text() else line.at("link").text()
+    cause = line.at("id").opt_text() else line.at("link").opt_text() else line.at("pattern").text()
     found.push("{line.at("path").text()} {line.at("verdict").text()} {cause}")
   }
 
@@ -2261,5 +2262,217 @@ test "whatever kills a run or fails the disk, a restore then finds every file" w
 
     // The simulation may cut the power again, which can return to DIR what the killed run moved.
     expect_each_on_a_side(files)
+  })
+}
+
+fn keeping(arguments: Str, patterns: [Str]) -> Text {
+  arguments + patterns.map(pattern => " " + shlex.join(["--keep", pattern])).join("")
+}
+
+const htaccess = `{dir/}.htaccess`
+const one_review: List<Str> = ["2019/a.jpg", "2019/thumbs/a_200.jpg"]
+const review_lines: List<Text> = ["2019/a.jpg referenced 1", "2019/thumbs/a_200.jpg thumbnail 1"]
+
+test "a file that matches --keep is protected whatever its age, among the other kept files"
+    with scenarios {
+  age = each(Age.all)
+  with_shop(one_review + [".htaccess", "2019/.htaccess", "2019/b.jpg"], () => {
+    run = run_command(keeping(age.arguments(["2019/a.jpg"]), [htaccess]))
+    expect run.stdout.lines()[1..3] == [
+      `{"kind":"file","verdict":"protected","path":".htaccess","pattern":"{dir/}.htaccess"}`,
+      `{"kind":"file","verdict":"protected","path":"2019/.htaccess","pattern":"{dir/}.htaccess"}`,
+    ]
+    expect kept(run)[2..] == review_lines and families(run) == age.strays(["2019/b.jpg"])
+    expect run.stdout.contains(`"files":{"protected":2,"referenced":1,"thumbnail":1},`)
+    expect run.exit_code == (if age == :older { 1 } else { 0 }) and run.stderr == ""
+  })
+}
+
+test "a pattern has to match the whole path, and case counts" with scenarios {
+  age = each(Age.all)
+  strays: List<Str> = ["2019/index.html", "index.html.bak", "old/INDEX.HTML"]
+  with_shop(one_review + strays + ["index.html"], () => {
+    run = run_command(keeping(age.arguments(["2019/a.jpg"]), ["index.html"]))
+    expect kept(run) == review_lines + ["index.html protected index.html"]
+    expect families(run) == age.strays(strays)
+  })
+}
+
+test "a protected file's line gives the first pattern that matches" with scenarios {
+  age = each(Age.all)
+  (in_tmp, partial) = (`tmp/{dir/}{name}`, `{dir/}{name}.part`)
+  with_shop(one_review + ["c.part", "tmp/7/1.part", "tmp/lock", "tmp2/lock"], () => {
+    run = run_command(keeping(age.arguments(["2019/a.jpg"]), [in_tmp, partial]))
+    expect kept(run)
+      == review_lines + [
+        "c.part protected {partial}",
+        "tmp/7/1.part protected {in_tmp}",
+        "tmp/lock protected {in_tmp}",
+      ]
+    expect families(run) == age.strays(["tmp2/lock"])
+  })
+}
+
+test "a file that's kept anyway has its usual line" with scenarios {
+  (age, anything) = (each(Age.all), `{dir/}{name}`)
+  with_shop(one_review + ["2019/c.jpg", "linked.jpg", "robots.txt"], () => {
+    link("latest.jpg", "linked.jpg")
+    run = run_command(keeping(age.arguments(["2019/a.jpg", "2019/C.JPG"]), [anything]))
+    expect kept(run) == [
+      "2019/a.jpg referenced 1",
+      "2019/c.jpg lookalike 2",
+      "2019/thumbs/a_200.jpg thumbnail 1",
+      "linked.jpg behind_link latest.jpg",
+      "robots.txt protected {anything}",
+    ]
+    expect families(run).is_empty() and run.exit_code == 1
+  })
+}
+
+test "a pattern is read like a side of a rule, and reported as it was typed" with scenarios {
+  (file, pattern, reported) = each(
+    ("a b", " a b ", `" a b "`),
+    ("#a#", "#a#", `"#a#"`),
+    ("caf\u{10fee9}", "caf\u{10fee9}", `{"hex":"636166e9"}`),
+  )
+  with_shop([file], () => {
+    run = run_command(keeping(export_paths([]), [pattern]))
+    expect run.stdout.contains(`"pattern":` + reported) and run.exit_code == 0
+  })
+}
+
+test "a pattern that a rule couldn't have is refused, and nothing moves" with scenarios {
+  with_shop(one_review + ["b.jpg", "../hold/.htaccess", "../hold/2019/b.jpg"], () => {
+    arguments = each(setting_aside(["2019/a.jpg"]), "{restoring(["2019/a.jpg"])} --all")
+    changes = disk_changes()
+    for pattern in [
+      "tmp/",
+      "",
+      " ",
+      "/a",
+      "../a",
+      `{a`,
+      `{a}{a}`,
+      `{a:digit}`,
+      `x{dir/}a`,
+      "a -> b",
+      "a # mine",
+      "a\nb",
+    ] {
+      expect_refusal(keeping(arguments, [htaccess, pattern]), "--keep")
+    }
+
+    expect disk_changes() == changes
+  })
+}
+
+test "a protected file isn't set aside, though the rest of its family is" with scenarios {
+  with_shop([".htaccess", "blank.png", "thumbs/blank_9.jpg", "x/.htaccess", "x/b.jpg"], () => {
+    arguments = keeping(setting_aside([]), [htaccess, "blank.png"])
+    expect moves(run_command(arguments)) == ["set_aside thumbs/blank_9.jpg", "set_aside x/b.jpg"]
+    expect files_in("up") == [".htaccess", "blank.png", "x/.htaccess"]
+  })
+}
+
+test "a recent file still spares its family if it's protected" with scenarios {
+  (protected, other) = each(("a.jpg", "thumbs/a_9.jpg"), ("thumbs/a_9.jpg", "a.jpg"))
+  with_shop([other], () => {
+    arguments = setting_aside([])
+    upload(protected)
+    run = run_command(keeping(arguments, [protected]))
+    expect families(run) == ["too_recent {other}"] and files_in("hold").is_empty()
+  })
+}
+
+test "a protected file still joins a family together" with scenarios {
+  with_shop(["a.jpg", "thumbs/a_9.jpg"], () => {
+    arguments = export_paths([])
+    upload("a.png")
+    expect families(run_command(keeping(arguments, ["thumbs/a_9.jpg"])))
+      == ["too_recent a.jpg a.png:changed"]
+  })
+}
+
+test "it still shows that its folder may have moved, and never that it hasn't" with scenarios {
+  with_shop(["pending/7/a.jpg", "pending/7/b.jpg", "pending/7/c.jpg", "live/d.jpg"], () => {
+    recorded: List<Str> = each(["pending/7/a.jpg", "live/7/b.jpg"], ["live/d.jpg"])
+    arguments = export_while(recorded, () => {
+      move("up/pending/7", "up/live/7")
+      upload("live/7/new.jpg")
+    })
+
+    run = run_command(keeping(arguments, [`{dir/}a.jpg`]))
+    expect families(run).has("too_recent live/7/c.jpg:maybe_moved")
+  })
+}
+
+test "a protected file that can't be looked at again is reported, and nothing is set aside"
+    with scenarios {
+  with_shop([".htaccess", "a.jpg", "b.jpg", "thumbs/a_9.jpg"], () => {
+    arguments = keeping("{setting_aside(["lost.jpg"])} --settle 30s", [htaccess, "a.jpg"])
+    process = scenarios.start_command(arguments)
+    wait(10s)
+    denied = each(".htaccess", "a.jpg")
+    deny(denied)
+    expect process.wait_for_exit(1m) == 3 and files_in("hold").is_empty()
+
+    run = CommandResult { stdout: process.stdout() }
+    expect run.stdout.contains(`{"kind":"unreadable","path":"` + denied + `","error":`)
+    expect kept(run) == [".htaccess protected {htaccess}", "a.jpg protected a.jpg"]
+    expect families(run).has("undecided thumbs/a_9.jpg") == (denied == "a.jpg")
+  })
+}
+
+test "a fault in looking at a protected file is reported too" with scenarios {
+  with_shop(["a.jpg", "b.jpg", "thumbs/a_9.jpg", "x/.htaccess"], () => {
+    expect_faults_to_be_reported(keeping(export_paths(["a.jpg"]), [htaccess]))
+  })
+}
+
+// Patterns for --keep, each with the photos that it matches.
+table Shield | pattern: Str               | paths: List<Str> {
+  one_photo  | "a.png"                    | ["a.png"]
+  top_jpg    | `{name}.jpg`               | ["a.jpg", "b.jpg"]
+  small      | `thumbs/{name}_1.jpg`      | ["thumbs/a_1.jpg", "thumbs/b_1.jpg"]
+  any_depth  | `{dir/}a_{size:2|1_1}.jpg` | ["thumbs/a_2.jpg", "thumbs/thumbs/a_1_1.jpg"]
+  starred    | "*.jpg"                    | []
+}
+
+fn first_shield(shields: [Shield], path: Str) -> Shield? {
+  shields.first_where(shield => shield.paths.has(path))
+}
+
+test "--keep moves the files that match from families to lines of their own, and changes no more" (
+  older: List<Photo>,
+  newer: List<Photo>,
+  recorded: List<Photo>,
+  shields: List<Shield>,
+) with scenarios {
+  with_shop(older.map(photo => photo.path), () => {
+    arguments = "{export_paths(recorded.map(photo => photo.path))} --settle 0s"
+    for photo in newer { upload(photo.path) }
+    plain = run_command(arguments)
+    var expected_kept = kept(plain), expected_families = List<Text>()
+    for family in families(plain) {
+      words = family.words().list()
+      var rest = ""
+      for member in words[1..] {
+        path = member.cut(':').0
+        if first_shield(shields, path) is some(shield) {
+          expected_kept.push("{path} protected {shield.pattern}")
+        } else {
+          rest.add(" {member}")
+        }
+      }
+
+      if not rest.is_empty() { expected_families.push("{words[0]}{rest}") }
+    }
+
+    run = run_command(keeping(arguments, shields.map(shield => shield.pattern)))
+    expect kept(run) == expected_kept.sorted() and families(run) == expected_families
+    expect verdicts(run, "record") == verdicts(plain, "record")
+
+    is_healthy = orphans(run).is_empty() and recorded.all(photo => (older + newer).has(photo))
+    expect run.exit_code == if is_healthy { 0 } else { 1 }
   })
 }

@@ -36,8 +36,7 @@ fn Naming.add_rule(edit self, rule: Str, line: Int) {
   (left, some(right)) = rule.cut_text("->")
     else fail BadRule { line, message: "expected ORIGINAL -> THUMBNAIL" }
 
-  // Either would become part of the pattern, which would then match nothing.
-  if right.contains("->") or right.contains(" #") or right.contains("\t#") {
+  if runs_on(right) {
     fail BadRule { line, message: "each rule and each comment needs a line of its own" }
   }
 
@@ -58,6 +57,12 @@ fn Naming.add_rule(edit self, rule: Str, line: Int) {
   @originals.push(Side(original, shared))
   @thumbnails.push(Side(thumbnail, shared))
   @lines.push(line)
+}
+
+// Whether a side goes on into another side, a comment or another line. That would become part of
+// its pattern, which would then match nothing.
+pub fn runs_on(side: Str) -> Bool {
+  side.contains("->") or side.contains(" #") or side.contains("\t#") or side.has('\n')
 }
 
 fn Side.new(take pattern: Pattern, shared: [Text]) -> Side {

@@ -124,6 +124,7 @@ fn file_line(path: Str, keep: Keep, exported: [Record]) -> json.Writer {
     :recorded(_, record, _) | :lookalike(record) | :guessed(record) =>
       with_record(line, exported[record])
     :behind_link(link) => with_name(line, "link", link)
+    :protected(pattern) => with_name(line, "pattern", pattern)
   }
 }
 
@@ -134,6 +135,7 @@ fn keep_name(keep: Keep) -> Str {
     :recorded(:relative, _, _) => "relative"
     :lookalike(_) | :guessed(_) => "lookalike"
     :behind_link(_) => "behind_link"
+    :protected(_) => "protected"
   }
 }
 

@@ -15,7 +15,8 @@ pub type Keep =
   | lookalike(record: Size)
   // The same, by a part of its path or by a URL that didn't need decoding. It's reported alike.
   | guessed(record: Size)
-  | behind_link(link: Text)  // It or its kin has a second path, which the rules may go by.
+  | behind_link(link: Text)   // It or its kin has a second path, which the rules may go by.
+  | protected(pattern: Text)  // It matches a --keep pattern, and nothing else keeps it.
 
 // `keeps` has an entry for each file, which is none if nothing refers to it. `strays` has the
 // positions of those files, grouped into families. `unused_rules` has the line of each rule by
