@@ -239,6 +239,7 @@ fn run(options: Options) -> u8 {
 
   found = protection.protect(surveyed, keep_rules)
   for line in found.unused_rules { warn_of_rule(options, line) }
+  for typed in protection.unmatched(keep_rules, found.listing.files) { warn_of_pattern(typed) }
   if take aside is some(dir) { moves = set_aside(dir, found) }
   io.with_stdout(add => report.write(exported, found, moves, add)) catch e {
     return report_error(report.Outcome.incomplete.exit_code, "the report is incomplete: {e}")
@@ -296,6 +297,10 @@ fn warn_of_gaps(place: Literal, gaps: [Unreadable]) {
 fn warn_of_rule(options: Options, line: Int) {
   place = system.unquoted_line("{options.rules.text()}: line {line}")
   Log.line("upload-survey: warning: {place}: no file in the tree is a thumbnail by this rule")
+}
+
+fn warn_of_pattern(typed: Str) {
+  Log.line("upload-survey: warning: --keep {system.unquoted_line(typed)} matches no file")
 }
 
 // Prints the message on standard error, with any control characters escaped, and returns the code.

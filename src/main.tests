@@ -2429,6 +2429,24 @@ test "a fault in looking at a protected file is reported too" with scenarios {
   })
 }
 
+fn no_match(pattern: Str) -> Text { "upload-survey: warning: --keep {pattern} matches no file\n" }
+
+test "a pattern that matches no regular file gets a warning, which changes nothing else"
+    with scenarios {
+  (age, pattern) = (each(Age.all), each("*.html", "2019", "broken", "held.jpg"))
+  with_shop(one_review + ["index.html", "../hold/held.jpg"], () => {
+    link("broken", "nowhere")
+    arguments = age.arguments(["2019/a.jpg"])
+    plain = run_command(arguments)
+    expect run_command(keeping(arguments, [pattern]))
+      == CommandResult { ..plain, stderr: no_match(pattern) }
+
+    run = run_command(keeping("{arguments} --rows 1 --set-aside hold", [pattern]))
+    expect run.stderr == no_match(pattern) and run.exit_code == plain.exit_code
+    expect moves(run) == if age == :older { ["set_aside index.html"] } else { [] }
+  })
+}
+
 // Patterns for --keep, each with the photos that it matches.
 table Shield | pattern: Str               | paths: List<Str> {
   one_photo  | "a.png"                    | ["a.png"]
@@ -2471,6 +2489,10 @@ test "--keep moves the files that match from families to lines of their own, and
     run = run_command(keeping(arguments, shields.map(shield => shield.pattern)))
     expect kept(run) == expected_kept.sorted() and families(run) == expected_families
     expect verdicts(run, "record") == verdicts(plain, "record")
+
+    unused =
+      shields.filter(shield => not (older + newer).any(photo => shield.paths.has(photo.path)))
+    expect run.stderr == plain.stderr + unused.map(shield => no_match(shield.pattern)).join("")
 
     is_healthy = orphans(run).is_empty() and recorded.all(photo => (older + newer).has(photo))
     expect run.exit_code == if is_healthy { 0 } else { 1 }

@@ -7,7 +7,7 @@ import ./naming
 import ./pattern { Pattern }
 import ./survey { Survey }
 import ./trace { Keep }
-import ./tree { Unreadable }
+import ./tree { File, Unreadable }
 
 // One use of --keep. `typed` is the pattern as the command line has it.
 pub data KeepRule { typed: Text, pattern: Pattern }
@@ -72,4 +72,11 @@ fn without_protected(
 
 fn is_protected(path: Str, rules: [KeepRule]) -> Bool {
   rules.any(rule => rule.pattern.matches(path))
+}
+
+// Returns the patterns that match none of the files, whatever keeps those.
+pub fn unmatched(rules: [KeepRule], files: [File]) -> List<Text> {
+  rules
+    .filter(rule => not files.any(file => rule.pattern.matches(file.path)))
+    .map(rule => rule.typed)
 }
