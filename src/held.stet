@@ -1,9 +1,10 @@
-// Groups the files in DIR into families, and finds the ones that an export wants back.
+// Groups the files in DIR into families, and finds the ones that an export or --keep wants back.
 import system
 import ./export { Record }
 import ./kinship { Kinship }
 import ./lookalikes
 import ./naming { Naming }
+import ./protection { KeepRule }
 import ./records
 import ./spelling
 import ./timing { Window }
@@ -23,15 +24,20 @@ pub fn choose(
   exported: [Record],
   naming: Naming,
   window: Window,
+  keep_rules: [KeepRule],
   wants_all: Bool,
 ) -> Choice {
   (in_dir, in_tree) = (dir.list(), uploads.walk())
   var faults = in_tree.unreadable.filter(failure => tree.is_fault(failure.error))
   hidden = maybe_hidden(in_dir.unreadable, in_tree.files)
-  wanted = if wants_all {
+  var wanted = if wants_all {
     Set.of(in_dir.files.map(file => file.path))
   } else {
     wanted_paths(in_dir, in_tree, uploads, exported, naming, window, edit faults)
+  }
+
+  for file in in_dir.files {
+    if protection.is_protected(file.path, keep_rules) { wanted.add(file.path) }
   }
 
   Choice {

@@ -22,19 +22,19 @@ type Rows = Int where it >= 0, "can't be negative"
 
 // Compares a live upload tree with a database export, and prints a report as JSON Lines.
 data Options {
-  tree: cli.File,        // the top folder of the uploads
-  export: cli.File,      // CSV with the columns id and path
-  rules: cli.File,       // lines such as {dir/}{name}.jpg -> {dir/}{name}_{size:digits}.jpg
-  started: Moment,       // when the export began, such as 2027-01-08T03:00:00Z
-  finished: Moment,      // when the export ended
-  rows: Rows?,           // how many records the export must have
-  prefix: List<Text>,    // what records put before a path in the tree, such as a URL
-  keep: List<Text>,      // keep the files that match, such as {dir/}.htaccess
-  margin: Span = 10m,    // don't judge files that changed this shortly before the export
-  settle: Span = 30s,    // look again for missing files no sooner than this after the export
+  tree: cli.File,  // the top folder of the uploads
+  export: cli.File,  // CSV with the columns id and path
+  rules: cli.File,  // lines such as {dir/}{name}.jpg -> {dir/}{name}_{size:digits}.jpg
+  started: Moment,  // when the export began, such as 2027-01-08T03:00:00Z
+  finished: Moment,  // when the export ended
+  rows: Rows?,  // how many records the export must have
+  prefix: List<Text>,  // what records put before a path in the tree, such as a URL
+  keep: List<Text>,  // keep the files that match, such as {dir/}.htaccess
+  margin: Span = 10m,  // don't judge files that changed this shortly before the export
+  settle: Span = 30s,  // look again for missing files no sooner than this after the export
   set_aside: cli.File?,  // move the abandoned families to this folder, which needs --rows
-  restore: cli.File?,    // first put back the families in this folder that the export wants
-  all: Bool,             // with --restore, put back every family
+  restore: cli.File?,  // first put back the families in this folder that the export or --keep wants
+  all: Bool,  // with --restore, put back every family
 }
   where started <= finished, "--started is after --finished",
     set_aside is none or rows is not none, "--set-aside needs --rows",
@@ -224,7 +224,8 @@ fn run(options: Options) -> u8 {
 
   var moves: Moves? = none
   if take back is some((dir, contents)) {
-    moves = restore(dir, held.choose(contents, uploads, exported, rules, window, options.all))
+    choice = held.choose(contents, uploads, exported, rules, window, keep_rules, options.all)
+    moves = restore(dir, choice)
   }
 
   surveyed = survey.run(uploads, exported, rules, window, options.settle) catch e {

@@ -2030,9 +2030,11 @@ test "a restore matches a plain model" (
   in_tree: List<Photo>,
   in_dir: List<Photo>,
   recorded: List<Photo>,
+  shields: List<Shield>,
   wants_all: Bool,
 ) with scenarios {
   wanted = model_kept(in_tree + in_dir, recorded)
+    + in_dir.filter(photo => first_shield(shields, photo.path) is not none)
   var expected = Set<Text>(), restored = List<Photo>()
   for photo in Photo.all.filter(photo => in_dir.has(photo)).sorted_by(photo => photo.path) {
     family = model_family([photo], among: in_dir)
@@ -2050,7 +2052,8 @@ test "a restore matches a plain model" (
 
   with_shop(in_tree.map(photo => photo.path), () => {
     hold(in_dir.map(photo => (photo.path, "old")))
-    arguments = restoring(recorded.map(photo => photo.path))
+    patterns = shields.map(shield => shield.pattern)
+    arguments = keeping(restoring(recorded.map(photo => photo.path)), patterns)
     run = run_command("{arguments} {if wants_all { "--all" } else { "" }}")
     expect moves(run) == expected.keys()
     expect (run.exit_code == 3) == expected.any(move => move.starts_with("taken"))
@@ -2496,5 +2499,34 @@ test "--keep moves the files that match from families to lines of their own, and
 
     is_healthy = orphans(run).is_empty() and recorded.all(photo => (older + newer).has(photo))
     expect run.exit_code == if is_healthy { 0 } else { 1 }
+  })
+}
+
+test "a restore puts back the files that match --keep, without --all" with scenarios {
+  with_shop(one_review + ["../hold/.htaccess", "../hold/2019/b.jpg"], () => {
+    run = run_command(keeping("{restoring(["2019/a.jpg"])} {each("", long_ago)}", [htaccess]))
+    expect kept(run) == [".htaccess protected {htaccess}"] + review_lines
+    expect moves(run) == ["restored .htaccess", "held 2019/b.jpg"]
+    expect run.stdout.ends_with(`"moves":{"restored":1,"held":1},"bytes_moved":3}` + "\n")
+    expect run.exit_code == 0 and run.stderr == ""
+  })
+}
+
+test "but not over the tree's own, and then it's incomplete" with scenarios {
+  with_shop(one_review + [".htaccess"], () => {
+    hold([(".htaccess", "old"), ("2019/.htaccess", "old")])
+    run = run_command(keeping("{restoring(["2019/a.jpg"])} {long_ago}", [htaccess]))
+    expect kept(run)
+      == [".htaccess protected {htaccess}", "2019/.htaccess protected {htaccess}"] + review_lines
+    expect moves(run) == ["taken .htaccess", "restored 2019/.htaccess"]
+    expect run.exit_code == 3 and read_file("up/.htaccess") == "jpg"
+  })
+}
+
+test "a file that matches brings its family back, which isn't an orphan yet" with scenarios {
+  with_shop(["../hold/blank.png", "../hold/thumbs/blank_9.jpg"], () => {
+    run = run_command(keeping(restoring([]), ["blank.png"]))
+    expect moves(run) == ["restored blank.png thumbs/blank_9.jpg"]
+    expect families(run) == ["too_recent thumbs/blank_9.jpg:changed"] and run.exit_code == 0
   })
 }

@@ -70,7 +70,7 @@ fn without_protected(
   rest
 }
 
-fn is_protected(path: Str, rules: [KeepRule]) -> Bool {
+pub fn is_protected(path: Str, rules: [KeepRule]) -> Bool {
   rules.any(rule => rule.pattern.matches(path))
 }
 
