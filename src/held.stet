@@ -3,6 +3,7 @@ import system
 import ./export { Record }
 import ./kinship { Kinship }
 import ./lookalikes
+import ./moves
 import ./naming { Naming }
 import ./protection { KeepRule }
 import ./records
@@ -15,8 +16,14 @@ import ./tree { File, Identity, Listing, Tree, Unreadable }
 pub data Family { files: List<File>, is_wanted: Bool, gap: system.FsError? }
 
 // `unreadable` has what couldn't be read of DIR. `faults` has the disk's failures in the tree,
-// which may have hidden a record's way to a family.
-pub data Choice { families: List<Family>, unreadable: List<Unreadable>, faults: List<Unreadable> }
+// which may have hidden a record's way to a family. `suspect_folders` has the tree's folders with a
+// sign of a move that restoring a protected file would wipe out.
+pub data Choice {
+  families: List<Family>,
+  unreadable: List<Unreadable>,
+  faults: List<Unreadable>,
+  suspect_folders: Set<Text>,
+}
 
 pub fn choose(
   dir: Tree,
@@ -30,21 +37,23 @@ pub fn choose(
   (in_dir, in_tree) = (dir.list(), uploads.walk())
   var faults = in_tree.unreadable.filter(failure => tree.is_fault(failure.error))
   hidden = maybe_hidden(in_dir.unreadable, in_tree.files)
-  var wanted = if wants_all {
+  wanted = if wants_all {
     Set.of(in_dir.files.map(file => file.path))
   } else {
     wanted_paths(in_dir, in_tree, uploads, exported, naming, window, edit faults)
   }
 
-  for file in in_dir.files {
-    if protection.is_protected(file.path, keep_rules) { wanted.add(file.path) }
+  var families = group(in_dir.files, hidden, wanted, naming), arriving = List<Text>()
+  for edit family in families {
+    if family.files.any(file => protection.is_protected(file.path, keep_rules)) {
+      family.is_wanted = true
+      arriving.append(family.files.map(file => file.path))
+    }
   }
 
-  Choice {
-    families: group(in_dir.files, hidden, wanted, naming),
-    unreadable: in_dir.unreadable,
-    faults,
-  }
+  suspect_folders =
+    moves.suspects_above(arriving.map(path => path[..]), uploads, window, edit faults)
+  Choice { families, unreadable: in_dir.unreadable, faults, suspect_folders }
 }
 
 // Returns the paths at which DIR may have an unseen file that matters: each part that couldn't be

@@ -57,7 +57,7 @@ Options is cli.Cli {
 }
 
 // The survey goes by the times on the command line.
-claim before survey.run(_, _, _, window, settle) {
+claim before survey.run(_, _, _, window, settle, _) {
   any cli.read<Options>(_, _, _, _, _) returned options {
     window.started == options.started
       and window.finished == options.finished
@@ -222,13 +222,14 @@ fn run(options: Options) -> u8 {
   exported = read_export(options)
   check_rows(options, exported.size)
 
-  var moves: Moves? = none
+  var moves: Moves? = none, suspect_folders = Set<Text>()
   if take back is some((dir, contents)) {
     choice = held.choose(contents, uploads, exported, rules, window, keep_rules, options.all)
     moves = restore(dir, choice)
+    suspect_folders = choice.suspect_folders
   }
 
-  surveyed = survey.run(uploads, exported, rules, window, options.settle) catch e {
+  surveyed = survey.run(uploads, exported, rules, window, options.settle, suspect_folders) catch e {
     if moves is none { fail e }
 
     // It's too late to refuse, which would say that nothing has moved.

@@ -2530,3 +2530,34 @@ test "a file that matches brings its family back, which isn't an orphan yet" wit
     expect families(run) == ["too_recent thumbs/blank_9.jpg:changed"] and run.exit_code == 0
   })
 }
+
+// Runs a scene in which the export caught the move of x to w, and DIR has files for w and for y.
+fn with_moved_folder(held_for_w: Str, scene: fn(Str)) {
+  with_shop(["x/a.jpg", "x/b.jpg", "y/c.jpg", "y/d.jpg"], () => {
+    hold([(held_for_w, "old"), ("y/.htaccess", "old")])
+    arguments = export_while(["w/a.jpg", "y/c.jpg"], () => move("up/x", "up/w"))
+    scene(keeping("{arguments} --restore hold", [htaccess]))
+  })
+}
+
+test "restoring a protected file doesn't hide its folder's move" with scenarios {
+  with_moved_folder(each("w/.htaccess", "w/new/.htaccess"), arguments => {
+    expect families(run_command(arguments))
+      == ["too_recent w/b.jpg:maybe_moved", "abandoned y/d.jpg"]
+    expect files_in("hold").is_empty()
+  })
+}
+
+test "nor does a fault, and the restore says so or has put the file back" with scenarios {
+  call = each(0..=160)
+  with_moved_folder("w/.htaccess", arguments => {
+    main_host().edit_disk(disk => disk.failing_calls = [call])
+    run = run_command(arguments)
+    has_failed = main_host().edit_disk(disk => replace(edit disk.failing_calls, []).is_empty())
+    if call == 160 { expect not has_failed }
+    expect orphans(run).all(path => path == "y/d.jpg")
+    if run.exit_code < 2 {
+      expect files_in("hold").is_empty() and orphans(run) == ["y/d.jpg"]
+    }
+  })
+}

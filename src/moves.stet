@@ -12,12 +12,14 @@ pub fn Moved.covers(self, path: Str) -> Bool {
 
 // Looks at each folder above `strays`. `guessed` has the paths of files that would be strays but
 // for a guess, `vouched` has those of old files that trace to a record's own path, and `lost` has
-// those of records whose files may have gone since the export.
+// those of records whose files may have gone since the export. `suspect_folders` showed a sign of a
+// move earlier in this run.
 pub fn find(
   strays: [Str],
   guessed: [Str],
   vouched: [Str],
   lost: [Text],
+  suspect_folders: Set<Text>,
   uploads: Tree,
   window: Window,
 ) -> Moved {
@@ -25,11 +27,37 @@ pub fn find(
   // vouches for a folder that holds what may be a lost file.
   lost_names = Set.of(lost.map(path => tree.name(path)))
   suspects = (strays + guessed).filter(path => lost_names.has(tree.name(path)))
-  vouched_folders = all_folders_above(vouched).difference(all_folders_above(suspects))
+  vouched_folders =
+    all_folders_above(vouched).difference(all_folders_above(suspects)).difference(suspect_folders)
 
   var sights = Map<Text, Sight>()
   for folder in all_folders_above(strays) { sights[folder] = uploads.look(folder) }
   judge(sights, vouched_folders, window)
+}
+
+// Returns the folders above `paths` whose last change may have been a move. Once a file is put into
+// one, it only looks busy.
+pub fn suspects_above(
+  paths: [Str],
+  uploads: Tree,
+  window: Window,
+  edit faults: List<Unreadable>,
+) -> Set<Text> {
+  var suspects = Set<Text>()
+  for folder in all_folders_above(paths) {
+    match uploads.look(folder) {
+      :folder(own) => if window.is_recent(own) and own.modified != own.changed {
+        suspects.add(folder)
+      }
+      :unreadable(error) => {
+        suspects.add(folder)
+        if tree.is_fault(error) { faults.push(Unreadable { path: folder, error }) }
+      }
+      :file(_) | :other | :absent => {}
+    }
+  }
+
+  suspects
 }
 
 fn judge(sights: Map<Text, Sight>, vouched_folders: Set<Text>, window: Window) -> Moved {

@@ -17,12 +17,14 @@ pub data Survey {
   unused_rules: List<Int>,          // the lines of the rules by which no file is a thumbnail
 }
 
+// `suspect_folders` has any whose move a restore may have hidden, by putting files there.
 pub fn run(
   uploads: Tree,
   exported: [Record],
   naming: Naming,
   window: Window,
   settle: Span,
+  suspect_folders: Set<Text>,
 ) -> Survey {
   claim if succeeds { result.verdicts.size == exported.size }
 
@@ -91,7 +93,8 @@ pub fn run(
     strays.push(families.look_again(listing.files, group, uploads))
   }
 
-  moved = moved_folders(listing, traced.keeps, lost_paths(exported, verdicts), uploads, window)
+  lost = lost_paths(exported, verdicts)
+  moved = moved_folders(listing, traced.keeps, lost, suspect_folders, uploads, window)
   listing.unreadable.extend(moved.unreadable)
   if uploads.check_top(listing) is some(failure) { listing.unreadable.push(failure) }
   had_fault = met_fault(listing, verdicts, strays)
@@ -143,11 +146,12 @@ fn moved_folders(
   listing: Listing,
   keeps: [Keep?],
   lost: [Text],
+  suspect_folders: Set<Text>,
   uploads: Tree,
   window: Window,
 ) -> Moved {
   // A new file would be in its folder whether or not that was moved, so it shows nothing.
-  claim before moves.find(_, _, vouched, _, _, _) {
+  claim before moves.find(_, _, vouched, _, _, _, _) {
     every path in vouched {
       any file in listing.files {
         file.path == path and max(file.details.modified, file.details.changed) < window.started
@@ -168,7 +172,7 @@ fn moved_folders(
     }
   }
 
-  moves.find(strays, guessed, vouched, lost, uploads, window)
+  moves.find(strays, guessed, vouched, lost, suspect_folders, uploads, window)
 }
 
 // The export's last record may have been written before its file, which needs time to arrive.
