@@ -27,6 +27,8 @@ lost = set(range(0, PHOTOS, 101)) - abandoned
 recorded = [number for number in range(PHOTOS) if number not in abandoned]
 for number in range(PHOTOS):
     upload(family(number)[1:] if number in lost else family(number))
+own = {f"{number % 16:x}/{number // 16:x}/.htaccess" for number in range(256)}
+upload(own)
 with open("rules", "w") as rules:
     rules.write("{dir/}{name}.{ext:word} -> {dir/}thumbs/{name}_{width:digits}.jpg\n")
 
@@ -56,7 +58,7 @@ with open("report", "w") as report:
     run = subprocess.run(
         [os.environ["PROGRAM"], "up", "export.csv", "rules", "--started", started]
         + ["--finished", finished, "--margin", "0s", "--settle", "0s"]
-        + ["--rows", str(len(recorded))],
+        + ["--rows", str(len(recorded)), "--keep", "{dir/}.htaccess"],
         stdout=report,
     )
 print(f"surveyed {PHOTOS} photos in {time.monotonic() - began:.1f} s")
@@ -73,7 +75,9 @@ assert [int(line["id"]) for line in lines["record"]] == recorded
 for line in lines["record"]:
     assert line["verdict"].startswith("missing" if int(line["id"]) in lost else "present"), line
 
-assert sorted((line["path"], int(line["id"])) for line in lines["file"]) == sorted(
+assert {line["path"] for line in lines["file"] if line["verdict"] == "protected"} == own
+traced = [line for line in lines["file"] if line["verdict"] != "protected"]
+assert sorted((line["path"], int(line["id"])) for line in traced) == sorted(
     (path, number) for number in recorded for path in family(number)[number in lost :]
 )
 assert sorted(

@@ -49,6 +49,9 @@ ln -s shop/reviews photos
 mkdir -p "odd/$deep" "odd/$latin1"
 touch "odd/${deep}deep.jpg" "odd/$latin1/$latin1.jpg" "odd/$latin1/${latin1}_200.jpg" "odd/two
 lines.jpg"
+mkdir -p own/2019 "own/$latin1" own_hold
+touch own/.htaccess own/2019/.htaccess "own/$latin1/index.html" own/2019/a.jpg own/2019/a_200.jpg
+touch own/orphan.jpg own/blank_200.jpg
 echo '{dir/}{name}.jpg -> {dir/}{name}_{width:digits}.jpg' > rules
 
 sleep 2.1  # The survey always allows two seconds for coarse timestamps.
@@ -133,6 +136,25 @@ rm -r odd/d
 expect_exit 0 survey odd none.csv --rows 0 --restore hold --all
 expect_text out '"moves":{"restored":4}'
 [ -f "odd/${deep}deep.jpg" ] && [ -f "odd/${latin1}/${latin1}_200.jpg" ] || exit 1
+
+# The shop's own files stay, and a new one still spares its old thumbnail.
+survey_own() {
+  survey own own.csv --rows 1 --keep '{dir/}.htaccess' --keep "$latin1/index.html" --keep blank.jpg "$@"
+}
+
+printf 'id,path\n1,2019/a.jpg\n' > own.csv
+touch own/blank.jpg
+expect_exit 1 survey_own --set-aside own_hold --keep '*.txt'
+expect_text err '--keep *.txt matches no file'
+expect_text out '"files":{"protected":4,"referenced":1,"thumbnail":1},'
+expect_family too_recent '"blank_200.jpg"'
+[ "$(ls -A own_hold)" = orphan.jpg ]
+
+# One that was carried off comes home without --all.
+mv own/.htaccess own_hold
+expect_exit 0 survey_own --restore own_hold
+expect_family restored '".htaccess"'
+expect_family held '"orphan.jpg"'
 
 for dir in '' nowhere rules . alias alias/live /proc; do
   expect_exit 2 survey up export.csv --restore="$dir"
