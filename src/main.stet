@@ -99,6 +99,27 @@ spec fn is_unreferenced(path: Str, exported: [export.Record], naming: Naming) ->
   }
 }
 
+// No file that matches a --keep pattern is called an orphan or set aside.
+claim before report.write(_, found, _, _) { is_protecting(found) }
+claim before set_aside(_, found) { is_protecting(found) }
+
+spec fn is_protecting(found: Survey) -> Bool {
+  any cli.read<Options>(_, _, _, _, _) returned options {
+    any protection.parse(patterns) returned rules {
+      patterns == options.keep
+        and every family in found.families { protection.has_no_match(family, rules) }
+    }
+  }
+}
+
+// The survey isn't given the patterns, and no file is an orphan unless it was one there.
+claim before report.write(_, found, _, _) { makes_no_orphan(found) }
+claim before set_aside(_, found) { makes_no_orphan(found) }
+
+spec fn makes_no_orphan(found: Survey) -> Bool {
+  any survey.run(_, _, _, _, _, _) returned plain { protection.comes_from(found, plain) }
+}
+
 // Nothing on the disk changes without --set-aside or --restore.
 claim before open_holding(_, _) {
   any cli.read<Options>(_, _, _, _, _) returned options {

@@ -141,7 +141,13 @@ spec fn Shape.allows(self, value: [u8]) -> Bool {
   }
 }
 
-pub fn Pattern.matches(self, path: [u8]) -> Bool { not @readings(path).is_empty() }
+pub fn Pattern.matches(self, path: [u8]) -> Bool {
+  claim every values: List<[u8]> {
+    if @spells(values, path) { result }
+  }
+
+  not @readings(path).is_empty()
+}
 
 // Returns every way to read `path` as this pattern, and not just the first, since a_1_2.jpg may be
 // a thumbnail of a.jpg or of a_1.jpg. Each has the placeholders' values, from left to right.

@@ -56,13 +56,7 @@ pub fn run(
   }
 
   // No file is left out: each that isn't kept is in a family, and is looked at again.
-  claim if succeeds {
-    every at in 0..result.keeps.size {
-      result.keeps[at] is not none or any family in result.families {
-        any member in family.members { member.file == result.listing.files[at] }
-      }
-    }
-  }
+  claim if succeeds { leaves_none_out(result) }
 
   claim if succeeds {
     every family in result.families {
@@ -108,12 +102,20 @@ pub fn run(
   }
 }
 
+pub spec fn leaves_none_out(found: Survey) -> Bool {
+  found.keeps.size == found.listing.files.size and every at in 0..found.keeps.size {
+    found.keeps[at] is not none or any family in found.families {
+      any member in family.members { member.file == found.listing.files[at] }
+    }
+  }
+}
+
 spec fn is_stray(file: tree.File, files: [tree.File], keeps: [Keep?]) -> Bool {
   keeps.size == files.size and any at in 0..files.size { files[at] == file and keeps[at] is none }
 }
 
 // Whatever the survey couldn't read was denied to it or invalid, so the disk itself didn't fail.
-spec fn has_only_refusals(found: Survey) -> Bool {
+pub spec fn has_only_refusals(found: Survey) -> Bool {
   (every failure in found.listing.unreadable { failure.error is :denied | :invalid })
     and (every verdict in found.verdicts {
       if verdict is :unreadable(error) { error is :denied | :invalid }

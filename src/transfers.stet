@@ -84,6 +84,13 @@ fn as_expected(file: File, renamed: Renamed) -> File {
 }
 
 pub fn restore(edit dir: Holding, families: [held.Family], has_gaps: Bool) -> Moves {
+  // The user deletes DIR if a restore is complete, so by then each wanted file has to have left it.
+  claim if not result.is_incomplete() {
+    every family in families {
+      not family.is_wanted or every file in family.files { Holding.put_in(_, file.path) returned _ }
+    }
+  }
+
   var moves = Moves { has_gaps, is_restore: true }
   for family in families {
     verdict = put_in_family(edit dir, family) catch obstacle { Verdict.stopped(obstacle) }
@@ -129,6 +136,8 @@ fn put_in_family(edit dir: Holding, family: held.Family) -> Verdict {
 
 // Syncs the moves, and puts them in the report's order.
 fn finish(dir: Holding, take moves: Moves) -> Moves {
+  claim if (old moves).is_incomplete() { result.is_incomplete() }
+
   dir.sync(moves.moved_files(), went_out: not moves.is_restore) catch e {
     Log.line("upload-survey: the moves may not survive a power cut: {e}")
     moves.has_gaps = true
