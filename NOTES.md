@@ -7,6 +7,9 @@
 - **Should a pattern that matches no file stop DIR from being deleted?** The exit code doesn't, as the
   ticket says. But the message is a `warning`, so README.md's routine keeps DIR, in case the pattern is
   mistyped and the shop's own files are still there.
+- **Does rule 13 compare with the tree as it was before a restore?** The survey judges the tree that the
+  restore leaves. So if a protected `a.jpg` comes back and mends a broken link, its thumbnail is then
+  `behind_link`, and even a new one no longer spares an old, unreferenced `a.png`. That run sets nothing aside.
 
 ## Rules that must always hold
 1. Nothing that was created or changed after the export began is called an orphan.

@@ -6,8 +6,8 @@ continue while it runs. It can set the orphans aside in another folder, and put 
 out to be wanted. Otherwise it only reads names and metadata, and it never deletes a file.
 
 ## Running it
-Build it on Linux with `stet build -o upload-survey`. Note the time on each side of the export, and
-count the rows in the export's own transaction:
+Build it on Linux with `stet build -o upload-survey`. Note the time on each side of the export,
+count the rows in the export's own transaction, and name your shop's own files with `--keep`:
 
 ```sh
 echo '{dir/}{name}.{ext:word} -> {dir/}thumbs/{name}_{width:digits}.jpg' > rules
@@ -18,6 +18,7 @@ export_and_survey() {
     '.headers on' '.once export.csv' 'select id, path from review_photos' 'commit') || return 2
   finished=$(date -u +%FT%TZ)
   ./upload-survey uploads export.csv rules --started "$started" --finished "$finished" \
+    --keep '{dir/}.htaccess' --keep '{dir/}index.html' --keep placeholder.png \
     --rows "$rows" "$@" > report.jsonl
 }
 
@@ -41,10 +42,11 @@ their kin are `lookalike`, if no surer verdict applies.
 |-|-|
 | `--rows N` | The export is refused unless it has exactly this many records. Without it, only an export with no records is refused, which `--rows 0` allows. |
 | `--prefix TEXT` | What records put before a path, such as `https://cdn.example/u/` or `local:`. It can be repeated. |
+| `--keep PATTERN` | Keeps each regular file whose whole path in the tree matches, whatever its age. It can be repeated. |
 | `--margin 10m` | Files that changed this shortly before the export are too recent as well. Make it longer than an upload can wait for its record, plus any difference between the clocks. |
 | `--settle 30s` | If files are missing, the survey waits until this long after the export before it looks again. |
 | `--set-aside DIR` | After the survey, moves each `abandoned` family to the same paths below DIR. It needs `--rows`. |
-| `--restore DIR` | Before the survey, puts back each family in DIR that has a member which would be `referenced`, `thumbnail`, `relative` or `lookalike` in the tree. |
+| `--restore DIR` | Before the survey, puts back each family in DIR that has a member which would be `referenced`, `thumbnail`, `relative` or `lookalike` in the tree, or which matches a `--keep` pattern. |
 | `--all` | With `--restore`, puts back every family. |
 
 **The rules** have a line `ORIGINAL -> THUMBNAIL` for each way of naming a thumbnail. A line that
@@ -67,6 +69,11 @@ A rule gets a warning on standard error, with its line number, if no file in the
 it of another file there or of a recorded path. The report and the exit code stay the same, unless
 it stops `--set-aside`.
 
+**A `--keep` pattern** is written like one side of a rule, such as `{dir/}.htaccess` or `tmp/{dir/}{name}`,
+and is refused if a side would be. It keeps just the files that match, so give their thumbnails a pattern
+too. One that `matches no file` in the tree gets a warning, which changes neither the report nor the exit
+code, and stops no move.
+
 ## Clearing out orphans
 Hold them for a month before you delete them. Use a new folder each time, on the tree's file system but
 outside the tree:
@@ -76,7 +83,9 @@ mkdir held-2027-01
 export_and_survey --set-aside held-2027-01
 ```
 
-A month later, put back whatever a fresh export wants, and delete the rest only if that went well:
+A month later, put back whatever a fresh export or a pattern wants, and delete the rest only if that went
+well. Any warning keeps the folder, since a mistyped rule or pattern leaves wanted files there, so drop a
+pattern that you no longer need:
 
 ```sh
 export_and_survey --restore held-2027-01 2> errors
@@ -110,6 +119,7 @@ that isn't UTF-8 is written as `{"hex":"…"}`.
 ```json
 {"kind":"record","verdict":"missing","path":"2019/a.png","line":2,"id":"17"}
 {"kind":"file","verdict":"thumbnail","path":"2019/thumbs/a_200.jpg","line":2,"id":"17"}
+{"kind":"file","verdict":"protected","path":"2019/.htaccess","pattern":"{dir/}.htaccess"}
 {"kind":"family","verdict":"abandoned","files":[{"path":"2019/b.png","bytes":6},{"path":"2019/thumbs/b_200.jpg","bytes":6}]}
 {"kind":"move","verdict":"restored","files":[{"path":"a.jpg","bytes":3}]}
 ```
@@ -129,13 +139,14 @@ that isn't UTF-8 is written as `{"hex":"…"}`.
 | | `relative` | A record names a thumbnail of it, or of its original if that's still there. |
 | | `lookalike` | A record may have meant it or its kin, with another prefix, case or encoding, by a broken link, or by a part of its path. |
 | | `behind_link` | A link leads to it or its kin, or to a folder above. |
+| | `protected` | Nothing else keeps it, but it matches `--keep`. The line gives the first `pattern` that does. |
 | `family` | `abandoned` | These are the orphans: nothing refers to them, and all are older than the export. |
-| | `too_recent` | A member has a `doubt`, which is `changed`, `vanished` or `maybe_moved`. |
+| | `too_recent` | A member has a `doubt`, which is `changed`, `vanished` or `maybe_moved`. Or a `protected` file of its kin has one, and isn't listed. |
 | | `undecided` | A member couldn't be looked at again, or the disk failed or the tree was replaced during the survey. |
 | `skipped` | | A link, a pipe, a socket or a device. These are never judged. |
 | `unreadable` | | A part of the tree that couldn't be read. |
 | `move` | `set_aside`, `restored` | The family moved. |
-| | `held` | No record wants it, so it stays in DIR. |
+| | `held` | No record or pattern wants it, so it stays in DIR. |
 | | `changed` | A member changed or went, so it stays. |
 | | `taken` | Something is already at a member's destination, or a file or link is where a folder is needed. |
 | | `failed` | Any other failure, which the line gives as `error`. |
@@ -148,7 +159,8 @@ if an input is refused, and with 3 if something couldn't be read or the report c
 withheld. After 2, nothing has moved.
 
 ## Before you delete anything
-- Export every table that refers to the tree. Other files there, such as `.htaccess`, are orphans too.
+- Export every table that refers to the tree. Other files there, such as `.htaccess`, are orphans too,
+  unless they match `--keep`.
 - Heed a rule's warning, since the thumbnails that it was meant for are orphans. There's none for a rule
   that finds only some of its thumbnails, as with one mistyped choice, or for one that you left out.
 - Only URLs are decoded, so the record `a%20b.jpg` is `missing` if its file is `a b.jpg`. That file is
@@ -167,8 +179,9 @@ withheld. After 2, nothing has moved.
 - Without `--rows`, an export that was cut off exactly between two rows looks whole.
 - The report is as of each file's last look. It can't see a new record for an old, untouched file.
 - A folder's move is missed if its old files trace to records at its new path, something was then
-  added to it or removed from it, and it holds no file with a `missing_or_deleted` record's name. So if
-  staged/7 replaces live/7, both have a recorded 1.jpg and an upload follows, the rest there are orphans.
+  added to it or removed from it, even by a restore, and it holds no file with a `missing_or_deleted`
+  record's name. So if staged/7 replaces live/7, both have a recorded 1.jpg and an upload follows, the
+  rest there are orphans. Make a fresh export after a restore, as `export_and_survey` does.
 - A whole tree that's swapped in between the export and the survey isn't noticed.
 - Links inside a folder that the survey may not read aren't seen. Nor is a link's old target, if it
   has been removed or pointed elsewhere. Either way a record may have meant an abandoned file, so look
@@ -190,6 +203,11 @@ that hasn't been replaced, and that's only tested.
   names. Reading the export, resolving and decoding its paths and reading the rules are only tested. So
   is keeping a file for any other reason: a link, a hard link, a lookalike, a record that leaves out
   folders or names one, a relative, or a thumbnail's thumbnail.
+- **A file that matches `--keep` is in no family,** by any way of reading its path. Reading the patterns,
+  which one its line gives, and that only files which match are `protected`, are only tested.
+- **`--keep` makes no orphans.** Each file in a family has the verdict that it got from a survey of the same
+  tree that wasn't given the patterns, and each file that this survey kept is kept for the same reason.
+  What restoring a protected file does to the survey that follows is only tested.
 - **No file is left out.** Each file that the walk listed is kept or in a family. That the walk lists
   them all, how they're grouped, and that no more is kept than should be, are only tested.
 - **Missing means looked for twice.** A file is only called missing if it isn't in the walk's listing,
@@ -207,13 +225,15 @@ that hasn't been replaced, and that's only tested.
 
 These are proved of the moves:
 - **Only orphans are set aside.** The files that are to leave are those of abandoned families, for which
-  the first two rules above hold, from an export with the promised rows and a survey with no error or
-  warning in its findings.
+  the first four rules above hold, from an export with the promised rows and a survey with no error or
+  rule's warning in its findings.
 - **A file is looked at on both sides of its move.** It only leaves if the latest look found the survey's
   inode, size and modification time, and only counts as moved if a look afterward does too. That the
   change time which is compared is the survey's, and putting back a file that fails, are only tested.
 - **A family's move only succeeds if each member's does,** and an unwanted one stays. Which families
   are wanted, and undoing a move that stops halfway, are only tested.
+- **A restore's moves only count as complete if each wanted file was put back.** That the exit code is
+  otherwise 3 is only tested.
 - **Without `--set-aside` or `--restore`, nothing on the disk changes.**
 
 The compiler checks that the program has no call that writes or removes a file or renames over one, and
@@ -227,6 +247,7 @@ file operation in turn, and run the built program on a real disk during uploads.
 disks and users other than root are only simulated.
 
 A million files take about 7 s and 500 MB, with a warm cache. That's 12 s and 800 MB if every record is
-misspelled, and 13 s and 950 MB if every record is a URL that needs decoding.
+misspelled, and 13 s and 950 MB if every record is a URL that needs decoding. Three `--keep`
+patterns add under half a second.
 Setting a million files aside takes about 40 s and 700 MB, and restoring them 50 s and 600 MB. Each folder
 that's made waits for the disk, so 100,000 of those take a minute.
