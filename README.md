@@ -191,9 +191,9 @@ withheld. After 2, nothing has moved.
   target there, and not the link. Nor may the export or the rules be named by such a link.
 
 ## What's proved, and what's tested
-These are proved of the findings that are handed to the report, for any export and whatever the disk
-answers. Each says where its proof stops. They all rely on each look going to the right path, in a tree
-that hasn't been replaced, and that's only tested.
+These are proved of the survey's findings, before they're printed, for any export and whatever the disk
+answers. Each says where its proof stops. That each look and each move goes to the right path, in a tree
+that hasn't been replaced, is only tested.
 - **Nothing new is an orphan.** A family is abandoned only if a second look at each of its files agrees
   with the walk's, and gives a modification time and a change time from before `--started`. The margin
   and the search for moved folders have claims on some of their steps, but as a whole they're only
@@ -203,11 +203,11 @@ that hasn't been replaced, and that's only tested.
   names. Reading the export, resolving and decoding its paths and reading the rules are only tested. So
   is keeping a file for any other reason: a link, a hard link, a lookalike, a record that leaves out
   folders or names one, a relative, or a thumbnail's thumbnail.
-- **A file that matches `--keep` is in no family,** by any way of reading its path. Reading the patterns,
+- **A file that matches `--keep` is never an orphan,** by any way of reading its path. Reading the patterns,
   which one its line gives, and that only files which match are `protected`, are only tested.
-- **`--keep` makes no orphans.** Each file in a family has the verdict that it got from a survey of the same
-  tree that wasn't given the patterns, and each file that this survey kept is kept for the same reason.
-  What restoring a protected file does to the survey that follows is only tested.
+- **`--keep` makes no orphans.** Applying the patterns to a survey makes no file an orphan, and a file that
+  was kept already keeps its verdict. That doesn't cover `--restore`, where the patterns also change the
+  tree. There the rule can fail, as in the third question in NOTES.md.
 - **No file is left out.** Each file that the walk listed is kept or in a family. That the walk lists
   them all, how they're grouped, and that no more is kept than should be, are only tested.
 - **Missing means looked for twice.** A file is only called missing if it isn't in the walk's listing,
@@ -219,21 +219,21 @@ that hasn't been replaced, and that's only tested.
   verdict when it isn't missing, are only tested.
 - **A short export gets no report.** None is written unless the export has as many records as `--rows`
   says, or without it, at least one. That a right count is accepted is only tested.
-- **A failing disk makes no orphans.** No family is abandoned if the findings have an error other than
-  a denied or invalid path, and any error there makes the outcome `incomplete`. That each of the disk's
-  errors gets into the findings is only tested.
+- **A failing disk makes no orphans.** No family is abandoned if the survey has noted an error other than
+  a denied or invalid path. That each error is noted, and makes the run `incomplete`, is only tested.
 
 These are proved of the moves:
 - **Only orphans are set aside.** The files that are to leave are those of abandoned families, for which
-  the first four rules above hold, from an export with the promised rows and a survey with no error or
-  rule's warning in its findings.
+  the first four rules above hold. None leaves if the export lacks the promised rows, a rule has a warning,
+  or the survey has called anything `unreadable` or `undecided`.
 - **A file is looked at on both sides of its move.** It only leaves if the latest look found the survey's
   inode, size and modification time, and only counts as moved if a look afterward does too. That the
   change time which is compared is the survey's, and putting back a file that fails, are only tested.
-- **A family's move only succeeds if each member's does,** and an unwanted one stays. Which families
-  are wanted, and undoing a move that stops halfway, are only tested.
-- **A restore's moves only count as complete if each wanted file was put back.** That the exit code is
-  otherwise 3 is only tested.
+- **A family's move only succeeds if each member's does.** Undoing one that stops halfway is only tested.
+- **A restore is only complete if each wanted file is back.** What's proved is that each file which was
+  chosen had a move that reported no error, and that the other families stay. The rest of what makes DIR
+  safe to delete is only tested: that all of DIR was read, that every file which a record or a pattern wants
+  is chosen, that it really arrives in the tree, and that the exit code is otherwise 3.
 - **Without `--set-aside` or `--restore`, nothing on the disk changes.**
 
 The compiler checks that the program has no call that writes or removes a file or renames over one, and
