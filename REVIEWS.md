@@ -71,3 +71,83 @@ NFS, power cuts, second disks and users other than root weren't tried.
 nothing back, an unreadable part of DIR leaves a restore complete, a file that can't be looked at again
 leaves its family `too_recent`, and the run's outcome is `clean` whatever the survey's was. The committed
 code has none of these.
+
+## 2027-01-08, second review: links, second disks and failing calls
+Three more bugs. The two above are still open. Every case was run on the built program, with README.md's rule
+unless it gives another.
+
+### 1. One link makes a survey of 100,000 photos take 11 GB
+The tree has 100,000 files from `archive/2019/photos/IMG_000000.jpg` on, and the working link
+`2019 -> archive/2019/photos`. Each has a record like `https://cdn.example/u/2019/IMG_000000.jpg?v=2`. The
+rules file is empty. Run with `--prefix https://cdn.example/u/`.
+
+**Right:** about 2.4 s and 270 MB, which it takes if the folder is `archive/old/photos` instead. README.md
+gives 13 s and 950 MB for a million URLs that need decoding.
+
+**Seen:** 35 s and 10,900 MB, though the counts are right. Half as many records took half the memory, so a
+million would need about 100 GB, on the machine that takes the uploads.
+
+Plain records do it too, with a link to a second disk and no `UPLOAD_DISKS`. With
+`photos -> /DISK/photos/reviews`, 50,000 records like `photos/IMG_000000.jpg` took 27 s and 4,900 MB. With
+`photos -> /DISK/disk2/reviews`, they took 0.9 s and 90 MB.
+
+### 2. A recorded photo loses thumbnails if its original is reached by a link
+**a.** The tree has `blobs/9f`, the links `2019/a.jpg -> ../blobs/9f` and `2020/b.jpg -> ../2019/a.jpg`, and
+`2019/thumbs/a_200.jpg`. A record names `2020/b.jpg`. Another recorded photo has a thumbnail, so the rule gets
+no warning.
+
+**Right:** the thumbnail is kept, since the record leads to its original. README.md only makes it an orphan
+"if no record uses that link", and this record does.
+
+**Seen:** the record is `present`, but the thumbnail is `abandoned`, and `--set-aside` moves it. `--restore`
+leaves it `held`, with exit code 0, so README.md's routine would delete it.
+
+**b.** The rule is `{dir/}{name}.{ext:word} -> thumbs/{dir/}{name}_{width:digits}.jpg`. `2018` is a link to a
+folder on a second disk, which has `a.jpg`. The tree has `thumbs/2018/a_200.jpg`, which a record names, and
+`thumbs/2018/a_1600.jpg`.
+
+**Right:** `a_1600.jpg` is `relative`, since a record names a thumbnail of its original, and that's still there.
+
+**Seen:** it's `abandoned`, with exit code 1, even if `UPLOAD_DISKS` lists the disk.
+
+### 3. A restore splits a family if its thumbnails' folder in DIR can't be read
+DIR has `2019/b.jpg` and `2019/thumbs/b_200.jpg`, and a record names the first. Run `--restore DIR` under
+`strace -f -P DIR/2019/thumbs -e inject=getdents64:error=EIO`, with DIR's absolute path. One `EACCES` on
+opening that folder does the same.
+
+**Right:** the family is `failed`, and stays whole (rule 11). NOTES.md says so of a family that "may have a
+member there", though its next sentence leaves out this case, which is README.md's own layout.
+
+**Seen:** `2019/b.jpg` moves alone, and is called `restored`. The harm is small: the exit code is 3, the folder
+is named, and a second restore brings the thumbnail. But if it was `--keep placeholder.png` that wanted the
+family, the second restore leaves `thumbs/placeholder_200.jpg` `held`, with exit code 0.
+
+### For the owner to decide
+None gives a warning or an exit code above 1.
+
+- **A file that's set aside loses what guarded it.** An uploaded `shell.php` goes to DIR while `.htaccess`
+  stays, and README.md's DIR is next to the tree, where a web server may serve it. And if the tree's top has
+  mode 700, README.md's `mkdir` leaves the files open to every user.
+- **Missing records stop no move.** The records `2019/b`, with no extension, and `2019/c.jpg,2019/d.jpg`, in
+  one cell, are `missing`. All three photos are set aside, and a restore leaves them `held`.
+- **A second disk's own survey,** which README.md advises, calls `9f.jpg` abandoned, though the recorded
+  `2019/b.jpg` in the tree is a link to it.
+- **What arrives after the walk spares nothing.** During the wait for `--settle`, a new original, a new
+  thumbnail and a new link each arrived for an old, unrecorded file. All three old files were set aside.
+- **A new `b.png` gets an old photo's thumbnail.** Its record restores the held `b.jpg` and `thumbs/b_200.jpg`.
+- **`--restore` with DIR's parent** brings a recorded `2019/b.jpg` back as `2027-01/2019/b.jpg`.
+- **A DIR that's moved during the run** still gets the files, even if it's now inside the tree.
+- **A link that's denied just once,** while a restore reads the tree, leaves its record's file in DIR.
+
+### Tried, with nothing else wrong
+- 11,600 runs of `--set-aside` and `--restore`, with an error or a signal injected at each file system call in
+  turn: `EIO`, `ESTALE`, `EACCES`, `EINTR` and SIGTERM, and where the disk changes, also `ENOSPC`, `EDQUOT`,
+  `EXDEV`, `EROFS`, SIGINT and SIGHUP. About half had to link and unlink, as on NFS. No file was lost, no kept
+  file moved, and nothing moved before an exit code of 2.
+- 2,000 trees taken there and back, whose names had control characters, broken UTF-8, private-use characters
+  and escapes, under relative, absolute and URL records, with 20 records of noise in each export.
+- New folders whose twins are setgid, sticky, read-only or another user's, and a DIR on a second disk.
+- A hundred `data:` records of 1 MB each, extreme times and margins, and closed or full standard streams.
+
+A real NFS server, disks mounted inside the tree, power cuts and users other than root weren't tried. As the
+issue asked, README.md's proved section wasn't checked again.
