@@ -4,12 +4,6 @@
 - **Should a protected file keep its thumbnails, or its original?** It doesn't, since the ticket only
   keeps files that match. The rest of its family is judged as before, and may be set aside without it. So
   the placeholder picture's thumbnails need a pattern too.
-- **Should a pattern that matches no file stop DIR from being deleted?** The exit code doesn't, as the
-  ticket says. But the message is a `warning`, so README.md's routine keeps DIR, in case the pattern is
-  mistyped and the shop's own files are still there.
-- **Does rule 13 compare with the tree as it was before a restore?** The survey judges the tree that the
-  restore leaves. So if a protected `a.jpg` comes back and mends a broken link, its thumbnail is then
-  `behind_link`, and even a new one no longer spares an old, unreferenced `a.png`. That run sets nothing aside.
 
 ## Rules that must always hold
 1. Nothing that was created or changed after the export began is called an orphan.
@@ -29,7 +23,9 @@
 11. A family moves whole or not at all, and no move follows a link below the top of either folder. A
     protected file isn't a member of a family in the tree.
 12. A file that matches a `--keep` pattern is never called an orphan or set aside.
-13. `--keep` never makes an orphan of a file that wouldn't be one without it.
+13. `--keep` never makes an orphan of a file that wouldn't be one without it. After a restore, that's
+    said of the tree that the restore leaves.
+14. README.md's routine never deletes DIR unless a restore has just brought back everything that's wanted.
 
 ## Other rules
 - Two seconds are always added to `--margin`, since file systems round times down.
@@ -97,6 +93,8 @@
   leaves links, pipes and empty folders in DIR, and doesn't report them.
 - A file in DIR that matches a pattern brings its whole family back. That doesn't clear a folder which
   may have been moved, for the survey of the same run.
+- A restore's survey judges the tree that it leaves. So if a protected `a.jpg` comes back and mends a
+  broken link, its thumbnail is `behind_link`, and even a new one no longer spares an old `a.png`.
 - A `changed` family makes a restore `incomplete`, but not a run that sets aside.
 - If part of DIR can't be read, a family that may have a member there is `failed`. That's so if the part
   itself, or a file of the tree at a path below it, belongs to the family by the rules.

@@ -17,9 +17,13 @@ export_and_survey() {
   rows=$(sqlite3 -bail -csv shop.db 'begin' 'select count(*) from review_photos' \
     '.headers on' '.once export.csv' 'select id, path from review_photos' 'commit') || return 2
   finished=$(date -u +%FT%TZ)
-  ./upload-survey uploads export.csv rules --started "$started" --finished "$finished" \
-    --keep '{dir/}.htaccess' --keep '{dir/}index.html' --keep placeholder.png \
-    --rows "$rows" "$@" > report.jsonl
+  {
+    ./upload-survey uploads export.csv rules --started "$started" --finished "$finished" \
+      --keep '{dir/}.htaccess' --keep '{dir/}index.html' --keep placeholder.png \
+      --rows "$rows" "$@"
+    return
+  } > report.jsonl
+  return 2  # report.jsonl couldn't be opened. Bash would give 1, as if the survey had run.
 }
 
 export_and_survey
@@ -83,15 +87,22 @@ mkdir held-2027-01
 export_and_survey --set-aside held-2027-01
 ```
 
-A month later, put back whatever a fresh export or a pattern wants, and delete the rest only if that went
-well. Any warning keeps the folder, since a mistyped rule or pattern leaves wanted files there, so drop a
-pattern that you no longer need:
+A month later, put back whatever a fresh export or a pattern wants, and delete the rest only if that restore
+ends with exit code 0 or 1. Any warning keeps the folder, since a mistyped rule or pattern leaves wanted files
+there, so drop a pattern that you no longer need:
 
 ```sh
-export_and_survey --restore held-2027-01 2> errors
-if [ $? -le 1 ] && ! grep warning errors; then
-  rm -r held-2027-01
-fi
+restore_and_delete() {
+  said=$(export_and_survey --restore "$1" 2>&1 && echo 'exit code 0' || echo "exit code $?")
+  case $said in
+    *warning*) ;;
+    *'exit code '[01]) rm -r "$1"; return ;;
+  esac
+  printf '%s is kept, since the restore gave:\n%s\n' "$1" "$said" >&2
+  return 1
+}
+
+restore_and_delete held-2027-01
 ```
 
 To undo it all instead, run `export_and_survey --restore held-2027-01 --all`. That also mends a run that
@@ -207,7 +218,7 @@ that hasn't been replaced, is only tested.
   which one its line gives, and that only files which match are `protected`, are only tested.
 - **`--keep` makes no orphans.** Applying the patterns to a survey makes no file an orphan, and a file that
   was kept already keeps its verdict. That doesn't cover `--restore`, where the patterns also change the
-  tree. There the rule can fail, as in the third question in NOTES.md.
+  tree. There the survey judges the tree that the restore leaves.
 - **No file is left out.** Each file that the walk listed is kept or in a family. That the walk lists
   them all, how they're grouped, and that no more is kept than should be, are only tested.
 - **Missing means looked for twice.** A file is only called missing if it isn't in the walk's listing,
