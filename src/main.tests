@@ -2561,3 +2561,22 @@ test "nor does a fault, and the restore says so or has put the file back" with s
     }
   })
 }
+
+const placeholder: List<Str> = ["placeholder.png", "thumbs/placeholder_200.jpg"]
+
+test "a match keeps its whole family from being set aside" with scenarios {
+  pattern = each(placeholder)
+  with_shop(placeholder + ["b.jpg"], () => {
+    run = run_command(keeping(setting_aside([]), [pattern]))
+    expect kept(run) == placeholder.map(path => "{path} protected {pattern}")
+    expect moves(run) == ["set_aside b.jpg"]
+  })
+}
+
+test "a restore wants a family that would join a match in the tree" with scenarios {
+  (in_tree, in_dir) = each((placeholder[0], placeholder[1]), (placeholder[1], placeholder[0]))
+  with_shop([in_tree, "../hold/{in_dir}", "../hold/b.jpg"], () => {
+    run = run_command(keeping(restoring([]), [in_tree]))
+    expect moves(run) == ["held b.jpg", "restored {in_dir}"] and run.exit_code == 0
+  })
+}
