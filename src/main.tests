@@ -2033,8 +2033,29 @@ test "a restore matches a plain model" (
   shields: List<Shield>,
   wants_all: Bool,
 ) with scenarios {
+  expect_restore_to_match(in_tree, in_dir, recorded, shields, wants_all)
+}
+
+// Above, a record or a match in DIR is nearly always there to want a family anyway.
+test "so does one of photos that only --keep wants, however they're divided" with scenarios {
+  var in_tree = List<Photo>(), in_dir = List<Photo>()
+  for photo in Photo.all {
+    if each(true, false) { in_tree.push(photo) } else { in_dir.push(photo) }
+  }
+
+  recorded: List<Photo> = each([], [Photo.a_jpg])
+  expect_restore_to_match(in_tree, in_dir, recorded, [each(Shield.all)], wants_all: false)
+}
+
+fn expect_restore_to_match(
+  in_tree: [Photo],
+  in_dir: [Photo],
+  recorded: [Photo],
+  shields: [Shield],
+  wants_all: Bool,
+) {
   wanted = model_kept(in_tree + in_dir, recorded)
-    + in_dir.filter(photo => first_shield(shields, photo.path) is not none)
+    + in_dir.filter(photo => model_shield(shields, photo, in_tree + in_dir) is not none)
   var expected = Set<Text>(), restored = List<Photo>()
   for photo in Photo.all.filter(photo => in_dir.has(photo)).sorted_by(photo => photo.path) {
     family = model_family([photo], among: in_dir)
@@ -2459,11 +2480,14 @@ table Shield | pattern: Str               | paths: List<Str> {
   starred    | "*.jpg"                    | []
 }
 
-fn first_shield(shields: [Shield], path: Str) -> Shield? {
-  shields.first_where(shield => shield.paths.has(path))
+// Returns the first pattern that matches the photo, or else the first that matches its family.
+fn model_shield(shields: [Shield], photo: Photo, among: [Photo]) -> Shield? {
+  family = model_family([photo], among)
+  shields.first_where(shield => shield.paths.has(photo.path))
+    else shields.first_where(shield => family.any(member => shield.paths.has(member.path)))
 }
 
-test "--keep moves the files that match from families to lines of their own, and changes no more" (
+test "--keep protects the family of each match, and changes no more" (
   older: List<Photo>,
   newer: List<Photo>,
   recorded: List<Photo>,
@@ -2475,18 +2499,14 @@ test "--keep moves the files that match from families to lines of their own, and
     plain = run_command(arguments)
     var expected_kept = kept(plain), expected_families = List<Text>()
     for family in families(plain) {
-      words = family.words().list()
-      var rest = ""
-      for member in words[1..] {
-        path = member.cut(':').0
-        if first_shield(shields, path) is some(shield) {
-          expected_kept.push("{path} protected {shield.pattern}")
-        } else {
-          rest.add(" {member}")
-        }
-      }
+      paths = family.words().list()[1..].map(member => member.cut(':').0)
+      protected = Photo.all.filter(photo => paths.has(photo.path)).filter_map(photo => {
+        shield = try model_shield(shields, photo, older + newer)
+        "{photo.path} protected {shield.pattern}"
+      })
 
-      if not rest.is_empty() { expected_families.push("{words[0]}{rest}") }
+      if protected.is_empty() { expected_families.push(family) }
+      expected_kept.append(protected)
     }
 
     run = run_command(keeping(arguments, shields.map(shield => shield.pattern)))

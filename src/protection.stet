@@ -76,7 +76,8 @@ pub spec fn has_no_match(family: Family, rules: [KeepRule]) -> Bool {
   }
 }
 
-// Each record and each file that was kept has the same verdict, and so has what's left of a family.
+// Each record and each file that was kept has the same verdict, and each family that's left is
+// whole.
 pub spec fn comes_from(found: Survey, plain: Survey) -> Bool {
   found.verdicts == plain.verdicts
     and found.listing.files == plain.listing.files
@@ -84,9 +85,7 @@ pub spec fn comes_from(found: Survey, plain: Survey) -> Bool {
     and (every at in 0..plain.keeps.size {
       plain.keeps[at] is none or found.keeps[at] == plain.keeps[at]
     })
-    and every family in found.families {
-      any whole in plain.families { is_part_of(family, whole) }
-    }
+    and every family in found.families { plain.families.has(family) }
 }
 
 spec fn is_part_of(family: Family, whole: Family) -> Bool {
