@@ -1,10 +1,5 @@
 # Notes
 
-## Open questions
-- **Should a protected file keep its thumbnails, or its original?** It doesn't, since the ticket only
-  keeps files that match. The rest of its family is judged as before, and may be set aside without it. So
-  the placeholder picture's thumbnails need a pattern too.
-
 ## Rules that must always hold
 1. Nothing that was created or changed after the export began is called an orphan.
 2. A file that a record leads to, as a path or as a URL, is never called missing or an orphan.
@@ -20,9 +15,9 @@
    the tree or in DIR, where `--restore` finds it.
 10. A finished run has set aside only files that nothing refers to and that haven't changed since the
     export began.
-11. A family moves whole or not at all, and no move follows a link below the top of either folder. A
-    protected file isn't a member of a family in the tree.
-12. A file that matches a `--keep` pattern is never called an orphan or set aside.
+11. A family moves whole or not at all, with or without `--keep`, and no move follows a link below the top
+    of either folder.
+12. A file that matches a `--keep` pattern is never called an orphan or set aside, nor is any of its family.
 13. `--keep` never makes an orphan of a file that wouldn't be one without it. After a restore, that's
     said of the tree that the restore leaves.
 14. README.md's routine never deletes DIR unless a restore has just brought back everything that's wanted.
@@ -73,8 +68,8 @@
   part of its path keeps that file.
 - A tree that's swapped in between the export and the survey is surveyed like any other.
 - The walk enters other disks that are mounted in the tree.
-- A family is formed and judged with its protected files, which are then left off its line. So it isn't
-  split by them, and it may be `too_recent` or `undecided` with no `doubt` on the line.
+- Only regular files join a match's family together. A lost original or a link doesn't, though two sizes
+  by one rule are joined without their original.
 - A protected file that can't be looked at again gets an `unreadable` line too.
 - As in a rule, spaces at a pattern's ends don't count, and it can't hold `->`, a line break, or a `#`
   after a space or a tab. The report gives the pattern as it was typed.
@@ -91,8 +86,8 @@
 - In DIR, a member has only `changed` if it was written, replaced or removed. A new mode doesn't count.
 - A restore judges DIR's files as if all of them were in the tree at once, beside the tree's own. It
   leaves links, pipes and empty folders in DIR, and doesn't report them.
-- A file in DIR that matches a pattern brings its whole family back. That doesn't clear a folder which
-  may have been moved, for the survey of the same run.
+- A family that a pattern brings back doesn't clear a folder which may have been moved, for the survey of
+  the same run.
 - A restore's survey judges the tree that it leaves. So if a protected `a.jpg` comes back and mends a
   broken link, its thumbnail is `behind_link`, and even a new one no longer spares an old `a.png`.
 - A `changed` family makes a restore `incomplete`, but not a run that sets aside.

@@ -11,8 +11,8 @@ pub type Doubt = changed | vanished | maybe_moved | unreadable
 
 pub type Verdict = abandoned | too_recent | undecided
 
-// `doubts` has an entry for each member.
-pub data Family { verdict: Verdict, members: List<Member>, doubts: List<Doubt?> }
+// `doubts` has an entry for each member. The members' `kindred` may have kept files in it too.
+pub data Family { verdict: Verdict, members: List<Member>, doubts: List<Doubt?>, kindred: Size }
 
 // The walk may have taken hours, so each file is looked at once more.
 pub fn look_again(files: [File], group: [Size], uploads: Tree) -> List<Member> {
@@ -24,8 +24,14 @@ pub fn look_again(files: [File], group: [Size], uploads: Tree) -> List<Member> {
 }
 
 // After a fault elsewhere in the survey, no family is called abandoned.
-pub fn judge(take members: List<Member>, moved: Moved, had_fault: Bool, window: Window) -> Family {
-  claim result.members == old members
+pub fn judge(
+  take members: List<Member>,
+  kindred: Size,
+  moved: Moved,
+  had_fault: Bool,
+  window: Window,
+) -> Family {
+  claim result.members == old members and result.kindred == kindred
   claim (result.verdict is :abandoned)
     == (not had_fault and every member in result.members {
       is_untouched_since(member, window.cutoff()) and not moved.covers(member.file.path)
@@ -42,7 +48,7 @@ pub fn judge(take members: List<Member>, moved: Moved, had_fault: Bool, window: 
     :too_recent
   }
 
-  Family { verdict, members, doubts }
+  Family { verdict, members, doubts, kindred }
 }
 
 fn doubt_about(member: Member, may_have_moved: Bool, window: Window) -> Doubt? {

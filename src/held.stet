@@ -25,6 +25,9 @@ pub data Choice {
   suspect_folders: Set<Text>,
 }
 
+// The paths that are wanted back, and those of them that --keep wants.
+data Wanted { paths: Set<Text> = Set(), protected: Set<Text> = Set() }
+
 pub fn choose(
   dir: Tree,
   uploads: Tree,
@@ -38,15 +41,17 @@ pub fn choose(
   var faults = in_tree.unreadable.filter(failure => tree.is_fault(failure.error))
   hidden = maybe_hidden(in_dir.unreadable, in_tree.files)
   wanted = if wants_all {
-    Set.of(in_dir.files.map(file => file.path))
+    paths: List<Text> = in_dir.files.map(file => file.path)
+    matches = paths.filter(path => protection.is_protected(path, keep_rules))
+    Wanted { paths: Set.of(paths), protected: Set.of(matches) }
   } else {
-    wanted_paths(in_dir, in_tree, uploads, exported, naming, window, edit faults)
+    find_wanted(in_dir, in_tree, uploads, exported, naming, window, keep_rules, edit faults)
   }
 
-  var families = group(in_dir.files, hidden, wanted, naming), arriving = List<Text>()
-  for edit family in families {
-    if family.files.any(file => protection.is_protected(file.path, keep_rules)) {
-      family.is_wanted = true
+  families = group(in_dir.files, hidden, wanted.paths, naming)
+  var arriving = List<Text>()
+  for family in families {
+    if family.files.any(file => wanted.protected.has(file.path)) {
       arriving.append(family.files.map(file => file.path))
     }
   }
@@ -86,17 +91,18 @@ fn group(files: [File], hidden: [Unreadable], wanted: Set<Text>, naming: Naming)
   families
 }
 
-// Returns the paths that a record would keep, if all of DIR's files were in the tree. They're
-// traced along with the tree's own, since a record may reach one by way of a link or of its kin.
-fn wanted_paths(
+// Returns what a record or a pattern would keep, if all of DIR's files were in the tree. They're
+// traced along with the tree's own, since either may reach one by way of a link or of its kin.
+fn find_wanted(
   in_dir: Listing,
   take listing: Listing,
   uploads: Tree,
   exported: [Record],
   naming: Naming,
   window: Window,
+  keep_rules: [KeepRule],
   edit faults: List<Unreadable>,
-) -> Set<Text> {
+) -> Wanted {
   // Where the tree has a file or a link already, that's still what a record leads to.
   var walked = Map.of(listing.files, file => (file.path, file.details))
   others = Set.of(listing.others)
@@ -120,9 +126,15 @@ fn wanted_paths(
     }
   }
 
-  var wanted = Set<Text>()
-  for at, keep in trace.trace(listing, exported, verdicts, naming).keeps {
-    if keep is some(reason) and reason is not :behind_link(_) { wanted.add(listing.files[at].path) }
+  traced = trace.trace(listing, exported, verdicts, naming)
+  patterns = protection.first_patterns(listing.files, traced.kindreds, keep_rules)
+  var wanted = Wanted {}
+  for at, file in listing.files {
+    is_protected = patterns.has(traced.kindreds[at])
+    if is_protected { wanted.protected.add(file.path) }
+    if is_protected or traced.keeps[at] is some(reason) and reason is not :behind_link(_) {
+      wanted.paths.add(file.path)
+    }
   }
 
   wanted

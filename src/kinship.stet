@@ -3,6 +3,7 @@
 // The graph has a node for each path, and after those, one for each key that some path has as a
 // thumbnail. An original leads to its keys, and a key leads to its thumbnails. That takes far fewer
 // edges than joining each possible original to each of its thumbnails.
+import graph as graphs { UnionFind }
 import ./graph { Edges }
 import ./naming { Key, Naming }
 
@@ -173,6 +174,20 @@ pub fn Kinship.rules_in_use(self, paths: [Text], file_count: Size) -> Set<Int> {
   }
 
   in_use
+}
+
+// Returns a number for each node. The first `file_count` paths are files, and two of those have the
+// same number if the rules join them, directly or by way of other files. They're then a kindred.
+pub fn Kinship.kindreds(self, file_count: Size) -> List<Size> {
+  var joined = UnionFind.new()
+  for key in @path_count..@down.size {
+    if not @down[key].any(path => path < file_count) { continue }
+    for path in @down[key] + @up[key] {
+      if path < file_count { _ = joined.union(key, path) }
+    }
+  }
+
+  joined.labels(@down.size)
 }
 
 // Groups the paths that aren't kept into families. Each is in order, and so are their first paths.

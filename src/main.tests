@@ -2390,21 +2390,22 @@ test "a pattern that a rule couldn't have is refused, and nothing moves" with sc
   })
 }
 
-test "a protected file isn't set aside, though the rest of its family is" with scenarios {
+test "a protected file isn't set aside, though the rest of its folder is" with scenarios {
   with_shop([".htaccess", "blank.png", "thumbs/blank_9.jpg", "x/.htaccess", "x/b.jpg"], () => {
     arguments = keeping(setting_aside([]), [htaccess, "blank.png"])
-    expect moves(run_command(arguments)) == ["set_aside thumbs/blank_9.jpg", "set_aside x/b.jpg"]
-    expect files_in("up") == [".htaccess", "blank.png", "x/.htaccess"]
+    expect moves(run_command(arguments)) == ["set_aside x/b.jpg"]
+    expect files_in("up") == [".htaccess", "blank.png", "thumbs/blank_9.jpg", "x/.htaccess"]
   })
 }
 
-test "a recent file still spares its family if it's protected" with scenarios {
+test "a recent file protects its old family" with scenarios {
   (protected, other) = each(("a.jpg", "thumbs/a_9.jpg"), ("thumbs/a_9.jpg", "a.jpg"))
   with_shop([other], () => {
     arguments = setting_aside([])
     upload(protected)
     run = run_command(keeping(arguments, [protected]))
-    expect families(run) == ["too_recent {other}"] and files_in("hold").is_empty()
+    expect kept(run).has("{other} protected {protected}") and families(run).is_empty()
+    expect files_in("hold").is_empty()
   })
 }
 
@@ -2412,8 +2413,8 @@ test "a protected file still joins a family together" with scenarios {
   with_shop(["a.jpg", "thumbs/a_9.jpg"], () => {
     arguments = export_paths([])
     upload("a.png")
-    expect families(run_command(keeping(arguments, ["thumbs/a_9.jpg"])))
-      == ["too_recent a.jpg a.png:changed"]
+    expect kept(run_command(keeping(arguments, ["thumbs/a_9.jpg"])))
+      == ["a.jpg", "a.png", "thumbs/a_9.jpg"].map(path => "{path} protected thumbs/a_9.jpg")
   })
 }
 
@@ -2436,14 +2437,18 @@ test "a protected file that can't be looked at again is reported, and nothing is
     arguments = keeping("{setting_aside(["lost.jpg"])} --settle 30s", [htaccess, "a.jpg"])
     process = scenarios.start_command(arguments)
     wait(10s)
-    denied = each(".htaccess", "a.jpg")
+    denied = each(".htaccess", "a.jpg", "thumbs/a_9.jpg")
     deny(denied)
     expect process.wait_for_exit(1m) == 3 and files_in("hold").is_empty()
 
     run = CommandResult { stdout: process.stdout() }
     expect run.stdout.contains(`{"kind":"unreadable","path":"` + denied + `","error":`)
-    expect kept(run) == [".htaccess protected {htaccess}", "a.jpg protected a.jpg"]
-    expect families(run).has("undecided thumbs/a_9.jpg") == (denied == "a.jpg")
+    expect kept(run) == [
+      ".htaccess protected {htaccess}",
+      "a.jpg protected a.jpg",
+      "thumbs/a_9.jpg protected a.jpg",
+    ]
+    expect families(run) == ["abandoned b.jpg"]
   })
 }
 
@@ -2543,11 +2548,11 @@ test "but not over the tree's own, and then it's incomplete" with scenarios {
   })
 }
 
-test "a file that matches brings its family back, which isn't an orphan yet" with scenarios {
+test "a file that matches brings its family back, and protects it" with scenarios {
   with_shop(["../hold/blank.png", "../hold/thumbs/blank_9.jpg"], () => {
     run = run_command(keeping(restoring([]), ["blank.png"]))
     expect moves(run) == ["restored blank.png thumbs/blank_9.jpg"]
-    expect families(run) == ["too_recent thumbs/blank_9.jpg:changed"] and run.exit_code == 0
+    expect verdicts(run, "file") == ["protected", "protected"] and run.exit_code == 0
   })
 }
 
@@ -2598,5 +2603,64 @@ test "a restore wants a family that would join a match in the tree" with scenari
   with_shop([in_tree, "../hold/{in_dir}", "../hold/b.jpg"], () => {
     run = run_command(keeping(restoring([]), [in_tree]))
     expect moves(run) == ["held b.jpg", "restored {in_dir}"] and run.exit_code == 0
+  })
+}
+
+const large = `thumbs/{name}_800.jpg`
+
+test "a thumbnail that matches protects its original, and its other sizes even if that's lost"
+    with scenarios {
+  age = each(Age.all)
+  protected: List<Str> = [
+    "b.jpg", "thumbs/b_200.jpg", "thumbs/b_800.jpg", "thumbs/lost_200.jpg", "thumbs/lost_800.jpg",
+  ]
+  with_shop(one_review + protected + ["c.jpg", "thumbs/c_200.jpg"], () => {
+    run = run_command(keeping(age.arguments(["2019/a.jpg"]), [large]))
+    expect kept(run) == review_lines + protected.map(path => "{path} protected {large}")
+    expect families(run) == ["{age.stray} c.jpg{age.doubt} thumbs/c_200.jpg{age.doubt}"]
+  })
+}
+
+test "a line gives the file's own first pattern, or else its family's" with scenarios {
+  with_shop(placeholder + ["index.html", "thumbs/placeholder_800.jpg"], () => {
+    patterns: List<Str> = ["index.html", large, "placeholder.png"]
+    expect kept(run_command(keeping(each(Age.all).arguments([]), patterns))) == [
+      "index.html protected index.html",
+      "placeholder.png protected placeholder.png",
+      "thumbs/placeholder_200.jpg protected {large}",
+      "thumbs/placeholder_800.jpg protected {large}",
+    ]
+  })
+}
+
+test "a match that a record keeps still protects what its thumbnails join to it" with scenarios {
+  (age, pattern) = (each(Age.all), `{name}.jpg`)
+  with_shop(["a.jpg", "a.png", "b.jpg", "b.png", "thumbs/a_200.jpg"], () => {
+    run = run_command(keeping(age.arguments(["a.jpg", "b.jpg"]), [pattern]))
+    expect kept(run) == [
+      "a.jpg referenced 1",
+      "a.png protected {pattern}",
+      "b.jpg referenced 2",
+      "thumbs/a_200.jpg thumbnail 1",
+    ]
+    expect families(run) == age.strays(["b.png"])
+  })
+}
+
+test "a file that only shares its stem with a match stays in DIR" with scenarios {
+  with_shop(["index.html", "thumbs/placeholder_800.jpg"], () => {
+    hold((placeholder + ["index.jpg"]).map(path => (path, "old")))
+    run = run_command(keeping(restoring([]), [large, "index.html"]))
+    expect moves(run) == ["held index.jpg", "restored placeholder.png thumbs/placeholder_200.jpg"]
+    expect kept(run).has("placeholder.png protected {large}") and run.exit_code == 0
+  })
+}
+
+test "a match's family stays whole in DIR if one member's place is taken" with scenarios {
+  with_shop(placeholder, () => {
+    hold([("thumbs/placeholder_200.jpg", "old"), ("thumbs/placeholder_800.jpg", "old")])
+    run = run_command(keeping(restoring([]), ["placeholder.png"]))
+    expect moves(run) == ["taken thumbs/placeholder_200.jpg thumbs/placeholder_800.jpg"]
+    expect run.exit_code == 3
   })
 }

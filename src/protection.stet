@@ -1,7 +1,8 @@
-// Keeps the shop's own files, such as .htaccess, which no record will ever name.
+// Keeps the shop's own files, such as .htaccess, which no record will ever name, and all that the
+// rules join to them.
 //
-// The survey knows nothing of the patterns. A file that matches still counts in judging its family
-// and its folder, and is only taken out afterward, so keeping it can't make an orphan of another.
+// The survey knows nothing of the patterns. A protected family still counts in judging its folder,
+// and is only taken out afterward, so keeping it can't make an orphan of another.
 import ./families { Family }
 import ./naming
 import ./pattern { Pattern }
@@ -31,7 +32,7 @@ fn parse_pattern(typed: Str) -> Pattern {
   Pattern.parse(typed.trim()) catch e { fail BadKeepRule { typed, message: "{e.message}" } }
 }
 
-// Takes the files that match out of their families, and keeps them.
+// Keeps each kindred that has a match, and takes out its families.
 pub fn protect(take found: Survey, rules: [KeepRule]) -> Survey {
   claim every family in result.families { has_no_match(family, rules) }
   claim comes_from(result, old found)
@@ -40,31 +41,45 @@ pub fn protect(take found: Survey, rules: [KeepRule]) -> Survey {
 
   if rules.is_empty() { return found }
 
+  patterns = first_patterns(found.listing.files, found.kindreds, rules)
   for at, file in found.listing.files {
-    invariant every done in 0..at {
-      if is_protected(found.listing.files[done].path, rules) { found.keeps[done] is not none }
-    }
-
-    if found.keeps[at] is none
-        and rules.first_where(rule => rule.pattern.matches(file.path)) is some(rule) {
-      found.keeps[at] = Keep.protected(rule.typed)
+    if found.keeps[at] is none and patterns.get(found.kindreds[at]) is some(of_kindred) {
+      own = rules.first_where(rule => rule.pattern.matches(file.path))
+      found.keeps[at] = Keep.protected(own?.typed else of_kindred)
     }
   }
 
   var left = List<Family>()
-  for at, family in found.families {
-    invariant every whole in found.families[..at] {
-      every member in whole.members {
-        is_protected(member.file.path, rules) or any rest in left { rest.members.has(member) }
-      }
+  for family in found.families {
+    if patterns.has(family.kindred) {
+      found.listing.unreadable.append(unreadable_members(family))
+    } else {
+      left.push(family)
     }
-
-    rest = without_protected(family, rules, edit found.listing.unreadable)
-    if not rest.members.is_empty() { left.push(rest) }
   }
 
   found.families = left
   found
+}
+
+// For each kindred that has a match, returns the first pattern that matches any of its files.
+pub fn first_patterns(files: [File], kindreds: [Size], rules: [KeepRule]) -> Map<Size, Text> {
+  var patterns = Map<Size, Text>()
+  for rule in rules {
+    for at, file in files {
+      if rule.pattern.matches(file.path) { _ = patterns.get_or_insert(kindreds[at], rule.typed) }
+    }
+  }
+
+  patterns
+}
+
+// A protected family has no line to say that a member couldn't be looked at again.
+fn unreadable_members(family: Family) -> List<Unreadable> {
+  family.members.filter_map(member => {
+    :unreadable(error) = member.last_look else return none
+    Unreadable { path: member.file.path, error }
+  })
 }
 
 // No pattern spells a member's path, whatever values its placeholders take.
@@ -86,40 +101,6 @@ pub spec fn comes_from(found: Survey, plain: Survey) -> Bool {
       plain.keeps[at] is none or found.keeps[at] == plain.keeps[at]
     })
     and every family in found.families { plain.families.has(family) }
-}
-
-spec fn is_part_of(family: Family, whole: Family) -> Bool {
-  family.verdict == whole.verdict and every member in family.members { whole.members.has(member) }
-}
-
-// The verdict stays, even if its reason was a protected member. `unreadable` gets each of those
-// that couldn't be looked at again, since the family's line will no longer say so.
-fn without_protected(
-  family: Family,
-  rules: [KeepRule],
-  edit unreadable: List<Unreadable>,
-) -> Family {
-  claim is_part_of(result, family) and has_no_match(result, rules)
-  claim every member in family.members {
-    is_protected(member.file.path, rules) or result.members.has(member)
-  }
-
-  claim every failure in unreadable {
-    (old unreadable).has(failure)
-      or any member in family.members { member.last_look == :unreadable(failure.error) }
-  }
-
-  var rest = Family { verdict: family.verdict, members: [], doubts: [] }
-  for at, member in family.members {
-    if not is_protected(member.file.path, rules) {
-      rest.members.push(member)
-      rest.doubts.push(family.doubts[at])
-    } else if member.last_look is :unreadable(error) {
-      unreadable.push(Unreadable { path: member.file.path, error })
-    }
-  }
-
-  rest
 }
 
 pub fn is_protected(path: Str, rules: [KeepRule]) -> Bool {

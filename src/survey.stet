@@ -13,6 +13,7 @@ pub data Survey {
   listing: Listing,
   verdicts: List<records.Verdict>,  // one for each record
   keeps: List<Keep?>,               // one for each file
+  kindreds: List<Size>,             // one for each file, shared by all that the rules join to it
   families: List<Family>,           // the files that aren't kept
   unused_rules: List<Int>,          // the lines of the rules by which no file is a thumbnail
 }
@@ -92,11 +93,15 @@ pub fn run(
   listing.unreadable.extend(moved.unreadable)
   if uploads.check_top(listing) is some(failure) { listing.unreadable.push(failure) }
   had_fault = met_fault(listing, verdicts, strays)
-  judged = strays.map(members => families.judge(members, moved, had_fault, window))
+  judged = List.filled_by(strays.size, at => {
+    families.judge(strays[at], traced.kindreds[traced.strays[at][0]], moved, had_fault, window)
+  })
+
   Survey {
     listing,
     verdicts,
     keeps: traced.keeps,
+    kindreds: traced.kindreds,
     families: judged,
     unused_rules: traced.unused_rules,
   }

@@ -16,12 +16,18 @@ pub type Keep =
   // The same, by a part of its path or by a URL that didn't need decoding. It's reported alike.
   | guessed(record: Size)
   | behind_link(link: Text)   // It or its kin has a second path, which the rules may go by.
-  | protected(pattern: Text)  // It matches a --keep pattern, and nothing else keeps it.
+  | protected(pattern: Text)  // It or its kin matches --keep, and nothing else keeps it.
 
 // `keeps` has an entry for each file, which is none if nothing refers to it. `strays` has the
-// positions of those files, grouped into families. `unused_rules` has the line of each rule by
-// which no file is a thumbnail.
-pub data Traced { keeps: List<Keep?>, strays: List<List<Size>>, unused_rules: List<Int> }
+// positions of those files, grouped into families. `kindreds` has a number for each file, which it
+// shares with all that the rules join to it, whether or not they're kept. `unused_rules` has the
+// line of each rule by which no file is a thumbnail.
+pub data Traced {
+  keeps: List<Keep?>,
+  strays: List<List<Size>>,
+  kindreds: List<Size>,
+  unused_rules: List<Int>,
+}
 
 // A path that a record leads to, or may have meant.
 data Reference { path: Size, record: Size, is_by_path: Bool }
@@ -91,7 +97,8 @@ pub fn trace(
   is_kept = List.filled_by(paths.size, path => path >= files.size or keeps[path] is not none)
   in_use = kin.rules_in_use(paths, files.size)
   unused_rules = naming.lines.filter(line => not in_use.has(line))
-  Traced { keeps, strays: kin.families(is_kept), unused_rules }
+  kindreds = kin.kindreds(files.size)
+  Traced { keeps, strays: kin.families(is_kept), kindreds: kindreds[..files.size], unused_rules }
 }
 
 // A file is kept if a record names it or any of its possible originals, as written or as a URL.

@@ -137,7 +137,7 @@ expect_exit 0 survey odd none.csv --rows 0 --restore hold --all
 expect_text out '"moves":{"restored":4}'
 [ -f "odd/${deep}deep.jpg" ] && [ -f "odd/${latin1}/${latin1}_200.jpg" ] || exit 1
 
-# The shop's own files stay, and a new one still spares its old thumbnail.
+# The shop's own files stay, and so do their thumbnails.
 survey_own() {
   survey own own.csv --rows 1 --keep '{dir/}.htaccess' --keep "$latin1/index.html" --keep blank.jpg "$@"
 }
@@ -146,8 +146,8 @@ printf 'id,path\n1,2019/a.jpg\n' > own.csv
 touch own/blank.jpg
 expect_exit 1 survey_own --set-aside own_hold --keep '*.txt'
 expect_text err '--keep *.txt matches no file'
-expect_text out '"files":{"protected":4,"referenced":1,"thumbnail":1},'
-expect_family too_recent '"blank_200.jpg"'
+expect_text out '"files":{"protected":5,"referenced":1,"thumbnail":1},'
+expect_text out '"verdict":"protected","path":"blank_200.jpg","pattern":"blank.jpg"'
 [ "$(ls -A own_hold)" = orphan.jpg ]
 
 # One that was carried off comes home without --all.
