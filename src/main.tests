@@ -2664,3 +2664,36 @@ test "a match's family stays whole in DIR if one member's place is taken" with s
     expect run.exit_code == 3
   })
 }
+
+test "the thumbnail of a link on a record's way is kept, and restored" with scenarios {
+  is_held = each(false, true)
+  thumbnail = "2019/thumbs/a_200.jpg"
+  with_shop(["blobs/9f", if is_held { "../hold/{thumbnail}" } else { thumbnail }], () => {
+    for folder in ["2019", "2020"] { make_folder(folder) }
+    link("2019/a.jpg", "../blobs/9f")
+    link("2020/b.jpg", "../2019/a.jpg")
+    run = run_command(restoring(["2020/b.jpg"]))
+    expect kept(run) == ["{thumbnail} thumbnail 1", "blobs/9f referenced 1"]
+    expect run.exit_code == 0 and run.stderr == ""
+  })
+}
+
+const mirror_rule = `{dir/}{name}.{ext:word} -> thumbs/{dir/}{name}_{width:digits}.jpg`
+
+// Folders for originals, as the tree's top sees them. UPLOAD_DISKS only lists the second.
+table Storage   | folder: Str {
+  in_tree       | "archive/old"
+  listed_disk   | "../elsewhere/old"
+  unlisted_disk | "../private/old"
+}
+
+test "a recorded thumbnail keeps its other sizes if its original is in a linked folder"
+    with scenarios {
+  folder = each(Storage.all).folder
+  with_shop(["{folder}/a.jpg", "thumbs/2018/a_200.jpg", "thumbs/2018/a_1600.jpg"], () => {
+    write_file("rules", mirror_rule)
+    link("2018", folder)
+    run = run_command(export_paths(["thumbs/2018/a_200.jpg"]))
+    expect kept(run).has("thumbs/2018/a_1600.jpg relative 1") and run.exit_code == 0
+  })
+}
