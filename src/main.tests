@@ -2697,3 +2697,127 @@ test "a recorded thumbnail keeps its other sizes if its original is in a linked 
     expect kept(run).has("thumbs/2018/a_1600.jpg relative 1") and run.exit_code == 0
   })
 }
+
+// Ways for a link to spell its target. The last two pass a link that's outside the tree.
+table Aim {
+  relative
+  absolute
+  out_and_back
+  by_alias
+  by_other_disk
+}
+
+// What a link stands for: the whole of a path, its folder or its first folder.
+table Reach {
+  file
+  folder
+  first_folder
+}
+
+data Hop { reach: Reach, aim: Aim }
+
+type Hops = List<Hop> where it.size <= 4
+
+// Makes a link that gives `path` another name, and returns that.
+fn Hop.make(self, path: Str, number: Int) -> Text {
+  (at, target): (Text, Text) = match @reach {
+    :file => ("l{number}/p{number}.jpg", path)
+    :folder => ("l{number}", tree.parent(path))
+    :first_folder => ("l{number}", path.cut('/').0)
+  }
+
+  to_top = if @reach == :file { "../" } else { "" }
+  if @reach == :file { make_folder("l{number}") }
+  if @aim == :by_other_disk { link("../elsewhere/{number}", "../up/{target}") }
+  link(at, match @aim {
+    :relative => "{to_top}{target}"
+    :absolute => "/here/up/{target}"
+    :out_and_back => "{to_top}../up/{target}"
+    :by_alias => "/here/alias/{target}"
+    :by_other_disk => "/here/elsewhere/{number}"
+  })
+
+  at + path[target.size..]
+}
+
+// Returns the names that a chain of links gives to x/a.jpg in a folder. Each leads to the one
+// before.
+fn chain_to(storage: Storage, hops: [Hop]) -> List<Text> {
+  make_folder("../elsewhere")
+  link("../alias", "up")
+  link("2018", storage.folder)
+  var paths: List<Text> = ["2018/x/a.jpg"]
+  for number, hop in hops { paths.push(hop.make(paths[number], number)) }
+  paths
+}
+
+fn mirrored(path: Str, width: Int) -> Text { "thumbs/{path.trim_suffix(".jpg")}_{width}.jpg" }
+
+test "just the links on a record's way keep their thumbnails, or get them back" (
+  hops: Hops,
+  unused: Reach,
+  is_in_tree: Bool,
+  is_held: Bool,
+) with scenarios {
+  storage = if is_in_tree { Storage.in_tree } else { Storage.listed_disk }
+  with_shop(["{storage.folder}/x/a.jpg"], () => {
+    write_file("rules", mirror_rule)
+    paths = chain_to(storage, hops + [Hop { reach: unused, aim: :relative }])
+    thumbnails = paths.map(path => mirrored(path, 9))
+    for path in thumbnails {
+      upload(if is_held { "../hold/{path}" } else { path })
+    }
+
+    wait(1h)
+
+    run = run_command(restoring([paths[hops.size]]))
+    expect kept(run).filter(line => line.starts_with("thumbs/"))
+      == thumbnails[..=hops.size].map(path => "{path} thumbnail 1")
+    expect (if is_held { files_in("hold") } else { orphans(run) }) == [thumbnails[hops.size + 1]]
+  })
+}
+
+// Layouts in which an original has two sizes by one rule, and a copy by another.
+table Layout | rules: List<Str> {
+  mirror     | [mirror_rule, `{dir/}{name}.jpg -> webp/{name}.webp`]
+  flat
+    | [
+      `{dir/}{name}.{ext:word} -> thumbs/{name}_{width:digits}.jpg`,
+      `{dir/}{name}.{ext:jpg|png} -> webp/{name}.webp`,
+    ]
+  shallow
+    | [
+      `{top}/{name}.jpg -> thumbs/{name}_{width:digits}.jpg`,
+      `{top}/{sub}/{name}.jpg -> thumbs/{name}_{width:digits}.jpg`,
+      `{dir/}{name}.jpg -> webp/{name}.webp`,
+    ]
+}
+
+test "a recorded thumbnail keeps its relatives just if its original may be behind a link" (
+  hops: Hops,
+  storage: Storage,
+  layout: Layout,
+  is_lost: Bool,
+  is_held: Bool,
+) with scenarios {
+  with_shop(["{storage.folder}/x/{if is_lost { "b" } else { "a" }}.jpg"], () => {
+    write_file("rules", layout.rules.join("\n"))
+    original = chain_to(storage, hops)[hops.size]
+    name = tree.name(original)
+    base = if layout == :mirror { original } else { name }
+    relatives: List<Text> = [mirrored(base, 9), "webp/{name.replace(".jpg", ".webp")}"]
+    upload(mirrored(base, 1))
+    for path in relatives {
+      upload(if is_held { "../hold/{path}" } else { path })
+    }
+
+    wait(1h)
+
+    run = run_command(restoring([mirrored(base, 1)]))
+    if is_lost and storage != :unlisted_disk {
+      expect (if is_held { files_in("hold") } else { orphans(run) }) == relatives
+    } else {
+      expect relatives.all(path => kept(run).has("{path} relative 1")) and run.exit_code == 0
+    }
+  })
+}
