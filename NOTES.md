@@ -3,7 +3,7 @@
 ## Rules that must always hold
 1. Nothing that was created or changed after the export began is called an orphan.
 2. A file that a record leads to, as a path or as a URL, is never called missing or an orphan.
-3. A thumbnail is kept whenever any of its possible originals is referenced.
+3. A thumbnail is kept whenever a record leads to or through any of its possible originals.
 4. No file is called missing until it has been looked for again after the walk, at both of a URL's
    paths.
 5. Every record gets exactly one verdict.
@@ -54,6 +54,8 @@
 - A record also names the folder that it reaches by a link, or in another case on a disk that ignores
   it. A URL names a folder at either of its paths. `lookalike` is reported before `behind_link`.
 - A record reaches no further than README.md and these rules say.
+- A record's way has each link that it passes, and each name that its path has on reaching one, even if the
+  file at the end is lost. That file's own thumbnails are then `lookalike`.
 - A hard link to a referenced file counts as referenced. An empty file counts as present.
 - A recorded thumbnail keeps its original and that one's other sizes, but not once the original is lost.
 - A thumbnail of a thumbnail is kept. An unreferenced original isn't kept by sharing a thumbnail with

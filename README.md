@@ -146,7 +146,7 @@ that isn't UTF-8 is written as `{"hex":"…"}`.
 | | `blank` | Its path is empty. |
 | | `unreadable` | Its path couldn't be looked up. |
 | `file` (kept) | `referenced` | A record leads to it. |
-| | `thumbnail` | One of its possible originals is referenced, even if that's missing. |
+| | `thumbnail` | A record leads to one of its possible originals, even a missing one, or through one that's a link. |
 | | `relative` | A record names a thumbnail of it, or of its original if that's still there. |
 | | `lookalike` | A record may have meant it or its kin, with another prefix, case or encoding, by a broken link, or by a part of its path. |
 | | `behind_link` | A link leads to it or its kin, or to a folder above. |

@@ -7,7 +7,7 @@ import ./kinship { Kinship }
 import ./naming { Naming }
 import ./records
 import ./spelling
-import ./tree { Listing }
+import ./tree { Listing, Target }
 
 // Linux follows no more links than this in one path.
 const max_links = 40
@@ -78,7 +78,7 @@ fn doubtful_paths(row: Record, verdict: records.Verdict) -> List<Text> {
 }
 
 // Returns the path, and then what it becomes as each link on its way is followed.
-pub fn destinations(path: Str, targets: Map<Text, Text>) -> List<Text> {
+pub fn destinations(path: Str, targets: Map<Text, Target>) -> List<Text> {
   var found: List<Text> = [path]
   if targets.is_empty() { return found }
   while found.size <= max_links
@@ -91,10 +91,12 @@ pub fn destinations(path: Str, targets: Map<Text, Text>) -> List<Text> {
 }
 
 // An absolute target has a prefix that we may not know, so each tail is tried.
-fn follow_first_link(path: Str, targets: Map<Text, Text>) -> Text? {
+fn follow_first_link(path: Str, targets: Map<Text, Target>) -> Text? {
   for tail in spelling.tails(path) {
     for step in [tail[..]] + tree.folders_above(tail) {
-      if targets.get(step) is some(target) { return target + tail[step.size..] }
+      if targets.get(step) is some(target) and not target.is_file {
+        return target.path + tail[step.size..]
+      }
     }
   }
 

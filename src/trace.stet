@@ -6,6 +6,7 @@ import ./naming { Naming }
 import ./partial_paths
 import ./records
 import ./tree { File, Identity, Listing }
+import ./ways
 
 // Why a file is kept. `record` is a position in the export. `is_by_path` is false if the record
 // leads to the file or its kin only under another name, such as a hard link.
@@ -57,9 +58,11 @@ pub fn trace(
   named = named_paths(exported, verdicts)
   var references = references_to_files(files, named, verdicts)
   references.append(references_by_name(named, edit paths))
+  references.append(references_on_the_way(named, listing, edit paths))
   untried = untried_urls(exported, named)
   var guesses = references_to_files(files, untried, verdicts: [])
   guesses.append(references_by_name(untried, edit paths))
+  guesses.append(references_on_the_way(untried, listing, edit paths))
   guesses.append(references_by_part(listing, exported, verdicts))
   linked = linked_files(listing)
 
@@ -205,6 +208,25 @@ fn references_by_name(named: Map<Text, Size>, edit paths: List<Text>) -> List<Re
   }
 
   references
+}
+
+// A thumbnail may be named after any link that a record passes.
+fn references_on_the_way(
+  named: Map<Text, Size>,
+  listing: Listing,
+  edit paths: List<Text>,
+) -> List<Reference> {
+  claim only_grew(old paths, paths)
+
+  if listing.targets.is_empty() { return [] }
+  var passed = Map<Text, Size>()
+  for path, record in named {
+    for step in ways.follow(path, listing).passed {
+      if not named.has(step) { _ = passed.get_or_insert(step, record) }
+    }
+  }
+
+  references_by_name(passed, edit paths).map(found => Reference { ..found, is_by_path: false })
 }
 
 spec fn only_grew(before: [Text], after: [Text]) -> Bool {

@@ -22,23 +22,30 @@ pub type Sight = file(Details) | folder(Details) | other | absent | unreadable(s
 pub data File { path: Text, details: Details }
 pub data Unreadable { path: Text, error: system.FsError }
 
-// What a walk found. Paths are relative to the tree's top.
+// Where a link points, which is absolute or else relative to the top, and whether it leads to a
+// file.
+pub data Target { path: Text, is_file: Bool }
+
+// What a walk found. Paths are relative to `top`, which is the tree's real path.
 pub data Listing {
+  top: Text = "",
   files: List<File> = [],
   folders: Map<Text, Identity> = Map(),
   others: List<Text> = [],
   links: Map<Identity, Text> = Map(),  // the links that lead into the tree, by what they lead to
-  targets: Map<Text, Text> = Map(),    // where each link points, unless there's a file there
+  targets: Map<Text, Target> = Map(),
   unreadable: List<Unreadable> = [],
 }
 
-pub type Tree { path: Path, top: io.Folder }
+pub type Tree { path: Path, real_path: Text, top: io.Folder }
 
-pub fn Tree.open(path: Path) -> Tree { Tree { path, top: io.Folder.open_to_read(path) } }
+pub fn Tree.open(path: Path) -> Tree {
+  Tree { path, top: io.Folder.open_to_read(path), real_path: io.real_path(path).trim_suffix("/") }
+}
 
 // Lists everything below the top, without entering links. What disappears meanwhile is left out.
 pub fn Tree.list(self) -> Listing {
-  var listing = Listing {}
+  var listing = Listing { top: @real_path }
   listing.folders[""] = details_of(file_details.metadata_of(@top)).identity
   file_trees.walk_in(@top, entry => {
     if entry.event is :leaving(..) { return :enter }
@@ -71,8 +78,8 @@ pub fn Tree.walk(self) -> Listing {
       :other | :absent => {}
     }
 
-    if sight is :file(_) | :other { continue }
-    listing.targets[path] = @target(path) catch e {
+    if sight is :other { continue }
+    listing.targets[path] = (Target { path: @target(path), is_file: sight is :file(_) }) catch e {
       if failed_sight(e.reason).is_fault() {
         listing.unreadable.push(Unreadable { path, error: e.reason })
       }
