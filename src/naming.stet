@@ -88,8 +88,15 @@ pub fn Naming.keys_as_original(self, path: Str) -> List<Key> { keys(@originals, 
 pub fn Naming.keys_as_thumbnail(self, path: Str) -> List<Key> { keys(@thumbnails, path) }
 
 // Returns the line of the rule that made a key.
-pub fn Naming.line_of(self, key: Key) -> Int {
-  @lines[key.cut(0).0.to_int() else panic("a key starts with its rule's number")]
+pub fn Naming.line_of(self, key: Key) -> Int { @lines[rule_of(key)] }
+
+// Returns a pattern for the paths that have this key as an original, unless none can.
+pub fn Naming.originals_of(self, key: Key) -> Pattern? { @originals[rule_of(key)].filled(key) }
+
+fn Side.filled(self, key: Key) -> Pattern? { @pattern.filled(@shared, key.split(0).list()[1..]) }
+
+fn rule_of(key: Key) -> Int {
+  key.cut(0).0.to_int() else panic("a key starts with its rule's number")
 }
 
 pub spec fn Naming.may_be_thumbnail(self, original: Str, thumbnail: Str) -> Bool {

@@ -1,5 +1,6 @@
 // Patterns for paths, such as {dir/}{name}_{width:digits}.jpg.
 import ./spelling
+import ./tree
 
 // What a placeholder can stand for.
 type Shape =
@@ -24,7 +25,7 @@ pub table BadPattern | message: LogLine {
 
 pub fn Pattern.parse(source: Str) -> Pattern {
   // Such a pattern could never match, and the thumbnails that it was meant for would be orphans.
-  if source.split('/').any(name => name is "" | "." | "..") { fail BadPattern.not_relative }
+  if has_odd_name(source) { fail BadPattern.not_relative }
 
   var pattern = Pattern { pieces: [] }, rest = source
   loop {
@@ -38,6 +39,8 @@ pub fn Pattern.parse(source: Str) -> Pattern {
     rest = after
   }
 }
+
+fn has_odd_name(path: Str) -> Bool { path.split('/').any(name => name is "" | "." | "..") }
 
 fn Pattern.add_placeholder(edit self, source: Str) {
   (name, shape) = parse_placeholder(source)
@@ -113,6 +116,85 @@ fn Shape.samples(self) -> List<Text> {
 }
 
 fn Shape.fits(self, value: [u8]) -> Bool { @longest_fit(value) == value.size and @can_end(value) }
+
+// Returns the pattern with values in place of the placeholders at these positions, if they fit.
+pub fn Pattern.filled(self, positions: [Size], values: [[u8]]) -> Pattern? {
+  var pieces = List<Piece>(), position = 0
+  for piece in @pieces {
+    pieces.push(piece)
+    :placeholder(_, shape) = piece else continue
+    if positions.find(position) is some(at) {
+      if not shape.fits(values[at]) { return none }
+
+      // A value that has only part of a character is left open.
+      if values[at].utf8() is some(text) { pieces[pieces.size - 1] = :literal(text) }
+    }
+
+    position += 1
+  }
+
+  Pattern { pieces }
+}
+
+// Where a pattern's paths are: in `folder`, or up to `depth` folders further down. `is_open` says
+// that any number of folders may come among those.
+pub data Area { folder: Text, depth: Size, is_open: Bool }
+
+// Returns none if no path can be there, as when a folder's name was filled with "..".
+pub fn Pattern.area(self) -> Area? {
+  var start = "", depth = 0, is_open = false, is_fixed = true
+  for piece in @pieces {
+    match piece {
+      :literal(text) => if is_fixed { start.add(text) } else { depth += text.count("/") }
+      :placeholder(_, shape) => {
+        is_fixed = false
+        is_open = is_open or shape is :folders
+        depth += shape.samples().map(sample => sample.count("/")).max() else 0
+      }
+    }
+  }
+
+  folder = tree.parent(start)
+  if start.has('/') and has_odd_name(folder) { none } else { Area { folder, depth, is_open } }
+}
+
+// Returns examples of the pattern's paths below a folder. It's empty just if there are none.
+pub fn Pattern.examples_below(self, folder: Str) -> List<Text> {
+  start = if folder.is_empty() { "" } else { "{folder}/" }
+  endings(@pieces, start).map(ending => start + ending)
+}
+
+// Returns examples of what the pieces may spell after `start`, which is empty or ends with a slash.
+fn endings(pieces: [Piece], start: Str) -> List<Text> {
+  piece = pieces.first() else return if start.is_empty() { [""] } else { [] }
+  values: List<Text> = match piece {
+    :literal(text) => [text]
+    :placeholder(_, shape) => if start.is_empty() {
+      shape.samples()
+    } else {
+      shape.starts_of(start)
+    }
+  }
+
+  values.flat_map(value => {
+    if start.strip_prefix(value) is some(rest) { return endings(pieces[1..], rest) }
+    beyond = value.strip_prefix(start) else return []
+    endings(pieces[1..], "").map(ending => beyond + ending)
+  })
+}
+
+// Returns the values with which `text` may start, and any choice, since that may run on past it.
+fn Shape.starts_of(self, text: Str) -> List<Text> {
+  if self is :choice(choices) { return choices }
+
+  var values = List<Text>()
+  for size in 0..@longest_fit(text) + 1 {
+    value = text.bytes[..size].utf8() else continue
+    if @can_end(value) { values.push(value) }
+  }
+
+  values
+}
 
 // Whether the placeholders can take these values, and the pattern then spells the path.
 pub spec fn Pattern.spells(self, values: [[u8]], path: [u8]) -> Bool {
