@@ -56,6 +56,12 @@
 - A record reaches no further than README.md and these rules say.
 - A record's way has each link that it passes, and each name that its path has on reaching one, even if the
   file at the end is lost. That file's own thumbnails are then `lookalike`.
+- The survey reads no link outside the tree. If a record's way passes one, or is in another case, and it
+  leads to a file, then any other path to that file through a link counts as on the way, unless both ways
+  leave the tree for the same place.
+- An original that a link leads to counts as there, and as `relative` if it's in the tree. One is taken to
+  be behind a link that's denied or fails, but not behind one that's broken or loops. That one doesn't
+  spare a rule its warning.
 - A hard link to a referenced file counts as referenced. An empty file counts as present.
 - A recorded thumbnail keeps its original and that one's other sizes, but not once the original is lost.
 - A thumbnail of a thumbnail is kept. An unreferenced original isn't kept by sharing a thumbnail with

@@ -147,7 +147,7 @@ that isn't UTF-8 is written as `{"hex":"…"}`.
 | | `unreadable` | Its path couldn't be looked up. |
 | `file` (kept) | `referenced` | A record leads to it. |
 | | `thumbnail` | A record leads to one of its possible originals, even a missing one, or through one that's a link. |
-| | `relative` | A record names a thumbnail of it, or of its original if that's still there. |
+| | `relative` | A record names a thumbnail of it, or of its original if that's still there, or may be behind a link that the survey can't see through. |
 | | `lookalike` | A record may have meant it or its kin, with another prefix, case or encoding, by a broken link, or by a part of its path. |
 | | `behind_link` | A link leads to it or its kin, or to a folder above. |
 | | `protected` | Nothing else keeps it, but it or its family matches `--keep`. The line gives the first `pattern` that matches it, or else the first that matches any of its family. |

@@ -126,7 +126,8 @@ fn find_wanted(
     }
   }
 
-  traced = trace.trace(listing, exported, verdicts, naming)
+  traced = trace.trace(listing, exported, verdicts, naming, walked, uploads)
+  faults.extend(traced.faults)
   patterns = protection.first_patterns(listing.files, traced.kindreds, keep_rules)
   var wanted = Wanted {}
   for at, file in listing.files {

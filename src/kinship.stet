@@ -140,6 +140,16 @@ pub fn Kinship.ties(self, seeds: [Size]) -> List<Tie?> {
   ties
 }
 
+// Returns the paths that read as thumbnails, among the seeds and what those may be made from.
+pub fn Kinship.thumbnails_above(self, seeds: [Size]) -> List<Size> {
+  var found = List<Size>()
+  for node, mark in graph.reach(@up, seeds)[..@path_count] {
+    if mark is not none and not @up[node].is_empty() { found.push(node) }
+  }
+
+  found
+}
+
 // Gives a tie to each untied path that the starts lead to. `tie_from` takes a start's position.
 fn Kinship.tie_thumbnails(self, starts: [Size], tie_from: fn(Size) -> Tie, edit ties: List<Tie?>) {
   require ties.size == @path_count
@@ -158,8 +168,9 @@ fn Kinship.tie_thumbnails(self, starts: [Size], tie_from: fn(Size) -> Tie, edit 
 }
 
 // Returns the lines of the rules by which a file is a thumbnail of some other path. `paths` are the
-// graph's own, and the first `file_count` of them are files.
-pub fn Kinship.rules_in_use(self, paths: [Text], file_count: Size) -> Set<Int> {
+// graph's own, and the first `file_count` of them are files. Those that are only `assumed` to exist
+// would fit a mistyped rule too, so they don't count.
+pub fn Kinship.rules_in_use(self, paths: [Text], file_count: Size, assumed: Set<Size>) -> Set<Int> {
   var in_use = Set<Int>()
   for at, line in @rule_lines {
     if in_use.has(line) { continue }
@@ -167,7 +178,9 @@ pub fn Kinship.rules_in_use(self, paths: [Text], file_count: Size) -> Set<Int> {
     // A recorded file has two nodes, so it's the paths that have to differ.
     key = @path_count + at
     has_pair = @down[key].any(thumbnail => {
-      thumbnail < file_count and @up[key].any(original => paths[original] != paths[thumbnail])
+      thumbnail < file_count and @up[key].any(original => {
+        paths[original] != paths[thumbnail] and not assumed.has(original)
+      })
     })
 
     if has_pair { in_use.add(line) }

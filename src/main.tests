@@ -2777,20 +2777,15 @@ test "just the links on a record's way keep their thumbnails, or get them back" 
   })
 }
 
+const flat_rule = `{dir/}{name}.{ext:word} -> thumbs/{name}_{width:digits}.jpg`
+const one_deep = `{top}/{name}.jpg -> thumbs/{name}_{width:digits}.jpg`
+const two_deep = `{top}/{sub}/{name}.jpg -> thumbs/{name}_{width:digits}.jpg`
+
 // Layouts in which an original has two sizes by one rule, and a copy by another.
 table Layout | rules: List<Str> {
-  mirror     | [mirror_rule, `{dir/}{name}.jpg -> webp/{name}.webp`]
-  flat
-    | [
-      `{dir/}{name}.{ext:word} -> thumbs/{name}_{width:digits}.jpg`,
-      `{dir/}{name}.{ext:jpg|png} -> webp/{name}.webp`,
-    ]
-  shallow
-    | [
-      `{top}/{name}.jpg -> thumbs/{name}_{width:digits}.jpg`,
-      `{top}/{sub}/{name}.jpg -> thumbs/{name}_{width:digits}.jpg`,
-      `{dir/}{name}.jpg -> webp/{name}.webp`,
-    ]
+  mirror     | [mirror_rule, `{dir/}{name}.{ext} -> copies/{name}-{ext}`]
+  flat       | [flat_rule, `{dir/}{name}.{ext:png|jpg} -> copies/{name}-jpg`]
+  shallow    | [one_deep, two_deep, `{dir/}{name}.jpg -> copies/{name}-jpg`]
 }
 
 test "a recorded thumbnail keeps its relatives just if its original may be behind a link" (
@@ -2805,7 +2800,7 @@ test "a recorded thumbnail keeps its relatives just if its original may be behin
     original = chain_to(storage, hops)[hops.size]
     name = tree.name(original)
     base = if layout == :mirror { original } else { name }
-    relatives: List<Text> = [mirrored(base, 9), "webp/{name.replace(".jpg", ".webp")}"]
+    relatives: List<Text> = ["copies/{name.replace(".", "-")}", mirrored(base, 9)]
     upload(mirrored(base, 1))
     for path in relatives {
       upload(if is_held { "../hold/{path}" } else { path })
@@ -2819,5 +2814,100 @@ test "a recorded thumbnail keeps its relatives just if its original may be behin
     } else {
       expect relatives.all(path => kept(run).has("{path} relative 1")) and run.exit_code == 0
     }
+  })
+}
+
+const two_sizes: List<Str> = ["thumbs/2018/a_200.jpg", "thumbs/2018/a_1600.jpg"]
+
+test "the original is a relative too, and is restored even if its link is broken for now"
+    with scenarios {
+  (at, target) = each(("2018", "archive"), ("2018/a.jpg", "../archive/a.jpg"))
+  with_shop([two_sizes[0], "../hold/{two_sizes[1]}", "../hold/archive/a.jpg"], () => {
+    write_file("rules", mirror_rule)
+    make_folder(tree.parent(at))
+    link(at, target)
+    run = run_command(restoring([two_sizes[0]]))
+    expect moves(run) == ["restored archive/a.jpg", "restored {two_sizes[1]}"]
+    expect kept(run).has("archive/a.jpg relative 1") and run.exit_code == 0 and run.stderr == ""
+  })
+}
+
+test "so is what's made from that one's own original" with scenarios {
+  with_shop(["../elsewhere/a.jpg", "../elsewhere/a-mid.jpg", "small/a.jpg", "web/a.jpg"], () => {
+    write_file(
+      "rules",
+      [
+        `disk/{name}.jpg -> disk/{name}-mid.jpg`,
+        `disk/{name}-mid.jpg -> small/{name}.jpg`,
+        `disk/{name}.jpg -> web/{name}.jpg`,
+      ].join("\n"),
+    )
+    link("disk", "../elsewhere")
+    expect kept(run_command(export_paths(["small/a.jpg"])))
+      == ["small/a.jpg referenced 1", "web/a.jpg relative 1"]
+  })
+}
+
+test "an original is taken to be behind a link that can't be seen through, but not behind a loop"
+    with scenarios {
+  (at, target, is_there) = each(
+    ("2018", "locked", true),
+    ("2018/a.png", "../../rules", true),
+    ("2018/b.png", "../../rules", false),
+    ("2019", "../rules", false),
+    ("2018", "2018", false),
+    ("2018", "nowhere", false),
+  )
+  with_shop(two_sizes + ["locked/b.jpg"], () => {
+    write_file("rules", mirror_rule)
+    make_folder(tree.parent(at))
+    link(at, target)
+    deny("locked")
+    wait(1h)
+    run = run_command(export_paths([two_sizes[0]]))
+    expect kept(run).has("{two_sizes[1]} relative 1") == is_there
+    expect orphans(run).has(two_sizes[1]) == not is_there
+  })
+}
+
+test "an original that's only taken to be there doesn't hide a mistyped rule" with scenarios {
+  with_shop(two_sizes + ["b.jpg", "thumbs/b_200.jpg", "../private/a.jpg"], () => {
+    write_file("rules", mirror_rule.replace(`{ext:word}`, "*"))
+    link("2018", "../private")
+    expect run_command(export_paths([two_sizes[0], "b.jpg"])).stderr == warning(line: 1)
+  })
+}
+
+test "the search for an original ends though links go round, and stays in the tree" with scenarios {
+  with_shop(["thumbs/.._1.jpg", "thumbs/.._2.jpg", "thumbs/a_1.jpg", "thumbs/a_2.jpg"], () => {
+    write_file("rules", flat_rule + "\n" + `{name}/full -> thumbs/{name}_{width:digits}.jpg`)
+    write_file("elsewhere/x/b.jpg", "")
+    link("disk", "../elsewhere")
+    for number in 0..12 { link("../elsewhere/x/{number}", "..") }
+    wait(1h)
+    expect orphans(run_command(export_paths(["thumbs/.._1.jpg", "thumbs/a_1.jpg"])))
+      == ["thumbs/.._2.jpg", "thumbs/a_2.jpg"]
+  })
+}
+
+test "a fault in looking behind a link is reported" with scenarios {
+  with_shop(two_sizes + ["../elsewhere/a.jpg", "b.jpg"], () => {
+    write_file("rules", mirror_rule)
+    link("2018", "../elsewhere")
+    expect_faults_to_be_reported(export_paths([two_sizes[0]]))
+  })
+}
+
+test "a restore says so too, or has put the other size back" with scenarios {
+  call = each(0..=160)
+  with_shop([two_sizes[0], "../elsewhere/a.jpg", "../hold/{two_sizes[1]}"], () => {
+    write_file("rules", mirror_rule)
+    link("2018", "../elsewhere")
+    arguments = restoring([two_sizes[0]])
+    main_host().edit_disk(disk => disk.failing_calls = [call])
+    run = run_command(arguments)
+    has_failed = main_host().edit_disk(disk => replace(edit disk.failing_calls, []).is_empty())
+    if call == 160 { expect not has_failed }
+    if run.exit_code < 2 { expect files_in("hold").is_empty() }
   })
 }

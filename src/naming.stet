@@ -87,13 +87,51 @@ pub fn Naming.keys_as_original(self, path: Str) -> List<Key> { keys(@originals, 
 
 pub fn Naming.keys_as_thumbnail(self, path: Str) -> List<Key> { keys(@thumbnails, path) }
 
+pub fn Naming.is_original_by(self, keys: Set<Key>, path: Str) -> Bool {
+  @keys_as_original(path).any(key => keys.has(key))
+}
+
 // Returns the line of the rule that made a key.
 pub fn Naming.line_of(self, key: Key) -> Int { @lines[rule_of(key)] }
 
 // Returns a pattern for the paths that have this key as an original, unless none can.
-pub fn Naming.originals_of(self, key: Key) -> Pattern? { @originals[rule_of(key)].filled(key) }
+pub fn Naming.originals_of(self, key: Key) -> Pattern? {
+  @originals[rule_of(key)].pattern.filled(@values_of(key))
+}
 
-fn Side.filled(self, key: Key) -> Pattern? { @pattern.filled(@shared, key.split(0).list()[1..]) }
+// Returns each key's pattern for originals, with its gaps filled from the other key.
+pub fn Naming.originals_of_both(self, first: Key, second: Key) -> List<Pattern> {
+  [(first, second), (second, first)].filter_map(
+    ((key, other)) => (try @originals_of(key)).filled(@values_of(other))
+  )
+}
+
+// A key's rule and another, and the key's values for the placeholders that both rules keep.
+pub data Overlap { rules: (Int, Int), values: List<List<u8>> }
+
+pub fn Naming.overlaps(self, key: Key) -> List<Overlap> {
+  (own, values) = (rule_of(key), @values_of(key).sorted_by(((name, _)) => name))
+  var found = List<Overlap>()
+  for other, side in @originals {
+    if other == own { continue }
+    names = side.shared_names()
+    common = values.filter(((name, _)) => names.has(name))
+    found.push(Overlap { rules: (own, other), values: common.map(((_, value)) => copy value) })
+  }
+
+  found
+}
+
+// Returns the values in a key, each with its placeholder's name.
+fn Naming.values_of(self, key: Key) -> List<(Text, [u8])> {
+  (names, parts) = (@originals[rule_of(key)].shared_names(), key.split(0).list())
+  List.filled_by(names.size, at => (copy names[at], parts[at + 1]))
+}
+
+fn Side.shared_names(self) -> List<Text> {
+  names = @pattern.names()
+  @shared.map(position => names[position])
+}
 
 fn rule_of(key: Key) -> Int {
   key.cut(0).0.to_int() else panic("a key starts with its rule's number")

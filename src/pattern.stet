@@ -117,20 +117,16 @@ fn Shape.samples(self) -> List<Text> {
 
 fn Shape.fits(self, value: [u8]) -> Bool { @longest_fit(value) == value.size and @can_end(value) }
 
-// Returns the pattern with values in place of the placeholders at these positions, if they fit.
-pub fn Pattern.filled(self, positions: [Size], values: [[u8]]) -> Pattern? {
-  var pieces = List<Piece>(), position = 0
-  for piece in @pieces {
-    pieces.push(piece)
-    :placeholder(_, shape) = piece else continue
-    if positions.find(position) is some(at) {
-      if not shape.fits(values[at]) { return none }
+// Returns the pattern with these values in place of the placeholders so named, if they fit.
+pub fn Pattern.filled(self, values: [(Text, [u8])]) -> Pattern? {
+  var pieces = copy @pieces
+  for at, piece in @pieces {
+    :placeholder(name, shape) = piece else continue
+    (_, value) = values.first_where(((given, _)) => given == name) else continue
+    if not shape.fits(value) { return none }
 
-      // A value that has only part of a character is left open.
-      if values[at].utf8() is some(text) { pieces[pieces.size - 1] = :literal(text) }
-    }
-
-    position += 1
+    // A value that has only part of a character is left open.
+    if value.utf8() is some(text) { pieces[at] = :literal(text) }
   }
 
   Pattern { pieces }
@@ -163,6 +159,8 @@ pub fn Pattern.examples_below(self, folder: Str) -> List<Text> {
   start = if folder.is_empty() { "" } else { "{folder}/" }
   endings(@pieces, start).map(ending => start + ending)
 }
+
+pub fn Pattern.can_be_below(self, folder: Str) -> Bool { not @examples_below(folder).is_empty() }
 
 // Returns examples of what the pieces may spell after `start`, which is empty or ends with a slash.
 fn endings(pieces: [Piece], start: Str) -> List<Text> {

@@ -48,14 +48,14 @@ test "no pattern or path causes a panic" (source: Text, path: List<u8>) {
 
 test "a pattern is filled only with values that fit" {
   pattern = Pattern.parse(`{dir/}{name}_{size:digits}.jpg`)
-  filled = pattern.filled([2, 0], ["9".bytes, "x/".bytes]) else panic("they fit")
+  filled = pattern.filled([("size", "9".bytes), ("dir", "x/".bytes)]) else panic("they fit")
   expect filled.matches("x/a_9.jpg") and not filled.matches(each("x/a_8.jpg", "y/a_9.jpg"))
   expect filled.area() == Area { folder: "x", depth: 0, is_open: false }
-  expect pattern.filled([2], ["s".bytes]) is none
+  expect pattern.filled([("size", "s".bytes)]) is none
 }
 
 test "a filled pattern can't lead out of the tree" {
-  expect Pattern.parse(`{name}/full.jpg`).filled([0], [each(".", "..").bytes])?.area() is none
+  expect Pattern.parse(`{name}/full.jpg`).filled([("name", each(".", "..").bytes)])?.area() is none
 }
 
 // Parts of a pattern, each with all the values that it has among the paths below.

@@ -78,7 +78,8 @@ pub fn run(
   }
 
   verdicts = records.judge_all(exported, walked, uploads, window, edit listing.unreadable)
-  traced = trace.trace(listing, exported, verdicts, naming)
+  traced = trace.trace(listing, exported, verdicts, naming, walked, uploads)
+  listing.unreadable.extend(traced.faults)
   var strays = List<List<Member>>()
   for group in traced.strays {
     invariant every members in strays {

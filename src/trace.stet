@@ -1,11 +1,12 @@
 // Traces each file back to a record.
 import ./export { Record }
 import ./kinship { Kinship, Relation, Tie }
+import ./linked_originals { Added }
 import ./lookalikes
 import ./naming { Naming }
 import ./partial_paths
-import ./records
-import ./tree { File, Identity, Listing }
+import ./records { Walked }
+import ./tree { File, Identity, Listing, Tree, Unreadable }
 import ./ways
 
 // Why a file is kept. `record` is a position in the export. `is_by_path` is false if the record
@@ -28,6 +29,7 @@ pub data Traced {
   strays: List<List<Size>>,
   kindreds: List<Size>,
   unused_rules: List<Int>,
+  faults: List<Unreadable>,  // the disk's failures, in looking behind links
 }
 
 // A path that a record leads to, or may have meant.
@@ -41,6 +43,8 @@ pub fn trace(
   exported: [Record],
   verdicts: [records.Verdict],
   naming: Naming,
+  walked: Walked,
+  uploads: Tree,
 ) -> Traced {
   claim keeps_what_is_recorded(result.keeps, listing.files, exported, naming)
   claim every family in result.strays {
@@ -66,10 +70,20 @@ pub fn trace(
   guesses.append(references_by_part(listing, exported, verdicts))
   linked = linked_files(listing)
 
-  kin = Kinship(paths, naming)
+  seeds = references.map(reference => reference.path)
+  (kin, added) =
+    linked_originals.add_to(edit paths, seeds, listing, exported, verdicts, naming, walked, uploads)
+  references.append(added.passed_by.map((path, record) => Reference {
+    path,
+    record,
+    is_by_path: false,
+  }))
+
   sure = kin.ties(references.map(reference => reference.path))
   by_guess = kin.ties(guesses.map(reference => reference.path))
   by_link = kin.ties(linked.map(file => file.path))
+  originals = files_of_originals(files, added, references, sure)
+  by_original = kin.ties(originals.map(reference => reference.path))
   prove ties_all(named, files, sure, naming)
   prove ties_all(untried, files, by_guess, naming)
 
@@ -87,6 +101,8 @@ pub fn trace(
       if sure[file] is some(tie) {
         reference = references[tie.seed]
         Keep.recorded(tie.relation, reference.record, reference.is_by_path)
+      } else if by_original[file] is some(tie) {
+        Keep.recorded(:relative, originals[tie.seed].record, is_by_path: false)
       } else if meant_by.get(files[file].path) is some(record) {
         Keep.lookalike(record)
       } else if by_guess[file] is some(tie) {
@@ -98,10 +114,16 @@ pub fn trace(
   }
 
   is_kept = List.filled_by(paths.size, path => path >= files.size or keeps[path] is not none)
-  in_use = kin.rules_in_use(paths, files.size)
+  in_use = kin.rules_in_use(paths, files.size, added.assumed)
   unused_rules = naming.lines.filter(line => not in_use.has(line))
   kindreds = kin.kindreds(files.size)
-  Traced { keeps, strays: kin.families(is_kept), kindreds: kindreds[..files.size], unused_rules }
+  Traced {
+    keeps,
+    strays: kin.families(is_kept),
+    kindreds: kindreds[..files.size],
+    unused_rules,
+    faults: added.faults,
+  }
 }
 
 // A file is kept if a record names it or any of its possible originals, as written or as a URL.
@@ -263,4 +285,21 @@ fn link_to(file: File, listing: Listing) -> Text? {
   }
 
   none
+}
+
+// An original behind a link may be one of the tree's files, under another name.
+fn files_of_originals(
+  files: [File],
+  added: Added,
+  references: [Reference],
+  ties: [Tie?],
+) -> List<Reference> {
+  var found = List<Reference>()
+  for path, file in files {
+    original = added.files.get(file.details.identity) else continue
+    tie = ties[original] else panic("an original is only added if a record is tied to it")
+    found.push(Reference { path, record: references[tie.seed].record, is_by_path: false })
+  }
+
+  found
 }

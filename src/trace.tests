@@ -1,4 +1,7 @@
+import system { FakeDisk }
 import ./tree { Details }
+
+with Fs, Disk, FileInfo, FileControl = FakeDisk.new()
 
 fn file(path: Str, device: Int, inode: Int) -> File {
   identity = Identity { device, inode }
@@ -9,14 +12,18 @@ fn file(path: Str, device: Int, inode: Int) -> File {
 test "a file on another disk isn't kept for sharing an inode's number" {
   files: List<File> = [file("a.jpg", 1, 7), file("hard_link.jpg", 1, 7), file("disk/b.jpg", 2, 7)]
   row = Record { line: 2, id: "1", path: "a.jpg", location: :inside("a.jpg") }
+  uploads = Tree.open(".")
   by_record = trace(
     Listing { files },
     [row],
     [:present(records.Found { details: files[0].details })],
     Naming.parse(""),
+    Walked(),
+    uploads,
   )
   expect by_record.strays == [[2]]
 
   links = Map.of_pairs([(files[0].details.identity, copy "latest.jpg")])
-  expect trace(Listing { files, links }, [], [], Naming.parse("")).strays == [[2]]
+  expect trace(Listing { files, links }, [], [], Naming.parse(""), Walked(), uploads).strays
+    == [[2]]
 }

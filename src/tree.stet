@@ -111,10 +111,17 @@ pub fn Tree.follow(self, path: Str, is_url: Bool = false) -> Sight {
     }
   }
 
-  inside = @path.inside(path) else panic("a path comes from a walk or from export.locate")
-  sight_of(file_details.metadata(inside.any_links(), follow: true)) catch e {
+  sight_of(file_details.metadata(@through_links(path), follow: true)) catch e {
     @failed_look(path, is_url, e.reason)
   }
+}
+
+// Lists the folder that a path leads to.
+pub fn Tree.names_in(self, folder: Str) -> List<Text> { io.list_names(@through_links(folder)) }
+
+fn Tree.through_links(self, path: Str) -> Path {
+  inside = @path.inside(path) else panic("a path comes from a walk, export.locate or an Area")
+  inside.any_links()
 }
 
 // A signed URL can be longer than any file's path, and then it simply has no file. Any other path

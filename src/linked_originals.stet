@@ -1,0 +1,154 @@
+// Finds the originals that the walk doesn't list, since a link is on their path.
+import ./export { Record }
+import ./kinship { Kinship }
+import ./linked_folders { Original, View }
+import ./naming { Key, Naming, Overlap }
+import ./pattern { Area }
+import ./records { Walked }
+import ./tree { Identity, Listing, Tree, Unreadable }
+import ./ways
+
+// The originals that were added to the paths, by their positions there.
+pub data Added {
+  files: Map<Identity, Size> = Map(),  // those that were seen, by their files
+  assumed: Set<Size> = Set(),          // those that couldn't be seen
+  passed_by: Map<Size, Size> = Map(),  // those that may be on a record's way, with that record
+  faults: List<Unreadable> = [],
+}
+
+// Adds each original that a seed may have been made from, or that a record may pass. A seed is the
+// position of a recorded path. Returns the graph of all the paths.
+pub fn add_to(
+  edit paths: List<Text>,
+  seeds: [Size],
+  listing: Listing,
+  exported: [Record],
+  verdicts: [records.Verdict],
+  naming: Naming,
+  walked: Walked,
+  uploads: Tree,
+) -> (Kinship, Added) {
+  var added = Added {}
+  if listing.targets.is_empty() { return (Kinship(paths, naming), added) }
+
+  var view = View(listing, walked, uploads), known = Set<Text>(), has_more = true
+  loop {
+    kin = Kinship(paths, naming)
+    if not has_more { return (kin, added) }
+
+    all_seeds = seeds + added.passed_by.keys()
+    ties = kin.ties(all_seeds)
+    var recorded = Set<Key>(), untied = Set<Key>()
+    for at in kin.thumbnails_above(all_seeds) {
+      recorded.extend(naming.keys_as_thumbnail(paths[at]))
+    }
+
+    for at, file in listing.files {
+      if ties[at] is none { untied.extend(naming.keys_as_thumbnail(file.path)) }
+    }
+
+    originals = find(recorded, untied, naming, edit view)
+    added.faults = view.faults.map((path, error) => Unreadable { path, error })
+    passed_by = maybe_passed(originals, listing, exported, verdicts, walked)
+    first_new = paths.size
+    for original in originals {
+      matters = passed_by.has(original.path) or naming.is_original_by(recorded, original.path)
+      if not matters or not known.add(original.path) { continue }
+
+      if passed_by.get(original.path) is some(record) { added.passed_by[paths.size] = record }
+      if original.file is some(file) {
+        added.files[file] = paths.size
+      } else {
+        added.assumed.add(paths.size)
+      }
+
+      paths.push(original.path)
+    }
+
+    if paths.size == first_new { return (kin, added) }
+
+    // An original may itself be a thumbnail, of another one that's behind a link.
+    has_more = paths[first_new..].any(path => not naming.keys_as_thumbnail(path).is_empty())
+  }
+}
+
+// Returns the originals behind links that have a key of a recorded thumbnail or of an untied one.
+// It only reads the folders in which the rules would put them.
+fn find(recorded: Set<Key>, untied: Set<Key>, naming: Naming, edit view: View) -> List<Original> {
+  keys = recorded.union(untied)
+  var keys_in = Map<Area, List<Key>>()
+  for key in keys {
+    area = naming.originals_of(key)?.area() else continue
+    keys_in.get_or_insert(area, []).push(key)
+  }
+
+  var found = List<Original>(), hidden_in = Map<Key, Text>()
+  for area, its_keys in keys_in {
+    contents = view.explore(area, path => naming.is_original_by(keys, path))
+    found.extend(contents.originals)
+    if contents.hidden.is_empty() { continue }
+
+    for key in its_keys {
+      pattern = naming.originals_of(key) else panic("the key has an area")
+      hidden_in[key] =
+        contents.hidden.first_where(folder => pattern.can_be_below(folder)) else continue
+    }
+  }
+
+  found + assume(hidden_in, recorded, naming).map(path => Original { path, file: none })
+}
+
+// Makes up an original for each key that may have one in a hidden folder. Two rules may each leave
+// out a part of its path that the other keeps, so a key is also tried along with a recorded one.
+fn assume(hidden_in: Map<Key, Text>, recorded: Set<Key>, naming: Naming) -> List<Text> {
+  var partners = Map<Overlap, Key>()
+  for key, _ in hidden_in {
+    if not recorded.has(key) { continue }
+    for overlap in naming.overlaps(key) { partners[overlap] = key }
+  }
+
+  var paths = List<Text>()
+  for key, folder in hidden_in {
+    paths.append(naming.originals_of(key)?.examples_below(folder) else [])
+    for overlap in naming.overlaps(key) {
+      partner =
+        partners.get(Overlap { ..overlap, rules: (overlap.rules.1, overlap.rules.0) }) else continue
+      for pattern in naming.originals_of_both(key, partner) {
+        paths.append(pattern.examples_below(folder) + pattern.examples_below(hidden_in[partner]))
+      }
+    }
+  }
+
+  paths
+}
+
+// The survey can't read a link outside the tree, which may lead back to one inside. So a record
+// whose way it loses may pass any other path to its file, unless that's lost at the same place.
+fn maybe_passed(
+  originals: [Original],
+  listing: Listing,
+  exported: [Record],
+  verdicts: [records.Verdict],
+  walked: Walked,
+) -> Map<Text, Size> {
+  var leading_to = Map<Identity, List<(Text, Text?)>>()
+  for original in originals {
+    file = original.file else continue
+    end = ways.follow(original.path, listing).end
+    leading_to.get_or_insert(file, []).push((original.path, end))
+  }
+
+  var passed_by = Map<Text, Size>()
+  for record, verdict in verdicts {
+    found = verdict.file() else continue
+    others = leading_to.get(found.details.identity) else continue
+    recorded = exported[record].paths()
+    end = ways.follow(recorded[if found.is_decoded { recorded.size - 1 } else { 0 }], listing).end
+    if end is some(path) and walked.has(path) { continue }
+    for (path, its_end) in others {
+      if its_end != end { _ = passed_by.get_or_insert(path, record) }
+    }
+  }
+
+  passed_by
+}
