@@ -48,7 +48,7 @@
 - Lookalikes are sought for a record that has no file as it's written, or whose path has `%`, `+` or `?`
   in it. They may differ by case, accents in UTF-8 or Latin-1, a URL's escapes and query, `+` for a
   space, spaces at the ends, and backslashes, and may lack the record's leading folders. The tree's links
-  are followed too, even if they're broken.
+  are followed too, even if they're broken, but none is followed again within its own target.
 - The search for a path with more leading folders compares names exactly, and tries both of a URL's
   paths. It's made for `not_a_file` and `unreadable` records too.
 - A record also names the folder that it reaches by a link, or in another case on a disk that ignores

@@ -144,7 +144,7 @@ fn find_wanted(
 // A link is broken for now if its folder is only in DIR, so this follows it by its spelling.
 fn linked_folder(record: Record, listing: Listing) -> Identity? {
   for path in record.paths() {
-    for place in lookalikes.destinations(path, listing.targets)[1..] {
+    for place in lookalikes.destinations(path, listing)[1..] {
       for tail in spelling.tails(place) {
         if listing.folders.get(tail) is some(folder) { return folder }
       }

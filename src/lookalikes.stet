@@ -7,10 +7,8 @@ import ./kinship { Kinship }
 import ./naming { Naming }
 import ./records
 import ./spelling
-import ./tree { Listing, Target }
-
-// Linux follows no more links than this in one path.
-const max_links = 40
+import ./tree { Listing }
+import ./ways { Trail }
 
 // Returns those of `paths` that are lookalikes, each with its record's position in the export.
 pub fn find(
@@ -59,7 +57,7 @@ fn guesses(listing: Listing, exported: [Record], verdicts: [records.Verdict]) ->
   for record, verdict in verdicts {
     for path in doubtful_paths(exported[record], verdict) {
       // The record may have a prefix that we weren't told of.
-      for form in destinations(path, listing.targets).flat_map(place => spelling.forms(place)) {
+      for form in destinations(path, listing).flat_map(place => spelling.forms(place)) {
         for tail in spelling.tails(form) { _ = meant_by.get_or_insert(tail, record) }
       }
     }
@@ -78,26 +76,32 @@ fn doubtful_paths(row: Record, verdict: records.Verdict) -> List<Text> {
 }
 
 // Returns the path, and then what it becomes as each link on its way is followed.
-pub fn destinations(path: Str, targets: Map<Text, Target>) -> List<Text> {
-  var found: List<Text> = [path]
-  if targets.is_empty() { return found }
-  while found.size <= max_links
-      and follow_first_link(found[found.size - 1], targets) is some(next)
-      and not found.has(next) {
-    found.push(next)
+pub fn destinations(path: Str, listing: Listing) -> List<Text> {
+  var found: List<Text> = [path], trail = Trail()
+  if listing.targets.is_empty() { return found }
+  while first_link(found[found.size - 1], listing, is_target: found.size > 1) is some(step)
+      and trail.pass(step.link, step.rest.size) {
+    found.push(step.target + step.rest)
   }
 
   found
 }
 
-// An absolute target has a prefix that we may not know, so each tail is tried.
-fn follow_first_link(path: Str, targets: Map<Text, Target>) -> Text? {
+// A link, where it points, and what comes after it in a path.
+data Step { link: Text, target: Text, rest: Text }
+
+// A record or an absolute target has a prefix that we may not know, so each tail is tried. But a
+// target that leads to one of the tree's folders means that, whatever the folders on its way are
+// called.
+fn first_link(path: Str, listing: Listing, is_target: Bool) -> Step? {
   for tail in spelling.tails(path) {
-    for step in [tail[..]] + tree.folders_above(tail) {
-      if targets.get(step) is some(target) and not target.is_file {
-        return target.path + tail[step.size..]
+    for link in [tail[..]] + tree.folders_above(tail) {
+      if listing.targets.get(link) is some(target) and not target.is_file {
+        return Step { link, target: target.path, rest: tail[link.size..] }
       }
     }
+
+    if is_target and listing.folders.has(tree.parent(tail)) { break }
   }
 
   none

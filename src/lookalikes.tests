@@ -10,7 +10,7 @@ type Names = List<Name> where it.size <= 4
 fn spelled(names: [Name]) -> Text { names.map(name => "/{name.name}").join("") }
 
 fn Listing.add_link(edit self, at: Str, to: Str) {
-  @targets[at] = Target { path: to, is_file: false }
+  @targets[at] = tree.Target { path: to, is_file: false }
 }
 
 test "a link to a folder in the tree is one step, whatever the links and folders are called" (
@@ -25,7 +25,7 @@ test "a link to a folder in the tree is one step, whatever the links and folders
     listing.add_link(link.name, start + folder)
   }
 
-  expect destinations("{first.name}/1.jpg", listing.targets)[1..]
+  expect destinations("{first.name}/1.jpg", listing)[1..]
     == ["{start}archive{spelled(folders[Int(first)])}/1.jpg"]
 }
 
@@ -33,8 +33,7 @@ test "so is a lone link that leaves the tree, is broken or leads to itself" (fol
   target = each("/disk", "../disk", "gone", "a") + spelled(folders)
   var listing = Listing {}
   listing.add_link("a", target)
-  expect destinations(each("a/1.jpg", "uploads/a/1.jpg"), listing.targets)[1..]
-    == ["{target}/1.jpg"]
+  expect destinations(each("a/1.jpg", "uploads/a/1.jpg"), listing)[1..] == ["{target}/1.jpg"]
 }
 
 test "a path is still followed to its end, past unknown prefixes and one link many times" (
@@ -51,5 +50,5 @@ test "a path is still followed to its end, past unknown prefixes and one link ma
     )
   }
 
-  expect destinations("uploads/a/0.jpg", listing.targets).last() == "store/{hops.size}.jpg"
+  expect destinations("uploads/a/0.jpg", listing).last() == "store/{hops.size}.jpg"
 }

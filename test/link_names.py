@@ -25,6 +25,7 @@ def survey(link, target, record):
         [os.environ["PROGRAM"], top, f"{top}.csv", "/dev/null", "--started", now, "--finished", now]
         + ["--settle", "0s", "--prefix", CDN],
         stdout=subprocess.PIPE,
+        stderr=subprocess.DEVNULL,
     )
     for line in run.stdout:
         pass
