@@ -2911,3 +2911,14 @@ test "a restore says so too, or has put the other size back" with scenarios {
     if run.exit_code < 2 { expect files_in("hold").is_empty() }
   })
 }
+
+test "a family stays whole in DIR if its thumbnails' folder there can't be read" with scenarios {
+  held: List<Str> = ["2019/b.jpg", "2019/thumbs/b_200.jpg", "2020/c.jpg", "2020/thumbs/c_200.jpg"]
+  with_shop([], () => {
+    hold(held.map(path => (path, "old")))
+    deny("2019/thumbs", top: "hold")
+    run = run_command(restoring(["2019/b.jpg", "2020/c.jpg"]))
+    expect moves(run) == ["failed 2019/b.jpg", "restored 2020/c.jpg 2020/thumbs/c_200.jpg"]
+    expect files_in("up") == ["2020/c.jpg", "2020/thumbs/c_200.jpg"] and run.exit_code == 3
+  })
+}
