@@ -2922,3 +2922,43 @@ test "a family stays whole in DIR if its thumbnails' folder there can't be read"
     expect files_in("up") == ["2020/c.jpg", "2020/thumbs/c_200.jpg"] and run.exit_code == 3
   })
 }
+
+// Where a rule puts a thumbnail. In `thumbnail`, D stands for the original's folder and W for a
+// width.
+table Placement | right_side: Str                           | thumbnail: Str {
+  beside        | `{dir/}{name}-{width:digits}.webp`        | "Da-W.webp"
+  below         | `{dir/}thumbs/{name}-{width:digits}.webp` | "Dthumbs/a-W.webp"
+  mirrored      | `thumbs/{dir/}{name}-{width:digits}.webp` | "thumbs/Da-W.webp"
+  by_width      | `cache/{width:digits}/{dir/}{name}.webp`  | "cache/W/Da.webp"
+  by_choice     | `{dir/}{width:1|2}/{name}.webp`           | "DW/a.webp"
+}
+
+fn Placement.family(self, folder: Str) -> List<Text> {
+  ["{folder}a.jpg"] + ["1", "2"].map(width => @thumbnail.replace("D", folder).replace("W", width))
+}
+
+test "whichever part of DIR can't be read, just the families with a member there fail"
+    with scenarios {
+  placement = each(Placement.all)
+  albums = [placement.family("x/"), placement.family("y/z/")]
+  files = albums.join([])
+  parts = Set.of(files.flat_map(path => [copy path] + tree.folders_above(path).map(it => copy it)))
+  denied = each(parts.keys().filter(part => not part.is_empty()))
+  with_shop([], () => {
+    write_file("rules", `{dir/}{name}.jpg -> ` + placement.right_side)
+    hold(files.map(path => (path[..], "old")))
+    deny(denied, top: "hold")
+    run = run_command("{restoring(["x/a.jpg", "y/z/a.jpg"])} {each("", "--all")}")
+
+    var expected = List<Text>(), restored = List<Text>()
+    for album in albums {
+      seen = album.filter(path => not "{path}/".starts_with("{denied}/")).sorted()
+      if seen.size == album.size { restored.extend(seen) }
+      verdict = if seen.size == album.size { "restored" } else { "failed" }
+      if not seen.is_empty() { expected.push("{verdict} {seen.join(" ")}") }
+    }
+
+    expect moves(run).sorted() == expected.sorted() and run.exit_code == 3
+    expect files_in("up") == restored.sorted()
+  })
+}
