@@ -99,8 +99,8 @@
 - A restore's survey judges the tree that it leaves. So if a protected `a.jpg` comes back and mends a
   broken link, its thumbnail is `behind_link`, and even a new one no longer spares an old `a.png`.
 - A `changed` family makes a restore `incomplete`, but not a run that sets aside.
-- If part of DIR can't be read, a family that may have a member there is `failed`. That's so if the part
-  itself, or a file of the tree at a path below it, belongs to the family by the rules.
+- If part of DIR can't be read, a wanted family is `failed` if the rules could put an original, a thumbnail
+  or another size of any of its files at that path or below it, whether or not there is one.
 - A disk that fails while a restore reads the tree to choose families, or while the moves are synced,
   makes the outcome `incomplete`, and standard error says so.
 - If the survey can't start after a restore, there's no report, and the exit code is 3.

@@ -160,7 +160,7 @@ that isn't UTF-8 is written as `{"hex":"…"}`.
 | | `held` | No record or pattern wants it, so it stays in DIR. |
 | | `changed` | A member changed or went, so it stays. |
 | | `taken` | Something is already at a member's destination, or a file or link is where a folder is needed. |
-| | `failed` | Any other failure, which the line gives as `error`. |
+| | `failed` | Any other failure, which the line gives as `error`. That includes an unreadable part of DIR in which the family could have a member. |
 
 With `--set-aside` or `--restore`, the summary ends with `moves` and `bytes_moved`.
 

@@ -39,7 +39,6 @@ pub fn choose(
 ) -> Choice {
   (in_dir, in_tree) = (dir.list(), uploads.walk())
   var faults = in_tree.unreadable.filter(failure => tree.is_fault(failure.error))
-  hidden = maybe_hidden(in_dir.unreadable, in_tree.files)
   wanted = if wants_all {
     paths: List<Text> = in_dir.files.map(file => file.path)
     matches = paths.filter(path => protection.is_protected(path, keep_rules))
@@ -48,7 +47,7 @@ pub fn choose(
     find_wanted(in_dir, in_tree, uploads, exported, naming, window, keep_rules, edit faults)
   }
 
-  families = group(in_dir.files, hidden, wanted.paths, naming)
+  families = group(in_dir, wanted.paths, naming)
   var arriving = List<Text>()
   for family in families {
     if family.files.any(file => wanted.protected.has(file.path)) {
@@ -61,34 +60,44 @@ pub fn choose(
   Choice { families, unreadable: in_dir.unreadable, faults, suspect_folders }
 }
 
-// Returns the paths at which DIR may have an unseen file that matters: each part that couldn't be
-// read, and the path of any file in the tree below one. That may be a new photo, whose old namesake
-// in DIR would have kept its thumbnails there.
-fn maybe_hidden(gaps: [Unreadable], in_tree: [File]) -> List<Unreadable> {
-  var hidden = copy gaps
-  if gaps.is_empty() { return hidden }
-
+// A part of DIR that couldn't be read may itself be a file of a family, or a folder that has one.
+fn group(in_dir: Listing, wanted: Set<Text>, naming: Naming) -> List<Family> {
+  (files, gaps) = (in_dir.files, in_dir.unreadable)
   errors = Map.of(gaps, gap => (gap.path, gap.error))
-  for file in in_tree {
-    above = tree.folders_above(file.path).filter_map(folder => errors.get(folder))
-    if above.first() is some(error) { hidden.push(Unreadable { path: file.path, error }) }
-  }
-
-  hidden
-}
-
-fn group(files: [File], hidden: [Unreadable], wanted: Set<Text>, naming: Naming) -> List<Family> {
-  paths: List<Text> = files.map(file => copy file.path) + hidden.map(gap => copy gap.path)
+  paths: List<Text> = files.map(file => copy file.path) + gaps.map(gap => copy gap.path)
   var families = List<Family>()
   for members in Kinship(paths, naming).families(List.filled(paths.size, false)) {
     seen = members.filter_map(at => files.get(at))
     if seen.is_empty() { continue }
 
-    gap = members.first_where(at => at >= files.size).map(at => hidden[at - files.size].error)
+    gap = members.first_where(at => at >= files.size).map(at => gaps[at - files.size].error)
+      else error_above_kin(seen, errors, naming)
     families.push(Family { files: seen, is_wanted: seen.any(file => wanted.has(file.path)), gap })
   }
 
   families
+}
+
+// Returns the error of a folder below which the rules could put more of these files' family.
+fn error_above_kin(
+  files: [File],
+  errors: Map<Text, system.FsError>,
+  naming: Naming,
+) -> system.FsError? {
+  if errors.is_empty() { return none }
+  for pattern in files.flat_map(file => naming.kin_of(file.path)) {
+    area = pattern.area() else continue
+    for folder in [area.folder[..]] + tree.folders_above(area.folder) {
+      if errors.get(folder) is some(error) { return error }
+    }
+
+    if area.depth == 0 and not area.is_open { continue }
+    for folder, error in errors {
+      if pattern.can_be_below(folder) { return error }
+    }
+  }
+
+  none
 }
 
 // Returns what a record or a pattern would keep, if all of DIR's files were in the tree. They're

@@ -99,6 +99,15 @@ pub fn Naming.originals_of(self, key: Key) -> Pattern? {
   @originals[rule_of(key)].pattern.filled(@values_of(key))
 }
 
+// Returns patterns for all that the rules join directly to a path: its thumbnails, its originals
+// and its other sizes.
+pub fn Naming.kin_of(self, path: Str) -> List<Pattern> {
+  above = @keys_as_thumbnail(path)
+  (@keys_as_original(path) + above).filter_map(
+    key => @thumbnails[rule_of(key)].pattern.filled(@values_of(key))
+  ) + above.filter_map(key => @originals_of(key))
+}
+
 // Returns each key's pattern for originals, with its gaps filled from the other key.
 pub fn Naming.originals_of_both(self, first: Key, second: Key) -> List<Pattern> {
   [(first, second), (second, first)].filter_map(
