@@ -32,11 +32,30 @@ pub fn flood(edges: [List<Size>], start: Size, mark: Size, edit marks: List<Size
   claim keeps_marks(old marks, marks)
   claim if is_closed(edges, old marks) { is_closed(edges, marks) }
 
+  // It marks no more than that, so it stays among the nodes that share a label with `start`.
+  claim every labels: List<Size> {
+    if joins_equals(edges, labels) { marks_only(old marks, marks, mark, labels, labels[start]) }
+  }
+
   if marks[start] is not none { return }
   marks[start] = mark
   var waiting: List<Size> = [start]
   while waiting.pop() is some(node) {
+    invariant every labels: List<Size> {
+      if joins_equals(edges, labels) {
+        marks_only(old marks, marks, mark, labels, labels[start])
+          and every other in waiting { labels.get(other) == labels[start] }
+      }
+    }
+
     for done, target in edges[node] {
+      invariant every labels: List<Size> {
+        if joins_equals(edges, labels) {
+          marks_only(old marks, marks, mark, labels, labels[start])
+            and every other in waiting { labels.get(other) == labels[start] }
+        }
+      }
+
       invariant leads_to_marked(edges[node][..done], marks)
 
       // Each node that this call marked is still waiting, or has had its targets marked.
@@ -51,6 +70,25 @@ pub fn flood(edges: [List<Size>], start: Size, mark: Size, edit marks: List<Size
         waiting.push(target)
       }
     }
+  }
+}
+
+// Each edge is between two nodes with the same label.
+pub spec fn joins_equals(edges: [List<Size>], labels: [Size]) -> Bool {
+  labels.size == edges.size and every node in 0..edges.size {
+    every target in edges[node] { target < labels.size and labels[target] == labels[node] }
+  }
+}
+
+pub spec fn marks_only(
+  before: [Size?],
+  after: [Size?],
+  mark: Size,
+  labels: [Size],
+  label: Size,
+) -> Bool {
+  after.size == before.size == labels.size and every node in 0..before.size {
+    after[node] == before[node] or after[node] == mark and labels[node] == label
   }
 }
 

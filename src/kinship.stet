@@ -27,15 +27,17 @@ spec fn leads_to(edges: [List<Size>], from: Int, to: Int) -> Bool {
   0 <= from < edges.size and any target in edges[from] { target == to }
 }
 
-pub fn Kinship.new(paths: [Text], naming: Naming) -> Kinship {
-  claim result.path_count == paths.size
-  claim every original in 0..paths.size {
+// The graph has just these paths, and joins each to all that may be its thumbnails.
+pub spec fn Kinship.is_of(self, paths: [Text], naming: Naming) -> Bool {
+  @path_count == paths.size and every original in 0..paths.size {
     every thumbnail in 0..paths.size {
-      if naming.may_be_thumbnail(paths[original], paths[thumbnail]) {
-        result.joins(original, thumbnail)
-      }
+      if naming.may_be_thumbnail(paths[original], paths[thumbnail]) { @joins(original, thumbnail) }
     }
   }
+}
+
+pub fn Kinship.new(paths: [Text], naming: Naming) -> Kinship {
+  claim result.is_of(paths, naming)
 
   var key_nodes = Map<Key, Size>(), down = List.filled(paths.size, List<Size>())
   for node, path in paths {
@@ -192,15 +194,47 @@ pub fn Kinship.rules_in_use(self, paths: [Text], file_count: Size, assumed: Set<
 // Returns a number for each node. The first `file_count` paths are files, and two of those have the
 // same number if the rules join them, directly or by way of other files. They're then a kindred.
 pub fn Kinship.kindreds(self, file_count: Size) -> List<Size> {
+  claim @are_kindreds(result, file_count)
+
   var joined = UnionFind.new()
   for key in @path_count..@down.size {
+    invariant every done in @path_count..key { @is_joined(done, file_count, joined) }
+
     if not @down[key].any(path => path < file_count) { continue }
-    for path in @down[key] + @up[key] {
+    paths = @down[key] + @up[key]
+    for at, path in paths {
+      invariant every done in @path_count..key { @is_joined(done, file_count, joined) }
+      invariant every done in paths[..at] {
+        if done < file_count { joined.smallest_in_set(done) == joined.smallest_in_set(key) }
+      }
+
       if path < file_count { _ = joined.union(key, path) }
     }
   }
 
   joined.labels(@down.size)
+}
+
+spec fn Kinship.is_joined(self, key: Size, file_count: Size, joined: UnionFind) -> Bool {
+  key < @down.size
+    and if any path in @down[key] { path < file_count } {
+      key < @up.size and every path in @down[key] + @up[key] {
+        if path < file_count { joined.smallest_in_set(path) == joined.smallest_in_set(key) }
+      }
+    } else {
+      true
+    }
+}
+
+// A key that has a file as a thumbnail shares its number with all of its files.
+pub spec fn Kinship.are_kindreds(self, numbers: [Size], file_count: Size) -> Bool {
+  numbers.size == @down.size and every key in @path_count..@down.size {
+    if any path in @down[key] { path < file_count } {
+      key < @up.size and every path in @down[key] + @up[key] {
+        if path < min(file_count, numbers.size) { numbers[path] == numbers[key] }
+      }
+    }
+  }
 }
 
 // Groups the paths that aren't kept into families. Each is in order, and so are their first paths.
@@ -214,6 +248,39 @@ pub fn Kinship.families(self, is_kept: [Bool]) -> List<List<Size>> {
     is_kept[path] or any family in result { family.has(path) }
   }
 
+  // If only files go into families, each family lies within one kindred.
+  claim every numbers: List<Size> {
+    if @covers_strays(numbers, is_kept) {
+      every family in result { is_one_kindred(family, numbers) }
+    }
+  }
+
+  neighbors = @neighbors(is_kept)
+  var marks: List<Size?> = List.filled(neighbors.size, none), families = List<List<Size>>()
+  for path in 0..@path_count {
+    invariant every numbers: List<Size> {
+      if graph.joins_equals(neighbors, numbers) { follow_kindreds(families, marks, numbers) }
+    }
+
+    if is_kept[path] { continue }
+    if marks[path] is some(family) {
+      families[family].push(path)
+    } else {
+      graph.flood(neighbors, path, families.size, edit marks)
+      families.push([path])
+    }
+  }
+
+  families
+}
+
+// Returns edges both ways between each key and its paths that aren't kept.
+fn Kinship.neighbors(self, is_kept: [Bool]) -> Edges {
+  claim result.size == @down.size
+  claim every numbers: List<Size> {
+    if @covers_strays(numbers, is_kept) { graph.joins_equals(result, numbers) }
+  }
+
   // A thumbnail that's kept doesn't join its other possible originals together.
   var neighbors = List.filled(@down.size, List<Size>())
   for key in @path_count..@down.size {
@@ -225,16 +292,29 @@ pub fn Kinship.families(self, is_kept: [Bool]) -> List<List<Size>> {
     }
   }
 
-  var marks: List<Size?> = List.filled(neighbors.size, none), families = List<List<Size>>()
-  for path in 0..@path_count {
-    if is_kept[path] { continue }
-    if marks[path] is some(family) {
-      families[family].push(path)
-    } else {
-      graph.flood(neighbors, path, families.size, edit marks)
-      families.push([path])
-    }
-  }
+  neighbors
+}
 
-  families
+// The numbers are the kindreds of some files, and every path that isn't kept is one of those.
+pub spec fn Kinship.covers_strays(self, numbers: [Size], is_kept: [Bool]) -> Bool {
+  any file_count in 0..=is_kept.size {
+    @are_kindreds(numbers, file_count) and every path in file_count..is_kept.size { is_kept[path] }
+  }
+}
+
+// Each family is in one kindred, and so is each node that has its mark.
+spec fn follow_kindreds(families: [List<Size>], marks: [Size?], numbers: [Size]) -> Bool {
+  marks.size == numbers.size
+    and (every family in families { is_one_kindred(family, numbers) })
+    and every node in 0..marks.size {
+      if marks[node] is some(at) {
+        at < families.size and numbers[node] == numbers[families[at][0]]
+      }
+    }
+}
+
+pub spec fn is_one_kindred(family: [Size], numbers: [Size]) -> Bool {
+  family.size > 0
+    and family[0] < numbers.size
+    and every path in family { path < numbers.size and numbers[path] == numbers[family[0]] }
 }

@@ -5,6 +5,7 @@ import ./linked_folders { Original, View }
 import ./naming { Key, Naming, Overlap }
 import ./pattern { Area }
 import ./records { Walked }
+import ./trace
 import ./tree { Identity, Listing, Tree, Unreadable }
 import ./ways
 
@@ -28,6 +29,9 @@ pub fn add_to(
   walked: Walked,
   uploads: Tree,
 ) -> (Kinship, Added) {
+  claim trace.only_grew(old paths, paths)
+  claim result.0.is_of(paths, naming)
+
   var added = Added {}
   if listing.targets.is_empty() { return (Kinship(paths, naming), added) }
 

@@ -34,6 +34,7 @@ fn parse_pattern(typed: Str) -> Pattern {
 
 // Keeps each kindred that has a match, and takes out its families.
 pub fn protect(take found: Survey, rules: [KeepRule]) -> Survey {
+  proved require survey.keeps_families_in_kindreds(found)
   claim every family in result.families { has_no_match(family, rules) }
   claim comes_from(result, old found)
   claim if survey.leaves_none_out(old found) { survey.leaves_none_out(result) }
@@ -43,6 +44,10 @@ pub fn protect(take found: Survey, rules: [KeepRule]) -> Survey {
 
   patterns = first_patterns(found.listing.files, found.kindreds, rules)
   for at, file in found.listing.files {
+    invariant every done in 0..at {
+      if patterns.has(found.kindreds[done]) { found.keeps[done] is not none }
+    }
+
     if found.keeps[at] is none and patterns.get(found.kindreds[at]) is some(of_kindred) {
       own = rules.first_where(rule => rule.pattern.matches(file.path))
       found.keeps[at] = Keep.protected(own?.typed else of_kindred)
@@ -50,7 +55,12 @@ pub fn protect(take found: Survey, rules: [KeepRule]) -> Survey {
   }
 
   var left = List<Family>()
-  for family in found.families {
+  for at, family in found.families {
+    invariant every done in found.families[..at] { patterns.has(done.kindred) or left.has(done) }
+    invariant every stray in left {
+      found.families.has(stray) and not patterns.has(stray.kindred)
+    }
+
     if patterns.has(family.kindred) {
       found.listing.unreadable.append(unreadable_members(family))
     } else {
@@ -64,9 +74,24 @@ pub fn protect(take found: Survey, rules: [KeepRule]) -> Survey {
 
 // For each kindred that has a match, returns the first pattern that matches any of its files.
 pub fn first_patterns(files: [File], kindreds: [Size], rules: [KeepRule]) -> Map<Size, Text> {
+  require kindreds.size == files.size
+  claim every at in 0..files.size { result.has(kindreds[at]) or fits_none(files[at].path, rules) }
+
   var patterns = Map<Size, Text>()
-  for rule in rules {
+  for done, rule in rules {
+    invariant every at in 0..files.size {
+      patterns.has(kindreds[at]) or fits_none(files[at].path, rules[..done])
+    }
+
     for at, file in files {
+      invariant every other in 0..files.size {
+        patterns.has(kindreds[other]) or fits_none(files[other].path, rules[..done])
+      }
+
+      invariant every other in 0..at {
+        patterns.has(kindreds[other]) or fits_none(files[other].path, rules[..done + 1])
+      }
+
       if rule.pattern.matches(file.path) { _ = patterns.get_or_insert(kindreds[at], rule.typed) }
     }
   }
@@ -82,12 +107,14 @@ fn unreadable_members(family: Family) -> List<Unreadable> {
   })
 }
 
-// No pattern spells a member's path, whatever values its placeholders take.
 pub spec fn has_no_match(family: Family, rules: [KeepRule]) -> Bool {
-  every member in family.members {
-    every rule in rules {
-      every values: List<[u8]> { not rule.pattern.spells(values, member.file.path) }
-    }
+  every member in family.members { fits_none(member.file.path, rules) }
+}
+
+// No pattern spells the path, whatever values its placeholders take.
+spec fn fits_none(path: Str, rules: [KeepRule]) -> Bool {
+  every rule in rules {
+    every values: List<[u8]> { not rule.pattern.spells(values, path) }
   }
 }
 

@@ -58,6 +58,7 @@ pub fn run(
 
   // No file is left out: each that isn't kept is in a family, and is looked at again.
   claim if succeeds { leaves_none_out(result) }
+  claim if succeeds { keeps_families_in_kindreds(result) }
 
   claim if succeeds {
     every family in result.families {
@@ -111,7 +112,19 @@ pub fn run(
 pub spec fn leaves_none_out(found: Survey) -> Bool {
   found.keeps.size == found.listing.files.size and every at in 0..found.keeps.size {
     found.keeps[at] is not none or any family in found.families {
-      any member in family.members { member.file == found.listing.files[at] }
+      found.kindreds.get(at) == family.kindred
+        and any member in family.members { member.file == found.listing.files[at] }
+    }
+  }
+}
+
+// Each member of a family is one of the files, and has the family's kindred.
+pub spec fn keeps_families_in_kindreds(found: Survey) -> Bool {
+  found.kindreds.size == found.listing.files.size and every family in found.families {
+    every member in family.members {
+      any at in 0..found.kindreds.size {
+        found.listing.files[at] == member.file and found.kindreds[at] == family.kindred
+      }
     }
   }
 }

@@ -51,6 +51,8 @@ pub fn trace(
     every file in family { file < listing.files.size and result.keeps[file] is none }
   }
 
+  claim result.kindreds.size == listing.files.size
+  claim every family in result.strays { kinship.is_one_kindred(family, result.kindreds) }
   claim every file in 0..listing.files.size {
     result.keeps[file] is not none or any family in result.strays { family.has(file) }
   }
@@ -251,7 +253,7 @@ fn references_on_the_way(
   references_by_name(passed, edit paths).map(found => Reference { ..found, is_by_path: false })
 }
 
-spec fn only_grew(before: [Text], after: [Text]) -> Bool {
+pub spec fn only_grew(before: [Text], after: [Text]) -> Bool {
   before.size <= after.size and every at in 0..before.size { after[at] == before[at] }
 }
 
