@@ -49,13 +49,6 @@ pub fn flood(edges: [List<Size>], start: Size, mark: Size, edit marks: List<Size
     }
 
     for done, target in edges[node] {
-      invariant every labels: List<Size> {
-        if joins_equals(edges, labels) {
-          marks_only(old marks, marks, mark, labels, labels[start])
-            and every other in waiting { labels.get(other) == labels[start] }
-        }
-      }
-
       invariant leads_to_marked(edges[node][..done], marks)
 
       // Each node that this call marked is still waiting, or has had its targets marked.

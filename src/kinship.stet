@@ -198,8 +198,6 @@ pub fn Kinship.kindreds(self, file_count: Size) -> List<Size> {
 
   var joined = UnionFind.new()
   for key in @path_count..@down.size {
-    invariant every done in @path_count..key { @is_joined(done, file_count, joined) }
-
     if not @down[key].any(path => path < file_count) { continue }
     paths = @down[key] + @up[key]
     for at, path in paths {

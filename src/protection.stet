@@ -57,9 +57,6 @@ pub fn protect(take found: Survey, rules: [KeepRule]) -> Survey {
   var left = List<Family>()
   for at, family in found.families {
     invariant every done in found.families[..at] { patterns.has(done.kindred) or left.has(done) }
-    invariant every stray in left {
-      found.families.has(stray) and not patterns.has(stray.kindred)
-    }
 
     if patterns.has(family.kindred) {
       found.listing.unreadable.append(unreadable_members(family))
@@ -79,10 +76,6 @@ pub fn first_patterns(files: [File], kindreds: [Size], rules: [KeepRule]) -> Map
 
   var patterns = Map<Size, Text>()
   for done, rule in rules {
-    invariant every at in 0..files.size {
-      patterns.has(kindreds[at]) or fits_none(files[at].path, rules[..done])
-    }
-
     for at, file in files {
       invariant every other in 0..files.size {
         patterns.has(kindreds[other]) or fits_none(files[other].path, rules[..done])
