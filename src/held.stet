@@ -135,7 +135,7 @@ fn find_wanted(
     }
   }
 
-  traced = trace.trace(listing, exported, verdicts, naming, walked, uploads)
+  traced = trace.trace(listing, exported, verdicts, naming, uploads)
   faults.extend(traced.faults)
   patterns = protection.first_patterns(listing.files, traced.kindreds, keep_rules)
   var wanted = Wanted {}

@@ -1,18 +1,18 @@
 // The tree as the shop's web server sees it, with what's behind its links.
 import system
 import ./pattern { Area }
-import ./records { Walked }
-import ./tree { Identity, Listing, Tree, Unreadable }
+import ./tree { Identity, Listing, Tree }
 import ./ways
 
 // `file` is none if the survey can't see behind the link, and takes the original to be there.
 pub data Original { path: Text, file: Identity? }
 
-// `names` has what the walk found in each folder, and `faults` the disk's failures since.
+// `files` and `names` have what the walk found, by path and by folder. `faults` has the disk's
+// failures since.
 pub type View {
   listing: read Listing,
-  walked: read Walked,
   uploads: read Tree,
+  pub readonly files: Map<Str, Identity>,
   names: Map<Str, List<Str>>,
   unread: Set<Str>,
   pub readonly faults: Map<Text, system.FsError> = Map(),
@@ -23,14 +23,15 @@ type Spot = file(Identity) | folder(Identity) | hidden | nothing
 // What's in an area, and the folders there that can't be seen into.
 pub data Contents { originals: List<Original> = [], hidden: List<Text> = [] }
 
-pub fn View.new(listing: Listing, walked: Walked, uploads: Tree) -> View {
-  var names = Map<Str, List<Str>>(), unread = Set<Str>()
+pub fn View.new(listing: Listing, uploads: Tree) -> View {
+  var files = Map<Str, Identity>(), names = Map<Str, List<Str>>(), unread = Set<Str>()
   for failure in listing.unreadable { unread.add(failure.path) }
-  for file in listing.files { add_name(edit names, file.path) }
+  for file in listing.files { _ = files.get_or_insert(file.path, file.details.identity) }
+  for path, _ in files { add_name(edit names, path) }
   for folder, _ in listing.folders { add_name(edit names, folder) }
   for link, _ in listing.targets { add_name(edit names, link) }
   for path in unread { add_name(edit names, path) }
-  View { listing, walked, uploads, names, unread }
+  View { listing, uploads, files, names, unread }
 }
 
 fn add_name(edit names: Map<Str, List<Str>>, path: Str) {
@@ -83,7 +84,7 @@ pub fn View.explore(edit self, area: Area, is_original: fn(Str) -> Bool) -> Cont
 fn View.look(edit self, path: Str) -> Spot {
   way = ways.follow(path, @listing)
   end = way.end else return :nothing
-  if @walked.get(end) is some(details) { return :file(details.identity) }
+  if @files.get(end) is some(identity) { return :file(identity) }
   if @listing.folders.get(end) is some(identity) { return :folder(identity) }
   if way.passed.is_empty() { return :nothing }
 

@@ -4,7 +4,7 @@ import ./kinship { Kinship }
 import ./linked_folders { Original, View }
 import ./naming { Key, Naming, Overlap }
 import ./pattern { Area }
-import ./records { Walked }
+import ./records
 import ./trace
 import ./tree { Identity, Listing, Tree, Unreadable }
 import ./ways
@@ -26,7 +26,6 @@ pub fn add_to(
   exported: [Record],
   verdicts: [records.Verdict],
   naming: Naming,
-  walked: Walked,
   uploads: Tree,
 ) -> (Kinship, Added) {
   claim trace.only_grew(old paths, paths)
@@ -35,7 +34,7 @@ pub fn add_to(
   var added = Added {}
   if listing.targets.is_empty() { return (Kinship(paths, naming), added) }
 
-  var view = View(listing, walked, uploads), known = Set<Text>(), has_more = true
+  var view = View(listing, uploads), known = Set<Text>(), has_more = true
   loop {
     kin = Kinship(paths, naming)
     if not has_more { return (kin, added) }
@@ -53,7 +52,7 @@ pub fn add_to(
 
     originals = find(recorded, untied, naming, edit view)
     added.faults = view.faults.map((path, error) => Unreadable { path, error })
-    passed_by = maybe_passed(originals, listing, exported, verdicts, walked)
+    passed_by = maybe_passed(originals, listing, exported, verdicts, view)
     first_new = paths.size
     for original in originals {
       matters = passed_by.has(original.path) or naming.is_original_by(recorded, original.path)
@@ -133,7 +132,7 @@ fn maybe_passed(
   listing: Listing,
   exported: [Record],
   verdicts: [records.Verdict],
-  walked: Walked,
+  view: View,
 ) -> Map<Text, Size> {
   var leading_to = Map<Identity, List<(Text, Text?)>>()
   for original in originals {
@@ -148,7 +147,7 @@ fn maybe_passed(
     others = leading_to.get(found.details.identity) else continue
     recorded = exported[record].paths()
     end = ways.follow(recorded[if found.is_decoded { recorded.size - 1 } else { 0 }], listing).end
-    if end is some(path) and walked.has(path) { continue }
+    if end is some(path) and view.files.has(path) { continue }
     for (path, its_end) in others {
       if its_end != end { _ = passed_by.get_or_insert(path, record) }
     }

@@ -79,7 +79,7 @@ pub fn run(
   }
 
   verdicts = records.judge_all(exported, walked, uploads, window, edit listing.unreadable)
-  traced = trace.trace(listing, exported, verdicts, naming, walked, uploads)
+  traced = trace.trace(listing, exported, verdicts, naming, uploads)
   listing.unreadable.extend(traced.faults)
   var strays = List<List<Member>>()
   for group in traced.strays {

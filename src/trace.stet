@@ -5,7 +5,7 @@ import ./linked_originals { Added }
 import ./lookalikes
 import ./naming { Naming }
 import ./partial_paths
-import ./records { Walked }
+import ./records
 import ./tree { File, Identity, Listing, Tree, Unreadable }
 import ./ways
 
@@ -43,7 +43,6 @@ pub fn trace(
   exported: [Record],
   verdicts: [records.Verdict],
   naming: Naming,
-  walked: Walked,
   uploads: Tree,
 ) -> Traced {
   claim keeps_what_is_recorded(result.keeps, listing.files, exported, naming)
@@ -74,7 +73,7 @@ pub fn trace(
 
   seeds = references.map(reference => reference.path)
   (kin, added) =
-    linked_originals.add_to(edit paths, seeds, listing, exported, verdicts, naming, walked, uploads)
+    linked_originals.add_to(edit paths, seeds, listing, exported, verdicts, naming, uploads)
   references.append(added.passed_by.map((path, record) => Reference {
     path,
     record,
@@ -84,8 +83,7 @@ pub fn trace(
   sure = kin.ties(references.map(reference => reference.path))
   by_guess = kin.ties(guesses.map(reference => reference.path))
   by_link = kin.ties(linked.map(file => file.path))
-  originals = files_of_originals(files, added, references, sure)
-  by_original = kin.ties(originals.map(reference => reference.path))
+  by_original = kin_of_originals(files, added, kin, sure)
   prove ties_all(named, files, sure, naming)
   prove ties_all(untried, files, by_guess, naming)
 
@@ -103,8 +101,8 @@ pub fn trace(
       if sure[file] is some(tie) {
         reference = references[tie.seed]
         Keep.recorded(tie.relation, reference.record, reference.is_by_path)
-      } else if by_original[file] is some(tie) {
-        Keep.recorded(:relative, originals[tie.seed].record, is_by_path: false)
+      } else if by_original.get(file) is some(seed) {
+        Keep.recorded(:relative, references[seed].record, is_by_path: false)
       } else if meant_by.get(files[file].path) is some(record) {
         Keep.lookalike(record)
       } else if by_guess[file] is some(tie) {
@@ -118,14 +116,9 @@ pub fn trace(
   is_kept = List.filled_by(paths.size, path => path >= files.size or keeps[path] is not none)
   in_use = kin.rules_in_use(paths, files.size, added.assumed)
   unused_rules = naming.lines.filter(line => not in_use.has(line))
+  strays = kin.families(is_kept)
   kindreds = kin.kindreds(files.size)
-  Traced {
-    keeps,
-    strays: kin.families(is_kept),
-    kindreds: kindreds[..files.size],
-    unused_rules,
-    faults: added.faults,
-  }
+  Traced { keeps, strays, kindreds: kindreds[..files.size], unused_rules, faults: added.faults }
 }
 
 // A file is kept if a record names it or any of its possible originals, as written or as a URL.
@@ -289,19 +282,21 @@ fn link_to(file: File, listing: Listing) -> Text? {
   none
 }
 
-// An original behind a link may be one of the tree's files, under another name.
-fn files_of_originals(
-  files: [File],
-  added: Added,
-  references: [Reference],
-  ties: [Tie?],
-) -> List<Reference> {
-  var found = List<Reference>()
+// An original behind a link may be one of the tree's files, under another name. Returns those files
+// and their kin, each with the seed that the original is tied to.
+fn kin_of_originals(files: [File], added: Added, kin: Kinship, sure: [Tie?]) -> Map<Size, Size> {
+  var found = List<Size>(), their_seeds = List<Size>()
   for path, file in files {
     original = added.files.get(file.details.identity) else continue
-    tie = ties[original] else panic("an original is only added if a record is tied to it")
-    found.push(Reference { path, record: references[tie.seed].record, is_by_path: false })
+    tie = sure[original] else panic("an original is only added if a record is tied to it")
+    found.push(path)
+    their_seeds.push(tie.seed)
   }
 
-  found
+  var seeds = Map<Size, Size>()
+  for path, tie in kin.ties(found)[..files.size] {
+    if tie is some(by_file) { seeds[path] = their_seeds[by_file.seed] }
+  }
+
+  seeds
 }

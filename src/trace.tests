@@ -18,12 +18,10 @@ test "a file on another disk isn't kept for sharing an inode's number" {
     [row],
     [:present(records.Found { details: files[0].details })],
     Naming.parse(""),
-    Walked(),
     uploads,
   )
   expect by_record.strays == [[2]]
 
   links = Map.of_pairs([(files[0].details.identity, copy "latest.jpg")])
-  expect trace(Listing { files, links }, [], [], Naming.parse(""), Walked(), uploads).strays
-    == [[2]]
+  expect trace(Listing { files, links }, [], [], Naming.parse(""), uploads).strays == [[2]]
 }
