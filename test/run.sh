@@ -52,6 +52,12 @@ lines.jpg"
 mkdir -p own/2019 "own/$latin1" own_hold
 touch own/.htaccess own/2019/.htaccess "own/$latin1/index.html" own/2019/a.jpg own/2019/a_200.jpg
 touch own/orphan.jpg own/blank_200.jpg
+mkdir -p linked/blobs linked/2019 linked/2020
+touch linked/blobs/9f linked/2019/a_200.jpg linked/far_200.jpg linked/far_1600.jpg
+touch linked/gone_200.jpg linked/gone_1600.jpg
+ln -s ../blobs/9f linked/2019/a.jpg
+ln -s "$PWD/linked/2019/a.jpg" linked/2020/b.jpg
+ln -s ../elsewhere linked/disk
 echo '{dir/}{name}.jpg -> {dir/}{name}_{width:digits}.jpg' > rules
 
 sleep 2.1  # The survey always allows two seconds for coarse timestamps.
@@ -106,6 +112,18 @@ expect_exit 3 survey up far.csv
 expect_text out '"verdict":"unreadable","path":"archive/far.jpg"'
 (export UPLOAD_DISKS="$PWD/elsewhere"; expect_exit 1 survey up far.csv)
 expect_text out '"verdict":"present","path":"archive/far.jpg"'
+
+# A link on a record's way keeps its thumbnail, and an original on another disk keeps its other sizes.
+printf 'id,path\n1,2020/b.jpg\n2,far_200.jpg\n3,gone_200.jpg\n' > linked.csv
+cp rules usual_rules
+echo 'disk/{name}.jpg -> {name}_{width:digits}.jpg' >> rules
+expect_exit 0 survey linked linked.csv
+expect_text out '"verdict":"thumbnail","path":"2019/a_200.jpg"'
+expect_text out '"relative":2'
+(export UPLOAD_DISKS="$PWD/elsewhere"; expect_exit 1 survey linked linked.csv)
+expect_text out '"verdict":"relative","path":"far_1600.jpg"'
+expect_family abandoned '"gone_1600.jpg"'
+mv usual_rules rules
 
 # Old photos are kept by a URL, even one that's too long for a name, and by a part of their path.
 cat > shop.csv <<CSV
