@@ -1,5 +1,10 @@
 # Notes
 
+## Open questions
+- **Should the survey read links that are outside the tree, for rule 3?** It doesn't, since that needs leave
+  to name any path. A way that leaves by one and comes back is made out from the file at its end. If there's
+  none, the thumbnails of the later links are `lookalike` at best. README.md gives that as a limit.
+
 ## Rules that must always hold
 1. Nothing that was created or changed after the export began is called an orphan.
 2. A file that a record leads to, as a path or as a URL, is never called missing or an orphan.

@@ -80,7 +80,8 @@ a warning, which changes neither the report nor the exit code, and stops no move
 
 ## Clearing out orphans
 Hold them for a month before you delete them. Use a new folder each time, on the tree's file system but
-outside the tree:
+outside the tree. A file there loses the `.htaccess` and the top's permissions that guarded it, so choose a
+place that the web server doesn't serve and that other users can't read:
 
 ```sh
 mkdir held-2027-01
@@ -121,7 +122,12 @@ was killed, which may have left one family on both sides.
   two leaves both names, and an upload that replaces the file just then is lost. Pause uploads there.
 - Two changes aren't noticed: a write after the move, by a program that had the file open, and one in the
   instant before it that keeps the size and the modification time.
-- A restore doesn't follow a record's way out of the tree and back to a file that's still in DIR.
+- Don't move DIR during a run, since files still go there. Give `--restore` the very folder, and give it
+  once: its parent restores to the wrong paths, and only the last `--restore` counts.
+- A restore leaves a needed file in DIR if only a link points to it, if its record's way leaves the tree and
+  comes back to it, or if a link on that way is denied just then. So does a pattern that misses it but
+  matches another file, as `.htaccess` misses `2019/.htaccess`, or a short export without `--rows`.
+- A restore goes by names, so a new `b.png` gets the held thumbnails of an old `b.jpg`.
 
 ## The report
 Each line is a JSON object with a `kind`. The last is the `summary`, which counts the verdicts. A name
@@ -174,6 +180,7 @@ withheld. After 2, nothing has moved.
   unless they match `--keep`.
 - Heed a rule's warning, since the thumbnails that it was meant for are orphans. There's none for a rule
   that finds only some of its thumbnails, as with one mistyped choice, or for one that you left out.
+- A `missing` record stops no move. One with no extension, or with two paths in it, keeps no photo.
 - Only URLs are decoded, so the record `a%20b.jpg` is `missing` if its file is `a b.jpg`. That file is
   kept as a `lookalike`. Decode such paths in the export before you delete records.
 - A record that leaves out folders only finds a file that's there and whose path ends exactly as its own
@@ -185,10 +192,12 @@ withheld. After 2, nothing has moved.
 - A record that names a thumbnail doesn't keep the other sizes once their original is lost, though one
   may be the best copy left. Otherwise a record of IMG_1.jpg could keep IMG_2.jpg.
 - `..` in a record is resolved by its spelling, so one that follows a link may miss the file that Linux
-  would open. And a thumbnail that's named after a link is an orphan if no record uses that link.
+  would open. A thumbnail that's named after a link is an orphan if no record uses that link, or if the
+  record only reaches it by a link outside the tree, and then leads to no file.
 - A `#fragment` is only cut from a URL, so a record with one needs its `--prefix`.
 - Without `--rows`, an export that was cut off exactly between two rows looks whole.
-- The report is as of each file's last look. It can't see a new record for an old, untouched file.
+- The report is as of each file's last look. It can't see a new record for an old, untouched file, and an
+  original, a thumbnail or a link that arrives after the walk doesn't spare one.
 - A folder's move is missed if its old files trace to records at its new path, something was then
   added to it or removed from it, even by a restore, and it holds no file with a `missing_or_deleted`
   record's name. So if staged/7 replaces live/7, both have a recorded 1.jpg and an upload follows, the
@@ -198,8 +207,9 @@ withheld. After 2, nothing has moved.
   has been removed or pointed elsewhere. Either way a record may have meant an abandoned file, so look
   into `unreadable` and `missing_or_deleted` records first.
 - A link out of the tree makes its records `unreadable`, unless the variable `UPLOAD_DISKS` lists where
-  it leads (with commas between several). The files there need a survey of their own. Give the
-  target there, and not the link. Nor may the export or the rules be named by such a link.
+  it leads (with commas between several). The files there need a survey of their own, which can't see
+  this tree's links, so a file that's only recorded by one is an orphan there. Give the target there, and
+  not the link. Nor may the export or the rules be named by such a link.
 
 ## What's proved, and what's tested
 These are proved of the survey's findings, before they're printed, for any export and whatever the disk
@@ -215,10 +225,11 @@ that hasn't been replaced, is only tested.
   is keeping a file for any other reason: a link, a hard link, a lookalike, a record that leaves out
   folders or names one, a relative, or a thumbnail's thumbnail.
 - **A file that matches `--keep` is never an orphan,** by any way of reading its path. Reading the patterns,
-  which one its line gives, and that only files which match are `protected`, are only tested.
-- **`--keep` makes no orphans.** Applying the patterns to a survey makes no file an orphan, and a file that
-  was kept already keeps its verdict. That doesn't cover `--restore`, where the patterns also change the
-  tree. There the survey judges the tree that the restore leaves.
+  which one a line gives, and just which other files are `protected` along with it, are only tested.
+- **`--keep` makes no orphans, and splits no family.** Applying the patterns to a survey makes no file an
+  orphan, each family that's left is the survey's own with all its members, and a file that was kept
+  already keeps its verdict. That doesn't cover what the patterns bring back in a `--restore`, whose survey
+  judges the tree that it leaves.
 - **No file is left out.** Each file that the walk listed is kept or in a family. That the walk lists
   them all, how they're grouped, and that no more is kept than should be, are only tested.
 - **Missing means looked for twice.** A file is only called missing if it isn't in the walk's listing,
@@ -244,7 +255,8 @@ These are proved of the moves:
 - **A restore is only complete if each wanted file is back.** What's proved is that each file which was
   chosen had a move that reported no error, and that the other families stay. The rest of what makes DIR
   safe to delete is only tested: that all of DIR was read, that every file which a record or a pattern wants
-  is chosen, that it really arrives in the tree, and that the exit code is otherwise 3.
+  is chosen, that it really arrives in the tree, that the exit code is otherwise 3, and that the routine
+  heeds it. So is leaving a family whole if part of DIR can't be read.
 - **Without `--set-aside` or `--restore`, nothing on the disk changes.**
 
 The compiler checks that the program has no call that writes or removes a file or renames over one, and
@@ -254,11 +266,13 @@ simulation, and with real kills among 100,000 orphans.
 
 The report's text, the warnings and the exit codes are only tested. The tests compare reports with a
 plain model, make generated changes during and after the export, change the tree or fail the disk at each
-file operation in turn, and run the built program on a real disk during uploads. Denied folders, second
-disks and users other than root are only simulated.
+file operation in turn, and run the built program on a real disk during uploads. They also run the routine
+above, as it's printed, in bash and in dash. Denied folders, second disks and users other than root are only
+simulated.
 
 A million files take about 7 s and 500 MB, with a warm cache. That's 12 s and 800 MB if every record is
 misspelled, and 13 s and 950 MB if every record is a URL that needs decoding. Three `--keep`
-patterns add under half a second.
+patterns add about half a second, and so does having links in the tree. It takes about twice as long if every
+record names a thumbnail whose original is on another disk.
 Setting a million files aside takes about 40 s and 700 MB, and restoring them 50 s and 600 MB. Each folder
 that's made waits for the disk, so 100,000 of those take a minute.

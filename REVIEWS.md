@@ -1,5 +1,7 @@
 # Reviews
 
+The five bugs below were mended on 2027-01-09. README.md has the gaps that remain.
+
 ## 2027-01-08, after `--keep`
 Two bugs. Every case below was run on the built program, with README.md's rule unless it gives another.
 
