@@ -54,12 +54,17 @@ pub fn add_to(
     added.faults = view.faults.map((path, error) => Unreadable { path, error })
     passed_by = maybe_passed(originals, listing, exported, verdicts, view)
     first_new = paths.size
+    has_more = false
     for original in originals {
       matters = passed_by.has(original.path) or naming.is_original_by(recorded, original.path)
       if not matters or not known.add(original.path) { continue }
 
       if passed_by.get(original.path) is some(record) { added.passed_by[paths.size] = record }
       if original.file is some(file) {
+        // It may itself be a thumbnail. Asking that of a file twice, or of one that's made up,
+        // could go on forever.
+        is_thumbnail = not naming.keys_as_thumbnail(original.path).is_empty()
+        if is_thumbnail and not added.files.has(file) { has_more = true }
         added.files[file] = paths.size
       } else {
         added.assumed.add(paths.size)
@@ -69,9 +74,6 @@ pub fn add_to(
     }
 
     if paths.size == first_new { return (kin, added) }
-
-    // An original may itself be a thumbnail, of another one that's behind a link.
-    has_more = paths[first_new..].any(path => not naming.keys_as_thumbnail(path).is_empty())
   }
 }
 

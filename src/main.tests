@@ -2890,6 +2890,16 @@ test "the search for an original ends though links go round, and stays in the tr
   })
 }
 
+test "it also ends if each original reads as a thumbnail of yet another" with scenarios {
+  with_shop(["a-1.jpg", "a-2.jpg", "../elsewhere/a-0.jpg", "../private/a-0.jpg"], () => {
+    write_file("rules", `full/{dir/}{name}-0.jpg -> {dir/}{name}-{width:digits}.jpg`)
+    link("../elsewhere/full", ".")
+    link("full", each("../elsewhere", "../private"))
+    expect kept(run_command(export_paths(["a-1.jpg"])))
+      == ["a-1.jpg referenced 1", "a-2.jpg relative 1"]
+  })
+}
+
 test "a fault in looking behind a link is reported" with scenarios {
   with_shop(two_sizes + ["../elsewhere/a.jpg", "b.jpg"], () => {
     write_file("rules", mirror_rule)
