@@ -69,11 +69,12 @@ table Token | source: Str   | values: List<Str> {
 }
 
 type Tokens = List<Token> where it.size <= 5
+type Folders = List<Bool> where it.size <= 8
 
 test "a pattern's paths are in its area, and it has examples below each of their folders" (
   tokens: Tokens,
   picks: [u8; 5],
-  other_folders: List<Bool>,
+  other_folders: Folders,
 ) {
   var source = "", path = ""
   for at, token in tokens {
