@@ -1,77 +1,23 @@
-// These tests run the real main on a simulated machine, whose uploads are in the folder `up`.
-// Its links may also lead to the folder `elsewhere`.
-import file_details
+// These tests run the real main on a simulated machine.
 import json
-import shlex
 import sim
 import unicode
 import server/scenarios {
   CommandResult, main_host, read_file, remove_file, run_command, wait, write_file,
 }
-
-const rules = `{dir/}{name}.{ext:word} -> {dir/}thumbs/{name}_{width:digits}.jpg`
-
-// Runs a scene in a shop whose files, of three bytes each, were all uploaded an hour ago.
-fn with_shop(files: [Str], scene: fn()) {
-  scenarios.run(main, autostart: false, settings: ["UPLOAD_DISKS=/here/elsewhere"], () => {
-    main_host().run_function(() => io.make_folders("up") catch e { panic("{e}") })
-    write_file("rules", rules)
-    for path in files { upload(path) }
-    wait(1h)
-    scene()
-  })
+import ./scenes/support/commands {
+  Age, cdn, expect_refusal, export_paths, export_while, keeping, long_ago, restoring,
+  run_with_pause, setting_aside,
+}
+import ./scenes/support/shop {
+  deny, disk_changes, files_in, hard_link, hold, link, make_folder, move, upload, usual_rule,
+  with_shop,
 }
 
-fn upload(path: Str) { write_file("up/{path}", "jpg") }
-
-fn make_folder(path: Str) {
-  main_host().run_function(() => {
-    io.make_folders(system.any_path("up/{path}")) catch e { panic("{e}") }
-  })
-}
-
-fn link(at: Str, target: Str) {
-  main_host().run_function(() => {
-    file_details.make_symlink(system.any_path(target), system.any_path("up/{at}")) catch e {
-      panic("{e}")
-    }
-  })
-}
-
-fn hard_link(at: Str, target: Str) {
-  main_host().run_function(() => {
-    file_details.make_hard_link(
-      system.any_path("up/{target}"),
-      system.any_path("up/{at}"),
-    ) catch e {
-      panic("{e}")
-    }
-  })
-}
-
-fn move(from: Str, to: Str) {
-  main_host().run_function(() => {
-    io.rename(system.any_path(from), system.any_path(to)) catch e { panic("{e}") }
-  })
-}
-
-fn deny(path: Str, top: Str = "up") {
-  main_host().edit_disk(disk => disk.denied.push("{top}/{path}"))
-}
-
-// Exports records with the ids 1, 2 and so on, which takes a minute. Returns the survey's
-// arguments.
-fn export_paths(paths: [Str]) -> Text { export_while(paths, () => wait(1m)) }
-
-// The same, for an export that lasts as long as `meanwhile` does.
-fn export_while(paths: [Str], meanwhile: fn()) -> Text {
-  started = Clock.now()
-  var text = "id,path\n"
-  for index, path in paths { text.add("{index + 1},{path}\n") }
-  meanwhile()
-  write_file("export.csv", text)
-  arguments = "up export.csv rules --started {started} --finished {Clock.now()}"
-  if paths.is_empty() { "{arguments} --rows 0" } else { arguments }
+// Runs a scene on a new simulated machine that has the real main. Links may lead to its folder
+// `elsewhere`.
+pub fn on_new_machine(scene: fn()) {
+  scenarios.run(main, autostart: false, settings: ["UPLOAD_DISKS=/here/elsewhere"], scene)
 }
 
 // Returns the verdicts on the report's lines of one kind, in order.
@@ -774,12 +720,6 @@ test "nor does a file of the same name that went missing long ago" with scenario
   })
 }
 
-fn expect_refusal(arguments: Str, message: Str) {
-  run = run_command(arguments)
-  expect run.exit_code == 2 and run.stdout == ""
-  expect run.stderr.contains(message)
-}
-
 test "inputs that can't be trusted are refused before anything is reported" with scenarios {
   with_shop(["a.jpg"], () => {
     arguments = export_paths(["a.jpg"])
@@ -812,8 +752,8 @@ test "clocks may disagree by the margin, but by no more" with scenarios {
   })
 }
 
-// A few names that overlap under `rules`, so that generated shops have tangled families. `source`
-// is the name of a thumbnail's original, less its extension.
+// A few names that overlap under `usual_rule`, so that generated shops have tangled families.
+// `source` is the name of a thumbnail's original, less its extension.
 table Photo | path: Str                 | stem: Str    | source: Str? {
   a_jpg     | "a.jpg"                   | "a"          | none
   a_png     | "a.png"                   | "a"          | none
@@ -1138,21 +1078,6 @@ test "a fault in dating a missing file is reported too" with scenarios {
   })
 }
 
-// How a shop's files stand to its export, and what that makes of a lost file and of a stray.
-table Age | lost: Str            | stray: Str   | doubt: Str {
-  older   | "missing"            | "abandoned"  | ""
-  newer   | "missing_or_deleted" | "too_recent" | ":changed"
-}
-
-const cdn = "https://cdn.example/u/"
-const long_ago = "--started 2020-01-01T00:00:00Z --finished 2020-01-01T00:01:00Z"
-
-fn Age.arguments(self, paths: [Str]) -> Text {
-  "{export_paths(paths)} --prefix {cdn} {if self == :newer { long_ago } else { "" }}"
-}
-
-fn Age.survey(self, paths: [Str]) -> CommandResult { run_command(@arguments(paths)) }
-
 test "a URL leads to its file, whatever escapes, query or fragment it has" with scenarios {
   with_shop(["b.jpg", "c.jpg", "my cat.jpg", "thumbs/my cat_200.jpg"], () => {
     run = each(Age.all).survey(["{cdn}my%20cat.jpg", "{cdn}b.jpg?v=2", "{cdn}c.jpg#top"])
@@ -1347,9 +1272,6 @@ test "a URL's photo isn't an orphan if the export caught its folder's move halfw
   })
 }
 
-// Returns the lines for families that have one file each.
-fn Age.strays(self, paths: [Str]) -> List<Text> { paths.map(path => "{@stray} {path}{@doubt}") }
-
 test "a record that leaves out folders keeps the file that ends with its path" with scenarios {
   age = each(Age.all)
   strays: List<Str> = ["originals/2020/a.jpg", "originals/x2019/a.jpg"]
@@ -1505,7 +1427,10 @@ test "a record of any folder but the top keeps just what's below it" (
 
 test "the kin of a folder's files are kept, wherever they are" with scenarios {
   with_shop(["x/a.png", "x/b.png", "x/thumbs/a_9.jpg", "y/c.png", "cache/y/c_9.jpg"], () => {
-    write_file("rules", rules + "\n" + `{dir/}{name}.png -> cache/{dir/}{name}_{width:digits}.jpg`)
+    write_file(
+      "rules",
+      usual_rule + "\n" + `{dir/}{name}.png -> cache/{dir/}{name}_{width:digits}.jpg`,
+    )
     run = Age.older.survey(["x/thumbs", "y"])
     expect kept(run) == [
       "cache/y/c_9.jpg lookalike 2",
@@ -1591,7 +1516,7 @@ test "a mistyped rule gets a warning, and the report and the exit code are as wi
     with scenarios {
   age = each(Age.all)
   with_shop(["a.jpg", "thumbs/a_200.jpg"], () => {
-    write_file("rules", "# small sizes\n" + rules.replace(`{ext:word}`, "*"))
+    write_file("rules", "# small sizes\n" + usual_rule.replace(`{ext:word}`, "*"))
     arguments = "{age.arguments(["a.jpg"])} --rows 1"
     run = run_command(arguments)
     expect run.stderr == warning(line: 2)
@@ -1653,22 +1578,6 @@ test "each of many rules has its own warning" with scenarios {
 
 fn moves(run: CommandResult) -> List<Text> { families(run, kind: "move") }
 
-// Returns the paths of the regular files below a folder, in order.
-fn files_in(folder: Str) -> List<Text> {
-  main_host().run_function(() => {
-    entries = io.walk(system.any_path(folder), _ => true) catch e { panic("{e}") }
-    entries.filter(entry => entry.stat.kind == :file).map(entry => entry.name).sorted()
-  })
-}
-
-fn disk_changes() -> Int { main_host().edit_disk(disk => disk.changes_tried) }
-
-// Exports the paths, and returns the arguments that set orphans aside in `hold`.
-fn setting_aside(paths: [Str]) -> Text {
-  make_folder("../hold")
-  "{export_paths(paths)} --rows {paths.size} --prefix {cdn} --settle 0s --set-aside hold"
-}
-
 test "abandoned families are set aside, and reported just before the summary" with scenarios {
   with_shop(["a.jpg", "thumbs/b_9.jpg", "x/c.jpg", "x.jpg", "thumbs/x_9.jpg", "b.jpg"], () => {
     link("odd", "nowhere")
@@ -1713,7 +1622,7 @@ test "nothing is set aside if a rule gets a warning or the survey is incomplete"
     arguments = "{setting_aside(["a.jpg"])} {each("", long_ago)}"
     reason = each("a rule has a warning", "the survey is incomplete")
     if reason.contains("rule") {
-      write_file("rules", rules.replace(`{ext:word}`, "*"))
+      write_file("rules", usual_rule.replace(`{ext:word}`, "*"))
     } else {
       deny("locked")
     }
@@ -1840,16 +1749,6 @@ fn Touch.happen(self, path: Str) {
   })
 }
 
-// Runs a command, and calls `meanwhile` just before one of its file operations. The second result
-// is none if the command ends first.
-fn run_with_pause<T>(
-  arguments: Str,
-  operation: Int,
-  meanwhile: concurrent fn() -> T,
-) -> (CommandResult, T?) {
-  sim.pause_at_file_operation(operation, 10s, () => run_command(arguments), _ => meanwhile())
-}
-
 const family_a: List<Text> = ["a.jpg", "thumbs/a_9.jpg"]
 
 // The photo c.jpg is recorded, and has a thumbnail so that the rule never gets a warning.
@@ -1944,13 +1843,6 @@ fn expect_moves_to_be_true(run: CommandResult, verdict: Str, from: Str, to: Str,
   expect files_in(to) == moved.sorted()
   expect files_in(from) == files.map(path => "{path}").filter(path => not moved.has(path)).sorted()
 }
-
-fn hold(files: [(Str, Str)]) {
-  for (path, text) in files { write_file("hold/{path}", text) }
-}
-
-// Exports the paths, and returns the arguments that restore from `hold`.
-fn restoring(paths: [Str]) -> Text { setting_aside(paths).replace("--set-aside", "--restore") }
 
 test "a restore puts back the families that are wanted, and --all the rest" with scenarios {
   with_shop(["keep.jpg"], () => {
@@ -2287,10 +2179,6 @@ test "whatever kills a run or fails the disk, a restore then finds every file" w
     // The simulation may cut the power again, which can return to DIR what the killed run moved.
     expect_each_on_a_side(files)
   })
-}
-
-fn keeping(arguments: Str, patterns: [Str]) -> Text {
-  arguments + patterns.map(pattern => " " + shlex.join(["--keep", pattern])).join("")
 }
 
 const htaccess = `{dir/}.htaccess`
