@@ -1,5 +1,4 @@
 // These tests run the real main on a simulated machine.
-import json
 import sim
 import unicode
 import server/scenarios {
@@ -8,6 +7,9 @@ import server/scenarios {
 import ./scenes/support/commands {
   Age, cdn, expect_refusal, export_paths, export_while, keeping, long_ago, restoring,
   run_with_pause, setting_aside,
+}
+import ./scenes/support/reports {
+  families, is_in_a_family, kept, lines, members_with, moves, orphans, verdicts,
 }
 import ./scenes/support/shop {
   deny, disk_changes, files_in, hard_link, hold, link, make_folder, move, upload, usual_rule,
@@ -18,17 +20,6 @@ import ./scenes/support/shop {
 // `elsewhere`.
 pub fn on_new_machine(scene: fn()) {
   scenarios.run(main, autostart: false, settings: ["UPLOAD_DISKS=/here/elsewhere"], scene)
-}
-
-// Returns the verdicts on the report's lines of one kind, in order.
-fn verdicts(run: CommandResult, kind: Str) -> List<Text> {
-  var found = List<Text>()
-  for text in run.stdout.lines() {
-    line = json.parse(text)
-    if line.at("kind").text() == kind { found.push(line.at("verdict").text()) }
-  }
-
-  found
 }
 
 test "each record gets one verdict, in the export's order" with scenarios {
@@ -168,19 +159,6 @@ test "a link that loops or leaves the tree isn't a fault, so orphans are still f
     expect families(run) == ["abandoned a.jpg"]
     expect run.exit_code == 3
   })
-}
-
-// Returns a line such as "a.jpg referenced 1" for each file that's kept.
-fn kept(run: CommandResult) -> List<Text> {
-  var found = List<Text>()
-  for text in run.stdout.lines() {
-    line = json.parse(text)
-    if line.at("kind").text() != "file" { continue }
-    cause = line.at("id").opt_text() else line.at("link").opt_text() else line.at("pattern").text()
-    found.push("{line.at("path").text()} {line.at("verdict").text()} {cause}")
-  }
-
-  found
 }
 
 test "a thumbnail is kept by any possible original, even one that's missing" with scenarios {
@@ -478,24 +456,6 @@ test "a new file that a record reaches through a link is kept too" with scenario
   })
 }
 
-// Returns a line such as "too_recent a.jpg thumbs/a_9.jpg:changed" for each family.
-fn families(run: CommandResult, kind: Str = "family") -> List<Text> {
-  var found = List<Text>()
-  for text in run.stdout.lines() {
-    line = json.parse(text)
-    if line.at("kind").text() != kind { continue }
-    var family = "{line.at("verdict").text()}"
-    for file in line.at("files").items() {
-      family.add(" {file.at("path").text()}")
-      if file.at("doubt").opt_text() is some(doubt) { family.add(":{doubt}") }
-    }
-
-    found.push(family)
-  }
-
-  found
-}
-
 test "files that nothing refers to are reported in families" with scenarios {
   with_shop(["a.jpg", "b.jpg", "thumbs/b_1.jpg", "thumbs/c_1.jpg", "thumbs/c_2.jpg"], () => {
     expect run_command(export_paths(["a.jpg"])) == CommandResult {
@@ -785,16 +745,6 @@ fn model_kept(on_disk: [Photo], recorded: [Photo]) -> List<Photo> {
   grown(sources, (from, to) => known.has(to) and is_made_from(to, from))
 }
 
-fn orphans(run: CommandResult) -> List<Text> {
-  var found = List<Text>()
-  for family in families(run) {
-    paths = family.strip_prefix("abandoned ") else continue
-    for path in paths.words() { found.push(path) }
-  }
-
-  found.sorted()
-}
-
 test "a quiet shop's report matches a plain model" (on_disk: List<Photo>, recorded: List<Photo>)
     with scenarios {
   with_shop(on_disk.map(photo => photo.path), () => {
@@ -845,7 +795,7 @@ test "whenever the shop changes the tree during a survey, nothing new is an orph
     expect run.exit_code is 0 | 1
     expect orphans(run).all(path => path is "x/b.jpg" | "y/e.jpg")
     expect kept(run).has("thumbs/a_9.jpg thumbnail 1")
-    expect families(run).any(family => family.contains(" y/e.jpg"))  // The walk went on to the end.
+    expect is_in_a_family(run, "y/e.jpg")  // The walk went on to the end.
 
     // A file that was there when the export began is never said to have been gone already.
     [first, _, third] = verdicts(run, "record") else panic("there are three records")
@@ -1549,20 +1499,20 @@ fn RuleLine.makes(self, thumbnail: Photo, original: Photo) -> Bool {
 }
 
 test "a rule gets a warning just if no file is a thumbnail by it of another file or a record" (
-  lines: List<RuleLine>,
+  rules: List<RuleLine>,
   on_disk: List<Photo>,
   recorded: List<Photo>,
   wrapping: Wrapping,
 ) with scenarios {
   var expected = ""
-  for index, line in lines {
+  for index, line in rules {
     is_used = on_disk.any(file => (on_disk + recorded).any(original => line.makes(file, original)))
     if line is not :comment | :blank and not is_used { expected.add(warning(line: index + 1)) }
   }
 
   paths = recorded.map(photo => wrapping.of(photo.path))
   with_shop(on_disk.map(photo => photo.path), () => {
-    write_file("rules", lines.map(line => line.text).join("\n"))
+    write_file("rules", rules.map(line => line.text).join("\n"))
     arguments = Age.older.arguments(paths.map(path => path[..]))
     expect run_command("{arguments} --settle 0s").stderr == expected
   })
@@ -1575,8 +1525,6 @@ test "each of many rules has its own warning" with scenarios {
       == [1, 2, 3, 4, 5, 6, 7, 8, 9, 10, 12].map(line => warning(line)).join("")
   })
 }
-
-fn moves(run: CommandResult) -> List<Text> { families(run, kind: "move") }
 
 test "abandoned families are set aside, and reported just before the summary" with scenarios {
   with_shop(["a.jpg", "thumbs/b_9.jpg", "x/c.jpg", "x.jpg", "thumbs/x_9.jpg", "b.jpg"], () => {
@@ -1765,8 +1713,7 @@ test "whenever a member is touched before its move, its family ends up in the tr
 
     if operation == 130 { expect was_in_time is none }  // So no operation was left out.
     expect run.exit_code == 1 and run.stderr == ""
-    is_known = families(run).any(family => family.contains(" {member}"))
-    if was_in_time == true and not is_known {
+    if was_in_time == true and not is_in_a_family(run, member) {
       expect touch == :remove  // It went before the walk, so the rest are a family by themselves.
     } else if was_in_time == true {
       expect files_in("hold") == ["b.jpg"]
@@ -1834,13 +1781,8 @@ test "whichever call to the disk fails, each family is wholly where the report s
 
 // Expects the families with this verdict to have moved, and the rest of the files to have stayed.
 fn expect_moves_to_be_true(run: CommandResult, verdict: Str, from: Str, to: Str, files: [Str]) {
-  var moved = List<Text>()
-  for move in moves(run) {
-    paths = move.strip_prefix("{verdict} ") else continue
-    for path in paths.words() { moved.push(path) }
-  }
-
-  expect files_in(to) == moved.sorted()
+  moved = members_with(run, "move", verdict)
+  expect files_in(to) == moved
   expect files_in(from) == files.map(path => "{path}").filter(path => not moved.has(path)).sorted()
 }
 
@@ -2167,11 +2109,10 @@ test "whatever kills a run or fails the disk, a restore then finds every file" w
     // A power cut in a rename can leave a file on both sides, and then its family is `taken`.
     (in_tree, in_dir) = (files_in("up"), files_in("hold"))
     var found = List<Text>()
-    for move in moves(run_command(back)) {
-      words = move.words().list()
-      is_doubled = words[1..].any(path => in_tree.has(path))
-      expect words[0] == if is_doubled { "taken" } else { "restored" }
-      for path in words[1..] { found.push(path) }
+    for line in lines(run_command(back), "move") {
+      is_doubled = line.paths().any(path => in_tree.has(path))
+      expect line.verdict == if is_doubled { "taken" } else { "restored" }
+      found.append(line.paths())
     }
 
     expect found.sorted() == in_dir
@@ -2391,14 +2332,13 @@ test "--keep protects the family of each match, and changes no more" (
     for photo in newer { upload(photo.path) }
     plain = run_command(arguments)
     var expected_kept = kept(plain), expected_families = List<Text>()
-    for family in families(plain) {
-      paths = family.words().list()[1..].map(member => member.cut(':').0)
-      protected = Photo.all.filter(photo => paths.has(photo.path)).filter_map(photo => {
+    for family in lines(plain, "family") {
+      protected = Photo.all.filter(photo => family.paths().has(photo.path)).filter_map(photo => {
         shield = try model_shield(shields, photo, older + newer)
         "{photo.path} protected {shield.pattern}"
       })
 
-      if protected.is_empty() { expected_families.push(family) }
+      if protected.is_empty() { expected_families.push(family.phrase()) }
       expected_kept.append(protected)
     }
 
@@ -2659,7 +2599,9 @@ test "just the links on a record's way keep their thumbnails, or get them back" 
     wait(1h)
 
     run = run_command(restoring([paths[hops.size]]))
-    expect kept(run).filter(line => line.starts_with("thumbs/"))
+    expect lines(run, "file")
+        .filter(line => line.path.starts_with("thumbs/"))
+        .map(line => line.phrase())
       == thumbnails[..=hops.size].map(path => "{path} thumbnail 1")
     expect (if is_held { files_in("hold") } else { orphans(run) }) == [thumbnails[hops.size + 1]]
   })
