@@ -8,6 +8,7 @@ import ./scenes/support/commands {
   Age, cdn, expect_refusal, export_paths, export_while, keeping, long_ago, restoring,
   run_with_pause, setting_aside,
 }
+import ./scenes/support/faults { expect_faults_to_be_reported, for_each_disk_call }
 import ./scenes/support/reports {
   families, is_in_a_family, kept, lines, members_with, moves, orphans, verdicts,
 }
@@ -956,56 +957,21 @@ test "whatever the shop does once the export has begun, only untouched strays ar
 }
 
 test "whichever call to the disk fails, no file is wrongly missing or an orphan" with scenarios {
-  call = each(0..=70)
-  with_shop(["x/a.jpg", "x/thumbs/a_9.jpg", "x/b.jpg", "cache/c_9.jpg", "y/c.jpg"], () => {
-    link("y/thumbs", "../cache")
-    wait(1h)
-    arguments = export_paths(["x/a.jpg", "y/c.jpg"])
-    main_host().edit_disk(disk => disk.failing_calls = [call])
-    run = run_command(arguments)
-
-    if call == 70 {
-      expect main_host().edit_disk(disk => disk.failing_calls.size) == 1
-    }
-
-    expect verdicts(run, "record").all(verdict => verdict == "present")
-    expect orphans(run).all(path => path == "x/b.jpg")
-    if run.exit_code == 1 {
-      expect orphans(run) == ["x/b.jpg"]
-    } else {
-      expect run.exit_code is 2 | 3
-    }
-  })
-}
-
-// Fails each call to the disk in turn. Unless the report comes out the same, as it does if only a
-// folder's closing fails, the survey has to own up to the fault and call nothing an orphan.
-fn expect_faults_to_be_reported(arguments: Str) {
-  wait(30s)  // Or the first run alone would say that it's waiting.
-  healthy = run_command(arguments)
-  var call = 0
-  loop {
-    main_host().edit_disk(disk => disk.failing_calls = [call])
-    run = run_command(arguments)
-    if not main_host().edit_disk(disk => disk.failing_calls.is_empty()) { break }
-
-    if run.exit_code == 2 {
-      expect run.stdout == ""
-    } else if run != healthy {
-      expect run.exit_code == 3 and run.stdout.contains("unreadable")
-      expect orphans(run).is_empty()
-      (found, truth) = (verdicts(run, "record"), verdicts(healthy, "record"))
-      expect found.size == truth.size
-      for at, verdict in found {
-        is_less_sure = verdict == "missing_or_deleted" and truth[at] == "missing"
-        expect verdict == truth[at] or verdict == "unreadable" or is_less_sure
+  for_each_disk_call((edit fault) => {
+    with_shop(["x/a.jpg", "x/thumbs/a_9.jpg", "x/b.jpg", "cache/c_9.jpg", "y/c.jpg"], () => {
+      link("y/thumbs", "../cache")
+      wait(1h)
+      arguments = export_paths(["x/a.jpg", "y/c.jpg"])
+      run = fault.run(arguments)
+      expect verdicts(run, "record").all(verdict => verdict == "present")
+      expect orphans(run).all(path => path == "x/b.jpg")
+      if run.exit_code == 1 {
+        expect orphans(run) == ["x/b.jpg"]
+      } else {
+        expect run.exit_code is 2 | 3
       }
-    }
-
-    call += 1
-  }
-
-  expect call > 20  // The faults reached the walk and what follows it.
+    })
+  })
 }
 
 test "a fault in looking up a record doesn't make an orphan of its file" with scenarios {
@@ -1767,15 +1733,13 @@ test "two runs that set aside at once move each family whole, and just one repor
 
 test "whichever call to the disk fails, each family is wholly where the report says"
     with scenarios {
-  call = each(0..=130)
-  with_shop(small_shop, () => {
-    arguments = setting_aside(["c.jpg"])
-    main_host().edit_disk(disk => disk.failing_calls = [call])
-    run = run_command(arguments)
-    has_failed = main_host().edit_disk(disk => replace(edit disk.failing_calls, []).is_empty())
-    if call == 130 { expect not has_failed }
-    expect_moves_to_be_true(run, "set_aside", from: "up", to: "hold", small_shop)
-    if run.exit_code < 2 { expect files_in("up") == ["c.jpg", "thumbs/c_9.jpg"] }
+  for_each_disk_call((edit fault) => {
+    with_shop(small_shop, () => {
+      arguments = setting_aside(["c.jpg"])
+      run = fault.run(arguments)
+      expect_moves_to_be_true(run, "set_aside", from: "up", to: "hold", small_shop)
+      if run.exit_code < 2 { expect files_in("up") == ["c.jpg", "thumbs/c_9.jpg"] }
+    })
   })
 }
 
@@ -2067,18 +2031,16 @@ test "a restore is incomplete if a wanted member goes between the listing and it
 
 test "whichever call to the disk fails, a restore says so or has put back all that's wanted"
     with scenarios {
-  call = each(0..=200)
-  with_small_hold(arguments => {
-    main_host().edit_disk(disk => disk.failing_calls = [call])
-    run = run_command(arguments)
-    has_failed = main_host().edit_disk(disk => replace(edit disk.failing_calls, []).is_empty())
-    if call == 200 { expect not has_failed }
-    if run.stderr.contains("the survey failed after the restore") {
-      expect run.exit_code == 3 and files_in("hold") == ["b.jpg"]
-    } else {
-      expect_moves_to_be_true(run, "restored", from: "hold", to: "up", small_hold)
-      if run.exit_code < 2 { expect files_in("hold") == ["b.jpg"] }
-    }
+  for_each_disk_call((edit fault) => {
+    with_small_hold(arguments => {
+      run = fault.run(arguments)
+      if run.stderr.contains("the survey failed after the restore") {
+        expect run.exit_code == 3 and files_in("hold") == ["b.jpg"]
+      } else {
+        expect_moves_to_be_true(run, "restored", from: "hold", to: "up", small_hold)
+        if run.exit_code < 2 { expect files_in("hold") == ["b.jpg"] }
+      }
+    })
   })
 }
 
@@ -2402,16 +2364,14 @@ test "restoring a protected file doesn't hide its folder's move" with scenarios 
 }
 
 test "nor does a fault, and the restore says so or has put the file back" with scenarios {
-  call = each(0..=160)
-  with_moved_folder("w/.htaccess", arguments => {
-    main_host().edit_disk(disk => disk.failing_calls = [call])
-    run = run_command(arguments)
-    has_failed = main_host().edit_disk(disk => replace(edit disk.failing_calls, []).is_empty())
-    if call == 160 { expect not has_failed }
-    expect orphans(run).all(path => path == "y/d.jpg")
-    if run.exit_code < 2 {
-      expect files_in("hold").is_empty() and orphans(run) == ["y/d.jpg"]
-    }
+  for_each_disk_call((edit fault) => {
+    with_moved_folder("w/.htaccess", arguments => {
+      run = fault.run(arguments)
+      expect orphans(run).all(path => path == "y/d.jpg")
+      if run.exit_code < 2 {
+        expect files_in("hold").is_empty() and orphans(run) == ["y/d.jpg"]
+      }
+    })
   })
 }
 
@@ -2739,16 +2699,14 @@ test "a fault in looking behind a link is reported" with scenarios {
 }
 
 test "a restore says so too, or has put the other size back" with scenarios {
-  call = each(0..=160)
-  with_shop([two_sizes[0], "../elsewhere/a.jpg", "../hold/{two_sizes[1]}"], () => {
-    write_file("rules", mirror_rule)
-    link("2018", "../elsewhere")
-    arguments = restoring([two_sizes[0]])
-    main_host().edit_disk(disk => disk.failing_calls = [call])
-    run = run_command(arguments)
-    has_failed = main_host().edit_disk(disk => replace(edit disk.failing_calls, []).is_empty())
-    if call == 160 { expect not has_failed }
-    if run.exit_code < 2 { expect files_in("hold").is_empty() }
+  for_each_disk_call((edit fault) => {
+    with_shop([two_sizes[0], "../elsewhere/a.jpg", "../hold/{two_sizes[1]}"], () => {
+      write_file("rules", mirror_rule)
+      link("2018", "../elsewhere")
+      arguments = restoring([two_sizes[0]])
+      run = fault.run(arguments)
+      if run.exit_code < 2 { expect files_in("hold").is_empty() }
+    })
   })
 }
 
