@@ -1524,7 +1524,8 @@ test "moves are in the order of their paths' bytes, and not the walk's" with sce
 }
 
 test "new files aren't set aside, and the summary still ends with the moves" with scenarios {
-  with_shop(["a.jpg", "thumbs/a_200.jpg", "new.jpg", "../hold/old.jpg"], () => {
+  with_shop(["a.jpg", "thumbs/a_200.jpg", "new.jpg"], () => {
+    hold(["old.jpg"])
     run = run_command("{setting_aside(["a.jpg"])} {long_ago}")
     expect run.stdout.ends_with(`"families":{"too_recent":1},"moves":{},"bytes_moved":0}` + "\n")
     expect run.exit_code == 0 and files_in("hold") == ["old.jpg"]
@@ -1596,9 +1597,9 @@ test "a family that can't be set aside stays whole, and doesn't stop the others"
     obstacle = each("file", "file for a folder", "link for a folder", "another disk")
     arguments = setting_aside([])
     match obstacle {
-      "file" => write_file("hold/thumbs/a_9.jpg", "older")
-      "file for a folder" => write_file("hold/thumbs", "older")
-      "link for a folder" => link("../hold/thumbs", ".")
+      "file" => hold(["thumbs/a_9.jpg"], "older")
+      "file for a folder" => hold(["thumbs"], "older")
+      "link for a folder" => link("thumbs", ".", top: "hold")
       else => main_host().edit_disk(disk => disk.mount("up/thumbs"))
     }
 
@@ -1752,13 +1753,11 @@ fn expect_moves_to_be_true(run: CommandResult, verdict: Str, from: Str, to: Str,
 
 test "a restore puts back the families that are wanted, and --all the rest" with scenarios {
   with_shop(["keep.jpg"], () => {
-    hold([
-      ("2019/my cat.jpg", "a cat"),
-      ("2019/thumbs/my cat_200.jpg", "ct"),
-      ("b.jpg", "bbbb"),
-      ("thumbs/b_200.jpg", "b"),
-      ("thumbs/keep_800.jpg", "keep800"),
-    ])
+    hold(["2019/my cat.jpg"], "a cat")
+    hold(["2019/thumbs/my cat_200.jpg"], "ct")
+    hold(["b.jpg"], "bbbb")
+    hold(["thumbs/b_200.jpg"], "b")
+    hold(["thumbs/keep_800.jpg"], "keep800")
     arguments = "{Age.newer.arguments(["keep.jpg", "{cdn}2019/my%20cat.jpg?v=2"])} --restore hold"
     run = run_command(arguments)
     expect verdicts(run, "record") == ["present", "present"] and run.exit_code == 0
@@ -1782,7 +1781,9 @@ test "a restore puts back the families that are wanted, and --all the rest" with
 
 test "old thumbnails aren't restored to someone's new photo" with scenarios {
   with_shop(["a.jpg"], () => {
-    hold([("a.jpg", "old"), ("thumbs/a_200.jpg", "o"), ("originals/2019/c.jpg", "cccccc")])
+    hold(["a.jpg"])
+    hold(["thumbs/a_200.jpg"], "o")
+    hold(["originals/2019/c.jpg"], "cccccc")
     run = run_command("{restoring(["a.jpg", "2019/c.jpg"])} {long_ago}")
     expect verdicts(run, "record") == ["present", "missing_or_deleted"]
     expect kept(run) == ["a.jpg referenced 1", "originals/2019/c.jpg lookalike 2"]
@@ -1795,7 +1796,8 @@ test "old thumbnails aren't restored to someone's new photo" with scenarios {
 
 test "a restore is refused like setting aside, and so are options that don't go together"
     with scenarios {
-  with_shop(["a.jpg", "thumbs/a_9.jpg", "../hold/b.jpg"], () => {
+  with_shop(["a.jpg", "thumbs/a_9.jpg"], () => {
+    hold(["b.jpg"])
     arguments = restoring(["b.jpg"])
     changes = disk_changes()
     expect_refusal("{arguments} --set-aside hold", "can't be used together")
@@ -1870,7 +1872,7 @@ fn expect_restore_to_match(
   }
 
   with_shop(in_tree.map(photo => photo.path), () => {
-    hold(in_dir.map(photo => (photo.path, "old")))
+    hold(in_dir.map(photo => photo.path))
     patterns = shields.map(shield => shield.pattern)
     arguments = keeping(restoring(recorded.map(photo => photo.path)), patterns)
     run = run_command("{arguments} {if wants_all { "--all" } else { "" }}")
@@ -1887,18 +1889,17 @@ test "however a record misspells a name, just its family is restored" (
   misspelling: Misspelling,
 ) with scenarios {
   stem = text_of(name)
-  with_shop(
-    ["../hold/x/{stem}.jpg", "../hold/x/thumbs/{stem}_9.jpg", "../hold/x/other.jpg"],
-    () => {
-      expect run_command(restoring([misspelling.of("x/", name, ".jpg")])).exit_code < 2
-      expect files_in("hold") == ["x/other.jpg"]
-    },
-  )
+  with_shop([], () => {
+    hold(["x/{stem}.jpg", "x/thumbs/{stem}_9.jpg", "x/other.jpg"])
+    expect run_command(restoring([misspelling.of("x/", name, ".jpg")])).exit_code < 2
+    expect files_in("hold") == ["x/other.jpg"]
+  })
 }
 
 test "by whatever links a record leads to a photo, it's restored" with scenarios {
   route = each(Route.all)
-  with_shop(["x/c.jpg", "../hold/store/2019/a.jpg", "../hold/store/2019/other.jpg"], () => {
+  with_shop(["x/c.jpg"], () => {
+    hold(["store/2019/a.jpg", "store/2019/other.jpg"])
     make_folder("store")
     link("latest", "store/2019")
     link(route.link, route.target)
@@ -1910,7 +1911,8 @@ test "by whatever links a record leads to a photo, it's restored" with scenarios
 
 test "a record of a folder gets its files back, even if the emptied folder was removed"
     with scenarios {
-  with_shop(["../hold/reviews/17/1.jpg", "../hold/reviews/170/1.jpg"], () => {
+  with_shop([], () => {
+    hold(["reviews/17/1.jpg", "reviews/170/1.jpg"])
     if each(true, false) { make_folder("reviews/17") }
     link("latest", each("reviews/17", "/here/up/reviews/17"))
     link("all", "reviews")
@@ -1921,10 +1923,11 @@ test "a record of a folder gets its files back, even if the emptied folder was r
 
 test "a hard link to a referenced file is restored, but not what's only behind a link"
     with scenarios {
-  with_shop(["a.jpg", "x/c.jpg", "../hold/x/d.jpg"], () => {
-    hard_link("../hold/b.jpg", "a.jpg")
+  with_shop(["a.jpg", "x/c.jpg"], () => {
+    hold(["x/d.jpg"])
+    hard_link("b.jpg", "a.jpg", top: "hold")
     link("current", "x")
-    link("../hold/e.jpg", "b.jpg")
+    link("e.jpg", "b.jpg", top: "hold")
     run = run_command(restoring(["a.jpg", "e.jpg"]))
     expect moves(run) == ["restored b.jpg", "held x/d.jpg"]
   })
@@ -1932,7 +1935,8 @@ test "a hard link to a referenced file is restored, but not what's only behind a
 
 test "a restore follows no link in the tree, and still wants what a record reaches by it"
     with scenarios {
-  with_shop(["y/a.jpg", "../hold/x/a.jpg", "../hold/y/thumbs/a_9.jpg"], () => {
+  with_shop(["y/a.jpg"], () => {
+    hold(["x/a.jpg", "y/thumbs/a_9.jpg"])
     link("x", "y")
     expect moves(run_command(restoring(["x/a.jpg"])))
       == ["taken x/a.jpg", "restored y/thumbs/a_9.jpg"]
@@ -1940,7 +1944,8 @@ test "a restore follows no link in the tree, and still wants what a record reach
 }
 
 test "a part of DIR that can't be read is named, and the rest is restored" with scenarios {
-  with_shop(["../hold/a.jpg", "../hold/locked/b.jpg"], () => {
+  with_shop([], () => {
+    hold(["a.jpg", "locked/b.jpg"])
     deny("locked", top: "hold")
     run = run_command("{restoring(["a.jpg"])} {each("", "--all")}")
     expect moves(run) == ["restored a.jpg"] and run.stderr.contains("couldn't read locked in DIR")
@@ -1950,7 +1955,8 @@ test "a part of DIR that can't be read is named, and the rest is restored" with 
 
 test "an old photo that can't be seen in DIR still keeps its thumbnails from a new one"
     with scenarios {
-  with_shop(["full/a.jpg", "../hold/full/a.jpg", "../hold/small/a.jpg"], () => {
+  with_shop(["full/a.jpg"], () => {
+    hold(["full/a.jpg", "small/a.jpg"])
     write_file("rules", `full/{name} -> small/{name}`)
     deny(each("full", "full/a.jpg"), top: "hold")
     run = run_command("{restoring(["full/a.jpg"])} {each("", "--all")}")
@@ -1963,7 +1969,7 @@ const small_hold: List<Str> = ["a.jpg", "b.jpg", "thumbs/a_9.jpg", "x/c.jpg"]
 // Runs a scene with an empty tree, and the arguments that restore all of `small_hold` but b.jpg.
 fn with_small_hold(scene: fn(Str)) {
   with_shop([], () => {
-    hold(small_hold.map(path => (path, "old")))
+    hold(small_hold)
     scene(restoring(["a.jpg", "x/c.jpg"]))
   })
 }
@@ -2157,7 +2163,8 @@ test "a pattern is read like a side of a rule, and reported as it was typed" wit
 }
 
 test "a pattern that a rule couldn't have is refused, and nothing moves" with scenarios {
-  with_shop(one_review + ["b.jpg", "../hold/.htaccess", "../hold/2019/b.jpg"], () => {
+  with_shop(one_review + ["b.jpg"], () => {
+    hold([".htaccess", "2019/b.jpg"])
     arguments = each(setting_aside(["2019/a.jpg"]), "{restoring(["2019/a.jpg"])} --all")
     changes = disk_changes()
     for pattern in [
@@ -2254,7 +2261,8 @@ fn no_match(pattern: Str) -> Text { "upload-survey: warning: --keep {pattern} ma
 test "a pattern that matches no regular file gets a warning, which changes nothing else"
     with scenarios {
   (age, pattern) = (each(Age.all), each("*.html", "2019", "broken", "held.jpg"))
-  with_shop(one_review + ["index.html", "../hold/held.jpg"], () => {
+  with_shop(one_review + ["index.html"], () => {
+    hold(["held.jpg"])
     link("broken", "nowhere")
     arguments = age.arguments(["2019/a.jpg"])
     plain = run_command(arguments)
@@ -2318,7 +2326,8 @@ test "--keep protects the family of each match, and changes no more" (
 }
 
 test "a restore puts back the files that match --keep, without --all" with scenarios {
-  with_shop(one_review + ["../hold/.htaccess", "../hold/2019/b.jpg"], () => {
+  with_shop(one_review, () => {
+    hold([".htaccess", "2019/b.jpg"])
     run = run_command(keeping("{restoring(["2019/a.jpg"])} {each("", long_ago)}", [htaccess]))
     expect kept(run) == [".htaccess protected {htaccess}"] + review_lines
     expect moves(run) == ["restored .htaccess", "held 2019/b.jpg"]
@@ -2329,7 +2338,7 @@ test "a restore puts back the files that match --keep, without --all" with scena
 
 test "but not over the tree's own, and then it's incomplete" with scenarios {
   with_shop(one_review + [".htaccess"], () => {
-    hold([(".htaccess", "old"), ("2019/.htaccess", "old")])
+    hold([".htaccess", "2019/.htaccess"])
     run = run_command(keeping("{restoring(["2019/a.jpg"])} {long_ago}", [htaccess]))
     expect kept(run)
       == [".htaccess protected {htaccess}", "2019/.htaccess protected {htaccess}"] + review_lines
@@ -2339,7 +2348,8 @@ test "but not over the tree's own, and then it's incomplete" with scenarios {
 }
 
 test "a file that matches brings its family back, and protects it" with scenarios {
-  with_shop(["../hold/blank.png", "../hold/thumbs/blank_9.jpg"], () => {
+  with_shop([], () => {
+    hold(["blank.png", "thumbs/blank_9.jpg"])
     run = run_command(keeping(restoring([]), ["blank.png"]))
     expect moves(run) == ["restored blank.png thumbs/blank_9.jpg"]
     expect verdicts(run, "file") == ["protected", "protected"] and run.exit_code == 0
@@ -2349,7 +2359,7 @@ test "a file that matches brings its family back, and protects it" with scenario
 // Runs a scene in which the export caught the move of x to w, and DIR has files for w and for y.
 fn with_moved_folder(held_for_w: Str, scene: fn(Str)) {
   with_shop(["x/a.jpg", "x/b.jpg", "y/c.jpg", "y/d.jpg"], () => {
-    hold([(held_for_w, "old"), ("y/.htaccess", "old")])
+    hold([held_for_w, "y/.htaccess"])
     arguments = export_while(["w/a.jpg", "y/c.jpg"], () => move("up/x", "up/w"))
     scene(keeping("{arguments} --restore hold", [htaccess]))
   })
@@ -2388,7 +2398,8 @@ test "a match keeps its whole family from being set aside" with scenarios {
 
 test "a restore wants a family that would join a match in the tree" with scenarios {
   (in_tree, in_dir) = each((placeholder[0], placeholder[1]), (placeholder[1], placeholder[0]))
-  with_shop([in_tree, "../hold/{in_dir}", "../hold/b.jpg"], () => {
+  with_shop([in_tree], () => {
+    hold([in_dir, "b.jpg"])
     run = run_command(keeping(restoring([]), [in_tree]))
     expect moves(run) == ["held b.jpg", "restored {in_dir}"] and run.exit_code == 0
   })
@@ -2437,7 +2448,7 @@ test "a match that a record keeps still protects what its thumbnails join to it"
 
 test "a file that only shares its stem with a match stays in DIR" with scenarios {
   with_shop(["index.html", "thumbs/placeholder_800.jpg"], () => {
-    hold((placeholder + ["index.jpg"]).map(path => (path, "old")))
+    hold(placeholder + ["index.jpg"])
     run = run_command(keeping(restoring([]), [large, "index.html"]))
     expect moves(run) == ["held index.jpg", "restored placeholder.png thumbs/placeholder_200.jpg"]
     expect kept(run).has("placeholder.png protected {large}") and run.exit_code == 0
@@ -2446,17 +2457,25 @@ test "a file that only shares its stem with a match stays in DIR" with scenarios
 
 test "a match's family stays whole in DIR if one member's place is taken" with scenarios {
   with_shop(placeholder, () => {
-    hold([("thumbs/placeholder_200.jpg", "old"), ("thumbs/placeholder_800.jpg", "old")])
+    hold(["thumbs/placeholder_200.jpg", "thumbs/placeholder_800.jpg"])
     run = run_command(keeping(restoring([]), ["placeholder.png"]))
     expect moves(run) == ["taken thumbs/placeholder_200.jpg thumbs/placeholder_800.jpg"]
     expect run.exit_code == 3
   })
 }
 
+// Either way, the files are then an hour old.
+fn hold_or_upload(paths: [Text], is_held: Bool) {
+  if is_held { return hold(paths.map(path => path[..])) }
+  for path in paths { upload(path) }
+  wait(1h)
+}
+
 test "the thumbnail of a link on a record's way is kept, and restored" with scenarios {
   is_held = each(false, true)
   thumbnail = "2019/thumbs/a_200.jpg"
-  with_shop(["blobs/9f", if is_held { "../hold/{thumbnail}" } else { thumbnail }], () => {
+  with_shop(["blobs/9f"], () => {
+    hold_or_upload([thumbnail], is_held)
     for folder in ["2019", "2020"] { make_folder(folder) }
     link("2019/a.jpg", "../blobs/9f")
     link("2020/b.jpg", "../2019/a.jpg")
@@ -2552,12 +2571,7 @@ test "just the links on a record's way keep their thumbnails, or get them back" 
     write_file("rules", mirror_rule)
     paths = chain_to(storage, hops + [Hop { reach: unused, aim: :relative }])
     thumbnails = paths.map(path => mirrored(path, 9))
-    for path in thumbnails {
-      upload(if is_held { "../hold/{path}" } else { path })
-    }
-
-    wait(1h)
-
+    hold_or_upload(thumbnails, is_held)
     run = run_command(restoring([paths[hops.size]]))
     expect lines(run, "file")
         .filter(line => line.path.starts_with("thumbs/"))
@@ -2592,12 +2606,7 @@ test "a recorded thumbnail keeps its relatives just if its original may be behin
     base = if layout == :mirror { original } else { name }
     relatives: List<Text> = ["copies/{name.replace(".", "-")}", mirrored(base, 9)]
     upload(mirrored(base, 1))
-    for path in relatives {
-      upload(if is_held { "../hold/{path}" } else { path })
-    }
-
-    wait(1h)
-
+    hold_or_upload(relatives, is_held)
     run = run_command(restoring([mirrored(base, 1)]))
     if is_lost and storage != :unlisted_disk {
       expect (if is_held { files_in("hold") } else { orphans(run) }) == relatives
@@ -2612,7 +2621,8 @@ const two_sizes: List<Str> = ["thumbs/2018/a_200.jpg", "thumbs/2018/a_1600.jpg"]
 test "the original is a relative too, and is restored even if its link is broken for now"
     with scenarios {
   (at, target) = each(("2018", "archive"), ("2018/a.jpg", "../archive/a.jpg"))
-  with_shop([two_sizes[0], "../hold/{two_sizes[1]}", "../hold/archive/a.jpg"], () => {
+  with_shop([two_sizes[0]], () => {
+    hold([two_sizes[1], "archive/a.jpg"])
     write_file("rules", mirror_rule)
     make_folder(tree.parent(at))
     link(at, target)
@@ -2700,7 +2710,8 @@ test "a fault in looking behind a link is reported" with scenarios {
 
 test "a restore says so too, or has put the other size back" with scenarios {
   for_each_disk_call((edit fault) => {
-    with_shop([two_sizes[0], "../elsewhere/a.jpg", "../hold/{two_sizes[1]}"], () => {
+    with_shop([two_sizes[0], "../elsewhere/a.jpg"], () => {
+      hold([two_sizes[1]])
       write_file("rules", mirror_rule)
       link("2018", "../elsewhere")
       arguments = restoring([two_sizes[0]])
@@ -2713,7 +2724,7 @@ test "a restore says so too, or has put the other size back" with scenarios {
 test "a family stays whole in DIR if its thumbnails' folder there can't be read" with scenarios {
   held: List<Str> = ["2019/b.jpg", "2019/thumbs/b_200.jpg", "2020/c.jpg", "2020/thumbs/c_200.jpg"]
   with_shop([], () => {
-    hold(held.map(path => (path, "old")))
+    hold(held)
     deny("2019/thumbs", top: "hold")
     run = run_command(restoring(["2019/b.jpg", "2020/c.jpg"]))
     expect moves(run) == ["failed 2019/b.jpg", "restored 2020/c.jpg 2020/thumbs/c_200.jpg"]
@@ -2744,7 +2755,7 @@ test "whichever part of DIR can't be read, just the families with a member there
   denied = each(parts.keys().filter(part => not part.is_empty()))
   with_shop([], () => {
     write_file("rules", `{dir/}{name}.jpg -> ` + placement.right_side)
-    hold(files.map(path => (path[..], "old")))
+    hold(files.map(path => path[..]))
     deny(denied, top: "hold")
     run = run_command("{restoring(["x/a.jpg", "y/z/a.jpg"])} {each("", "--all")}")
 

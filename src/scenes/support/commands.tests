@@ -2,7 +2,6 @@
 import shlex
 import sim
 import server/scenarios { CommandResult, run_command, wait, write_file }
-import ./shop { make_folder }
 
 pub const cdn = "https://cdn.example/u/"
 pub const long_ago = "--started 2020-01-01T00:00:00Z --finished 2020-01-01T00:01:00Z"
@@ -24,7 +23,6 @@ pub fn export_while(paths: [Str], meanwhile: fn()) -> Text {
 
 // Exports the paths, and returns the arguments that set orphans aside in `hold`.
 pub fn setting_aside(paths: [Str]) -> Text {
-  make_folder("../hold")
   "{export_paths(paths)} --rows {paths.size} --prefix {cdn} --settle 0s --set-aside hold"
 }
 

@@ -11,7 +11,7 @@ pub const usual_rule = `{dir/}{name}.{ext:word} -> {dir/}thumbs/{name}_{width:di
 // Runs a scene in a shop whose files, of three bytes each, were all uploaded an hour ago.
 pub fn with_shop(files: [Str], scene: fn()) {
   on_new_machine(() => {
-    main_host().run_function(() => io.make_folders("up") catch e { panic("{e}") })
+    for top in ["up", "hold"] { make_folder("", top) }
     write_file("rules", usual_rule)
     for path in files { upload(path) }
     wait(1h)
@@ -21,25 +21,26 @@ pub fn with_shop(files: [Str], scene: fn()) {
 
 pub fn upload(path: Str) { write_file("up/{path}", "jpg") }
 
-pub fn make_folder(path: Str) {
+pub fn make_folder(path: Str, top: Str = "up") {
   main_host().run_function(() => {
-    io.make_folders(system.any_path("up/{path}")) catch e { panic("{e}") }
+    io.make_folders(system.any_path("{top}/{path}")) catch e { panic("{e}") }
   })
 }
 
-pub fn link(at: Str, target: Str) {
+pub fn link(at: Str, target: Str, top: Str = "up") {
   main_host().run_function(() => {
-    file_details.make_symlink(system.any_path(target), system.any_path("up/{at}")) catch e {
+    file_details.make_symlink(system.any_path(target), system.any_path("{top}/{at}")) catch e {
       panic("{e}")
     }
   })
 }
 
-pub fn hard_link(at: Str, target: Str) {
+// The target is in the tree.
+pub fn hard_link(at: Str, target: Str, top: Str = "up") {
   main_host().run_function(() => {
     file_details.make_hard_link(
       system.any_path("up/{target}"),
-      system.any_path("up/{at}"),
+      system.any_path("{top}/{at}"),
     ) catch e {
       panic("{e}")
     }
@@ -56,8 +57,10 @@ pub fn deny(path: Str, top: Str = "up") {
   main_host().edit_disk(disk => disk.denied.push("{top}/{path}"))
 }
 
-pub fn hold(files: [(Str, Str)]) {
-  for (path, text) in files { write_file("hold/{path}", text) }
+// Puts files in the holding folder, and lets an hour pass.
+pub fn hold(paths: [Str], contents: Str = "old") {
+  for path in paths { write_file("hold/{path}", contents) }
+  wait(1h)
 }
 
 // Returns the paths of the regular files below a folder, in order.
