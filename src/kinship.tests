@@ -10,7 +10,7 @@ test "a thumbnail is tied to any of its possible originals, but they aren't tied
   expect relations(["a.png", "a.jpg", "a_1.jpg"]) == [:itself, none, :thumbnail]
 }
 
-test "so is a thumbnail of a thumbnail" {
+test "a thumbnail of a thumbnail is tied to the first original" {
   expect relations(["a.jpg", "a_1_2.jpg", "a_1.jpg"]) == [:itself, :thumbnail, :thumbnail]
 }
 

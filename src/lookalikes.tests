@@ -29,7 +29,7 @@ test "a link to a folder in the tree is one step, whatever the links and folders
     == ["{start}archive{spelled(folders[Int(first)])}/1.jpg"]
 }
 
-test "so is a lone link that leaves the tree, is broken or leads to itself" (folders: Names) {
+test "a lone link that leaves the tree, is broken or leads to itself is one step" (folders: Names) {
   target = each("/disk", "../disk", "gone", "a") + spelled(folders)
   var listing = Listing {}
   listing.add_link("a", target)

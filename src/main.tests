@@ -72,7 +72,7 @@ test "a prefix needn't end at a slash" with scenarios {
   })
 }
 
-test "or as the command line spells it, if that's a link" with scenarios {
+test "records may spell the tree's top as the command line does, if that's a link" with scenarios {
   with_shop(["a.jpg"], () => {
     link("../alias", "up")
     run = run_command(export_paths(["/here/alias/a.jpg"]).replace("up ", "/here/alias "))
@@ -118,7 +118,7 @@ test "a file that was deleted after the export isn't simply called missing" with
   })
 }
 
-test "nor is one whose folder has been swapped for another" with scenarios {
+test "a file whose folder has been swapped for another isn't simply called missing" with scenarios {
   with_shop(["x/7/a.jpg", "y/7/b.jpg", "z/7/c.jpg"], () => {
     arguments = export_paths(["x/7/a.jpg", "z/7/lost.jpg"])
     move("up/x", "up/retired")
@@ -184,7 +184,7 @@ test "a file that a record reaches through a link is kept, with its thumbnails" 
   })
 }
 
-test "its thumbnails are kept even if it's lost" with scenarios {
+test "a lost file's thumbnails are kept if a record's link points to it" with scenarios {
   with_shop(["2019/thumbs/a_9.jpg"], () => {
     link("b.jpg", "2019/a.jpg")
     expect kept(run_command(export_paths(["b.jpg"]))) == ["2019/thumbs/a_9.jpg lookalike 1"]
@@ -269,7 +269,7 @@ test "a file that a misspelled record may mean is kept, with its thumbnails" wit
   })
 }
 
-test "so is one whose name is written in another encoding" with scenarios {
+test "a file is kept if its record writes its name in another encoding" with scenarios {
   (file, recorded) = each(
     ("my%20cat.jpg", "my%2520cat.jpg"),
     ("100% cotton.jpg", "100%%20cotton.jpg"),
@@ -282,7 +282,8 @@ test "so is one whose name is written in another encoding" with scenarios {
   })
 }
 
-test "or whose URL is another file's name" with scenarios {
+test "a URL's decoded file is kept even if the escaped spelling is another file's name"
+    with scenarios {
   with_shop(["my cat.jpg", "my%20cat.jpg"], () => {
     run = run_command("{export_paths(["https://x/my%20cat.jpg"])} --prefix https://x")
     expect kept(run) == ["my cat.jpg lookalike 1", "my%20cat.jpg referenced 1"]
@@ -360,7 +361,7 @@ test "however a record misspells a name, just its family is kept" (
   })
 }
 
-test "its kin are kept too if the file that it means is lost" (
+test "a misspelled record keeps the thumbnails and relatives of a file that's lost" (
   name: AwkwardName,
   misspelling: Misspelling,
   names_thumbnail: Bool,
@@ -377,7 +378,8 @@ test "its kin are kept too if the file that it means is lost" (
   })
 }
 
-test "or if the rules have capitals, or its name seems to have folders in it" with scenarios {
+test "a misspelled record keeps thumbnails by a rule with capitals, or if its name seems to have folders"
+    with scenarios {
   name = each("a", " a", `C:\fakepath\a`, "photos%2Fa")
   with_shop(["Small/{name}-XS.JPG", "Small/b-XS.JPG"], () => {
     write_file("rules", `Full/{name}.JPG -> Small/{name}-{size:XS|S}.JPG`)
@@ -386,7 +388,8 @@ test "or if the rules have capitals, or its name seems to have folders in it" wi
   })
 }
 
-test "or if a rule's text makes an escape of the end of its name" with scenarios {
+test "a misspelled record keeps a thumbnail even if the rule's text makes an escape of its name's end"
+    with scenarios {
   with_shop(["50%.jpg", "50%200.jpg", "b200.jpg"], () => {
     write_file("rules", `{name}.jpg -> {name}{width:digits}.jpg`)
     run = run_command(export_paths([each("/old/50%.jpg", "50%25.JPG")]))
@@ -394,7 +397,8 @@ test "or if a rule's text makes an escape of the end of its name" with scenarios
   })
 }
 
-test "that holds in a busy folder, and for a record that can't be looked up" with scenarios {
+test "a misspelled record keeps its file in a busy folder, and if it can't be looked up"
+    with scenarios {
   with_shop(["x/a.jpg", "y/b.jpg"], () => {
     link("loop", "loop")
     upload("x/new.jpg")
@@ -448,7 +452,7 @@ test "a link to a folder keeps all that's below it, however deep" with scenarios
   })
 }
 
-test "a new file that a record reaches through a link is kept too" with scenarios {
+test "a new file that a record reaches through a link is kept" with scenarios {
   with_shop([], () => {
     upload("2019/a.jpg")
     link("current", "2019")
@@ -560,7 +564,7 @@ test "a file that changes or goes after the walk isn't an orphan" with scenarios
   })
 }
 
-test "nor is one that gives way to a link" with scenarios {
+test "a file that gives way to a link after the walk isn't an orphan" with scenarios {
   with_shop(["x/a.jpg"], () => {
     process = scenarios.start_command(export_paths(["lost.jpg"]))
     wait(10s)
@@ -571,7 +575,8 @@ test "nor is one that gives way to a link" with scenarios {
   })
 }
 
-test "nor is one in a tree that took the old one's place during the survey" with scenarios {
+test "a file isn't an orphan if its tree took the old one's place during the survey"
+    with scenarios {
   with_shop(["a.jpg"], () => {
     process = scenarios.start_command(export_paths(["lost.jpg"]))
     wait(10s)
@@ -591,7 +596,8 @@ test "an old file that's renamed after the export began isn't an orphan" with sc
   })
 }
 
-test "nor is one whose folder is moved, even if an upload then lands in it" with scenarios {
+test "an old file whose folder is moved isn't an orphan, even if an upload then lands there"
+    with scenarios {
   with_shop(["pending/7/x/a.jpg", "approved/6/b.jpg"], () => {
     arguments = export_paths(["pending/7/x/a.jpg"])
     move("up/pending/7", "up/approved/7")
@@ -619,7 +625,8 @@ test "only an old file that a record leads to shows that its folder wasn't moved
   })
 }
 
-test "a hard link moves with its folder, so it doesn't show that either" with scenarios {
+test "a hard link moves with its folder, so it doesn't show that the folder wasn't moved"
+    with scenarios {
   with_shop(["approved/6/a.jpg", "pending/7/b.jpg", "pending/7/thumbs/a_9.jpg"], () => {
     hard_link("pending/7/a.jpg", "approved/6/a.jpg")
     wait(1h)
@@ -672,7 +679,8 @@ test "uploads into a folder and its parent don't hide the orphans there" with sc
   })
 }
 
-test "nor does a file of the same name that went missing long ago" with scenarios {
+test "a file that went missing long ago doesn't hide an orphan of the same name in a busy folder"
+    with scenarios {
   with_shop(["busy/a.jpg", "busy/b.jpg", "quiet/c.jpg"], () => {
     arguments = export_paths(["busy/a.jpg", "quiet/b.jpg"])
     upload("d.jpg")
@@ -986,7 +994,7 @@ test "a fault in looking up a record doesn't make an orphan of its file" with sc
   })
 }
 
-test "a fault in dating a missing file is reported too" with scenarios {
+test "a fault in dating a missing file is reported" with scenarios {
   with_shop(["x/a.jpg", "y/b.jpg", "y/c.jpg"], () => {
     arguments = export_paths(["x/sub/lost.jpg", "y/b.jpg"])
     remove_file("up/y/b.jpg")
@@ -1141,7 +1149,7 @@ test "a URL with a query that's too long for a name still finds its file" with s
   })
 }
 
-test "and if its photo is lost, it's missing like any other" with scenarios {
+test "a lost photo is missing even if its URL is too long for a name" with scenarios {
   age = each(Age.all)
   ending = each("?signature={"0".repeat(300)}", "#{"é".repeat(128)}", "?key={"abc/".repeat(1100)}")
   with_shop(["other.jpg", "thumbs/lost_200.jpg"], () => {
@@ -1163,7 +1171,8 @@ test "a path that's too long has no file only if it's a URL's, and a loop is sti
   })
 }
 
-test "a URL that finds its file still keeps the lookalikes of its kin" with scenarios {
+test "a URL that finds its file still keeps the lookalikes of its thumbnails and relatives"
+    with scenarios {
   with_shop(["a b.png", "thumbs/A B_1.JPG", "thumbs/a b_9.jpg"], () => {
     expect kept(Age.older.survey(["{cdn}thumbs/a%20b_9.jpg"]))
       == ["a b.png relative 1", "thumbs/A B_1.JPG lookalike 1", "thumbs/a b_9.jpg referenced 1"]
@@ -1274,7 +1283,7 @@ test "a record that's outside keeps just the photos of its last name" (
   expect_orphans(places, recorded, places.filter(place => place.stem != meant.stem))
 }
 
-test "any record that leads to no file keeps a photo further down, and that photo's kin"
+test "any record that leads to no file keeps a photo further down, with its thumbnails and relatives"
     with scenarios {
   (recorded, verdict) = each(
     ("thumbs/a_9.jpg", "missing"),
@@ -1341,7 +1350,8 @@ test "a record of any folder but the top keeps just what's below it" (
   )
 }
 
-test "the kin of a folder's files are kept, wherever they are" with scenarios {
+test "a record of a folder keeps its files' thumbnails and relatives, wherever they are"
+    with scenarios {
   with_shop(["x/a.png", "x/b.png", "x/thumbs/a_9.jpg", "y/c.png", "cache/y/c_9.jpg"], () => {
     write_file(
       "rules",
@@ -1397,7 +1407,7 @@ test "an export that died after its header is refused" with scenarios {
   })
 }
 
-test "so is one that has fewer records than --rows promises" with scenarios {
+test "an export that has fewer records than --rows promises is refused" with scenarios {
   with_shop(["a.jpg", "b.jpg"], () => {
     arguments = export_paths(["a.jpg"])
     expect_refusal("{arguments} --rows 37", "export.csv: it has 1 record, but --rows is 37")
@@ -1794,7 +1804,7 @@ test "old thumbnails aren't restored to someone's new photo" with scenarios {
   })
 }
 
-test "a restore is refused like setting aside, and so are options that don't go together"
+test "a restore with a bad DIR, a short export or options that don't go together is refused"
     with scenarios {
   with_shop(["a.jpg", "thumbs/a_9.jpg"], () => {
     hold(["b.jpg"])
@@ -1836,8 +1846,9 @@ test "a restore matches a plain model" (
   expect_restore_to_match(in_tree, in_dir, recorded, shields, wants_all)
 }
 
-// Above, a record or a match in DIR is nearly always there to want a family anyway.
-test "so does one of photos that only --keep wants, however they're divided" with scenarios {
+// With generated lists, a record or a match in DIR is nearly always there to want a family anyway.
+test "a restore of photos that only --keep wants matches the model, however they're divided"
+    with scenarios {
   var in_tree = List<Photo>(), in_dir = List<Photo>()
   for photo in Photo.all {
     if each(true, false) { in_tree.push(photo) } else { in_dir.push(photo) }
@@ -2134,7 +2145,7 @@ test "a protected file's line gives the first pattern that matches" with scenari
   })
 }
 
-test "a file that's kept anyway has its usual line" with scenarios {
+test "a file that matches --keep but is kept anyway has its usual line" with scenarios {
   (age, anything) = (each(Age.all), `{dir/}{name}`)
   with_shop(one_review + ["2019/c.jpg", "linked.jpg", "robots.txt"], () => {
     link("latest.jpg", "linked.jpg")
@@ -2216,7 +2227,8 @@ test "a protected file still joins a family together" with scenarios {
   })
 }
 
-test "it still shows that its folder may have moved, and never that it hasn't" with scenarios {
+test "a protected file still shows that its folder may have moved, and never that it hasn't"
+    with scenarios {
   with_shop(["pending/7/a.jpg", "pending/7/b.jpg", "pending/7/c.jpg", "live/d.jpg"], () => {
     recorded: List<Str> = each(["pending/7/a.jpg", "live/7/b.jpg"], ["live/d.jpg"])
     arguments = export_while(recorded, () => {
@@ -2250,7 +2262,7 @@ test "a protected file that can't be looked at again is reported, and nothing is
   })
 }
 
-test "a fault in looking at a protected file is reported too" with scenarios {
+test "a fault in looking at a protected file is reported" with scenarios {
   with_shop(["a.jpg", "b.jpg", "thumbs/a_9.jpg", "x/.htaccess"], () => {
     expect_faults_to_be_reported(keeping(export_paths(["a.jpg"]), [htaccess]))
   })
@@ -2336,7 +2348,8 @@ test "a restore puts back the files that match --keep, without --all" with scena
   })
 }
 
-test "but not over the tree's own, and then it's incomplete" with scenarios {
+test "a match isn't restored over the tree's own file, and the restore is then incomplete"
+    with scenarios {
   with_shop(one_review + [".htaccess"], () => {
     hold([".htaccess", "2019/.htaccess"])
     run = run_command(keeping("{restoring(["2019/a.jpg"])} {long_ago}", [htaccess]))
@@ -2373,7 +2386,8 @@ test "restoring a protected file doesn't hide its folder's move" with scenarios 
   })
 }
 
-test "nor does a fault, and the restore says so or has put the file back" with scenarios {
+test "no fault in restoring a protected file hides its folder's move, or leaves it in DIR unreported"
+    with scenarios {
   for_each_disk_call((edit fault) => {
     with_moved_folder("w/.htaccess", arguments => {
       run = fault.run(arguments)
@@ -2420,7 +2434,7 @@ test "a thumbnail that matches protects its original, and its other sizes even i
   })
 }
 
-test "a line gives the file's own first pattern, or else its family's" with scenarios {
+test "a protected file's line gives its own first pattern, or else its family's" with scenarios {
   with_shop(placeholder + ["index.html", "thumbs/placeholder_800.jpg"], () => {
     patterns: List<Str> = ["index.html", large, "placeholder.png"]
     expect kept(run_command(keeping(each(Age.all).arguments([]), patterns))) == [
@@ -2618,7 +2632,7 @@ test "a recorded thumbnail keeps its relatives just if its original may be behin
 
 const two_sizes: List<Str> = ["thumbs/2018/a_200.jpg", "thumbs/2018/a_1600.jpg"]
 
-test "the original is a relative too, and is restored even if its link is broken for now"
+test "an original behind a link is a relative, and is restored even if the link is broken for now"
     with scenarios {
   (at, target) = each(("2018", "archive"), ("2018/a.jpg", "../archive/a.jpg"))
   with_shop([two_sizes[0]], () => {
@@ -2632,7 +2646,8 @@ test "the original is a relative too, and is restored even if its link is broken
   })
 }
 
-test "so is what's made from that one's own original" with scenarios {
+test "a recorded thumbnail keeps what's made from its original's own original behind a link"
+    with scenarios {
   with_shop(["../elsewhere/a.jpg", "../elsewhere/a-mid.jpg", "small/a.jpg", "web/a.jpg"], () => {
     write_file(
       "rules",
@@ -2690,7 +2705,8 @@ test "the search for an original ends though links go round, and stays in the tr
   })
 }
 
-test "it also ends if each original reads as a thumbnail of yet another" with scenarios {
+test "the search for an original ends even if each one reads as a thumbnail of yet another"
+    with scenarios {
   with_shop(["a-1.jpg", "a-2.jpg", "../elsewhere/a-0.jpg", "../private/a-0.jpg"], () => {
     write_file("rules", `full/{dir/}{name}-0.jpg -> {dir/}{name}-{width:digits}.jpg`)
     link("../elsewhere/full", ".")
@@ -2708,7 +2724,8 @@ test "a fault in looking behind a link is reported" with scenarios {
   })
 }
 
-test "a restore says so too, or has put the other size back" with scenarios {
+test "after a fault in looking behind a link, a restore says so or has put the other size back"
+    with scenarios {
   for_each_disk_call((edit fault) => {
     with_shop([two_sizes[0], "../elsewhere/a.jpg"], () => {
       hold([two_sizes[1]])

@@ -9,7 +9,7 @@ test "a thumbnail that drops the extension has several possible originals" {
   expect not may_be_thumbnail(rules, each("a.jpg", "x/b.jpg", "x/a.b.jpg"), "x/thumbs/a_200.jpg")
 }
 
-test "so does one whose name can be split in several places" {
+test "a thumbnail whose name can be split in several places has several possible originals" {
   expect may_be_thumbnail(`{name}.jpg -> {name}_{size}.jpg`, each("a.jpg", "a_1.jpg"), "a_1_2.jpg")
 }
 

@@ -10,13 +10,13 @@ test "a way has each link, and each name that the path has until the last" {
     == Way { passed: ["new", "new/a.jpg", "latest", "latest/a.jpg"], end: "2019/a.jpg" }
 }
 
-test "it may pass one link twice, and a target's .. starts from where a link leads" {
+test "a way may pass one link twice, and a target's .. starts from where a link leads" {
   links = [("new", "x/2019"), ("x/2019/b.jpg", "x/2019/../../new/../a.jpg")]
   expect way("new/b.jpg", links)
     == Way { passed: ["new", "new/b.jpg", "x/2019/b.jpg", "new"], end: "x/a.jpg" }
 }
 
-test "a loop ends it at once" {
+test "a loop ends a way at once" {
   expect way("a/b.jpg", [("a", "a/x")]) == Way { passed: ["a", "a/b.jpg"], end: none }
   expect way("a", [("a", "b"), ("b", "a")]) == Way { passed: ["a", "b"], end: none }
 }
