@@ -1,21 +1,24 @@
 // These tests run the real main on a simulated machine.
 import sim
-import unicode
 import server/scenarios {
   CommandResult, main_host, read_file, remove_file, run_command, wait, write_file,
 }
 import ./scenes/support/commands {
-  Age, cdn, expect_refusal, export_paths, export_while, keeping, long_ago, restoring,
+  Age, cdn, expect_refusal, export_paths, export_while, htaccess, keeping, long_ago, restoring,
   run_with_pause, setting_aside,
 }
 import ./scenes/support/faults { expect_faults_to_be_reported, for_each_disk_call }
+import ./scenes/support/photos {
+  Photo, Shield, is_made_from, model_family, model_kept, model_shield, paths_of,
+}
 import ./scenes/support/reports {
-  families, is_in_a_family, kept, lines, members_with, moves, orphans, verdicts,
+  families, is_in_a_family, kept, lines, members_with, moves, orphans, verdicts, warning,
 }
 import ./scenes/support/shop {
   deny, disk_changes, files_in, hard_link, hold, link, make_folder, move, upload, usual_rule,
   with_shop,
 }
+import ./scenes/support/spellings { AwkwardName, Misspelling, Wrapping, text_of }
 
 // Runs a scene on a new simulated machine that has the real main. Links may lead to its folder
 // `elsewhere`.
@@ -297,57 +300,6 @@ test "a lost photo's thumbnails are kept if its record is a URL" with scenarios 
     expect kept(run) == ["x/thumbs/a b_9.jpg {verdict} 1"]
     expect families(run) == ["abandoned x/a b.png"]
   })
-}
-
-// Parts of a name that a URL or an old database may write in another way.
-table NamePart | text: Str | latin1_escaped: Str {
-  letter       | "B"       | "B"
-  digits       | "20"      | "20"
-  space        | " "       | "%20"
-  percent      | "%"       | "%25"
-  plus         | "+"       | "%2B"
-  question     | "?"       | "%3F"
-  hash         | "#"       | "%23"
-  accent       | "é"       | "%E9"
-}
-
-type AwkwardName = List<NamePart> where 1 <= it.size <= 5
-
-fn text_of(name: AwkwardName) -> Text { name.map(part => part.text).join("") }
-
-table Misspelling {
-  escaped
-  escaped_twice
-  form_field
-  spaces_escaped
-  latin1_escaped
-  decomposed
-  capitals
-  query
-  padded
-  backslashes
-  extra_folder
-  unknown_url
-}
-
-// Misspells the path `before + name + after`.
-fn Misspelling.of(self, before: Str, name: AwkwardName, after: Str) -> Text {
-  (path, escaped) =
-    (before + text_of(name) + after, before + text_of(name).percent_encode() + after)
-  match self {
-    :escaped => escaped
-    :escaped_twice => escaped.percent_encode()
-    :form_field => path.percent_encode(space_is_plus: true)
-    :spaces_escaped => path.replace(" ", "%20")
-    :latin1_escaped => before + name.map(part => part.latin1_escaped).join("") + after
-    :decomposed => path.replace("é", "e\u{301}")
-    :capitals => unicode.upper(path)
-    :query => "{escaped}?v=2&q=80%"
-    :padded => " {path} "
-    :backslashes => "C:/up/{path}".replace("/", `\`)
-    :extra_folder => "uploads/{path}"
-    :unknown_url => "https://cdn.example/u/{escaped}"
-  }
 }
 
 test "however a record misspells a name, just its family is kept" (
@@ -719,39 +671,6 @@ test "clocks may disagree by the margin, but by no more" with scenarios {
     expect run_command("{arguments} --started {near} --finished {near}").exit_code == 0
     expect_refusal("{arguments} --started {far} --finished {far}", "was written at")
   })
-}
-
-// A few names that overlap under `usual_rule`, so that generated shops have tangled families.
-// `source` is the name of a thumbnail's original, less its extension.
-table Photo | path: Str                 | stem: Str    | source: Str? {
-  a_jpg     | "a.jpg"                   | "a"          | none
-  a_png     | "a.png"                   | "a"          | none
-  b         | "b.jpg"                   | "b"          | none
-  a_small   | "thumbs/a_1.jpg"          | "thumbs/a_1" | "a"
-  a_large   | "thumbs/a_2.jpg"          | "thumbs/a_2" | "a"
-  b_small   | "thumbs/b_1.jpg"          | "thumbs/b_1" | "b"
-  a_tiny    | "thumbs/thumbs/a_1_1.jpg" | ""           | "thumbs/a_1"
-}
-
-// Adds photos that are next to the set, until there are no more.
-fn grown(start: [Photo], is_next: fn(Photo, Photo) -> Bool) -> List<Photo> {
-  var found = copy start
-  for _ in Photo.all {
-    for photo in Photo.all {
-      if found.any(known => is_next(known, photo)) { found.push_unique(photo) }
-    }
-  }
-
-  found
-}
-
-fn is_made_from(thumbnail: Photo, original: Photo) -> Bool { thumbnail.source == original.stem }
-
-// The model of what's kept: the recorded photos, their originals, and the thumbnails of all those.
-fn model_kept(on_disk: [Photo], recorded: [Photo]) -> List<Photo> {
-  known = on_disk + recorded
-  sources = grown(recorded, (from, to) => known.has(to) and is_made_from(from, to))
-  grown(sources, (from, to) => known.has(to) and is_made_from(to, from))
 }
 
 test "a quiet shop's report matches a plain model" (on_disk: List<Photo>, recorded: List<Photo>)
@@ -1246,16 +1165,6 @@ fn expect_orphans(places: [Place], recorded: Str, abandoned: [Place]) {
   })
 }
 
-// Ways for a record to write a path in the tree.
-table Wrapping | before: Str              | after: Str {
-  relative     | ""                       | ""
-  dotted       | "./"                     | ""
-  absolute     | "/here/up/"              | ""
-  url          | "https://cdn.example/u/" | "#top"
-}
-
-fn Wrapping.of(self, path: Str) -> Text { "{@before}{path}{@after}" }
-
 test "a record with no file keeps just the photos that have more leading folders, or fewer" (
   others: List<Place>,
   meant: Place,
@@ -1432,10 +1341,6 @@ test "wherever an export is cut, there's only a report if it has the rows promis
 
     for rows in ["-3", "3.0", "three", ""] { expect_refusal("{arguments} --rows={rows}", "--rows") }
   })
-}
-
-fn warning(line: Int) -> Text {
-  "upload-survey: warning: rules: line {line}: no file in the tree is a thumbnail by this rule\n"
 }
 
 test "a mistyped rule gets a warning, and the report and the exit code are as without it"
@@ -1824,18 +1729,6 @@ test "a restore with a bad DIR, a short export or options that don't go together
   })
 }
 
-// Adds the photos that the rules join to these, by way of the others.
-fn model_family(start: [Photo], among: [Photo]) -> List<Photo> {
-  grown(start, (known, photo) => {
-    are_sizes = known.source is not none and known.source == photo.source
-    among.has(photo) and (are_sizes or is_made_from(known, photo) or is_made_from(photo, known))
-  })
-}
-
-fn paths_of(photos: [Photo]) -> List<Text> {
-  Set.of(photos.map(photo => "{photo.path}")).keys().sorted()
-}
-
 test "a restore matches a plain model" (
   in_tree: List<Photo>,
   in_dir: List<Photo>,
@@ -2101,7 +1994,6 @@ test "whatever kills a run or fails the disk, a restore then finds every file" w
   })
 }
 
-const htaccess = `{dir/}.htaccess`
 const one_review: List<Str> = ["2019/a.jpg", "2019/thumbs/a_200.jpg"]
 const review_lines: List<Text> = ["2019/a.jpg referenced 1", "2019/thumbs/a_200.jpg thumbnail 1"]
 
@@ -2285,22 +2177,6 @@ test "a pattern that matches no regular file gets a warning, which changes nothi
     expect run.stderr == no_match(pattern) and run.exit_code == plain.exit_code
     expect moves(run) == if age == :older { ["set_aside index.html"] } else { [] }
   })
-}
-
-// Patterns for --keep, each with the photos that it matches.
-table Shield | pattern: Str               | paths: List<Str> {
-  one_photo  | "a.png"                    | ["a.png"]
-  top_jpg    | `{name}.jpg`               | ["a.jpg", "b.jpg"]
-  small      | `thumbs/{name}_1.jpg`      | ["thumbs/a_1.jpg", "thumbs/b_1.jpg"]
-  any_depth  | `{dir/}a_{size:2|1_1}.jpg` | ["thumbs/a_2.jpg", "thumbs/thumbs/a_1_1.jpg"]
-  starred    | "*.jpg"                    | []
-}
-
-// Returns the first pattern that matches the photo, or else the first that matches its family.
-fn model_shield(shields: [Shield], photo: Photo, among: [Photo]) -> Shield? {
-  family = model_family([photo], among)
-  shields.first_where(shield => shield.paths.has(photo.path))
-    else shields.first_where(shield => family.any(member => shield.paths.has(member.path)))
 }
 
 test "--keep protects the family of each match, and changes no more" (

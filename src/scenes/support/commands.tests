@@ -63,3 +63,5 @@ pub fn Age.survey(self, paths: [Str]) -> CommandResult { run_command(@arguments(
 
 // Returns the lines for families that have one file each.
 pub fn Age.strays(self, paths: [Str]) -> List<Text> { paths.map(path => "{@stray} {path}{@doubt}") }
+
+pub const htaccess = `{dir/}.htaccess`

@@ -72,3 +72,7 @@ pub fn orphans(run: CommandResult) -> List<Text> { members_with(run, "family", "
 pub fn is_in_a_family(run: CommandResult, path: Str) -> Bool {
   lines(run, "family").any(line => line.paths().has(path))
 }
+
+pub fn warning(line: Int) -> Text {
+  "upload-survey: warning: rules: line {line}: no file in the tree is a thumbnail by this rule\n"
+}
