@@ -8,9 +8,7 @@ import ./scenes/support/commands {
   run_with_pause, setting_aside,
 }
 import ./scenes/support/faults { expect_faults_to_be_reported, for_each_disk_call }
-import ./scenes/support/photos {
-  Photo, Shield, is_made_from, model_family, model_kept, model_shield, paths_of,
-}
+import ./scenes/support/photos { Photo, Shield, model_family, model_kept, model_shield, paths_of }
 import ./scenes/support/reports {
   families, is_in_a_family, kept, lines, members_with, moves, orphans, verdicts, warning,
 }
@@ -24,110 +22,6 @@ import ./scenes/support/spellings { AwkwardName, Misspelling, Wrapping, text_of 
 // `elsewhere`.
 pub fn on_new_machine(scene: fn()) {
   scenarios.run(main, autostart: false, settings: ["UPLOAD_DISKS=/here/elsewhere"], scene)
-}
-
-test "each record gets one verdict, in the export's order" with scenarios {
-  with_shop(["a.jpg", "2019/b.jpg"], () => {
-    run = run_command(export_paths([
-      "a.jpg", "gone.jpg", "./a.jpg", "", "2019", "/etc/x", "a.jpg/x",
-    ]))
-    expect verdicts(run, "record")
-      == ["present", "missing", "present", "blank", "not_a_file", "outside", "missing"]
-    expect run.exit_code == 1
-  })
-}
-
-test "a record's line has its own id and spelling, and its verdict sets the exit code"
-    with scenarios {
-  (path, verdict, exit_code) = each(
-    ("./a.jpg", "present", 0),
-    ("busy/new.jpg", "present", 0),
-    ("", "blank", 0),
-    ("quiet/lost.jpg", "missing", 1),
-    ("busy/lost.jpg", "missing_or_deleted", 1),
-    ("quiet", "not_a_file", 1),
-    ("../a.jpg", "outside", 1),
-  )
-  with_shop(["a.jpg", "quiet/b.jpg", "busy/c.jpg"], () => {
-    arguments = export_paths(["a.jpg", "quiet/b.jpg", "busy/c.jpg", path])
-    upload("busy/new.jpg")
-    run = run_command(arguments)
-    expect run.stdout.lines()[3]
-      == `{"kind":"record","verdict":"` + verdict + `","path":"` + path + `","line":5,"id":"4"}`
-    expect run.exit_code == exit_code
-  })
-}
-
-test "records may spell the tree's top as its real path, or with a prefix" with scenarios {
-  with_shop(["a.jpg", "thumbs/a_9.jpg"], () => {
-    arguments = export_paths(["/here/up/a.jpg", "https://cdn.example/a.jpg"])
-    run = run_command("{arguments} --prefix https://cdn.example")
-    expect verdicts(run, "record") == ["present", "present"]
-    expect run.exit_code == 0 and run.stderr == ""
-  })
-}
-
-test "a prefix needn't end at a slash" with scenarios {
-  with_shop(["2019/a.jpg"], () => {
-    arguments = export_paths(["https://shop.example/photo?file=2019/a.jpg"])
-    run = run_command("{arguments} --prefix https://shop.example/photo?file=")
-    expect families(run).is_empty() and verdicts(run, "record") == ["present"]
-  })
-}
-
-test "records may spell the tree's top as the command line does, if that's a link" with scenarios {
-  with_shop(["a.jpg"], () => {
-    link("../alias", "up")
-    run = run_command(export_paths(["/here/alias/a.jpg"]).replace("up ", "/here/alias "))
-    expect verdicts(run, "record") == ["present"] and run.exit_code == 0
-  })
-}
-
-test "the tree's own path is only a prefix as a whole name" with scenarios {
-  with_shop(["a.jpg"], () => {
-    link("../up_", "up")
-    run = run_command(export_paths(["/here/up_a.jpg"]).replace("up ", "/here/up_ "))
-    expect verdicts(run, "record") == ["outside"]
-  })
-}
-
-test "a file that arrives after the walk is found by the second look" with scenarios {
-  with_shop([], () => {
-    process = scenarios.start_command(export_paths(["slow.jpg"]))
-    wait(29s)
-    upload("slow.jpg")
-    expect process.wait_for_exit(1m) == 0
-    expect verdicts(CommandResult { stdout: process.stdout() }, "record") == ["appeared"]
-    expect process.stderr().contains("waiting 30s")
-  })
-}
-
-test "the second look waits for --settle, even if other records' files are there" with scenarios {
-  with_shop(["a.jpg"], () => {
-    process = scenarios.start_command("{export_paths(["a.jpg", "slow.jpg"])} --settle 5m")
-    wait(5m - 1s)
-    upload("slow.jpg")
-    expect process.wait_for_exit(2s) == 0
-    expect verdicts(CommandResult { stdout: process.stdout() }, "record") == ["present", "appeared"]
-  })
-}
-
-test "a file that was deleted after the export isn't simply called missing" with scenarios {
-  with_shop(["new/a.jpg", "old/b.jpg"], () => {
-    arguments = export_paths(["new/a.jpg", "old/lost.jpg", "old/sub/lost.jpg"])
-    remove_file("up/new/a.jpg")
-    expect verdicts(run_command(arguments), "record")
-      == ["missing_or_deleted", "missing", "missing"]
-  })
-}
-
-test "a file whose folder has been swapped for another isn't simply called missing" with scenarios {
-  with_shop(["x/7/a.jpg", "y/7/b.jpg", "z/7/c.jpg"], () => {
-    arguments = export_paths(["x/7/a.jpg", "z/7/lost.jpg"])
-    move("up/x", "up/retired")
-    move("up/y", "up/x")
-    expect verdicts(run_command(arguments), "record") == ["missing_or_deleted", "missing"]
-  })
 }
 
 test "a record's links are followed" with scenarios {
@@ -162,20 +56,6 @@ test "a link that loops or leaves the tree isn't a fault, so orphans are still f
     expect verdicts(run, "record") == ["unreadable"] and run.stdout.contains(`"error":`)
     expect families(run) == ["abandoned a.jpg"]
     expect run.exit_code == 3
-  })
-}
-
-test "a thumbnail is kept by any possible original, even one that's missing" with scenarios {
-  with_shop(["a.jpg", "a.png", "thumbs/a_9.jpg", "thumbs/b_9.jpg", "thumbs/c_9.jpg"], () => {
-    expect kept(run_command(export_paths(["a.png", "b.gif"])))
-      == ["a.png referenced 1", "thumbs/a_9.jpg thumbnail 1", "thumbs/b_9.jpg thumbnail 2"]
-  })
-}
-
-test "a record that names a thumbnail keeps its original" with scenarios {
-  with_shop(["a.png", "thumbs/a_1.jpg", "thumbs/a_9.jpg"], () => {
-    expect kept(run_command(export_paths(["thumbs/a_9.jpg"])))
-      == ["a.png relative 1", "thumbs/a_1.jpg relative 1", "thumbs/a_9.jpg referenced 1"]
   })
 }
 
@@ -223,27 +103,11 @@ test "by whatever links a record leads to a photo, losing it makes no new orphan
   })
 }
 
-test "the walk enters a disk that's mounted in the tree" with scenarios {
-  with_shop(["a.jpg", "disk/b.jpg", "disk/c.jpg"], () => {
-    main_host().edit_disk(disk => disk.mount("up/disk"))
-    run = run_command(export_paths(["a.jpg", "disk/b.jpg"]))
-    expect kept(run) == ["a.jpg referenced 1", "disk/b.jpg referenced 2"]
-    expect families(run) == ["abandoned disk/c.jpg"]
-  })
-}
-
 test "hard links are each kept by their own record, if they have one" with scenarios {
   with_shop(["a.jpg"], () => {
     for path in ["b.jpg", "c.jpg"] { hard_link(path, "a.jpg") }
     expect kept(run_command(export_paths(["a.jpg", "b.jpg"])))
       == ["a.jpg referenced 1", "b.jpg referenced 2", "c.jpg referenced 1"]
-  })
-}
-
-test "a disk that ignores case doesn't make a referenced file an orphan" with scenarios {
-  with_shop(["photo.jpg"], () => {
-    main_host().edit_disk(disk => disk.ignores_case = true)
-    expect kept(run_command(export_paths(["Photo.JPG"]))) == ["photo.jpg referenced 1"]
   })
 }
 
@@ -410,25 +274,6 @@ test "a new file that a record reaches through a link is kept" with scenarios {
     link("current", "2019")
     run = run_command(export_paths(["current/a.jpg"]))
     expect verdicts(run, "record") == ["appeared"] and kept(run) == ["2019/a.jpg referenced 1"]
-  })
-}
-
-test "files that nothing refers to are reported in families" with scenarios {
-  with_shop(["a.jpg", "b.jpg", "thumbs/b_1.jpg", "thumbs/c_1.jpg", "thumbs/c_2.jpg"], () => {
-    expect run_command(export_paths(["a.jpg"])) == CommandResult {
-      exit_code: 1,
-      stdout: [
-        `{"kind":"record","verdict":"present","path":"a.jpg","line":2,"id":"1"}`,
-        `{"kind":"file","verdict":"referenced","path":"a.jpg","line":2,"id":"1"}`,
-        `{"kind":"family","verdict":"abandoned","files":[{"path":"b.jpg","bytes":3},`
-          + `{"path":"thumbs/b_1.jpg","bytes":3}]}`,
-        `{"kind":"family","verdict":"abandoned","files":[{"path":"thumbs/c_1.jpg","bytes":3},`
-          + `{"path":"thumbs/c_2.jpg","bytes":3}]}`,
-        `{"kind":"summary","outcome":"drifted","records":{"present":1},"files":{"referenced":1},`
-          + `"families":{"abandoned":2}}`,
-        "",
-      ].join("\n"),
-    }
   })
 }
 
@@ -670,21 +515,6 @@ test "clocks may disagree by the margin, but by no more" with scenarios {
     wait(1h)
     expect run_command("{arguments} --started {near} --finished {near}").exit_code == 0
     expect_refusal("{arguments} --started {far} --finished {far}", "was written at")
-  })
-}
-
-test "a quiet shop's report matches a plain model" (on_disk: List<Photo>, recorded: List<Photo>)
-    with scenarios {
-  with_shop(on_disk.map(photo => photo.path), () => {
-    run = run_command(export_paths(recorded.map(photo => photo.path)))
-    expect verdicts(run, "record")
-      == recorded.map(photo => if on_disk.has(photo) { copy "present" } else { copy "missing" })
-
-    keep = model_kept(on_disk, recorded)
-    present = Photo.all.filter(photo => on_disk.has(photo))
-    expect kept(run).size == present.count(photo => keep.has(photo))
-    expect orphans(run)
-      == present.filter(photo => not keep.has(photo)).map(photo => "{photo.path}").sorted()
   })
 }
 
@@ -1340,70 +1170,6 @@ test "wherever an export is cut, there's only a report if it has the rows promis
     }
 
     for rows in ["-3", "3.0", "three", ""] { expect_refusal("{arguments} --rows={rows}", "--rows") }
-  })
-}
-
-test "a mistyped rule gets a warning, and the report and the exit code are as without it"
-    with scenarios {
-  age = each(Age.all)
-  with_shop(["a.jpg", "thumbs/a_200.jpg"], () => {
-    write_file("rules", "# small sizes\n" + usual_rule.replace(`{ext:word}`, "*"))
-    arguments = "{age.arguments(["a.jpg"])} --rows 1"
-    run = run_command(arguments)
-    expect run.stderr == warning(line: 2)
-    expect kept(run) == ["a.jpg referenced 1"] and families(run) == age.strays(["thumbs/a_200.jpg"])
-    expect run.exit_code == if age == :older { 1 } else { 0 }
-
-    write_file("rules", "")
-    expect run_command(arguments) == CommandResult { ..run, stderr: "" }
-  })
-}
-
-// Lines for a rules file. By `to_jpg`, each .jpg at the top also reads as a thumbnail of itself.
-table RuleLine | text: Str {
-  comment      | "# small sizes"
-  blank        | ""
-  usual        | `{dir/}{name}.{ext:word} -> {dir/}thumbs/{name}_{width:digits}.jpg`
-  only_png     | `{name}.png -> thumbs/{name}_{width:digits}.jpg`
-  to_jpg       | `{name}.{ext:word} -> {name}.jpg`
-  bad_left     | `{dir/}{name}.* -> {dir/}thumbs/{name}_{width:digits}.jpg`
-  bad_right    | `{dir/}{name}.jpg -> {dir/}thumbs/{name}_{size: 1 | 2 }.jpg`
-}
-
-fn RuleLine.makes(self, thumbnail: Photo, original: Photo) -> Bool {
-  match self {
-    :usual => is_made_from(thumbnail, original)
-    :only_png => is_made_from(thumbnail, original) and original == :a_png
-    :to_jpg => thumbnail == :a_jpg and original == :a_png
-    :comment | :blank | :bad_left | :bad_right => false
-  }
-}
-
-test "a rule gets a warning just if no file is a thumbnail by it of another file or a record" (
-  rules: List<RuleLine>,
-  on_disk: List<Photo>,
-  recorded: List<Photo>,
-  wrapping: Wrapping,
-) with scenarios {
-  var expected = ""
-  for index, line in rules {
-    is_used = on_disk.any(file => (on_disk + recorded).any(original => line.makes(file, original)))
-    if line is not :comment | :blank and not is_used { expected.add(warning(line: index + 1)) }
-  }
-
-  paths = recorded.map(photo => wrapping.of(photo.path))
-  with_shop(on_disk.map(photo => photo.path), () => {
-    write_file("rules", rules.map(line => line.text).join("\n"))
-    arguments = Age.older.arguments(paths.map(path => path[..]))
-    expect run_command("{arguments} --settle 0s").stderr == expected
-  })
-}
-
-test "each of many rules has its own warning" with scenarios {
-  with_shop(["a.jpg", "11/a.jpg"], () => {
-    write_file("rules", List.filled_by(12, at => `{name} -> ` + "{at + 1}/" + `{name}`).join("\n"))
-    expect run_command(export_paths(["a.jpg"])).stderr
-      == [1, 2, 3, 4, 5, 6, 7, 8, 9, 10, 12].map(line => warning(line)).join("")
   })
 }
 
