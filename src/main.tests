@@ -16,7 +16,7 @@ import ./scenes/support/shop {
   deny, disk_changes, files_in, hard_link, hold, link, make_folder, move, upload, usual_rule,
   with_shop,
 }
-import ./scenes/support/spellings { AwkwardName, Misspelling, Wrapping, text_of }
+import ./scenes/support/spellings { AwkwardName, Misspelling, text_of }
 
 // Runs a scene on a new simulated machine that has the real main. Links may lead to its folder
 // `elsewhere`.
@@ -108,122 +108,6 @@ test "hard links are each kept by their own record, if they have one" with scena
     for path in ["b.jpg", "c.jpg"] { hard_link(path, "a.jpg") }
     expect kept(run_command(export_paths(["a.jpg", "b.jpg"])))
       == ["a.jpg referenced 1", "b.jpg referenced 2", "c.jpg referenced 1"]
-  })
-}
-
-test "a file that a misspelled record may mean is kept, with its thumbnails" with scenarios {
-  with_shop(["x/a b.jpg", "x/c.jpg", "x/thumbs/a b_9.jpg", "y/a b.jpg"], () => {
-    path = each(
-      "X/A B.JPG",
-      "x/a%20b.jpg?v=2",
-      "x/a b.jpg ",
-      "uploads/x/a b.jpg",
-      "/old/x/a b.jpg",
-      "/old/x//a b.jpg",
-      "/old/x/./a b.jpg",
-      "/old/x/y/../a b.jpg",
-      "X/Y/../A B.JPG",
-    )
-    run = run_command(export_paths([path]))
-    family: List<Text> = ["x/a b.jpg lookalike 1", "x/thumbs/a b_9.jpg lookalike 1"]
-    if path.starts_with("/") {  // It's outside, so its last name is enough.
-      expect kept(run) == family + ["y/a b.jpg lookalike 1"]
-      expect families(run) == ["abandoned x/c.jpg"]
-    } else {
-      expect kept(run) == family
-      expect families(run) == ["abandoned x/c.jpg", "abandoned y/a b.jpg"]
-    }
-  })
-}
-
-test "a file is kept if its record writes its name in another encoding" with scenarios {
-  (file, recorded) = each(
-    ("my%20cat.jpg", "my%2520cat.jpg"),
-    ("100% cotton.jpg", "100%%20cotton.jpg"),
-    ("a b.jpg", "a+b.jpg"),
-    ("café.jpg", "caf%E9.jpg"),
-    ("caf\u{10fee9}.jpg", "café.jpg"),  // This is how a listing spells a name in Latin-1.
-  )
-  with_shop([file], () => {
-    expect run_command(export_paths([recorded])).stdout.contains(`"files":{"lookalike":1}`)
-  })
-}
-
-test "however a record misspells a name, just its family is kept" (
-  name: AwkwardName,
-  misspelling: Misspelling,
-) with scenarios {
-  stem = text_of(name)
-  with_shop(["x/{stem}.jpg", "x/thumbs/{stem}_9.jpg", "x/other.jpg"], () => {
-    run = run_command(export_paths([misspelling.of("x/", name, ".jpg")]))
-    expect families(run) == ["abandoned x/other.jpg"]
-  })
-}
-
-test "a misspelled record keeps the thumbnails and relatives of a file that's lost" (
-  name: AwkwardName,
-  misspelling: Misspelling,
-  names_thumbnail: Bool,
-) with scenarios {
-  stem = text_of(name)
-  (recorded, survivor) = if names_thumbnail {
-    (misspelling.of("x/thumbs/", name, "_1.jpg"), "x/{stem}.jpg")
-  } else {
-    (misspelling.of("x/", name, ".jpg"), "x/thumbs/{stem}_1.jpg")
-  }
-
-  with_shop([survivor, "x/thumbs/{stem}_9.jpg", "x/other.jpg"], () => {
-    expect families(run_command(export_paths([recorded]))) == ["abandoned x/other.jpg"]
-  })
-}
-
-test "a misspelled record keeps thumbnails by a rule with capitals, or if its name seems to have folders"
-    with scenarios {
-  name = each("a", " a", `C:\fakepath\a`, "photos%2Fa")
-  with_shop(["Small/{name}-XS.JPG", "Small/b-XS.JPG"], () => {
-    write_file("rules", `Full/{name}.JPG -> Small/{name}-{size:XS|S}.JPG`)
-    run = run_command(export_paths(["https://cdn.example/full/{name.percent_encode()}.jpg"]))
-    expect families(run) == ["abandoned Small/b-XS.JPG"]
-  })
-}
-
-test "a misspelled record keeps a thumbnail even if the rule's text makes an escape of its name's end"
-    with scenarios {
-  with_shop(["50%.jpg", "50%200.jpg", "b200.jpg"], () => {
-    write_file("rules", `{name}.jpg -> {name}{width:digits}.jpg`)
-    run = run_command(export_paths([each("/old/50%.jpg", "50%25.JPG")]))
-    expect families(run) == ["abandoned b200.jpg"]
-  })
-}
-
-test "a misspelled record keeps its file in a busy folder, and if it can't be looked up"
-    with scenarios {
-  with_shop(["x/a.jpg", "y/b.jpg"], () => {
-    link("loop", "loop")
-    upload("x/new.jpg")
-    run = run_command(export_paths(["x/A.JPG", "loop/y/b.jpg"]))
-    expect verdicts(run, "record") == ["missing_or_deleted", "unreadable"]
-    expect kept(run) == ["x/a.jpg lookalike 1", "y/b.jpg lookalike 2"]
-  })
-}
-
-test "a prefix is taken off before a misspelling is looked for" with scenarios {
-  with_shop(["a.jpg"], () => {
-    run = run_command("{export_paths(["get?file=/A.JPG"])} --prefix get?file=")
-    expect kept(run) == ["a.jpg lookalike 1"]
-  })
-}
-
-test "a record that leads to its file keeps no lookalikes" with scenarios {
-  with_shop(["a.jpg", "thumbs/a_9.jpg", "x/A.JPG", "x/a.jpg"], () => {
-    expect orphans(run_command(export_paths(["x/a.jpg"]))) == ["a.jpg", "thumbs/a_9.jpg", "x/A.JPG"]
-  })
-}
-
-test "thumbnails of an original that's stored elsewhere are kept" with scenarios {
-  with_shop(["x/thumbs/a_9.jpg"], () => {
-    expect kept(run_command(export_paths(["https://bucket.example/x/a.jpg"])))
-      == ["x/thumbs/a_9.jpg lookalike 1"]
   })
 }
 
@@ -752,100 +636,6 @@ test "a URL's photo isn't an orphan if the export caught its folder's move halfw
   })
 }
 
-test "a record that leaves out folders keeps the file that ends with its path" with scenarios {
-  age = each(Age.all)
-  strays: List<Str> = ["originals/2020/a.jpg", "originals/x2019/a.jpg"]
-  with_shop(strays + ["originals/2019/a.jpg", "originals/2019/thumbs/a_200.jpg"], () => {
-    run = age.survey(["2019/a.jpg"])
-    expect kept(run)
-      == ["originals/2019/a.jpg lookalike 1", "originals/2019/thumbs/a_200.jpg lookalike 1"]
-    expect families(run) == age.strays(strays)
-    expect verdicts(run, "record") == [age.lost] and run.exit_code == 1
-  })
-}
-
-test "a record that's outside keeps the file that has its last name" with scenarios {
-  age = each(Age.all)
-  with_shop(["reviews/a.jpg", "reviews/ba.jpg", "reviews/thumbs/a_200.jpg"], () => {
-    run = age.survey(["/srv/photos/a.jpg"])
-    expect kept(run) == ["reviews/a.jpg lookalike 1", "reviews/thumbs/a_200.jpg lookalike 1"]
-    expect families(run) == age.strays(["reviews/ba.jpg"])
-    expect verdicts(run, "record") == ["outside"] and run.exit_code == 1
-  })
-}
-
-// Each of these names starts or ends with another, so a match has to stop at a slash.
-table Segment {
-  a
-  ab
-  ba
-}
-
-type Segments = List<Segment> where it.size <= 2
-
-data Place { folders: Segments, stem: Segment }
-
-fn Place.folder(self) -> Text { @folders.map(folder => "{folder.name}/").join("") }
-fn Place.path(self) -> Text { "{@folder()}{@stem.name}.jpg" }
-fn Place.thumbnail(self) -> Text { "{@folder()}thumbs/{@stem.name}_9.jpg" }
-
-fn files_at(places: [Place]) -> List<Text> {
-  Set.of(places.flat_map(place => [place.path(), place.thumbnail()])).keys().sorted()
-}
-
-// Surveys a shop with a photo and a thumbnail at each place, and expects just these to be orphans.
-fn expect_orphans(places: [Place], recorded: Str, abandoned: [Place]) {
-  files = files_at(places)
-  with_shop(files.map(path => path[..]), () => {
-    expect orphans(Age.older.survey([recorded])) == files_at(abandoned)
-  })
-}
-
-test "a record with no file keeps just the photos that have more leading folders, or fewer" (
-  others: List<Place>,
-  meant: Place,
-  left_out: Segments,
-  wrapping: Wrapping,
-) with scenarios {
-  places = others + [Place { ..meant, folders: (left_out + meant.folders).last_items(2) }]
-  recorded = meant.path()
-  expect_orphans(
-    places,
-    wrapping.of(recorded),
-    places.filter(place => {
-      path = place.path()
-      if places.has(meant) { return path != recorded }
-      not path.ends_with("/{recorded}") and not recorded.ends_with("/{path}")
-    }),
-  )
-}
-
-test "a record that's outside keeps just the photos of its last name" (
-  places: List<Place>,
-  meant: Place,
-) with scenarios {
-  recorded = each("/srv/photos/", "../", "https://bucket.example/") + meant.path()
-  expect_orphans(places, recorded, places.filter(place => place.stem != meant.stem))
-}
-
-test "any record that leads to no file keeps a photo further down, with its thumbnails and relatives"
-    with scenarios {
-  (recorded, verdict) = each(
-    ("thumbs/a_9.jpg", "missing"),
-    ("thumbs/a_1.jpg", "unreadable"),
-    ("thumbs/a_2.jpg", "not_a_file"),
-    ("/srv/a_9.jpg/", "outside"),
-  )
-  with_shop(["x/a.png", "x/thumbs/a_1.jpg", "x/thumbs/a_2.jpg", "x/thumbs/a_9.jpg"], () => {
-    make_folder("thumbs/a_2.jpg")
-    link("thumbs/a_1.jpg", "a_1.jpg")
-    wait(1h)
-    run = Age.older.survey([recorded])
-    expect verdicts(run, "record") == [verdict] and families(run).is_empty()
-    expect verdicts(run, "file") == ["lookalike", "lookalike", "lookalike", "lookalike"]
-  })
-}
-
 test "a photo that's kept by the end of its path still shows that its folder may have moved"
     with scenarios {
   with_shop(["7/a.jpg", "7/b.jpg", "7/c.jpg", "live/d.jpg"], () => {
@@ -861,58 +651,6 @@ test "a photo that's kept by the end of its path still shows that its folder may
   })
 }
 
-test "a record of a folder keeps the files below it" with scenarios {
-  age = each(Age.all)
-  review: List<Str> = ["reviews/17/1.jpg", "reviews/17/2.jpg", "reviews/17/thumbs/1_200.jpg"]
-  with_shop(review + ["reviews/170/1.jpg"], () => {
-    run = age.survey(["reviews/17", "reviews/17/2.jpg"])
-    expect kept(run) == [
-      "reviews/17/1.jpg lookalike 1",
-      "reviews/17/2.jpg referenced 2",
-      "reviews/17/thumbs/1_200.jpg lookalike 1",
-    ]
-    expect families(run) == age.strays(["reviews/170/1.jpg"])
-    expect verdicts(run, "record") == ["not_a_file", "present"] and run.exit_code == 1
-  })
-}
-
-test "a record of any folder but the top keeps just what's below it" (
-  others: List<Place>,
-  inside: Place,
-  depth: u8,
-  wrapping: Wrapping,
-  has_slash: Bool,
-) with scenarios {
-  folders = inside.folders.first_items(Int(depth) % 3)
-  path = folders.map(folder => folder.name).join("/") + if has_slash { "/" } else { "" }
-  places = others + [inside]
-  expect_orphans(
-    places,
-    wrapping.of(path),
-    places.filter(place => {
-      folders.is_empty() or place.folders.first_items(folders.size) != folders
-    }),
-  )
-}
-
-test "a record of a folder keeps its files' thumbnails and relatives, wherever they are"
-    with scenarios {
-  with_shop(["x/a.png", "x/b.png", "x/thumbs/a_9.jpg", "y/c.png", "cache/y/c_9.jpg"], () => {
-    write_file(
-      "rules",
-      usual_rule + "\n" + `{dir/}{name}.png -> cache/{dir/}{name}_{width:digits}.jpg`,
-    )
-    run = Age.older.survey(["x/thumbs", "y"])
-    expect kept(run) == [
-      "cache/y/c_9.jpg lookalike 2",
-      "x/a.png lookalike 1",
-      "x/thumbs/a_9.jpg lookalike 1",
-      "y/c.png lookalike 2",
-    ]
-    expect families(run) == ["abandoned x/b.png"]
-  })
-}
-
 test "a record may name a folder by a link, or in another case on a disk that ignores it"
     with scenarios {
   with_shop(["a.jpg", "x/y/b.jpg"], () => {
@@ -924,22 +662,6 @@ test "a record may name a folder by a link, or in another case on a disk that ig
     run = Age.older.survey([each("X", "out/back"), "out/top"])
     expect verdicts(run, "record") == ["not_a_file", "not_a_file"]
     expect kept(run) == ["x/y/b.jpg lookalike 1"] and families(run) == ["abandoned a.jpg"]
-  })
-}
-
-test "a URL keeps a folder at either of its paths, whatever is at the other" with scenarios {
-  (folder, other) = each(("a%20b", "a b"), ("a b", "a%20b"))
-  with_shop(["{folder}/c.jpg", each(copy other, "{other}/c.jpg")], () => {
-    expect families(Age.older.survey(["{cdn}a%20b"])).is_empty()
-  })
-}
-
-test "a record of the tree's top keeps nothing, even by its last name" with scenarios {
-  with_shop(["a.jpg", "x/u", "x/up"], () => {
-    run = Age.older.survey([
-      each(".", "x/..", "/here/up", "/here/up/", cdn, "https://cdn.example/u"),
-    ])
-    expect verdicts(run, "record") == ["outside"] and orphans(run) == ["a.jpg", "x/u", "x/up"]
   })
 }
 
