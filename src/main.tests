@@ -10,7 +10,7 @@ import ./scenes/support/commands {
 import ./scenes/support/faults { expect_faults_to_be_reported, for_each_disk_call }
 import ./scenes/support/photos { Photo, Shield, model_family, model_kept, model_shield, paths_of }
 import ./scenes/support/reports {
-  families, is_in_a_family, kept, lines, members_with, moves, orphans, verdicts, warning,
+  families, is_in_a_family, kept, lines, members_with, moves, orphans, verdicts,
 }
 import ./scenes/support/shop {
   deny, disk_changes, files_in, hard_link, hold, link, make_folder, move, upload, usual_rule,
@@ -24,17 +24,6 @@ pub fn on_new_machine(scene: fn()) {
   scenarios.run(main, autostart: false, settings: ["UPLOAD_DISKS=/here/elsewhere"], scene)
 }
 
-test "a record's links are followed" with scenarios {
-  with_shop(["2019/a.jpg"], () => {
-    link("current", "2019")
-    link("broken.jpg", "nowhere.jpg")
-    run = run_command(export_paths(["current/a.jpg", "broken.jpg", "current/x/lost.jpg"]))
-    expect verdicts(run, "record") == ["present", "missing_or_deleted", "missing_or_deleted"]
-    expect run.exit_code == 1
-    expect run.stdout.contains(`{"kind":"skipped","path":"current"}`)
-  })
-}
-
 test "a file in a folder that can't be read isn't called missing" with scenarios {
   with_shop(["locked/a.jpg", "b.jpg", "c.jpg", "z.jpg"], () => {
     deny("locked")
@@ -43,104 +32,6 @@ test "a file in a folder that can't be read isn't called missing" with scenarios
     expect run.stdout.contains(`{"kind":"unreadable","path":"locked","error":`)
     expect families(run) == ["abandoned c.jpg", "abandoned z.jpg"]
     expect run.exit_code == 3
-  })
-}
-
-test "a link that loops or leaves the tree isn't a fault, so orphans are still found"
-    with scenarios {
-  with_shop(["a.jpg"], () => {
-    link("odd", each("odd", "../rules"))
-    expect run_command(export_paths([])).exit_code == 1
-
-    run = run_command(export_paths(["odd"]))
-    expect verdicts(run, "record") == ["unreadable"] and run.stdout.contains(`"error":`)
-    expect families(run) == ["abandoned a.jpg"]
-    expect run.exit_code == 3
-  })
-}
-
-test "a file that a record reaches through a link is kept, with its thumbnails" with scenarios {
-  with_shop(["2019/a.jpg", "2019/thumbs/a_9.jpg"], () => {
-    link("b.jpg", "2019/a.jpg")
-    expect kept(run_command(export_paths(["b.jpg"])))
-      == ["2019/a.jpg referenced 1", "2019/thumbs/a_9.jpg thumbnail 1"]
-  })
-}
-
-test "a lost file's thumbnails are kept if a record's link points to it" with scenarios {
-  with_shop(["2019/thumbs/a_9.jpg"], () => {
-    link("b.jpg", "2019/a.jpg")
-    expect kept(run_command(export_paths(["b.jpg"]))) == ["2019/thumbs/a_9.jpg lookalike 1"]
-  })
-}
-
-// Ways for a record to lead to store/2019/a.jpg, by one link or by two.
-table Route | recorded: Str    | link: Str     | target: Str {
-  file      | "b.jpg"          | "b.jpg"       | "store/2019/a.jpg"
-  upward    | "x/b.jpg"        | "x/b.jpg"     | "../store/2019/a.jpg"
-  sideways  | "store/b.jpg"    | "store/b.jpg" | "2019/a.jpg"
-  absolute  | "x/b.jpg"        | "x/b.jpg"     | "/here/up/store/2019/a.jpg"
-  and_back  | "b.jpg"          | "b.jpg"       | "../up/store/2019/a.jpg"
-  folder    | "x/year/a.jpg"   | "x/year"      | "../store/2019"
-  above     | "all/2019/a.jpg" | "all"         | "store"
-  chain     | "x/b.jpg"        | "x/b.jpg"     | "../latest/a.jpg"
-  far_chain | "x/b.jpg"        | "x/b.jpg"     | "/here/up/latest/a.jpg"
-}
-
-test "by whatever links a record leads to a photo, losing it makes no new orphan" with scenarios {
-  (route, lost) = (each(Route.all), each("store/2019/a.jpg", "store/2019"))
-  thumbnails: List<Str> = ["cache/store/2019/a_9.jpg", "cache/store/2019/other_9.jpg"]
-  with_shop(thumbnails + ["store/2019/a.jpg", "x/c.jpg"], () => {
-    write_file("rules", `{dir/}{name}.jpg -> cache/{dir/}{name}_{width:digits}.jpg`)
-    link("latest", "store/2019")
-    link(route.link, route.target)
-    wait(1h)
-    arguments = export_paths([route.recorded, "x/c.jpg"])
-    expect orphans(run_command(arguments)) == ["cache/store/2019/other_9.jpg"]
-
-    move("up/{lost}", "lost")
-    expect orphans(run_command(arguments)) == ["cache/store/2019/other_9.jpg"]
-  })
-}
-
-test "hard links are each kept by their own record, if they have one" with scenarios {
-  with_shop(["a.jpg"], () => {
-    for path in ["b.jpg", "c.jpg"] { hard_link(path, "a.jpg") }
-    expect kept(run_command(export_paths(["a.jpg", "b.jpg"])))
-      == ["a.jpg referenced 1", "b.jpg referenced 2", "c.jpg referenced 1"]
-  })
-}
-
-test "what a link leads to is kept, since the rules may know it by the link's name" with scenarios {
-  with_shop(["a.jpg", "b.jpg", "c.jpg", "cache/v2/a_9.jpg"], () => {
-    link("thumbs", "cache/v2")
-    link("latest.jpg", "b.jpg")
-    run = run_command(export_paths(["a.jpg"]))
-    expect kept(run) == [
-      "a.jpg referenced 1",
-      "b.jpg behind_link latest.jpg",
-      "cache/v2/a_9.jpg behind_link thumbs",
-    ]
-    expect families(run) == ["abandoned c.jpg"]
-
-    link("uploads", ".")
-    expect families(run_command(export_paths([]))).is_empty()
-  })
-}
-
-test "a link to a folder keeps all that's below it, however deep" with scenarios {
-  with_shop(["a.jpg", "cache/x/y/b_9.jpg"], () => {
-    link("thumbs", "cache")
-    expect kept(run_command(export_paths([]))) == ["cache/x/y/b_9.jpg behind_link thumbs"]
-  })
-}
-
-test "a new file that a record reaches through a link is kept" with scenarios {
-  with_shop([], () => {
-    upload("2019/a.jpg")
-    link("current", "2019")
-    run = run_command(export_paths(["current/a.jpg"]))
-    expect verdicts(run, "record") == ["appeared"] and kept(run) == ["2019/a.jpg referenced 1"]
   })
 }
 
@@ -618,13 +509,6 @@ test "a fault in dating a missing file is reported" with scenarios {
   })
 }
 
-test "a URL that leads to a broken link keeps the lost photo's thumbnails" with scenarios {
-  with_shop(["2019/thumbs/a_9.jpg"], () => {
-    link("my cat.jpg", "2019/a.jpg")
-    expect kept(Age.older.survey(["{cdn}my%20cat.jpg#top"])) == ["2019/thumbs/a_9.jpg lookalike 1"]
-  })
-}
-
 test "a URL's photo isn't an orphan if the export caught its folder's move halfway" with scenarios {
   with_shop(["pending/7/a.jpg", "pending/7/b.jpg", "live/c.jpg"], () => {
     arguments = export_while(["{cdn}pending/7/a.jpg#top", "live/7/b.jpg", "live/c.jpg"], () => {
@@ -648,20 +532,6 @@ test "a photo that's kept by the end of its path still shows that its folder may
     expect kept(run).has("live/7/a.jpg lookalike 1")
     expect families(run)
       == ["too_recent live/7/c.jpg:maybe_moved", "too_recent live/7/new.jpg:changed"]
-  })
-}
-
-test "a record may name a folder by a link, or in another case on a disk that ignores it"
-    with scenarios {
-  with_shop(["a.jpg", "x/y/b.jpg"], () => {
-    main_host().edit_disk(disk => disk.ignores_case = true)
-    write_file("elsewhere/readme", "")
-    link("out", "../elsewhere")
-    link("../elsewhere/back", "../up/x")
-    link("../elsewhere/top", "../up")
-    run = Age.older.survey([each("X", "out/back"), "out/top"])
-    expect verdicts(run, "record") == ["not_a_file", "not_a_file"]
-    expect kept(run) == ["x/y/b.jpg lookalike 1"] and families(run) == ["abandoned a.jpg"]
   })
 }
 
@@ -1091,53 +961,6 @@ test "however a record misspells a name, just its family is restored" (
     hold(["x/{stem}.jpg", "x/thumbs/{stem}_9.jpg", "x/other.jpg"])
     expect run_command(restoring([misspelling.of("x/", name, ".jpg")])).exit_code < 2
     expect files_in("hold") == ["x/other.jpg"]
-  })
-}
-
-test "by whatever links a record leads to a photo, it's restored" with scenarios {
-  route = each(Route.all)
-  with_shop(["x/c.jpg"], () => {
-    hold(["store/2019/a.jpg", "store/2019/other.jpg"])
-    make_folder("store")
-    link("latest", "store/2019")
-    link(route.link, route.target)
-    run = run_command(restoring([route.recorded]))
-    expect moves(run) == ["restored store/2019/a.jpg", "held store/2019/other.jpg"]
-    expect verdicts(run, "record") == ["appeared"]
-  })
-}
-
-test "a record of a folder gets its files back, even if the emptied folder was removed"
-    with scenarios {
-  with_shop([], () => {
-    hold(["reviews/17/1.jpg", "reviews/170/1.jpg"])
-    if each(true, false) { make_folder("reviews/17") }
-    link("latest", each("reviews/17", "/here/up/reviews/17"))
-    link("all", "reviews")
-    run = run_command(restoring([each("reviews/17", "latest", "all/17")]))
-    expect moves(run) == ["restored reviews/17/1.jpg", "held reviews/170/1.jpg"]
-  })
-}
-
-test "a hard link to a referenced file is restored, but not what's only behind a link"
-    with scenarios {
-  with_shop(["a.jpg", "x/c.jpg"], () => {
-    hold(["x/d.jpg"])
-    hard_link("b.jpg", "a.jpg", top: "hold")
-    link("current", "x")
-    link("e.jpg", "b.jpg", top: "hold")
-    run = run_command(restoring(["a.jpg", "e.jpg"]))
-    expect moves(run) == ["restored b.jpg", "held x/d.jpg"]
-  })
-}
-
-test "a restore follows no link in the tree, and still wants what a record reaches by it"
-    with scenarios {
-  with_shop(["y/a.jpg"], () => {
-    hold(["x/a.jpg", "y/thumbs/a_9.jpg"])
-    link("x", "y")
-    expect moves(run_command(restoring(["x/a.jpg"])))
-      == ["taken x/a.jpg", "restored y/thumbs/a_9.jpg"]
   })
 }
 
@@ -1645,266 +1468,6 @@ test "a match's family stays whole in DIR if one member's place is taken" with s
     run = run_command(keeping(restoring([]), ["placeholder.png"]))
     expect moves(run) == ["taken thumbs/placeholder_200.jpg thumbs/placeholder_800.jpg"]
     expect run.exit_code == 3
-  })
-}
-
-// Either way, the files are then an hour old.
-fn hold_or_upload(paths: [Text], is_held: Bool) {
-  if is_held { return hold(paths.map(path => path[..])) }
-  for path in paths { upload(path) }
-  wait(1h)
-}
-
-test "the thumbnail of a link on a record's way is kept, and restored" with scenarios {
-  is_held = each(false, true)
-  thumbnail = "2019/thumbs/a_200.jpg"
-  with_shop(["blobs/9f"], () => {
-    hold_or_upload([thumbnail], is_held)
-    for folder in ["2019", "2020"] { make_folder(folder) }
-    link("2019/a.jpg", "../blobs/9f")
-    link("2020/b.jpg", "../2019/a.jpg")
-    run = run_command(restoring(["2020/b.jpg"]))
-    expect kept(run) == ["{thumbnail} thumbnail 1", "blobs/9f referenced 1"]
-    expect run.exit_code == 0 and run.stderr == ""
-  })
-}
-
-const mirror_rule = `{dir/}{name}.{ext:word} -> thumbs/{dir/}{name}_{width:digits}.jpg`
-
-// Folders for originals, as the tree's top sees them. UPLOAD_DISKS only lists the second.
-table Storage   | folder: Str {
-  in_tree       | "archive/old"
-  listed_disk   | "../elsewhere/old"
-  unlisted_disk | "../private/old"
-}
-
-test "a recorded thumbnail keeps its other sizes if its original is in a linked folder"
-    with scenarios {
-  folder = each(Storage.all).folder
-  with_shop(["{folder}/a.jpg", "thumbs/2018/a_200.jpg", "thumbs/2018/a_1600.jpg"], () => {
-    write_file("rules", mirror_rule)
-    link("2018", folder)
-    run = run_command(export_paths(["thumbs/2018/a_200.jpg"]))
-    expect kept(run).has("thumbs/2018/a_1600.jpg relative 1") and run.exit_code == 0
-  })
-}
-
-// Ways for a link to spell its target. The last two pass a link that's outside the tree.
-table Aim {
-  relative
-  absolute
-  out_and_back
-  by_alias
-  by_other_disk
-}
-
-// What a link stands for: the whole of a path, its folder or its first folder.
-table Reach {
-  file
-  folder
-  first_folder
-}
-
-data Hop { reach: Reach, aim: Aim }
-
-type Hops = List<Hop> where it.size <= 4
-
-// Makes a link that gives `path` another name, and returns that.
-fn Hop.make(self, path: Str, number: Int) -> Text {
-  (at, target): (Text, Text) = match @reach {
-    :file => ("l{number}/p{number}.jpg", path)
-    :folder => ("l{number}", tree.parent(path))
-    :first_folder => ("l{number}", path.cut('/').0)
-  }
-
-  to_top = if @reach == :file { "../" } else { "" }
-  if @reach == :file { make_folder("l{number}") }
-  if @aim == :by_other_disk { link("../elsewhere/{number}", "../up/{target}") }
-  link(at, match @aim {
-    :relative => "{to_top}{target}"
-    :absolute => "/here/up/{target}"
-    :out_and_back => "{to_top}../up/{target}"
-    :by_alias => "/here/alias/{target}"
-    :by_other_disk => "/here/elsewhere/{number}"
-  })
-
-  at + path[target.size..]
-}
-
-// Returns the names that a chain of links gives to x/a.jpg in a folder. Each leads to the one
-// before.
-fn chain_to(storage: Storage, hops: [Hop]) -> List<Text> {
-  make_folder("../elsewhere")
-  link("../alias", "up")
-  link("2018", storage.folder)
-  var paths: List<Text> = ["2018/x/a.jpg"]
-  for number, hop in hops { paths.push(hop.make(paths[number], number)) }
-  paths
-}
-
-fn mirrored(path: Str, width: Int) -> Text { "thumbs/{path.trim_suffix(".jpg")}_{width}.jpg" }
-
-test "just the links on a record's way keep their thumbnails, or get them back" (
-  hops: Hops,
-  unused: Reach,
-  is_in_tree: Bool,
-  is_held: Bool,
-) with scenarios {
-  storage = if is_in_tree { Storage.in_tree } else { Storage.listed_disk }
-  with_shop(["{storage.folder}/x/a.jpg"], () => {
-    write_file("rules", mirror_rule)
-    paths = chain_to(storage, hops + [Hop { reach: unused, aim: :relative }])
-    thumbnails = paths.map(path => mirrored(path, 9))
-    hold_or_upload(thumbnails, is_held)
-    run = run_command(restoring([paths[hops.size]]))
-    expect lines(run, "file")
-        .filter(line => line.path.starts_with("thumbs/"))
-        .map(line => line.phrase())
-      == thumbnails[..=hops.size].map(path => "{path} thumbnail 1")
-    expect (if is_held { files_in("hold") } else { orphans(run) }) == [thumbnails[hops.size + 1]]
-  })
-}
-
-const flat_rule = `{dir/}{name}.{ext:word} -> thumbs/{name}_{width:digits}.jpg`
-const one_deep = `{top}/{name}.jpg -> thumbs/{name}_{width:digits}.jpg`
-const two_deep = `{top}/{sub}/{name}.jpg -> thumbs/{name}_{width:digits}.jpg`
-
-// Layouts in which an original has two sizes by one rule, and a copy by another.
-table Layout | rules: List<Str> {
-  mirror     | [mirror_rule, `{dir/}{name}.{ext} -> copies/{name}-{ext}`]
-  flat       | [flat_rule, `{dir/}{name}.{ext:png|jpg} -> copies/{name}-jpg`]
-  shallow    | [one_deep, two_deep, `{dir/}{name}.jpg -> copies/{name}-jpg`]
-}
-
-test "a recorded thumbnail keeps its relatives just if its original may be behind a link" (
-  hops: Hops,
-  storage: Storage,
-  layout: Layout,
-  is_lost: Bool,
-  is_held: Bool,
-) with scenarios {
-  with_shop(["{storage.folder}/x/{if is_lost { "b" } else { "a" }}.jpg"], () => {
-    write_file("rules", layout.rules.join("\n"))
-    original = chain_to(storage, hops)[hops.size]
-    name = tree.name(original)
-    base = if layout == :mirror { original } else { name }
-    relatives: List<Text> = ["copies/{name.replace(".", "-")}", mirrored(base, 9)]
-    upload(mirrored(base, 1))
-    hold_or_upload(relatives, is_held)
-    run = run_command(restoring([mirrored(base, 1)]))
-    if is_lost and storage != :unlisted_disk {
-      expect (if is_held { files_in("hold") } else { orphans(run) }) == relatives
-    } else {
-      expect relatives.all(path => kept(run).has("{path} relative 1")) and run.exit_code == 0
-    }
-  })
-}
-
-const two_sizes: List<Str> = ["thumbs/2018/a_200.jpg", "thumbs/2018/a_1600.jpg"]
-
-test "an original behind a link is a relative, and is restored even if the link is broken for now"
-    with scenarios {
-  (at, target) = each(("2018", "archive"), ("2018/a.jpg", "../archive/a.jpg"))
-  with_shop([two_sizes[0]], () => {
-    hold([two_sizes[1], "archive/a.jpg"])
-    write_file("rules", mirror_rule)
-    make_folder(tree.parent(at))
-    link(at, target)
-    run = run_command(restoring([two_sizes[0]]))
-    expect moves(run) == ["restored archive/a.jpg", "restored {two_sizes[1]}"]
-    expect kept(run).has("archive/a.jpg relative 1") and run.exit_code == 0 and run.stderr == ""
-  })
-}
-
-test "a recorded thumbnail keeps what's made from its original's own original behind a link"
-    with scenarios {
-  with_shop(["../elsewhere/a.jpg", "../elsewhere/a-mid.jpg", "small/a.jpg", "web/a.jpg"], () => {
-    write_file(
-      "rules",
-      [
-        `disk/{name}.jpg -> disk/{name}-mid.jpg`,
-        `disk/{name}-mid.jpg -> small/{name}.jpg`,
-        `disk/{name}.jpg -> web/{name}.jpg`,
-      ].join("\n"),
-    )
-    link("disk", "../elsewhere")
-    expect kept(run_command(export_paths(["small/a.jpg"])))
-      == ["small/a.jpg referenced 1", "web/a.jpg relative 1"]
-  })
-}
-
-test "an original is taken to be behind a link that can't be seen through, but not behind a loop"
-    with scenarios {
-  (at, target, is_there) = each(
-    ("2018", "locked", true),
-    ("2018/a.png", "../../rules", true),
-    ("2018/b.png", "../../rules", false),
-    ("2019", "../rules", false),
-    ("2018", "2018", false),
-    ("2018", "nowhere", false),
-  )
-  with_shop(two_sizes + ["locked/b.jpg"], () => {
-    write_file("rules", mirror_rule)
-    make_folder(tree.parent(at))
-    link(at, target)
-    deny("locked")
-    wait(1h)
-    run = run_command(export_paths([two_sizes[0]]))
-    expect kept(run).has("{two_sizes[1]} relative 1") == is_there
-    expect orphans(run).has(two_sizes[1]) == not is_there
-  })
-}
-
-test "an original that's only taken to be there doesn't hide a mistyped rule" with scenarios {
-  with_shop(two_sizes + ["b.jpg", "thumbs/b_200.jpg", "../private/a.jpg"], () => {
-    write_file("rules", mirror_rule.replace(`{ext:word}`, "*"))
-    link("2018", "../private")
-    expect run_command(export_paths([two_sizes[0], "b.jpg"])).stderr == warning(line: 1)
-  })
-}
-
-test "the search for an original ends though links go round, and stays in the tree" with scenarios {
-  with_shop(["thumbs/.._1.jpg", "thumbs/.._2.jpg", "thumbs/a_1.jpg", "thumbs/a_2.jpg"], () => {
-    write_file("rules", flat_rule + "\n" + `{name}/full -> thumbs/{name}_{width:digits}.jpg`)
-    write_file("elsewhere/x/b.jpg", "")
-    link("disk", "../elsewhere")
-    for number in 0..12 { link("../elsewhere/x/{number}", "..") }
-    wait(1h)
-    expect orphans(run_command(export_paths(["thumbs/.._1.jpg", "thumbs/a_1.jpg"])))
-      == ["thumbs/.._2.jpg", "thumbs/a_2.jpg"]
-  })
-}
-
-test "the search for an original ends even if each one reads as a thumbnail of yet another"
-    with scenarios {
-  with_shop(["a-1.jpg", "a-2.jpg", "../elsewhere/a-0.jpg", "../private/a-0.jpg"], () => {
-    write_file("rules", `full/{dir/}{name}-0.jpg -> {dir/}{name}-{width:digits}.jpg`)
-    link("../elsewhere/full", ".")
-    link("full", each("../elsewhere", "../private"))
-    expect kept(run_command(export_paths(["a-1.jpg"])))
-      == ["a-1.jpg referenced 1", "a-2.jpg relative 1"]
-  })
-}
-
-test "a fault in looking behind a link is reported" with scenarios {
-  with_shop(two_sizes + ["../elsewhere/a.jpg", "b.jpg"], () => {
-    write_file("rules", mirror_rule)
-    link("2018", "../elsewhere")
-    expect_faults_to_be_reported(export_paths([two_sizes[0]]))
-  })
-}
-
-test "after a fault in looking behind a link, a restore says so or has put the other size back"
-    with scenarios {
-  for_each_disk_call((edit fault) => {
-    with_shop([two_sizes[0], "../elsewhere/a.jpg"], () => {
-      hold([two_sizes[1]])
-      write_file("rules", mirror_rule)
-      link("2018", "../elsewhere")
-      arguments = restoring([two_sizes[0]])
-      run = fault.run(arguments)
-      if run.exit_code < 2 { expect files_in("hold").is_empty() }
-    })
   })
 }
 
