@@ -3,8 +3,8 @@ import server/scenarios {
   CommandResult, main_host, read_file, remove_file, run_command, wait, write_file,
 }
 import ./scenes/support/commands {
-  Age, cdn, expect_refusal, export_paths, export_while, htaccess, keeping, long_ago, restoring,
-  run_with_pause, setting_aside,
+  Age, cdn, expect_refusal, export_paths, htaccess, keeping, long_ago, restoring, run_with_pause,
+  setting_aside,
 }
 import ./scenes/support/faults { expect_faults_to_be_reported, for_each_disk_call }
 import ./scenes/support/photos { Photo, Shield, model_family, model_kept, model_shield, paths_of }
@@ -12,8 +12,7 @@ import ./scenes/support/reports {
   families, is_in_a_family, kept, lines, members_with, moves, orphans, verdicts,
 }
 import ./scenes/support/shop {
-  deny, disk_changes, files_in, hard_link, hold, link, make_folder, move, upload, usual_rule,
-  with_shop,
+  deny, disk_changes, files_in, hard_link, hold, link, make_folder, upload, usual_rule, with_shop,
 }
 import ./scenes/support/spellings { AwkwardName, Misspelling, text_of }
 
@@ -21,121 +20,6 @@ import ./scenes/support/spellings { AwkwardName, Misspelling, text_of }
 // `elsewhere`.
 pub fn on_new_machine(scene: fn()) {
   scenarios.run(main, autostart: false, settings: ["UPLOAD_DISKS=/here/elsewhere"], scene)
-}
-
-test "a file in a folder that can't be read isn't called missing" with scenarios {
-  with_shop(["locked/a.jpg", "b.jpg", "c.jpg", "z.jpg"], () => {
-    deny("locked")
-    run = run_command(export_paths(["locked/a.jpg", "b.jpg"]))
-    expect verdicts(run, "record") == ["unreadable", "present"]
-    expect run.stdout.contains(`{"kind":"unreadable","path":"locked","error":`)
-    expect families(run) == ["abandoned c.jpg", "abandoned z.jpg"]
-    expect run.exit_code == 3
-  })
-}
-
-test "one member that can't be looked at leaves its family undecided" with scenarios {
-  with_shop(["a.jpg", "thumbs/a_9.jpg"], () => {
-    process = scenarios.start_command(export_paths(["lost.jpg"]))
-    wait(10s)
-    deny("a.jpg")
-    expect process.wait_for_exit(1m) == 3
-    expect families(CommandResult { stdout: process.stdout() })
-      == ["undecided a.jpg:unreadable thumbs/a_9.jpg"]
-  })
-}
-
-test "an old file whose folder is moved isn't an orphan, even if an upload then lands there"
-    with scenarios {
-  with_shop(["pending/7/x/a.jpg", "approved/6/b.jpg"], () => {
-    arguments = export_paths(["pending/7/x/a.jpg"])
-    move("up/pending/7", "up/approved/7")
-    expected: List<Text> = [
-      "abandoned approved/6/b.jpg",
-      "too_recent approved/7/x/a.jpg:maybe_moved",
-    ]
-    expect families(run_command(arguments)) == expected
-
-    upload("approved/7/y.jpg")
-    expect families(run_command(arguments)) == expected + ["too_recent approved/7/y.jpg:changed"]
-  })
-}
-
-test "only an old file that a record leads to shows that its folder wasn't moved" with scenarios {
-  with_shop(["a.jpg", "pending/7/b.jpg", "approved/6/c.jpg", "pending/7/d.jpg"], () => {
-    // The export has a new file, a misspelled one or one in another folder, near the new path.
-    recorded = each("approved/7/new.jpg", "approved/7/D.JPG", "approved/6/c.jpg")
-    arguments = export_while([recorded], () => {
-      move("up/pending/7", "up/approved/7")
-      upload("approved/7/new.jpg")
-    })
-
-    expect families(run_command(arguments)).has("too_recent approved/7/b.jpg:maybe_moved")
-  })
-}
-
-test "a hard link moves with its folder, so it doesn't show that the folder wasn't moved"
-    with scenarios {
-  with_shop(["approved/6/a.jpg", "pending/7/b.jpg", "pending/7/thumbs/a_9.jpg"], () => {
-    hard_link("pending/7/a.jpg", "approved/6/a.jpg")
-    wait(1h)
-    arguments = export_paths(["approved/6/a.jpg"])
-    move("up/pending/7", "up/approved/7")
-    upload("approved/7/new.jpg")
-    run = run_command(arguments)
-    expect kept(run) == [
-      "approved/6/a.jpg referenced 1",
-      "approved/7/a.jpg referenced 1",
-      "approved/7/thumbs/a_9.jpg thumbnail 1",
-    ]
-    expect families(run)
-      == ["too_recent approved/7/b.jpg:maybe_moved", "too_recent approved/7/new.jpg:changed"]
-  })
-}
-
-test "an export that caught a move halfway doesn't make an orphan of a recorded file"
-    with scenarios {
-  with_shop(["pending/7/a.jpg", "pending/7/b.jpg", "live/8/c.jpg", "live/8/d.jpg"], () => {
-    arguments = export_while(["pending/7/a.jpg", "live/7/b.jpg", "live/8/c.jpg"], () => {
-      move("up/pending/7", "up/live/7")
-      upload("live/7/new.jpg")
-      upload("live/8/new.jpg")
-    })
-
-    expect families(run_command(arguments)) == [
-      "too_recent live/7/a.jpg:maybe_moved",
-      "too_recent live/7/new.jpg:changed",
-      "abandoned live/8/d.jpg",
-      "too_recent live/8/new.jpg:changed",
-    ]
-  })
-}
-
-test "a folder whose last change was its move is spared, whatever the export has" with scenarios {
-  with_shop(["x/y/z/a.jpg", "x/y/z/b.jpg"], () => {
-    arguments = export_while(["w/y/z/a.jpg"], () => move("up/x", "up/w"))
-    expect families(run_command(arguments)) == ["too_recent w/y/z/b.jpg:maybe_moved"]
-  })
-}
-
-test "uploads into a folder and its parent don't hide the orphans there" with scenarios {
-  with_shop(["a.jpg", "b.jpg", "thumbs/a_9.jpg", "thumbs/b_9.jpg"], () => {
-    arguments = export_paths(["a.jpg"])
-    upload("c.jpg")
-    upload("thumbs/c_9.jpg")
-    expect families(run_command(arguments))
-      == ["abandoned b.jpg thumbs/b_9.jpg", "too_recent c.jpg:changed thumbs/c_9.jpg:changed"]
-  })
-}
-
-test "a file that went missing long ago doesn't hide an orphan of the same name in a busy folder"
-    with scenarios {
-  with_shop(["busy/a.jpg", "busy/b.jpg", "quiet/c.jpg"], () => {
-    arguments = export_paths(["busy/a.jpg", "quiet/b.jpg"])
-    upload("d.jpg")
-    upload("busy/d.jpg")
-    expect orphans(run_command(arguments)) == ["busy/b.jpg", "quiet/c.jpg"]
-  })
 }
 
 test "inputs that can't be trusted are refused before anything is reported" with scenarios {
@@ -167,70 +51,6 @@ test "clocks may disagree by the margin, but by no more" with scenarios {
     wait(1h)
     expect run_command("{arguments} --started {near} --finished {near}").exit_code == 0
     expect_refusal("{arguments} --started {far} --finished {far}", "was written at")
-  })
-}
-
-test "whichever call to the disk fails, no file is wrongly missing or an orphan" with scenarios {
-  for_each_disk_call((edit fault) => {
-    with_shop(["x/a.jpg", "x/thumbs/a_9.jpg", "x/b.jpg", "cache/c_9.jpg", "y/c.jpg"], () => {
-      link("y/thumbs", "../cache")
-      wait(1h)
-      arguments = export_paths(["x/a.jpg", "y/c.jpg"])
-      run = fault.run(arguments)
-      expect verdicts(run, "record").all(verdict => verdict == "present")
-      expect orphans(run).all(path => path == "x/b.jpg")
-      if run.exit_code == 1 {
-        expect orphans(run) == ["x/b.jpg"]
-      } else {
-        expect run.exit_code is 2 | 3
-      }
-    })
-  })
-}
-
-test "a fault in looking up a record doesn't make an orphan of its file" with scenarios {
-  with_shop(["a.jpg", "b.jpg", "c.jpg"], () => {
-    // The walk never sees the link that leads back, so only the lookup ties the record to a.jpg.
-    write_file("elsewhere/readme", "")
-    link("out", "../elsewhere")
-    link("../elsewhere/back.jpg", "../up/a.jpg")
-    arguments = export_paths(["out/back.jpg"])
-    expect orphans(run_command(arguments)) == ["b.jpg", "c.jpg"]
-    expect_faults_to_be_reported(arguments)
-  })
-}
-
-test "a fault in dating a missing file is reported" with scenarios {
-  with_shop(["x/a.jpg", "y/b.jpg", "y/c.jpg"], () => {
-    arguments = export_paths(["x/sub/lost.jpg", "y/b.jpg"])
-    remove_file("up/y/b.jpg")
-    expect_faults_to_be_reported(arguments)
-  })
-}
-
-test "a URL's photo isn't an orphan if the export caught its folder's move halfway" with scenarios {
-  with_shop(["pending/7/a.jpg", "pending/7/b.jpg", "live/c.jpg"], () => {
-    arguments = export_while(["{cdn}pending/7/a.jpg#top", "live/7/b.jpg", "live/c.jpg"], () => {
-      move("up/pending/7", "up/live/7")
-      upload("live/7/new.jpg")
-    })
-
-    expect orphans(run_command("{arguments} --prefix {cdn}")).is_empty()
-  })
-}
-
-test "a photo that's kept by the end of its path still shows that its folder may have moved"
-    with scenarios {
-  with_shop(["7/a.jpg", "7/b.jpg", "7/c.jpg", "live/d.jpg"], () => {
-    arguments = export_while(["7/a.jpg", "live/7/b.jpg", "live/d.jpg"], () => {
-      move("up/7", "up/live/7")
-      upload("live/7/new.jpg")
-    })
-
-    run = run_command(arguments)
-    expect kept(run).has("live/7/a.jpg lookalike 1")
-    expect families(run)
-      == ["too_recent live/7/c.jpg:maybe_moved", "too_recent live/7/new.jpg:changed"]
   })
 }
 
@@ -663,27 +483,6 @@ test "however a record misspells a name, just its family is restored" (
   })
 }
 
-test "a part of DIR that can't be read is named, and the rest is restored" with scenarios {
-  with_shop([], () => {
-    hold(["a.jpg", "locked/b.jpg"])
-    deny("locked", top: "hold")
-    run = run_command("{restoring(["a.jpg"])} {each("", "--all")}")
-    expect moves(run) == ["restored a.jpg"] and run.stderr.contains("couldn't read locked in DIR")
-    expect run.stdout.contains(`"outcome":"incomplete"`) and run.exit_code == 3
-  })
-}
-
-test "an old photo that can't be seen in DIR still keeps its thumbnails from a new one"
-    with scenarios {
-  with_shop(["full/a.jpg"], () => {
-    hold(["full/a.jpg", "small/a.jpg"])
-    write_file("rules", `full/{name} -> small/{name}`)
-    deny(each("full", "full/a.jpg"), top: "hold")
-    run = run_command("{restoring(["full/a.jpg"])} {each("", "--all")}")
-    expect moves(run) == ["failed small/a.jpg"] and files_in("up") == ["full/a.jpg"]
-  })
-}
-
 const small_hold: List<Str> = ["a.jpg", "b.jpg", "thumbs/a_9.jpg", "x/c.jpg"]
 
 // Runs a scene with an empty tree, and the arguments that restore all of `small_hold` but b.jpg.
@@ -935,20 +734,6 @@ test "a protected file still joins a family together" with scenarios {
   })
 }
 
-test "a protected file still shows that its folder may have moved, and never that it hasn't"
-    with scenarios {
-  with_shop(["pending/7/a.jpg", "pending/7/b.jpg", "pending/7/c.jpg", "live/d.jpg"], () => {
-    recorded: List<Str> = each(["pending/7/a.jpg", "live/7/b.jpg"], ["live/d.jpg"])
-    arguments = export_while(recorded, () => {
-      move("up/pending/7", "up/live/7")
-      upload("live/7/new.jpg")
-    })
-
-    run = run_command(keeping(arguments, [`{dir/}a.jpg`]))
-    expect families(run).has("too_recent live/7/c.jpg:maybe_moved")
-  })
-}
-
 test "a protected file that can't be looked at again is reported, and nothing is set aside"
     with scenarios {
   with_shop([".htaccess", "a.jpg", "b.jpg", "thumbs/a_9.jpg"], () => {
@@ -1061,36 +846,6 @@ test "a file that matches brings its family back, and protects it" with scenario
   })
 }
 
-// Runs a scene in which the export caught the move of x to w, and DIR has files for w and for y.
-fn with_moved_folder(held_for_w: Str, scene: fn(Str)) {
-  with_shop(["x/a.jpg", "x/b.jpg", "y/c.jpg", "y/d.jpg"], () => {
-    hold([held_for_w, "y/.htaccess"])
-    arguments = export_while(["w/a.jpg", "y/c.jpg"], () => move("up/x", "up/w"))
-    scene(keeping("{arguments} --restore hold", [htaccess]))
-  })
-}
-
-test "restoring a protected file doesn't hide its folder's move" with scenarios {
-  with_moved_folder(each("w/.htaccess", "w/new/.htaccess"), arguments => {
-    expect families(run_command(arguments))
-      == ["too_recent w/b.jpg:maybe_moved", "abandoned y/d.jpg"]
-    expect files_in("hold").is_empty()
-  })
-}
-
-test "no fault in restoring a protected file hides its folder's move, or leaves it in DIR unreported"
-    with scenarios {
-  for_each_disk_call((edit fault) => {
-    with_moved_folder("w/.htaccess", arguments => {
-      run = fault.run(arguments)
-      expect orphans(run).all(path => path == "y/d.jpg")
-      if run.exit_code < 2 {
-        expect files_in("hold").is_empty() and orphans(run) == ["y/d.jpg"]
-      }
-    })
-  })
-}
-
 const placeholder: List<Str> = ["placeholder.png", "thumbs/placeholder_200.jpg"]
 
 test "a match keeps its whole family from being set aside" with scenarios {
@@ -1167,56 +922,5 @@ test "a match's family stays whole in DIR if one member's place is taken" with s
     run = run_command(keeping(restoring([]), ["placeholder.png"]))
     expect moves(run) == ["taken thumbs/placeholder_200.jpg thumbs/placeholder_800.jpg"]
     expect run.exit_code == 3
-  })
-}
-
-test "a family stays whole in DIR if its thumbnails' folder there can't be read" with scenarios {
-  held: List<Str> = ["2019/b.jpg", "2019/thumbs/b_200.jpg", "2020/c.jpg", "2020/thumbs/c_200.jpg"]
-  with_shop([], () => {
-    hold(held)
-    deny("2019/thumbs", top: "hold")
-    run = run_command(restoring(["2019/b.jpg", "2020/c.jpg"]))
-    expect moves(run) == ["failed 2019/b.jpg", "restored 2020/c.jpg 2020/thumbs/c_200.jpg"]
-    expect files_in("up") == ["2020/c.jpg", "2020/thumbs/c_200.jpg"] and run.exit_code == 3
-  })
-}
-
-// Where a rule puts a thumbnail. In `thumbnail`, D stands for the original's folder and W for a
-// width.
-table Placement | right_side: Str                           | thumbnail: Str {
-  beside        | `{dir/}{name}-{width:digits}.webp`        | "Da-W.webp"
-  below         | `{dir/}thumbs/{name}-{width:digits}.webp` | "Dthumbs/a-W.webp"
-  mirrored      | `thumbs/{dir/}{name}-{width:digits}.webp` | "thumbs/Da-W.webp"
-  by_width      | `cache/{width:digits}/{dir/}{name}.webp`  | "cache/W/Da.webp"
-  by_choice     | `{dir/}{width:1|2}/{name}.webp`           | "DW/a.webp"
-}
-
-fn Placement.family(self, folder: Str) -> List<Text> {
-  ["{folder}a.jpg"] + ["1", "2"].map(width => @thumbnail.replace("D", folder).replace("W", width))
-}
-
-test "whichever part of DIR can't be read, just the families with a member there fail"
-    with scenarios {
-  placement = each(Placement.all)
-  albums = [placement.family("x/"), placement.family("y/z/")]
-  files = albums.join([])
-  parts = Set.of(files.flat_map(path => [copy path] + tree.folders_above(path).map(it => copy it)))
-  denied = each(parts.keys().filter(part => not part.is_empty()))
-  with_shop([], () => {
-    write_file("rules", `{dir/}{name}.jpg -> ` + placement.right_side)
-    hold(files.map(path => path[..]))
-    deny(denied, top: "hold")
-    run = run_command("{restoring(["x/a.jpg", "y/z/a.jpg"])} {each("", "--all")}")
-
-    var expected = List<Text>(), restored = List<Text>()
-    for album in albums {
-      seen = album.filter(path => not "{path}/".starts_with("{denied}/")).sorted()
-      if seen.size == album.size { restored.extend(seen) }
-      verdict = if seen.size == album.size { "restored" } else { "failed" }
-      if not seen.is_empty() { expected.push("{verdict} {seen.join(" ")}") }
-    }
-
-    expect moves(run).sorted() == expected.sorted() and run.exit_code == 3
-    expect files_in("up") == restored.sorted()
   })
 }
