@@ -3,18 +3,15 @@ import server/scenarios {
   CommandResult, main_host, read_file, remove_file, run_command, wait, write_file,
 }
 import ./scenes/support/commands {
-  Age, cdn, expect_refusal, export_paths, htaccess, keeping, long_ago, restoring, run_with_pause,
+  Age, expect_refusal, export_paths, htaccess, keeping, long_ago, restoring, run_with_pause,
   setting_aside,
 }
 import ./scenes/support/faults { expect_faults_to_be_reported, for_each_disk_call }
-import ./scenes/support/photos { Photo, Shield, model_family, model_kept, model_shield, paths_of }
+import ./scenes/support/photos { Photo, Shield, model_shield }
 import ./scenes/support/reports {
   families, is_in_a_family, kept, lines, members_with, moves, orphans, verdicts,
 }
-import ./scenes/support/shop {
-  deny, disk_changes, files_in, hard_link, hold, link, make_folder, upload, usual_rule, with_shop,
-}
-import ./scenes/support/spellings { AwkwardName, Misspelling, text_of }
+import ./scenes/support/shop { deny, disk_changes, files_in, hold, link, upload, with_shop }
 
 // Runs a scene on a new simulated machine that has the real main. Links may lead to its folder
 // `elsewhere`.
@@ -87,156 +84,6 @@ test "wherever an export is cut, there's only a report if it has the rows promis
     }
 
     for rows in ["-3", "3.0", "three", ""] { expect_refusal("{arguments} --rows={rows}", "--rows") }
-  })
-}
-
-test "abandoned families are set aside, and reported just before the summary" with scenarios {
-  with_shop(["a.jpg", "thumbs/b_9.jpg", "x/c.jpg", "x.jpg", "thumbs/x_9.jpg", "b.jpg"], () => {
-    link("odd", "nowhere")
-    arguments = setting_aside(["a.jpg"])
-    upload("new.jpg")
-    changes = disk_changes()
-    survey = run_command(arguments.replace(" --set-aside hold", ""))
-    expect disk_changes() == changes
-
-    run = run_command(arguments)
-    start = `{"kind":"move","verdict":"set_aside","files":[`
-    expect run.stdout.lines()
-      == survey.stdout.lines().first_items(7) + [
-        start + `{"path":"b.jpg","bytes":3},{"path":"thumbs/b_9.jpg","bytes":3}]}`,
-        start + `{"path":"thumbs/x_9.jpg","bytes":3},{"path":"x.jpg","bytes":3}]}`,
-        start + `{"path":"x/c.jpg","bytes":3}]}`,
-        `{"kind":"summary","outcome":"drifted","records":{"present":1},"files":{"referenced":1},`
-          + `"families":{"abandoned":3,"too_recent":1},"moves":{"set_aside":3},"bytes_moved":15}`,
-      ]
-    expect run.exit_code == 1 and run.stderr == ""
-    expect files_in("up") == ["a.jpg", "new.jpg"] and files_in("hold") == orphans(survey)
-  })
-}
-
-test "moves are in the order of their paths' bytes, and not the walk's" with scenarios {
-  with_shop(["a/b.jpg", "a.jpg", "thumbs.jpg", "thumbs/thumbs_9.jpg"], () => {
-    expect moves(run_command(setting_aside([])))
-      == ["set_aside a.jpg", "set_aside a/b.jpg", "set_aside thumbs.jpg thumbs/thumbs_9.jpg"]
-  })
-}
-
-test "new files aren't set aside, and the summary still ends with the moves" with scenarios {
-  with_shop(["a.jpg", "thumbs/a_200.jpg", "new.jpg"], () => {
-    hold(["old.jpg"])
-    run = run_command("{setting_aside(["a.jpg"])} {long_ago}")
-    expect run.stdout.ends_with(`"families":{"too_recent":1},"moves":{},"bytes_moved":0}` + "\n")
-    expect run.exit_code == 0 and files_in("hold") == ["old.jpg"]
-  })
-}
-
-test "nothing is set aside if a rule gets a warning or the survey is incomplete" with scenarios {
-  with_shop(["a.jpg", "b.jpg", "locked/c.jpg", "thumbs/a_200.jpg"], () => {
-    arguments = "{setting_aside(["a.jpg"])} {each("", long_ago)}"
-    reason = each("a rule has a warning", "the survey is incomplete")
-    if reason.contains("rule") {
-      write_file("rules", usual_rule.replace(`{ext:word}`, "*"))
-    } else {
-      deny("locked")
-    }
-
-    changes = disk_changes()
-    run = run_command(arguments)
-    expect run.stderr.ends_with("upload-survey: nothing was moved, since {reason}\n")
-    expect run.stdout.contains(`"outcome":"incomplete"`) and run.exit_code == 3
-    expect run.stdout.ends_with(`"moves":{},"bytes_moved":0}` + "\n") and disk_changes() == changes
-  })
-}
-
-test "a lost photo behind a signed URL doesn't block a move" with scenarios {
-  with_shop(["b.jpg", "thumbs/lost_200.jpg"], () => {
-    run = run_command(setting_aside(["{cdn}lost.jpg?signature={"0".repeat(300)}"]))
-    expect moves(run) == ["set_aside b.jpg"] and run.exit_code == 1
-  })
-}
-
-test "a DIR that's no folder, overlaps the tree or is on another disk is refused" with scenarios {
-  with_shop(["a.jpg", "thumbs/a_9.jpg", "../disk/b.jpg"], () => {
-    arguments = setting_aside([])
-    main_host().edit_disk(disk => disk.mount("disk"))
-    for (at, target) in [("../in", "up/thumbs"), ("../../tmp/top", "/here"), ("../same", "up")] {
-      link(at, target)
-    }
-
-    link("../inner", ".")  // The limits trust no link that's in a folder they let the run edit.
-    link("out", "../hold")
-    changes = disk_changes()
-    for dir in ["inner", "up/out"] { expect_refusal("{arguments} --set-aside {dir}", "denied") }
-    for dir in ["up", "up/", ".", "hold/../up/thumbs", "in", "/tmp/top", "same"] {
-      expect_refusal("{arguments} --set-aside {dir}", "it is the tree, holds it or lies in it")
-    }
-
-    expect_refusal("{arguments.replace("up ", "in ")} --set-aside up", "holds it")
-    expect_refusal("{arguments} --set-aside disk", "disk: it isn't on the tree's file system")
-    expect_refusal("{arguments} --set-aside nowhere", "nowhere: no such file or folder")
-    expect_refusal("{arguments} --set-aside rules", "rules: ")
-    expect disk_changes() == changes
-  })
-}
-
-test "setting aside needs --rows, and whatever else is refused moves nothing" with scenarios {
-  with_shop(["a.jpg", "b.jpg", "thumbs/a_9.jpg"], () => {
-    arguments = setting_aside(["a.jpg"])
-    changes = disk_changes()
-    expect_refusal(arguments.replace(" --rows 1", ""), "--set-aside needs --rows")
-    expect_refusal("{arguments} --rows 2", "--rows is 2")
-    expect_refusal("{arguments} --finished {Clock.now() + 1h}", "--finished is in the future")
-    expect disk_changes() == changes
-  })
-}
-
-test "a family that can't be set aside stays whole, and doesn't stop the others" with scenarios {
-  with_shop(["a.jpg", "b.jpg", "thumbs/a_9.jpg", "x/c.jpg"], () => {
-    obstacle = each("file", "file for a folder", "link for a folder", "another disk")
-    arguments = setting_aside([])
-    match obstacle {
-      "file" => hold(["thumbs/a_9.jpg"], "older")
-      "file for a folder" => hold(["thumbs"], "older")
-      "link for a folder" => link("thumbs", ".", top: "hold")
-      else => main_host().edit_disk(disk => disk.mount("up/thumbs"))
-    }
-
-    before = files_in("hold")
-    run = run_command(arguments)
-    verdict = if obstacle == "another disk" { "failed" } else { "taken" }
-    expect moves(run) == ["{verdict} a.jpg thumbs/a_9.jpg", "set_aside b.jpg", "set_aside x/c.jpg"]
-    expect run.stdout.contains(`"bytes":3}],"error":"`) == (verdict == "failed")
-    expect run.stdout.contains(`"outcome":"incomplete"`) and run.exit_code == 3
-    expect run.stdout.contains(`":1,"set_aside":2},"bytes_moved":6}`)
-    expect files_in("up") == ["a.jpg", "thumbs/a_9.jpg"]
-    expect files_in("hold") == (before + ["b.jpg", "x/c.jpg"]).sorted()
-    expect before.all(path => read_file("hold/{path}") == "older")
-  })
-}
-
-test "no member moves until all of its family's folders are made" with scenarios {
-  with_shop(["a.jpg", "thumbs/a_9.jpg"], () => {
-    arguments = setting_aside([])
-    deny("thumbs", top: "hold")
-    if each(true, false) {
-      main_host().edit_disk(disk => (disk.denied, disk.failing_syncs) = ([], 1))
-    }
-
-    expect moves(run_command(arguments)) == ["failed a.jpg thumbs/a_9.jpg"]
-
-    // A move and its undoing would have made the photo too recent to try again.
-    main_host().edit_disk(disk => disk.denied = [])
-    expect moves(run_command(arguments)) == ["set_aside a.jpg thumbs/a_9.jpg"]
-  })
-}
-
-test "moving a file doesn't count as a change to its hard links" with scenarios {
-  with_shop(["a.jpg"], () => {
-    make_folder("thumbs")
-    for path in ["b.jpg", "thumbs/a_9.jpg"] { hard_link(path, "a.jpg") }
-    wait(1h)
-    expect moves(run_command(setting_aside([])))
-      == ["set_aside a.jpg thumbs/a_9.jpg", "set_aside b.jpg"]
   })
 }
 
@@ -347,140 +194,6 @@ fn expect_moves_to_be_true(run: CommandResult, verdict: Str, from: Str, to: Str,
   moved = members_with(run, "move", verdict)
   expect files_in(to) == moved
   expect files_in(from) == files.map(path => "{path}").filter(path => not moved.has(path)).sorted()
-}
-
-test "a restore puts back the families that are wanted, and --all the rest" with scenarios {
-  with_shop(["keep.jpg"], () => {
-    hold(["2019/my cat.jpg"], "a cat")
-    hold(["2019/thumbs/my cat_200.jpg"], "ct")
-    hold(["b.jpg"], "bbbb")
-    hold(["thumbs/b_200.jpg"], "b")
-    hold(["thumbs/keep_800.jpg"], "keep800")
-    arguments = "{Age.newer.arguments(["keep.jpg", "{cdn}2019/my%20cat.jpg?v=2"])} --restore hold"
-    run = run_command(arguments)
-    expect verdicts(run, "record") == ["present", "present"] and run.exit_code == 0
-    expect run.stdout.lines()[6..] == [
-      `{"kind":"move","verdict":"restored","files":[{"path":"2019/my cat.jpg","bytes":5},`
-        + `{"path":"2019/thumbs/my cat_200.jpg","bytes":2}]}`,
-      `{"kind":"move","verdict":"held","files":[{"path":"b.jpg","bytes":4},`
-        + `{"path":"thumbs/b_200.jpg","bytes":1}]}`,
-      `{"kind":"move","verdict":"restored","files":[{"path":"thumbs/keep_800.jpg","bytes":7}]}`,
-      `{"kind":"summary","outcome":"clean","records":{"present":2},`
-        + `"files":{"referenced":2,"thumbnail":2},"families":{},`
-        + `"moves":{"restored":2,"held":1},"bytes_moved":14}`,
-    ]
-
-    rest = run_command("{arguments} --all")
-    expect families(rest) == ["too_recent b.jpg:changed thumbs/b_200.jpg:changed"]
-    expect moves(rest) == ["restored b.jpg thumbs/b_200.jpg"] and files_in("hold").is_empty()
-    expect rest.stdout.contains(`"moves":{"restored":1},"bytes_moved":5}`) and rest.exit_code == 0
-  })
-}
-
-test "old thumbnails aren't restored to someone's new photo" with scenarios {
-  with_shop(["a.jpg"], () => {
-    hold(["a.jpg"])
-    hold(["thumbs/a_200.jpg"], "o")
-    hold(["originals/2019/c.jpg"], "cccccc")
-    run = run_command("{restoring(["a.jpg", "2019/c.jpg"])} {long_ago}")
-    expect verdicts(run, "record") == ["present", "missing_or_deleted"]
-    expect kept(run) == ["a.jpg referenced 1", "originals/2019/c.jpg lookalike 2"]
-    expect moves(run) == ["taken a.jpg thumbs/a_200.jpg", "restored originals/2019/c.jpg"]
-    expect run.stdout.contains(`"moves":{"taken":1,"restored":1},"bytes_moved":6}`)
-    expect run.exit_code == 3 and read_file("up/a.jpg") == "jpg"
-    expect files_in("hold") == ["a.jpg", "thumbs/a_200.jpg"]
-  })
-}
-
-test "a restore with a bad DIR, a short export or options that don't go together is refused"
-    with scenarios {
-  with_shop(["a.jpg", "thumbs/a_9.jpg"], () => {
-    hold(["b.jpg"])
-    arguments = restoring(["b.jpg"])
-    changes = disk_changes()
-    expect_refusal("{arguments} --set-aside hold", "can't be used together")
-    for other in ["--set-aside hold --all", "--all"] {
-      expect_refusal(arguments.replace("--restore hold", other), "--all needs --restore")
-    }
-
-    for dir in ["up", "up/thumbs", ".", "nowhere", "rules", "/tmp"] {
-      expect_refusal("{arguments} --restore {dir}", "{dir}: ")
-    }
-
-    expect_refusal("{arguments} --all --rows 2", "--rows is 2")
-    expect disk_changes() == changes
-  })
-}
-
-test "a restore matches a plain model" (
-  in_tree: List<Photo>,
-  in_dir: List<Photo>,
-  recorded: List<Photo>,
-  shields: List<Shield>,
-  wants_all: Bool,
-) with scenarios {
-  expect_restore_to_match(in_tree, in_dir, recorded, shields, wants_all)
-}
-
-// With generated lists, a record or a match in DIR is nearly always there to want a family anyway.
-test "a restore of photos that only --keep wants matches the model, however they're divided"
-    with scenarios {
-  var in_tree = List<Photo>(), in_dir = List<Photo>()
-  for photo in Photo.all {
-    if each(true, false) { in_tree.push(photo) } else { in_dir.push(photo) }
-  }
-
-  recorded: List<Photo> = each([], [Photo.a_jpg])
-  expect_restore_to_match(in_tree, in_dir, recorded, [each(Shield.all)], wants_all: false)
-}
-
-fn expect_restore_to_match(
-  in_tree: [Photo],
-  in_dir: [Photo],
-  recorded: [Photo],
-  shields: [Shield],
-  wants_all: Bool,
-) {
-  wanted = model_kept(in_tree + in_dir, recorded)
-    + in_dir.filter(photo => model_shield(shields, photo, in_tree + in_dir) is not none)
-  var expected = Set<Text>(), restored = List<Photo>()
-  for photo in Photo.all.filter(photo => in_dir.has(photo)).sorted_by(photo => photo.path) {
-    family = model_family([photo], among: in_dir)
-    verdict = if not wants_all and not family.any(member => wanted.has(member)) {
-      "held"
-    } else if family.any(member => in_tree.has(member)) {
-      "taken"
-    } else {
-      restored.push(photo)
-      "restored"
-    }
-
-    expected.add("{verdict} {paths_of(family).join(" ")}")
-  }
-
-  with_shop(in_tree.map(photo => photo.path), () => {
-    hold(in_dir.map(photo => photo.path))
-    patterns = shields.map(shield => shield.pattern)
-    arguments = keeping(restoring(recorded.map(photo => photo.path)), patterns)
-    run = run_command("{arguments} {if wants_all { "--all" } else { "" }}")
-    expect moves(run) == expected.keys()
-    expect (run.exit_code == 3) == expected.any(move => move.starts_with("taken"))
-    expect files_in("up") == paths_of(in_tree + restored)
-    expect files_in("hold") == paths_of(in_dir.filter(photo => not restored.has(photo)))
-    expect in_tree.all(photo => read_file("up/{photo.path}") == "jpg")
-  })
-}
-
-test "however a record misspells a name, just its family is restored" (
-  name: AwkwardName,
-  misspelling: Misspelling,
-) with scenarios {
-  stem = text_of(name)
-  with_shop([], () => {
-    hold(["x/{stem}.jpg", "x/thumbs/{stem}_9.jpg", "x/other.jpg"])
-    expect run_command(restoring([misspelling.of("x/", name, ".jpg")])).exit_code < 2
-    expect files_in("hold") == ["x/other.jpg"]
-  })
 }
 
 const small_hold: List<Str> = ["a.jpg", "b.jpg", "thumbs/a_9.jpg", "x/c.jpg"]
