@@ -73,7 +73,7 @@ test "a path that leaves the tree, or can't name a file, is outside" {
   expect locate(path, ["/srv"]) == :outside
 }
 
-test "the tree's top has several spellings too" {
+test "the tree's top has several spellings" {
   expect locate(each(".", "a/..", "/srv", "/srv/", "/srv/a/.."), ["/srv/"]) == :top
 }
 
@@ -110,7 +110,7 @@ test "only a prefix with :// in it makes a record a URL" {
   expect decode_url("https://x/a%20b.jpg", ["https:"]) is none
 }
 
-test "nor can a decoded path lead out of the tree" (names: List<List<u8>>) {
+test "a decoded path can't lead out of the tree" (names: List<List<u8>>) {
   path = names.map(name => name.percent_encode()).join(each("/", "%2F", "/%2E%2E/", "%2F..%2F"))
   if decode_url("https://x/{path}", urls) is some(inside) {
     expect inside.split('/').all(name => name is not "" | "." | "..") and not inside.has(0)
