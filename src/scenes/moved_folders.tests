@@ -1,5 +1,5 @@
 // Folders that someone moves once the export has begun, whose old files would pass for orphans.
-import server/scenarios { run_command, wait }
+import server/scenarios { run_command, wait, write_file }
 import ./support/commands { cdn, export_paths, export_while, htaccess, keeping }
 import ./support/faults { for_each_disk_call }
 import ./support/reports { families, kept, orphans }
@@ -165,5 +165,35 @@ test "no fault in restoring a protected file hides its folder's move, or leaves 
         expect files_in("hold").is_empty() and orphans(run) == ["y/d.jpg"]
       }
     })
+  })
+}
+
+// README.md gives this as a limit.
+test "a move is missed if its lost file is only found by dropping the record's leading folders"
+    with scenarios {
+  with_shop(["old/7/a.jpg", "old/7/b.jpg", "old/7/c.jpg"], () => {
+    arguments = export_while(["old/7/a.jpg", "7/b.jpg"], () => {
+      move("up/old/7", "up/7")
+      upload("7/new.jpg")
+    })
+
+    run = run_command(arguments)
+    expect kept(run) == ["7/a.jpg lookalike 1", "7/b.jpg referenced 2"]
+    expect families(run) == ["abandoned 7/c.jpg", "too_recent 7/new.jpg:changed"]
+  })
+}
+
+// README.md gives this as a limit.
+test "a relative hides its folder's move under a rule that drops folders" with scenarios {
+  with_shop(["live/b.jpg", "old/7/a.jpg", "old/7/c.jpg", "thumbs/a_9.jpg"], () => {
+    write_file("rules", `{dir/}{name}.jpg -> thumbs/{name}_{width:digits}.jpg`)
+    arguments = export_while(["thumbs/a_9.jpg", "live/b.jpg"], () => {
+      move("up/old/7", "up/live/7")
+      upload("live/7/new.jpg")
+    })
+
+    run = run_command(arguments)
+    expect kept(run).has("live/7/a.jpg relative 1")
+    expect families(run) == ["abandoned live/7/c.jpg", "too_recent live/7/new.jpg:changed"]
   })
 }
