@@ -10,9 +10,7 @@ import ./support/shop { deny, disk_changes, files_in, hold, link, upload, with_s
 
 const one_review: List<Str> = ["2019/a.jpg", "2019/thumbs/a_200.jpg"]
 const review_lines: List<Text> = ["2019/a.jpg referenced 1", "2019/thumbs/a_200.jpg thumbnail 1"]
-
 const placeholder: List<Str> = ["placeholder.png", "thumbs/placeholder_200.jpg"]
-
 const large = `thumbs/{name}_800.jpg`
 
 fn no_match(pattern: Str) -> Text { "upload-survey: warning: --keep {pattern} matches no file\n" }

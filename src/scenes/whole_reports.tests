@@ -23,7 +23,8 @@ test "a repeated row is a record of its own, and a file names the first that lea
       `{"kind":"record","verdict":"outside","path":".","line":7,"id":"11"}`,
       `{"kind":"file","verdict":"referenced","path":"a.jpg","line":2,"id":"7"}`,
       `{"kind":"file","verdict":"thumbnail","path":"thumbs/a_200.jpg","line":2,"id":"7"}`,
-      `{"kind":"family","verdict":"too_recent","files":[{"path":"b.jpg","bytes":3,"doubt":"changed"}]}`,
+      `{"kind":"family","verdict":"too_recent",`
+        + `"files":[{"path":"b.jpg","bytes":3,"doubt":"changed"}]}`,
       `{"kind":"summary","outcome":"drifted","records":{"present":3,"blank":1,"outside":2},`
         + `"files":{"referenced":1,"thumbnail":1},"families":{"too_recent":1}}`,
     ]
@@ -45,7 +46,8 @@ test "a recorded thumbnail keeps its other sizes only while their original is th
       `{"kind":"file","verdict":"referenced","path":"thumbs/a_200.jpg","line":2,"id":"1"}`,
       `{"kind":"file","verdict":"relative","path":"thumbs/a_800.jpg","line":2,"id":"1"}`,
       `{"kind":"file","verdict":"referenced","path":"thumbs/lost_200.jpg","line":3,"id":"2"}`,
-      `{"kind":"family","verdict":"too_recent","files":[{"path":"thumbs/lost_800.jpg","bytes":3,"doubt":"changed"}]}`,
+      `{"kind":"family","verdict":"too_recent",`
+        + `"files":[{"path":"thumbs/lost_800.jpg","bytes":3,"doubt":"changed"}]}`,
       `{"kind":"summary","outcome":"clean","records":{"present":2},`
         + `"files":{"relative":2,"referenced":2},"families":{"too_recent":1}}`,
     ]
@@ -71,8 +73,10 @@ test "one rule may apply to another's thumbnails, and a size that isn't a choice
       `{"kind":"file","verdict":"thumbnail","path":"a-small.jpg","line":2,"id":"1"}`,
       `{"kind":"file","verdict":"thumbnail","path":"a-small.jpg.webp","line":2,"id":"1"}`,
       `{"kind":"file","verdict":"referenced","path":"a.jpg","line":2,"id":"1"}`,
-      `{"kind":"family","verdict":"too_recent","files":[{"path":"a-huge.jpg","bytes":3,"doubt":"changed"}]}`,
-      `{"kind":"family","verdict":"too_recent","files":[{"path":"b-large.jpg","bytes":3,"doubt":"changed"},`
+      `{"kind":"family","verdict":"too_recent",`
+        + `"files":[{"path":"a-huge.jpg","bytes":3,"doubt":"changed"}]}`,
+      `{"kind":"family","verdict":"too_recent",`
+        + `"files":[{"path":"b-large.jpg","bytes":3,"doubt":"changed"},`
         + `{"path":"b-large.jpg.webp","bytes":3,"doubt":"changed"}]}`,
       `{"kind":"summary","outcome":"clean","records":{"present":1},`
         + `"files":{"thumbnail":2,"referenced":1},"families":{"too_recent":2}}`,
@@ -109,11 +113,14 @@ test "two originals of one name are only a family if they share a thumbnail" wit
     run = survey_by("id,path\n", "--rows 0")
     expect run.exit_code == 0
     expect run.stdout.lines() == [
-      `{"kind":"family","verdict":"too_recent","files":[{"path":"a.jpg","bytes":3,"doubt":"changed"},`
+      `{"kind":"family","verdict":"too_recent",`
+        + `"files":[{"path":"a.jpg","bytes":3,"doubt":"changed"},`
         + `{"path":"a.png","bytes":3,"doubt":"changed"},`
         + `{"path":"thumbs/a_200.jpg","bytes":3,"doubt":"changed"}]}`,
-      `{"kind":"family","verdict":"too_recent","files":[{"path":"b.jpg","bytes":3,"doubt":"changed"}]}`,
-      `{"kind":"family","verdict":"too_recent","files":[{"path":"b.png","bytes":3,"doubt":"changed"}]}`,
+      `{"kind":"family","verdict":"too_recent",`
+        + `"files":[{"path":"b.jpg","bytes":3,"doubt":"changed"}]}`,
+      `{"kind":"family","verdict":"too_recent",`
+        + `"files":[{"path":"b.png","bytes":3,"doubt":"changed"}]}`,
       `{"kind":"summary","outcome":"clean","records":{},"files":{},"families":{"too_recent":3}}`,
     ]
   })

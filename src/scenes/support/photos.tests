@@ -1,5 +1,4 @@
 // A few photos for generated shops, and plain models of what's done with them. The models share
-
 // nothing with the code that they check.
 
 // A few names that overlap under `usual_rule`, so that generated shops have tangled families.
