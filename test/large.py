@@ -1,13 +1,10 @@
 #!/usr/bin/env python3
 # Surveys a large tree while uploads really continue, and checks every line of the report.
 # Set PHOTOS for another size. Each photo has an original and two thumbnails.
-import collections, datetime, json, os, subprocess, threading, time
+import collections, json, os, subprocess, threading, time
+from shared import USUAL_RULE, command, let_files_age, now, write, write_export
 
 PHOTOS = int(os.environ.get("PHOTOS", 30_000))
-
-
-def now():
-    return datetime.datetime.now(datetime.timezone.utc).isoformat()
 
 
 def family(number):
@@ -29,14 +26,11 @@ for number in range(PHOTOS):
     upload(family(number)[1:] if number in lost else family(number))
 own = {f"{number % 16:x}/{number // 16:x}/.htaccess" for number in range(256)}
 upload(own)
-with open("rules", "w") as rules:
-    rules.write("{dir/}{name}.{ext:word} -> {dir/}thumbs/{name}_{width:digits}.jpg\n")
+write("rules", USUAL_RULE)
 
-time.sleep(2.1)  # The survey always allows two seconds for coarse timestamps.
+let_files_age()
 started = now()
-with open("export.csv", "w") as export:
-    export.write("id,path\n")
-    export.writelines(f"{number},{family(number)[0]}\n" for number in recorded)
+write_export((number, family(number)[0]) for number in recorded)
 finished = now()
 
 upload(family(PHOTOS))
@@ -55,12 +49,8 @@ for uploader in uploaders:
     uploader.start()
 began = time.monotonic()
 with open("report", "w") as report:
-    run = subprocess.run(
-        [os.environ["PROGRAM"], "up", "export.csv", "rules", "--started", started]
-        + ["--finished", finished, "--margin", "0s", "--settle", "0s"]
-        + ["--rows", str(len(recorded)), "--keep", "{dir/}.htaccess"],
-        stdout=report,
-    )
+    options = ["--rows", str(len(recorded)), "--keep", "{dir/}.htaccess"]
+    run = subprocess.run(command(started, finished, *options), stdout=report)
 print(f"surveyed {PHOTOS} photos in {time.monotonic() - began:.1f} s")
 is_done.set()
 for uploader in uploaders:

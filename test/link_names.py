@@ -1,7 +1,8 @@
 #!/usr/bin/env python3
 # Checks that a survey takes about as much memory whatever a link and its folder are called.
 # Set PHOTOS for another size.
-import datetime, json, os, subprocess, time
+import json, os, subprocess, time
+from shared import command, now, write, write_export
 
 PHOTOS = int(os.environ.get("PHOTOS", 10_000))
 NAMES = [f"IMG_{number:06}.jpg" for number in range(PHOTOS)]
@@ -16,14 +17,14 @@ def survey(link, target, record):
     for name in NAMES:
         open(os.path.join(top, target, name), "w").close()
     os.symlink(target, f"{top}/{link}")
-    with open(f"{top}.csv", "w") as export:
-        export.write("id,path\n" + "".join(f"1,{record.format(name)}\n" for name in NAMES))
+    started = now()
+    write_export((1, record.format(name)) for name in NAMES)
+    write("rules", "")
 
-    now = datetime.datetime.now(datetime.timezone.utc).isoformat()
+    # With the usual margin, all of the photos are recent, however long they took to make.
     began = time.monotonic()
     run = subprocess.Popen(
-        [os.environ["PROGRAM"], top, f"{top}.csv", "/dev/null", "--started", now, "--finished", now]
-        + ["--settle", "0s", "--prefix", CDN],
+        command(started, started, "--prefix", CDN, tree=top, margin="10m"),
         stdout=subprocess.PIPE,
         stderr=subprocess.DEVNULL,
     )

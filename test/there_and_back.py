@@ -1,23 +1,15 @@
 #!/usr/bin/env python3
 # Sets 100,000 old orphans aside on a real disk and puts them back, with a kill in each direction
 # and uploads meanwhile. Set ORPHANS for another size.
-import datetime, json, os, shutil, subprocess, time
+import json, os, shutil, subprocess, time
+from shared import USUAL_RULE, command, let_files_age, now, write, write_export
 
 FAMILIES = int(os.environ.get("ORPHANS", 100_000)) // 2
-
-
-def now():
-    return datetime.datetime.now(datetime.timezone.utc).isoformat()
 
 
 def family(number):
     folder = f"{number % 16:x}/{number // 16 % 16:x}"
     return [f"{folder}/review_{number}.png", f"{folder}/thumbs/review_{number}_200.jpg"]
-
-
-def write(path, text):
-    with open(path, "w") as file:
-        file.write(text)
 
 
 def scan(top):
@@ -35,14 +27,10 @@ def scan(top):
 
 
 def start(recorded, *options):
-    write("export.csv", "id,path\n" + "".join(f"{n},{family(n)[0]}\n" for n in recorded))
+    write_export((number, family(number)[0]) for number in recorded)
     with open("report", "w") as report:
-        return subprocess.Popen(
-            [os.environ["PROGRAM"], *options, "up", "export.csv", "rules", "--started", started]
-            + ["--finished", started, "--margin", "0s", "--settle", "0s"]
-            + ["--rows", str(len(recorded))],
-            stdout=report,
-        )
+        rows = ["--rows", str(len(recorded))]
+        return subprocess.Popen(command(started, started, *options, *rows), stdout=report)
 
 
 def wait_for(path, run):
@@ -84,9 +72,9 @@ recorded = list(range(FAMILIES, FAMILIES + 256))
 for path in paths_of(range(FAMILIES + 256)):
     write(f"up/{path}", "old")
 os.link(f"up/{family(0)[0]}", "up/hard_link.png")
-write("rules", "{dir/}{name}.{ext:word} -> {dir/}thumbs/{name}_{width:digits}.jpg\n")
+write("rules", USUAL_RULE)
 files, folders = scan("up")
-time.sleep(2.1)  # The survey always allows two seconds for coarse timestamps.
+let_files_age()
 started = now()
 
 # These families come last, so the shop can touch them after the survey and before their move.
@@ -129,7 +117,7 @@ assert scan("up") == (files, folders)
 # This run is killed on the way out, while it's still making folders.
 shutil.rmtree("hold")
 os.mkdir("hold")
-time.sleep(2.1)
+let_files_age()
 started = now()
 run = start(recorded, "--set-aside", "hold")
 wait_for("hold/1", run)
