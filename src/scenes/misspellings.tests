@@ -71,7 +71,7 @@ test "a misspelled record keeps the thumbnails and relatives of a file that's lo
   })
 }
 
-test "a misspelled record keeps thumbnails by a rule with capitals, or if its name seems to have folders"
+test "a misspelled record keeps thumbnails if a rule has capitals, or its name has folders in it"
     with scenarios {
   name = each("a", " a", `C:\fakepath\a`, "photos%2Fa")
   with_shop(["Small/{name}-XS.JPG", "Small/b-XS.JPG"], () => {
@@ -81,7 +81,7 @@ test "a misspelled record keeps thumbnails by a rule with capitals, or if its na
   })
 }
 
-test "a misspelled record keeps a thumbnail even if the rule's text makes an escape of its name's end"
+test "a misspelled record keeps a thumbnail even if a rule makes an escape of its name's end"
     with scenarios {
   with_shop(["50%.jpg", "50%200.jpg", "b200.jpg"], () => {
     write_file("rules", `{name}.jpg -> {name}{width:digits}.jpg`)

@@ -155,7 +155,7 @@ test "restoring a protected file doesn't hide its folder's move" with scenarios 
   })
 }
 
-test "no fault in restoring a protected file hides its folder's move, or leaves it in DIR unreported"
+test "no fault in restoring a protected file hides its folder's move, or goes unreported"
     with scenarios {
   for_each_disk_call((edit fault) => {
     with_moved_folder("w/.htaccess", arguments => {

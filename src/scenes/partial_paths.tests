@@ -83,7 +83,7 @@ test "a record that's outside keeps just the photos of its last name" (
   expect_orphans(places, recorded, places.filter(place => place.stem != meant.stem))
 }
 
-test "any record that leads to no file keeps a photo further down, with its thumbnails and relatives"
+test "any record with no file keeps a photo further down, with its thumbnails and relatives"
     with scenarios {
   (recorded, verdict) = each(
     ("thumbs/a_9.jpg", "missing"),
