@@ -4,4 +4,4 @@ stet 55 sha384:26ddffcae810c9e652173bd82c143449b901fbec22662ef3d37be99e9c436ea6b
 limits src/main.stet
   may read $1 including $UPLOAD_DISKS, $2, $3
   may edit $1, $--set-aside, $--restore
-  only src/main, src/tree, src/holding may use files
+  only src/main, src/tree, src/file_moves may use files

@@ -1,5 +1,5 @@
 // Judges the files that nothing refers to. An original and its thumbnails stand or fall together.
-import ./moves { Moved }
+import ./moved_folders { MovedFolders }
 import ./timing { Window }
 import ./tree { Details, File, Sight, Tree }
 
@@ -27,7 +27,7 @@ pub fn look_again(files: [File], group: [Size], uploads: Tree) -> List<Member> {
 pub fn judge(
   take members: List<Member>,
   kindred: Size,
-  moved: Moved,
+  moved: MovedFolders,
   had_fault: Bool,
   window: Window,
 ) -> Family {

@@ -1,10 +1,10 @@
 // Finds the originals that the walk doesn't list, since a link is on their path.
 import ./export { Record }
 import ./kinship { Kinship }
-import ./linked_folders { Original, View }
 import ./naming { Key, Naming, Overlap }
 import ./pattern { Area }
 import ./records
+import ./server_view { Original, View }
 import ./trace
 import ./tree { Identity, Listing, Tree, Unreadable }
 import ./ways

@@ -7,15 +7,15 @@ import io
 import system
 import ./export
 import ./families
-import ./held
-import ./holding { Holding }
+import ./family_moves { Moves }
+import ./file_moves { Holding }
 import ./naming { Naming }
 import ./protection { KeepRule }
 import ./report
+import ./restore_plan
 import ./survey { Survey }
 import ./timing { Span, Window }
 import ./trace
-import ./transfers { Moves }
 import ./tree { Tree, Unreadable }
 
 type Rows = Int where it >= 0, "can't be negative"
@@ -227,7 +227,7 @@ fn read_keep_rules(options: Options) -> List<KeepRule> {
 }
 
 fn open_holding(options: Options, dir: cli.File) -> Holding {
-  Holding.open(options.tree.path(), dir.path()) catch holding.BadFolder(problem) {
+  Holding.open(options.tree.path(), dir.path()) catch file_moves.BadFolder(problem) {
     fail Refusal { message: "{dir.text()}: {problem.message}" }
   }
 }
@@ -245,7 +245,8 @@ fn run(options: Options) -> u8 {
 
   var moves: Moves? = none, suspect_folders = Set<Text>()
   if take back is some((dir, contents)) {
-    choice = held.choose(contents, uploads, exported, rules, window, keep_rules, options.all)
+    choice =
+      restore_plan.choose(contents, uploads, exported, rules, window, keep_rules, options.all)
     moves = restore(dir, choice)
     suspect_folders = choice.suspect_folders
   }
@@ -272,7 +273,7 @@ fn run(options: Options) -> u8 {
 }
 
 fn set_aside(take dir: Holding, found: Survey) -> Moves {
-  claim before transfers.set_aside(_, leaving) {
+  claim before family_moves.set_aside(_, leaving) {
     every files in leaving {
       every file in files {
         any family in found.families {
@@ -283,7 +284,7 @@ fn set_aside(take dir: Holding, found: Survey) -> Moves {
   }
 
   // Nothing moves after a survey that's incomplete or has a warning.
-  claim before transfers.set_aside(_, _) {
+  claim before family_moves.set_aside(_, _) {
     found.unused_rules.is_empty()
       and found.listing.unreadable.is_empty()
       and (every verdict in found.verdicts { verdict is not :unreadable(_) })
@@ -294,7 +295,10 @@ fn set_aside(take dir: Holding, found: Survey) -> Moves {
   if not found.unused_rules.is_empty() { return withhold("a rule has a warning") }
 
   abandoned = found.families.filter(family => family.verdict is :abandoned)
-  transfers.set_aside(edit dir, abandoned.map(family => family.members.map(member => member.file)))
+  family_moves.set_aside(
+    edit dir,
+    abandoned.map(family => family.members.map(member => member.file)),
+  )
 }
 
 fn withhold(reason: Literal) -> Moves {
@@ -302,11 +306,11 @@ fn withhold(reason: Literal) -> Moves {
   Moves { has_gaps: true }
 }
 
-fn restore(take dir: Holding, choice: held.Choice) -> Moves {
+fn restore(take dir: Holding, choice: restore_plan.Choice) -> Moves {
   warn_of_gaps("DIR", choice.unreadable)
   warn_of_gaps("the tree", choice.faults)
   has_gaps = not choice.unreadable.is_empty() or not choice.faults.is_empty()
-  transfers.restore(edit dir, choice.families, has_gaps)
+  family_moves.restore(edit dir, choice.families, has_gaps)
 }
 
 fn warn_of_gaps(place: Literal, gaps: [Unreadable]) {

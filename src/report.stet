@@ -5,10 +5,10 @@ import json
 import system
 import ./export { Record }
 import ./families { Doubt, Family }
+import ./family_moves { Move, Moves }
 import ./records
 import ./survey { Survey }
 import ./trace { Keep }
-import ./transfers { Move, Moves }
 import ./tree { File }
 
 // From best to worst. Something that couldn't be read outweighs drift, since it may hide more.
@@ -151,7 +151,7 @@ fn move_line(move: Move) -> json.Writer {
   if move.verdict is :stopped(:failed(error)) { line.text("error", "{error}") } else { line }
 }
 
-fn move_name(verdict: transfers.Verdict) -> Str {
+fn move_name(verdict: family_moves.Verdict) -> Str {
   match verdict {
     :set_aside => "set_aside"
     :restored => "restored"

@@ -2,7 +2,7 @@
 import tasks
 import ./export { Record }
 import ./families { Family, Member }
-import ./moves { Moved }
+import ./moved_folders { MovedFolders }
 import ./naming { Naming }
 import ./records
 import ./timing { Span, Window }
@@ -91,7 +91,7 @@ pub fn run(
   }
 
   lost = lost_paths(exported, verdicts)
-  moved = moved_folders(listing, traced.keeps, lost, suspect_folders, uploads, window)
+  moved = find_moved_folders(listing, traced.keeps, lost, suspect_folders, uploads, window)
   listing.unreadable.extend(moved.unreadable)
   if uploads.check_top(listing) is some(failure) { listing.unreadable.push(failure) }
   had_fault = met_fault(listing, verdicts, strays)
@@ -163,16 +163,16 @@ fn lost_paths(exported: [Record], verdicts: [records.Verdict]) -> List<Text> {
   lost
 }
 
-fn moved_folders(
+fn find_moved_folders(
   listing: Listing,
   keeps: [Keep?],
   lost: [Text],
   suspect_folders: Set<Text>,
   uploads: Tree,
   window: Window,
-) -> Moved {
+) -> MovedFolders {
   // A new file would be in its folder whether or not that was moved, so it shows nothing.
-  claim before moves.find(_, _, vouched, _, _, _, _) {
+  claim before moved_folders.find(_, _, vouched, _, _, _, _) {
     every path in vouched {
       any file in listing.files {
         file.path == path and max(file.details.modified, file.details.changed) < window.started
@@ -193,7 +193,7 @@ fn moved_folders(
     }
   }
 
-  moves.find(strays, guessed, vouched, lost, suspect_folders, uploads, window)
+  moved_folders.find(strays, guessed, vouched, lost, suspect_folders, uploads, window)
 }
 
 // The export's last record may have been written before its file, which needs time to arrive.

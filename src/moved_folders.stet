@@ -1,12 +1,12 @@
-// Finds folders that may have been moved since the export began. The files in one keep their old
+// Finds folders that someone may have moved since the export began. The files in one keep their old
 // times, but the export knows them by their old paths, so they would pass for orphans.
 import ./timing { Window }
 import ./tree { Details, Sight, Tree, Unreadable }
 
 // A folder that couldn't be looked at is in both.
-pub type Moved { folders: Set<Text>, pub readonly unreadable: List<Unreadable> }
+pub type MovedFolders { folders: Set<Text>, pub readonly unreadable: List<Unreadable> }
 
-pub fn Moved.covers(self, path: Str) -> Bool {
+pub fn MovedFolders.covers(self, path: Str) -> Bool {
   tree.folders_above(path).any(folder => @folders.has(folder))
 }
 
@@ -22,7 +22,7 @@ pub fn find(
   suspect_folders: Set<Text>,
   uploads: Tree,
   window: Window,
-) -> Moved {
+) -> MovedFolders {
   // An export that ran during a move may have some of a folder's files at each path. So nothing
   // vouches for a folder that holds what may be a lost file.
   lost_names = Set.of(lost.map(path => tree.name(path)))
@@ -60,7 +60,7 @@ pub fn suspects_above(
   suspects
 }
 
-fn judge(sights: Map<Text, Sight>, vouched_folders: Set<Text>, window: Window) -> Moved {
+fn judge(sights: Map<Text, Sight>, vouched_folders: Set<Text>, window: Window) -> MovedFolders {
   // A folder is only cleared if it and its parent were both seen, and their times don't show a
   // move.
   claim every folder, sight in sights {
@@ -84,7 +84,7 @@ fn judge(sights: Map<Text, Sight>, vouched_folders: Set<Text>, window: Window) -
     if not is_in_place { folders.add(folder) }
   }
 
-  Moved { folders, unreadable }
+  MovedFolders { folders, unreadable }
 }
 
 // A move is told apart from uploads by two signs. An upload sets both of a folder's times and a

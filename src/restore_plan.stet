@@ -3,7 +3,7 @@ import system
 import ./export { Record }
 import ./kinship { Kinship }
 import ./lookalikes
-import ./moves
+import ./moved_folders
 import ./naming { Naming }
 import ./protection { KeepRule }
 import ./records
@@ -56,7 +56,7 @@ pub fn choose(
   }
 
   suspect_folders =
-    moves.suspects_above(arriving.map(path => path[..]), uploads, window, edit faults)
+    moved_folders.suspects_above(arriving.map(path => path[..]), uploads, window, edit faults)
   Choice { families, unreadable: in_dir.unreadable, faults, suspect_folders }
 }
 

@@ -1,7 +1,7 @@
 // Moves families between the tree and DIR, each whole or not at all.
 import system
-import ./held
-import ./holding { Holding, Obstacle }
+import ./file_moves { Holding, Obstacle }
+import ./restore_plan
 import ./tree { Details, File, Identity }
 
 pub type Verdict = set_aside | restored | held | stopped(Obstacle)
@@ -60,7 +60,7 @@ fn take_out_family(edit dir: Holding, files: [File], edit renamed: Renamed) -> V
     renamed[file.details.identity] = dir.take_out(as_expected(file, renamed)) catch obstacle {
       var reported = obstacle
       for gone in files[..at] {
-        dir.put_in(gone.path) catch e { reported = holding.strand(gone.path, "DIR", e) }
+        dir.put_in(gone.path) catch e { reported = file_moves.strand(gone.path, "DIR", e) }
       }
 
       fail reported
@@ -83,7 +83,7 @@ fn as_expected(file: File, renamed: Renamed) -> File {
   File { path: file.path, details: Details { ..file.details, changed } }
 }
 
-pub fn restore(edit dir: Holding, families: [held.Family], has_gaps: Bool) -> Moves {
+pub fn restore(edit dir: Holding, families: [restore_plan.Family], has_gaps: Bool) -> Moves {
   // The user deletes DIR if a restore is complete, so by then each wanted file has to have left it.
   claim if not result.is_incomplete() {
     every family in families {
@@ -100,7 +100,7 @@ pub fn restore(edit dir: Holding, families: [held.Family], has_gaps: Bool) -> Mo
   finish(dir, moves)
 }
 
-fn put_in_family(edit dir: Holding, family: held.Family) -> Verdict {
+fn put_in_family(edit dir: Holding, family: restore_plan.Family) -> Verdict {
   claim if succeeds {
     result == if family.is_wanted { :restored } else { :held }
   }
@@ -124,7 +124,7 @@ fn put_in_family(edit dir: Holding, family: held.Family) -> Verdict {
     } catch obstacle {
       var reported = obstacle
       for gone in family.files[..at] {
-        dir.take_back(gone) catch e { reported = holding.strand(gone.path, "the tree", e) }
+        dir.take_back(gone) catch e { reported = file_moves.strand(gone.path, "the tree", e) }
       }
 
       fail reported
