@@ -1,7 +1,7 @@
-// Moves families between the tree and DIR, each whole or not at all.
+// Moves families between the tree and the holding folder, each whole or not at all.
 import system
-import ./file_moves { Holding, Obstacle }
-import ./restore_plan
+import ./file_moves { Mover, Obstacle }
+import ./restore_plan { HeldFamily }
 import ./tree { Details, File, Identity }
 
 pub type Verdict = set_aside | restored | held | stopped(Obstacle)
@@ -11,7 +11,8 @@ pub data Move { verdict: Verdict, files: List<File> }
 // `has_gaps` says that work was left undone which no family's verdict shows. Standard error has it.
 pub data Moves { families: List<Move> = [], has_gaps: Bool = false, is_restore: Bool = false }
 
-// A family that has changed is safe in the tree, but not in DIR, which the user deletes next.
+// A family that has changed is safe in the tree, but not in the holding folder, which the user
+// deletes next.
 pub fn Moves.is_incomplete(self) -> Bool {
   @has_gaps or @families.any(move => {
     move.verdict is :stopped(obstacle) and (@is_restore or obstacle is not :changed)
@@ -25,42 +26,42 @@ pub fn Moves.moved_files(self) -> List<File> {
 // The change time that this run's own rename gave each file, and so its hard links too.
 type Renamed = Map<Identity, Moment>
 
-pub fn set_aside(edit dir: Holding, abandoned: [List<File>]) -> Moves {
+pub fn set_aside(edit mover: Mover, abandoned: [List<File>]) -> Moves {
   // Nothing else is taken out of the tree.
-  claim before Holding.take_out(_, leaving) {
+  claim before Mover.take_out(_, leaving) {
     any files in abandoned { is_among(leaving, files) }
   }
 
   var moves = Moves {}, renamed = Renamed()
   for files in abandoned {
-    verdict = take_out_family(edit dir, files, edit renamed) catch obstacle {
+    verdict = take_out_family(edit mover, files, edit renamed) catch obstacle {
       Verdict.stopped(obstacle)
     }
 
     moves.families.push(Move { verdict, files })
   }
 
-  finish(dir, moves)
+  finish(mover, moves)
 }
 
-fn take_out_family(edit dir: Holding, files: [File], edit renamed: Renamed) -> Verdict {
-  claim before Holding.take_out(_, leaving) { is_among(leaving, files) }
+fn take_out_family(edit mover: Mover, files: [File], edit renamed: Renamed) -> Verdict {
+  claim before Mover.take_out(_, leaving) { is_among(leaving, files) }
 
   // A family is only called set aside once each member has left, and none has been put back.
   claim if succeeds {
     every file in files {
-      any Holding.take_out(_, left) returned _ { left.path == file.path }
+      any Mover.take_out(_, left) returned _ { left.path == file.path }
     }
   }
 
-  claim if succeeds { Holding.put_in never called }
+  claim if succeeds { Mover.put_in never called }
 
-  dir.prepare_way_out(files.map(file => as_expected(file, renamed)))
+  mover.prepare_way_out(files.map(file => as_expected(file, renamed)))
   for at, file in files {
-    renamed[file.details.identity] = dir.take_out(as_expected(file, renamed)) catch obstacle {
+    renamed[file.details.identity] = mover.take_out(as_expected(file, renamed)) catch obstacle {
       var reported = obstacle
       for gone in files[..at] {
-        dir.put_in(gone.path) catch e { reported = file_moves.strand(gone.path, "DIR", e) }
+        mover.put_in(gone.path) catch e { reported = file_moves.strand(gone.path, "DIR", e) }
       }
 
       fail reported
@@ -83,48 +84,49 @@ fn as_expected(file: File, renamed: Renamed) -> File {
   File { path: file.path, details: Details { ..file.details, changed } }
 }
 
-pub fn restore(edit dir: Holding, families: [restore_plan.Family], has_gaps: Bool) -> Moves {
-  // The user deletes DIR if a restore is complete, so by then each wanted file has to have left it.
+pub fn restore(edit mover: Mover, families: [HeldFamily], has_gaps: Bool) -> Moves {
+  // The user deletes the holding folder if a restore is complete, so by then each wanted file has
+  // to have left it.
   claim if not result.is_incomplete() {
     every family in families {
-      not family.is_wanted or every file in family.files { Holding.put_in(_, file.path) returned _ }
+      not family.is_wanted or every file in family.files { Mover.put_in(_, file.path) returned _ }
     }
   }
 
   var moves = Moves { has_gaps, is_restore: true }
   for family in families {
-    verdict = put_in_family(edit dir, family) catch obstacle { Verdict.stopped(obstacle) }
+    verdict = put_in_family(edit mover, family) catch obstacle { Verdict.stopped(obstacle) }
     moves.families.push(Move { verdict, files: family.files })
   }
 
-  finish(dir, moves)
+  finish(mover, moves)
 }
 
-fn put_in_family(edit dir: Holding, family: restore_plan.Family) -> Verdict {
+fn put_in_family(edit mover: Mover, family: HeldFamily) -> Verdict {
   claim if succeeds {
     result == if family.is_wanted { :restored } else { :held }
   }
 
-  claim if not family.is_wanted { Holding.put_in never called }
+  claim if not family.is_wanted { Mover.put_in never called }
 
   // A family is only called restored once each member has arrived, and none has been taken back.
   claim if succeeds and family.is_wanted {
-    Holding.take_back never called
-      and every file in family.files { Holding.put_in(_, file.path) returned _ }
+    Mover.take_back never called
+      and every file in family.files { Mover.put_in(_, file.path) returned _ }
   }
 
   if not family.is_wanted { return :held }
   if family.gap is some(error) { fail Obstacle.failed(error) }
 
-  dir.prepare_way_in(family.files)
+  mover.prepare_way_in(family.files)
   for at, file in family.files {
     {
-      dir.check_held(file)
-      dir.put_in(file.path)
+      mover.check_held(file)
+      mover.put_in(file.path)
     } catch obstacle {
       var reported = obstacle
       for gone in family.files[..at] {
-        dir.take_back(gone) catch e { reported = file_moves.strand(gone.path, "the tree", e) }
+        mover.take_back(gone) catch e { reported = file_moves.strand(gone.path, "the tree", e) }
       }
 
       fail reported
@@ -135,10 +137,10 @@ fn put_in_family(edit dir: Holding, family: restore_plan.Family) -> Verdict {
 }
 
 // Syncs the moves, and puts them in the report's order.
-fn finish(dir: Holding, take moves: Moves) -> Moves {
+fn finish(mover: Mover, take moves: Moves) -> Moves {
   claim if (old moves).is_incomplete() { result.is_incomplete() }
 
-  dir.sync(moves.moved_files(), went_out: not moves.is_restore) catch e {
+  mover.sync(moves.moved_files(), went_out: not moves.is_restore) catch e {
     Log.line("upload-survey: the moves may not survive a power cut: {e}")
     moves.has_gaps = true
   }

@@ -1,5 +1,5 @@
-// Moves single files between the tree and the folder that holds its orphans, which the user knows
-// as DIR. This is the only module that changes the disk, and it never replaces anything.
+// Moves single files between the tree and the holding folder, which the command line calls DIR.
+// This is the only module that changes the disk, and it never replaces anything.
 import file_details
 import io
 import system
@@ -21,59 +21,64 @@ pub table BadFolder | message: Str {
 }
 
 // The sets have the folders on each side whose names are known to survive a power cut.
-pub type Holding {
+pub type Mover {
   uploads: io.Folder,
-  held: io.Folder,
+  holding: io.Folder,
   lock: io.Lock?,
   synced_in_tree: Set<Text> = Set(),
-  synced_in_dir: Set<Text> = Set(),
+  synced_in_holding: Set<Text> = Set(),
 }
 
-pub fn Holding.open(tree_path: Path, dir: Path) -> Holding {
-  if io.is_within(dir, tree_path) or io.is_within(tree_path, dir) { fail BadFolder.overlaps_tree }
+pub fn Mover.open(tree_path: Path, holding_path: Path) -> Mover {
+  if io.is_within(holding_path, tree_path) or io.is_within(tree_path, holding_path) {
+    fail BadFolder.overlaps_tree
+  }
 
-  (uploads, held) = (io.Folder.open_to_edit(tree_path), io.Folder.open_to_edit(dir))
-  if file_details.metadata_of(uploads).device != file_details.metadata_of(held).device {
+  (uploads, holding) = (io.Folder.open_to_edit(tree_path), io.Folder.open_to_edit(holding_path))
+  if file_details.metadata_of(uploads).device != file_details.metadata_of(holding).device {
     fail BadFolder.on_another_disk
   }
 
   // Runs take turns, or one could move the rest of a family while the other puts it back.
-  lock: io.Lock? = some(held.lock()) catch io.Error { reason: :unsupported, .. } { none }
-  Holding { uploads, held, lock }
+  lock: io.Lock? = some(holding.lock()) catch io.Error { reason: :unsupported, .. } { none }
+  Mover { uploads, holding, lock }
 }
 
-// Checks that a family can leave the tree, and makes its folders in DIR. That's the slow part of a
-// move and the likeliest to fail, so it's best done while the family is still together.
-pub fn Holding.prepare_way_out(edit self, files: [File]) {
+// Checks that a family can leave the tree, and makes its folders in the holding folder. That's the
+// slow part of a move and the likeliest to fail, so it's best done while the family is still
+// together.
+pub fn Mover.prepare_way_out(edit self, files: [File]) {
   for file in files {
     if tree.details_of(look_at_source(@uploads, file.path)) != file.details {
       fail Obstacle.changed
     }
   }
 
-  for file in files { check_room(@held, file.path) }
+  for file in files { check_room(@holding, file.path) }
   for file in files {
-    make_folders(@uploads, @held, file.path, edit @synced_in_dir)
+    make_folders(@uploads, @holding, file.path, edit @synced_in_holding)
   }
 }
 
-// The same, for a family that's to leave DIR.
-pub fn Holding.prepare_way_in(edit self, files: [File]) {
+// The same, for a family that's to leave the holding folder.
+pub fn Mover.prepare_way_in(edit self, files: [File]) {
   for file in files { @check_held(file) }
   for file in files { check_room(@uploads, file.path) }
   for file in files {
-    make_folders(@held, @uploads, file.path, edit @synced_in_tree)
+    make_folders(@holding, @uploads, file.path, edit @synced_in_tree)
   }
 }
 
-// This ignores the change time, which a hard link's move sets too. No file's age matters in DIR.
-pub fn Holding.check_held(self, file: File) {
-  found = tree.details_of(look_at_source(@held, file.path))
+// This ignores the change time, which a hard link's move sets too. No file's age matters in the
+// holding folder.
+pub fn Mover.check_held(self, file: File) {
+  found = tree.details_of(look_at_source(@holding, file.path))
   if not is_same_file(found, file.details) { fail Obstacle.changed }
 }
 
-// Moves a file from the tree to DIR, if it still has these details. Returns its new change time.
-pub fn Holding.take_out(edit self, file: File) -> Moment {
+// Moves a file from the tree to the holding folder, if it still has these details. Returns its new
+// change time.
+pub fn Mover.take_out(edit self, file: File) -> Moment {
   // The file only leaves if the latest look found it as it was. Any later rename is its way back.
   claim before rename(_, _, path) {
     path == file.path
@@ -92,14 +97,14 @@ pub fn Holding.take_out(edit self, file: File) -> Moment {
     }
   }
 
-  make_folders(@uploads, @held, file.path, edit @synced_in_dir)
+  make_folders(@uploads, @holding, file.path, edit @synced_in_holding)
   before = look_at_source(@uploads, file.path)
   if tree.details_of(before) != file.details { fail Obstacle.changed }
-  rename(@uploads, @held, file.path)
+  rename(@uploads, @holding, file.path)
 
   // Linux can't look and rename in one step, so an upload may have come between the two.
   {
-    after = look_at_source(@held, file.path)
+    after = look_at_source(@holding, file.path)
     if not is_only_renamed(before, after) { fail Obstacle.changed }
     after.changed.moment()
   } catch obstacle {
@@ -116,27 +121,27 @@ spec fn shows(found: unix.Metadata, details: Details) -> Bool {
     and found.changed.moment() == details.changed
 }
 
-// Moves whatever is at a path in DIR to the tree.
-pub fn Holding.put_in(edit self, path: Str) {
-  make_folders(@held, @uploads, path, edit @synced_in_tree)
-  rename(@held, @uploads, path)
+// Moves whatever is at a path in the holding folder to the tree.
+pub fn Mover.put_in(edit self, path: Str) {
+  make_folders(@holding, @uploads, path, edit @synced_in_tree)
+  rename(@holding, @uploads, path)
 }
 
 // Undoes a file's move to the tree, unless an upload has been there since.
-pub fn Holding.take_back(edit self, file: File) {
+pub fn Mover.take_back(edit self, file: File) {
   details = tree.details_of(look_at_source(@uploads, file.path))
   if not is_same_file(details, file.details) { fail Obstacle.changed }
   _ = @take_out(File { path: file.path, details })
 }
 
 // Makes the moves of these files last through a power cut, which could otherwise undo some.
-pub fn Holding.sync(self, files: [File], went_out: Bool) {
+pub fn Mover.sync(self, files: [File], went_out: Bool) {
   folders = Set.of(files.map(file => copy tree.parent(file.path))).keys()
 
   // A file's new name has to be safe before its old one is gone for good.
-  if went_out { @held.sync_all(folders) }
+  if went_out { @holding.sync_all(folders) }
   @uploads.sync_all(folders)
-  if not went_out { @held.sync_all(folders) }
+  if not went_out { @holding.sync_all(folders) }
 }
 
 // Tells the user of a move that couldn't be undone, and returns its family's obstacle.

@@ -8,7 +8,7 @@ import system
 import ./export
 import ./families
 import ./family_moves { Moves }
-import ./file_moves { Holding }
+import ./file_moves { Mover }
 import ./naming { Naming }
 import ./protection { KeepRule }
 import ./report
@@ -121,15 +121,15 @@ spec fn makes_no_orphan(found: Survey) -> Bool {
 }
 
 // Nothing on the disk changes without --set-aside or --restore.
-claim before open_holding(_, _) {
+claim before open_mover(_, _) {
   any cli.read<Options>(_, _, _, _, _) returned options {
     options.set_aside is not none or options.restore is not none
   }
 }
 
-claim before set_aside(_, _) { open_holding returned _ }
-claim before restore(_, _) { open_holding returned _ }
-claim never uses files except [files.read, open_holding, set_aside, restore]
+claim before set_aside(_, _) { open_mover returned _ }
+claim before restore(_, _) { open_mover returned _ }
+claim never uses files except [files.read, open_mover, set_aside, restore]
 claim never uses programs
 
 // No file is ever written, removed or replaced. Files and drafted folders are only renamed, to a
@@ -226,9 +226,9 @@ fn read_keep_rules(options: Options) -> List<KeepRule> {
   }
 }
 
-fn open_holding(options: Options, dir: cli.File) -> Holding {
-  Holding.open(options.tree.path(), dir.path()) catch file_moves.BadFolder(problem) {
-    fail Refusal { message: "{dir.text()}: {problem.message}" }
+fn open_mover(options: Options, folder: cli.File) -> Mover {
+  Mover.open(options.tree.path(), folder.path()) catch file_moves.BadFolder(problem) {
+    fail Refusal { message: "{folder.text()}: {problem.message}" }
   }
 }
 
@@ -236,19 +236,18 @@ fn run(options: Options) -> u8 {
   window = Window { started: options.started, finished: options.finished, margin: options.margin }
   keep_rules = read_keep_rules(options)
   uploads = Tree.open(options.tree.path())
-  aside = options.set_aside.map(dir => open_holding(options, dir))
-  back = options.restore.map(dir => (open_holding(options, dir), Tree.open(dir.path())))
+  aside = options.set_aside.map(folder => open_mover(options, folder))
+  back = options.restore.map(folder => (open_mover(options, folder), Tree.open(folder.path())))
   check_times(options, window)
   rules = read_rules(options)
   exported = read_export(options)
   check_rows(options, exported.size)
 
   var moves: Moves? = none, suspect_folders = Set<Text>()
-  if take back is some((dir, contents)) {
-    choice =
-      restore_plan.choose(contents, uploads, exported, rules, window, keep_rules, options.all)
-    moves = restore(dir, choice)
-    suspect_folders = choice.suspect_folders
+  if take back is some((mover, holding)) {
+    plan = restore_plan.choose(holding, uploads, exported, rules, window, keep_rules, options.all)
+    moves = restore(mover, plan)
+    suspect_folders = plan.suspect_folders
   }
 
   surveyed = survey.run(uploads, exported, rules, window, options.settle, suspect_folders) catch e {
@@ -264,7 +263,7 @@ fn run(options: Options) -> u8 {
   found = protection.protect(surveyed, keep_rules)
   for line in found.unused_rules { warn_of_rule(options, line) }
   for typed in protection.unmatched(keep_rules, found.listing.files) { warn_of_pattern(typed) }
-  if take aside is some(dir) { moves = set_aside(dir, found) }
+  if take aside is some(mover) { moves = set_aside(mover, found) }
   io.with_stdout(add => report.write(exported, found, moves, add)) catch e {
     return report_error(report.Outcome.incomplete.exit_code, "the report is incomplete: {e}")
   }
@@ -272,7 +271,7 @@ fn run(options: Options) -> u8 {
   report.outcome_of_run(found, moves).exit_code
 }
 
-fn set_aside(take dir: Holding, found: Survey) -> Moves {
+fn set_aside(take mover: Mover, found: Survey) -> Moves {
   claim before family_moves.set_aside(_, leaving) {
     every files in leaving {
       every file in files {
@@ -296,7 +295,7 @@ fn set_aside(take dir: Holding, found: Survey) -> Moves {
 
   abandoned = found.families.filter(family => family.verdict is :abandoned)
   family_moves.set_aside(
-    edit dir,
+    edit mover,
     abandoned.map(family => family.members.map(member => member.file)),
   )
 }
@@ -306,11 +305,11 @@ fn withhold(reason: Literal) -> Moves {
   Moves { has_gaps: true }
 }
 
-fn restore(take dir: Holding, choice: restore_plan.Choice) -> Moves {
-  warn_of_gaps("DIR", choice.unreadable)
-  warn_of_gaps("the tree", choice.faults)
-  has_gaps = not choice.unreadable.is_empty() or not choice.faults.is_empty()
-  family_moves.restore(edit dir, choice.families, has_gaps)
+fn restore(take mover: Mover, plan: restore_plan.Plan) -> Moves {
+  warn_of_gaps("DIR", plan.unreadable)
+  warn_of_gaps("the tree", plan.faults)
+  has_gaps = not plan.unreadable.is_empty() or not plan.faults.is_empty()
+  family_moves.restore(edit mover, plan.families, has_gaps)
 }
 
 fn warn_of_gaps(place: Literal, gaps: [Unreadable]) {

@@ -1,4 +1,5 @@
-// Groups the files in DIR into families, and finds the ones that an export or --keep wants back.
+// Groups the files in the holding folder into families, and finds the ones that an export or --keep
+// wants back.
 import system
 import ./export { Record }
 import ./kinship { Kinship }
@@ -12,14 +13,14 @@ import ./timing { Window }
 import ./trace
 import ./tree { File, Identity, Listing, Tree, Unreadable }
 
-// `gap` is the error from a part of DIR in which the family may have another member.
-pub data Family { files: List<File>, is_wanted: Bool, gap: system.FsError? }
+// `gap` is the error from a part of the holding folder in which the family may have another member.
+pub data HeldFamily { files: List<File>, is_wanted: Bool, gap: system.FsError? }
 
-// `unreadable` has what couldn't be read of DIR. `faults` has the disk's failures in the tree,
-// which may have hidden a record's way to a family. `suspect_folders` has the tree's folders with a
-// sign of a move that restoring a protected file would wipe out.
-pub data Choice {
-  families: List<Family>,
+// `unreadable` has what couldn't be read of the holding folder. `faults` has the disk's failures in
+// the tree, which may have hidden a record's way to a family. `suspect_folders` has the tree's
+// folders with a sign of a move that restoring a protected file would wipe out.
+pub data Plan {
+  families: List<HeldFamily>,
   unreadable: List<Unreadable>,
   faults: List<Unreadable>,
   suspect_folders: Set<Text>,
@@ -29,25 +30,25 @@ pub data Choice {
 data Wanted { paths: Set<Text> = Set(), protected: Set<Text> = Set() }
 
 pub fn choose(
-  dir: Tree,
+  holding: Tree,
   uploads: Tree,
   exported: [Record],
   naming: Naming,
   window: Window,
   keep_rules: [KeepRule],
   wants_all: Bool,
-) -> Choice {
-  (in_dir, in_tree) = (dir.list(), uploads.walk())
+) -> Plan {
+  (in_holding, in_tree) = (holding.list(), uploads.walk())
   var faults = in_tree.unreadable.filter(failure => tree.is_fault(failure.error))
   wanted = if wants_all {
-    paths: List<Text> = in_dir.files.map(file => file.path)
+    paths: List<Text> = in_holding.files.map(file => file.path)
     matches = paths.filter(path => protection.is_protected(path, keep_rules))
     Wanted { paths: Set.of(paths), protected: Set.of(matches) }
   } else {
-    find_wanted(in_dir, in_tree, uploads, exported, naming, window, keep_rules, edit faults)
+    find_wanted(in_holding, in_tree, uploads, exported, naming, window, keep_rules, edit faults)
   }
 
-  families = group(in_dir, wanted.paths, naming)
+  families = group(in_holding, wanted.paths, naming)
   var arriving = List<Text>()
   for family in families {
     if family.files.any(file => wanted.protected.has(file.path)) {
@@ -57,22 +58,27 @@ pub fn choose(
 
   suspect_folders =
     moved_folders.suspects_above(arriving.map(path => path[..]), uploads, window, edit faults)
-  Choice { families, unreadable: in_dir.unreadable, faults, suspect_folders }
+  Plan { families, unreadable: in_holding.unreadable, faults, suspect_folders }
 }
 
-// A part of DIR that couldn't be read may itself be a file of a family, or a folder that has one.
-fn group(in_dir: Listing, wanted: Set<Text>, naming: Naming) -> List<Family> {
-  (files, gaps) = (in_dir.files, in_dir.unreadable)
+// A part of the holding folder that couldn't be read may itself be a file of a family, or a folder
+// that has one.
+fn group(in_holding: Listing, wanted: Set<Text>, naming: Naming) -> List<HeldFamily> {
+  (files, gaps) = (in_holding.files, in_holding.unreadable)
   errors = Map.of(gaps, gap => (gap.path, gap.error))
   paths: List<Text> = files.map(file => copy file.path) + gaps.map(gap => copy gap.path)
-  var families = List<Family>()
+  var families = List<HeldFamily>()
   for members in Kinship(paths, naming).families(List.filled(paths.size, false)) {
     seen = members.filter_map(at => files.get(at))
     if seen.is_empty() { continue }
 
     gap = members.first_where(at => at >= files.size).map(at => gaps[at - files.size].error)
       else error_above_kin(seen, errors, naming)
-    families.push(Family { files: seen, is_wanted: seen.any(file => wanted.has(file.path)), gap })
+    families.push(HeldFamily {
+      files: seen,
+      is_wanted: seen.any(file => wanted.has(file.path)),
+      gap,
+    })
   }
 
   families
@@ -100,10 +106,11 @@ fn error_above_kin(
   none
 }
 
-// Returns what a record or a pattern would keep, if all of DIR's files were in the tree. They're
-// traced along with the tree's own, since either may reach one by way of a link or of its kin.
+// Returns what a record or a pattern would keep, if all of the holding folder's files were in the
+// tree. They're traced along with the tree's own, since either may reach one by way of a link or of
+// its kin.
 fn find_wanted(
-  in_dir: Listing,
+  in_holding: Listing,
   take listing: Listing,
   uploads: Tree,
   exported: [Record],
@@ -115,13 +122,13 @@ fn find_wanted(
   // Where the tree has a file or a link already, that's still what a record leads to.
   var walked = Map.of(listing.files, file => (file.path, file.details))
   others = Set.of(listing.others)
-  for file in in_dir.files {
+  for file in in_holding.files {
     steps = [file.path[..]] + tree.folders_above(file.path)
     if not steps.any(step => others.has(step)) { _ = walked.get_or_insert(file.path, file.details) }
   }
 
-  listing.files.extend(in_dir.files)
-  for path, folder in in_dir.folders { _ = listing.folders.get_or_insert(path, folder) }
+  listing.files.extend(in_holding.files)
+  for path, folder in in_holding.folders { _ = listing.folders.get_or_insert(path, folder) }
 
   var verdicts = records.judge_all(exported, walked, uploads, window, edit faults)
   for at, edit verdict in verdicts {
@@ -150,7 +157,8 @@ fn find_wanted(
   wanted
 }
 
-// A link is broken for now if its folder is only in DIR, so this follows it by its spelling.
+// A link is broken for now if its folder is only in the holding folder, so this follows it by its
+// spelling.
 fn linked_folder(record: Record, listing: Listing) -> Identity? {
   for path in record.paths() {
     for place in lookalikes.destinations(path, listing)[1..] {

@@ -80,7 +80,7 @@ pub fn View.explore(edit self, area: Area, is_original: fn(Str) -> Bool) -> Cont
   contents
 }
 
-// The listing is asked before the disk, since in a restore it has DIR's files too.
+// The listing is asked before the disk, since in a restore it has the holding folder's files too.
 fn View.look(edit self, path: Str) -> Spot {
   way = ways.follow(path, @listing)
   end = way.end else return :nothing

@@ -1,5 +1,5 @@
 // Follows a path through the tree's links one at a time, as Linux does. It goes by the listing, so
-// it also works if the file at the end is lost or still in DIR.
+// it also works if the file at the end is lost or still in the holding folder.
 import ./tree { Listing }
 
 // Linux follows no more links than this in one path.

@@ -142,9 +142,9 @@ test "whenever an upload takes a member's place before its restore, its family s
   (member, operation) = (each(family_a), each(1..=200))
   with_small_hold(arguments => {
     (run, was_in_time) = run_with_pause(arguments, operation, () => {
-      is_in_dir = read_file("hold/{member}") is not none
-      if is_in_dir { upload(member) }
-      is_in_dir
+      is_held = read_file("hold/{member}") is not none
+      if is_held { upload(member) }
+      is_held
     })
 
     if operation == 200 { expect was_in_time is none }  // So no operation was left out.
@@ -185,9 +185,9 @@ test "a restore is incomplete if a wanted member goes between the listing and it
   operation = each(1..=200)
   with_small_hold(arguments => {
     (run, was_in_time) = run_with_pause(arguments, operation, () => {
-      is_in_dir = read_file("hold/thumbs/a_9.jpg") is not none
-      if is_in_dir { remove_file("hold/thumbs/a_9.jpg") }
-      is_in_dir
+      is_held = read_file("hold/thumbs/a_9.jpg") is not none
+      if is_held { remove_file("hold/thumbs/a_9.jpg") }
+      is_held
     })
 
     if was_in_time == true and run.stdout.contains("a_9") {
@@ -230,7 +230,7 @@ test "whatever kills a run or fails the disk, a restore then finds every file" w
     expect_each_on_a_side(files)
 
     // A power cut in a rename can leave a file on both sides, and then its family is `taken`.
-    (in_tree, in_dir) = (files_in("up"), files_in("hold"))
+    (in_tree, in_holding) = (files_in("up"), files_in("hold"))
     var found = List<Text>()
     for line in lines(run_command(back), "move") {
       is_doubled = line.paths().any(path => in_tree.has(path))
@@ -238,7 +238,7 @@ test "whatever kills a run or fails the disk, a restore then finds every file" w
       found.append(line.paths())
     }
 
-    expect found.sorted() == in_dir
+    expect found.sorted() == in_holding
 
     // The simulation may cut the power again, which can return to DIR what the killed run moved.
     expect_each_on_a_side(files)

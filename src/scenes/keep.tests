@@ -296,11 +296,11 @@ test "a file that matches brings its family back, and protects it" with scenario
 }
 
 test "a restore wants a family that would join a match in the tree" with scenarios {
-  (in_tree, in_dir) = each((placeholder[0], placeholder[1]), (placeholder[1], placeholder[0]))
+  (in_tree, in_holding) = each((placeholder[0], placeholder[1]), (placeholder[1], placeholder[0]))
   with_shop([in_tree], () => {
-    hold([in_dir, "b.jpg"])
+    hold([in_holding, "b.jpg"])
     run = run_command(keeping(restoring([]), [in_tree]))
-    expect moves(run) == ["held b.jpg", "restored {in_dir}"] and run.exit_code == 0
+    expect moves(run) == ["held b.jpg", "restored {in_holding}"] and run.exit_code == 0
   })
 }
 

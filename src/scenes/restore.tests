@@ -8,16 +8,16 @@ import ./support/spellings { AwkwardName, Misspelling, text_of }
 
 fn expect_restore_to_match(
   in_tree: [Photo],
-  in_dir: [Photo],
+  in_holding: [Photo],
   recorded: [Photo],
   shields: [Shield],
   wants_all: Bool,
 ) {
-  wanted = model_kept(in_tree + in_dir, recorded)
-    + in_dir.filter(photo => model_shield(shields, photo, in_tree + in_dir) is not none)
+  wanted = model_kept(in_tree + in_holding, recorded)
+    + in_holding.filter(photo => model_shield(shields, photo, in_tree + in_holding) is not none)
   var expected = Set<Text>(), restored = List<Photo>()
-  for photo in Photo.all.filter(photo => in_dir.has(photo)).sorted_by(photo => photo.path) {
-    family = model_family([photo], among: in_dir)
+  for photo in Photo.all.filter(photo => in_holding.has(photo)).sorted_by(photo => photo.path) {
+    family = model_family([photo], among: in_holding)
     verdict = if not wants_all and not family.any(member => wanted.has(member)) {
       "held"
     } else if family.any(member => in_tree.has(member)) {
@@ -31,14 +31,14 @@ fn expect_restore_to_match(
   }
 
   with_shop(in_tree.map(photo => photo.path), () => {
-    hold(in_dir.map(photo => photo.path))
+    hold(in_holding.map(photo => photo.path))
     patterns = shields.map(shield => shield.pattern)
     arguments = keeping(restoring(recorded.map(photo => photo.path)), patterns)
     run = run_command("{arguments} {if wants_all { "--all" } else { "" }}")
     expect moves(run) == expected.keys()
     expect (run.exit_code == 3) == expected.any(move => move.starts_with("taken"))
     expect files_in("up") == paths_of(in_tree + restored)
-    expect files_in("hold") == paths_of(in_dir.filter(photo => not restored.has(photo)))
+    expect files_in("hold") == paths_of(in_holding.filter(photo => not restored.has(photo)))
     expect in_tree.all(photo => read_file("up/{photo.path}") == "jpg")
   })
 }
@@ -108,24 +108,24 @@ test "a restore with a bad DIR, a short export or options that don't go together
 
 test "a restore matches a plain model" (
   in_tree: List<Photo>,
-  in_dir: List<Photo>,
+  in_holding: List<Photo>,
   recorded: List<Photo>,
   shields: List<Shield>,
   wants_all: Bool,
 ) with scenarios {
-  expect_restore_to_match(in_tree, in_dir, recorded, shields, wants_all)
+  expect_restore_to_match(in_tree, in_holding, recorded, shields, wants_all)
 }
 
 // With generated lists, a record or a match in DIR is nearly always there to want a family anyway.
 test "a restore of photos that only --keep wants matches the model, however they're divided"
     with scenarios {
-  var in_tree = List<Photo>(), in_dir = List<Photo>()
+  var in_tree = List<Photo>(), in_holding = List<Photo>()
   for photo in Photo.all {
-    if each(true, false) { in_tree.push(photo) } else { in_dir.push(photo) }
+    if each(true, false) { in_tree.push(photo) } else { in_holding.push(photo) }
   }
 
   recorded: List<Photo> = each([], [Photo.a_jpg])
-  expect_restore_to_match(in_tree, in_dir, recorded, [each(Shield.all)], wants_all: false)
+  expect_restore_to_match(in_tree, in_holding, recorded, [each(Shield.all)], wants_all: false)
 }
 
 test "however a record misspells a name, just its family is restored" (
