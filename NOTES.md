@@ -18,7 +18,7 @@
     export began.
 11. A family moves whole or not at all, with or without `--keep`, and no move follows a link below the top
     of either folder.
-12. A file that matches a `--keep` pattern is never called an orphan or set aside, nor is any of its family.
+12. A file that matches a `--keep` pattern is never called an orphan or set aside, nor is any of its cluster.
 13. `--keep` never makes an orphan of a file that wouldn't be one without it. After a restore, that's
     said of the tree that the restore leaves, which is the one that its survey judges.
 14. README.md's routine never deletes DIR unless a restore has just brought back everything that's wanted.
@@ -66,7 +66,7 @@
   `not_a_file` and `unreadable` records too.
 - A record also names the folder that it reaches by a link, or in another case on a disk that ignores
   it. A URL names a folder at either of its paths.
-- Only regular files join a match's family together. A lost original or a link doesn't, though two sizes
+- Only regular files join a cluster together. A lost original or a link doesn't, though two sizes
   by one rule are joined without their original.
 
 ### Links and other disks

@@ -50,7 +50,7 @@ their kin are `lookalike`, if no surer verdict applies.
 | `--margin 10m` | Files that changed this shortly before the export are too recent as well. Make it longer than an upload can wait for its record, plus any difference between the clocks. |
 | `--settle 30s` | If files are missing, the survey waits until this long after the export before it looks again. |
 | `--set-aside DIR` | After the survey, moves each `abandoned` family to the same paths below DIR. It needs `--rows`. |
-| `--restore DIR` | Before the survey, puts back each family in DIR that has a member which would be `referenced`, `thumbnail`, `relative` or `lookalike` in the tree, or which would be in the family of a `--keep` match there. |
+| `--restore DIR` | Before the survey, puts back each family in DIR that has a member which would be `referenced`, `thumbnail`, `relative` or `lookalike` in the tree, or which would be in the cluster of a `--keep` match there. |
 | `--all` | With `--restore`, puts back every family. |
 
 **The rules** have a line `ORIGINAL -> THUMBNAIL` for each way of naming a thumbnail. A line that
@@ -74,7 +74,7 @@ it of another file there or of a recorded path. The report and the exit code sta
 it stops `--set-aside`.
 
 **A `--keep` pattern** is written like one side of a rule, such as `{dir/}.htaccess` or `tmp/{dir/}{name}`,
-and is refused if a side would be. A match keeps its whole family, which is all the files that the rules
+and is refused if a side would be. A match keeps its whole cluster, which is all the files that the rules
 join to it, even if it or they are kept for another reason. A pattern that `matches no file` in the tree gets
 a warning, which changes neither the report nor the exit code, and stops no move.
 
@@ -156,7 +156,7 @@ that isn't UTF-8 is written as `{"hex":"…"}`.
 | | `relative` | A record names a thumbnail of it, or of its original if that's still there, or may be behind a link that the survey can't see through. |
 | | `lookalike` | A record may have meant it or its kin, with another prefix, case or encoding, by a broken link, or by a part of its path. |
 | | `behind_link` | A link leads to it or its kin, or to a folder above. |
-| | `protected` | Nothing else keeps it, but it or its family matches `--keep`. The line gives the first `pattern` that matches it, or else the first that matches any of its family. |
+| | `protected` | Nothing else keeps it, but it or its cluster matches `--keep`. The line gives the first `pattern` that matches it, or else the first that matches any of its cluster. |
 | `family` | `abandoned` | These are the orphans: nothing refers to them, and all are older than the export. |
 | | `too_recent` | A member has a `doubt`, which is `changed`, `vanished` or `maybe_moved`. |
 | | `undecided` | A member couldn't be looked at again, or the disk failed or the tree was replaced during the survey. |

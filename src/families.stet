@@ -11,8 +11,8 @@ pub type Doubt = changed | vanished | maybe_moved | unreadable
 
 pub type Verdict = abandoned | too_recent | undecided
 
-// `doubts` has an entry for each member. The members' `kindred` may have kept files in it too.
-pub data Family { verdict: Verdict, members: List<Member>, doubts: List<Doubt?>, kindred: Size }
+// `doubts` has an entry for each member. The members' `cluster` may have kept files in it too.
+pub data Family { verdict: Verdict, members: List<Member>, doubts: List<Doubt?>, cluster: Size }
 
 // The walk may have taken hours, so each file is looked at once more.
 pub fn look_again(files: [File], group: [Size], uploads: Tree) -> List<Member> {
@@ -26,12 +26,12 @@ pub fn look_again(files: [File], group: [Size], uploads: Tree) -> List<Member> {
 // After a fault elsewhere in the survey, no family is called abandoned.
 pub fn judge(
   take members: List<Member>,
-  kindred: Size,
+  cluster: Size,
   moved: MovedFolders,
   had_fault: Bool,
   window: Window,
 ) -> Family {
-  claim result.members == old members and result.kindred == kindred
+  claim result.members == old members and result.cluster == cluster
   claim (result.verdict is :abandoned)
     == (not had_fault and every member in result.members {
       is_untouched_since(member, window.cutoff()) and not moved.covers(member.file.path)
@@ -48,7 +48,7 @@ pub fn judge(
     :too_recent
   }
 
-  Family { verdict, members, doubts, kindred }
+  Family { verdict, members, doubts, cluster }
 }
 
 fn doubt_about(member: Member, may_have_moved: Bool, window: Window) -> Doubt? {

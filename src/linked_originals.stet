@@ -1,10 +1,10 @@
 // Finds the originals that the walk doesn't list, since a link is on their path.
 import ./export { Record }
-import ./kinship { Kinship }
 import ./naming { Key, Naming, Overlap }
 import ./pattern { Area }
 import ./records
 import ./server_view { Original, View }
+import ./thumbnail_graph { ThumbnailGraph }
 import ./trace
 import ./tree { Identity, Listing, Tree, Unreadable }
 import ./ways
@@ -27,22 +27,22 @@ pub fn add_to(
   verdicts: [records.Verdict],
   naming: Naming,
   uploads: Tree,
-) -> (Kinship, Added) {
+) -> (ThumbnailGraph, Added) {
   claim trace.only_grew(old paths, paths)
   claim result.0.is_of(paths, naming)
 
   var added = Added {}
-  if listing.targets.is_empty() { return (Kinship(paths, naming), added) }
+  if listing.targets.is_empty() { return (ThumbnailGraph(paths, naming), added) }
 
   var view = View(listing, uploads), known = Set<Text>(), has_more = true
   loop {
-    kin = Kinship(paths, naming)
-    if not has_more { return (kin, added) }
+    graph = ThumbnailGraph(paths, naming)
+    if not has_more { return (graph, added) }
 
     all_seeds = seeds + added.passed_by.keys()
-    ties = kin.ties(all_seeds)
+    ties = graph.ties(all_seeds)
     var recorded = Set<Key>(), untied = Set<Key>()
-    for at in kin.thumbnails_above(all_seeds) {
+    for at in graph.thumbnails_above(all_seeds) {
       recorded.extend(naming.keys_as_thumbnail(paths[at]))
     }
 
@@ -73,7 +73,7 @@ pub fn add_to(
       paths.push(original.path)
     }
 
-    if paths.size == first_new { return (kin, added) }
+    if paths.size == first_new { return (graph, added) }
   }
 }
 

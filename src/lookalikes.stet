@@ -1,12 +1,12 @@
-// Finds the files that a record may have meant, and their kin.
+// Finds the files that a record may have meant, with their thumbnails and relatives.
 //
 // The file that was meant may be lost, so it isn't enough to look for its name. Instead the rules
 // are applied again, with the paths and the rules themselves spelled loosely.
 import ./export { Record }
-import ./kinship { Kinship }
 import ./naming { Naming }
 import ./records
 import ./spelling
+import ./thumbnail_graph { ThumbnailGraph }
 import ./tree { Listing }
 import ./ways { Trail }
 
@@ -43,7 +43,7 @@ pub fn find(
     nodes.push(guess)
   }
 
-  ties = Kinship(nodes, naming.loose()).ties(seeds)
+  ties = ThumbnailGraph(nodes, naming.loose()).ties(seeds)
   for node, path in their_paths {
     if ties[node] is some(tie) { found[path] = their_records[tie.seed] }
   }

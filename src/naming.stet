@@ -101,7 +101,7 @@ pub fn Naming.originals_of(self, key: Key) -> Pattern? {
 
 // Returns patterns for all that the rules join directly to a path: its thumbnails, its originals
 // and its other sizes.
-pub fn Naming.kin_of(self, path: Str) -> List<Pattern> {
+pub fn Naming.joined_to(self, path: Str) -> List<Pattern> {
   above = @keys_as_thumbnail(path)
   (@keys_as_original(path) + above).filter_map(
     key => @thumbnails[rule_of(key)].pattern.filled(@values_of(key))

@@ -32,9 +32,9 @@ fn parse_pattern(typed: Str) -> Pattern {
   Pattern.parse(typed.trim()) catch e { fail BadKeepRule { typed, message: "{e.message}" } }
 }
 
-// Keeps each kindred that has a match, and takes out its families.
+// Keeps each cluster that has a match, and takes out its families.
 pub fn protect(take found: Survey, rules: [KeepRule]) -> Survey {
-  proved require survey.keeps_families_in_kindreds(found)
+  proved require survey.keeps_families_in_clusters(found)
   claim every family in result.families { has_no_match(family, rules) }
   claim comes_from(result, old found)
   claim if survey.leaves_none_out(old found) { survey.leaves_none_out(result) }
@@ -42,23 +42,23 @@ pub fn protect(take found: Survey, rules: [KeepRule]) -> Survey {
 
   if rules.is_empty() { return found }
 
-  patterns = first_patterns(found.listing.files, found.kindreds, rules)
+  patterns = first_patterns(found.listing.files, found.clusters, rules)
   for at, file in found.listing.files {
     invariant every done in 0..at {
-      if patterns.has(found.kindreds[done]) { found.keeps[done] is not none }
+      if patterns.has(found.clusters[done]) { found.keeps[done] is not none }
     }
 
-    if found.keeps[at] is none and patterns.get(found.kindreds[at]) is some(of_kindred) {
+    if found.keeps[at] is none and patterns.get(found.clusters[at]) is some(of_cluster) {
       own = rules.first_where(rule => rule.pattern.matches(file.path))
-      found.keeps[at] = Keep.protected(own?.typed else of_kindred)
+      found.keeps[at] = Keep.protected(own?.typed else of_cluster)
     }
   }
 
   var left = List<Family>()
   for at, family in found.families {
-    invariant every done in found.families[..at] { patterns.has(done.kindred) or left.has(done) }
+    invariant every done in found.families[..at] { patterns.has(done.cluster) or left.has(done) }
 
-    if patterns.has(family.kindred) {
+    if patterns.has(family.cluster) {
       found.listing.unreadable.append(unreadable_members(family))
     } else {
       left.push(family)
@@ -69,23 +69,23 @@ pub fn protect(take found: Survey, rules: [KeepRule]) -> Survey {
   found
 }
 
-// For each kindred that has a match, returns the first pattern that matches any of its files.
-pub fn first_patterns(files: [File], kindreds: [Size], rules: [KeepRule]) -> Map<Size, Text> {
-  require kindreds.size == files.size
-  claim every at in 0..files.size { result.has(kindreds[at]) or fits_none(files[at].path, rules) }
+// For each cluster that has a match, returns the first pattern that matches any of its files.
+pub fn first_patterns(files: [File], clusters: [Size], rules: [KeepRule]) -> Map<Size, Text> {
+  require clusters.size == files.size
+  claim every at in 0..files.size { result.has(clusters[at]) or fits_none(files[at].path, rules) }
 
   var patterns = Map<Size, Text>()
   for done, rule in rules {
     for at, file in files {
       invariant every other in 0..files.size {
-        patterns.has(kindreds[other]) or fits_none(files[other].path, rules[..done])
+        patterns.has(clusters[other]) or fits_none(files[other].path, rules[..done])
       }
 
       invariant every other in 0..at {
-        patterns.has(kindreds[other]) or fits_none(files[other].path, rules[..done + 1])
+        patterns.has(clusters[other]) or fits_none(files[other].path, rules[..done + 1])
       }
 
-      if rule.pattern.matches(file.path) { _ = patterns.get_or_insert(kindreds[at], rule.typed) }
+      if rule.pattern.matches(file.path) { _ = patterns.get_or_insert(clusters[at], rule.typed) }
     }
   }
 

@@ -2,13 +2,13 @@
 // wants back.
 import system
 import ./export { Record }
-import ./kinship { Kinship }
 import ./lookalikes
 import ./moved_folders
 import ./naming { Naming }
 import ./protection { KeepRule }
 import ./records
 import ./spelling
+import ./thumbnail_graph { ThumbnailGraph }
 import ./timing { Window }
 import ./trace
 import ./tree { File, Identity, Listing, Tree, Unreadable }
@@ -68,12 +68,12 @@ fn group(in_holding: Listing, wanted: Set<Text>, naming: Naming) -> List<HeldFam
   errors = Map.of(gaps, gap => (gap.path, gap.error))
   paths: List<Text> = files.map(file => copy file.path) + gaps.map(gap => copy gap.path)
   var families = List<HeldFamily>()
-  for members in Kinship(paths, naming).families(List.filled(paths.size, false)) {
+  for members in ThumbnailGraph(paths, naming).families(List.filled(paths.size, false)) {
     seen = members.filter_map(at => files.get(at))
     if seen.is_empty() { continue }
 
     gap = members.first_where(at => at >= files.size).map(at => gaps[at - files.size].error)
-      else error_above_kin(seen, errors, naming)
+      else error_near(seen, errors, naming)
     families.push(HeldFamily {
       files: seen,
       is_wanted: seen.any(file => wanted.has(file.path)),
@@ -85,13 +85,9 @@ fn group(in_holding: Listing, wanted: Set<Text>, naming: Naming) -> List<HeldFam
 }
 
 // Returns the error of a folder below which the rules could put more of these files' family.
-fn error_above_kin(
-  files: [File],
-  errors: Map<Text, system.FsError>,
-  naming: Naming,
-) -> system.FsError? {
+fn error_near(files: [File], errors: Map<Text, system.FsError>, naming: Naming) -> system.FsError? {
   if errors.is_empty() { return none }
-  for pattern in files.flat_map(file => naming.kin_of(file.path)) {
+  for pattern in files.flat_map(file => naming.joined_to(file.path)) {
     area = pattern.area() else continue
     for folder in [area.folder[..]] + tree.folders_above(area.folder) {
       if errors.get(folder) is some(error) { return error }
@@ -108,7 +104,7 @@ fn error_above_kin(
 
 // Returns what a record or a pattern would keep, if all of the holding folder's files were in the
 // tree. They're traced along with the tree's own, since either may reach one by way of a link or of
-// its kin.
+// a rule.
 fn find_wanted(
   in_holding: Listing,
   take listing: Listing,
@@ -144,10 +140,10 @@ fn find_wanted(
 
   traced = trace.trace(listing, exported, verdicts, naming, uploads)
   faults.extend(traced.faults)
-  patterns = protection.first_patterns(listing.files, traced.kindreds, keep_rules)
+  patterns = protection.first_patterns(listing.files, traced.clusters, keep_rules)
   var wanted = Wanted {}
   for at, file in listing.files {
-    is_protected = patterns.has(traced.kindreds[at])
+    is_protected = patterns.has(traced.clusters[at])
     if is_protected { wanted.protected.add(file.path) }
     if is_protected or traced.keeps[at] is some(reason) and reason is not :behind_link(_) {
       wanted.paths.add(file.path)

@@ -13,7 +13,7 @@ pub data Survey {
   listing: Listing,
   verdicts: List<records.Verdict>,  // one for each record
   keeps: List<Keep?>,               // one for each file
-  kindreds: List<Size>,             // one for each file, shared by all that the rules join to it
+  clusters: List<Size>,             // the number of each file's cluster
   families: List<Family>,           // the files that aren't kept
   unused_rules: List<Int>,          // the lines of the rules by which no file is a thumbnail
 }
@@ -58,7 +58,7 @@ pub fn run(
 
   // No file is left out: each that isn't kept is in a family, and is looked at again.
   claim if succeeds { leaves_none_out(result) }
-  claim if succeeds { keeps_families_in_kindreds(result) }
+  claim if succeeds { keeps_families_in_clusters(result) }
 
   claim if succeeds {
     every family in result.families {
@@ -96,14 +96,14 @@ pub fn run(
   if uploads.check_top(listing) is some(failure) { listing.unreadable.push(failure) }
   had_fault = met_fault(listing, verdicts, strays)
   judged = List.filled_by(strays.size, at => {
-    families.judge(strays[at], traced.kindreds[traced.strays[at][0]], moved, had_fault, window)
+    families.judge(strays[at], traced.clusters[traced.strays[at][0]], moved, had_fault, window)
   })
 
   Survey {
     listing,
     verdicts,
     keeps: traced.keeps,
-    kindreds: traced.kindreds,
+    clusters: traced.clusters,
     families: judged,
     unused_rules: traced.unused_rules,
   }
@@ -112,18 +112,18 @@ pub fn run(
 pub spec fn leaves_none_out(found: Survey) -> Bool {
   found.keeps.size == found.listing.files.size and every at in 0..found.keeps.size {
     found.keeps[at] is not none or any family in found.families {
-      found.kindreds.get(at) == family.kindred
+      found.clusters.get(at) == family.cluster
         and any member in family.members { member.file == found.listing.files[at] }
     }
   }
 }
 
-// Each member of a family is one of the files, and has the family's kindred.
-pub spec fn keeps_families_in_kindreds(found: Survey) -> Bool {
-  found.kindreds.size == found.listing.files.size and every family in found.families {
+// Each member of a family is one of the files, and has the family's cluster.
+pub spec fn keeps_families_in_clusters(found: Survey) -> Bool {
+  found.clusters.size == found.listing.files.size and every family in found.families {
     every member in family.members {
-      any at in 0..found.kindreds.size {
-        found.listing.files[at] == member.file and found.kindreds[at] == family.kindred
+      any at in 0..found.clusters.size {
+        found.listing.files[at] == member.file and found.clusters[at] == family.cluster
       }
     }
   }

@@ -1,33 +1,32 @@
 // Traces each file back to a record.
 import ./export { Record }
-import ./kinship { Kinship, Relation, Tie }
 import ./linked_originals { Added }
 import ./lookalikes
 import ./naming { Naming }
 import ./partial_paths
 import ./records
+import ./thumbnail_graph { ThumbnailGraph, Relation, Tie }
 import ./tree { File, Identity, Listing, Tree, Unreadable }
 import ./ways
 
 // Why a file is kept. `record` is a position in the export. `is_by_path` is false if the record
-// leads to the file or its kin only under another name, such as a hard link.
+// is only tied to the file under another name, such as a hard link.
 pub type Keep =
   | recorded(relation: Relation, record: Size, is_by_path: Bool)
-  // A record may have meant this file or its kin, but doesn't lead to it.
+  // The file is tied to one that a record may have meant, but doesn't lead to.
   | lookalike(record: Size)
   // The same, by a part of its path or by a URL that didn't need decoding. It's reported alike.
   | guessed(record: Size)
-  | behind_link(link: Text)   // It or its kin has a second path, which the rules may go by.
-  | protected(pattern: Text)  // It or its kin matches --keep, and nothing else keeps it.
+  | behind_link(link: Text)   // It's tied to a file with a second path, which the rules may go by.
+  | protected(pattern: Text)  // Its cluster has a match for --keep, and nothing else keeps it.
 
 // `keeps` has an entry for each file, which is none if nothing refers to it. `strays` has the
-// positions of those files, grouped into families. `kindreds` has a number for each file, which it
-// shares with all that the rules join to it, whether or not they're kept. `unused_rules` has the
-// line of each rule by which no file is a thumbnail.
+// positions of those files, grouped into families. `clusters` has the number of each file's
+// cluster. `unused_rules` has the line of each rule by which no file is a thumbnail.
 pub data Traced {
   keeps: List<Keep?>,
   strays: List<List<Size>>,
-  kindreds: List<Size>,
+  clusters: List<Size>,
   unused_rules: List<Int>,
   faults: List<Unreadable>,  // the disk's failures, in looking behind links
 }
@@ -50,8 +49,8 @@ pub fn trace(
     every file in family { file < listing.files.size and result.keeps[file] is none }
   }
 
-  claim result.kindreds.size == listing.files.size
-  claim every family in result.strays { kinship.is_one_kindred(family, result.kindreds) }
+  claim result.clusters.size == listing.files.size
+  claim every family in result.strays { thumbnail_graph.is_one_cluster(family, result.clusters) }
   claim every file in 0..listing.files.size {
     result.keeps[file] is not none or any family in result.strays { family.has(file) }
   }
@@ -72,7 +71,7 @@ pub fn trace(
   linked = linked_files(listing)
 
   seeds = references.map(reference => reference.path)
-  (kin, added) =
+  (graph, added) =
     linked_originals.add_to(edit paths, seeds, listing, exported, verdicts, naming, uploads)
   references.append(added.passed_by.map((path, record) => Reference {
     path,
@@ -80,17 +79,17 @@ pub fn trace(
     is_by_path: false,
   }))
 
-  sure = kin.ties(references.map(reference => reference.path))
-  by_guess = kin.ties(guesses.map(reference => reference.path))
-  by_link = kin.ties(linked.map(file => file.path))
-  by_original = kin_of_originals(files, added, kin, sure)
+  sure = graph.ties(references.map(reference => reference.path))
+  by_guess = graph.ties(guesses.map(reference => reference.path))
+  by_link = graph.ties(linked.map(file => file.path))
+  by_original = tied_to_originals(files, added, graph, sure)
   prove ties_all(named, files, sure, naming)
   prove ties_all(untried, files, by_guess, naming)
 
-  // A lookalike may be tied to a URL only by way of the URL's own kin, so those are searched too.
+  // A lookalike may be tied to a URL only by way of a kept file, so those are searched too.
   urls = (references + guesses).filter(reference => exported[reference.record].decoded is not none)
   var searched = List<Str>()
-  for file, by_url in kin.ties(urls.map(reference => reference.path))[..files.size] {
+  for file, by_url in graph.ties(urls.map(reference => reference.path))[..files.size] {
     if sure[file] is none or by_url is not none { searched.push(files[file].path) }
   }
 
@@ -114,11 +113,11 @@ pub fn trace(
   }
 
   is_kept = List.filled_by(paths.size, path => path >= files.size or keeps[path] is not none)
-  in_use = kin.rules_in_use(paths, files.size, added.assumed)
+  in_use = graph.rules_in_use(paths, files.size, added.assumed)
   unused_rules = naming.lines.filter(line => not in_use.has(line))
-  strays = kin.families(is_kept)
-  kindreds = kin.kindreds(files.size)
-  Traced { keeps, strays, kindreds: kindreds[..files.size], unused_rules, faults: added.faults }
+  strays = graph.families(is_kept)
+  clusters = graph.clusters(files.size)
+  Traced { keeps, strays, clusters: clusters[..files.size], unused_rules, faults: added.faults }
 }
 
 // A file is kept if a record names it or any of its possible originals, as written or as a URL.
@@ -282,9 +281,14 @@ fn link_to(file: File, listing: Listing) -> Text? {
   none
 }
 
-// An original behind a link may be one of the tree's files, under another name. Returns those files
-// and their kin, each with the seed that the original is tied to.
-fn kin_of_originals(files: [File], added: Added, kin: Kinship, sure: [Tie?]) -> Map<Size, Size> {
+// An original behind a link may be one of the tree's files, under another name. Returns all that's
+// tied to those files, each with the seed that the original is tied to.
+fn tied_to_originals(
+  files: [File],
+  added: Added,
+  graph: ThumbnailGraph,
+  sure: [Tie?],
+) -> Map<Size, Size> {
   var found = List<Size>(), their_seeds = List<Size>()
   for path, file in files {
     original = added.files.get(file.details.identity) else continue
@@ -294,7 +298,7 @@ fn kin_of_originals(files: [File], added: Added, kin: Kinship, sure: [Tie?]) -> 
   }
 
   var seeds = Map<Size, Size>()
-  for path, tie in kin.ties(found)[..files.size] {
+  for path, tie in graph.ties(found)[..files.size] {
     if tie is some(by_file) { seeds[path] = their_seeds[by_file.seed] }
   }
 

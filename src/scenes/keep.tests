@@ -55,7 +55,7 @@ test "a protected file's line gives the first pattern that matches" with scenari
   })
 }
 
-test "a protected file's line gives its own first pattern, or else its family's" with scenarios {
+test "a protected file's line gives its own first pattern, or else its cluster's" with scenarios {
   with_shop(placeholder + ["index.html", "thumbs/placeholder_800.jpg"], () => {
     patterns: List<Str> = ["index.html", large, "placeholder.png"]
     expect kept(run_command(keeping(each(Age.all).arguments([]), patterns))) == [
@@ -138,7 +138,7 @@ test "a pattern that matches no regular file gets a warning, which changes nothi
   })
 }
 
-test "--keep protects the family of each match, and changes no more" (
+test "--keep protects the cluster of each match, and changes no more" (
   older: List<Photo>,
   newer: List<Photo>,
   recorded: List<Photo>,
@@ -172,7 +172,7 @@ test "--keep protects the family of each match, and changes no more" (
   })
 }
 
-test "a recent file protects its old family" with scenarios {
+test "a recent file protects the old files of its cluster" with scenarios {
   (protected, other) = each(("a.jpg", "thumbs/a_9.jpg"), ("thumbs/a_9.jpg", "a.jpg"))
   with_shop([other], () => {
     arguments = setting_aside([])
@@ -183,7 +183,7 @@ test "a recent file protects its old family" with scenarios {
   })
 }
 
-test "a protected file still joins a family together" with scenarios {
+test "a protected file still joins a cluster together" with scenarios {
   with_shop(["a.jpg", "thumbs/a_9.jpg"], () => {
     arguments = export_paths([])
     upload("a.png")
@@ -254,7 +254,7 @@ test "a protected file isn't set aside, though the rest of its folder is" with s
   })
 }
 
-test "a match keeps its whole family from being set aside" with scenarios {
+test "a match keeps its whole cluster from being set aside" with scenarios {
   pattern = each(placeholder)
   with_shop(placeholder + ["b.jpg"], () => {
     run = run_command(keeping(setting_aside([]), [pattern]))

@@ -1,7 +1,7 @@
 // What --restore puts back, and when it's refused.
 import server/scenarios { read_file, run_command }
 import ./support/commands { Age, cdn, expect_refusal, keeping, long_ago, restoring }
-import ./support/photos { Photo, Shield, model_family, model_kept, model_shield, paths_of }
+import ./support/photos { Photo, Shield, model_joined, model_kept, model_shield, paths_of }
 import ./support/reports { families, kept, moves, verdicts }
 import ./support/shop { disk_changes, files_in, hold, with_shop }
 import ./support/spellings { AwkwardName, Misspelling, text_of }
@@ -17,7 +17,7 @@ fn expect_restore_to_match(
     + in_holding.filter(photo => model_shield(shields, photo, in_tree + in_holding) is not none)
   var expected = Set<Text>(), restored = List<Photo>()
   for photo in Photo.all.filter(photo => in_holding.has(photo)).sorted_by(photo => photo.path) {
-    family = model_family([photo], among: in_holding)
+    family = model_joined([photo], among: in_holding)
     verdict = if not wants_all and not family.any(member => wanted.has(member)) {
       "held"
     } else if family.any(member => in_tree.has(member)) {

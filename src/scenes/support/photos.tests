@@ -35,7 +35,7 @@ pub fn model_kept(on_disk: [Photo], recorded: [Photo]) -> List<Photo> {
 }
 
 // Adds the photos that the rules join to these, by way of the others.
-pub fn model_family(start: [Photo], among: [Photo]) -> List<Photo> {
+pub fn model_joined(start: [Photo], among: [Photo]) -> List<Photo> {
   grown(start, (known, photo) => {
     are_sizes = known.source is not none and known.source == photo.source
     among.has(photo) and (are_sizes or is_made_from(known, photo) or is_made_from(photo, known))
@@ -55,9 +55,9 @@ pub table Shield | pattern: Str               | paths: List<Str> {
   starred        | "*.jpg"                    | []
 }
 
-// Returns the first pattern that matches the photo, or else the first that matches its family.
+// Returns the first pattern that matches the photo, or else the first that matches its cluster.
 pub fn model_shield(shields: [Shield], photo: Photo, among: [Photo]) -> Shield? {
-  family = model_family([photo], among)
+  cluster = model_joined([photo], among)
   shields.first_where(shield => shield.paths.has(photo.path))
-    else shields.first_where(shield => family.any(member => shield.paths.has(member.path)))
+    else shields.first_where(shield => cluster.any(member => shield.paths.has(member.path)))
 }

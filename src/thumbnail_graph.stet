@@ -1,4 +1,5 @@
-// Which paths may have been made from which.
+// Which paths may have been made from which. A path is tied to its thumbnails and its relatives,
+// and README.md says what those are, and what a family and a cluster are.
 //
 // The graph has a node for each path, and after those, one for each key that some path has as a
 // thumbnail. An original leads to its keys, and a key leads to its thumbnails. That takes far fewer
@@ -8,7 +9,12 @@ import ./graph { Edges }
 import ./naming { Key, Naming }
 
 // `rule_lines` has the line of each key's rule.
-pub type Kinship { pub readonly path_count: Size, down: Edges, up: Edges, rule_lines: List<Int> }
+pub type ThumbnailGraph {
+  pub readonly path_count: Size,
+  down: Edges,
+  up: Edges,
+  rule_lines: List<Int>,
+}
 
 pub type Relation =
   | itself
@@ -19,7 +25,7 @@ pub type Relation =
 pub data Tie { relation: Relation, seed: Size }
 
 // The graph leads from one path to the other, by way of a key.
-pub spec fn Kinship.joins(self, original: Int, thumbnail: Int) -> Bool {
+pub spec fn ThumbnailGraph.joins(self, original: Int, thumbnail: Int) -> Bool {
   0 <= original < @down.size and any key in @down[original] { leads_to(@down, key, thumbnail) }
 }
 
@@ -28,7 +34,7 @@ spec fn leads_to(edges: [List<Size>], from: Int, to: Int) -> Bool {
 }
 
 // The graph has just these paths, and joins each to all that may be its thumbnails.
-pub spec fn Kinship.is_of(self, paths: [Text], naming: Naming) -> Bool {
+pub spec fn ThumbnailGraph.is_of(self, paths: [Text], naming: Naming) -> Bool {
   @path_count == paths.size and every original in 0..paths.size {
     every thumbnail in 0..paths.size {
       if naming.may_be_thumbnail(paths[original], paths[thumbnail]) { @joins(original, thumbnail) }
@@ -36,7 +42,7 @@ pub spec fn Kinship.is_of(self, paths: [Text], naming: Naming) -> Bool {
   }
 }
 
-pub fn Kinship.new(paths: [Text], naming: Naming) -> Kinship {
+pub fn ThumbnailGraph.new(paths: [Text], naming: Naming) -> ThumbnailGraph {
   claim result.is_of(paths, naming)
 
   var key_nodes = Map<Key, Size>(), down = List.filled(paths.size, List<Size>())
@@ -85,7 +91,7 @@ pub fn Kinship.new(paths: [Text], naming: Naming) -> Kinship {
   }
 
   rule_lines = key_nodes.map((key, _) => naming.line_of(key))
-  Kinship { path_count: paths.size, up: graph.reversed(down), down, rule_lines }
+  ThumbnailGraph { path_count: paths.size, up: graph.reversed(down), down, rule_lines }
 }
 
 // Each of a thumbnail's keys has a node, which leads to it.
@@ -113,7 +119,7 @@ spec fn are_linked(
 }
 
 // For each path, returns how it's tied to one of the seeds, if it is. A seed is a path's position.
-pub fn Kinship.ties(self, seeds: [Size]) -> List<Tie?> {
+pub fn ThumbnailGraph.ties(self, seeds: [Size]) -> List<Tie?> {
   claim result.size == @path_count
   claim every seed in seeds { seed < result.size and result[seed] is not none }
   claim every seed in seeds {
@@ -143,7 +149,7 @@ pub fn Kinship.ties(self, seeds: [Size]) -> List<Tie?> {
 }
 
 // Returns the paths that read as thumbnails, among the seeds and what those may be made from.
-pub fn Kinship.thumbnails_above(self, seeds: [Size]) -> List<Size> {
+pub fn ThumbnailGraph.thumbnails_above(self, seeds: [Size]) -> List<Size> {
   var found = List<Size>()
   for node, mark in graph.reach(@up, seeds)[..@path_count] {
     if mark is not none and not @up[node].is_empty() { found.push(node) }
@@ -153,7 +159,12 @@ pub fn Kinship.thumbnails_above(self, seeds: [Size]) -> List<Size> {
 }
 
 // Gives a tie to each untied path that the starts lead to. `tie_from` takes a start's position.
-fn Kinship.tie_thumbnails(self, starts: [Size], tie_from: fn(Size) -> Tie, edit ties: List<Tie?>) {
+fn ThumbnailGraph.tie_thumbnails(
+  self,
+  starts: [Size],
+  tie_from: fn(Size) -> Tie,
+  edit ties: List<Tie?>,
+) {
   require ties.size == @path_count
   claim ties.size == @path_count
   claim every path in 0..@path_count {
@@ -172,7 +183,12 @@ fn Kinship.tie_thumbnails(self, starts: [Size], tie_from: fn(Size) -> Tie, edit 
 // Returns the lines of the rules by which a file is a thumbnail of some other path. `paths` are the
 // graph's own, and the first `file_count` of them are files. Those that are only `assumed` to exist
 // would fit a mistyped rule too, so they don't count.
-pub fn Kinship.rules_in_use(self, paths: [Text], file_count: Size, assumed: Set<Size>) -> Set<Int> {
+pub fn ThumbnailGraph.rules_in_use(
+  self,
+  paths: [Text],
+  file_count: Size,
+  assumed: Set<Size>,
+) -> Set<Int> {
   var in_use = Set<Int>()
   for at, line in @rule_lines {
     if in_use.has(line) { continue }
@@ -192,9 +208,9 @@ pub fn Kinship.rules_in_use(self, paths: [Text], file_count: Size, assumed: Set<
 }
 
 // Returns a number for each node. The first `file_count` paths are files, and two of those have the
-// same number if the rules join them, directly or by way of other files. They're then a kindred.
-pub fn Kinship.kindreds(self, file_count: Size) -> List<Size> {
-  claim @are_kindreds(result, file_count)
+// same number just if they're in one cluster.
+pub fn ThumbnailGraph.clusters(self, file_count: Size) -> List<Size> {
+  claim @are_clusters(result, file_count)
 
   var joined = UnionFind.new()
   for key in @path_count..@down.size {
@@ -213,7 +229,7 @@ pub fn Kinship.kindreds(self, file_count: Size) -> List<Size> {
   joined.labels(@down.size)
 }
 
-spec fn Kinship.is_joined(self, key: Size, file_count: Size, joined: UnionFind) -> Bool {
+spec fn ThumbnailGraph.is_joined(self, key: Size, file_count: Size, joined: UnionFind) -> Bool {
   key < @down.size
     and if any path in @down[key] { path < file_count } {
       key < @up.size and every path in @down[key] + @up[key] {
@@ -225,7 +241,7 @@ spec fn Kinship.is_joined(self, key: Size, file_count: Size, joined: UnionFind) 
 }
 
 // A key that has a file as a thumbnail shares its number with all of its files.
-pub spec fn Kinship.are_kindreds(self, numbers: [Size], file_count: Size) -> Bool {
+pub spec fn ThumbnailGraph.are_clusters(self, numbers: [Size], file_count: Size) -> Bool {
   numbers.size == @down.size and every key in @path_count..@down.size {
     if any path in @down[key] { path < file_count } {
       key < @up.size and every path in @down[key] + @up[key] {
@@ -236,7 +252,7 @@ pub spec fn Kinship.are_kindreds(self, numbers: [Size], file_count: Size) -> Boo
 }
 
 // Groups the paths that aren't kept into families. Each is in order, and so are their first paths.
-pub fn Kinship.families(self, is_kept: [Bool]) -> List<List<Size>> {
+pub fn ThumbnailGraph.families(self, is_kept: [Bool]) -> List<List<Size>> {
   require is_kept.size == @path_count
   claim every family in result {
     every path in family { path < is_kept.size and not is_kept[path] }
@@ -246,10 +262,10 @@ pub fn Kinship.families(self, is_kept: [Bool]) -> List<List<Size>> {
     is_kept[path] or any family in result { family.has(path) }
   }
 
-  // If only files go into families, each family lies within one kindred.
+  // If only files go into families, each family lies within one cluster.
   claim every numbers: List<Size> {
     if @covers_strays(numbers, is_kept) {
-      every family in result { is_one_kindred(family, numbers) }
+      every family in result { is_one_cluster(family, numbers) }
     }
   }
 
@@ -257,7 +273,7 @@ pub fn Kinship.families(self, is_kept: [Bool]) -> List<List<Size>> {
   var marks: List<Size?> = List.filled(neighbors.size, none), families = List<List<Size>>()
   for path in 0..@path_count {
     invariant every numbers: List<Size> {
-      if graph.joins_equals(neighbors, numbers) { follow_kindreds(families, marks, numbers) }
+      if graph.joins_equals(neighbors, numbers) { follow_clusters(families, marks, numbers) }
     }
 
     if is_kept[path] { continue }
@@ -273,7 +289,7 @@ pub fn Kinship.families(self, is_kept: [Bool]) -> List<List<Size>> {
 }
 
 // Returns edges both ways between each key and its paths that aren't kept.
-fn Kinship.neighbors(self, is_kept: [Bool]) -> Edges {
+fn ThumbnailGraph.neighbors(self, is_kept: [Bool]) -> Edges {
   claim result.size == @down.size
   claim every numbers: List<Size> {
     if @covers_strays(numbers, is_kept) { graph.joins_equals(result, numbers) }
@@ -293,17 +309,17 @@ fn Kinship.neighbors(self, is_kept: [Bool]) -> Edges {
   neighbors
 }
 
-// The numbers are the kindreds of some files, and every path that isn't kept is one of those.
-pub spec fn Kinship.covers_strays(self, numbers: [Size], is_kept: [Bool]) -> Bool {
+// The numbers are the clusters of some files, and every path that isn't kept is one of those.
+pub spec fn ThumbnailGraph.covers_strays(self, numbers: [Size], is_kept: [Bool]) -> Bool {
   any file_count in 0..=is_kept.size {
-    @are_kindreds(numbers, file_count) and every path in file_count..is_kept.size { is_kept[path] }
+    @are_clusters(numbers, file_count) and every path in file_count..is_kept.size { is_kept[path] }
   }
 }
 
-// Each family is in one kindred, and so is each node that has its mark.
-spec fn follow_kindreds(families: [List<Size>], marks: [Size?], numbers: [Size]) -> Bool {
+// Each family is in one cluster, and so is each node that has its mark.
+spec fn follow_clusters(families: [List<Size>], marks: [Size?], numbers: [Size]) -> Bool {
   marks.size == numbers.size
-    and (every family in families { is_one_kindred(family, numbers) })
+    and (every family in families { is_one_cluster(family, numbers) })
     and every node in 0..marks.size {
       if marks[node] is some(at) {
         at < families.size and numbers[node] == numbers[families[at][0]]
@@ -311,7 +327,7 @@ spec fn follow_kindreds(families: [List<Size>], marks: [Size?], numbers: [Size])
     }
 }
 
-pub spec fn is_one_kindred(family: [Size], numbers: [Size]) -> Bool {
+pub spec fn is_one_cluster(family: [Size], numbers: [Size]) -> Bool {
   family.size > 0
     and family[0] < numbers.size
     and every path in family { path < numbers.size and numbers[path] == numbers[family[0]] }
