@@ -7,14 +7,24 @@
 import system
 import ./pattern { Pattern }
 
-// A rule's number, and the values of the placeholders that are on both of its sides.
+// A rule's number, and the values of the placeholders that are on both of its sides, each after a
+// NUL. A survey keeps a key for each original that has thumbnails, and packing it makes that one
+// allocation, where a list of values would take one more for each. `Side.key` packs it, and the
+// functions after that one unpack it.
 pub type Key = List<u8>
 
-// `shared` has the positions of those placeholders in this side's pattern.
-type Side { pattern: Pattern, shared: List<Size> }
+// `shared` has the positions in this side's pattern of the placeholders that are on both sides.
+pub type Side { pub readonly pattern: Pattern, shared: List<Size> }
 
-// The rules' left sides, their right sides and their line numbers, in the same order.
-pub type Naming { originals: List<Side>, thumbnails: List<Side>, pub readonly lines: List<Int> }
+pub data Rule { line: Int, original: Side, thumbnail: Side }
+
+pub type Naming { pub readonly rules: List<Rule> }
+
+type Role = original | thumbnail
+
+fn Rule.side(self, role: Role) -> read Side {
+  if role is :original { @original } else { @thumbnail }
+}
 
 pub data BadRule { line: Int, message: Text }
 
@@ -23,7 +33,7 @@ pub BadRule is Shown {
 }
 
 pub fn Naming.parse(source: Str) -> Naming {
-  var naming = Naming { originals: [], thumbnails: [], lines: [] }
+  var naming = Naming { rules: [] }
   for index, text in source.trim_prefix("\u{feff}").lines() {
     rule = text.trim()
     if not rule.is_empty() and not rule.starts_with("#") { naming.add_rule(rule, index + 1) }
@@ -54,9 +64,7 @@ fn Naming.add_rule(edit self, rule: Str, line: Int) {
     fail BadRule { line, message: "no value of \{{name}} fits both sides" }
   }
 
-  @originals.push(Side(original, shared))
-  @thumbnails.push(Side(thumbnail, shared))
-  @lines.push(line)
+  @rules.push(Rule { line, original: Side(original, shared), thumbnail: Side(thumbnail, shared) })
 }
 
 // Whether a side goes on into another side, a comment or another line. That would become part of
@@ -74,29 +82,28 @@ fn Side.new(take pattern: Pattern, shared: [Text]) -> Side {
 
 // Returns the same rules for paths that are spelled loosely.
 pub fn Naming.loose(self) -> Naming {
-  Naming {
-    originals: @originals.map(side => side.loose()),
-    thumbnails: @thumbnails.map(side => side.loose()),
-    lines: @lines,
-  }
+  rules = @rules.map(rule => Rule {
+    line: rule.line,
+    original: rule.original.loose(),
+    thumbnail: rule.thumbnail.loose(),
+  })
+
+  Naming { rules }
 }
 
 fn Side.loose(self) -> Side { Side { pattern: @pattern.loose(), shared: @shared } }
 
-pub fn Naming.keys_as_original(self, path: Str) -> List<Key> { keys(@originals, path) }
+pub fn Naming.keys_as_original(self, path: Str) -> List<Key> { keys(@rules, :original, path) }
 
-pub fn Naming.keys_as_thumbnail(self, path: Str) -> List<Key> { keys(@thumbnails, path) }
+pub fn Naming.keys_as_thumbnail(self, path: Str) -> List<Key> { keys(@rules, :thumbnail, path) }
 
 pub fn Naming.is_original_by(self, keys: Set<Key>, path: Str) -> Bool {
   @keys_as_original(path).any(key => keys.has(key))
 }
 
-// Returns the line of the rule that made a key.
-pub fn Naming.line_of(self, key: Key) -> Int { @lines[rule_of(key)] }
-
 // Returns a pattern for the paths that have this key as an original, unless none can.
 pub fn Naming.originals_of(self, key: Key) -> Pattern? {
-  @originals[rule_of(key)].pattern.filled(@values_of(key))
+  @rule_of(key).original.pattern.filled(@values_of(key))
 }
 
 // Returns patterns for all that the rules join directly to a path: its thumbnails, its originals
@@ -104,7 +111,7 @@ pub fn Naming.originals_of(self, key: Key) -> Pattern? {
 pub fn Naming.joined_to(self, path: Str) -> List<Pattern> {
   above = @keys_as_thumbnail(path)
   (@keys_as_original(path) + above).filter_map(
-    key => @thumbnails[rule_of(key)].pattern.filled(@values_of(key))
+    key => @rule_of(key).thumbnail.pattern.filled(@values_of(key))
   ) + above.filter_map(key => @originals_of(key))
 }
 
@@ -119,31 +126,16 @@ pub fn Naming.originals_of_both(self, first: Key, second: Key) -> List<Pattern> 
 pub data Overlap { rules: (Int, Int), values: List<List<u8>> }
 
 pub fn Naming.overlaps(self, key: Key) -> List<Overlap> {
-  (own, values) = (rule_of(key), @values_of(key).sorted_by(((name, _)) => name))
+  (own, values) = (@rule_of(key).line, @values_of(key).sorted_by(((name, _)) => name))
   var found = List<Overlap>()
-  for other, side in @originals {
-    if other == own { continue }
-    names = side.shared_names()
+  for other in @rules {
+    if other.line == own { continue }
+    names = other.shared_names()
     common = values.filter(((name, _)) => names.has(name))
-    found.push(Overlap { rules: (own, other), values: common.map(((_, value)) => copy value) })
+    found.push(Overlap { rules: (own, other.line), values: common.map(((_, value)) => copy value) })
   }
 
   found
-}
-
-// Returns the values in a key, each with its placeholder's name.
-fn Naming.values_of(self, key: Key) -> List<(Text, [u8])> {
-  (names, parts) = (@originals[rule_of(key)].shared_names(), key.split(0).list())
-  List.filled_by(names.size, at => (copy names[at], parts[at + 1]))
-}
-
-fn Side.shared_names(self) -> List<Text> {
-  names = @pattern.names()
-  @shared.map(position => names[position])
-}
-
-fn rule_of(key: Key) -> Int {
-  key.cut(0).0.to_int() else panic("a key starts with its rule's number")
 }
 
 pub spec fn Naming.may_be_thumbnail(self, original: Str, thumbnail: Str) -> Bool {
@@ -160,10 +152,10 @@ pub proof fn every_rule_applies(
   thumbnail: Str,
   right_values: List<[u8]>,
 ) {
-  require rule < naming.originals.size and rule < naming.thumbnails.size
+  require rule < naming.rules.size
 
-  spec left = naming.originals[rule]
-  spec right = naming.thumbnails[rule]
+  spec left = naming.rules[rule].original
+  spec right = naming.rules[rule].thumbnail
 
   require left.pattern.spells(left_values, original)
   require right.pattern.spells(right_values, thumbnail)
@@ -192,14 +184,17 @@ spec fn key_of(rule: Size, shared_values: [[u8]]) -> [u8] {
   "{rule}".bytes + shared_values.flat_map(value => [0] + value)
 }
 
-fn keys(sides: [Side], path: Str) -> List<Key> {
-  claim every rule in 0..sides.size {
-    every values: List<[u8]> { has_key(result, sides[rule], rule, values, path) }
+fn keys(rules: [Rule], role: Role, path: Str) -> List<Key> {
+  claim every number in 0..rules.size {
+    every values: List<[u8]> {
+      has_key(result, rules[number].side(role), number, values, path)
+    }
   }
 
   var found = List<Key>()
-  for rule, side in sides {
-    for values in side.pattern.readings(path) { found.push(side.key(rule, values)) }
+  for number, rule in rules {
+    side = rule.side(role)
+    for values in side.pattern.readings(path) { found.push(side.key(number, values)) }
   }
 
   found.sort()
@@ -217,4 +212,19 @@ fn Side.key(self, rule: Size, values: [[u8]]) -> Key {
   }
 
   key
+}
+
+pub fn Naming.rule_of(self, key: Key) -> read Rule {
+  @rules[key.cut(0).0.to_int() else panic("a key starts with its rule's number")]
+}
+
+// Returns the values in a key, each with its placeholder's name.
+pub fn Naming.values_of(self, key: Key) -> List<(Text, [u8])> {
+  (names, parts) = (@rule_of(key).shared_names(), key.split(0).list())
+  List.filled_by(names.size, at => (copy names[at], parts[at + 1]))
+}
+
+pub fn Rule.shared_names(self) -> List<Text> {
+  names = @original.pattern.names()
+  @original.shared.map(position => names[position])
 }

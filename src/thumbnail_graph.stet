@@ -90,7 +90,7 @@ pub fn ThumbnailGraph.new(paths: [Text], naming: Naming) -> ThumbnailGraph {
     }
   }
 
-  rule_lines = key_nodes.map((key, _) => naming.line_of(key))
+  rule_lines = key_nodes.map((key, _) => naming.rule_of(key).line)
   ThumbnailGraph { path_count: paths.size, up: graph.reversed(down), down, rule_lines }
 }
 

@@ -114,7 +114,7 @@ pub fn trace(
 
   is_kept = List.filled_by(paths.size, path => path >= files.size or keeps[path] is not none)
   in_use = graph.rules_in_use(paths, files.size, added.assumed)
-  unused_rules = naming.lines.filter(line => not in_use.has(line))
+  unused_rules = naming.rules.map(rule => rule.line).filter(line => not in_use.has(line))
   strays = graph.families(is_kept)
   clusters = graph.clusters(files.size)
   Traced { keeps, strays, clusters: clusters[..files.size], unused_rules, faults: added.faults }
