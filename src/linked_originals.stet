@@ -1,12 +1,12 @@
 // Finds the originals that the walk doesn't list, since a link is on their path.
 import ./export { Record }
-import ./naming { Key, Naming, Overlap }
-import ./pattern { Area }
+import ./naming { Key, Naming }
 import ./records
 import ./server_view { Original, View }
 import ./thumbnail_graph { ThumbnailGraph }
 import ./trace
 import ./tree { Identity, Listing, Tree, Unreadable }
+import ./unseen { Area }
 import ./ways
 
 // The originals that were added to the paths, by their positions there.
@@ -83,7 +83,7 @@ fn find(recorded: Set<Key>, untied: Set<Key>, naming: Naming, edit view: View) -
   keys = recorded.union(untied)
   var keys_in = Map<Area, List<Key>>()
   for key in keys {
-    area = naming.originals_of(key)?.area() else continue
+    area = unseen.originals_of(key, naming)?.area() else continue
     keys_in.get_or_insert(area, []).push(key)
   }
 
@@ -94,37 +94,14 @@ fn find(recorded: Set<Key>, untied: Set<Key>, naming: Naming, edit view: View) -
     if contents.hidden.is_empty() { continue }
 
     for key in its_keys {
-      pattern = naming.originals_of(key) else panic("the key has an area")
+      outline = unseen.originals_of(key, naming) else panic("the key has an area")
       hidden_in[key] =
-        contents.hidden.first_where(folder => pattern.can_be_below(folder)) else continue
+        contents.hidden.first_where(folder => outline.can_be_below(folder)) else continue
     }
   }
 
-  found + assume(hidden_in, recorded, naming).map(path => Original { path, file: none })
-}
-
-// Makes up an original for each key that may have one in a hidden folder. Two rules may each leave
-// out a part of its path that the other keeps, so a key is also tried along with a recorded one.
-fn assume(hidden_in: Map<Key, Text>, recorded: Set<Key>, naming: Naming) -> List<Text> {
-  var partners = Map<Overlap, Key>()
-  for key, _ in hidden_in {
-    if not recorded.has(key) { continue }
-    for overlap in naming.overlaps(key) { partners[overlap] = key }
-  }
-
-  var paths = List<Text>()
-  for key, folder in hidden_in {
-    paths.append(naming.originals_of(key)?.examples_below(folder) else [])
-    for overlap in naming.overlaps(key) {
-      partner =
-        partners.get(Overlap { ..overlap, rules: (overlap.rules.1, overlap.rules.0) }) else continue
-      for pattern in naming.originals_of_both(key, partner) {
-        paths.append(pattern.examples_below(folder) + pattern.examples_below(hidden_in[partner]))
-      }
-    }
-  }
-
-  paths
+  assumed = unseen.assumed_originals(hidden_in, recorded, naming)
+  found + assumed.map(path => Original { path, file: none })
 }
 
 // The survey can't read a link outside the tree, which may lead back to one inside. So a record

@@ -101,43 +101,6 @@ pub fn Naming.is_original_by(self, keys: Set<Key>, path: Str) -> Bool {
   @keys_as_original(path).any(key => keys.has(key))
 }
 
-// Returns a pattern for the paths that have this key as an original, unless none can.
-pub fn Naming.originals_of(self, key: Key) -> Pattern? {
-  @rule_of(key).original.pattern.filled(@values_of(key))
-}
-
-// Returns patterns for all that the rules join directly to a path: its thumbnails, its originals
-// and its other sizes.
-pub fn Naming.joined_to(self, path: Str) -> List<Pattern> {
-  above = @keys_as_thumbnail(path)
-  (@keys_as_original(path) + above).filter_map(
-    key => @rule_of(key).thumbnail.pattern.filled(@values_of(key))
-  ) + above.filter_map(key => @originals_of(key))
-}
-
-// Returns each key's pattern for originals, with its gaps filled from the other key.
-pub fn Naming.originals_of_both(self, first: Key, second: Key) -> List<Pattern> {
-  [(first, second), (second, first)].filter_map(
-    ((key, other)) => (try @originals_of(key)).filled(@values_of(other))
-  )
-}
-
-// A key's rule and another, and the key's values for the placeholders that both rules keep.
-pub data Overlap { rules: (Int, Int), values: List<List<u8>> }
-
-pub fn Naming.overlaps(self, key: Key) -> List<Overlap> {
-  (own, values) = (@rule_of(key).line, @values_of(key).sorted_by(((name, _)) => name))
-  var found = List<Overlap>()
-  for other in @rules {
-    if other.line == own { continue }
-    names = other.shared_names()
-    common = values.filter(((name, _)) => names.has(name))
-    found.push(Overlap { rules: (own, other.line), values: common.map(((_, value)) => copy value) })
-  }
-
-  found
-}
-
 pub spec fn Naming.may_be_thumbnail(self, original: Str, thumbnail: Str) -> Bool {
   any key in @keys_as_original(original) { @keys_as_thumbnail(thumbnail).has(key) }
 }

@@ -1,18 +1,17 @@
 // Patterns for paths, such as {dir/}{name}_{width:digits}.jpg.
 import ./spelling
-import ./tree
 
 // What a placeholder can stand for.
-type Shape =
+pub type Shape =
   | text                // {name}: one byte or more, with no slash
   | digits              // {name:digits}
   | word                // {name:word}: ASCII letters and digits
   | folders             // {name/}: any number of folders, even none, each with its slash
   | choice(List<Text>)  // {name:small|large}
 
-type Piece = literal(Text) | placeholder(name: Text, shape: Shape)
+pub type Piece = literal(Text) | placeholder(name: Text, shape: Shape)
 
-pub type Pattern { pieces: List<Piece> }
+pub type Pattern { pub readonly pieces: List<Piece> }
 
 pub table BadPattern | message: LogLine {
   not_relative       | "a pattern is a path below the tree's top, with no empty name, . or .."
@@ -40,7 +39,7 @@ pub fn Pattern.parse(source: Str) -> Pattern {
   }
 }
 
-fn has_odd_name(path: Str) -> Bool { path.split('/').any(name => name is "" | "." | "..") }
+pub fn has_odd_name(path: Str) -> Bool { path.split('/').any(name => name is "" | "." | "..") }
 
 fn Pattern.add_placeholder(edit self, source: Str) {
   (name, shape) = parse_placeholder(source)
@@ -107,7 +106,7 @@ fn Pattern.shape_of(self, wanted: Str) -> Shape {
 }
 
 // If two shapes have any value in common, it's so for one of their samples.
-fn Shape.samples(self) -> List<Text> {
+pub fn Shape.samples(self) -> List<Text> {
   match self {
     :text | :digits | :word => ["1"]
     :folders => [""]
@@ -115,83 +114,8 @@ fn Shape.samples(self) -> List<Text> {
   }
 }
 
-fn Shape.fits(self, value: [u8]) -> Bool { @longest_fit(value) == value.size and @can_end(value) }
-
-// Returns the pattern with these values in place of the placeholders so named, if they fit.
-pub fn Pattern.filled(self, values: [(Text, [u8])]) -> Pattern? {
-  var pieces = copy @pieces
-  for at, piece in @pieces {
-    :placeholder(name, shape) = piece else continue
-    (_, value) = values.first_where(((given, _)) => given == name) else continue
-    if not shape.fits(value) { return none }
-
-    // A value that has only part of a character is left open.
-    if value.utf8() is some(text) { pieces[at] = :literal(text) }
-  }
-
-  Pattern { pieces }
-}
-
-// Where a pattern's paths are: in `folder`, or up to `depth` folders further down. `is_open` says
-// that any number of folders may come among those.
-pub data Area { folder: Text, depth: Size, is_open: Bool }
-
-// Returns none if no path can be there, as when a folder's name was filled with "..".
-pub fn Pattern.area(self) -> Area? {
-  var start = "", depth = 0, is_open = false, is_fixed = true
-  for piece in @pieces {
-    match piece {
-      :literal(text) => if is_fixed { start.add(text) } else { depth += text.count("/") }
-      :placeholder(_, shape) => {
-        is_fixed = false
-        is_open = is_open or shape is :folders
-        depth += shape.samples().map(sample => sample.count("/")).max() else 0
-      }
-    }
-  }
-
-  folder = tree.parent(start)
-  if start.has('/') and has_odd_name(folder) { none } else { Area { folder, depth, is_open } }
-}
-
-// Returns examples of the pattern's paths below a folder. It's empty just if there are none.
-pub fn Pattern.examples_below(self, folder: Str) -> List<Text> {
-  start = if folder.is_empty() { "" } else { "{folder}/" }
-  endings(@pieces, start).map(ending => start + ending)
-}
-
-pub fn Pattern.can_be_below(self, folder: Str) -> Bool { not @examples_below(folder).is_empty() }
-
-// Returns examples of what the pieces may spell after `start`, which is empty or ends with a slash.
-fn endings(pieces: [Piece], start: Str) -> List<Text> {
-  piece = pieces.first() else return if start.is_empty() { [""] } else { [] }
-  values: List<Text> = match piece {
-    :literal(text) => [text]
-    :placeholder(_, shape) => if start.is_empty() {
-      shape.samples()
-    } else {
-      shape.starts_of(start)
-    }
-  }
-
-  values.flat_map(value => {
-    if start.strip_prefix(value) is some(rest) { return endings(pieces[1..], rest) }
-    beyond = value.strip_prefix(start) else return []
-    endings(pieces[1..], "").map(ending => beyond + ending)
-  })
-}
-
-// Returns the values with which `text` may start, and any choice, since that may run on past it.
-fn Shape.starts_of(self, text: Str) -> List<Text> {
-  if self is :choice(choices) { return choices }
-
-  var values = List<Text>()
-  for size in 0..@longest_fit(text) + 1 {
-    value = text.bytes[..size].utf8() else continue
-    if @can_end(value) { values.push(value) }
-  }
-
-  values
+pub fn Shape.fits(self, value: [u8]) -> Bool {
+  @longest_fit(value) == value.size and @can_end(value)
 }
 
 // Whether the placeholders can take these values, and the pattern then spells the path.
@@ -272,7 +196,7 @@ fn read_on(pieces: [Piece], rest: [u8], edit values: List<[u8]>, edit found: Lis
 }
 
 // No longer start of `rest` has this shape.
-fn Shape.longest_fit(self, rest: [u8]) -> Size {
+pub fn Shape.longest_fit(self, rest: [u8]) -> Size {
   claim result <= rest.size
   claim every size in 0..=rest.size {
     if @allows(rest[..size]) { size <= result }
@@ -288,7 +212,7 @@ fn Shape.longest_fit(self, rest: [u8]) -> Size {
 }
 
 // Whether a value that's within the longest fit has this shape.
-fn Shape.can_end(self, value: [u8]) -> Bool {
+pub fn Shape.can_end(self, value: [u8]) -> Bool {
   claim if @allows(value) { result }
 
   match self {

@@ -12,6 +12,7 @@ import ./thumbnail_graph { ThumbnailGraph }
 import ./timing { Window }
 import ./trace
 import ./tree { File, Identity, Listing, Tree, Unreadable }
+import ./unseen
 
 // `gap` is the error from a part of the holding folder in which the family may have another member.
 pub data HeldFamily { files: List<File>, is_wanted: Bool, gap: system.FsError? }
@@ -87,15 +88,15 @@ fn group(in_holding: Listing, wanted: Set<Text>, naming: Naming) -> List<HeldFam
 // Returns the error of a folder below which the rules could put more of these files' family.
 fn error_near(files: [File], errors: Map<Text, system.FsError>, naming: Naming) -> system.FsError? {
   if errors.is_empty() { return none }
-  for pattern in files.flat_map(file => naming.joined_to(file.path)) {
-    area = pattern.area() else continue
+  for outline in files.flat_map(file => unseen.joined_to(file.path, naming)) {
+    area = outline.area() else continue
     for folder in [area.folder[..]] + tree.folders_above(area.folder) {
       if errors.get(folder) is some(error) { return error }
     }
 
     if area.depth == 0 and not area.is_open { continue }
     for folder, error in errors {
-      if pattern.can_be_below(folder) { return error }
+      if outline.can_be_below(folder) { return error }
     }
   }
 

@@ -1,7 +1,7 @@
 // The tree as the shop's web server sees it, with what's behind its links.
 import system
-import ./pattern { Area }
 import ./tree { Identity, Listing, Tree }
+import ./unseen { Area }
 import ./ways
 
 // `file` is none if the survey can't see behind the link, and takes the original to be there.
