@@ -32,7 +32,7 @@ pub fn add_to(
   claim result.0.is_of(paths, naming)
 
   var added = Added {}
-  if listing.targets.is_empty() { return (ThumbnailGraph(paths, naming), added) }
+  if listing.links.is_empty() { return (ThumbnailGraph(paths, naming), added) }
 
   var view = View(listing, uploads), known = Set<Text>(), has_more = true
   loop {

@@ -78,7 +78,7 @@ fn doubtful_paths(row: Record, verdict: records.Verdict) -> List<Text> {
 // Returns the path, and then what it becomes as each link on its way is followed.
 pub fn destinations(path: Str, listing: Listing) -> List<Text> {
   var found: List<Text> = [path], trail = Trail()
-  if listing.targets.is_empty() { return found }
+  if listing.links.is_empty() { return found }
   while first_link(found[found.size - 1], listing, is_target: found.size > 1) is some(step)
       and trail.pass(step.link, step.rest.size) {
     found.push(step.target + step.rest)
@@ -96,8 +96,10 @@ data Step { link: Text, target: Text, rest: Text }
 fn first_link(path: Str, listing: Listing, is_target: Bool) -> Step? {
   for tail in spelling.tails(path) {
     for link in [tail[..]] + tree.folders_above(tail) {
-      if listing.targets.get(link) is some(target) and not target.is_file {
-        return Step { link, target: target.path, rest: tail[link.size..] }
+      if listing.links.get(link) is some(found)
+          and found.target is some(target)
+          and found.leads_to is not :file(_) {
+        return Step { link, target, rest: tail[link.size..] }
       }
     }
 

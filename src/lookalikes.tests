@@ -10,7 +10,7 @@ type Names = List<Name> where it.size <= 4
 fn spelled(names: [Name]) -> Text { names.map(name => "/{name.name}").join("") }
 
 fn Listing.add_link(edit self, at: Str, to: Str) {
-  @targets[at] = tree.Target { path: to, is_file: false }
+  @links[at] = tree.Link { target: to, leads_to: :absent }
 }
 
 test "a link to a folder in the tree is one step, whatever the links and folders are called" (

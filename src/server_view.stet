@@ -29,7 +29,10 @@ pub fn View.new(listing: Listing, uploads: Tree) -> View {
   for file in listing.files { _ = files.get_or_insert(file.path, file.details.identity) }
   for path, _ in files { add_name(edit names, path) }
   for folder, _ in listing.folders { add_name(edit names, folder) }
-  for link, _ in listing.targets { add_name(edit names, link) }
+  for path, link in listing.links {
+    if link.target is not none { add_name(edit names, path) }
+  }
+
   for path in unread { add_name(edit names, path) }
   View { listing, uploads, files, names, unread }
 }
@@ -56,7 +59,7 @@ pub fn View.explore(edit self, area: Area, is_original: fn(Str) -> Bool) -> Cont
 
     for name in names {
       path: Text = if folder.is_empty() { name } else { "{folder}/{name}" }
-      is_wanted = (is_linked or @listing.targets.has(path)) and is_original(path)
+      is_wanted = (is_linked or @listing.target_of(path) is not none) and is_original(path)
       if not is_wanted and not goes_deeper { continue }
 
       match @look(path) {

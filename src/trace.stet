@@ -234,7 +234,7 @@ fn references_on_the_way(
 ) -> List<Reference> {
   claim only_grew(old paths, paths)
 
-  if listing.targets.is_empty() { return [] }
+  if listing.links.is_empty() { return [] }
   var passed = Map<Text, Size>()
   for path, record in named {
     for step in ways.follow(path, listing).passed {
@@ -261,19 +261,24 @@ fn references_by_part(
 
 fn linked_files(listing: Listing) -> List<Linked> {
   var linked = List<Linked>()
-  if listing.links.is_empty() { return linked }
+  var link_to = Map<Identity, Str>()
+  for path, link in listing.links {
+    if link.leads_to is :file(details) | :folder(details) { link_to[details.identity] = path }
+  }
+
+  if link_to.is_empty() { return linked }
   for path, file in listing.files {
-    if link_to(file, listing) is some(link) { linked.push(Linked { path, link }) }
+    if nearest_link(file, link_to, listing) is some(link) { linked.push(Linked { path, link }) }
   }
 
   linked
 }
 
 // Returns a link that leads to the file, or to a folder above it.
-fn link_to(file: File, listing: Listing) -> Text? {
-  if listing.links.get(file.details.identity) is some(link) { return link }
+fn nearest_link(file: File, link_to: Map<Identity, Str>, listing: Listing) -> Text? {
+  if link_to.get(file.details.identity) is some(link) { return link }
   for folder in tree.folders_above(file.path) {
-    if listing.folders.get(folder) is some(identity) and listing.links.get(identity) is some(link) {
+    if listing.folders.get(folder) is some(identity) and link_to.get(identity) is some(link) {
       return link
     }
   }

@@ -1,5 +1,5 @@
 import system { FakeDisk }
-import ./tree { Details }
+import ./tree { Details, Link }
 
 with Fs, Disk, FileInfo, FileControl = FakeDisk.new()
 
@@ -22,6 +22,7 @@ test "a file on another disk isn't kept for sharing an inode's number" {
   )
   expect by_record.strays == [[2]]
 
-  links = Map.of_pairs([(files[0].details.identity, copy "latest.jpg")])
+  links =
+    Map.of_pairs([(copy "latest.jpg", Link { target: "a.jpg", leads_to: :file(files[0].details) })])
   expect trace(Listing { files, links }, [], [], Naming.parse(""), uploads).strays == [[2]]
 }

@@ -22,19 +22,24 @@ pub type Sight = file(Details) | folder(Details) | other | absent | unreadable(s
 pub data File { path: Text, details: Details }
 pub data Unreadable { path: Text, error: system.FsError }
 
-// Where a link points, which is absolute or else relative to the top, and whether it leads to a
-// file.
-pub data Target { path: Text, is_file: Bool }
+// `target` is absolute or else relative to the top, and is none if it couldn't be read. What the
+// link `leads_to` in the end may be in the tree, or on another disk that UPLOAD_DISKS lists.
+pub data Link { target: Text?, leads_to: Sight }
 
 // What a walk found. Paths are relative to `top`, which is the tree's real path.
 pub data Listing {
   top: Text = "",
   files: List<File> = [],
   folders: Map<Text, Identity> = Map(),
-  others: List<Text> = [],
-  links: Map<Identity, Text> = Map(),  // the links that lead into the tree, by what they lead to
-  targets: Map<Text, Target> = Map(),
+  others: List<Text> = [],         // links, pipes, sockets and devices
+  links: Map<Text, Link> = Map(),  // the links, apart from those to a pipe, a socket or a device
   unreadable: List<Unreadable> = [],
+}
+
+pub fn Listing.target_of(self, link: Str) -> Str? {
+  from self
+
+  (try @links.get(link)).target
 }
 
 pub type Tree { path: Path, real_path: Text, top: io.Folder }
@@ -69,23 +74,21 @@ pub fn Tree.list(self) -> Listing {
 pub fn Tree.walk(self) -> Listing {
   var listing = @list()
   for path in listing.others {
-    sight = @follow(path)
-    match sight {
-      :file(details) | :folder(details) => listing.links[details.identity] = path
-      :unreadable(error) => if is_fault(error) {
-        listing.unreadable.push(Unreadable { path, error })
-      }
-      :other | :absent => {}
+    leads_to = @follow(path)
+    if leads_to is :other { continue }
+    if leads_to is :unreadable(error) and is_fault(error) {
+      listing.unreadable.push(Unreadable { path, error })
     }
 
-    if sight is :other { continue }
-    listing.targets[path] = (Target { path: @target(path), is_file: sight is :file(_) }) catch e {
+    target: Text? = some(@target(path)) catch e {
       if failed_sight(e.reason).is_fault() {
         listing.unreadable.push(Unreadable { path, error: e.reason })
       }
 
-      continue
+      none
     }
+
+    listing.links[path] = Link { target, leads_to }
   }
 
   listing

@@ -36,7 +36,7 @@ pub fn follow(path: Str, listing: Listing) -> Way {
     }
 
     link = in_tree(here, listing) else continue
-    target = listing.targets.get(link)?.path else continue
+    target = listing.target_of(link) else continue
     if not trail.pass(link, ahead.size) { return Way { passed, end: none } }
 
     passed.push(link)

@@ -1,8 +1,8 @@
-import ./tree { Target }
+import ./tree { Link }
 
-fn way(path: Str, links: [(Str, Str)]) -> Way {
-  targets = Map.of(links, ((at, to)) => (copy at, Target { path: to, is_file: false }))
-  follow(path, Listing { top: "/srv/up", targets })
+fn way(path: Str, targets: [(Str, Str)]) -> Way {
+  links = Map.of(targets, ((at, to)) => (copy at, Link { target: to, leads_to: :absent }))
+  follow(path, Listing { top: "/srv/up", links })
 }
 
 test "a way has each link, and each name that the path has until the last" {
