@@ -1,5 +1,6 @@
 // Finds the originals that the walk doesn't list, since a link is on their path.
 import ./export { Record }
+import ./links
 import ./naming { Key, Naming }
 import ./records
 import ./server_view { Original, View }
@@ -7,7 +8,6 @@ import ./thumbnail_graph { ThumbnailGraph }
 import ./trace
 import ./tree { Identity, Listing, Tree, Unreadable }
 import ./unseen { Area }
-import ./ways
 
 // The originals that were added to the paths, by their positions there.
 pub data Added {
@@ -116,7 +116,7 @@ fn maybe_passed(
   var leading_to = Map<Identity, List<(Text, Text?)>>()
   for original in originals {
     file = original.file else continue
-    end = ways.follow(original.path, listing).end
+    end = links.follow(original.path, listing).end
     leading_to.get_or_insert(file, []).push((original.path, end))
   }
 
@@ -125,7 +125,7 @@ fn maybe_passed(
     found = verdict.file() else continue
     others = leading_to.get(found.details.identity) else continue
     recorded = exported[record].paths()
-    end = ways.follow(recorded[if found.is_decoded { recorded.size - 1 } else { 0 }], listing).end
+    end = links.follow(recorded[if found.is_decoded { recorded.size - 1 } else { 0 }], listing).end
     if end is some(path) and view.files.has(path) { continue }
     for (path, its_end) in others {
       if its_end != end { _ = passed_by.get_or_insert(path, record) }

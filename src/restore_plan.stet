@@ -2,12 +2,11 @@
 // wants back.
 import system
 import ./export { Record }
-import ./lookalikes
+import ./links
 import ./moved_folders
 import ./naming { Naming }
 import ./protection { KeepRule }
 import ./records
-import ./spelling
 import ./thumbnail_graph { ThumbnailGraph }
 import ./timing { Window }
 import ./trace
@@ -158,11 +157,7 @@ fn find_wanted(
 // spelling.
 fn linked_folder(record: Record, listing: Listing) -> Identity? {
   for path in record.paths() {
-    for place in lookalikes.destinations(path, listing)[1..] {
-      for tail in spelling.tails(place) {
-        if listing.folders.get(tail) is some(folder) { return folder }
-      }
-    }
+    if links.guess_folder(path, listing) is some(folder) { return folder }
   }
 
   none

@@ -1,8 +1,8 @@
 // The tree as the shop's web server sees it, with what's behind its links.
 import system
+import ./links
 import ./tree { Identity, Listing, Tree }
 import ./unseen { Area }
-import ./ways
 
 // `file` is none if the survey can't see behind the link, and takes the original to be there.
 pub data Original { path: Text, file: Identity? }
@@ -50,7 +50,7 @@ pub fn View.explore(edit self, area: Area, is_original: fn(Str) -> Bool) -> Cont
   var contents = Contents {}, entered = Set<(Identity, List<Text>)>()
   var waiting: List<(Text, List<Text>)> = [(area.folder, [])]
   while waiting.pop() is some((folder, steps)) {
-    is_linked = not ways.follow(folder, @listing).passed.is_empty()
+    is_linked = not links.follow(folder, @listing).passed.is_empty()
     goes_deeper = area.is_open or steps.size < area.depth
     names = @names_in(folder) else {
       contents.hidden.push(folder)
@@ -85,7 +85,7 @@ pub fn View.explore(edit self, area: Area, is_original: fn(Str) -> Bool) -> Cont
 
 // The listing is asked before the disk, since in a restore it has the holding folder's files too.
 fn View.look(edit self, path: Str) -> Spot {
-  way = ways.follow(path, @listing)
+  way = links.follow(path, @listing)
   end = way.end else return :nothing
   if @files.get(end) is some(identity) { return :file(identity) }
   if @listing.folders.get(end) is some(identity) { return :folder(identity) }
@@ -101,7 +101,7 @@ fn View.look(edit self, path: Str) -> Spot {
 
 // Returns none if the folder is behind a link, and can't be read.
 fn View.names_in(edit self, folder: Str) -> List<Text>? {
-  way = ways.follow(folder, @listing)
+  way = links.follow(folder, @listing)
   end = way.end else return []
   if way.passed.is_empty() or @listing.folders.has(end) and not @unread.has(end) {
     return @names.get(end)?.map(name => copy name) else []

@@ -1,13 +1,13 @@
 // Traces each file back to a record.
 import ./export { Record }
 import ./linked_originals { Added }
-import ./lookalikes
+import ./links
+import ./loose_paths
 import ./naming { Naming }
 import ./partial_paths
 import ./records
 import ./thumbnail_graph { ThumbnailGraph, Relation, Tie }
 import ./tree { File, Identity, Listing, Tree, Unreadable }
-import ./ways
 
 // Why a file is kept. `record` is a position in the export. `is_by_path` is false if the record
 // is only tied to the file under another name, such as a hard link.
@@ -33,9 +33,6 @@ pub data Traced {
 
 // A path that a record leads to, or may have meant.
 data Reference { path: Size, record: Size, is_by_path: Bool }
-
-// A path that a link leads to, or to a folder above it.
-data Linked { path: Size, link: Text }
 
 pub fn trace(
   listing: Listing,
@@ -68,7 +65,7 @@ pub fn trace(
   guesses.append(references_by_name(untried, edit paths))
   guesses.append(references_on_the_way(untried, listing, edit paths))
   guesses.append(references_by_part(listing, exported, verdicts))
-  linked = linked_files(listing)
+  linked = links.files_behind(listing)
 
   seeds = references.map(reference => reference.path)
   (graph, added) =
@@ -81,7 +78,7 @@ pub fn trace(
 
   sure = graph.ties(references.map(reference => reference.path))
   by_guess = graph.ties(guesses.map(reference => reference.path))
-  by_link = graph.ties(linked.map(file => file.path))
+  by_link = graph.ties(linked.map(found => found.file))
   by_original = tied_to_originals(files, added, graph, sure)
   prove ties_all(named, files, sure, naming)
   prove ties_all(untried, files, by_guess, naming)
@@ -93,7 +90,7 @@ pub fn trace(
     if sure[file] is none or by_url is not none { searched.push(files[file].path) }
   }
 
-  meant_by = lookalikes.find(searched, listing, exported, verdicts, naming)
+  meant_by = loose_paths.find(searched, listing, exported, verdicts, naming)
   var keeps = List<Keep?>()
   for file in 0..files.size {
     keeps.push(
@@ -237,7 +234,7 @@ fn references_on_the_way(
   if listing.links.is_empty() { return [] }
   var passed = Map<Text, Size>()
   for path, record in named {
-    for step in ways.follow(path, listing).passed {
+    for step in links.follow(path, listing).passed {
       if not named.has(step) { _ = passed.get_or_insert(step, record) }
     }
   }
@@ -257,33 +254,6 @@ fn references_by_part(
   matches = partial_paths.by_start(listing, exported, verdicts)
     + partial_paths.by_end(listing, exported, verdicts)
   matches.map(found => Reference { path: found.file, record: found.record, is_by_path: false })
-}
-
-fn linked_files(listing: Listing) -> List<Linked> {
-  var linked = List<Linked>()
-  var link_to = Map<Identity, Str>()
-  for path, link in listing.links {
-    if link.leads_to is :file(details) | :folder(details) { link_to[details.identity] = path }
-  }
-
-  if link_to.is_empty() { return linked }
-  for path, file in listing.files {
-    if nearest_link(file, link_to, listing) is some(link) { linked.push(Linked { path, link }) }
-  }
-
-  linked
-}
-
-// Returns a link that leads to the file, or to a folder above it.
-fn nearest_link(file: File, link_to: Map<Identity, Str>, listing: Listing) -> Text? {
-  if link_to.get(file.details.identity) is some(link) { return link }
-  for folder in tree.folders_above(file.path) {
-    if listing.folders.get(folder) is some(identity) and link_to.get(identity) is some(link) {
-      return link
-    }
-  }
-
-  none
 }
 
 // An original behind a link may be one of the tree's files, under another name. Returns all that's

@@ -3,12 +3,12 @@
 // The file that was meant may be lost, so it isn't enough to look for its name. Instead the rules
 // are applied again, with the paths and the rules themselves spelled loosely.
 import ./export { Record }
+import ./links
 import ./naming { Naming }
 import ./records
 import ./spelling
 import ./thumbnail_graph { ThumbnailGraph }
 import ./tree { Listing }
-import ./ways { Trail }
 
 // Returns those of `paths` that are lookalikes, each with its record's position in the export.
 pub fn find(
@@ -57,7 +57,7 @@ fn guesses(listing: Listing, exported: [Record], verdicts: [records.Verdict]) ->
   for record, verdict in verdicts {
     for path in doubtful_paths(exported[record], verdict) {
       // The record may have a prefix that we weren't told of.
-      for form in destinations(path, listing).flat_map(place => spelling.forms(place)) {
+      for form in links.guess(path, listing).flat_map(place => spelling.forms(place)) {
         for tail in spelling.tails(form) { _ = meant_by.get_or_insert(tail, record) }
       }
     }
@@ -73,38 +73,4 @@ fn doubtful_paths(row: Record, verdict: records.Verdict) -> List<Text> {
   if not verdict.is_found_as_written() or spelling.may_be_url(written) { paths.push(written) }
   if verdict.file() is none and row.decoded is some(decoded) { paths.push(decoded) }
   paths
-}
-
-// Returns the path, and then what it becomes as each link on its way is followed.
-pub fn destinations(path: Str, listing: Listing) -> List<Text> {
-  var found: List<Text> = [path], trail = Trail()
-  if listing.links.is_empty() { return found }
-  while first_link(found[found.size - 1], listing, is_target: found.size > 1) is some(step)
-      and trail.pass(step.link, step.rest.size) {
-    found.push(step.target + step.rest)
-  }
-
-  found
-}
-
-// A link, where it points, and what comes after it in a path.
-data Step { link: Text, target: Text, rest: Text }
-
-// A record or an absolute target has a prefix that we may not know, so each tail is tried. But a
-// target that leads to one of the tree's folders means that, whatever the folders on its way are
-// called.
-fn first_link(path: Str, listing: Listing, is_target: Bool) -> Step? {
-  for tail in spelling.tails(path) {
-    for link in [tail[..]] + tree.folders_above(tail) {
-      if listing.links.get(link) is some(found)
-          and found.target is some(target)
-          and found.leads_to is not :file(_) {
-        return Step { link, target, rest: tail[link.size..] }
-      }
-    }
-
-    if is_target and listing.folders.has(tree.parent(tail)) { break }
-  }
-
-  none
 }
