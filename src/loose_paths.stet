@@ -1,4 +1,4 @@
-// Finds the files that a record may have meant, with their thumbnails and relatives.
+// Finds the files that a misspelled record may have meant, with their thumbnails and relatives.
 //
 // The file that was meant may be lost, so it isn't enough to look for its name. Instead the rules
 // are applied again, with the paths and the rules themselves spelled loosely.
@@ -19,7 +19,7 @@ pub fn find(
   naming: Naming,
 ) -> Map<Text, Size> {
   var found = Map<Text, Size>()
-  meant_by = guesses(listing, exported, verdicts)
+  meant_by = meant_paths(listing, exported, verdicts)
   if meant_by.is_empty() { return found }
 
   var nodes = List<Text>(), their_paths = List<Str>()
@@ -37,10 +37,10 @@ pub fn find(
     }
   }
 
-  for guess, record in meant_by {
+  for meant, record in meant_by {
     seeds.push(nodes.size)
     their_records.push(record)
-    nodes.push(guess)
+    nodes.push(meant)
   }
 
   ties = ThumbnailGraph(nodes, naming.loose()).ties(seeds)
@@ -52,7 +52,11 @@ pub fn find(
 }
 
 // Returns each loose path that may have been meant, with the first record that may have meant it.
-fn guesses(listing: Listing, exported: [Record], verdicts: [records.Verdict]) -> Map<Text, Size> {
+fn meant_paths(
+  listing: Listing,
+  exported: [Record],
+  verdicts: [records.Verdict],
+) -> Map<Text, Size> {
   var meant_by = Map<Text, Size>()
   for record, verdict in verdicts {
     for path in doubtful_paths(exported[record], verdict) {

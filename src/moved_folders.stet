@@ -10,13 +10,13 @@ pub fn MovedFolders.covers(self, path: Str) -> Bool {
   tree.folders_above(path).any(folder => @folders.has(folder))
 }
 
-// Looks at each folder above `strays`. `guessed` has the paths of files that would be strays but
-// for a guess, `vouched` has those of old files that trace to a record's own path, and `lost` has
-// those of records whose files may have gone since the export. `suspect_folders` showed a sign of a
-// move earlier in this run.
+// Looks at each folder above `strays`. `lookalikes` has the paths of the lookalikes that were found
+// by their exact names, `vouched` has those of old files that trace to a record's own path, and
+// `lost` has those of records whose files may have gone since the export. `suspect_folders` showed
+// a sign of a move earlier in this run.
 pub fn find(
   strays: [Str],
-  guessed: [Str],
+  lookalikes: [Str],
   vouched: [Str],
   lost: [Text],
   suspect_folders: Set<Text>,
@@ -26,7 +26,7 @@ pub fn find(
   // An export that ran during a move may have some of a folder's files at each path. So nothing
   // vouches for a folder that holds what may be a lost file.
   lost_names = Set.of(lost.map(path => tree.name(path)))
-  suspects = (strays + guessed).filter(path => lost_names.has(tree.name(path)))
+  suspects = (strays + lookalikes).filter(path => lost_names.has(tree.name(path)))
   vouched_folders =
     all_folders_above(vouched).difference(all_folders_above(suspects)).difference(suspect_folders)
 

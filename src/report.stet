@@ -121,8 +121,7 @@ fn verdict_name(verdict: records.Verdict) -> Str {
 fn file_line(path: Str, keep: Keep, exported: [Record]) -> json.Writer {
   line = with_name(begin("file").text("verdict", keep_name(keep)), "path", path)
   match keep {
-    :recorded(_, record, _) | :lookalike(record) | :guessed(record) =>
-      with_record(line, exported[record])
+    :recorded(_, record, _) | :lookalike(record, _) => with_record(line, exported[record])
     :behind_link(link) => with_name(line, "link", link)
     :protected(pattern) => with_name(line, "pattern", pattern)
   }
@@ -133,7 +132,7 @@ fn keep_name(keep: Keep) -> Str {
     :recorded(:itself, _, _) => "referenced"
     :recorded(:thumbnail, _, _) => "thumbnail"
     :recorded(:relative, _, _) => "relative"
-    :lookalike(_) | :guessed(_) => "lookalike"
+    :lookalike(_, _) => "lookalike"
     :behind_link(_) => "behind_link"
     :protected(_) => "protected"
   }

@@ -180,10 +180,10 @@ fn find_moved_folders(
     }
   }
 
-  var strays = List<Str>(), guessed = List<Str>(), vouched = List<Str>()
+  var strays = List<Str>(), lookalikes = List<Str>(), vouched = List<Str>()
   for index, file in listing.files {
     if keeps[index] is none { strays.push(file.path) }
-    if keeps[index] is some(:guessed(_)) { guessed.push(file.path) }
+    if keeps[index] is some(:lookalike(_, :exact_names)) { lookalikes.push(file.path) }
 
     // A hard link leads to its file wherever the folder goes, so only a record's own path counts.
     if keeps[index] is some(:recorded(_, _, is_by_path))
@@ -193,7 +193,7 @@ fn find_moved_folders(
     }
   }
 
-  moved_folders.find(strays, guessed, vouched, lost, suspect_folders, uploads, window)
+  moved_folders.find(strays, lookalikes, vouched, lost, suspect_folders, uploads, window)
 }
 
 // The export's last record may have been written before its file, which needs time to arrive.

@@ -9,16 +9,20 @@ import ./records
 import ./thumbnail_graph { ThumbnailGraph, Relation, Tie }
 import ./tree { File, Identity, Listing, Tree, Unreadable }
 
-// Why a file is kept. `record` is a position in the export. `is_by_path` is false if the record
-// is only tied to the file under another name, such as a hard link.
+// Why a file is kept. Each but the last holds for a file's thumbnails and relatives too. `record`
+// is a position in the export.
 pub type Keep =
+  // A record leads to it. `is_by_path` is false if that's under another name, such as a hard link.
   | recorded(relation: Relation, record: Size, is_by_path: Bool)
-  // The file is tied to one that a record may have meant, but doesn't lead to.
-  | lookalike(record: Size)
-  // The same, by a part of its path or by a URL that didn't need decoding. It's reported alike.
-  | guessed(record: Size)
-  | behind_link(link: Text)   // It's tied to a file with a second path, which the rules may go by.
-  | protected(pattern: Text)  // Its cluster has a match for --keep, and nothing else keeps it.
+  | lookalike(record: Size, Likeness)  // A record may have meant it, but doesn't lead to it.
+  | behind_link(link: Text)            // It has a second path, which the rules may go by.
+  | protected(pattern: Text)           // Its cluster has a match for --keep.
+
+// How a lookalike was found. The report doesn't say, but the search for moved folders only takes a
+// match of `exact_names` for a sign that a lost file has moved.
+pub type Likeness =
+  | loose_path   // The record may have another spelling, or more leading folders.
+  | exact_names  // The record gives a part of the path, or is a URL that decodes to it.
 
 // `keeps` has an entry for each file, which is none if nothing refers to it. `strays` has the
 // positions of those files, grouped into families. `clusters` has the number of each file's
@@ -100,9 +104,9 @@ pub fn trace(
       } else if by_original.get(file) is some(seed) {
         Keep.recorded(:relative, references[seed].record, is_by_path: false)
       } else if meant_by.get(files[file].path) is some(record) {
-        Keep.lookalike(record)
+        Keep.lookalike(record, :loose_path)
       } else if by_guess[file] is some(tie) {
-        Keep.guessed(guesses[tie.seed].record)
+        Keep.lookalike(guesses[tie.seed].record, :exact_names)
       } else {
         by_link[file].map(tie => Keep.behind_link(linked[tie.seed].link))
       }
