@@ -1,12 +1,11 @@
 // Finds the originals that the walk doesn't list, since a link is on their path.
-import ./export { Record }
+import ./evidence { Evidence }
 import ./links
 import ./naming { Key, Naming }
-import ./records
 import ./server_view { Original, View }
 import ./thumbnail_graph { ThumbnailGraph }
 import ./trace
-import ./tree { Identity, Listing, Tree, Unreadable }
+import ./tree { Identity, Tree, Unreadable }
 import ./unseen { Area }
 
 // The originals that were added to the paths, by their positions there.
@@ -22,9 +21,7 @@ pub data Added {
 pub fn add_to(
   edit paths: List<Text>,
   seeds: [Size],
-  listing: Listing,
-  exported: [Record],
-  verdicts: [records.Verdict],
+  evidence: Evidence,
   naming: Naming,
   uploads: Tree,
 ) -> (ThumbnailGraph, Added) {
@@ -32,9 +29,9 @@ pub fn add_to(
   claim result.0.is_of(paths, naming)
 
   var added = Added {}
-  if listing.links.is_empty() { return (ThumbnailGraph(paths, naming), added) }
+  if evidence.listing.links.is_empty() { return (ThumbnailGraph(paths, naming), added) }
 
-  var view = View(listing, uploads), known = Set<Text>(), has_more = true
+  var view = View(evidence.listing, uploads), known = Set<Text>(), has_more = true
   loop {
     graph = ThumbnailGraph(paths, naming)
     if not has_more { return (graph, added) }
@@ -46,13 +43,13 @@ pub fn add_to(
       recorded.extend(naming.keys_as_thumbnail(paths[at]))
     }
 
-    for at, file in listing.files {
+    for at, file in evidence.listing.files {
       if ties[at] is none { untied.extend(naming.keys_as_thumbnail(file.path)) }
     }
 
     originals = find(recorded, untied, naming, edit view)
     added.faults = view.faults.map((path, error) => Unreadable { path, error })
-    passed_by = maybe_passed(originals, listing, exported, verdicts, view)
+    passed_by = maybe_passed(originals, evidence, view)
     first_new = paths.size
     has_more = false
     for original in originals {
@@ -106,26 +103,23 @@ fn find(recorded: Set<Key>, untied: Set<Key>, naming: Naming, edit view: View) -
 
 // The survey can't read a link outside the tree, which may lead back to one inside. So a record
 // whose way it loses may pass any other path to its file, unless that's lost at the same place.
-fn maybe_passed(
-  originals: [Original],
-  listing: Listing,
-  exported: [Record],
-  verdicts: [records.Verdict],
-  view: View,
-) -> Map<Text, Size> {
+fn maybe_passed(originals: [Original], evidence: Evidence, view: View) -> Map<Text, Size> {
   var leading_to = Map<Identity, List<(Text, Text?)>>()
   for original in originals {
     file = original.file else continue
-    end = links.follow(original.path, listing).end
+    end = links.follow(original.path, evidence.listing).end
     leading_to.get_or_insert(file, []).push((original.path, end))
   }
 
   var passed_by = Map<Text, Size>()
-  for record, verdict in verdicts {
+  for record, verdict in evidence.verdicts {
     found = verdict.file() else continue
     others = leading_to.get(found.details.identity) else continue
-    recorded = exported[record].paths()
-    end = links.follow(recorded[if found.is_decoded { recorded.size - 1 } else { 0 }], listing).end
+    recorded = evidence.exported[record].paths()
+    end = links.follow(
+      recorded[if found.is_decoded { recorded.size - 1 } else { 0 }],
+      evidence.listing,
+    ).end
     if end is some(path) and view.files.has(path) { continue }
     for (path, its_end) in others {
       if its_end != end { _ = passed_by.get_or_insert(path, record) }

@@ -2,24 +2,18 @@
 //
 // The file that was meant may be lost, so it isn't enough to look for its name. Instead the rules
 // are applied again, with the paths and the rules themselves spelled loosely.
+import ./evidence { Evidence }
 import ./export { Record }
 import ./links
 import ./naming { Naming }
 import ./records
 import ./spelling
 import ./thumbnail_graph { ThumbnailGraph }
-import ./tree { Listing }
 
 // Returns those of `paths` that are lookalikes, each with its record's position in the export.
-pub fn find(
-  paths: [Str],
-  listing: Listing,
-  exported: [Record],
-  verdicts: [records.Verdict],
-  naming: Naming,
-) -> Map<Text, Size> {
+pub fn find(paths: [Str], evidence: Evidence, naming: Naming) -> Map<Text, Size> {
   var found = Map<Text, Size>()
-  meant_by = meant_paths(listing, exported, verdicts)
+  meant_by = meant_paths(evidence)
   if meant_by.is_empty() { return found }
 
   var nodes = List<Text>(), their_paths = List<Str>()
@@ -52,16 +46,12 @@ pub fn find(
 }
 
 // Returns each loose path that may have been meant, with the first record that may have meant it.
-fn meant_paths(
-  listing: Listing,
-  exported: [Record],
-  verdicts: [records.Verdict],
-) -> Map<Text, Size> {
+fn meant_paths(evidence: Evidence) -> Map<Text, Size> {
   var meant_by = Map<Text, Size>()
-  for record, verdict in verdicts {
-    for path in doubtful_paths(exported[record], verdict) {
+  for record, verdict in evidence.verdicts {
+    for path in doubtful_paths(evidence.exported[record], verdict) {
       // The record may have a prefix that we weren't told of.
-      for form in links.guess(path, listing).flat_map(place => spelling.forms(place)) {
+      for form in links.guess(path, evidence.listing).flat_map(place => spelling.forms(place)) {
         for tail in spelling.tails(form) { _ = meant_by.get_or_insert(tail, record) }
       }
     }

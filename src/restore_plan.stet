@@ -1,6 +1,7 @@
 // Groups the files in the holding folder into families, and finds the ones that an export or --keep
 // wants back.
 import system
+import ./evidence { Evidence }
 import ./export { Record }
 import ./links
 import ./moved_folders
@@ -138,7 +139,7 @@ fn find_wanted(
     }
   }
 
-  traced = trace.trace(listing, exported, verdicts, naming, uploads)
+  traced = trace.trace(Evidence { listing, exported, verdicts }, naming, uploads)
   faults.extend(traced.faults)
   patterns = protection.first_patterns(listing.files, traced.clusters, keep_rules)
   var wanted = Wanted {}

@@ -1,5 +1,6 @@
 // The steps of a survey, in the order that they have to be taken.
 import tasks
+import ./evidence { Evidence }
 import ./export { Record }
 import ./families { Family, Member }
 import ./moved_folders { MovedFolders }
@@ -79,7 +80,7 @@ pub fn run(
   }
 
   verdicts = records.judge_all(exported, walked, uploads, window, edit listing.unreadable)
-  traced = trace.trace(listing, exported, verdicts, naming, uploads)
+  traced = trace.trace(Evidence { listing, exported, verdicts }, naming, uploads)
   listing.unreadable.extend(traced.faults)
   var strays = List<List<Member>>()
   for group in traced.strays {

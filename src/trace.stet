@@ -1,4 +1,5 @@
 // Traces each file back to a record.
+import ./evidence { Evidence }
 import ./export { Record }
 import ./linked_originals { Added }
 import ./links
@@ -38,26 +39,23 @@ pub data Traced {
 // A path that a record leads to, or may have meant.
 data Reference { path: Size, record: Size, is_by_path: Bool }
 
-pub fn trace(
-  listing: Listing,
-  exported: [Record],
-  verdicts: [records.Verdict],
-  naming: Naming,
-  uploads: Tree,
-) -> Traced {
-  claim keeps_what_is_recorded(result.keeps, listing.files, exported, naming)
+pub fn trace(evidence: Evidence, naming: Naming, uploads: Tree) -> Traced {
+  claim keeps_what_is_recorded(result.keeps, evidence.listing.files, evidence.exported, naming)
   claim every family in result.strays {
-    every file in family { file < listing.files.size and result.keeps[file] is none }
+    every file in family {
+      file < evidence.listing.files.size and result.keeps[file] is none
+    }
   }
 
-  claim result.clusters.size == listing.files.size
+  claim result.clusters.size == evidence.listing.files.size
   claim every family in result.strays { thumbnail_graph.is_one_cluster(family, result.clusters) }
-  claim every file in 0..listing.files.size {
+  claim every file in 0..evidence.listing.files.size {
     result.keeps[file] is not none or any family in result.strays { family.has(file) }
   }
 
   // The files come first, so a file's position is its path's. The records' paths follow, since an
   // original that isn't on the disk may still have thumbnails there.
+  (listing, exported, verdicts) = (evidence.listing, evidence.exported, evidence.verdicts)
   files = listing.files
   var paths: List<Text> = files.map(file => file.path)
   named = named_paths(exported, verdicts)
@@ -68,12 +66,11 @@ pub fn trace(
   var guesses = references_to_files(files, untried, verdicts: [])
   guesses.append(references_by_name(untried, edit paths))
   guesses.append(references_on_the_way(untried, listing, edit paths))
-  guesses.append(references_by_part(listing, exported, verdicts))
+  guesses.append(references_by_part(evidence))
   linked = links.files_behind(listing)
 
   seeds = references.map(reference => reference.path)
-  (graph, added) =
-    linked_originals.add_to(edit paths, seeds, listing, exported, verdicts, naming, uploads)
+  (graph, added) = linked_originals.add_to(edit paths, seeds, evidence, naming, uploads)
   references.append(added.passed_by.map((path, record) => Reference {
     path,
     record,
@@ -94,7 +91,7 @@ pub fn trace(
     if sure[file] is none or by_url is not none { searched.push(files[file].path) }
   }
 
-  meant_by = loose_paths.find(searched, listing, exported, verdicts, naming)
+  meant_by = loose_paths.find(searched, evidence, naming)
   var keeps = List<Keep?>()
   for file in 0..files.size {
     keeps.push(
@@ -250,13 +247,8 @@ pub spec fn only_grew(before: [Text], after: [Text]) -> Bool {
   before.size <= after.size and every at in 0..before.size { after[at] == before[at] }
 }
 
-fn references_by_part(
-  listing: Listing,
-  exported: [Record],
-  verdicts: [records.Verdict],
-) -> List<Reference> {
-  matches = partial_paths.by_start(listing, exported, verdicts)
-    + partial_paths.by_end(listing, exported, verdicts)
+fn references_by_part(evidence: Evidence) -> List<Reference> {
+  matches = partial_paths.by_start(evidence) + partial_paths.by_end(evidence)
   matches.map(found => Reference { path: found.file, record: found.record, is_by_path: false })
 }
 

@@ -13,16 +13,13 @@ test "a file on another disk isn't kept for sharing an inode's number" {
   files: List<File> = [file("a.jpg", 1, 7), file("hard_link.jpg", 1, 7), file("disk/b.jpg", 2, 7)]
   row = Record { line: 2, id: "1", path: "a.jpg", location: :inside("a.jpg") }
   uploads = Tree.open(".")
-  by_record = trace(
-    Listing { files },
-    [row],
-    [:present(records.Found { details: files[0].details })],
-    Naming.parse(""),
-    uploads,
-  )
-  expect by_record.strays == [[2]]
+  verdict = records.Verdict.present(records.Found { details: files[0].details })
+  listing = Listing { files }
+  by_record = Evidence { listing, exported: [row], verdicts: [verdict] }
+  expect trace(by_record, Naming.parse(""), uploads).strays == [[2]]
 
-  links =
-    Map.of_pairs([(copy "latest.jpg", Link { target: "a.jpg", leads_to: :file(files[0].details) })])
-  expect trace(Listing { files, links }, [], [], Naming.parse(""), uploads).strays == [[2]]
+  link = Link { target: "a.jpg", leads_to: :file(files[0].details) }
+  linked = Listing { files, links: Map.of_pairs([(copy "latest.jpg", link)]) }
+  by_link = Evidence { listing: linked, exported: [], verdicts: [] }
+  expect trace(by_link, Naming.parse(""), uploads).strays == [[2]]
 }
