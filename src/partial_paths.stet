@@ -51,12 +51,12 @@ pub fn by_start(evidence: Evidence) -> List<Match> {
 // Returns each folder below the top that a record leads to, by its path or under another name.
 fn named_folders(evidence: Evidence) -> Map<Text, Size> {
   var named_by = Map<Text, Size>(), found_by = Map<Identity, Size>()
-  for record, verdict in evidence.verdicts {
-    for path in evidence.exported[record].paths() {
+  for record, row in evidence.exported {
+    for path in row.paths() {
       if evidence.listing.folders.has(path) { _ = named_by.get_or_insert(path, record) }
     }
 
-    if verdict is :not_a_file(some(folder)) { _ = found_by.get_or_insert(folder, record) }
+    if evidence.folder_of(record) is some(folder) { _ = found_by.get_or_insert(folder, record) }
   }
 
   for path, folder in evidence.listing.folders {

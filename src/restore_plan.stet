@@ -127,19 +127,15 @@ fn find_wanted(
   listing.files.extend(in_holding.files)
   for path, folder in in_holding.folders { _ = listing.folders.get_or_insert(path, folder) }
 
-  var verdicts = records.judge_all(exported, walked, uploads, window, edit faults)
-  for at, edit verdict in verdicts {
-    if verdict is :missing | :missing_or_deleted
-        and linked_folder(exported[at], listing) is some(folder) {
-      verdict = :not_a_file(folder)
-    }
-
+  verdicts = records.judge_all(exported, walked, uploads, window, edit faults)
+  for at, verdict in verdicts {
     if verdict is :unreadable(error) and tree.is_fault(error) {
       faults.push(Unreadable { path: exported[at].path, error })
     }
   }
 
-  traced = trace.trace(Evidence { listing, exported, verdicts }, naming, uploads)
+  awaited_folders = find_awaited_folders(listing, exported, verdicts)
+  traced = trace.trace(Evidence { listing, exported, verdicts, awaited_folders }, naming, uploads)
   faults.extend(traced.faults)
   patterns = protection.first_patterns(listing.files, traced.clusters, keep_rules)
   var wanted = Wanted {}
@@ -154,12 +150,21 @@ fn find_wanted(
   wanted
 }
 
-// A link is broken for now if its folder is only in the holding folder, so this follows it by its
-// spelling.
-fn linked_folder(record: Record, listing: Listing) -> Identity? {
-  for path in record.paths() {
-    if links.guess_folder(path, listing) is some(folder) { return folder }
+// A link is broken for now if its folder is only in the holding folder, so the disk can't say where
+// it leads. The folder's files are only wanted as lookalikes, so a guess will do.
+fn find_awaited_folders(
+  listing: Listing,
+  exported: [Record],
+  verdicts: [records.Verdict],
+) -> Map<Size, Identity> {
+  var awaited = Map<Size, Identity>()
+  for at, verdict in verdicts {
+    if verdict is not :missing | :missing_or_deleted { continue }
+    for path in exported[at].paths() {
+      awaited[at] = links.guess_folder(path, listing) else continue
+      break
+    }
   }
 
-  none
+  awaited
 }
