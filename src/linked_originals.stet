@@ -2,76 +2,104 @@
 import ./evidence { Evidence }
 import ./links
 import ./naming { Key, Naming }
+import ./nodes { Nodes }
 import ./server_view { Original, View }
 import ./thumbnail_graph { ThumbnailGraph }
-import ./trace
 import ./tree { Identity, Tree, Unreadable }
 import ./unseen { Area }
 
-// The originals that were added to the paths, by their positions there.
+// The nodes of the originals that were added.
 pub data Added {
-  files: Map<Identity, Size> = Map(),  // those that were seen, by their files
+  seen: Map<Identity, Size> = Map(),   // those that were seen, by their files
   assumed: Set<Size> = Set(),          // those that couldn't be seen
   passed_by: Map<Size, Size> = Map(),  // those that may be on a record's way, with that record
   faults: List<Unreadable> = [],
 }
 
-// Adds each original that a seed may have been made from, or that a record may pass. A seed is the
-// position of a recorded path. Returns the graph of all the paths.
+// An original that's worth a node, and the record whose way it may be on.
+data Candidate { original: Original, passed_by: Size? }
+
+// Adds each original that a recorded node may have been made from, or that a record may pass, and
+// brings the graph up to date.
 pub fn add_to(
-  edit paths: List<Text>,
-  seeds: [Size],
+  edit nodes: Nodes,
+  edit graph: ThumbnailGraph,
+  recorded: [Size],
   evidence: Evidence,
   naming: Naming,
   uploads: Tree,
-) -> (ThumbnailGraph, Added) {
-  claim trace.only_grew(old paths, paths)
-  claim result.0.is_of(paths, naming)
+) -> Added {
+  proved require graph.is_of(nodes.paths, naming)
+  claim nodes.extends(old nodes)
+  claim graph.is_of(nodes.paths, naming)
 
-  var added = Added {}
-  if evidence.listing.links.is_empty() { return (ThumbnailGraph(paths, naming), added) }
-
-  var view = View(evidence.listing, uploads), known = Set<Text>(), has_more = true
+  var view = View(evidence.listing, uploads), added = Added {}, known = Set<Text>()
   loop {
-    graph = ThumbnailGraph(paths, naming)
-    if not has_more { return (graph, added) }
+    seeds = recorded + added.passed_by.keys()
+    var fresh = candidates(nodes, graph, seeds, evidence, naming, edit view)
+    fresh.retain(candidate => known.add(candidate.original.path))
+    if fresh.is_empty() { break }
 
-    all_seeds = seeds + added.passed_by.keys()
-    ties = graph.ties(all_seeds)
-    var recorded = Set<Key>(), untied = Set<Key>()
-    for at in graph.thumbnails_above(all_seeds) {
-      recorded.extend(naming.keys_as_thumbnail(paths[at]))
-    }
-
-    for at, file in evidence.listing.files {
-      if ties[at] is none { untied.extend(naming.keys_as_thumbnail(file.path)) }
-    }
-
-    originals = find(recorded, untied, naming, edit view)
-    added.faults = view.faults.map((path, error) => Unreadable { path, error })
-    passed_by = maybe_passed(originals, evidence, view)
-    first_new = paths.size
-    has_more = false
-    for original in originals {
-      matters = passed_by.has(original.path) or naming.is_original_by(recorded, original.path)
-      if not matters or not known.add(original.path) { continue }
-
-      if passed_by.get(original.path) is some(record) { added.passed_by[paths.size] = record }
-      if original.file is some(file) {
-        // It may itself be a thumbnail. Asking that of a file twice, or of one that's made up,
-        // could go on forever.
-        is_thumbnail = not naming.keys_as_thumbnail(original.path).is_empty()
-        if is_thumbnail and not added.files.has(file) { has_more = true }
-        added.files[file] = paths.size
-      } else {
-        added.assumed.add(paths.size)
-      }
-
-      paths.push(original.path)
-    }
-
-    if paths.size == first_new { return (graph, added) }
+    new_thumbnails = added.add(fresh, edit nodes, naming)
+    graph.rebuild(nodes.paths, naming)
+    if new_thumbnails == 0 { break }
   }
+
+  added.faults = view.faults.map((path, error) => Unreadable { path, error })
+  added
+}
+
+// Returns how many of the originals read as thumbnails themselves, and so call for another search.
+// Only a file that's seen for the first time counts, or the searches could go on forever.
+fn Added.add(edit self, take fresh: List<Candidate>, edit nodes: Nodes, naming: Naming) -> Size {
+  claim nodes.extends(old nodes)
+
+  var new_thumbnails = 0
+  for candidate in take fresh {
+    original = candidate.original
+    node = nodes.add(original.path)
+    if candidate.passed_by is some(record) { @passed_by[node] = record }
+    if original.file is some(file) {
+      is_thumbnail = not naming.keys_as_thumbnail(original.path).is_empty()
+      if is_thumbnail and not @seen.has(file) { new_thumbnails += 1 }
+      @seen[file] = node
+    } else {
+      @assumed.add(node)
+    }
+  }
+
+  new_thumbnails
+}
+
+fn candidates(
+  nodes: Nodes,
+  graph: ThumbnailGraph,
+  seeds: [Size],
+  evidence: Evidence,
+  naming: Naming,
+  edit view: View,
+) -> List<Candidate> {
+  var recorded = Set<Key>(), untied = Set<Key>()
+  for node in graph.thumbnails_above(seeds) {
+    recorded.extend(naming.keys_as_thumbnail(nodes.paths[node]))
+  }
+
+  ties = graph.ties(seeds)
+  for node, file in evidence.listing.files {
+    if ties[node] is none { untied.extend(naming.keys_as_thumbnail(file.path)) }
+  }
+
+  originals = find(recorded, untied, naming, edit view)
+  passing = maybe_passed(originals, evidence, view)
+  var found = List<Candidate>()
+  for original in take originals {
+    passed_by = passing.get(original.path)
+    if passed_by is not none or naming.is_original_by(recorded, original.path) {
+      found.push(Candidate { original, passed_by })
+    }
+  }
+
+  found
 }
 
 // Returns the originals behind links that have a key of a recorded thumbnail or of an untied one.

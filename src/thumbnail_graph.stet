@@ -94,6 +94,14 @@ pub fn ThumbnailGraph.new(paths: [Text], naming: Naming) -> ThumbnailGraph {
   ThumbnailGraph { path_count: paths.size, up: graph.reversed(down), down, rule_lines }
 }
 
+// Lets go of the old edges first, so that two graphs never take up memory at once.
+pub fn ThumbnailGraph.rebuild(edit self, paths: [Text], naming: Naming) {
+  claim @is_of(paths, naming)
+
+  (@down, @up) = ([], [])
+  self = ThumbnailGraph(paths, naming)
+}
+
 // Each of a thumbnail's keys has a node, which leads to it.
 spec fn are_listed(
   keys: [Key],

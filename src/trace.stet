@@ -5,6 +5,7 @@ import ./linked_originals { Added }
 import ./links
 import ./loose_paths
 import ./naming { Naming }
+import ./nodes { Nodes }
 import ./partial_paths
 import ./records
 import ./thumbnail_graph { ThumbnailGraph, Relation, Tie }
@@ -53,24 +54,26 @@ pub fn trace(evidence: Evidence, naming: Naming, uploads: Tree) -> Traced {
     result.keeps[file] is not none or any family in result.strays { family.has(file) }
   }
 
-  // The files come first, so a file's position is its path's. The records' paths follow, since an
-  // original that isn't on the disk may still have thumbnails there.
   (listing, exported, verdicts) = (evidence.listing, evidence.exported, evidence.verdicts)
   files = listing.files
-  var paths: List<Text> = files.map(file => file.path)
+  var nodes = Nodes(files)
   named = named_paths(exported, verdicts)
   var references = references_to_files(files, named, verdicts)
-  references.append(references_by_name(named, edit paths))
-  references.append(references_on_the_way(named, listing, edit paths))
+  references.append(references_by_name(named, edit nodes))
+  references.append(references_on_the_way(named, listing, edit nodes))
   untried = untried_urls(exported, named)
   var guesses = references_to_files(files, untried, verdicts: [])
-  guesses.append(references_by_name(untried, edit paths))
-  guesses.append(references_on_the_way(untried, listing, edit paths))
+  guesses.append(references_by_name(untried, edit nodes))
+  guesses.append(references_on_the_way(untried, listing, edit nodes))
   guesses.append(references_by_part(evidence))
   linked = links.files_behind(listing)
 
-  seeds = references.map(reference => reference.path)
-  (graph, added) = linked_originals.add_to(edit paths, seeds, evidence, naming, uploads)
+  var graph = ThumbnailGraph(nodes.paths, naming), added = Added {}
+  if not listing.links.is_empty() {
+    seeds = references.map(reference => reference.path)
+    added = linked_originals.add_to(edit nodes, edit graph, seeds, evidence, naming, uploads)
+  }
+
   references.append(added.passed_by.map((path, record) => Reference {
     path,
     record,
@@ -110,8 +113,8 @@ pub fn trace(evidence: Evidence, naming: Naming, uploads: Tree) -> Traced {
     )
   }
 
-  is_kept = List.filled_by(paths.size, path => path >= files.size or keeps[path] is not none)
-  in_use = graph.rules_in_use(paths, files.size, added.assumed)
+  is_kept = List.filled_by(nodes.paths.size, path => path >= files.size or keeps[path] is not none)
+  in_use = graph.rules_in_use(nodes.paths, files.size, added.assumed)
   unused_rules = naming.rules.map(rule => rule.line).filter(line => not in_use.has(line))
   strays = graph.families(is_kept)
   clusters = graph.clusters(files.size)
@@ -207,18 +210,17 @@ fn references_to_files(
   references
 }
 
-fn references_by_name(named: Map<Text, Size>, edit paths: List<Text>) -> List<Reference> {
-  claim only_grew(old paths, paths)
+fn references_by_name(named: Map<Text, Size>, edit nodes: Nodes) -> List<Reference> {
+  claim nodes.extends(old nodes)
   claim every path, _ in named {
     any reference in result {
-      reference.path < paths.size and paths[reference.path] == path
+      reference.path < nodes.paths.size and nodes.paths[reference.path] == path
     }
   }
 
   var references = List<Reference>()
   for path, record in named {
-    references.push(Reference { path: paths.size, record, is_by_path: true })
-    paths.push(path)
+    references.push(Reference { path: nodes.add(path), record, is_by_path: true })
   }
 
   references
@@ -228,9 +230,9 @@ fn references_by_name(named: Map<Text, Size>, edit paths: List<Text>) -> List<Re
 fn references_on_the_way(
   named: Map<Text, Size>,
   listing: Listing,
-  edit paths: List<Text>,
+  edit nodes: Nodes,
 ) -> List<Reference> {
-  claim only_grew(old paths, paths)
+  claim nodes.extends(old nodes)
 
   if listing.links.is_empty() { return [] }
   var passed = Map<Text, Size>()
@@ -240,11 +242,7 @@ fn references_on_the_way(
     }
   }
 
-  references_by_name(passed, edit paths).map(found => Reference { ..found, is_by_path: false })
-}
-
-pub spec fn only_grew(before: [Text], after: [Text]) -> Bool {
-  before.size <= after.size and every at in 0..before.size { after[at] == before[at] }
+  references_by_name(passed, edit nodes).map(found => Reference { ..found, is_by_path: false })
 }
 
 fn references_by_part(evidence: Evidence) -> List<Reference> {
@@ -262,7 +260,7 @@ fn tied_to_originals(
 ) -> Map<Size, Size> {
   var found = List<Size>(), their_seeds = List<Size>()
   for path, file in files {
-    original = added.files.get(file.details.identity) else continue
+    original = added.seen.get(file.details.identity) else continue
     tie = sure[original] else panic("an original is only added if a record is tied to it")
     found.push(path)
     their_seeds.push(tie.seed)
