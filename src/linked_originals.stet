@@ -3,6 +3,7 @@ import ./evidence { Evidence }
 import ./links
 import ./naming { Key, Naming }
 import ./nodes { Nodes }
+import ./references { Reference }
 import ./server_view { Original, View }
 import ./thumbnail_graph { ThumbnailGraph }
 import ./tree { Identity, Tree, Unreadable }
@@ -10,37 +11,36 @@ import ./unseen { Area }
 
 // The nodes of the originals that were added.
 pub data Added {
-  seen: Map<Identity, Size> = Map(),   // those that were seen, by their files
-  assumed: Set<Size> = Set(),          // those that couldn't be seen
-  passed_by: Map<Size, Size> = Map(),  // those that may be on a record's way, with that record
+  seen: Map<Identity, Size> = Map(),  // those that were seen, by their files
+  assumed: Set<Size> = Set(),         // those that couldn't be seen
   faults: List<Unreadable> = [],
 }
 
 // An original that's worth a node, and the record whose way it may be on.
 data Candidate { original: Original, passed_by: Size? }
 
-// Adds each original that a recorded node may have been made from, or that a record may pass, and
-// brings the graph up to date.
+// Adds a node for each original that a `sure` reference may have been made from. One that a record
+// may pass gets a node and a reference. The graph is brought up to date.
 pub fn add_to(
   edit nodes: Nodes,
   edit graph: ThumbnailGraph,
-  recorded: [Size],
+  edit sure: List<Reference>,
   evidence: Evidence,
   naming: Naming,
   uploads: Tree,
 ) -> Added {
-  proved require graph.is_of(nodes.paths, naming)
   claim nodes.extends(old nodes)
-  claim graph.is_of(nodes.paths, naming)
+  claim if (old graph).is_of((old nodes).paths, naming) { graph.is_of(nodes.paths, naming) }
+  claim every reference in old sure { sure.has(reference) }
 
   var view = View(evidence.listing, uploads), added = Added {}, known = Set<Text>()
   loop {
-    seeds = recorded + added.passed_by.keys()
+    seeds = references.nodes_of(sure)
     var fresh = candidates(nodes, graph, seeds, evidence, naming, edit view)
     fresh.retain(candidate => known.add(candidate.original.path))
     if fresh.is_empty() { break }
 
-    new_thumbnails = added.add(fresh, edit nodes, naming)
+    new_thumbnails = added.add(fresh, edit nodes, edit sure, naming)
     graph.rebuild(nodes.paths, naming)
     if new_thumbnails == 0 { break }
   }
@@ -51,14 +51,24 @@ pub fn add_to(
 
 // Returns how many of the originals read as thumbnails themselves, and so call for another search.
 // Only a file that's seen for the first time counts, or the searches could go on forever.
-fn Added.add(edit self, take fresh: List<Candidate>, edit nodes: Nodes, naming: Naming) -> Size {
+fn Added.add(
+  edit self,
+  take fresh: List<Candidate>,
+  edit nodes: Nodes,
+  edit sure: List<Reference>,
+  naming: Naming,
+) -> Size {
   claim nodes.extends(old nodes)
+  claim every reference in old sure { sure.has(reference) }
 
   var new_thumbnails = 0
   for candidate in take fresh {
     original = candidate.original
     node = nodes.add(original.path)
-    if candidate.passed_by is some(record) { @passed_by[node] = record }
+    if candidate.passed_by is some(record) {
+      sure.push(Reference { node, record, is_by_path: false })
+    }
+
     if original.file is some(file) {
       is_thumbnail = not naming.keys_as_thumbnail(original.path).is_empty()
       if is_thumbnail and not @seen.has(file) { new_thumbnails += 1 }

@@ -1,5 +1,6 @@
 import system { FakeDisk }
-import ./tree { Details, Link }
+import ./records
+import ./tree { Details, Identity, Link, Listing }
 
 with Fs, Disk, FileInfo, FileControl = FakeDisk.new()
 
