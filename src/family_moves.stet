@@ -1,6 +1,6 @@
 // Moves families between the tree and the holding folder, each whole or not at all.
 import system
-import ./file_moves { Mover, Obstacle }
+import ./file_moves { Direction, Mover, Obstacle }
 import ./restore_plan { HeldFamily }
 import ./tree { Details, File, Identity }
 
@@ -9,13 +9,13 @@ pub type Verdict = set_aside | restored | held | stopped(Obstacle)
 pub data Move { verdict: Verdict, files: List<File> }
 
 // `has_gaps` says that work was left undone which no family's verdict shows. Standard error has it.
-pub data Moves { families: List<Move> = [], has_gaps: Bool = false, is_restore: Bool = false }
+pub data Moves { direction: Direction, families: List<Move> = [], has_gaps: Bool = false }
 
 // A family that has changed is safe in the tree, but not in the holding folder, which the user
 // deletes next.
 pub fn Moves.is_incomplete(self) -> Bool {
   @has_gaps or @families.any(move => {
-    move.verdict is :stopped(obstacle) and (@is_restore or obstacle is not :changed)
+    move.verdict is :stopped(obstacle) and (@direction is :inward or obstacle is not :changed)
   })
 }
 
@@ -32,7 +32,7 @@ pub fn set_aside(edit mover: Mover, abandoned: [List<File>]) -> Moves {
     any files in abandoned { is_among(leaving, files) }
   }
 
-  var moves = Moves {}, renamed = Renamed()
+  var moves = Moves { direction: :outward }, renamed = Renamed()
   for files in abandoned {
     verdict = take_out_family(edit mover, files, edit renamed) catch obstacle {
       Verdict.stopped(obstacle)
@@ -56,15 +56,10 @@ fn take_out_family(edit mover: Mover, files: [File], edit renamed: Renamed) -> V
 
   claim if succeeds { Mover.put_in never called }
 
-  mover.prepare_way_out(files.map(file => as_expected(file, renamed)))
+  mover.prepare(files.map(file => as_expected(file, renamed)), :outward)
   for at, file in files {
     renamed[file.details.identity] = mover.take_out(as_expected(file, renamed)) catch obstacle {
-      var reported = obstacle
-      for gone in files[..at] {
-        mover.put_in(gone.path) catch e { reported = file_moves.strand(gone.path, "DIR", e) }
-      }
-
-      fail reported
+      fail undo(edit mover, files[..at], :outward, obstacle)
     }
   }
 
@@ -93,7 +88,7 @@ pub fn restore(edit mover: Mover, families: [HeldFamily], has_gaps: Bool) -> Mov
     }
   }
 
-  var moves = Moves { has_gaps, is_restore: true }
+  var moves = Moves { direction: :inward, has_gaps }
   for family in families {
     verdict = put_in_family(edit mover, family) catch obstacle { Verdict.stopped(obstacle) }
     moves.families.push(Move { verdict, files: family.files })
@@ -118,29 +113,40 @@ fn put_in_family(edit mover: Mover, family: HeldFamily) -> Verdict {
   if not family.is_wanted { return :held }
   if family.gap is some(error) { fail Obstacle.failed(error) }
 
-  mover.prepare_way_in(family.files)
+  mover.prepare(family.files, :inward)
   for at, file in family.files {
     {
-      mover.check_held(file)
+      mover.check_unchanged(file, :inward)
       mover.put_in(file.path)
     } catch obstacle {
-      var reported = obstacle
-      for gone in family.files[..at] {
-        mover.take_back(gone) catch e { reported = file_moves.strand(gone.path, "the tree", e) }
-      }
-
-      fail reported
+      fail undo(edit mover, family.files[..at], :inward, obstacle)
     }
   }
 
   :restored
 }
 
+// Moves back the members that had gone when their family met an obstacle. Returns that obstacle, or
+// a failure if one of them can't go back.
+fn undo(edit mover: Mover, moved: [File], direction: Direction, obstacle: Obstacle) -> Obstacle {
+  var reported = obstacle
+  for file in moved {
+    match direction {
+      :outward => mover.put_in(file.path)
+      :inward => mover.take_back(file)
+    } catch e {
+      reported = file_moves.strand(file.path, direction, e)
+    }
+  }
+
+  reported
+}
+
 // Syncs the moves, and puts them in the report's order.
 fn finish(mover: Mover, take moves: Moves) -> Moves {
   claim if (old moves).is_incomplete() { result.is_incomplete() }
 
-  mover.sync(moves.moved_files(), went_out: not moves.is_restore) catch e {
+  mover.sync(moves.moved_files(), moves.direction) catch e {
     Log.line("upload-survey: the moves may not survive a power cut: {e}")
     moves.has_gaps = true
   }

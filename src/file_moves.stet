@@ -6,6 +6,12 @@ import system
 import unix
 import ./tree { Details, File }
 
+// Out of the tree or into it. Messages call the holding folder DIR.
+pub table Direction | destination: Str {
+  outward           | "DIR"
+  inward            | "the tree"
+}
+
 // Why a file can't move.
 pub type Obstacle = changed | taken | failed(system.FsError)
 
@@ -44,36 +50,39 @@ pub fn Mover.open(tree_path: Path, holding_path: Path) -> Mover {
   Mover { uploads, holding, lock }
 }
 
-// Checks that a family can leave the tree, and makes its folders in the holding folder. That's the
-// slow part of a move and the likeliest to fail, so it's best done while the family is still
-// together.
-pub fn Mover.prepare_way_out(edit self, files: [File]) {
-  for file in files {
-    if tree.details_of(look_at_source(@uploads, file.path)) != file.details {
-      fail Obstacle.changed
-    }
-  }
-
-  for file in files { check_room(@holding, file.path) }
-  for file in files {
-    make_folders(@uploads, @holding, file.path, edit @synced_in_holding)
-  }
+// Checks that a family can move, and makes its folders on the other side. That's the slow part of a
+// move and the likeliest to fail, so it's best done while the family is still together.
+pub fn Mover.prepare(edit self, files: [File], direction: Direction) {
+  for file in files { @check_unchanged(file, direction) }
+  for file in files { check_room(@destination(direction), file.path) }
+  for file in files { @make_way(file.path, direction) }
 }
 
-// The same, for a family that's to leave the holding folder.
-pub fn Mover.prepare_way_in(edit self, files: [File]) {
-  for file in files { @check_held(file) }
-  for file in files { check_room(@uploads, file.path) }
-  for file in files {
-    make_folders(@holding, @uploads, file.path, edit @synced_in_tree)
+// No file's age matters in the holding folder. So on the way in, this ignores the change time,
+// which a hard link's move sets too.
+pub fn Mover.check_unchanged(self, file: File, direction: Direction) {
+  found = tree.details_of(look_at_source(@source(direction), file.path))
+  is_unchanged = match direction {
+    :outward => found == file.details
+    :inward => is_same_file(found, file.details)
   }
+
+  if not is_unchanged { fail Obstacle.changed }
 }
 
-// This ignores the change time, which a hard link's move sets too. No file's age matters in the
-// holding folder.
-pub fn Mover.check_held(self, file: File) {
-  found = tree.details_of(look_at_source(@holding, file.path))
-  if not is_same_file(found, file.details) { fail Obstacle.changed }
+fn Mover.source(self, direction: Direction) -> read io.Folder {
+  if direction is :outward { @uploads } else { @holding }
+}
+
+fn Mover.destination(self, direction: Direction) -> read io.Folder {
+  if direction is :outward { @holding } else { @uploads }
+}
+
+fn Mover.make_way(edit self, path: Str, direction: Direction) {
+  match direction {
+    :outward => make_folders(@uploads, @holding, path, edit @synced_in_holding)
+    :inward => make_folders(@holding, @uploads, path, edit @synced_in_tree)
+  }
 }
 
 // Moves a file from the tree to the holding folder, if it still has these details. Returns its new
@@ -97,7 +106,7 @@ pub fn Mover.take_out(edit self, file: File) -> Moment {
     }
   }
 
-  make_folders(@uploads, @holding, file.path, edit @synced_in_holding)
+  @make_way(file.path, :outward)
   before = look_at_source(@uploads, file.path)
   if tree.details_of(before) != file.details { fail Obstacle.changed }
   rename(@uploads, @holding, file.path)
@@ -108,7 +117,7 @@ pub fn Mover.take_out(edit self, file: File) -> Moment {
     if not is_only_renamed(before, after) { fail Obstacle.changed }
     after.changed.moment()
   } catch obstacle {
-    @put_in(file.path) catch e { fail strand(file.path, "DIR", e) }
+    @put_in(file.path) catch e { fail strand(file.path, :outward, e) }
     fail obstacle
   }
 }
@@ -123,7 +132,7 @@ spec fn shows(found: unix.Metadata, details: Details) -> Bool {
 
 // Moves whatever is at a path in the holding folder to the tree.
 pub fn Mover.put_in(edit self, path: Str) {
-  make_folders(@holding, @uploads, path, edit @synced_in_tree)
+  @make_way(path, :inward)
   rename(@holding, @uploads, path)
 }
 
@@ -135,18 +144,17 @@ pub fn Mover.take_back(edit self, file: File) {
 }
 
 // Makes the moves of these files last through a power cut, which could otherwise undo some.
-pub fn Mover.sync(self, files: [File], went_out: Bool) {
+pub fn Mover.sync(self, files: [File], direction: Direction) {
   folders = Set.of(files.map(file => copy tree.parent(file.path))).keys()
 
   // A file's new name has to be safe before its old one is gone for good.
-  if went_out { @holding.sync_all(folders) }
-  @uploads.sync_all(folders)
-  if not went_out { @holding.sync_all(folders) }
+  @destination(direction).sync_all(folders)
+  @source(direction).sync_all(folders)
 }
 
 // Tells the user of a move that couldn't be undone, and returns its family's obstacle.
-pub fn strand(path: Str, place: Literal, obstacle: Obstacle) -> Obstacle {
-  error = obstacle.error()
+pub fn strand(path: Str, direction: Direction, obstacle: Obstacle) -> Obstacle {
+  (place, error) = (system.unquoted_line(direction.destination), obstacle.error())
   Log.line("upload-survey: {path} is left in {place}, apart from its family: {error}")
   :failed(error)
 }

@@ -302,7 +302,7 @@ fn set_aside(take mover: Mover, found: Survey) -> Moves {
 
 fn withhold(reason: Literal) -> Moves {
   Log.line("upload-survey: nothing was moved, since {reason}")
-  Moves { has_gaps: true }
+  Moves { direction: :outward, has_gaps: true }
 }
 
 fn restore(take mover: Mover, plan: restore_plan.Plan) -> Moves {
