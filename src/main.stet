@@ -163,6 +163,19 @@ claim before set_aside(_, found) {
   }
 }
 
+// What a run does besides the survey. A Mover has the holding folder's lock until it's dropped.
+type Job = survey_only | set_aside(Mover) | restore(Mover, holding: Tree)
+
+// What a run goes by, once it has been read and checked.
+data Inputs {
+  options: read Options,
+  uploads: Tree,
+  window: Window,
+  naming: Naming,
+  exported: List<export.Record>,
+  keep_rules: List<KeepRule>,
+}
+
 // An input that the survey can't use, with the message for the user.
 data Refusal { message: Text }
 
@@ -232,40 +245,70 @@ fn open_mover(options: Options, folder: cli.File) -> Mover {
   }
 }
 
+fn open_job(options: Options) -> Job {
+  if options.set_aside is some(folder) { return :set_aside(open_mover(options, folder)) }
+  folder = options.restore else return :survey_only
+  :restore(open_mover(options, folder), Tree.open(folder.path()))
+}
+
 fn run(options: Options) -> u8 {
   window = Window { started: options.started, finished: options.finished, margin: options.margin }
   keep_rules = read_keep_rules(options)
   uploads = Tree.open(options.tree.path())
-  aside = options.set_aside.map(folder => open_mover(options, folder))
-  back = options.restore.map(folder => (open_mover(options, folder), Tree.open(folder.path())))
+  job = open_job(options)
   check_times(options, window)
-  rules = read_rules(options)
+  naming = read_rules(options)
   exported = read_export(options)
   check_rows(options, exported.size)
 
-  var moves: Moves? = none, suspect_folders = Set<Text>()
-  if take back is some((mover, holding)) {
-    plan = restore_plan.choose(holding, uploads, exported, rules, window, keep_rules, options.all)
-    moves = restore(mover, plan)
-    suspect_folders = plan.suspect_folders
+  inputs = Inputs { options, uploads, window, naming, exported, keep_rules }
+  match take job {
+    :survey_only => print_report(inputs, run_survey(inputs), moves: none)
+    :set_aside(mover) => {
+      found = run_survey(inputs)
+      print_report(inputs, found, set_aside(mover, found))
+    }
+    :restore(mover, holding) => restore_and_survey(inputs, mover, holding)
   }
+}
 
-  surveyed = survey.run(uploads, exported, rules, window, options.settle, suspect_folders) catch e {
-    if moves is none { fail e }
-
+fn restore_and_survey(inputs: Inputs, take mover: Mover, take holding: Tree) -> u8 {
+  plan = plan_restore(inputs, holding)
+  moves = restore(mover, plan)
+  found = run_survey(inputs, plan.suspect_folders) catch e {
     // It's too late to refuse, which would say that nothing has moved.
-    return report_error(
-      report.Outcome.incomplete.exit_code,
-      "the survey failed after the restore: {e.unquoted()}",
-    )
+    return report_incomplete("the survey failed after the restore: {e.unquoted()}")
   }
 
-  found = protection.protect(surveyed, keep_rules)
-  for line in found.unused_rules { warn_of_rule(options, line) }
-  for typed in protection.unmatched(keep_rules, found.listing.files) { warn_of_pattern(typed) }
-  if take aside is some(mover) { moves = set_aside(mover, found) }
-  io.with_stdout(add => report.write(exported, found, moves, add)) catch e {
-    return report_error(report.Outcome.incomplete.exit_code, "the report is incomplete: {e}")
+  print_report(inputs, found, moves)
+}
+
+fn plan_restore(inputs: Inputs, take holding: Tree) -> restore_plan.Plan {
+  restore_plan.choose(
+    holding, inputs.uploads, inputs.exported, inputs.naming, inputs.window, inputs.keep_rules,
+    inputs.options.all,
+  )
+}
+
+// Surveys the tree, applies --keep and gives the warnings.
+fn run_survey(inputs: Inputs, suspect_folders: Set<Text> = Set()) -> Survey {
+  surveyed = survey.run(
+    inputs.uploads, inputs.exported, inputs.naming, inputs.window, inputs.options.settle,
+    suspect_folders,
+  )
+  found = protection.protect(surveyed, inputs.keep_rules)
+  for line in found.unused_rules { warn_of_rule(inputs.options, line) }
+  for typed in protection.unmatched(inputs.keep_rules, found.listing.files) {
+    warn_of_pattern(typed)
+  }
+
+  found
+}
+
+// Returns the exit code.
+fn print_report(inputs: Inputs, found: Survey, moves: Moves?) -> u8 {
+  io.with_stdout(add => report.write(inputs.exported, found, moves, add)) catch e {
+    return report_incomplete("the report is incomplete: {e}")
   }
 
   report.outcome_of_run(found, moves).exit_code
@@ -332,6 +375,10 @@ fn warn_of_pattern(typed: Str) {
 // Prints the message on standard error, with any control characters escaped, and returns the code.
 fn report_error(exit_code: u8, message: Str) -> u8 {
   io.report(exit_code, "upload-survey: {system.unquoted_line(message)}")
+}
+
+fn report_incomplete(message: Str) -> u8 {
+  report_error(report.Outcome.incomplete.exit_code, message)
 }
 
 fn main() -> u8 {
