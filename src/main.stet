@@ -66,29 +66,44 @@ claim before survey.run(_, _, _, window, settle, _) {
   }
 }
 
-// No file that changed at --started or later is handed to the report as an orphan.
-claim before report.write(_, found, _, _) {
-  any cli.read<Options>(_, _, _, _, _) returned options {
-    every family in found.families { families.is_fair(family, options.started) }
-  }
-}
-
-// There's no report unless the export has the promised number of records, or else at least one.
-claim before report.write(exported, _, _, _) {
-  any cli.read<Options>(_, _, _, _, _) returned options {
-    if options.rows is some(promised) { exported.size == promised } else { exported.size > 0 }
-  }
-}
-
-// The report is of the whole export, and of what the survey found by it and by the rules.
+// The report is of the whole export, with a verdict for each record. Only findings that keep all of
+// the promises are reported, or have their orphans set aside.
 claim before report.write(exported, found, _, _) {
-  (any export.parse(_, _) returned parsed { parsed == exported })
-    and found.verdicts.size == exported.size
-    and any Naming.parse(_) returned naming {
-      every family in found.families {
-        every member in family.members { is_unreferenced(member.file.path, exported, naming) }
-      }
+  any export.parse(_, _) returned parsed { parsed == exported and keeps_promises(found, parsed) }
+}
+
+claim before set_aside(_, found) {
+  any export.parse(_, _) returned parsed { keeps_promises(found, parsed) }
+}
+
+spec fn keeps_promises(found: Survey, exported: [export.Record]) -> Bool {
+  any cli.read<Options>(_, _, _, _, _) returned options {
+    has_promised_rows(exported, options)
+      and found.verdicts.size == exported.size
+      and spares_recent(found, options.started)
+      and spares_recorded(found, exported)
+      and spares_matches(found, options.keep)
+      and has_no_orphan_by_keep(found)
+  }
+}
+
+// The export has the promised number of records, or else at least one.
+spec fn has_promised_rows(exported: [export.Record], options: Options) -> Bool {
+  if options.rows is some(promised) { exported.size == promised } else { exported.size > 0 }
+}
+
+// No file that changed at --started or later is an orphan.
+spec fn spares_recent(found: Survey, started: Moment) -> Bool {
+  every family in found.families { families.is_fair(family, started) }
+}
+
+// No file that's recorded, or may be a recorded file's thumbnail by the rules, is in a family.
+spec fn spares_recorded(found: Survey, exported: [export.Record]) -> Bool {
+  any Naming.parse(_) returned naming {
+    every family in found.families {
+      every member in family.members { is_unreferenced(member.file.path, exported, naming) }
     }
+  }
 }
 
 // No record names the path or any of its possible originals, either as written or as a URL.
@@ -99,24 +114,15 @@ spec fn is_unreferenced(path: Str, exported: [export.Record], naming: Naming) ->
   }
 }
 
-// No file that matches a --keep pattern is called an orphan or set aside.
-claim before report.write(_, found, _, _) { is_protecting(found) }
-claim before set_aside(_, found) { is_protecting(found) }
-
-spec fn is_protecting(found: Survey) -> Bool {
-  any cli.read<Options>(_, _, _, _, _) returned options {
-    any protection.parse(patterns) returned rules {
-      patterns == options.keep
-        and every family in found.families { protection.has_no_match(family, rules) }
-    }
+// No file that matches a --keep pattern is in a family.
+spec fn spares_matches(found: Survey, typed: [Text]) -> Bool {
+  any protection.parse(patterns) returned rules {
+    patterns == typed and every family in found.families { protection.has_no_match(family, rules) }
   }
 }
 
 // The survey isn't given the patterns, and no file is an orphan unless it was one there.
-claim before report.write(_, found, _, _) { makes_no_orphan(found) }
-claim before set_aside(_, found) { makes_no_orphan(found) }
-
-spec fn makes_no_orphan(found: Survey) -> Bool {
+spec fn has_no_orphan_by_keep(found: Survey) -> Bool {
   any survey.run(_, _, _, _, _, _) returned plain { protection.comes_from(found, plain) }
 }
 
@@ -146,22 +152,6 @@ claim never uses files except [
   file_details.copy_permissions,
   file_details.set_metadata,
 ]
-
-// Files are only set aside by findings in which no orphan is recorded or newer than the export.
-claim before set_aside(_, found) {
-  any cli.read<Options>(_, _, _, _, _) returned options {
-    any export.parse(_, _) returned exported {
-      any Naming.parse(_) returned naming {
-        (if options.rows is some(promised) { exported.size == promised } else { true })
-          and every family in found.families {
-            families.is_fair(family, options.started) and every member in family.members {
-              is_unreferenced(member.file.path, exported, naming)
-            }
-          }
-      }
-    }
-  }
-}
 
 // What a run does besides the survey. A Mover has the holding folder's lock until it's dropped.
 type Job = survey_only | set_aside(Mover) | restore(Mover, holding: Tree)
