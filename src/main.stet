@@ -264,8 +264,9 @@ fn run(options: Options) -> u8 {
 
 fn restore_and_survey(inputs: Inputs, take mover: Mover, take holding: Tree) -> u8 {
   plan = plan_restore(inputs, holding)
+  suspect_folders = copy plan.suspect_folders
   moves = restore(mover, plan)
-  found = run_survey(inputs, plan.suspect_folders) catch e {
+  found = run_survey(inputs, suspect_folders) catch e {
     // It's too late to refuse, which would say that nothing has moved.
     return report_incomplete("the survey failed after the restore: {e.unquoted()}")
   }
@@ -338,7 +339,8 @@ fn withhold(reason: Literal) -> Moves {
   Moves { direction: :outward, has_gaps: true }
 }
 
-fn restore(take mover: Mover, plan: restore_plan.Plan) -> Moves {
+// Takes the plan, so that its lists of files are freed before the survey.
+fn restore(take mover: Mover, take plan: restore_plan.Plan) -> Moves {
   warn_of_gaps("DIR", plan.unreadable)
   warn_of_gaps("the tree", plan.faults)
   has_gaps = not plan.unreadable.is_empty() or not plan.faults.is_empty()
