@@ -1,4 +1,5 @@
 # Notes
+README.md explains the words that are used here. DIR is the holding folder.
 
 ## Rules that must always hold
 1. Nothing that was created or changed after the export began is called an orphan.

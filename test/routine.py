@@ -1,10 +1,10 @@
 #!/usr/bin/env python3
 # Runs the routine for clearing out orphans, just as README.md prints it, in bash and in dash.
 import itertools, os, pathlib, re, shutil, subprocess, time
+from shared import SHELLS, readme_blocks
 
-README = (pathlib.Path(__file__).resolve().parent.parent / "README.md").read_text()
-SET_UP, SET_ASIDE, A_MONTH_LATER = re.findall(r"```sh\n(.*?)```", README, re.DOTALL)
-SHELLS = ["bash", "dash"]
+[SET_UP] = readme_blocks("Surveying a real shop")
+SET_ASIDE, A_MONTH_LATER = readme_blocks("Clearing out orphans")
 DIR = "held-2027-01"
 
 # A test's files are only seconds old.
